@@ -1,6 +1,7 @@
 // Breaks a name into the pieces that a screen reader takes one at a time. `parseHTTP_2go` has the
 // pieces parse, HTTP, _, 2 and go.
 import unicode
+import ./flat_table { mix }
 
 // A letter that has no case counts as small, and so does an accent that's a character of its own.
 pub type CharKind = capital | small | digit | underscore | other
@@ -93,4 +94,22 @@ pub fn folded(piece: Str) -> Text {
   var text = ""
   for char in piece.chars { text.push_char(fold(char)) }
   text
+}
+
+// Returns true if the two differ at most in case.
+pub fn is_same_word(first: Str, second: Str) -> Bool {
+  var rest = second
+  for char in first.chars {
+    other = rest.next_char() else return false
+    if fold(char) != fold(other) { return false }
+  }
+
+  rest.is_empty()
+}
+
+// Adds a word to a running hash, without its case.
+pub fn hash_word(hash: u64, word: Str) -> u64 {
+  var state = hash
+  for char in word.chars { state = mix(state, u64(Int(fold(char)))) }
+  mix(state, ' ')
 }

@@ -38,3 +38,9 @@ test "a folded letter is a small letter, and folds to itself" {
     }
   }
 }
+
+test "words are the same whatever their case" {
+  expect is_same_word("Größe", "GRÖẞE") and hash_word(0, "Größe") == hash_word(0, "GRÖẞE")
+  expect not is_same_word("name", "names") and not is_same_word("names", "name")
+  expect not is_same_word("name", "same")
+}
