@@ -80,3 +80,13 @@ pub fn spoken(name: Str, rules: Str) -> Text {
   whole = last_rule(rules, "name", name) else said
   whole.lower_ascii().words().list().join(" ")
 }
+
+// Returns each set of two or more spellings that sound alike, sorted.
+pub fn clashes(names: [Text], rules: Str) -> List<List<Text>> {
+  var by_sound = Map<Text, List<Text>>()
+  for name in names.sorted() {
+    by_sound.get_or_insert(spoken(name, rules), []).push_unique(name)
+  }
+
+  by_sound.values().filter(group => group.size > 1).sorted()
+}

@@ -1,0 +1,41 @@
+// Groups the spellings that sound alike.
+import ./flat_table { FlatTable }
+import ./rules { Rules }
+import ./speech
+import ./spellings { Spellings }
+
+// Two or more different spellings with one spoken form, in the order that they were first seen.
+pub type Clash = List<Text>
+
+pub fn find(names: Spellings, rules: Rules) -> List<Clash> {
+  var by_representative = Map<Size, Clash>()
+  for position, first in representatives(names, rules, name => speech.hash(name, rules)) {
+    if first == position { continue }
+    by_representative.get_or_insert_by(first, () => [names.at(first)]).push(names.at(position))
+  }
+
+  by_representative.values()
+}
+
+// Returns, for each spelling, the position of the first one that sounds like it.
+fn representatives(names: Spellings, rules: Rules, hash: fn(Str) -> u64) -> List<u32> {
+  // Whatever the hash does, a name is only grouped with one whose full spoken form matches.
+  claim result.size == names.count()
+  claim every position, first in result {
+    first == position or speech.sound_alike(names.at(first), names.at(position), rules)
+  }
+
+  var table = FlatTable.new(names.count()), firsts = List<u32>()
+  for position in 0..names.count() {
+    name = names.at(position)
+    first = table.find_or_add(
+      hash(name),
+      position,
+      stored => speech.sound_alike(names.at(stored), name, rules),
+    )
+
+    firsts.push(u32(first))
+  }
+
+  firsts
+}
