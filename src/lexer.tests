@@ -1,0 +1,79 @@
+fn names(source: Str, language: Language) -> Text {
+  var found = List<Text>()
+  each_name(source, language, (name, _) => found.push(name))
+  found.join(" ")
+}
+
+test "a file's extension gives its language" {
+  expect Language.of_file("src/a.test.TS") is :javascript
+  expect Language.of_file(each("Makefile", "a.", "a.c/b", "c")) is :unknown
+}
+
+test "numbers aren't names" {
+  expect names("x1 = 0xFF + 1e5 + 1_000u8 - _y", :c) == "x1 _y"
+  expect names("größe→名前 «a»", :go) == "größe 名前 a"
+}
+
+test "in an unknown language every word counts" {
+  expect names(`a // b "c" # d`, :unknown) == "a b c d"
+}
+
+test "comments and strings are passed over" {
+  language = each(Language.c, :csharp, :go, :java, :javascript, :rust)
+  expect names("a // no \"\nb /* no\n * no */ c", language) == "a b c"
+  expect names(`a "no \" // no \\" b '"' c '\'' d '\u{e9}' e 'é' f`, language) == "a b c d e f"
+  expect names("a / b / c", language) == "a b c"
+}
+
+test "a string that isn't closed ends with its line, unless that's escaped" {
+  expect names("a \"no\nb \"no\\\nno\\\r\nno\" c", :c) == "a b c"
+  expect names("a /* no", :c) == "a" and names("a \"no\\", :c) == "a"
+}
+
+test "each language's own strings" {
+  expect names(`a L"no" R"(no " no)" 1'000'000 b return"no"`, :c) == "a b return"
+  expect names("a @\"no\\\" b \"\"\"no\n\" no\"\"\" c", :csharp) == "a b c"
+  expect names("a `no\n\\` b", :go) == "a b"
+  expect names("a \"\"\"\nno \" no\"\"\" b", :java) == "a b"
+  expect names("a 'no no' `no\nno` b(/no'\\/\"/) c", :javascript) == "a b c"
+  expect names("a # no\nb rb'no\\'' '''no\n'no''' c // d", :python) == "a b c d"
+  expect names("a \"no\nno\" r#\"no\"no\\\"# b'x' r#b /* /* no */ no */ c", :rust) == "a r b c"
+  expect names("a `no\"` b // no", :stet) == "a b"
+}
+
+test "a Rust lifetime doesn't open a string" {
+  expect names("f<'a, 'b>(x: &'a T)", :rust) == "f a b x a T"
+}
+
+table Token | text: Str {
+  word      | "a"
+  prefix    | "r"
+  format    | "f"
+  wide      | "é"
+  symbol    | "→"
+  digit     | "1"
+  double    | "\""
+  single    | "'"
+  backtick  | "`"
+  backslash | "\\"
+  slash     | "/"
+  star      | "*"
+  hash      | "#"
+  dollar    | "$"
+  colon     | ":"
+  open      | "\{"
+  close     | "}"
+  newline   | "\n"
+}
+
+test "any text gives names that are where they're said to be, in order" (
+  tokens: List<Token>,
+  language: Language,
+) {
+  source = tokens.map(token => token.text).join("")
+  var previous_end = 0
+  each_name(source, language, (name, at) => {
+    expect pieces.is_name(name) and at >= previous_end and source[at..].starts_with(name)
+    previous_end = at + name.size
+  })
+}

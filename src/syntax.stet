@@ -1,0 +1,146 @@
+// What each language's comments and strings look like. That's all it takes to tell names from
+// prose.
+
+pub table Language | extensions: Str {
+  c                | "c h cc cpp cxx hh hpp"
+  csharp           | "cs"
+  go               | "go"
+  java             | "java"
+  javascript       | "js jsx mjs cjs ts tsx mts cts"
+  python           | "py pyi"
+  rust             | "rs"
+  stet             | "stet tests"
+  // Every word counts as a name.
+  unknown          | ""
+}
+
+pub fn Language.of_file(path: Str) -> Language {
+  (_, some(extension)) = path.cut_last('.') else return :unknown
+  wanted = extension.lower_ascii()
+  Language.all.first_where(language => language.extensions.words().has(wanted)) else :unknown
+}
+
+pub type Extent =
+  // If it's any longer, its opening is only punctuation, as in a Rust lifetime.
+  | one_char
+  // If it isn't closed, it ends with its line.
+  | one_line
+  // The same, but only where a value is due. Elsewhere its opening is an operator.
+  | operand
+  | many_lines
+  | nesting
+
+// A comment, a string or some other stretch of text whose words aren't names.
+pub data Span {
+  open: Text,
+  close: Text,
+  extent: Extent,
+  has_escapes: Bool,
+  // The bytes inside the span that need a closer look.
+  stops: AsciiSet,
+}
+
+pub data Syntax {
+  // The first one that matches wins, so longer openings come first.
+  spans: List<Span>,
+  // These open with a name that runs into a quote, as in r"…".
+  prefixed_spans: List<Span> = [],
+}
+
+const syntaxes: List<Syntax> = Language.all.map(language => describe(language))
+
+pub fn of(language: Language) -> read Syntax { syntaxes[Int(language)] }
+
+fn span(open: Str, close: Str, extent: Extent, has_escapes: Bool) -> Span {
+  stops = ascii_set_where(byte => {
+    byte == close[0]
+      or (byte == '\\' and has_escapes)
+      or (byte == '\n' and extent is :one_char | :one_line | :operand)
+      or (byte == open[0] and extent is :nesting)
+  })
+
+  Span { open, close, extent, has_escapes, stops }
+}
+
+fn raw(open: Str, close: Str, extent: Extent = :many_lines) -> Span {
+  span(open, close, extent, has_escapes: false)
+}
+
+fn quoted(quote: Str, extent: Extent, prefix: Str = "") -> Span {
+  span("{prefix}{quote}", quote, extent, has_escapes: true)
+}
+
+fn describe(language: Language) -> Syntax {
+  line_comment = raw("//", "\n")
+  block_comment = raw("/*", "*/")
+  char = quoted("'", :one_char)
+  string = quoted(`"`, :one_line)
+  text_block = quoted(`"""`, :many_lines)
+  match language {
+    :c => Syntax { spans: [line_comment, block_comment, string, char], prefixed_spans: c_strings() }
+    :csharp => Syntax {
+      spans: [line_comment, block_comment, raw(`"""`, `"""`), raw(`@"`, `"`), string, char],
+    }
+    :go => Syntax { spans: [line_comment, block_comment, string, char, raw("`", "`")] }
+    :java => Syntax { spans: [line_comment, block_comment, text_block, string, char] }
+    :javascript => Syntax {
+      spans: [
+        line_comment,
+        block_comment,
+        quoted("/", :operand),
+        string,
+        quoted("'", :one_line),
+        quoted("`", :many_lines),
+      ],
+    }
+    :python => Syntax {
+      spans: python_strings("") + [raw("#", "\n")],
+      prefixed_spans: python_prefixes.words().list().flat_map(prefix => python_strings(prefix)),
+    }
+    :rust => Syntax {
+      spans: [line_comment, raw("/*", "*/", :nesting), quoted(`"`, :many_lines), char],
+      prefixed_spans: rust_strings(),
+    }
+    :stet => Syntax { spans: [line_comment, text_block, string, char, raw("`", "`")] }
+    :unknown => Syntax { spans: [] }
+  }
+}
+
+fn c_strings() -> List<Span> {
+  var spans: List<Span> = [raw(`R"(`, `)"`)]
+  for prefix in "L u U u8".words() {
+    spans.push(quoted(`"`, :one_line, prefix))
+    spans.push(quoted("'", :one_char, prefix))
+  }
+
+  spans
+}
+
+const python_prefixes = "r R b B u U f F rb br rf fr Rb bR RB BR rB Br Rf fR RF FR rF Fr"
+
+// Even in a raw string, a backslash keeps the quote after it from ending the string.
+fn python_strings(prefix: Str) -> List<Span> {
+  [
+    quoted(`"""`, :many_lines, prefix),
+    quoted("'''", :many_lines, prefix),
+    quoted(`"`, :one_line, prefix),
+    quoted("'", :one_line, prefix),
+  ]
+}
+
+fn rust_strings() -> List<Span> {
+  var spans: List<Span> = [
+    quoted(`"`, :many_lines, "b"),
+    quoted(`"`, :many_lines, "c"),
+    quoted("'", :one_char, "b"),
+  ]
+
+  for prefix in "r br cr".words() {
+    for count in 0..=6 {
+      hashes = "#".repeat(count)
+      spans.push(raw("{prefix}{hashes}\"", "\"{hashes}"))
+    }
+  }
+
+  spans
+}
