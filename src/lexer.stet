@@ -1,46 +1,76 @@
 // Finds the names in a source file, passing over its comments, strings and numbers.
 import ./pieces
-import ./syntax { Language, Span }
+import ./syntax { Interpolation, Language, Span, Syntax }
 
 const ascii_name_bytes = ascii_set_where(byte => byte.is_letter() or byte.is_digit() or byte == '_')
 const blanks = ascii_set(" \t\r\n")
 const before_operand = ascii_set("(,=:[!&|?;")
 
+// Code inside a string. `depth` counts the brackets that are open in it.
+type Hole { string: read Span, style: Interpolation, depth: Int = 0 }
+
+type Lexer { source: [u8], syntax: read Syntax, at: Size = 0, holes: List<Hole> = [] }
+
 // Calls `visit` with each name and the offset where it starts.
 pub fn each_name(source: Str, language: Language, visit: fn(Str, Size)) {
-  rules = syntax.of(language)
-  openers = ascii_set_where(byte => rules.spans.any(span => span.open[0] == byte))
-  var at = 0
-  while at < source.size {
-    (kind, next) = pieces.kind_at(source, at)
+  var lexer = Lexer { source: source.bytes, syntax: syntax.of(language) }
+  while lexer.at < source.size {
+    start = lexer.at
+    (kind, next) = pieces.kind_at(source, start)
     if kind is :other {
-      at = if source[at] == '\\' and source.get(next) is '/' | '"' | '\'' | '`' {
-        next + 1
-      } else if openers.has(source[at]) {
-        skip_span(source, at, rules.spans) else next
-      } else {
-        next
-      }
-
+      if not lexer.skip_punctuation() { lexer.at = next }
       continue
     }
 
     end = pieces.name_end(source, source.bytes.skip(next, ascii_name_bytes))
-    if source.get(end) is '"' | '\'' | '#'
-        and skip_span(source, at, rules.prefixed_spans) is some(after) {
-      at = after
+    if source.get(end) is '"' | '\'' | '#' and lexer.skip_span(lexer.syntax.prefixed_spans) {
       continue
     }
 
-    if kind is not :digit { visit(source[at..end], at) }
-    at = end
+    if kind is not :digit { visit(source[start..end], start) }
+    lexer.at = end
   }
 }
 
-// If one of the spans opens at `at`, returns where it ends.
-fn skip_span(source: Str, at: Size, spans: [Span]) -> Size? {
-  span = try spans.first_where(span => opens_at(source.bytes, at, span))
-  span_end(source.bytes, at + span.open.size, span)
+// Returns false if the character here starts nothing longer.
+fn Lexer.skip_punctuation(edit self) -> Bool {
+  if @leave_hole() { return true }
+
+  // This limits the damage from a regular expression that wasn't recognized.
+  if @source[@at] == '\\' and @source.get(@at + 1) is '/' | '"' | '\'' | '`' {
+    @at += 2
+    return true
+  }
+
+  @skip_span(@syntax.spans)
+}
+
+// Counts brackets in the innermost hole. If the hole ends here, goes on with its string.
+fn Lexer.leave_hole(edit self) -> Bool {
+  edit hole = @holes.last() else return false
+  byte = @source[@at]
+  starts_format = byte == ':' or (byte == '!' and @source.get(@at + 2) is ':' | '}')
+  if hole.depth == 0 and (byte == '}' or (hole.style.has_format and starts_format)) {
+    string = hole.string
+    _ = @holes.pop()
+    @at += 1
+    @skip_inside(string)
+    return true
+  }
+
+  if byte is '(' | '[' | '{' { hole.depth += 1 }
+  if byte is ')' | ']' | '}' and hole.depth > 0 { hole.depth -= 1 }
+  false
+}
+
+// Returns false if none of the spans opens here.
+fn Lexer.skip_span(edit self, spans: [Span]) -> Bool {
+  from spans
+
+  span = spans.first_where(span => opens_at(@source, @at, span)) else return false
+  @at += span.open.size
+  @skip_inside(span)
+  true
 }
 
 fn opens_at(source: [u8], at: Size, span: Span) -> Bool {
@@ -60,26 +90,40 @@ fn opens_at(source: [u8], at: Size, span: Span) -> Bool {
   }
 }
 
-fn span_end(source: [u8], from: Size, span: Span) -> Size {
-  var at = from, depth = 1
-  while at < source.size {
-    at += source[at..].find_in(span.stops) else break
-    rest = source[at..]
+// Moves past the end of the span, or into the next hole in it.
+fn Lexer.skip_inside(edit self, span: read Span) {
+  from span
+
+  var depth = 1
+  while @at < @source.size {
+    @at += @source[@at..].find_in(span.stops) else break
+    rest = @source[@at..]
     if rest.starts_with(span.close) {
-      at += span.close.size
+      @at += span.close.size
       depth -= 1
-      if depth == 0 { return at }
+      if depth == 0 { return }
     } else if rest[0] == '\n' {
-      return at
+      return
     } else if rest[0] == '\\' {
-      at += if rest.starts_with("\\\r\n") { 3 } else { 2 }
+      @at += escape_size(rest, span)
+    } else if span.interpolation is :formatted and rest.starts_with("\{\{") {
+      @at += 2
+    } else if span.interpolation is some(style) and rest.starts_with(style.open) {
+      @at += style.open.size
+      @holes.push(Hole { string: span, style })
+      return
     } else if span.extent is :nesting and rest.starts_with(span.open) {
-      at += span.open.size
+      @at += span.open.size
       depth += 1
     } else {
-      at += 1
+      @at += 1
     }
   }
 
-  source.size
+  @at = @source.size
+}
+
+fn escape_size(escape: [u8], span: Span) -> Size {
+  if escape.starts_with("\\\r\n") { return 3 }
+  if span.interpolation is :formatted and escape.starts_with("\\\{") { 1 } else { 2 }
 }

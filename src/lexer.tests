@@ -41,6 +41,14 @@ test "each language's own strings" {
   expect names("a `no\"` b // no", :stet) == "a b"
 }
 
+test "code inside a string is code" {
+  expect names("`no $\{a(\{b: `no $\{c}`})} no \{no} \\$\{no}` d", :javascript) == "a b c d"
+  expect names(`f"no {a[b:c]!r:#x} {{no}} {d != e:{g}d}" "{no}" rf'\{{no}}' h`, :python)
+    == "a b c d e g h"
+  expect names(`$"no {a:no} {{no}}" $@"\{b}\" "{no}" c`, :csharp) == "a b c"
+  expect names(`"no {a("no {b}")} \{no}" c`, :stet) == "a b c"
+}
+
 test "a Rust lifetime doesn't open a string" {
   expect names("f<'a, 'b>(x: &'a T)", :rust) == "f a b x a T"
 }

@@ -30,12 +30,20 @@ pub type Extent =
   | many_lines
   | nesting
 
+// How code is put inside a string. With a format, the code ends at a colon, and {{ is only a brace.
+pub table Interpolation | open: Str | has_format: Bool {
+  braces                | "\{"      | false
+  dollar_braces         | "$\{"     | false
+  formatted             | "\{"      | true
+}
+
 // A comment, a string or some other stretch of text whose words aren't names.
 pub data Span {
   open: Text,
   close: Text,
   extent: Extent,
   has_escapes: Bool,
+  interpolation: Interpolation? = none,
   // The bytes inside the span that need a closer look.
   stops: AsciiSet,
 }
@@ -70,6 +78,11 @@ fn quoted(quote: Str, extent: Extent, prefix: Str = "") -> Span {
   span("{prefix}{quote}", quote, extent, has_escapes: true)
 }
 
+fn Span.interpolating(self, style: Interpolation) -> Span {
+  stops = ascii_set_where(byte => @stops.has(byte) or byte == style.open[0])
+  Span { ..self, interpolation: style, stops }
+}
+
 fn describe(language: Language) -> Syntax {
   line_comment = raw("//", "\n")
   block_comment = raw("/*", "*/")
@@ -79,7 +92,18 @@ fn describe(language: Language) -> Syntax {
   match language {
     :c => Syntax { spans: [line_comment, block_comment, string, char], prefixed_spans: c_strings() }
     :csharp => Syntax {
-      spans: [line_comment, block_comment, raw(`"""`, `"""`), raw(`@"`, `"`), string, char],
+      spans: [
+        line_comment,
+        block_comment,
+        raw(`"""`, `"""`),
+        raw(`@"`, `"`),
+        raw(`$"""`, `"""`).interpolating(:formatted),
+        raw(`$@"`, `"`).interpolating(:formatted),
+        raw(`@$"`, `"`).interpolating(:formatted),
+        quoted(`"`, :one_line, "$").interpolating(:formatted),
+        string,
+        char,
+      ],
     }
     :go => Syntax { spans: [line_comment, block_comment, string, char, raw("`", "`")] }
     :java => Syntax { spans: [line_comment, block_comment, text_block, string, char] }
@@ -90,7 +114,7 @@ fn describe(language: Language) -> Syntax {
         quoted("/", :operand),
         string,
         quoted("'", :one_line),
-        quoted("`", :many_lines),
+        quoted("`", :many_lines).interpolating(:dollar_braces),
       ],
     }
     :python => Syntax {
@@ -101,7 +125,15 @@ fn describe(language: Language) -> Syntax {
       spans: [line_comment, raw("/*", "*/", :nesting), quoted(`"`, :many_lines), char],
       prefixed_spans: rust_strings(),
     }
-    :stet => Syntax { spans: [line_comment, text_block, string, char, raw("`", "`")] }
+    :stet => Syntax {
+      spans: [
+        line_comment,
+        text_block.interpolating(:braces),
+        string.interpolating(:braces),
+        char,
+        raw("`", "`"),
+      ],
+    }
     :unknown => Syntax { spans: [] }
   }
 }
@@ -120,12 +152,18 @@ const python_prefixes = "r R b B u U f F rb br rf fr Rb bR RB BR rB Br Rf fR RF 
 
 // Even in a raw string, a backslash keeps the quote after it from ending the string.
 fn python_strings(prefix: Str) -> List<Span> {
-  [
+  spans: List<Span> = [
     quoted(`"""`, :many_lines, prefix),
     quoted("'''", :many_lines, prefix),
     quoted(`"`, :one_line, prefix),
     quoted("'", :one_line, prefix),
   ]
+
+  if prefix.lower_ascii().has('f') {
+    spans.map(span => span.interpolating(:formatted))
+  } else {
+    spans
+  }
 }
 
 fn rust_strings() -> List<Span> {
