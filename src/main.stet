@@ -1,31 +1,52 @@
-// soundalike [--rules FILE]
+// soundalike [--rules FILE] PATH...
 import cli
 import io
 import system
+import ./clashes
+import ./project
+import ./report
 import ./rules { BadRule, Rules }
+import ./sources
 
 // Finds names in source files that a screen reader would speak identically.
 data Options {
+  paths: Paths,      // source files
   rules: cli.File?,  // your pronunciation rules
 }
 
-Options is cli.Cli { rules as "-r --rules FILE" }
+type Paths = List<cli.File> where it.size > 0
 
+Options is cli.Cli { paths as "PATH", rules as "-r --rules FILE" }
+
+const exit_clashes: u8 = 1
 const exit_trouble: u8 = 2
 
 fn complain(message: Str) -> u8 {
   io.report(exit_trouble, "soundalike: {system.unquoted_line(message)}")
 }
 
+fn run(options: Options) -> u8 {
+  rules = Rules.parse(if options.rules is some(file) { io.read_text(file.path()) } else { "" })
+  scanned = project.scan(sources.list(options.paths.map(file => file.path())))
+  for trouble in scanned.troubles { _ = complain("left out {trouble.name}: {trouble.reason}") }
+  if scanned.files.is_empty() { return complain("no source files were read") }
+
+  found = clashes.find(scanned.names, rules)
+  io.with_stdout(add => {
+    add(report.summary(found.size, scanned.names.count(), scanned.files.size))
+    for index, clash in found { add(report.paragraph(index + 1, clash, rules)) }
+  })
+
+  if not scanned.troubles.is_empty() { return exit_trouble }
+  if found.is_empty() { 0 } else { exit_clashes }
+}
+
 fn main() -> u8 {
   options = cli.read<Options>("soundalike") catch e { return cli.report(e) }
-  file = options.rules else return 0
-  _ = Rules.parse(io.read_text(file.path())) catch e {
-    return match e {
+  run(options) catch e {
+    match e {
       BadRule(bad) => complain("line {bad.line_number} of the rules: {bad.problem.advice}")
       io.Error(error) => complain(error.unquoted())
     }
   }
-
-  0
 }

@@ -1,5 +1,5 @@
 // These tests run the real main on a simulated machine.
-import server/scenarios { CommandResult, run_command }
+import server/scenarios { CommandResult, run_command, start_command }
 
 fn with_files(files: [(Str, [u8])], scene: fn()) {
   scenarios.run(main, autostart: false, files: files, scene)
@@ -11,8 +11,53 @@ fn refusal(message: Str) -> CommandResult {
 
 test "rules that are missing or wrong stop the run" with scenarios {
   with_files([("bad", "word a = b\nword c")], () => {
-    expect run_command("-r missing") == refusal("missing: no such file or folder")
-    expect run_command("-r bad")
+    expect run_command("-r missing a.c") == refusal("missing: no such file or folder")
+    expect run_command("-r bad a.c")
       == refusal("line 2 of the rules: a rule needs an equals sign, as in: word cfg = config")
+  })
+}
+
+test "a clash is reported in sentences" with scenarios {
+  with_files([("a.py", "cfg_path = 1\n\nconfigPath = 2\n"), ("mine", "word cfg = config")], () => {
+    expect run_command("a.py")
+      == CommandResult { stdout: "Found no clashes among 2 names in 1 file.\n" }
+    expected = """
+      Found 1 clash among 2 names in 1 file.
+
+      Clash 1: 2 names sound like "config path".
+      cfg_path is written: c f g, underscore, path.
+      configPath is written: config, cap path.
+
+      """
+    expect run_command("--rules mine a.py") == CommandResult { exit_code: 1, stdout: expected }
+  })
+}
+
+test "a file that can't be read is named, and the others are still scanned" with scenarios {
+  with_files([("a.c", "x"), ("wide.c", [0xff, 0xfe, 'x', 0])], () => {
+    expect run_command("gone.c wide.c a.c") == CommandResult {
+      exit_code: 2,
+      stdout: "Found no clashes among 1 name in 1 file.\n",
+      stderr: "soundalike: left out gone.c: no such file or folder\n"
+        + "soundalike: left out wide.c: it's binary or UTF-16, and not UTF-8 text\n",
+    }
+
+    expect run_command("gone.c").stdout == ""
+  })
+}
+
+test "a file that's named twice is scanned once, and bytes that aren't UTF-8 separate names"
+    with scenarios {
+  with_files([("a.c", ['x', 0xe9, 'y'])], () => {
+    expect run_command("a.c ./a.c")
+      == CommandResult { stdout: "Found no clashes among 2 names in 1 file.\n" }
+  })
+}
+
+test "a reader that goes away ends the tool with 141" with scenarios {
+  with_files([("a.c", "x")], () => {
+    process = start_command("a.c")
+    process.close_output()
+    expect process.wait_for_exit(1m) == 141
   })
 }

@@ -85,6 +85,20 @@ fn capitals_end(name: Str, from: Int) -> Int {
   }
 }
 
+pub type Shape = underscore | capitalized | all_capitals | digits | small
+
+// A single capital counts as capitalized.
+pub fn shape(piece: Str) -> Shape {
+  (kind, second) = kind_at(piece, 0)
+  match kind {
+    :capital => if kind_at(piece, second).0 is :capital { :all_capitals } else { :capitalized }
+    :small => :small
+    :digit => :digits
+    :underscore => :underscore
+    :other => panic("the piece comes from a name")
+  }
+}
+
 // Returns the character as it's heard, which is without its case.
 pub inline fn fold(char: Char) -> Char {
   if Int(char) < 128 { char.lower_ascii() } else { unicode.lower_char(unicode.fold_char(char)) }
