@@ -1,0 +1,96 @@
+import ./clashes
+import ./model
+import ./rules { Rules }
+
+// Each file is a folder and a text.
+fn ranked(files: [(Text, Text)]) -> List<Located> {
+  names = Spellings.of(files.flat_map(file => file.1.words().list()))
+  watchlist = Watchlist.new(clashes.find(names, Rules.parse("")))
+  var survey = Survey.new(watchlist)
+  for index, (_, text) in files {
+    survey.add(watchlist, watchlist.survey(index, text, :unknown))
+  }
+
+  var located = survey.locate(watchlist, files.map(file => file.0[..]))
+  rank(edit located)
+  located
+}
+
+fn outline(clash: Located) -> Text {
+  clash.mentions.map(each => "{each.name}@{each.place.file}:{each.place.line}").join(" ")
+}
+
+test "the nearest pair is found, and not just the first" {
+  [clash] = ranked([("", "a_b\n\n\n\naB\n\n\nAb A_B\n\naB")]) else panic("there's one clash")
+  expect clash.distance == :lines(2) and outline(clash) == "A_B@0:8 aB@0:10 a_b@0:1"
+}
+
+test "a clash within a file comes first, however far apart it is" {
+  found = ranked([("/p", "a b"), ("/p/q/r", "B"), ("/p", "A c{"\n".repeat(500)}C")])
+  expect found.map(clash => clash.distance) == [:lines(500), :folders(0), :folders(2)]
+  expect found.map(clash => outline(clash)) == ["c@2:1 C@2:501", "a@0:1 A@2:1", "b@0:1 B@1:1"]
+}
+
+test "a folder isn't near another because their names start alike" {
+  expect ranked([("/p/ab", "a"), ("/p/abc", "A")])[0].distance == :folders(2)
+}
+
+table Word | text: Str {
+  small_a  | "a "
+  upper_a  | "A "
+  hidden_a | "_a "
+  small_b  | "b "
+  upper_b  | "B "
+  newline  | "\n"
+}
+
+type Folder = List<Bool> where it.size <= 3
+type Line = List<Word> where it.size <= 2
+type Lines = List<Line> where it.size <= 3
+type Files = List<(Folder, Lines)> where it.size <= 6
+
+// Returns whether the two are in different files, and how far apart they are.
+fn plain_distance(first: Place, second: Place, files: Files) -> (Bool, Int) {
+  if first.file == second.file { return (false, (first.line - second.line).abs()) }
+  (one, other) = (files[first.file].0, files[second.file].0)
+  var shared = 0
+  while shared < min(one.size, other.size) and one[shared] == other[shared] { shared += 1 }
+  (true, one.size + other.size - 2 * shared)
+}
+
+test "it agrees with trying every pair" (files: Files) {
+  texts: List<(Text, Text)> = files.map(((folder, lines)) => {
+    text = lines.map(line => line.map(word => word.text).join("")).join("\n")
+    (folder.map(turn => "/{turn}").join(""), text)
+  })
+
+  var all = List<Mention>()
+  for file, (_, text) in texts {
+    for index, line in text.lines() {
+      for name in line.words() {
+        all.push(Mention { name, place: Place { file, line: index + 1 } })
+      }
+    }
+  }
+
+  found = ranked(texts)
+  expect found.map(clash => clash.mentions.map(each => each.name).sorted()).sorted()
+    == model.clashes(all.map(each => each.name), "")
+
+  var distances = List<(Bool, Int)>()
+  for clash in found {
+    distance = plain_distance(clash.mentions[0].place, clash.mentions[1].place, files)
+    distances.push(distance)
+    expect clash.distance
+      == if distance.0 { Distance.folders(distance.1) } else { :lines(distance.1) }
+    expect clash.mentions.all(mention => all.has(mention))
+    own = all.filter(each => clash.mentions.any(mention => mention.name == each.name))
+    for one in own {
+      for other in own.filter(each => each.name != one.name) {
+        expect distance <= plain_distance(one.place, other.place, files)
+      }
+    }
+  }
+
+  expect distances.is_sorted()
+}
