@@ -6,7 +6,7 @@ import ./clashes
 import ./project
 import ./report
 import ./rules { BadRule, Rules }
-import ./sources
+import ./sources { Trouble }
 
 // Finds names in source files that a screen reader would speak identically.
 data Options {
@@ -32,9 +32,11 @@ fn run(options: Options) -> u8 {
   if scanned.files.is_empty() { return complain("no source files were read") }
 
   found = clashes.find(scanned.names, rules)
+  located = scanned.locate(found)
+  file_names = scanned.files.map(file => file.source.name[..])
   io.with_stdout(add => {
     add(report.summary(found.size, scanned.names.count(), scanned.files.size))
-    for index, clash in found { add(report.paragraph(index + 1, clash, rules)) }
+    for index, clash in located { add(report.paragraph(index + 1, clash, file_names, rules)) }
   })
 
   if not scanned.troubles.is_empty() { return exit_trouble }
@@ -46,6 +48,7 @@ fn main() -> u8 {
   run(options) catch e {
     match e {
       BadRule(bad) => complain("line {bad.line_number} of the rules: {bad.problem.advice}")
+      Trouble(trouble) => complain("couldn't finish with {trouble.name}: {trouble.reason}")
       io.Error(error) => complain(error.unquoted())
     }
   }

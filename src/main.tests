@@ -24,9 +24,9 @@ test "a clash is reported in sentences" with scenarios {
     expected = """
       Found 1 clash among 2 names in 1 file.
 
-      Clash 1: 2 names sound like "config path".
-      cfg_path is written: c f g, underscore, path.
-      configPath is written: config, cap path.
+      Clash 1: 2 names sound like "config path", 2 lines apart in a.py.
+      cfg_path, on line 1, is written: c f g, underscore, path.
+      configPath, on line 3, is written: config, cap path.
 
       """
     expect run_command("--rules mine a.py") == CommandResult { exit_code: 1, stdout: expected }

@@ -1,5 +1,6 @@
 // Words the results as plain sentences, to be read aloud.
-import ./clashes { Clash }
+import printf
+import ./nearness { Located }
 import ./pieces
 import ./rules { Rules }
 import ./speech
@@ -10,13 +11,35 @@ pub fn summary(clash_count: Size, name_count: Size, file_count: Size) -> Text {
   "Found {found} among {names} in {file_count.with_noun("file", "files")}.\n"
 }
 
-pub fn paragraph(number: Int, clash: Clash, rules: Rules) -> Text {
-  spoken = speech.text(clash[0], rules)
+pub fn paragraph(number: Int, clash: Located, file_names: [Str], rules: Rules) -> Text {
+  spoken = speech.text(clash.mentions[0].name, rules)
   sound = if spoken.is_empty() { "are silent" } else { "sound like \"{spoken}\"" }
-  var text = "\nClash {number}: {clash.size} names {sound}.\n"
-  for name in clash { text.add("{name} is written: {description(name, rules)}.\n") }
+  home = clash.mentions[0].place.file
+  var text = "\nClash {number}: {clash.mentions.size} names {sound}, "
+  text.add("{nearness(clash, printable(file_names[home]))}.\n")
+  for mention in clash.mentions {
+    place = mention.place
+    is_home = clash.distance is :lines(_) and place.file == home
+    file = if is_home { "" } else { " of {printable(file_names[place.file])}" }
+    text.add("{mention.name}, on line {place.line}{file}, ")
+    text.add("is written: {description(mention.name, rules)}.\n")
+  }
+
   text
 }
+
+fn nearness(clash: Located, file_name: Str) -> Text {
+  subject = if clash.mentions.size > 2 { "with the nearest two " } else { "" }
+  subject + match clash.distance {
+    :lines(0) => "on the same line of {file_name}"
+    :lines(count) => "{count.with_noun("line")} apart in {file_name}"
+    :folders(0) => "in different files of one folder"
+    :folders(count) => "in files {count.with_noun("folder")} apart"
+  }
+}
+
+// A file's name could otherwise add lines to the report, or send commands to the terminal.
+fn printable(file_name: Str) -> Text { printf.replace_control_chars(file_name) }
 
 // The names in a clash sound the same in the report too, so each is described in words that don't.
 // A piece that a rule would turn into something else is given letter by letter.

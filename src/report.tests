@@ -1,4 +1,5 @@
 import ./model
+import ./nearness { Distance, Mention, Place }
 
 test "a description says what the name's sound leaves out" {
   rules = Rules.parse("word cfg = config\nname iOS = apple")
@@ -18,6 +19,32 @@ test "different spellings have different descriptions" (
   expect heard.size == names.size
 }
 
-test "names with no words are called silent" {
-  expect paragraph(1, ["_", "__"], Rules.parse("")).contains("2 names are silent")
+fn worded(distance: Distance, mentions: [(Str, Size, Size)]) -> List<Text> {
+  clash = Located {
+    distance,
+    mentions: mentions.map(((name, file, line)) => Mention { name, place: Place { file, line } }),
+  }
+
+  paragraph(7, clash, ["a.c", "b\n.c"], Rules.parse("")).trim().lines().map(line => "{line}")
+}
+
+test "a clash within a file names other files only for its other spellings" {
+  expect worded(:lines(1), [("x", 0, 3), ("X", 0, 4), ("_x", 1, 9)]) == [
+    "Clash 7: 3 names sound like \"x\", with the nearest two 1 line apart in a.c.",
+    "x, on line 3, is written: x.",
+    "X, on line 4, is written: cap x.",
+    "_x, on line 9 of b\u{fffd}.c, is written: underscore, x.",
+  ]
+}
+
+test "a clash across files names each file" {
+  expect worded(:folders(2), [("_", 0, 1), ("__", 1, 1)])[..2] == [
+    "Clash 7: 2 names are silent, in files 2 folders apart.",
+    "_, on line 1 of a.c, is written: underscore.",
+  ]
+}
+
+test "no distance is given as zero" {
+  expect worded(:lines(0), [("x", 0, 1), ("X", 0, 1)])[0].ends_with("on the same line of a.c.")
+  expect worded(:folders(0), [("x", 0, 1), ("X", 1, 1)])[0].ends_with("files of one folder.")
 }

@@ -2,8 +2,9 @@
 import io
 import ./syntax { Language }
 
-// `name` is the file's path as the user knows it.
-pub data Source { path: Path, name: Text, language: Language }
+// `name` is the file's path as the user knows it. `folder` is absolute and has no links in it, so
+// that distances don't depend on how paths were typed.
+pub data Source { path: Path, name: Text, folder: Text, language: Language }
 
 // Why a file or a folder was left out.
 pub data Trouble { name: Text, reason: Text }
@@ -15,13 +16,18 @@ pub fn list(paths: [Path]) -> Listing {
   var listing = Listing {}, seen = Set<(Int, Int)>()
   for path in paths {
     name = path.display()
-    stat = regular_file(path) catch trouble {
-      listing.troubles.push(trouble)
+    (stat, real_path) = (regular_file(path), io.real_path(path)) catch e {
+      listing.troubles.push(trouble(name, e))
       continue
     }
 
     if seen.add((stat.device, stat.inode)) {
-      listing.sources.push(Source { path, name, language: Language.of_file(name) })
+      listing.sources.push(Source {
+        path,
+        name,
+        folder: real_path.cut_last('/').0,
+        language: Language.of_file(name),
+      })
     }
   }
 
@@ -30,9 +36,8 @@ pub fn list(paths: [Path]) -> Listing {
 
 // Files are read twice, which a pipe can't be.
 fn regular_file(path: Path) -> io.Stat {
-  found = io.stat(path) catch e { fail trouble(path.display(), e) }
-  stat = found else fail trouble(path.display(), io.error(path, :missing))
-  if stat.kind is not :file { fail trouble(path.display(), io.error(path, :not_file)) }
+  stat = io.stat(path) else fail io.error(path, :missing)
+  if stat.kind is not :file { fail io.error(path, :not_file) }
   stat
 }
 
