@@ -10,7 +10,7 @@ import ./sources { Trouble }
 
 // Finds names in source files that a screen reader would speak identically.
 data Options {
-  paths: Paths,      // source files
+  paths: Paths,      // source files, or folders to search for them
   rules: cli.File?,  // your pronunciation rules
 }
 

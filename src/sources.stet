@@ -9,36 +9,56 @@ pub data Source { path: Path, name: Text, folder: Text, language: Language }
 // Why a file or a folder was left out.
 pub data Trouble { name: Text, reason: Text }
 
-pub data Listing { sources: List<Source> = [], troubles: List<Trouble> = [] }
+// `seen` has each listed file's device and inode, so a file that's reached twice is listed once.
+pub type Listing {
+  pub readonly sources: List<Source> = [],
+  pub readonly troubles: List<Trouble> = [],
+  seen: Set<(Int, Int)> = Set(),
+}
 
-// A file that's reached twice is listed once.
 pub fn list(paths: [Path]) -> Listing {
-  var listing = Listing {}, seen = Set<(Int, Int)>()
+  var listing = Listing {}
   for path in paths {
-    name = path.display()
-    (stat, real_path) = (regular_file(path), io.real_path(path)) catch e {
-      listing.troubles.push(trouble(name, e))
-      continue
-    }
-
-    if seen.add((stat.device, stat.inode)) {
-      listing.sources.push(Source {
-        path,
-        name,
-        folder: real_path.cut_last('/').0,
-        language: Language.of_file(name),
-      })
-    }
+    listing.add_path(path) catch e { listing.troubles.push(trouble(path.display(), e)) }
   }
 
   listing
 }
 
-// Files are read twice, which a pipe can't be.
-fn regular_file(path: Path) -> io.Stat {
+fn Listing.add_path(edit self, path: Path) {
   stat = io.stat(path) else fail io.error(path, :missing)
+  if stat.kind is :folder { return @add_folder(path) }
+
+  // Files are read twice, which a pipe can't be.
   if stat.kind is not :file { fail io.error(path, :not_file) }
-  stat
+  @add_file(path, path.display(), io.real_path(path), stat)
+}
+
+// Takes the files in known languages, apart from hidden ones and links.
+fn Listing.add_folder(edit self, top: Path) {
+  real_top = io.real_path(top)
+  shown_top = top.display()
+  prefix = if shown_top == "." { "" } else { "{shown_top.trim_suffix("/")}/" }
+  entries = io.walk(
+    top,
+    enter: below => not is_hidden(below),
+    on_failure: (below, e) => @troubles.push(trouble("{prefix}{below}", e)),
+  )
+
+  for entry in entries {
+    if entry.stat.kind is not :file or is_hidden(entry.name) { continue }
+    if Language.of_file(entry.name) is :unknown { continue }
+    real_path = "{real_top.trim_suffix("/")}/{entry.name}"
+    @add_file(entry.path, "{prefix}{entry.name}", real_path, entry.stat)
+  }
+}
+
+fn is_hidden(path: Str) -> Bool { (path.cut_last('/').1 else path).starts_with(".") }
+
+fn Listing.add_file(edit self, path: Path, name: Str, real_path: Str, stat: io.Stat) {
+  if not @seen.add((stat.device, stat.inode)) { return }
+  (folder, _) = real_path.cut_last('/')
+  @sources.push(Source { path, name, folder, language: Language.of_file(name) })
 }
 
 fn trouble(name: Str, error: io.Error) -> Trouble { Trouble { name, reason: "{error.reason}" } }

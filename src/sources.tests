@@ -1,0 +1,37 @@
+import file_details
+import system { FakeDisk }
+
+fn disk_with(names: Str) -> FakeDisk {
+  var disk = FakeDisk.new()
+  for name in names.words() { disk.files[name] = [] }
+  disk
+}
+
+with Fs, Disk, FileInfo, FileControl = disk_with("p/a.c p/notes p/.b.c p/.git/c.c p/q/d.py p/z.rs")
+
+fn listed(paths: [Path]) -> Text { list(paths).sources.map(source => source.name).join(" ") }
+
+test "a folder gives its source files, without hidden ones or links" {
+  file_details.make_symlink("q", "p/link")
+  expect listed([each("p", "p/")]) == "p/a.c p/q/d.py p/z.rs"
+  expect listed(["."]) == "p/a.c p/q/d.py p/z.rs"
+}
+
+test "what's named is always taken, and only once" {
+  expect listed(["p/notes", "p/.git", "p/q/d.py", "p/q"]) == "p/notes p/.git/c.c p/q/d.py"
+}
+
+test "a file's folder doesn't depend on how its path was typed" {
+  expect list(["p/q/../a.c"]).sources[0].folder == list(["./p/"]).sources[0].folder
+}
+
+test "a folder that can't be read is named, and the rest is still listed" {
+  Fs.denied = ["p/q/d.py"]  // A folder can't be listed if an entry in it can't be looked up.
+  expect listed(["p"]) == "p/a.c p/z.rs"
+  expect list(["p"]).troubles.map(each => each.name) == ["p/q"]
+}
+
+test "so is a folder that was named" {
+  Fs.denied = ["p/q"]
+  expect list(["p"]).troubles.map(each => each.name) == ["p"]
+}
