@@ -12,6 +12,7 @@ type Scope = word | exact | name
 type Rule { scope: Scope, written: Text, said: Text }
 
 pub type Rules {
+  text: Text,
   names: Map<Text, Text>,
   exact_pieces: Map<Text, Text>,
   word_rules: List<Rule>,
@@ -52,7 +53,12 @@ pub fn Rules.parse(text: Str) -> Rules {
     )
   }
 
-  Rules { names, exact_pieces, word_rules, word_table }
+  Rules { text, names, exact_pieces, word_rules, word_table }
+}
+
+// Returns the rules as they'd be with these lines added to the end of their file.
+pub fn Rules.followed_by(self, lines: [Text]) -> Rules {
+  Rules.parse("{@text}\n{lines.join("\n")}")
 }
 
 fn parse_rule(line: Str) -> Rule {

@@ -1,0 +1,64 @@
+import ./model
+
+fn proposed(names: [Str], source: Str = "") -> List<Text> {
+  spellings = Spellings.of(names)
+  rules = Rules.parse(source)
+  propose(spellings, rules, clashes.find(spellings, rules))
+}
+
+test "the plainest spelling keeps its sound" {
+  expect proposed(["a", "b"]) == []
+  expect proposed(["MAX", "max"]) == ["name MAX = uppercase max"]
+  expect proposed(["cfg", "config"], "word cfg = config") == ["name cfg = respelled config"]
+  expect proposed(["_", "__"]) == ["name __ = underscore underscore"]
+}
+
+test "spellings that markers can't tell apart are numbered" {
+  expect proposed(["a", "b", "c"], "name a =\nname b =\nname c =")
+    == ["name b = respelled", "name c = respelled variant 2"]
+}
+
+test "the obvious override isn't proposed if another name sounds like that" {
+  expect proposed(["size", "Size", "cap_size"]) == ["name Size = capital size"]
+}
+
+test "the check refuses overrides that leave a clash, make one, or can't be read" {
+  names = Spellings.of(["a", "A", "b"])
+  rules = Rules.parse("word c = d # with no newline")
+  expect leaves_no_clash(names, rules, ["name A = cap a"])
+  expect not leaves_no_clash(names, rules, [each("", "name A = b", "name A")])
+}
+
+test "by the model, all the overrides end every clash, and no choice of them makes one" (
+  generated: List<model.Name>,
+  chosen: List<model.Rule>,
+  adopted: u64,
+) {
+  names = generated.map(name => model.spelled(name)) + ["ab", "Ab", "ab_c", "abC", "c"]
+  source = model.rules_text(chosen)
+  before = model.clashes(names, source)
+  lines = proposed(names.map(name => name[..]), source)
+  expect lines.size <= before.sum(clash => clash.size - 1)
+  expect model.clashes(names, source + lines.join("\n")) == []
+
+  var choices = copy lines, mixture = ""
+  for index, line in lines {
+    if (adopted >> (index % 64)) & 1 == 1 { mixture.add("{line}\n") }
+  }
+
+  choices.push(mixture)
+  for choice in choices {
+    for clash in model.clashes(names, source + choice) {
+      expect before.any(old_clash => clash.all(name => old_clash.has(name)))
+    }
+  }
+}
+
+test "overrides for names in any script read back" (parts: List<Char>) {
+  var name = "_"
+  for char in parts {
+    if pieces.is_name("_{char}") { name.push_char(char) }
+  }
+
+  expect proposed([name, "{name}_"]).size == 1
+}
