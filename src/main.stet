@@ -1,9 +1,11 @@
-// soundalike [--rules FILE] PATH...
+// soundalike [--rules FILE] [--overrides] PATH...
 import cli
 import io
 import system
 import ./clashes
-import ./project
+import ./nearness { Located }
+import ./overrides
+import ./project { Project }
 import ./report
 import ./rules { BadRule, Rules }
 import ./sources { Trouble }
@@ -12,6 +14,7 @@ import ./sources { Trouble }
 data Options {
   paths: Paths,      // source files, or folders to search for them
   rules: cli.File?,  // your pronunciation rules
+  overrides: Bool,   // print only the overrides, ready to add to your rules
 }
 
 type Paths = List<cli.File> where it.size > 0
@@ -32,15 +35,24 @@ fn run(options: Options) -> u8 {
   if scanned.files.is_empty() { return complain("no source files were read") }
 
   found = clashes.find(scanned.names, rules)
-  located = scanned.locate(found)
-  file_names = scanned.files.map(file => file.source.name[..])
-  io.with_stdout(add => {
-    add(report.summary(found.size, scanned.names.count(), scanned.files.size))
-    for index, clash in located { add(report.paragraph(index + 1, clash, file_names, rules)) }
-  })
+  proposed = overrides.propose(scanned.names, rules, found)
+  if options.overrides {
+    io.with_stdout(add => add(report.overrides_alone(proposed)))
+  } else {
+    print_report(scanned, rules, scanned.locate(found), proposed)
+  }
 
   if not scanned.troubles.is_empty() { return exit_trouble }
   if found.is_empty() { 0 } else { exit_clashes }
+}
+
+fn print_report(scanned: Project, rules: Rules, located: [Located], proposed: [Text]) {
+  file_names = scanned.files.map(file => file.source.name[..])
+  io.with_stdout(add => {
+    add(report.summary(located.size, scanned.names.count(), scanned.files.size))
+    for index, clash in located { add(report.paragraph(index + 1, clash, file_names, rules)) }
+    add(report.advice(proposed))
+  })
 }
 
 fn main() -> u8 {

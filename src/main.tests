@@ -1,5 +1,5 @@
 // These tests run the real main on a simulated machine.
-import server/scenarios { CommandResult, run_command, start_command }
+import server/scenarios { CommandResult, run_command, start_command, write_file }
 
 fn with_files(files: [(Str, [u8])], scene: fn()) {
   scenarios.run(main, autostart: false, files: files, scene)
@@ -28,8 +28,21 @@ test "a clash is reported in sentences" with scenarios {
       cfg_path, on line 1, is written: c f g, underscore, path.
       configPath, on line 3, is written: config, cap path.
 
+      1 override would make every name sound different. Add it to the end of your rules:
+      name cfg_path = respelled config underscore path
+
       """
     expect run_command("--rules mine a.py") == CommandResult { exit_code: 1, stdout: expected }
+  })
+}
+
+test "the overrides can be appended to the rules, and then nothing clashes" with scenarios {
+  rules = "word cfg = config"
+  with_files([("a.go", "cfg config Config"), ("mine", rules)], () => {
+    printed = run_command("-r mine --overrides a.go")
+    expect printed.exit_code == 1
+    write_file("mine", rules + printed.stdout)
+    expect run_command("-r mine --overrides a.go") == CommandResult {}
   })
 }
 

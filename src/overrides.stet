@@ -7,6 +7,7 @@ import ./spellings { Spellings }
 
 // Returns lines to add after the user's rules. `found` has to be the clashes among `names`.
 pub fn propose(names: Spellings, rules: Rules, found: [Clash]) -> List<Text> {
+  if found.is_empty() { return [] }
   words = Markers.choose(names, rules)
   var lines = List<Text>()
   for clash in found { lines.append(name_overrides(clash, rules, words)) }

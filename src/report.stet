@@ -28,6 +28,20 @@ pub fn paragraph(number: Int, clash: Located, file_names: [Str], rules: Rules) -
   text
 }
 
+pub fn advice(overrides: [Text]) -> Text {
+  if overrides.is_empty() { return "" }
+  count = overrides.size.with_noun("override")
+  them = if overrides.size == 1 { "it" } else { "them" }
+  "\n{count} would make every name sound different. Add {them} to the end of your rules:\n"
+    + "{overrides.join("\n")}\n"
+}
+
+// It starts with a comment, which is harmless even after a last rule that has no newline.
+pub fn overrides_alone(overrides: [Text]) -> Text {
+  if overrides.is_empty() { return "" }
+  "# Overrides proposed by soundalike.\n{overrides.join("\n")}\n"
+}
+
 fn nearness(clash: Located, file_name: Str) -> Text {
   subject = if clash.mentions.size > 2 { "with the nearest two " } else { "" }
   subject + match clash.distance {
