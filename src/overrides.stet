@@ -1,6 +1,7 @@
 // Proposes rules that make every name sound different.
 import ./clashes { Clash }
 import ./markers { Markers }
+import ./piece_search
 import ./pieces
 import ./rules { Rules }
 import ./spellings { Spellings }
@@ -9,8 +10,9 @@ import ./spellings { Spellings }
 pub fn propose(names: Spellings, rules: Rules, found: [Clash]) -> List<Text> {
   if found.is_empty() { return [] }
   words = Markers.choose(names, rules)
-  var lines = List<Text>()
-  for clash in found { lines.append(name_overrides(clash, rules, words)) }
+  marked = Set.of(piece_search.choose(found, rules))
+  var lines = marked.map(piece => "exact {piece} = {words.speak(piece, rules, _ => true)}")
+  for clash in found { lines.append(name_overrides(clash, rules, words, marked)) }
 
   // The lines are read back just as the user's next run would read them.
   if not leaves_no_clash(names, rules, lines) { panic("the overrides leave or create a clash") }
@@ -22,12 +24,17 @@ fn leaves_no_clash(names: Spellings, rules: Rules, lines: [Text]) -> Bool {
   clashes.find(names, extended).is_empty()
 }
 
-// The plainest spelling keeps its sound, and each of the others gets a rule of its own.
-fn name_overrides(clash: Clash, rules: Rules, words: Markers) -> List<Text> {
-  plainest_first = clash.sorted_by(name => oddity_count(name, rules))
-  var taken = Set.of([speak(clash[0], rules, words, _ => false)])
+// Where spellings still sound alike once the pieces are marked, the plainest keeps its sound, and
+// each of the others gets a rule of its own.
+fn name_overrides(clash: Clash, rules: Rules, words: Markers, marked: Set<Text>) -> List<Text> {
+  var taken = Set<Text>(), extras = List<Text>()
+  for name in clash.sorted_by(name => oddity_count(name, rules)) {
+    said = rules.for_name(name) else words.speak(name, rules, piece => marked.has(piece))
+    if not taken.add(said) { extras.push(name) }
+  }
+
   var lines = List<Text>(), variant = 1
-  for name in plainest_first[1..] {
+  for name in extras {
     var said = describe(name, rules, words)
     if not taken.add(said) {
       variant += 1
@@ -45,10 +52,6 @@ fn oddity_count(name: Str, rules: Rules) -> Int {
 }
 
 // A name that has a rule of its own isn't spoken by its pieces, so it can't be marked by them.
-fn speak(name: Str, rules: Rules, words: Markers, is_marked: fn(Str) -> Bool) -> Text {
-  if rules.for_name(name) is some(said) { said } else { words.speak(name, rules, is_marked) }
-}
-
 fn describe(name: Str, rules: Rules, words: Markers) -> Text {
   if rules.for_name(name) is some(said) { return "{words.word(:respelled)} {said}".trim() }
   words.speak(name, rules, piece => not markers.is_plain(piece, rules))

@@ -13,6 +13,13 @@ test "the plainest spelling keeps its sound" {
   expect proposed(["_", "__"]) == ["name __ = underscore underscore"]
 }
 
+test "one override for a piece can settle many clashes" {
+  names = ["user_name", "userName", "max_size", "maxSize", "size", "SIZE"]
+  expect proposed(names) == ["exact _ = underscore", "name SIZE = uppercase size"]
+  expect proposed(["aB", "AB_", "Ab", "ab", "AbC", "abC"])
+    == ["exact Ab = cap ab", "name AB_ = uppercase ab underscore"]
+}
+
 test "spellings that markers can't tell apart are numbered" {
   expect proposed(["a", "b", "c"], "name a =\nname b =\nname c =")
     == ["name b = respelled", "name c = respelled variant 2"]
