@@ -2,9 +2,31 @@
 import ./pieces
 import ./syntax { Interpolation, Language, Span, Syntax }
 
-const ascii_name_bytes = ascii_set_where(byte => byte.is_letter() or byte.is_digit() or byte == '_')
 const blanks = ascii_set(" \t\r\n")
 const before_operand = ascii_set("(,=:[!&|?;")
+
+// Most bytes are `idle`, which means that they can't start a name, a number or a span.
+type Role = idle | in_name | other
+
+const roles_by_language: List<[Role; 256]> = Language.all.map(language => roles_in(language))
+
+fn roles_in(language: Language) -> [Role; 256] {
+  var roles = [Role.idle; 256]
+  for span in syntax.of(language).spans { roles[span.open[0]] = :other }
+  for code in 0..256 {
+    byte = u8(code)
+    if byte >= 128 or byte == '\\' { roles[code] = :other }
+    if byte.is_letter() or byte.is_digit() or byte == '_' { roles[code] = :in_name }
+  }
+
+  roles
+}
+
+inline fn skip_role(source: [u8], from: Size, roles: [Role; 256], role: Role) -> Size {
+  var at = from
+  while at < source.size and roles[source[at]] == role { at += 1 }
+  at
+}
 
 // Code inside a string. `depth` counts the brackets that are open in it.
 type Hole { string: read Span, style: Interpolation, depth: Int = 0 }
@@ -14,15 +36,20 @@ type Lexer { source: [u8], syntax: read Syntax, at: Size = 0, holes: List<Hole> 
 // Calls `visit` with each name and the offset where it starts.
 pub fn each_name(source: Str, language: Language, visit: fn(Str, Size)) {
   var lexer = Lexer { source: source.bytes, syntax: syntax.of(language) }
-  while lexer.at < source.size {
+  roles = roles_by_language[Int(language)]
+  loop {
+    // In a hole, even idle bytes matter, since its brackets have to be counted.
+    if lexer.holes.is_empty() { lexer.at = skip_role(source.bytes, lexer.at, roles, :idle) }
     start = lexer.at
+    if start == source.size { return }
     (kind, next) = pieces.kind_at(source, start)
     if kind is :other {
       if not lexer.skip_punctuation() { lexer.at = next }
       continue
     }
 
-    end = pieces.name_end(source, source.bytes.skip(next, ascii_name_bytes))
+    var end = skip_role(source.bytes, next, roles, :in_name)
+    if source.get(end) is some(byte) and byte >= 128 { end = pieces.name_end(source, end) }
     if source.get(end) is '"' | '\'' | '#' and lexer.skip_span(lexer.syntax.prefixed_spans) {
       continue
     }
