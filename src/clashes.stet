@@ -8,13 +8,23 @@ import ./spellings { Spellings }
 pub type Clash = List<Text>
 
 pub fn find(names: Spellings, rules: Rules) -> List<Clash> {
+  claim every clash in result { clash.size >= 2 and all_sound_like_first(clash, rules) }
+
   var by_representative = Map<Size, Clash>()
   for position, first in representatives(names, rules, name => speech.hash(name, rules)) {
+    invariant every key, clash in by_representative {
+      clash.size >= 2 and clash[0] == names.at(key) and all_sound_like_first(clash, rules)
+    }
+
     if first == position { continue }
     by_representative.get_or_insert_by(first, () => [names.at(first)]).push(names.at(position))
   }
 
   by_representative.values()
+}
+
+spec fn all_sound_like_first(clash: [Text], rules: Rules) -> Bool {
+  every at in 1..clash.size { speech.sound_alike(clash[0], clash[at], rules) }
 }
 
 // Returns, for each spelling, the position of the first one that sounds like it.

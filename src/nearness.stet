@@ -147,6 +147,13 @@ fn nearest_across_files(sightings: [Sighting], folders: [Str]) -> Pair {
 
 // Clashes that are equally near stay in the order that they appear in the files.
 pub fn rank(edit located: [Located]) {
+  claim is_permutation(located, old located)
+  claim every later in 0..located.size {
+    every earlier in 0..later {
+      not is_nearer(located[later].distance, located[earlier].distance)
+    }
+  }
+
   located.sort_by(clash => {
     place = clash.mentions[0].place
     match clash.distance {
@@ -154,4 +161,12 @@ pub fn rank(edit located: [Located]) {
       :folders(count) => (1, count, place.file, place.line)
     }
   })
+}
+
+// Any distance within a file is nearer than any across files.
+spec fn is_nearer(first: Distance, second: Distance) -> Bool {
+  match first {
+    :lines(count) => second is :folders(_) or (second is :lines(other) and count < other)
+    :folders(count) => second is :folders(other) and count < other
+  }
 }
