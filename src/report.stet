@@ -1,5 +1,6 @@
 // Words the results as plain sentences, to be read aloud.
 import printf
+import unicode
 import ./nearness { Located }
 import ./pieces
 import ./rules { Rules }
@@ -56,20 +57,38 @@ fn nearness(clash: Located, file_name: Str) -> Text {
 fn printable(file_name: Str) -> Text { printf.replace_control_chars(file_name) }
 
 // The names in a clash sound the same in the report too, so each is described in words that don't.
-// A piece that a rule would turn into something else is given letter by letter.
 fn description(name: Str, rules: Rules) -> Text {
   has_own_rule = rules.for_name(name) is not none
   pieces.of(name)
-    .map(piece => {
-      if piece == "_" { return "underscore" }
-      word = pieces.folded(piece)
-      is_respelled = has_own_rule or rules.for_piece(piece) is not none or word == "underscore"
-      letters = if is_respelled { word.char_list().map(char => "{char}").join(" ") } else { word }
-      match pieces.shape(piece) {
-        :capitalized => "cap {letters}"
-        :all_capitals => "all caps {letters}"
-        :small | :digits | :underscore => letters
-      }
-    })
+    .map(piece => describe_piece(piece, has_own_rule or rules.for_piece(piece) is not none))
     .join(", ")
+}
+
+// A piece that a rule would turn into something else is given letter by letter.
+fn describe_piece(piece: Str, has_rule: Bool) -> Text {
+  if piece == "_" { return "underscore" }
+  word = pieces.folded(piece)
+  is_spelled_out =
+    has_rule or word == "underscore" or not piece.char_list().all(char => is_usual(char))
+  letters = if is_spelled_out {
+    piece.char_list().map(char => letter(char)).join(" ")
+  } else {
+    word
+  }
+
+  match pieces.shape(piece) {
+    :capitalized => "cap {letters}"
+    :all_capitals => "all caps {letters}"
+    :small | :digits | :underscore => letters
+  }
+}
+
+// Some letters have a third form, as the micro sign is of the Greek mu. Only its code sets it
+// apart.
+fn is_usual(char: Char) -> Bool {
+  char == pieces.fold(char) or char == unicode.upper_char(pieces.fold(char))
+}
+
+fn letter(char: Char) -> Text {
+  if is_usual(char) { "{pieces.fold(char)}" } else { "{pieces.fold(char)} with code {Int(char)}" }
 }

@@ -9,6 +9,12 @@ test "a description says what the name's sound leaves out" {
   expect description("iOS", rules) == "i, all caps o s"
 }
 
+test "two forms of one letter are told apart" {
+  rules = Rules.parse("")
+  expect speech.sound_alike("\u{b5}s", "μs", rules)
+  expect description("μs", rules) == "μs" and description("\u{b5}s", rules) == "μ with code 181 s"
+}
+
 test "different spellings have different descriptions" (
   generated: List<model.Name>,
   chosen: List<model.Rule>,
