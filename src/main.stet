@@ -56,7 +56,7 @@ fn print_report(scanned: Project, rules: Rules, located: [Located], proposed: [T
 }
 
 fn main() -> u8 {
-  options = cli.read<Options>("soundalike") catch e { return cli.report(e) }
+  options = cli.read<Options>("soundalike", reject_repeats: true) catch e { return cli.report(e) }
   run(options) catch e {
     match e {
       BadRule(bad) => complain("line {bad.line_number} of the rules: {bad.problem.advice}")

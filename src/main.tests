@@ -1,5 +1,6 @@
 // These tests run the real main on a simulated machine.
 import server/scenarios { CommandResult, run_command, start_command, write_file }
+import ./model
 
 fn with_files(files: [(Str, [u8])], scene: fn()) {
   scenarios.run(main, autostart: false, files: files, scene)
@@ -12,6 +13,7 @@ fn refusal(message: Str) -> CommandResult {
 test "rules that are missing or wrong stop the run" with scenarios {
   with_files([("bad", "word a = b\nword c")], () => {
     expect run_command("-r missing a.c") == refusal("missing: no such file or folder")
+    expect run_command("-r bad -r bad a.c") == refusal("--rules was given twice (see --help)")
     expect run_command("-r bad a.c")
       == refusal("line 2 of the rules: a rule needs an equals sign, as in: word cfg = config")
   })
@@ -72,5 +74,47 @@ test "a reader that goes away ends the tool with 141" with scenarios {
     process = start_command("a.c")
     process.close_output()
     expect process.wait_for_exit(1m) == 141
+  })
+}
+
+test "a project's clashes are listed nearest first" with scenarios {
+  files: List<(Str, [u8])> = [
+    ("p/a.c", "far beside wide\n// Near\n\nnear\nNEAR WIDE"),
+    ("p/b.py", "Beside"),
+    ("p/q/r/c.rs", "\nFAR"),
+  ]
+
+  with_files(files, () => {
+    expect run_command("p").stdout.lines().filter(line => line.starts_with("Clash")) == [
+      `Clash 1: 2 names sound like "near", 1 line apart in p/a.c.`,
+      `Clash 2: 2 names sound like "wide", 4 lines apart in p/a.c.`,
+      `Clash 3: 2 names sound like "beside", in different files of one folder.`,
+      `Clash 4: 2 names sound like "far", in files 2 folders apart.`,
+    ]
+  })
+}
+
+test "the whole report agrees with the model" (
+  generated: [List<model.Name>; 3],
+  chosen: List<model.Rule>,
+) with scenarios {
+  files = generated.map(names => names.map(name => model.spelled(name)))
+  names = files.flat_map(file => file)
+  rules = model.rules_text(chosen)
+  expected = model.clashes(names, rules)
+  with_files([("mine", rules)], () => {
+    for index, file in files { write_file("f{index}.c", file.join("\n")) }
+    printed = run_command("-r mine f0.c f1.c f2.c")
+    expect printed.exit_code == Int(not expected.is_empty())
+
+    paragraphs = printed.stdout.split_text("\n\n")
+    listed: List<List<Text>> = paragraphs
+      .filter(paragraph => paragraph.starts_with("Clash"))
+      .map(paragraph => paragraph.lines()[1..].map(line => "{line.cut(',').0}").sorted())
+    expect listed.sorted() == expected
+
+    is_across = listed.map(clash => files.all(file => clash.count(name => file.has(name)) < 2))
+    expect is_across.is_sorted()
+    expect model.clashes(names, rules + paragraphs[paragraphs.size - 1]) == []
   })
 }
