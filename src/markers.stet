@@ -10,7 +10,7 @@ import ./spellings { Spellings }
 
 // The choices are in order of preference.
 pub table Mark | choices: Str {
-  underscore   | "underscore underline underbar"
+  underscore   | "underscore underline underbar lowline"
   capitalized  | "cap capital capitalized"
   all_capitals | "uppercase shouted shouting"
   respelled    | "respelled alias nickname"
