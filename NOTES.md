@@ -13,3 +13,16 @@
 5. Once I adopt all the overrides, every name sounds different, and it never takes more of them than giving each extra spelling its own.
 6. I can tell the names in a clash apart by listening to the report.
 7. My files are only read, and never changed.
+
+## Other rules that a user would notice
+- A clash has all the spellings of one sound, and is ranked by its nearest two. The other spellings are listed where they first appear. Equally near clashes are in the order of their files and lines.
+- Each name is described in words, as in "user, cap name". A piece that has a rule is spelled out letter by letter.
+- Keywords count as names, and scopes are ignored. `$` and `-` are no part of a name. A word that starts with a digit is a number.
+- Letters and digits of any script count. Text isn't normalized, so an accented letter differs from a letter followed by a separate accent.
+- Code that's interpolated into a string is scanned. Comments and strings are found without parsing, so a few rare forms are misread: text in JSX, a C++ raw string with its own delimiter, and a JavaScript regular expression in an unusual place.
+- In a folder, hidden files and folders, links and files in unknown languages are passed over without a message. A path that's named is always taken. A file that's reached twice is scanned once.
+- A file that can't be read, is a pipe, or has a zero byte in its first 8,000 bytes is named on standard error and left out. The rest is still reported, and the exit code is 2. Bytes that aren't UTF-8 separate names.
+- Finding no source file at all is an error. So is a bad rule, or a file that changes before its clashes have been located.
+- What a rule says is letters, digits and spaces. It's broken into words as a name is, and no other rule applies to it.
+- An override for a piece is proposed only if it saves an override. It applies to every name with that piece, even those that didn't clash.
+- If a scanned name is already spoken with "cap", overrides say "capital" instead, and so on. So a later run, after some were adopted, picks other words.

@@ -1,0 +1,1 @@
+const maxSize = config.limit;

@@ -1,0 +1,2 @@
+# My screen reader expands this abbreviation.
+word cfg = config
