@@ -1,30 +1,64 @@
-// Finds the names in a source file, passing over its comments, strings and numbers.
+// Finds the comments and strings in a source file. It jumps over the code between them.
+import masks
 import ./pieces
-import ./syntax { Interpolation, Language, Span, Syntax }
+import ./syntax { Interpolation, Language, Span, Stops, Syntax }
 
 const blanks = ascii_set(" \t\r\n")
 const before_operand = ascii_set("(,=:[!&|?;")
 
-// Most bytes are `idle`, which means that they can't start a name, a number or a span.
-type Role = idle | in_name | other
+pub const ascii_in_name =
+  ascii_set_where(byte => byte.is_letter() or byte.is_digit() or byte == '_')
 
-const roles_by_language: List<[Role; 256]> = Language.all.map(language => roles_in(language))
+// The ASCII bytes that can open a span, follow its prefix or escape its opening.
+type Triggers = [u8; 6]
 
-fn roles_in(language: Language) -> [Role; 256] {
-  var roles = [Role.idle; 256]
-  for span in syntax.of(language).spans { roles[span.open[0]] = :other }
-  for code in 0..256 {
-    byte = u8(code)
-    if byte >= 128 or byte == '\\' { roles[code] = :other }
-    if byte.is_letter() or byte.is_digit() or byte == '_' { roles[code] = :in_name }
+const triggers_by_language: List<Triggers> = Language.all.map(language => triggers_in(language))
+
+fn triggers_in(language: Language) -> Triggers {
+  var found: List<u8> = ['\\']
+  for span in syntax.of(language).spans + syntax.of(language).prefixed_spans {
+    found.push_unique(span.open[span.open.bytes.skip(0, ascii_in_name)])
   }
 
-  roles
+  var triggers = [syntax.unused; 6]
+  triggers[..found.size].copy_from(found)
+  triggers
 }
 
-inline fn skip_role(source: [u8], from: Size, roles: [Role; 256], role: Role) -> Size {
+// Returns where the next trigger or character outside ASCII is, or else the end of the source.
+inline fn next_trigger(source: [u8], from: Size, triggers: Triggers) -> Size {
+  [a, b, c, d, e, f] = triggers
+  search(source, from, (byte, _) => {
+    (byte >= 128)
+      | (byte == a)
+      | (byte == b)
+      | (byte == c)
+      | (byte == d)
+      | (byte == e)
+      | (byte == f)
+  })
+}
+
+inline fn next_stop(source: [u8], from: Size, stops: Stops) -> Size {
+  Stops { close, then, ignored, escape, line_end, opening } = stops
+  search(source, from, (byte, next) => {
+    ((byte == close) & ((next | ignored) == then))
+      | (byte == escape)
+      | (byte == line_end)
+      | (byte == opening)
+  })
+}
+
+// Tests 64 places at a time. `is_wanted` gets the byte at a place and the one after it.
+inline fn search(source: [u8], from: Size, is_wanted: fn(u8, u8) -> Bool) -> Size {
   var at = from
-  while at < source.size and roles[source[at]] == role { at += 1 }
+  while at < source.size - 64 {
+    found = masks.bitmask_x64(k => is_wanted(source[at + k], source[at + k + 1]))
+    if found != 0 { return at + masks.first_set_bit(found) }
+    at += 64
+  }
+
+  while at < source.size and not is_wanted(source[at], source.get(at + 1) else 0) { at += 1 }
   at
 }
 
@@ -33,35 +67,48 @@ type Hole { string: read Span, style: Interpolation, depth: Int = 0 }
 
 type Lexer { source: [u8], syntax: read Syntax, at: Size = 0, holes: List<Hole> = [] }
 
-// Calls `visit` with each name and the offset where it starts.
-pub fn each_name(source: Str, language: Language, visit: fn(Str, Size)) {
+// `edges` has a bit for each byte of the source, and one for its end. This flips the bits at both
+// ends of each stretch that has no names. What's left may still have numbers that start with an
+// ASCII digit, and any ASCII punctuation.
+pub simd fn mark_gaps(source: Str, language: Language, edit edges: [u8]) {
   var lexer = Lexer { source: source.bytes, syntax: syntax.of(language) }
-  roles = roles_by_language[Int(language)]
+  triggers = triggers_by_language[Int(language)]
   loop {
-    // In a hole, even idle bytes matter, since its brackets have to be counted.
-    if lexer.holes.is_empty() { lexer.at = skip_role(source.bytes, lexer.at, roles, :idle) }
+    // In a hole every byte matters, since its brackets have to be counted.
+    if lexer.holes.is_empty() { lexer.skip_ordinary(triggers) }
     start = lexer.at
     if start == source.size { return }
     (kind, next) = pieces.kind_at(source, start)
     if kind is :other {
       if not lexer.skip_punctuation() { lexer.at = next }
+    } else if not lexer.skip_word(pieces.name_end(source, next)) and kind is not :digit {
       continue
     }
 
-    var end = skip_role(source.bytes, next, roles, :in_name)
-    if source.get(end) is some(byte) and byte >= 128 { end = pieces.name_end(source, end) }
-    if source.get(end) is '"' | '\'' | '#' and lexer.skip_span(lexer.syntax.prefixed_spans) {
-      continue
-    }
-
-    if kind is not :digit { visit(source[start..end], start) }
-    lexer.at = end
+    flip(edit edges, start)
+    flip(edit edges, lexer.at)
   }
 }
 
+inline fn flip(edit bits: [u8], at: Size) { bits[at >> 3] ^= u8(1) << (at & 7) }
+
+// Moves to the next trigger, or to the start of a word that runs into it.
+inline fn Lexer.skip_ordinary(edit self, triggers: Triggers) {
+  var at = next_trigger(@source, @at, triggers)
+  while at > @at and ascii_in_name.has(@source[at - 1]) { at -= 1 }
+  @at = at
+}
+
+// Moves past the word that ends at `end`. Returns true if it was the prefix of a span.
+inline fn Lexer.skip_word(edit self, end: Size) -> Bool {
+  if @source.get(end) is '"' | '\'' | '#' and @skip_span(@syntax.prefixed_spans) { return true }
+  @at = end
+  false
+}
+
 // Returns false if the character here starts nothing longer.
-fn Lexer.skip_punctuation(edit self) -> Bool {
-  if @leave_hole() { return true }
+inline fn Lexer.skip_punctuation(edit self) -> Bool {
+  if not @holes.is_empty() and @leave_hole() { return true }
 
   // This limits the damage from a regular expression that wasn't recognized.
   if @source[@at] == '\\' and @source.get(@at + 1) is '/' | '"' | '\'' | '`' {
@@ -91,7 +138,7 @@ fn Lexer.leave_hole(edit self) -> Bool {
 }
 
 // Returns false if none of the spans opens here.
-fn Lexer.skip_span(edit self, spans: [Span]) -> Bool {
+inline fn Lexer.skip_span(edit self, spans: [Span]) -> Bool {
   from spans
 
   span = spans.first_where(span => opens_at(@source, @at, span)) else return false
@@ -100,8 +147,8 @@ fn Lexer.skip_span(edit self, spans: [Span]) -> Bool {
   true
 }
 
-fn opens_at(source: [u8], at: Size, span: Span) -> Bool {
-  if not source[at..].starts_with(span.open) { return false }
+inline fn opens_at(source: [u8], at: Size, span: Span) -> Bool {
+  if not begins(source[at..], span.open) { return false }
   inside = at + span.open.size
   match span.extent {
     :one_char => {
@@ -118,14 +165,15 @@ fn opens_at(source: [u8], at: Size, span: Span) -> Bool {
 }
 
 // Moves past the end of the span, or into the next hole in it.
-fn Lexer.skip_inside(edit self, span: read Span) {
+inline fn Lexer.skip_inside(edit self, span: read Span) {
   from span
 
   var depth = 1
   while @at < @source.size {
-    @at += @source[@at..].find_in(span.stops) else break
+    @at = next_stop(@source, @at, span.stops)
+    if @at == @source.size { break }
     rest = @source[@at..]
-    if rest.starts_with(span.close) {
+    if begins(rest, span.close) {
       @at += span.close.size
       depth -= 1
       if depth == 0 { return }
@@ -148,6 +196,15 @@ fn Lexer.skip_inside(edit self, span: read Span) {
   }
 
   @at = @source.size
+}
+
+// For a byte or two, this is faster than `starts_with`.
+inline fn begins(source: [u8], start: [u8]) -> Bool {
+  for at, byte in start {
+    if source.get(at) != byte { return false }
+  }
+
+  true
 }
 
 fn escape_size(escape: [u8], span: Span) -> Size {

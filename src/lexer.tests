@@ -1,3 +1,6 @@
+import ./name_map { each_name }
+import ./plain/plain_lexer
+
 fn names(source: Str, language: Language) -> Text {
   var found = List<Text>()
   each_name(source, language, (name, _) => found.push(name))
@@ -72,6 +75,17 @@ table Token | text: Str {
   open      | "\{"
   close     | "}"
   newline   | "\n"
+  carriage  | "\r"
+  bang      | "!"
+  at_sign   | "@"
+  paren     | "("
+  unparen   | ")"
+  raw       | "R"
+  eastern   | "٣"
+  triple    | "\"\"\""
+  // These two push what follows them into another block of 64 bytes.
+  long_word | "a_word_of_about_60_bytes__which_nearly_fills_a_block_0123456"
+  long_gap  | "                                                   "
 }
 
 test "any text gives names that are where they're said to be, in order" (
@@ -84,4 +98,27 @@ test "any text gives names that are where they're said to be, in order" (
     expect pieces.is_name(name) and at >= previous_end and source[at..].starts_with(name)
     previous_end = at + name.size
   })
+}
+
+fn expect_plain_names(source: Str, language: Language) {
+  var found = List<(Text, Size)>(), expected = List<(Text, Size)>()
+  each_name(source, language, (name, at) => found.push((name, at)))
+  plain_lexer.each_name(source, language, (name, at) => expected.push((name, at)))
+  expect found == expected
+}
+
+test "it finds the plain lexer's names in any text" (parts: [List<Token>; 4]) {
+  source = parts.flat_map(tokens => tokens.map(token => token.text)).join("")
+  for language in Language.all { expect_plain_names(source, language) }
+}
+
+const real_source: [u8] = embed "syntax.stet"
+
+test "it finds the plain lexer's names in real code, whatever language it's taken for" {
+  expect_plain_names(real_source.utf8_lossy(), each(Language.all))
+}
+
+test "a name, a number or a span can cross from one block to the next, or end with one" {
+  text = each("name", "9_n", "/*n*/n", `"\"n"n`, `L"n"`, "né→n", "n".repeat(130))
+  for before in 56..=64 { expect_plain_names("{" ".repeat(before)}{text}", :c) }
 }

@@ -1,6 +1,6 @@
 // Finds where each clash's spellings come closest to each other, and ranks the clashes by that.
 import ./clashes { Clash }
-import ./lexer
+import ./name_map
 import ./spellings { Spellings }
 import ./syntax { Language }
 
@@ -51,7 +51,7 @@ pub type FileSurvey { firsts: Map<Size, Place>, tracks: Map<Size, Track> }
 // The nearest pair has no other mention of its clash in between, so only the latest one is kept.
 pub fn Watchlist.survey(self, file: Size, source: Str, language: Language) -> FileSurvey {
   var firsts = Map<Size, Place>(), tracks = Map<Size, Track>(), line = 1, counted = 0
-  lexer.each_name(source, language, (name, at) => {
+  name_map.each_name(source, language, (name, at) => {
     spelling = @names.find(name) else return
     line += source.bytes[counted..at].count(byte => byte == '\n')
     counted = at

@@ -4,7 +4,7 @@
 import cores
 import xxh
 import ./clashes { Clash }
-import ./lexer
+import ./name_map
 import ./nearness { FileSurvey, Located, Survey, Watchlist }
 import ./sources { Listing, Source, Trouble }
 import ./spellings { Spellings }
@@ -37,7 +37,7 @@ pub fn scan(listing: Listing) -> Project {
 fn scan_file(source: Source) -> Outcome {
   text = source.read() catch trouble { return :left_out(trouble) }
   var names = Spellings.new()
-  lexer.each_name(text, source.language, (name, _) => { _ = names.add(name) })
+  name_map.each_name(text, source.language, (name, _) => { _ = names.add(name) })
   :scanned(ScannedFile { source, checksum: xxh.xxh64(text) }, names)
 }
 

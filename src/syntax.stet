@@ -37,6 +37,13 @@ pub table Interpolation | open: Str | has_format: Bool {
   formatted             | "\{"      | true
 }
 
+// This byte isn't in any UTF-8 text, so it stands in for one that a search has no need of.
+pub const unused: u8 = 0xff
+
+// The places inside a span that need a closer look: where its close may start, or any of three
+// other bytes. The byte after `close` has to equal `then` once the bits of `ignored` are set in it.
+pub data Stops { close: u8, then: u8, ignored: u8, escape: u8, line_end: u8, opening: u8 }
+
 // A comment, a string or some other stretch of text whose words aren't names.
 pub data Span {
   open: Text,
@@ -44,8 +51,7 @@ pub data Span {
   extent: Extent,
   has_escapes: Bool,
   interpolation: Interpolation? = none,
-  // The bytes inside the span that need a closer look.
-  stops: AsciiSet,
+  stops: Stops,
 }
 
 pub data Syntax {
@@ -60,12 +66,14 @@ const syntaxes: List<Syntax> = Language.all.map(language => describe(language))
 pub fn of(language: Language) -> read Syntax { syntaxes[Int(language)] }
 
 fn span(open: Str, close: Str, extent: Extent, has_escapes: Bool) -> Span {
-  stops = ascii_set_where(byte => {
-    byte == close[0]
-      or (byte == '\\' and has_escapes)
-      or (byte == '\n' and extent is :one_char | :one_line | :operand)
-      or (byte == open[0] and extent is :nesting)
-  })
+  stops = Stops {
+    close: close[0],
+    then: close.get(1) else 0xff,
+    ignored: if close.size > 1 { 0 } else { 0xff },
+    escape: if has_escapes { '\\' } else { unused },
+    line_end: if extent is :one_char | :one_line | :operand { '\n' } else { unused },
+    opening: if extent is :nesting { open[0] } else { unused },
+  }
 
   Span { open, close, extent, has_escapes, stops }
 }
@@ -79,8 +87,9 @@ fn quoted(quote: Str, extent: Extent, prefix: Str = "") -> Span {
 }
 
 fn Span.interpolating(self, style: Interpolation) -> Span {
-  stops = ascii_set_where(byte => @stops.has(byte) or byte == style.open[0])
-  Span { ..self, interpolation: style, stops }
+  require @extent is not :nesting
+
+  Span { ..self, interpolation: style, stops: Stops { ..@stops, opening: style.open[0] } }
 }
 
 fn describe(language: Language) -> Syntax {

@@ -1,0 +1,128 @@
+// The plain lexer, which goes through a file a character at a time.
+import ../pieces
+import ../syntax { Interpolation, Language, Span, Syntax }
+
+const blanks = ascii_set(" \t\r\n")
+const before_operand = ascii_set("(,=:[!&|?;")
+
+// Code inside a string. `depth` counts the brackets that are open in it.
+type Hole { string: read Span, style: Interpolation, depth: Int = 0 }
+
+type Lexer { source: [u8], syntax: read Syntax, at: Size = 0, holes: List<Hole> = [] }
+
+// Calls `visit` with each name and the offset where it starts.
+pub fn each_name(source: Str, language: Language, visit: fn(Str, Size)) {
+  var lexer = Lexer { source: source.bytes, syntax: syntax.of(language) }
+  loop {
+    start = lexer.at
+    if start == source.size { return }
+    (kind, next) = pieces.kind_at(source, start)
+    if kind is :other {
+      if not lexer.skip_punctuation() { lexer.at = next }
+      continue
+    }
+
+    end = pieces.name_end(source, next)
+    if source.get(end) is '"' | '\'' | '#' and lexer.skip_span(lexer.syntax.prefixed_spans) {
+      continue
+    }
+
+    if kind is not :digit { visit(source[start..end], start) }
+    lexer.at = end
+  }
+}
+
+// Returns false if the character here starts nothing longer.
+fn Lexer.skip_punctuation(edit self) -> Bool {
+  if @leave_hole() { return true }
+
+  // This limits the damage from a regular expression that wasn't recognized.
+  if @source[@at] == '\\' and @source.get(@at + 1) is '/' | '"' | '\'' | '`' {
+    @at += 2
+    return true
+  }
+
+  @skip_span(@syntax.spans)
+}
+
+// Counts brackets in the innermost hole. If the hole ends here, goes on with its string.
+fn Lexer.leave_hole(edit self) -> Bool {
+  edit hole = @holes.last() else return false
+  byte = @source[@at]
+  starts_format = byte == ':' or (byte == '!' and @source.get(@at + 2) is ':' | '}')
+  if hole.depth == 0 and (byte == '}' or (hole.style.has_format and starts_format)) {
+    string = hole.string
+    _ = @holes.pop()
+    @at += 1
+    @skip_inside(string)
+    return true
+  }
+
+  if byte is '(' | '[' | '{' { hole.depth += 1 }
+  if byte is ')' | ']' | '}' and hole.depth > 0 { hole.depth -= 1 }
+  false
+}
+
+// Returns false if none of the spans opens here.
+fn Lexer.skip_span(edit self, spans: [Span]) -> Bool {
+  from spans
+
+  span = spans.first_where(span => opens_at(@source, @at, span)) else return false
+  @at += span.open.size
+  @skip_inside(span)
+  true
+}
+
+fn opens_at(source: [u8], at: Size, span: Span) -> Bool {
+  if not source[at..].starts_with(span.open) { return false }
+  inside = at + span.open.size
+  match span.extent {
+    :one_char => {
+      (char, size) = source.decode_char(inside) else return false
+      char == '\\' or source[inside + size..].starts_with(span.close)
+    }
+    :operand => {
+      before = source[..at].trim_end_chars(blanks)
+      last = before.last() else return true
+      before_operand.has(last) or before.ends_with("return") or before.ends_with("=>")
+    }
+    :one_line | :many_lines | :nesting => true
+  }
+}
+
+// Moves past the end of the span, or into the next hole in it.
+fn Lexer.skip_inside(edit self, span: read Span) {
+  from span
+
+  var depth = 1
+  while @at < @source.size {
+    rest = @source[@at..]
+    if rest.starts_with(span.close) {
+      @at += span.close.size
+      depth -= 1
+      if depth == 0 { return }
+    } else if rest[0] == '\n' and span.extent is :one_char | :one_line | :operand {
+      return
+    } else if rest[0] == '\\' and span.has_escapes {
+      @at += escape_size(rest, span)
+    } else if span.interpolation is :formatted and rest.starts_with("\{\{") {
+      @at += 2
+    } else if span.interpolation is some(style) and rest.starts_with(style.open) {
+      @at += style.open.size
+      @holes.push(Hole { string: span, style })
+      return
+    } else if span.extent is :nesting and rest.starts_with(span.open) {
+      @at += span.open.size
+      depth += 1
+    } else {
+      @at += 1
+    }
+  }
+
+  @at = @source.size
+}
+
+fn escape_size(escape: [u8], span: Span) -> Size {
+  if escape.starts_with("\\\r\n") { return 3 }
+  if span.interpolation is :formatted and escape.starts_with("\\\{") { 1 } else { 2 }
+}
