@@ -14,6 +14,18 @@ pub fn FlatTable.new(count: Size) -> FlatTable {
   FlatTable { slots: List.filled(2 * room, empty), room }
 }
 
+// Doubles the table. It has to be told each position's hash again.
+pub fn FlatTable.grow(edit self, hash_of: fn(Size) -> u64) {
+  var larger = FlatTable.new(@slots.size)
+  for position in @slots {
+    if position != empty {
+      _ = larger.find_or_add(hash_of(position), position, _ => false)
+    }
+  }
+
+  self = larger
+}
+
 pub inline fn FlatTable.find(self, hash: u64, is_wanted: fn(Size) -> Bool) -> Size? {
   position = @slots[@slot_for(hash, is_wanted)]
   if position == empty { none } else { Int(position) }

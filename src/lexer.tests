@@ -122,3 +122,8 @@ test "a name, a number or a span can cross from one block to the next, or end wi
   text = each("name", "9_n", "/*n*/n", `"\"n"n`, `L"n"`, "né→n", "n".repeat(130))
   for before in 56..=64 { expect_plain_names("{" ".repeat(before)}{text}", :c) }
 }
+
+test "a file can have as many names as there's room for" {
+  expect_plain_names("a ".repeat(5_000), :c)
+  expect_plain_names("{each("a b c   ", "         a b c d")}{" a".repeat(5_000)}", :c)
+}

@@ -75,11 +75,40 @@ inline fn between_edges(edges: u64) -> u64 {
 
 pub fn NameMap.block_count(self) -> Size { @lines.size }
 
-// Returns a bit for each name that starts in the block.
-pub inline fn NameMap.starts_in(self, block: Size) -> u64 {
-  names = @in_name.load_le64(8 * block)
-  before = if block == 0 { u64(0) } else { u64(@in_name[8 * block - 1] >> 7) }
-  names & ~((names <<% 1) | before)
+// Names are listed a stretch of blocks at a time, so that the list stays in the fastest cache.
+pub const stretch_blocks = 64
+
+// A block has room for this many names.
+const most_in_block = block_size / 2
+
+pub const most_in_stretch = stretch_blocks * most_in_block
+
+// Finds where the names start in the stretch that begins with this block, and returns their count.
+pub simd fn NameMap.list_starts(self, first_block: Size, edit starts: [Size]) -> Size {
+  require starts.size == most_in_stretch
+
+  var count = 0
+  var before = if first_block == 0 { u64(0) } else { u64(@in_name[8 * first_block - 1] >> 7) }
+  for block in first_block..min(first_block + stretch_blocks, @lines.size) {
+    names = @in_name.load_le64(8 * block)
+    var left = names & ~((names <<% 1) | before), at = count
+    before = names >> 63
+    count += left.count_ones()
+
+    // Writing eight, whether or not there are so many, saves a branch that can't be predicted.
+    loop {
+      edit eight = starts[at..at + 8]
+      for k in 0..8 {
+        eight[k] = block * block_size + masks.first_set_bit(left)
+        left = masks.clear_first_set_bit(left)
+      }
+
+      if left == 0 { break }
+      at += 8
+    }
+  }
+
+  count
 }
 
 // One load has at least this many bits from any place on.
@@ -103,12 +132,9 @@ pub inline fn NameMap.line_at(self, at: Size) -> Size {
 pub fn each_name(source: Str, language: Language, visit: fn(Str, Size)) {
   var map = NameMap.new()
   map.draw(source, language)
-  for block in 0..map.block_count() {
-    var starts = map.starts_in(block)
-    while starts != 0 {
-      start = block * block_size + masks.first_set_bit(starts)
-      visit(source[start..start + map.name_size(start)], start)
-      starts = masks.clear_first_set_bit(starts)
-    }
+  var starts = List<Size>.filled(most_in_stretch, 0)
+  for block in 0..map.block_count() by stretch_blocks {
+    count = map.list_starts(block, edit starts)
+    for start in starts[..count] { visit(source[start..start + map.name_size(start)], start) }
   }
 }

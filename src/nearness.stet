@@ -1,5 +1,6 @@
 // Finds where each clash's spellings come closest to each other, and ranks the clashes by that.
 import ./clashes { Clash }
+import ./name_list { Name }
 import ./name_map
 import ./spellings { Spellings }
 import ./syntax { Language }
@@ -23,7 +24,7 @@ pub fn Watchlist.new(clashes: [Clash]) -> Watchlist {
   var names = Spellings.new(), clash_of = List<Size>()
   for index, clash in clashes {
     for name in clash {
-      _ = names.add(name)
+      _ = names.add(Name.of(name))
       clash_of.push(index)
     }
   }
@@ -52,7 +53,7 @@ pub type FileSurvey { firsts: Map<Size, Place>, tracks: Map<Size, Track> }
 pub fn Watchlist.survey(self, file: Size, source: Str, language: Language) -> FileSurvey {
   var firsts = Map<Size, Place>(), tracks = Map<Size, Track>(), line = 1, counted = 0
   name_map.each_name(source, language, (name, at) => {
-    spelling = @names.find(name) else return
+    spelling = @names.find(Name.of(name)) else return
     line += source.bytes[counted..at].count(byte => byte == '\n')
     counted = at
     here = Sighting { spelling, place: Place { file, line } }

@@ -4,7 +4,8 @@
 import cores
 import xxh
 import ./clashes { Clash }
-import ./name_map
+import ./name_list { Name }
+import ./name_map { NameMap }
 import ./nearness { FileSurvey, Located, Survey, Watchlist }
 import ./sources { Listing, Source, Trouble }
 import ./spellings { Spellings }
@@ -13,32 +14,67 @@ pub data ScannedFile { source: Source, checksum: u64 }
 
 pub data Project { files: List<ScannedFile>, names: Spellings, troubles: List<Trouble> }
 
-type Outcome = scanned(ScannedFile, Spellings) | left_out(Trouble)
+// Files that lie together share most of their names, so a core takes about this many bytes of them
+// at once, and passes each name on once.
+const batch_bytes = 1 << 20
+
+data Batch { files: List<ScannedFile>, names: Spellings, troubles: List<Trouble> }
 
 pub fn scan(listing: Listing) -> Project {
   empty = Project { files: [], names: Spellings.new(), troubles: listing.troubles }
   cores.fold(
-    listing.sources,
+    batch_ranges(listing.sources, batch_bytes),
     :in_order,
     empty,
-    source => scan_file(source),
-    (edit project, take outcome) => {
-      match take outcome {
-        :scanned(file, names) => {
-          project.files.push(file)
-          for position in 0..names.count() { _ = project.names.add(names.at(position)) }
-        }
-        :left_out(trouble) => project.troubles.push(trouble)
+    ((first, end)) => scan_batch(listing.sources[first..end]),
+    (edit project, take batch) => {
+      project.files.append(take batch.files)
+      project.troubles.append(take batch.troubles)
+      for position in 0..batch.names.count() {
+        _ = project.names.add(batch.names.list.at(position))
       }
     },
   )
 }
 
-fn scan_file(source: Source) -> Outcome {
-  text = source.read() catch trouble { return :left_out(trouble) }
-  var names = Spellings.new()
-  name_map.each_name(text, source.language, (name, _) => { _ = names.add(name) })
-  :scanned(ScannedFile { source, checksum: xxh.xxh64(text) }, names)
+fn batch_ranges(sources: [Source], target_bytes: Size) -> List<(Size, Size)> {
+  var ranges = List<(Size, Size)>(), first = 0, bytes = 0
+  for index, source in sources {
+    bytes += min(source.size, target_bytes)
+    if bytes >= target_bytes or index + 1 == sources.size {
+      ranges.push((first, index + 1))
+      (first, bytes) = (index + 1, 0)
+    }
+  }
+
+  ranges
+}
+
+fn scan_batch(sources: [Source]) -> Batch {
+  var batch = Batch { files: [], names: Spellings.new(16384), troubles: [] }, map = NameMap.new()
+  var starts = List<Size>.filled(name_map.most_in_stretch, 0)
+  for source in sources {
+    text = source.read() catch trouble {
+      batch.troubles.push(trouble)
+      continue
+    }
+
+    map.draw(text, source.language)
+    for block in 0..map.block_count() by name_map.stretch_blocks {
+      count = map.list_starts(block, edit starts)
+      add_names(edit batch.names, text, map, starts[..count])
+    }
+
+    batch.files.push(ScannedFile { source, checksum: xxh.xxh64(text) })
+  }
+
+  batch
+}
+
+simd fn add_names(edit names: Spellings, text: [u8], map: NameMap, starts: [Size]) {
+  for start in starts {
+    _ = names.add(Name { run_on: text[start..], size: map.name_size(start) })
+  }
 }
 
 // Returns the clashes with their places, nearest first.

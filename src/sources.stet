@@ -4,7 +4,7 @@ import ./syntax { Language }
 
 // `name` is the file's path as the user knows it. `folder` is absolute and has no links in it, so
 // that distances don't depend on how paths were typed.
-pub data Source { path: Path, name: Text, folder: Text, language: Language }
+pub data Source { path: Path, name: Text, folder: Text, language: Language, size: Size }
 
 // Why a file or a folder was left out.
 pub data Trouble { name: Text, reason: Text }
@@ -58,7 +58,7 @@ fn is_hidden(path: Str) -> Bool { (path.cut_last('/').1 else path).starts_with("
 fn Listing.add_file(edit self, path: Path, name: Str, real_path: Str, stat: io.Stat) {
   if not @seen.add((stat.device, stat.inode)) { return }
   (folder, _) = real_path.cut_last('/')
-  @sources.push(Source { path, name, folder, language: Language.of_file(name) })
+  @sources.push(Source { path, name, folder, language: Language.of_file(name), size: stat.size })
 }
 
 fn trouble(name: Str, error: io.Error) -> Trouble { Trouble { name, reason: "{error.reason}" } }

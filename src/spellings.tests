@@ -1,9 +1,9 @@
 test "it agrees with a plain list" (names: List<Text>, repeats: List<u8>) {
   var spellings = Spellings.new(), model = List<Text>()
   for name in names + repeats.map(number => "name_number_{number % 40}") {
-    expect spellings.find(name) == model.find(name)
+    expect spellings.find(Name.of(name)) == model.find(name)
     model.push_unique(name)
-    expect spellings.add(name) == model.find(name)
+    expect spellings.add(Name.of(name)) == model.find(name)
   }
 
   expect spellings.count() == model.size
@@ -12,7 +12,20 @@ test "it agrees with a plain list" (names: List<Text>, repeats: List<u8>) {
 
 test "no spelling is lost as the table grows" {
   var spellings = Spellings.new()
-  for number in 0..5_000 { expect spellings.add("n{number}") == number }
-  for number in 0..5_000 { expect spellings.find("n{number}") == number }
-  expect spellings.find("n5000") is none
+  for number in 0..5_000 { expect spellings.add(Name.of("n{number}")) == number }
+  for number in 0..5_000 { expect spellings.find(Name.of("n{number}")) == number }
+  expect spellings.find(Name.of("n5000")) is none
+}
+
+test "what follows a name makes no difference, and each of its own bytes does" {
+  size = each(1, 7, 8, 9, 15, 16, 17, 32, 33, 70)
+  text = "n".repeat(size)
+  var spellings = Spellings.of([text])
+  for rest in ["", "_", "_".repeat(40)] {
+    expect spellings.add(Name { run_on: (text + rest).bytes, size }) == 0
+  }
+
+  for at in 0..size {
+    expect spellings.add(Name.of("{text[..at]}m{text[at + 1..]}")) == at + 1
+  }
 }

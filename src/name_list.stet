@@ -1,0 +1,43 @@
+// Keeps names end to end in one buffer. A name is known by its position, which counts up from 0 in
+// the order that they were added.
+
+// A name is the first `size` bytes of `run_on`, which goes on to the end of its buffer. That lets
+// code load a fixed number of bytes, and not branch on the size.
+pub data Name { run_on: [u8], size: Size }
+
+pub inline fn Name.of(text: Str) -> Name { Name { run_on: text.bytes, size: text.size } }
+
+pub inline fn Name.bytes(self) -> [u8] { @run_on[..@size] }
+
+pub fn Name.text(self) -> Str { @bytes().utf8() else panic("a name is whole characters") }
+
+// This many bytes of a name are copied at once.
+const stride = 32
+
+// Every name in a list is followed by at least this many bytes.
+pub const padding = 72
+
+// The name at a position runs from `bounds[position]` to the next bound.
+pub type NameList { buffer: List<u8>, bounds: List<Size> } where bounds.size > 0
+
+pub fn NameList.new() -> NameList { NameList { buffer: [], bounds: [0] } }
+
+pub inline fn NameList.count(self) -> Size { @bounds.size - 1 }
+
+pub inline fn NameList.at(self, position: Size) -> Name {
+  start = @bounds[position]
+  Name { run_on: @buffer[start..], size: @bounds[position + 1] - start }
+}
+
+pub inline fn NameList.push(edit self, name: Name) {
+  start = @bounds[@bounds.size - 1]
+  end = start + name.size
+  if end + padding > @buffer.size { @buffer.grow_to(end + 1024, 0) }
+  if name.size <= stride and name.run_on.size >= stride {
+    @buffer[start..start + stride].copy_from(name.run_on[..stride])
+  } else {
+    @buffer[start..end].copy_from(name.bytes())
+  }
+
+  @bounds.push(end)
+}
