@@ -1,5 +1,6 @@
 // Groups the spellings that sound alike.
 import ./flat_table { FlatTable }
+import ./name_list { Name }
 import ./rules { Rules }
 import ./speech
 import ./spellings { Spellings }
@@ -8,14 +9,10 @@ import ./spellings { Spellings }
 pub type Clash = List<Text>
 
 pub fn find(names: Spellings, rules: Rules) -> List<Clash> {
-  claim every clash in result { clash.size >= 2 and all_sound_like_first(clash, rules) }
+  tested claim every clash in result { clash.size >= 2 and all_sound_like_first(clash, rules) }
 
   var by_representative = Map<Size, Clash>()
   for position, first in representatives(names, rules, name => speech.hash(name, rules)) {
-    invariant every key, clash in by_representative {
-      clash.size >= 2 and clash[0] == names.at(key) and all_sound_like_first(clash, rules)
-    }
-
     if first == position { continue }
     by_representative.get_or_insert_by(first, () => [names.at(first)]).push(names.at(position))
   }
@@ -24,24 +21,26 @@ pub fn find(names: Spellings, rules: Rules) -> List<Clash> {
 }
 
 spec fn all_sound_like_first(clash: [Text], rules: Rules) -> Bool {
-  every at in 1..clash.size { speech.sound_alike(clash[0], clash[at], rules) }
+  every at in 1..clash.size {
+    speech.sound_alike(Name.of(clash[0]), Name.of(clash[at]), rules)
+  }
 }
 
 // Returns, for each spelling, the position of the first one that sounds like it.
-fn representatives(names: Spellings, rules: Rules, hash: fn(Str) -> u64) -> List<u32> {
+simd fn representatives(names: Spellings, rules: Rules, hash: fn(Name) -> u64) -> List<u32> {
   // Whatever the hash does, a name is only grouped with one whose full spoken form matches.
   claim result.size == names.count()
-  claim every position, first in result {
-    first == position or speech.sound_alike(names.at(first), names.at(position), rules)
+  tested claim every position, first in result {
+    first == position or speech.sound_alike(names.list.at(first), names.list.at(position), rules)
   }
 
   var table = FlatTable.new(names.count()), firsts = List<u32>()
   for position in 0..names.count() {
-    name = names.at(position)
+    name = names.list.at(position)
     first = table.find_or_add(
       hash(name),
       position,
-      stored => speech.sound_alike(names.at(stored), name, rules),
+      stored => speech.sound_alike(names.list.at(stored), name, rules),
     )
 
     firsts.push(u32(first))

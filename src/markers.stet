@@ -3,6 +3,7 @@
 // An override only ever inserts markers, and no scanned name is spoken with one. Taking the markers
 // out of a name's new sound gives back its old one, so two names that sound alike afterward already
 // did before. That's why no choice of overrides can create a clash.
+import ./name_list { Name }
 import ./pieces
 import ./rules { Rules }
 import ./speech
@@ -25,7 +26,9 @@ pub type Markers { words: List<Text> }
 pub fn Markers.choose(names: Spellings, rules: Rules) -> Markers {
   var heard = Set<Text>()
   for position in 0..names.count() {
-    for word in speech.words(names.at(position), rules) { heard.add(pieces.folded(word)) }
+    speech.each_word(names.list.at(position), rules, (word, _) => {
+      _ = heard.add(pieces.folded(word.text()))
+    })
   }
 
   Markers { words: Mark.all.map(mark => unheard_word(mark.choices, heard)) }
@@ -49,7 +52,7 @@ pub fn Markers.word(self, mark: Mark) -> Str { @words[Int(mark)] }
 
 // Returns the marks that say how a piece is written.
 pub fn marks(piece: Str, rules: Rules) -> List<Mark> {
-  respelled: List<Mark> = if rules.for_piece(piece) is none { [] } else { [:respelled] }
+  respelled: List<Mark> = if rules.for_piece(Name.of(piece)) is none { [] } else { [:respelled] }
   match pieces.shape(piece) {
     :underscore => [:underscore]
     :capitalized => [Mark.capitalized] + respelled

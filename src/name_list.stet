@@ -11,6 +11,21 @@ pub inline fn Name.bytes(self) -> [u8] { @run_on[..@size] }
 
 pub fn Name.text(self) -> Str { @bytes().utf8() else panic("a name is whole characters") }
 
+pub inline fn Name.part(self, start: Size, end: Size) -> Name {
+  Name { run_on: @run_on[start..], size: end - start }
+}
+
+const byte_masks: [u64; 9] = [
+  0, 0xff, 0xffff, 0xff_ffff, 0xffff_ffff, 0xff_ffff_ffff, 0xffff_ffff_ffff, 0xff_ffff_ffff_ffff,
+  0xffff_ffff_ffff_ffff,
+]
+
+// Returns the first eight bytes as a number, with zeros in place of any past the name's end.
+pub inline fn Name.head(self) -> u64 {
+  bytes = if @run_on.size >= 8 { @run_on.load_le64(0) } else { @run_on.load_le64_padded() }
+  bytes & byte_masks[min(@size, 8)]
+}
+
 // This many bytes of a name are copied at once.
 const stride = 32
 
@@ -21,6 +36,12 @@ pub const padding = 72
 pub type NameList { buffer: List<u8>, bounds: List<Size> } where bounds.size > 0
 
 pub fn NameList.new() -> NameList { NameList { buffer: [], bounds: [0] } }
+
+pub fn NameList.of(names: [Str]) -> NameList {
+  var list = NameList.new()
+  for name in names { list.push(Name.of(name)) }
+  list
+}
 
 pub inline fn NameList.count(self) -> Size { @bounds.size - 1 }
 

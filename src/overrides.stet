@@ -1,6 +1,7 @@
 // Proposes rules that make every name sound different.
 import ./clashes { Clash }
 import ./markers { Markers }
+import ./name_list { Name }
 import ./piece_search
 import ./pieces
 import ./rules { Rules }
@@ -20,7 +21,7 @@ pub fn propose(names: Spellings, rules: Rules, found: [Clash]) -> List<Text> {
 }
 
 fn leaves_no_clash(names: Spellings, rules: Rules, lines: [Text]) -> Bool {
-  extended = rules.followed_by(lines) catch _ { return false }
+  extended = rules.followed_by(lines.join("\n")) catch _ { return false }
   clashes.find(names, extended).is_empty()
 }
 
@@ -29,7 +30,8 @@ fn leaves_no_clash(names: Spellings, rules: Rules, lines: [Text]) -> Bool {
 fn name_overrides(clash: Clash, rules: Rules, words: Markers, marked: Set<Text>) -> List<Text> {
   var taken = Set<Text>(), extras = List<Text>()
   for name in clash.sorted_by(name => oddity_count(name, rules)) {
-    said = rules.for_name(name) else words.speak(name, rules, piece => marked.has(piece))
+    said = rules.for_name(Name.of(name)).map(saying => rules.text_of(saying))
+      else words.speak(name, rules, piece => marked.has(piece))
     if not taken.add(said) { extras.push(name) }
   }
 
@@ -53,6 +55,9 @@ fn oddity_count(name: Str, rules: Rules) -> Int {
 
 // A name that has a rule of its own isn't spoken by its pieces, so it can't be marked by them.
 fn describe(name: Str, rules: Rules, words: Markers) -> Text {
-  if rules.for_name(name) is some(said) { return "{words.word(:respelled)} {said}".trim() }
+  if rules.for_name(Name.of(name)) is some(saying) {
+    return "{words.word(:respelled)} {rules.text_of(saying)}".trim()
+  }
+
   words.speak(name, rules, piece => not markers.is_plain(piece, rules))
 }

@@ -7,6 +7,7 @@
 import splitmix
 import ./clashes { Clash }
 import ./markers { Mark }
+import ./name_list { Name }
 import ./pieces
 import ./rules { Rules }
 import ./speech
@@ -42,7 +43,10 @@ fn Search.new(found: [Clash], rules: Rules) -> Search {
     signature = splitmix.mix(~u64(index))
     counts[signature] = clash.size
     for name in clash {
-      if rules.for_name(name) is none { add_effects(edit by_piece, signatures.size, name, rules) }
+      if rules.for_name(Name.of(name)) is none {
+        add_effects(edit by_piece, signatures.size, name, rules)
+      }
+
       signatures.push(signature)
     }
   }

@@ -1,7 +1,8 @@
 // Breaks a name into the pieces that a screen reader takes one at a time. `parseHTTP_2go` has the
 // pieces parse, HTTP, _, 2 and go.
+import masks
 import unicode
-import ./flat_table { mix }
+import ./name_list { Name }
 
 // A letter that has no case counts as small, and so does an accent that's a character of its own.
 pub type CharKind = capital | small | digit | underscore | other
@@ -85,6 +86,58 @@ fn capitals_end(name: Str, from: Int) -> Int {
   }
 }
 
+// The same pieces as `of` gives. If the name is short and in ASCII, they're all found at once, and
+// `starts` and `ends` have a bit for each. Otherwise they come from `slow`.
+pub type Split { name: Name, starts: u64, ends: u64, slow: Pieces, with_underscores: Bool }
+
+pub inline fn split(name: Name, with_underscores: Bool = true) -> Split {
+  if name.size < 64 and name.run_on.size >= 64 {
+    bytes = name.run_on[..64]
+    own = (u64(1) << name.size) - 1
+    capitals = masks.bitmask_x64(k => bytes[k] -% 'A' < 26) & own
+    smalls = masks.bitmask_x64(k => bytes[k] -% 'a' < 26) & own
+    digits = masks.bitmask_x64(k => bytes[k] -% '0' < 10) & own
+    underscores = masks.bitmask_x64(k => bytes[k] == '_') & own
+    if capitals | smalls | digits | underscores == own {
+      breaks = 1
+        | (own + 1)
+        | underscores
+        | (underscores << 1)
+        | (digits ^ (digits << 1))
+        | (capitals & ((smalls << 1) | (smalls >> 1)))
+      kept = if with_underscores { own } else { own & ~underscores }
+      return Split {
+        name,
+        starts: breaks & kept,
+        ends: breaks & (kept << 1),
+        slow: of(""),
+        with_underscores,
+      }
+    }
+  }
+
+  Split { name, starts: 0, ends: 0, slow: of(name.text()), with_underscores }
+}
+
+pub Split is Iterator {
+  inline fn next(edit self) -> Name? {
+    if @starts != 0 {
+      piece = @name.part(masks.first_set_bit(@starts), masks.first_set_bit(@ends))
+      @starts = masks.clear_first_set_bit(@starts)
+      @ends = masks.clear_first_set_bit(@ends)
+      return piece
+    }
+
+    while not @slow.rest.is_empty() {
+      start = @name.size - @slow.rest.size
+      piece = try @slow.next()
+      if @with_underscores or piece != "_" { return @name.part(start, start + piece.size) }
+    }
+
+    none
+  }
+}
+
 pub type Shape = underscore | capitalized | all_capitals | digits | small
 
 // A single capital counts as capitalized.
@@ -108,22 +161,4 @@ pub fn folded(piece: Str) -> Text {
   var text = ""
   for char in piece.chars { text.push_char(fold(char)) }
   text
-}
-
-// Returns true if the two differ at most in case.
-pub fn is_same_word(first: Str, second: Str) -> Bool {
-  var rest = second
-  for char in first.chars {
-    other = rest.next_char() else return false
-    if fold(char) != fold(other) { return false }
-  }
-
-  rest.is_empty()
-}
-
-// Adds a word to a running hash, without its case.
-pub fn hash_word(hash: u64, word: Str) -> u64 {
-  var state = hash
-  for char in word.chars { state = mix(state, u64(Int(fold(char)))) }
-  mix(state, ' ')
 }

@@ -1,24 +1,28 @@
-fn split(name: Str) -> Text { of(name).list().join(" ") }
+import ./model
+import ./name_list { NameList }
+import ./plain/samples
+
+fn spaced(name: Str) -> Text { of(name).list().join(" ") }
 
 test "a name breaks at underscores, at capitals and around digits" {
-  expect split("userName") == "user Name"
-  expect split("__user_name") == "_ _ user _ name"
-  expect split("USER_NAME") == "USER _ NAME"
-  expect split("utf8To16BE") == "utf 8 To 16 BE"
-  expect split("username") == "username"
-  expect split("") == ""
+  expect spaced("userName") == "user Name"
+  expect spaced("__user_name") == "_ _ user _ name"
+  expect spaced("USER_NAME") == "USER _ NAME"
+  expect spaced("utf8To16BE") == "utf 8 To 16 BE"
+  expect spaced("username") == "username"
+  expect spaced("") == ""
 }
 
 test "a run of capitals leaves its last one to the next word" {
-  expect split("HTTPServer") == "HTTP Server"
-  expect split("parseHTTP") == "parse HTTP"
-  expect split("isAFile") == "is A File"
+  expect spaced("HTTPServer") == "HTTP Server"
+  expect spaced("parseHTTP") == "parse HTTP"
+  expect spaced("isAFile") == "is A File"
 }
 
 test "letters of any script are letters" {
-  expect split("größeÄnderung") == "größe Änderung"
-  expect split("имяФайла") == "имя Файла"
-  expect split("名前_नाम") == "名前 _ नाम"
+  expect spaced("größeÄnderung") == "größe Änderung"
+  expect spaced("имяФайла") == "имя Файла"
+  expect spaced("名前_नाम") == "名前 _ नाम"
   expect folded("ΟΔΟΣ") == folded("οδος")
 }
 
@@ -39,8 +43,19 @@ test "a folded letter is a small letter, and folds to itself" {
   }
 }
 
-test "words are the same whatever their case" {
-  expect is_same_word("Größe", "GRÖẞE") and hash_word(0, "Größe") == hash_word(0, "GRÖẞE")
-  expect not is_same_word("name", "names") and not is_same_word("names", "name")
-  expect not is_same_word("name", "same")
+test "splitting a name at once gives the same pieces" (
+  parts: samples.Parts,
+  tail: List<model.Part>,
+) {
+  name = samples.spelled(parts) + tail.map(part => part.text).join("")
+  list = NameList.of([name, "next"])
+  expect split(list.at(0)).map(piece => piece.text()) == of(name).list()
+  expect split(list.at(0), with_underscores: false).map(piece => piece.text())
+    == of(name).filter(piece => piece != "_")
+}
+
+test "so does a name that just fits a mask, or just doesn't" {
+  name = "a".repeat(each(60..=63)) + each("B", "Bc", "_", "1")
+  list = NameList.of([name])
+  expect split(list.at(0)).map(piece => piece.text()) == of(name).list()
 }

@@ -1,6 +1,7 @@
 // Words the results as plain sentences, to be read aloud.
 import printf
 import unicode
+import ./name_list { Name }
 import ./nearness { Located }
 import ./pieces
 import ./rules { Rules }
@@ -13,7 +14,7 @@ pub fn summary(clash_count: Size, name_count: Size, file_count: Size) -> Text {
 }
 
 pub fn paragraph(number: Int, clash: Located, file_names: [Str], rules: Rules) -> Text {
-  spoken = speech.text(clash.mentions[0].name, rules)
+  spoken = speech.text(Name.of(clash.mentions[0].name), rules)
   sound = if spoken.is_empty() { "are silent" } else { "sound like \"{spoken}\"" }
   home = clash.mentions[0].place.file
   var text = "\nClash {number}: {clash.mentions.size} names {sound}, "
@@ -58,9 +59,11 @@ fn printable(file_name: Str) -> Text { printf.replace_control_chars(file_name) }
 
 // The names in a clash sound the same in the report too, so each is described in words that don't.
 fn description(name: Str, rules: Rules) -> Text {
-  has_own_rule = rules.for_name(name) is not none
+  has_own_rule = rules.for_name(Name.of(name)) is not none
   pieces.of(name)
-    .map(piece => describe_piece(piece, has_own_rule or rules.for_piece(piece) is not none))
+    .map(
+      piece => describe_piece(piece, has_own_rule or rules.for_piece(Name.of(piece)) is not none)
+    )
     .join(", ")
 }
 

@@ -11,7 +11,7 @@ test "a description says what the name's sound leaves out" {
 
 test "two forms of one letter are told apart" {
   rules = Rules.parse("")
-  expect speech.sound_alike("\u{b5}s", "μs", rules)
+  expect speech.sound_alike(Name.of("\u{b5}s"), Name.of("μs"), rules)
   expect description("μs", rules) == "μs" and description("\u{b5}s", rules) == "μ with code 181 s"
 }
 

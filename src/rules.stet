@@ -3,21 +3,40 @@
 //     word cfg = config            # a piece of a name, whatever its capitals
 //     exact ID = I D               # a piece that's written just so
 //     name iOS = eye oh ess        # a whole name that's written just so
-import ./flat_table { FlatTable }
+import ./flat_table { FlatTable, mix }
+import ./name_list { Name, NameList }
 import ./pieces
+import ./spellings { Spellings }
+import ./words
 
 type Scope = word | exact | name
 
-// `said` is in small letters, with one space between its words. It's empty for a silent rule.
-type Rule { scope: Scope, written: Text, said: Text }
+// What a rule says is the words at these positions in `Rules.said`. A silent rule has none.
+pub data Saying { first: Size, end: Size }
+
+// Rules that are for one spelling each.
+type ExactRules { written: Spellings = Spellings.new(), sayings: List<Saying> = [] }
+
+// Rules that ignore case. The table has positions in the two lists.
+type WordRules {
+  written: NameList = NameList.new(),
+  sayings: List<Saying> = [],
+  table: FlatTable = FlatTable.new(0),
+}
+
+// A set of keys that may also claim to have a few others. It's small enough to stay in the cache.
+type Filter { bits: [u64; 1024] = [0; 1024] }
 
 pub type Rules {
-  text: Text,
-  names: Map<Text, Text>,
-  exact_pieces: Map<Text, Text>,
-  word_rules: List<Rule>,
-  // Positions in `word_rules`. A Map would need each piece to be copied in small letters.
-  word_table: FlatTable,
+  // These words are in small letters.
+  pub readonly said: NameList = NameList.new(),
+  pub readonly is_underscore_heard: Bool = false,
+  names: ExactRules = ExactRules {},
+  exact_pieces: ExactRules = ExactRules {},
+  word_rules: WordRules = WordRules {},
+  // Most names and pieces have no rule, which these tell without a search.
+  name_filter: Filter = Filter {},
+  piece_filter: Filter = Filter {},
 }
 
 pub table Problem | advice: Str {
@@ -30,78 +49,112 @@ pub table Problem | advice: Str {
 
 pub data BadRule { line_number: Int, problem: Problem }
 
-// Where two rules have the same scope and spelling, the later one wins.
-pub fn Rules.parse(text: Str) -> Rules {
-  var names = Map<Text, Text>(), exact_pieces = Map<Text, Text>(), word_rules = List<Rule>()
-  for index, line in text.trim_prefix("\u{feff}").lines() {
+pub fn Rules.parse(text: Str) -> Rules { Rules {}.followed_by(text.trim_prefix("\u{feff}")) }
+
+// Returns the rules as they'd be with this text added to the end of their file. Where two rules
+// have the same scope and spelling, the later one wins.
+pub fn Rules.followed_by(take self, text: Str) -> Rules {
+  for index, line in text.lines() {
     (content, _) = line.cut('#')
     if content.is_blank() { continue }
-    rule = parse_rule(content) catch problem { fail BadRule { line_number: index + 1, problem } }
-    match rule.scope {
-      :name => names[rule.written] = rule.said
-      :exact => exact_pieces[rule.written] = rule.said
-      :word => word_rules.push(rule)
-    }
+    @add(content) catch problem { fail BadRule { line_number: index + 1, problem } }
   }
 
-  var word_table = FlatTable.new(word_rules.size)
-  for position, rule in reverse word_rules {
-    _ = word_table.find_or_add(
-      pieces.hash_word(0, rule.written),
-      position,
-      later => pieces.is_same_word(word_rules[later].written, rule.written),
-    )
-  }
-
-  Rules { text, names, exact_pieces, word_rules, word_table }
+  @is_underscore_heard = @for_piece(Name.of("_")) is some(saying) and saying.first < saying.end
+  self
 }
 
-// Returns the rules as they'd be with these lines added to the end of their file.
-pub fn Rules.followed_by(self, lines: [Text]) -> Rules {
-  Rules.parse("{@text}\n{lines.join("\n")}")
-}
-
-fn parse_rule(line: Str) -> Rule {
+fn Rules.add(edit self, line: Str) {
   (left, some(right)) = line.cut('=') else fail Problem.no_equals_sign
   [keyword, written] = left.words().list() else fail Problem.bad_scope
   scope = Scope.from_name(keyword) else fail Problem.bad_scope
+  name = Name.of(written)
   if scope is :name {
     if not pieces.is_name(written) { fail Problem.not_a_name }
-  } else if pieces.name_end(written, 0) < written.size or pieces.of(written).count() > 1 {
-    fail Problem.not_a_piece
+    @name_filter.add(name_key(name))
+  } else {
+    if pieces.name_end(written, 0) < written.size or pieces.of(written).count() > 1 {
+      fail Problem.not_a_piece
+    }
+
+    @piece_filter.add(words.key(name))
   }
 
-  Rule { scope, written, said: parse_words(right) }
+  saying = @add_words(right)
+  match scope {
+    :name => @names.put(name, saying)
+    :exact => @exact_pieces.put(name, saying)
+    :word => @word_rules.put(name, saying)
+  }
 }
 
 // The words are broken up as a name is, so "utf8" sounds the same on either side of a rule.
-fn parse_words(text: Str) -> Text {
-  var words = List<Text>()
+fn Rules.add_words(edit self, text: Str) -> Saying {
+  first = @said.count()
   for part in text.words() {
     if pieces.name_end(part, 0) < part.size or part.has('_') { fail Problem.not_words }
-    for piece in pieces.of(part) { words.push(pieces.folded(piece)) }
+    for piece in pieces.of(part) { @said.push(Name.of(pieces.folded(piece))) }
   }
 
-  words.join(" ")
+  Saying { first, end: @said.count() }
 }
 
 // Returns what a rule says for this whole name, if one does.
-pub fn Rules.for_name(self, name: Str) -> Str? {
-  from self
-
-  (try @names.get(name))[..]
+pub inline fn Rules.for_name(self, name: Name) -> Saying? {
+  if @name_filter.may_have(name_key(name)) { @names.get(name) } else { none }
 }
 
 // Returns what a rule says for this piece, if one does. An exact rule wins over a word rule.
-pub fn Rules.for_piece(self, piece: Str) -> Str? {
-  from self
+pub inline fn Rules.for_piece(self, piece: Name) -> Saying? { @for_key(piece, words.key(piece)) }
 
-  if @exact_pieces.get(piece) is some(said) { return said[..] }
-  if @word_rules.is_empty() { return none }
-  position = try @word_table.find(
-    pieces.hash_word(0, piece),
-    stored => pieces.is_same_word(@word_rules[stored].written, piece),
-  )
-
-  @word_rules[position].said[..]
+// The same, for a caller that has the piece's `words.key`.
+pub inline fn Rules.for_key(self, piece: Name, key: u64) -> Saying? {
+  if not @piece_filter.may_have(key) { return none }
+  @exact_pieces.get(piece) else @word_rules.sayings[try @word_rules.find(piece, key)]
 }
+
+// Returns the words with spaces between them.
+pub fn Rules.text_of(self, saying: Saying) -> Text {
+  List.filled_by(saying.end - saying.first, k => @said.at(saying.first + k).text()).join(" ")
+}
+
+fn ExactRules.put(edit self, name: Name, saying: Saying) {
+  position = @written.add(name)
+  if position < @sayings.size { @sayings[position] = saying } else { @sayings.push(saying) }
+}
+
+fn ExactRules.get(self, name: Name) -> Saying? { @sayings[try @written.find(name)] }
+
+fn WordRules.put(edit self, word: Name, saying: Saying) {
+  key = words.key(word)
+  if @find(word, key) is some(position) {
+    @sayings[position] = saying
+    return
+  }
+
+  if @table.room == 0 {
+    @table.grow(position => mix(0, words.key(@written.at(position))))
+  }
+
+  _ = @table.find_or_add(mix(0, key), @sayings.size, _ => false)
+  @written.push(word)
+  @sayings.push(saying)
+}
+
+fn WordRules.find(self, word: Name, key: u64) -> Size? {
+  @table.find(mix(0, key), position => words.are_same(@written.at(position), word))
+}
+
+inline fn name_key(name: Name) -> u64 { name.head() +% u64(name.size) }
+
+fn Filter.add(edit self, key: u64) {
+  bit = bit_for(key)
+  @bits[bit / 64] |= u64(1) << (bit % 64)
+}
+
+inline fn Filter.may_have(self, key: u64) -> Bool {
+  bit = bit_for(key)
+  (@bits[bit / 64] >> (bit % 64)) & 1 == 1
+}
+
+inline fn bit_for(key: u64) -> Size { Int((key *% 0x9e37_79b9_7f4a_7c15) >> 48) }

@@ -1,27 +1,31 @@
+fn Rules.piece_text(self, piece: Str) -> Text? { @text_of(try @for_piece(Name.of(piece))) }
+
+fn Rules.name_text(self, name: Str) -> Text? { @text_of(try @for_name(Name.of(name))) }
+
 test "a word rule ignores capitals, and the other two don't" {
   rules = Rules.parse("word CFG = config\nexact ID = I D\nname iOS = eye oh ess")
-  expect ["cfg", "Cfg", "CFG"].all(piece => rules.for_piece(piece) == "config")
-  expect rules.for_piece("ID") == "i d" and rules.for_piece("Id") is none
-  expect rules.for_name("iOS") == "eye oh ess" and rules.for_name("IOS") is none
-  expect rules.for_name("cfg") is none
+  expect ["cfg", "Cfg", "CFG"].all(piece => rules.piece_text(piece) == "config")
+  expect rules.piece_text("ID") == "i d" and rules.piece_text("Id") is none
+  expect rules.name_text("iOS") == "eye oh ess" and rules.name_text("IOS") is none
+  expect rules.name_text("cfg") is none
 }
 
 test "an exact rule wins over a word rule, and otherwise the later rule wins" {
   rules = Rules.parse("exact A = one\nexact A = two\nword a = three\nword A = four")
-  expect rules.for_piece("A") == "two" and rules.for_piece("a") == "four"
-  expect Rules.parse("name a = one\nname a = two").for_name("a") == "two"
+  expect rules.piece_text("A") == "two" and rules.piece_text("a") == "four"
+  expect Rules.parse("name a = one\nname a = two").name_text("a") == "two"
 }
 
 test "underscores and digits can have rules, and a rule can be silent" {
   rules = Rules.parse("word _ = line\nword 2 = to\nword m =\nword u = UTF8  fileName")
-  expect rules.for_piece("_") == "line" and rules.for_piece("2") == "to"
-  expect rules.for_piece("m") == ""
-  expect rules.for_piece("u") == "utf 8 file name"
+  expect rules.piece_text("_") == "line" and rules.piece_text("2") == "to"
+  expect rules.piece_text("m") == ""
+  expect rules.piece_text("u") == "utf 8 file name"
 }
 
 test "comments, blank lines and what Windows editors add are passed over" {
   rules = Rules.parse("\u{feff}# Mine\r\n\r\n\tword a=b # why\r\n")
-  expect rules.for_piece("a") == "b"
+  expect rules.piece_text("a") == "b"
 }
 
 test "a bad rule is refused, with its line" {
@@ -45,4 +49,12 @@ test "a bad rule is refused, with its line" {
 
 test "any text is read or refused, without a panic" (written: Text, said: Text) {
   _ = Rules.parse("{each("word", "exact", "name")} {written} = {said}") catch _ { return }
+}
+
+test "no rule is lost as the tables grow" {
+  scope = each("word", "exact")
+  rules = Rules.parse(List.filled_by(100, n => "{scope} {n} = is {n}\nname n{n} = {n}").join("\n"))
+  for n in 0..100 {
+    expect rules.piece_text("{n}") == "is {n}" and rules.name_text("n{n}") == "{n}"
+  }
 }

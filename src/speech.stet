@@ -1,55 +1,84 @@
 // How a name is spoken. Its words are streamed as slices of the name or of a rule, so hashing or
 // comparing spoken forms never builds them.
-import ./pieces { Pieces }
-import ./rules { Rules }
+import ./flat_table { mix }
+import ./name_list { Name }
+import ./pieces { Split }
+import ./rules { Rules, Saying }
+import ./words
 
-// `pending` is what's left to say for the latest piece. A word keeps the case that it's written in.
-pub type Words { rules: read Rules, unspoken: Pieces, pending: Str }
-
-pub fn words(name: Str, rules: Rules) -> Words {
-  if rules.for_name(name) is some(said) {
-    return Words { rules, unspoken: pieces.of(""), pending: said }
+// Calls `visit` with each word and its `words.key`. A word keeps the case that it's written in.
+pub inline fn each_word(name: Name, rules: Rules, visit: fn(Name, u64)) {
+  if rules.for_name(name) is some(saying) { return each_said(saying, rules, visit) }
+  for piece in pieces.split(name, rules.is_underscore_heard) {
+    key = words.key(piece)
+    if rules.for_key(piece, key) is some(saying) {
+      each_said(saying, rules, visit)
+    } else {
+      visit(piece, key)
+    }
   }
-
-  Words { rules, unspoken: pieces.of(name), pending: "" }
 }
 
-pub Words is Iterator {
-  fn next(edit self) -> Str? {
-    while @pending.is_empty() { @pending = for_piece(try @unspoken.next(), @rules) }
-    (word, rest) = @pending.cut(' ')
-    @pending = rest else ""
-    word
+inline fn each_said(saying: Saying, rules: Rules, visit: fn(Name, u64)) {
+  for position in saying.first..saying.end {
+    word = rules.said.at(position)
+    visit(word, words.key(word))
+  }
+}
+
+// The same words, for a caller that has to ask for one at a time. `pending` is what's left to say
+// for the latest rule.
+type Words { rules: read Rules, unspoken: Split, pending: Saying }
+
+inline fn words_of(name: Name, rules: Rules) -> Words {
+  if rules.for_name(name) is some(pending) {
+    return Words { rules, unspoken: pieces.split(name.part(0, 0)), pending }
+  }
+
+  unspoken = pieces.split(name, rules.is_underscore_heard)
+  Words { rules, unspoken, pending: Saying { first: 0, end: 0 } }
+}
+
+Words is Iterator {
+  inline fn next(edit self) -> Name? {
+    while @pending.first == @pending.end {
+      piece = try @unspoken.next()
+      @pending = @rules.for_piece(piece) else return piece
+    }
+
+    @pending.first += 1
+    @rules.said.at(@pending.first - 1)
   }
 }
 
 // Returns the words for one piece, with spaces between them.
-pub fn for_piece(piece: Str, rules: Rules) -> Str {
-  rules.for_piece(piece) else if piece == "_" { "" } else { piece }
+pub fn for_piece(piece: Str, rules: Rules) -> Text {
+  if rules.for_piece(Name.of(piece)) is some(saying) { return rules.text_of(saying) }
+  if piece == "_" { "" } else { piece }
 }
 
-pub fn hash(name: Str, rules: Rules) -> u64 {
+pub inline fn hash(name: Name, rules: Rules) -> u64 {
   claim never allocates
 
   var state: u64 = 0
-  for word in words(name, rules) { state = pieces.hash_word(state, word) }
+  each_word(name, rules, (_, key) => { state = mix(state, key) })
   state
 }
 
 // Returns true if the two names' full spoken forms match.
-pub fn sound_alike(first: Str, second: Str, rules: Rules) -> Bool {
+pub simd fn sound_alike(first: Name, second: Name, rules: Rules) -> Bool {
   claim never allocates
 
-  var others = words(second, rules)
-  for word in words(first, rules) {
+  var others = words_of(second, rules)
+  for word in words_of(first, rules) {
     other = others.next() else return false
-    if not pieces.is_same_word(word, other) { return false }
+    if not words.are_same(word, other) { return false }
   }
 
   others.next() is none
 }
 
 // Builds the spoken form, to show it to the user.
-pub fn text(name: Str, rules: Rules) -> Text {
-  words(name, rules).map(word => pieces.folded(word)).join(" ")
+pub fn text(name: Name, rules: Rules) -> Text {
+  words_of(name, rules).map(word => pieces.folded(word.text())).join(" ")
 }
