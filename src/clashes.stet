@@ -1,50 +1,91 @@
 // Groups the spellings that sound alike.
-import ./flat_table { FlatTable }
-import ./name_list { Name }
+import masks
+import parallel
+import ./name_list { NameList }
 import ./rules { Rules }
+import ./sounds { Sounds }
 import ./speech
-import ./spellings { Spellings }
 
-// Two or more different spellings with one spoken form, in the order that they were first seen.
-pub type Clash = List<Text>
+// The positions of two or more different spellings with one spoken form, in rising order.
+pub type Clash = List<Size>
 
-pub fn find(names: Spellings, rules: Rules) -> List<Clash> {
-  tested claim every clash in result { clash.size >= 2 and all_sound_like_first(clash, rules) }
+// A spelling that sounds like an earlier one.
+data Repeat { position: Size, first: Size }
+
+// The clashes are in the order of their second spellings.
+pub fn find(names: NameList, rules: Rules) -> List<Clash> {
+  tested claim every clash in result {
+    clash.size >= 2 and all_sound_like_first(clash, names, rules)
+  }
+
+  var hashes = List<u32>.filled(names.count().round_up(64), 0)
+  hashes[..names.count()].parallel_chunks(
+    4096,
+    (start, edit chunk) => hash_each(names, start, rules, edit chunk),
+  )
 
   var by_representative = Map<Size, Clash>()
-  for position, first in representatives(names, rules, name => speech.hash(name, rules)) {
-    if first == position { continue }
-    by_representative.get_or_insert_by(first, () => [names.at(first)]).push(names.at(position))
+  for repeat in repeats(names, hashes, rules) {
+    by_representative.get_or_insert_by(repeat.first, () => [repeat.first]).push(repeat.position)
   }
 
   by_representative.values()
 }
 
-spec fn all_sound_like_first(clash: [Text], rules: Rules) -> Bool {
+spec fn all_sound_like_first(clash: [Size], names: NameList, rules: Rules) -> Bool {
   every at in 1..clash.size {
-    speech.sound_alike(Name.of(clash[0]), Name.of(clash[at]), rules)
+    speech.sound_alike(names.at(clash[0]), names.at(clash[at]), rules)
   }
 }
 
-// Returns, for each spelling, the position of the first one that sounds like it.
-simd fn representatives(names: Spellings, rules: Rules, hash: fn(Name) -> u64) -> List<u32> {
+simd fn hash_each(names: NameList, start: Size, rules: Rules, edit hashes: [u32]) {
+  for index, edit hash in hashes { hash = u32.wrap(speech.hash(names.at(start + index), rules)) }
+}
+
+// The top bits of a hash divide the sounds into shares. Each has a table of its own, which one core
+// fills, and which fits that core's cache.
+const share_bits = 4
+
+// `hashes` has one for each name, and is filled out to a multiple of 64.
+fn repeats(names: NameList, hashes: [u32], rules: Rules) -> List<Repeat> {
+  var all = parallel
+    .filled_by(1 << share_bits, share => {
+      repeats_among(positions_in_share(hashes, names.count(), u32(share)), names, hashes, rules)
+    })
+    .flatten()
+
+  all.sort_by_int(repeat => repeat.position)
+  all
+}
+
+simd fn positions_in_share(hashes: [u32], count: Size, share: u32) -> List<u32> {
+  var positions = List<u32>()
+  for start in 0..count by 64 {
+    block = hashes[start..start + 64]
+    var own = masks.bitmask_x64(k => block[k] >> (32 - share_bits) == share)
+    while own != 0 and start + masks.first_set_bit(own) < count {
+      positions.push(u32(start + masks.first_set_bit(own)))
+      own = masks.clear_first_set_bit(own)
+    }
+  }
+
+  positions
+}
+
+fn repeats_among(positions: [u32], names: NameList, hashes: [u32], rules: Rules) -> List<Repeat> {
   // Whatever the hash does, a name is only grouped with one whose full spoken form matches.
-  claim result.size == names.count()
-  tested claim every position, first in result {
-    first == position or speech.sound_alike(names.list.at(first), names.list.at(position), rules)
+  tested claim every repeat in result {
+    speech.sound_alike(names.at(repeat.first), names.at(repeat.position), rules)
   }
 
-  var table = FlatTable.new(names.count()), firsts = List<u32>()
-  for position in 0..names.count() {
-    name = names.list.at(position)
-    first = table.find_or_add(
-      hash(name),
-      position,
-      stored => speech.sound_alike(names.list.at(stored), name, rules),
-    )
+  var sounds = Sounds.new(positions.size), found = List<Repeat>()
+  for index, position in positions {
+    first = sounds.add(hashes[position], stored => {
+      speech.sound_alike(names.at(positions[stored]), names.at(position), rules)
+    })
 
-    firsts.push(u32(first))
+    if first != index { found.push(Repeat { position, first: positions[first] }) }
   }
 
-  firsts
+  found
 }

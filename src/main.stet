@@ -34,8 +34,8 @@ fn run(options: Options) -> u8 {
   for trouble in scanned.troubles { _ = complain("left out {trouble.name}: {trouble.reason}") }
   if scanned.files.is_empty() { return complain("no source files were read") }
 
-  found = clashes.find(scanned.names, rules)
-  proposed = overrides.propose(scanned.names, rules, found)
+  found = clashes.find(scanned.names.list, rules)
+  proposed = overrides.propose(scanned.names.list, rules, found)
   if options.overrides {
     io.with_stdout(add => add(report.overrides_alone(proposed)))
   } else {

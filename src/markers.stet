@@ -3,11 +3,10 @@
 // An override only ever inserts markers, and no scanned name is spoken with one. Taking the markers
 // out of a name's new sound gives back its old one, so two names that sound alike afterward already
 // did before. That's why no choice of overrides can create a clash.
-import ./name_list { Name }
+import ./name_list { Name, NameList }
 import ./pieces
 import ./rules { Rules }
 import ./speech
-import ./spellings { Spellings }
 
 // The choices are in order of preference.
 pub table Mark | choices: Str {
@@ -23,10 +22,10 @@ pub table Mark | choices: Str {
 
 pub type Markers { words: List<Text> }
 
-pub fn Markers.choose(names: Spellings, rules: Rules) -> Markers {
+pub fn Markers.choose(names: NameList, rules: Rules) -> Markers {
   var heard = Set<Text>()
   for position in 0..names.count() {
-    speech.each_word(names.list.at(position), rules, (word, _) => {
+    speech.each_word(names.at(position), rules, (word, _) => {
       _ = heard.add(pieces.folded(word.text()))
     })
   }

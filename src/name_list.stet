@@ -50,6 +50,8 @@ pub inline fn NameList.at(self, position: Size) -> Name {
   Name { run_on: @buffer[start..], size: @bounds[position + 1] - start }
 }
 
+pub fn NameList.text_at(self, position: Size) -> Str { @at(position).text() }
+
 pub inline fn NameList.push(edit self, name: Name) {
   start = @bounds[@bounds.size - 1]
   end = start + name.size

@@ -1,6 +1,6 @@
 // Finds where each clash's spellings come closest to each other, and ranks the clashes by that.
 import ./clashes { Clash }
-import ./name_list { Name }
+import ./name_list { Name, NameList }
 import ./name_map
 import ./spellings { Spellings }
 import ./syntax { Language }
@@ -20,11 +20,11 @@ pub data Located { distance: Distance, mentions: List<Mention> }
 // The clashing spellings, which are the only ones whose places are worth keeping.
 pub type Watchlist { names: Spellings, clash_of: List<Size>, clash_count: Size }
 
-pub fn Watchlist.new(clashes: [Clash]) -> Watchlist {
+pub fn Watchlist.new(all: NameList, clashes: [Clash]) -> Watchlist {
   var names = Spellings.new(), clash_of = List<Size>()
   for index, clash in clashes {
-    for name in clash {
-      _ = names.add(Name.of(name))
+    for position in clash {
+      _ = names.add(all.at(position))
       clash_of.push(index)
     }
   }

@@ -5,7 +5,7 @@ import ./rules { Rules }
 // Each file is a folder and a text.
 fn ranked(files: [(Text, Text)]) -> List<Located> {
   names = Spellings.of(files.flat_map(file => file.1.words().list()))
-  watchlist = Watchlist.new(clashes.find(names, Rules.parse("")))
+  watchlist = Watchlist.new(names.list, clashes.find(names.list, Rules.parse("")))
   var survey = Survey.new(watchlist)
   for index, (_, text) in files {
     survey.add(watchlist, watchlist.survey(index, text, :unknown))

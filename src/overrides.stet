@@ -1,33 +1,36 @@
 // Proposes rules that make every name sound different.
 import ./clashes { Clash }
 import ./markers { Markers }
-import ./name_list { Name }
+import ./name_list { Name, NameList }
 import ./piece_search
 import ./pieces
 import ./rules { Rules }
-import ./spellings { Spellings }
 
 // Returns lines to add after the user's rules. `found` has to be the clashes among `names`.
-pub fn propose(names: Spellings, rules: Rules, found: [Clash]) -> List<Text> {
+pub fn propose(names: NameList, rules: Rules, found: [Clash]) -> List<Text> {
   if found.is_empty() { return [] }
   words = Markers.choose(names, rules)
-  marked = Set.of(piece_search.choose(found, rules))
+  marked = Set.of(piece_search.choose(names, found, rules))
   var lines = marked.map(piece => "exact {piece} = {words.speak(piece, rules, _ => true)}")
-  for clash in found { lines.append(name_overrides(clash, rules, words, marked)) }
+  for clash in found {
+    lines.append(
+      name_overrides(clash.map(position => names.text_at(position)), rules, words, marked)
+    )
+  }
 
   // The lines are read back just as the user's next run would read them.
   if not leaves_no_clash(names, rules, lines) { panic("the overrides leave or create a clash") }
   lines
 }
 
-fn leaves_no_clash(names: Spellings, rules: Rules, lines: [Text]) -> Bool {
+fn leaves_no_clash(names: NameList, rules: Rules, lines: [Text]) -> Bool {
   extended = rules.followed_by(lines.join("\n")) catch _ { return false }
   clashes.find(names, extended).is_empty()
 }
 
 // Where spellings still sound alike once the pieces are marked, the plainest keeps its sound, and
 // each of the others gets a rule of its own.
-fn name_overrides(clash: Clash, rules: Rules, words: Markers, marked: Set<Text>) -> List<Text> {
+fn name_overrides(clash: [Str], rules: Rules, words: Markers, marked: Set<Text>) -> List<Text> {
   var taken = Set<Text>(), extras = List<Text>()
   for name in clash.sorted_by(name => oddity_count(name, rules)) {
     said = rules.for_name(Name.of(name)).map(saying => rules.text_of(saying))

@@ -1,7 +1,8 @@
 import ./model
+import ./spellings { Spellings }
 
 fn proposed(names: [Str], source: Str = "") -> List<Text> {
-  spellings = Spellings.of(names)
+  spellings = Spellings.of(names).list
   rules = Rules.parse(source)
   propose(spellings, rules, clashes.find(spellings, rules))
 }
@@ -30,7 +31,7 @@ test "the obvious override isn't proposed if another name sounds like that" {
 }
 
 test "the check refuses overrides that leave a clash, make one, or can't be read" {
-  names = Spellings.of(["a", "A", "b"])
+  names = NameList.of(["a", "A", "b"])
   rules = Rules.parse("word c = d # with no newline")
   expect leaves_no_clash(names, rules, ["name A = cap a"])
   expect not leaves_no_clash(names, rules, [each("", "name A = b", "name A")])

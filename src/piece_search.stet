@@ -7,7 +7,7 @@
 import splitmix
 import ./clashes { Clash }
 import ./markers { Mark }
-import ./name_list { Name }
+import ./name_list { Name, NameList }
 import ./pieces
 import ./rules { Rules }
 import ./speech
@@ -22,8 +22,8 @@ data Candidate { piece: Text, mark: Mark, effects: List<Effect> = [], is_chosen:
 // signatures by chance could only cost an extra override, since the caller compares real sounds.
 type Search { candidates: List<Candidate>, signatures: List<u64>, counts: Map<u64, Int> }
 
-pub fn choose(found: [Clash], rules: Rules) -> List<Text> {
-  var search = Search.new(found, rules)
+pub fn choose(names: NameList, found: [Clash], rules: Rules) -> List<Text> {
+  var search = Search.new(names, found, rules)
   loop {
     before = search.override_count()
     search.add_useful()
@@ -37,12 +37,13 @@ pub fn choose(found: [Clash], rules: Rules) -> List<Text> {
   search.candidates.filter(each => each.is_chosen).map(each => each.piece)
 }
 
-fn Search.new(found: [Clash], rules: Rules) -> Search {
+fn Search.new(names: NameList, found: [Clash], rules: Rules) -> Search {
   var by_piece = Map<Text, Candidate>(), signatures = List<u64>(), counts = Map<u64, Int>()
   for index, clash in found {
     signature = splitmix.mix(~u64(index))
     counts[signature] = clash.size
-    for name in clash {
+    for position in clash {
+      name = names.text_at(position)
       if rules.for_name(Name.of(name)) is none {
         add_effects(edit by_piece, signatures.size, name, rules)
       }

@@ -1,9 +1,9 @@
 import ./clashes
-import ./spellings { Spellings }
 
 fn chosen(names: Str, source: Str = "") -> List<Text> {
   rules = Rules.parse(source)
-  choose(clashes.find(Spellings.of(names.words().list()), rules), rules)
+  list = NameList.of(names.words().list())
+  choose(list, clashes.find(list, rules), rules)
 }
 
 test "a piece is chosen only if it saves an override" {

@@ -80,7 +80,7 @@ simd fn add_names(edit names: Spellings, text: [u8], map: NameMap, starts: [Size
 // Returns the clashes with their places, nearest first.
 pub fn Project.locate(self, clashes: [Clash]) -> List<Located> {
   if clashes.is_empty() { return [] }
-  watchlist = Watchlist.new(clashes)
+  watchlist = Watchlist.new(@names.list, clashes)
   survey = cores.fold(
     List.filled_by(@files.size, index => index),
     :in_order,

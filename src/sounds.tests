@@ -1,0 +1,9 @@
+test "a name's representative is the first that sounds like it, whatever the hashes" (
+  heard: List<u8>,
+  hashes: [u32; 2],
+) {
+  var sounds = Sounds.new(0)
+  for sound in heard {
+    expect sounds.add(hashes[sound % 2], stored => heard[stored] == sound) == heard.find(sound)
+  }
+}
