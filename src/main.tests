@@ -1,6 +1,9 @@
 // These tests run the real main on a simulated machine.
 import server/scenarios { CommandResult, run_command, start_command, write_file }
 import ./model
+import ./plain/plain_places { File }
+import ./plain/plain_report
+import ./plain/samples
 
 fn with_files(files: [(Str, [u8])], scene: fn()) {
   scenarios.run(main, autostart: false, files: files, scene)
@@ -117,4 +120,46 @@ test "the whole report agrees with the model" (
     expect is_across.is_sorted()
     expect model.clashes(names, rules + paragraphs[paragraphs.size - 1]) == []
   })
+}
+
+// The files are below p, in the order of their names.
+fn expect_plain_report(texts: [(Text, Text)], rules: Str) {
+  files = texts.map(((name, text)) => File { name, folder: "/{name.cut_last('/').0}", text })
+  with_files([("mine", rules)] + files.map(file => (file.name[..], file.text.bytes)), () => {
+    expect run_command("-r mine p").stdout == plain_report.of(files, rules)
+  })
+}
+
+// Folders come between the files of p, so it's entered more than once.
+const sample_paths: List<Text> = ["p/a.c", "p/b/c.go", "p/b/d/e.py", "p/b/f.c", "p/g.c", "p/h/i.c"]
+
+test "the report is the plain version's, for generated projects" (
+  generated: [List<(samples.Parts, Bool)>; 6],
+  chosen: List<samples.Rule>,
+) with scenarios {
+  texts = List.filled_by(sample_paths.size, index => {
+    words = generated[index].map(((parts, ends_line)) => {
+      samples.spelled(parts) + if ends_line { "\n" } else { " " }
+    })
+
+    (sample_paths[index], words.join(""))
+  })
+
+  expect_plain_report(texts, samples.rules_text(chosen))
+}
+
+const rules_code: [u8] = embed "rules.stet"
+const sources_code: [u8] = embed "sources.stet"
+const syntax_code: [u8] = embed "syntax.stet"
+
+test "the report is the plain version's, for real code" with scenarios {
+  set_time_limit(120s)
+  expect_plain_report(
+    [
+      ("p/a.stet", rules_code.utf8_lossy()),
+      ("p/b/c.stet", sources_code.utf8_lossy()),
+      ("p/d.stet", syntax_code.utf8_lossy()),
+    ],
+    each("", "word raw = quoted\nword of =\nexact Span = open\nname text = name"),
+  )
 }
