@@ -22,7 +22,8 @@
 - Code that's interpolated into a string is scanned. Comments and strings are found without parsing, so a few rare forms are misread: text in JSX, a C++ raw string with its own delimiter, and a JavaScript regular expression in an unusual place.
 - In a folder, hidden files and folders, links and files in unknown languages are passed over without a message. A path that's named is always taken. A file that's reached twice is scanned once.
 - A file that can't be read, is a pipe, or has a zero byte in its first 8,000 bytes is named on standard error and left out. The rest is still reported, and the exit code is 2. Bytes that aren't UTF-8 separate names.
-- Finding no source file at all is an error. So is a bad rule, or a file that changes before its clashes have been located.
+- Finding no source file at all is an error. So is a bad rule.
+- Each file is read once, and the report describes it as it was then.
 - What a rule says is letters, digits and spaces. It's broken into words as a name is, and no other rule applies to it.
 - An override for a piece is proposed only if it saves an override. It applies to every name with that piece, even those that didn't clash.
 - If a scanned name is already spoken with "cap", overrides say "capital" instead, and so on. So a later run, after some were adopted, picks other words.

@@ -1,5 +1,16 @@
-import ./name_map { each_name }
+import ./name_map { NameMap, most_in_stretch, stretch_blocks }
 import ./plain/plain_lexer
+
+// Calls `visit` with each name and the offset where it starts.
+fn each_name(source: Str, language: Language, visit: fn(Str, Size)) {
+  var map = NameMap.new()
+  map.draw(source, language)
+  var starts = List<Size>.filled(most_in_stretch, 0)
+  for block in 0..map.block_count() by stretch_blocks {
+    count = map.list_starts(block, edit starts)
+    for start in starts[..count] { visit(source[start..start + map.name_size(start)], start) }
+  }
+}
 
 fn names(source: Str, language: Language) -> Text {
   var found = List<Text>()

@@ -3,12 +3,12 @@ import cli
 import io
 import system
 import ./clashes
-import ./nearness { Located }
+import ./nearness
 import ./overrides
-import ./project { Project }
+import ./project
 import ./report
 import ./rules { BadRule, Rules }
-import ./sources { Trouble }
+import ./sources
 
 // Finds names in source files that a screen reader would speak identically.
 data Options {
@@ -30,29 +30,34 @@ fn complain(message: Str) -> u8 {
 
 fn run(options: Options) -> u8 {
   rules = Rules.parse(if options.rules is some(file) { io.read_text(file.path()) } else { "" })
-  scanned = project.scan(sources.list(options.paths.map(file => file.path())))
-  for trouble in scanned.troubles { _ = complain("left out {trouble.name}: {trouble.reason}") }
-  if scanned.files.is_empty() { return complain("no source files were read") }
+  listing = sources.list(options.paths.map(file => file.path()))
+  scanned = project.scan(listing, rules)
+  troubles = listing.troubles + scanned.troubles
+  for trouble in troubles { _ = complain("left out {trouble.name}: {trouble.reason}") }
+  file_count = listing.sources.size - scanned.troubles.size
+  if file_count == 0 { return complain("no source files were read") }
 
-  found = clashes.find(scanned.names.list, rules)
-  proposed = overrides.propose(scanned.names.list, rules, found)
+  names = scanned.names.list
+  found = clashes.find(names, rules)
+  proposed = overrides.propose(names, rules, found)
   if options.overrides {
     io.with_stdout(add => add(report.overrides_alone(proposed)))
   } else {
-    print_report(scanned, rules, scanned.locate(found), proposed)
+    folder_of = listing.sources.map(source => source.folder)
+    located = nearness.locate(found, scanned.survey, folder_of, listing.tree)
+    file_names = listing.sources.map(source => source.name[..])
+    io.with_stdout(add => {
+      add(report.summary(found.size, names.count(), file_count))
+      for index, clash in located {
+        add(report.paragraph(index + 1, clash, names, file_names, rules))
+      }
+
+      add(report.advice(proposed))
+    })
   }
 
-  if not scanned.troubles.is_empty() { return exit_trouble }
+  if not troubles.is_empty() { return exit_trouble }
   if found.is_empty() { 0 } else { exit_clashes }
-}
-
-fn print_report(scanned: Project, rules: Rules, located: [Located], proposed: [Text]) {
-  file_names = scanned.files.map(file => file.source.name[..])
-  io.with_stdout(add => {
-    add(report.summary(located.size, scanned.names.count(), scanned.files.size))
-    for index, clash in located { add(report.paragraph(index + 1, clash, file_names, rules)) }
-    add(report.advice(proposed))
-  })
 }
 
 fn main() -> u8 {
@@ -60,7 +65,6 @@ fn main() -> u8 {
   run(options) catch e {
     match e {
       BadRule(bad) => complain("line {bad.line_number} of the rules: {bad.problem.advice}")
-      Trouble(trouble) => complain("couldn't finish with {trouble.name}: {trouble.reason}")
       io.Error(error) => complain(error.unquoted())
     }
   }

@@ -127,14 +127,3 @@ pub inline fn NameMap.line_at(self, at: Size) -> Size {
   lines = @lines[at / block_size]
   lines.first + (lines.newlines & ((u64(1) << (at % block_size)) - 1)).count_ones()
 }
-
-// Calls `visit` with each name and the offset where it starts.
-pub fn each_name(source: Str, language: Language, visit: fn(Str, Size)) {
-  var map = NameMap.new()
-  map.draw(source, language)
-  var starts = List<Size>.filled(most_in_stretch, 0)
-  for block in 0..map.block_count() by stretch_blocks {
-    count = map.list_starts(block, edit starts)
-    for start in starts[..count] { visit(source[start..start + map.name_size(start)], start) }
-  }
-}

@@ -1,9 +1,9 @@
 // Finds where each clash's spellings come closest to each other, and ranks the clashes by that.
+import parallel
+import ./batch { Pair }
 import ./clashes { Clash }
-import ./name_list { Name, NameList }
-import ./name_map
-import ./spellings { Spellings }
-import ./syntax { Language }
+import ./folders { FolderTree }
+import ./survey { Page, Survey }
 
 // `file` is a position in the list of files.
 pub data Place { file: Size, line: Size }
@@ -11,134 +11,132 @@ pub data Place { file: Size, line: Size }
 // Across files, it counts the steps up and down from one file's folder to the other's.
 pub type Distance = lines(Size) | folders(Size)
 
-pub data Mention { name: Text, place: Place }
+// `spelling` is a position among the project's names.
+pub data Mention { spelling: Size, place: Place }
 
 // There's a mention for each spelling. The first two are the nearest pair, which are `distance`
 // apart, and the others are where they first appear.
 pub data Located { distance: Distance, mentions: List<Mention> }
 
-// The clashing spellings, which are the only ones whose places are worth keeping.
-pub type Watchlist { names: Spellings, clash_of: List<Size>, clash_count: Size }
+// A mention of a clashing spelling, and whether it's that spelling's first.
+data Clue { clash: u32, is_first: Bool, mention: Mention }
 
-pub fn Watchlist.new(all: NameList, clashes: [Clash]) -> Watchlist {
-  var names = Spellings.new(), clash_of = List<Size>()
+// The two mentions that are nearest, and how far apart they are.
+data Nearest { gap: Size, first: Mention, second: Mention }
+
+const no_clash = u32.max_value()
+
+// Returns the clashes with their places, nearest first. `folder_of` has each file's folder.
+pub fn locate(
+  clashes: [Clash],
+  survey: Survey,
+  folder_of: [Size],
+  tree: FolderTree,
+) -> List<Located> {
+  var clash_of = List.filled(survey.name_count, no_clash)
   for index, clash in clashes {
-    for position in clash {
-      _ = names.add(all.at(position))
-      clash_of.push(index)
-    }
+    for spelling in clash { clash_of[spelling] = u32(index) }
   }
 
-  Watchlist { names, clash_of, clash_count: clashes.size }
-}
-
-// `spelling` is a position in the watchlist.
-data Sighting { spelling: Size, place: Place }
-
-data Pair { gap: Size, first: Sighting, second: Sighting }
-
-// Of two pairs that are equally near, the earlier one is kept.
-fn keep_nearer(edit nearest: Pair?, pair: Pair) {
-  if nearest is some(kept) and kept.gap <= pair.gap { return }
-  nearest = pair
-}
-
-// What one file has of one clash.
-data Track { latest: Sighting, nearest: Pair? = none }
-
-// The keys are spellings and clashes.
-pub type FileSurvey { firsts: Map<Size, Place>, tracks: Map<Size, Track> }
-
-// The nearest pair has no other mention of its clash in between, so only the latest one is kept.
-pub fn Watchlist.survey(self, file: Size, source: Str, language: Language) -> FileSurvey {
-  var firsts = Map<Size, Place>(), tracks = Map<Size, Track>(), line = 1, counted = 0
-  name_map.each_name(source, language, (name, at) => {
-    spelling = @names.find(Name.of(name)) else return
-    line += source.bytes[counted..at].count(byte => byte == '\n')
-    counted = at
-    here = Sighting { spelling, place: Place { file, line } }
-    _ = firsts.get_or_insert(spelling, here.place)
-    edit track = tracks.get_or_insert(@clash_of[spelling], Track { latest: here })
-    if track.latest.spelling != spelling {
-      gap = line - track.latest.place.line
-      keep_nearer(edit track.nearest, Pair { gap, first: track.latest, second: here })
-    }
-
-    track.latest = here
-  })
-
-  FileSurvey { firsts, tracks }
-}
-
-// `scattered` has a sighting for each file, until some file turns out to have a pair of its own.
-data Evidence { in_one_file: Pair? = none, scattered: List<Sighting> = [] }
-
-pub type Survey { firsts: List<Place?>, by_clash: List<Evidence> }
-
-pub fn Survey.new(watchlist: Watchlist) -> Survey {
-  Survey {
-    firsts: List.filled(watchlist.names.count(), none),
-    by_clash: List.filled(watchlist.clash_count, Evidence {}),
-  }
-}
-
-// Files have to be added in order.
-pub fn Survey.add(edit self, watchlist: Watchlist, file: FileSurvey) {
-  for clash, track in file.tracks {
-    pair = track.nearest else continue
-    keep_nearer(edit @by_clash[clash].in_one_file, pair)
-    @by_clash[clash].scattered = []
+  // Of two pairs that are equally near, the earlier one is kept.
+  var pairs = List<Pair?>.filled(clashes.size, none)
+  for spelling, pair in survey.pairs {
+    edit kept = pairs[clash_of[spelling]]
+    if kept is some(other) and (other.gap, other.file) < (pair.gap, pair.file) { continue }
+    kept = pair
   }
 
-  for spelling, place in file.firsts {
-    if @firsts[spelling] is none { @firsts[spelling] = place }
-    edit evidence = @by_clash[watchlist.clash_of[spelling]]
-    if evidence.in_one_file is none { evidence.scattered.push(Sighting { spelling, place }) }
-  }
-}
+  is_across_files = pairs.map(pair => pair is none)
+  var clues =
+    parallel.map(survey.pages, page => clues_in(page, clash_of, is_across_files)).flatten()
+  clues.sort_by_int(clue => clue.clash)
 
-// `folders` has each file's folder, as an absolute path with no slash at the end.
-pub fn Survey.locate(self, watchlist: Watchlist, folders: [Str]) -> List<Located> {
-  var located = List<Located>(), pairs = List<Pair>()
-  for evidence in @by_clash {
-    pair = evidence.in_one_file else nearest_across_files(evidence.scattered, folders)
-    pairs.push(pair)
-    located.push(Located {
-      distance: if evidence.in_one_file is none { :folders(pair.gap) } else { :lines(pair.gap) },
-      mentions: [watchlist.mention(pair.first), watchlist.mention(pair.second)],
-    })
+  var located = List<Located>(), arrivals = List<Arrival?>.filled(tree.count(), none)
+  for own in clues.chunks_by(clue => clue.clash) {
+    located.push(
+      if pairs[own[0].clash] is some(pair) {
+        with_others(:lines(pair.gap), nearest_in_file(pair), own)
+      } else {
+        nearest = nearest_across_files(own, folder_of, tree, edit arrivals)
+        with_others(:folders(nearest.gap), nearest, own)
+      }
+    )
   }
 
-  for spelling, clash in watchlist.clash_of {
-    if spelling == pairs[clash].first.spelling or spelling == pairs[clash].second.spelling {
-      continue
-    }
-
-    place = @firsts[spelling] else panic("a clashing spelling is in some file")
-    located[clash].mentions.push(watchlist.mention(Sighting { spelling, place }))
-  }
-
+  rank(edit located)
   located
 }
 
-fn Watchlist.mention(self, sighting: Sighting) -> Mention {
-  Mention { name: @names.at(sighting.spelling), place: sighting.place }
+// A clash that has a pair in one file needs only the first sighting of each spelling.
+simd fn clues_in(page: Page, clash_of: [u32], is_across_files: [Bool]) -> List<Clue> {
+  var clues = List<Clue>()
+  page.each_sighting((spelling, file, line, is_first) => {
+    clash = clash_of[spelling]
+    if clash != no_clash and (is_first or is_across_files[clash]) {
+      clues.push(Clue {
+        clash,
+        is_first,
+        mention: Mention { spelling, place: Place { file, line } },
+      })
+    }
+  })
+
+  clues
 }
 
-// Each sighting climbs from its folder to the root. The shallowest go first, so the first to reach
-// a folder is the nearest to it, and the best pair that meets there includes that one.
-fn nearest_across_files(sightings: [Sighting], folders: [Str]) -> Pair {
-  var first_to_reach = Map<Str, (Sighting, Size)>(), nearest: Pair? = none
-  for sighting in sightings.sorted_by(each => folders[each.place.file].count("/")) {
-    var folder = folders[sighting.place.file], steps = 0
+fn with_others(distance: Distance, nearest: Nearest, clues: [Clue]) -> Located {
+  var mentions: List<Mention> = [nearest.first, nearest.second]
+  for clue in clues {
+    spelling = clue.mention.spelling
+    if clue.is_first
+        and spelling != nearest.first.spelling
+        and spelling != nearest.second.spelling {
+      mentions.push(clue.mention)
+    }
+  }
+
+  Located { distance, mentions }
+}
+
+fn nearest_in_file(pair: Pair) -> Nearest {
+  Nearest {
+    gap: pair.gap,
+    first: Mention { spelling: pair.first, place: Place { file: pair.file, line: pair.line } },
+    second: Mention {
+      spelling: pair.second,
+      place: Place { file: pair.file, line: pair.line + pair.gap },
+    },
+  }
+}
+
+// The first of a clash's clues to reach a folder, and how many steps that took.
+data Arrival { clue: Clue, steps: Size }
+
+// Each clue climbs from its folder to the root. The shallowest go first, so the first to reach a
+// folder is the nearest to it, and the best pair that meets there includes that one. `arrivals` has
+// an item for each folder, which may be left over from another clash.
+fn nearest_across_files(
+  clues: [Clue],
+  folder_of: [Size],
+  tree: FolderTree,
+  edit arrivals: [Arrival?],
+) -> Nearest {
+  var nearest: Nearest? = none
+  for clue in clues.sorted_by(each => tree.depth(folder_of[each.mention.place.file])) {
+    var folder = folder_of[clue.mention.place.file], steps = 0
     loop {
-      (other, other_steps) = first_to_reach.get_or_insert(folder, (sighting, steps))
-      if other.spelling != sighting.spelling {
-        keep_nearer(edit nearest, Pair { gap: other_steps + steps, first: other, second: sighting })
+      if arrivals[folder] is some(other) and other.clue.clash == clue.clash {
+        gap = other.steps + steps
+        is_best = not (nearest is some(kept) and kept.gap <= gap)
+        if is_best and other.clue.mention.spelling != clue.mention.spelling {
+          nearest = Nearest { gap, first: other.clue.mention, second: clue.mention }
+        }
+      } else {
+        arrivals[folder] = Arrival { clue, steps }
       }
 
-      (parent, some(_)) = folder.cut_last('/') else break
-      folder = parent
+      if folder == folders.root { break }
+      folder = tree.parent(folder)
       steps += 1
     }
   }

@@ -1,22 +1,40 @@
+import ./batch { Scanner }
 import ./clashes
 import ./model
 import ./rules { Rules }
+import ./spellings { Spellings }
+
+// These have names in place of positions.
+data NamedMention { name: Text, place: Place }
+data NamedClash { distance: Distance, mentions: List<NamedMention> }
 
 // Each file is a folder and a text.
-fn ranked(files: [(Text, Text)]) -> List<Located> {
-  names = Spellings.of(files.flat_map(file => file.1.words().list()))
-  watchlist = Watchlist.new(names.list, clashes.find(names.list, Rules.parse("")))
-  var survey = Survey.new(watchlist)
-  for index, (_, text) in files {
-    survey.add(watchlist, watchlist.survey(index, text, :unknown))
+fn ranked(files: [(Text, Text)]) -> List<NamedClash> {
+  rules = Rules.parse("")
+  var tree = FolderTree.new(), names = Spellings.new(), surveyed = Survey.new()
+  folder_of = files.map(file => tree.add(file.0))
+  batch_size = each(1, 2, 6)
+  for first in 0..files.size by batch_size {
+    var scanner = Scanner.new(0)
+    for file in first..min(first + batch_size, files.size) {
+      scanner.scan(file, folder_of[file], files[file].1, :unknown, rules)
+    }
+
+    scanned = scanner.finish()
+    own = scanned.names.list
+    surveyed.add(scanned, List.filled_by(own.count(), at => u32(names.add(own.at(at)))))
   }
 
-  var located = survey.locate(watchlist, files.map(file => file.0[..]))
-  rank(edit located)
-  located
+  locate(clashes.find(names.list, rules), surveyed, folder_of, tree).map(clash => NamedClash {
+    distance: clash.distance,
+    mentions: clash.mentions.map(each => NamedMention {
+      name: names.at(each.spelling),
+      place: each.place,
+    }),
+  })
 }
 
-fn outline(clash: Located) -> Text {
+fn outline(clash: NamedClash) -> Text {
   clash.mentions.map(each => "{each.name}@{each.place.file}:{each.place.line}").join(" ")
 }
 
@@ -29,6 +47,15 @@ test "a clash within a file comes first, however far apart it is" {
   found = ranked([("/p", "a b"), ("/p/q/r", "B"), ("/p", "A c{"\n".repeat(500)}C")])
   expect found.map(clash => clash.distance) == [:lines(500), :folders(0), :folders(2)]
   expect found.map(clash => outline(clash)) == ["c@2:1 C@2:501", "a@0:1 A@2:1", "b@0:1 B@1:1"]
+}
+
+test "of pairs that are equally near, the earliest is given" {
+  expect outline(ranked([("", "a\n\nA"), ("", "_a A a"), ("", "a A")])[0]) == "_a@1:1 A@1:1 a@0:1"
+  expect outline(ranked([("/p", "a"), ("/p", "a"), ("/p", "A"), ("/p", "A")])[0]) == "a@0:1 A@2:1"
+}
+
+test "a pair can be far apart in a long file" {
+  expect outline(ranked([("", "b"), ("", "a{" b\n".repeat(5_000)}A")])[0]) == "a@1:1 A@1:5001"
 }
 
 test "a folder isn't near another because their names start alike" {
@@ -64,11 +91,11 @@ test "it agrees with trying every pair" (files: Files) {
     (folder.map(turn => "/{turn}").join(""), text)
   })
 
-  var all = List<Mention>()
+  var all = List<NamedMention>()
   for file, (_, text) in texts {
     for index, line in text.lines() {
       for name in line.words() {
-        all.push(Mention { name, place: Place { file, line: index + 1 } })
+        all.push(NamedMention { name, place: Place { file, line: index + 1 } })
       }
     }
   }

@@ -1,104 +1,64 @@
-// Scans a project's files. Each file's text is dropped once it has been scanned, so memory grows
-// with the number of different spellings, and not with the size of the project. No places are kept
-// either. Once the clashes are known, the files are read again to find those.
+// Scans a project's files, a batch on each core. Each file's text is dropped once it has been
+// scanned, and only its spellings and a few bytes about their places are kept.
 import cores
-import xxh
-import ./clashes { Clash }
-import ./name_list { Name }
-import ./name_map { NameMap }
-import ./nearness { FileSurvey, Located, Survey, Watchlist }
+import ./batch { Batch, Scanner }
+import ./rules { Rules }
 import ./sources { Listing, Source, Trouble }
 import ./spellings { Spellings }
+import ./survey { Survey }
 
-pub data ScannedFile { source: Source, checksum: u64 }
+// `troubles` has the files that were listed, but couldn't be read.
+pub data Project { names: Spellings, survey: Survey, troubles: List<Trouble> }
 
-pub data Project { files: List<ScannedFile>, names: Spellings, troubles: List<Trouble> }
+// A core takes about this many bytes of files at once.
+pub const batch_bytes = 1 << 20
 
-// Files that lie together share most of their names, so a core takes about this many bytes of them
-// at once, and passes each name on once.
-const batch_bytes = 1 << 20
+// Real code has about one new name in this many bytes of a batch.
+const bytes_per_name = 128
 
-data Batch { files: List<ScannedFile>, names: Spellings, troubles: List<Trouble> }
-
-pub fn scan(listing: Listing) -> Project {
-  empty = Project { files: [], names: Spellings.new(), troubles: listing.troubles }
+pub fn scan(listing: Listing, rules: Rules, target_bytes: Size = batch_bytes) -> Project {
   cores.fold(
-    batch_ranges(listing.sources, batch_bytes),
+    plan_batches(listing.sources, target_bytes),
     :in_order,
-    empty,
-    ((first, end)) => scan_batch(listing.sources[first..end]),
-    (edit project, take batch) => {
-      project.files.append(take batch.files)
-      project.troubles.append(take batch.troubles)
-      for position in 0..batch.names.count() {
-        _ = project.names.add(batch.names.list.at(position))
-      }
-    },
+    Project { names: Spellings.new(), survey: Survey.new(), troubles: [] },
+    plan => scan_batch(listing, plan, rules),
+    (edit project, take scanned) => project.add(scanned.0, scanned.1),
   )
 }
 
-fn batch_ranges(sources: [Source], target_bytes: Size) -> List<(Size, Size)> {
-  var ranges = List<(Size, Size)>(), first = 0, bytes = 0
+// A batch's files are those from `first` up to `end`. `bytes` is only a guide.
+data Plan { first: Size, end: Size, bytes: Size }
+
+fn plan_batches(sources: [Source], target_bytes: Size) -> List<Plan> {
+  var plans = List<Plan>(), first = 0, bytes = 0
   for index, source in sources {
     bytes += min(source.size, target_bytes)
     if bytes >= target_bytes or index + 1 == sources.size {
-      ranges.push((first, index + 1))
+      plans.push(Plan { first, end: index + 1, bytes })
       (first, bytes) = (index + 1, 0)
     }
   }
 
-  ranges
+  plans
 }
 
-fn scan_batch(sources: [Source]) -> Batch {
-  var batch = Batch { files: [], names: Spellings.new(16384), troubles: [] }, map = NameMap.new()
-  var starts = List<Size>.filled(name_map.most_in_stretch, 0)
-  for source in sources {
+fn scan_batch(listing: Listing, plan: Plan, rules: Rules) -> (Batch, List<Trouble>) {
+  var scanner = Scanner.new(plan.bytes / bytes_per_name), troubles = List<Trouble>()
+  for file in plan.first..plan.end {
+    source = listing.sources[file]
     text = source.read() catch trouble {
-      batch.troubles.push(trouble)
+      troubles.push(trouble)
       continue
     }
 
-    map.draw(text, source.language)
-    for block in 0..map.block_count() by name_map.stretch_blocks {
-      count = map.list_starts(block, edit starts)
-      add_names(edit batch.names, text, map, starts[..count])
-    }
-
-    batch.files.push(ScannedFile { source, checksum: xxh.xxh64(text) })
+    scanner.scan(file, source.folder, text, source.language, rules)
   }
 
-  batch
+  (scanner.finish(), troubles)
 }
 
-simd fn add_names(edit names: Spellings, text: [u8], map: NameMap, starts: [Size]) {
-  for start in starts {
-    _ = names.add(Name { run_on: text[start..], size: map.name_size(start) })
-  }
-}
-
-// Returns the clashes with their places, nearest first.
-pub fn Project.locate(self, clashes: [Clash]) -> List<Located> {
-  if clashes.is_empty() { return [] }
-  watchlist = Watchlist.new(@names.list, clashes)
-  survey = cores.fold(
-    List.filled_by(@files.size, index => index),
-    :in_order,
-    Survey.new(watchlist),
-    index => survey_file(watchlist, index, @files[index]),
-    (edit survey, take file) => survey.add(watchlist, file),
-  )
-
-  var located = survey.locate(watchlist, @files.map(file => file.source.folder[..]))
-  nearness.rank(edit located)
-  located
-}
-
-fn survey_file(watchlist: Watchlist, index: Size, file: ScannedFile) -> FileSurvey {
-  text = file.source.read()
-  if xxh.xxh64(text) != file.checksum {
-    fail Trouble { name: file.source.name, reason: "it changed during the scan, so run this again" }
-  }
-
-  watchlist.survey(index, text, file.source.language)
+fn Project.add(edit self, batch: Batch, troubles: [Trouble]) {
+  positions = List.filled_by(batch.names.count(), at => u32(@names.add(batch.names.list.at(at))))
+  @survey.add(batch, positions)
+  @troubles.extend(troubles)
 }

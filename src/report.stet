@@ -1,7 +1,7 @@
 // Words the results as plain sentences, to be read aloud.
 import printf
 import unicode
-import ./name_list { Name }
+import ./name_list { Name, NameList }
 import ./nearness { Located }
 import ./pieces
 import ./rules { Rules }
@@ -13,18 +13,24 @@ pub fn summary(clash_count: Size, name_count: Size, file_count: Size) -> Text {
   "Found {found} among {names} in {file_count.with_noun("file", "files")}.\n"
 }
 
-pub fn paragraph(number: Int, clash: Located, file_names: [Str], rules: Rules) -> Text {
-  spoken = speech.text(Name.of(clash.mentions[0].name), rules)
+pub fn paragraph(
+  number: Int,
+  clash: Located,
+  names: NameList,
+  file_names: [Str],
+  rules: Rules,
+) -> Text {
+  spoken = speech.text(names.at(clash.mentions[0].spelling), rules)
   sound = if spoken.is_empty() { "are silent" } else { "sound like \"{spoken}\"" }
   home = clash.mentions[0].place.file
   var text = "\nClash {number}: {clash.mentions.size} names {sound}, "
   text.add("{nearness(clash, printable(file_names[home]))}.\n")
   for mention in clash.mentions {
-    place = mention.place
+    (name, place) = (names.text_at(mention.spelling), mention.place)
     is_home = clash.distance is :lines(_) and place.file == home
     file = if is_home { "" } else { " of {printable(file_names[place.file])}" }
-    text.add("{mention.name}, on line {place.line}{file}, ")
-    text.add("is written: {description(mention.name, rules)}.\n")
+    text.add("{name}, on line {place.line}{file}, ")
+    text.add("is written: {description(name, rules)}.\n")
   }
 
   text

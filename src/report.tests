@@ -28,10 +28,13 @@ test "different spellings have different descriptions" (
 fn worded(distance: Distance, mentions: [(Str, Size, Size)]) -> List<Text> {
   clash = Located {
     distance,
-    mentions: mentions.map(((name, file, line)) => Mention { name, place: Place { file, line } }),
+    mentions: List.filled_by(mentions.size, at => {
+      Mention { spelling: at, place: Place { file: mentions[at].1, line: mentions[at].2 } }
+    }),
   }
 
-  paragraph(7, clash, ["a.c", "b\n.c"], Rules.parse("")).trim().lines().map(line => "{line}")
+  names = NameList.of(mentions.map(mention => mention.0))
+  paragraph(7, clash, names, ["a.c", "b\n.c"], Rules.parse("")).trim().lines().map(line => "{line}")
 }
 
 test "a clash within a file names other files only for its other spellings" {

@@ -1,10 +1,11 @@
 // Chooses the files to scan, and reads them.
 import io
+import ./folders { FolderTree }
 import ./syntax { Language }
 
-// `name` is the file's path as the user knows it. `folder` is absolute and has no links in it, so
-// that distances don't depend on how paths were typed.
-pub data Source { path: Path, name: Text, folder: Text, language: Language, size: Size }
+// `name` is the file's path as the user knows it. `folder` is a position in the listing's tree,
+// which has real paths, so that distances don't depend on how paths were typed.
+pub data Source { path: Path, name: Text, folder: Size, language: Language, size: Size }
 
 // Why a file or a folder was left out.
 pub data Trouble { name: Text, reason: Text }
@@ -13,6 +14,7 @@ pub data Trouble { name: Text, reason: Text }
 pub type Listing {
   pub readonly sources: List<Source> = [],
   pub readonly troubles: List<Trouble> = [],
+  pub readonly tree: FolderTree = FolderTree.new(),
   seen: Set<(Int, Int)> = Set(),
 }
 
@@ -29,7 +31,7 @@ fn Listing.add_path(edit self, path: Path) {
   stat = io.stat(path) else fail io.error(path, :missing)
   if stat.kind is :folder { return @add_folder(path) }
 
-  // Files are read twice, which a pipe can't be.
+  // Reading a pipe could wait forever.
   if stat.kind is not :file { fail io.error(path, :not_file) }
   @add_file(path, path.display(), io.real_path(path), stat)
 }
@@ -57,7 +59,7 @@ fn is_hidden(path: Str) -> Bool { (path.cut_last('/').1 else path).starts_with("
 
 fn Listing.add_file(edit self, path: Path, name: Str, real_path: Str, stat: io.Stat) {
   if not @seen.add((stat.device, stat.inode)) { return }
-  (folder, _) = real_path.cut_last('/')
+  folder = @tree.add(real_path.cut_last('/').0)
   @sources.push(Source { path, name, folder, language: Language.of_file(name), size: stat.size })
 }
 

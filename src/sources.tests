@@ -22,7 +22,8 @@ test "what's named is always taken, and only once" {
 }
 
 test "a file's folder doesn't depend on how its path was typed" {
-  expect list(["p/q/../a.c"]).sources[0].folder == list(["./p/"]).sources[0].folder
+  [a, d, z] = list(["p/q/../a.c", "./p/"]).sources else panic("there are three files")
+  expect a.folder == z.folder and a.folder != d.folder
 }
 
 test "a folder that can't be read is named, and the rest is still listed" {
