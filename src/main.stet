@@ -37,7 +37,7 @@ fn run(options: Options) -> u8 {
   file_count = listing.sources.size - scanned.troubles.size
   if file_count == 0 { return complain("no source files were read") }
 
-  names = scanned.names.list
+  names = scanned.names
   found = clashes.find(names, rules)
   proposed = overrides.propose(names, rules, found)
   if options.overrides {

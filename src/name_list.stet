@@ -1,5 +1,6 @@
 // Keeps names end to end in one buffer. A name is known by its position, which counts up from 0 in
 // the order that they were added.
+import masks
 
 // A name is the first `size` bytes of `run_on`, which goes on to the end of its buffer. That lets
 // code load a fixed number of bytes, and not branch on the size.
@@ -26,8 +27,18 @@ pub inline fn Name.head(self) -> u64 {
   bytes & byte_masks[min(@size, 8)]
 }
 
-// This many bytes of a name are copied at once.
+// This many bytes of a name are compared or copied at once.
 const stride = 32
+
+pub inline fn Name.is_spelled_as(self, other: Name) -> Bool {
+  if @size != other.size { return false }
+  if @size > stride or min(@run_on.size, other.run_on.size) < stride {
+    return @bytes() == other.bytes()
+  }
+
+  differences = masks.bitmask_x32(k => @run_on[k] != other.run_on[k])
+  differences.trailing_zeros() >= @size
+}
 
 // Every name in a list is followed by at least this many bytes.
 pub const padding = 72
@@ -51,6 +62,13 @@ pub inline fn NameList.at(self, position: Size) -> Name {
 }
 
 pub fn NameList.text_at(self, position: Size) -> Str { @at(position).text() }
+
+// These two are hints, which do nothing if there's no such position.
+pub inline fn NameList.prefetch_bounds(self, position: Int) { @bounds.prefetch(position) }
+
+pub inline fn NameList.prefetch_bytes(self, position: Int) {
+  @buffer.prefetch(@bounds[position.clamp(0, @count())])
+}
 
 pub inline fn NameList.push(edit self, name: Name) {
   start = @bounds[@bounds.size - 1]

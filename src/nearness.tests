@@ -1,8 +1,8 @@
 import ./batch { Scanner }
+import ./catalog { Catalog }
 import ./clashes
 import ./model
 import ./rules { Rules }
-import ./spellings { Spellings }
 
 // These have names in place of positions.
 data NamedMention { name: Text, place: Place }
@@ -11,7 +11,7 @@ data NamedClash { distance: Distance, mentions: List<NamedMention> }
 // Each file is a folder and a text.
 fn ranked(files: [(Text, Text)]) -> List<NamedClash> {
   rules = Rules.parse("")
-  var tree = FolderTree.new(), names = Spellings.new(), surveyed = Survey.new()
+  var tree = FolderTree.new(), catalog = Catalog.new(), surveyed = Survey.new()
   folder_of = files.map(file => tree.add(file.0))
   batch_size = each(1, 2, 6)
   for first in 0..files.size by batch_size {
@@ -21,14 +21,14 @@ fn ranked(files: [(Text, Text)]) -> List<NamedClash> {
     }
 
     scanned = scanner.finish()
-    own = scanned.names.list
-    surveyed.add(scanned, List.filled_by(own.count(), at => u32(names.add(own.at(at)))))
+    surveyed.add(scanned, catalog.add_all(scanned.names))
   }
 
-  locate(clashes.find(names.list, rules), surveyed, folder_of, tree).map(clash => NamedClash {
+  names = catalog.names
+  locate(clashes.find(names, rules), surveyed, folder_of, tree).map(clash => NamedClash {
     distance: clash.distance,
     mentions: clash.mentions.map(each => NamedMention {
-      name: names.at(each.spelling),
+      name: names.text_at(each.spelling),
       place: each.place,
     }),
   })

@@ -2,13 +2,16 @@
 // scanned, and only its spellings and a few bytes about their places are kept.
 import cores
 import ./batch { Batch, Scanner }
+import ./catalog { Catalog }
+import ./name_list { NameList }
 import ./rules { Rules }
 import ./sources { Listing, Source, Trouble }
-import ./spellings { Spellings }
 import ./survey { Survey }
 
 // `troubles` has the files that were listed, but couldn't be read.
-pub data Project { names: Spellings, survey: Survey, troubles: List<Trouble> }
+pub data Project { names: NameList, survey: Survey, troubles: List<Trouble> }
+
+data Progress { catalog: Catalog, survey: Survey, troubles: List<Trouble> }
 
 // A core takes about this many bytes of files at once.
 pub const batch_bytes = 1 << 20
@@ -17,13 +20,16 @@ pub const batch_bytes = 1 << 20
 const bytes_per_name = 128
 
 pub fn scan(listing: Listing, rules: Rules, target_bytes: Size = batch_bytes) -> Project {
-  cores.fold(
+  progress = cores.fold(
     plan_batches(listing.sources, target_bytes),
     :in_order,
-    Project { names: Spellings.new(), survey: Survey.new(), troubles: [] },
+    Progress { catalog: Catalog.new(), survey: Survey.new(), troubles: [] },
     plan => scan_batch(listing, plan, rules),
-    (edit project, take scanned) => project.add(scanned.0, scanned.1),
+    (edit so_far, take scanned) => so_far.add(scanned.0, scanned.1),
   )
+
+  Progress { catalog, survey, troubles } = take progress
+  Project { names: catalog.into_names(), survey, troubles }
 }
 
 // A batch's files are those from `first` up to `end`. `bytes` is only a guide.
@@ -57,8 +63,7 @@ fn scan_batch(listing: Listing, plan: Plan, rules: Rules) -> (Batch, List<Troubl
   (scanner.finish(), troubles)
 }
 
-fn Project.add(edit self, batch: Batch, troubles: [Trouble]) {
-  positions = List.filled_by(batch.names.count(), at => u32(@names.add(batch.names.list.at(at))))
-  @survey.add(batch, positions)
+fn Progress.add(edit self, batch: Batch, troubles: [Trouble]) {
+  @survey.add(batch, @catalog.add_all(batch.names))
   @troubles.extend(troubles)
 }

@@ -45,6 +45,8 @@ inline fn long_hash(name: [u8]) -> u64 {
 
 inline fn Key.hash(self) -> u64 { mix(@low, @high *% 0xff51_afd7_ed55_8ccd) }
 
+pub inline fn hash(name: Name) -> u64 { key_of(name).hash() }
+
 pub type Spellings { pub readonly list: NameList, keys: List<Key>, table: FlatTable }
 
 pub fn Spellings.new(room: Size = 0) -> Spellings {
@@ -61,13 +63,15 @@ pub inline fn Spellings.count(self) -> Size { @list.count() }
 
 pub fn Spellings.at(self, position: Size) -> Str { @list.at(position).text() }
 
+pub inline fn Spellings.hash_at(self, position: Size) -> u64 { @keys[position].hash() }
+
 pub inline fn Spellings.find(self, name: Name) -> Size? { @find_key(name, key_of(name)) }
 
 inline fn Spellings.find_key(self, name: Name, key: Key) -> Size? {
   @table.find(key.hash(), position => {
     stored = @keys[position]
     (stored.low ^ key.low) | (stored.high ^ key.high) == 0
-      and (name.size <= short_size or @list.at(position).bytes() == name.bytes())
+      and (name.size <= short_size or @list.at(position).is_spelled_as(name))
   })
 }
 
