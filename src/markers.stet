@@ -49,27 +49,33 @@ fn unheard_word(choices: Str, heard: Set<Text>) -> Text {
 
 pub fn Markers.word(self, mark: Mark) -> Str { @words[Int(mark)] }
 
-// Returns the marks that say how a piece is written.
-pub fn marks(piece: Str, rules: Rules) -> List<Mark> {
-  respelled: List<Mark> = if rules.for_piece(Name.of(piece)) is none { [] } else { [:respelled] }
-  match pieces.shape(piece) {
-    :underscore => [:underscore]
-    :capitalized => [Mark.capitalized] + respelled
-    :all_capitals => [Mark.all_capitals] + respelled
-    :digits => if respelled.is_empty() { [:digits] } else { respelled }
-    :small => if respelled.is_empty() { [:small] } else { respelled }
+// The marks that say how a piece is written: one, and perhaps `respelled` after it.
+pub data Marks { first: Mark, then_respelled: Bool = false }
+
+pub fn marks(piece: Name, rules: Rules) -> Marks {
+  has_rule = rules.for_piece(piece) is not none
+  match pieces.shape(piece.text()) {
+    :underscore => Marks { first: :underscore }
+    :capitalized => Marks { first: :capitalized, then_respelled: has_rule }
+    :all_capitals => Marks { first: :all_capitals, then_respelled: has_rule }
+    :digits => Marks { first: if has_rule { :respelled } else { :digits } }
+    :small => Marks { first: if has_rule { :respelled } else { :small } }
   }
 }
 
 // Returns true if the piece is spoken just as it's written.
-pub fn is_plain(piece: Str, rules: Rules) -> Bool { marks(piece, rules)[0] is :digits | :small }
+pub fn is_plain(piece: Str, rules: Rules) -> Bool {
+  marks(Name.of(piece), rules).first is :digits | :small
+}
 
 // Returns how the name's pieces are spoken, with markers before those that `is_marked` picks.
 pub fn Markers.speak(self, name: Str, rules: Rules, is_marked: fn(Str) -> Bool) -> Text {
   var words = List<Text>()
   for piece in pieces.of(name) {
     if is_marked(piece) {
-      for mark in marks(piece, rules) { words.push(@word(mark)) }
+      own = marks(Name.of(piece), rules)
+      words.push(@word(own.first))
+      if own.then_respelled { words.push(@word(:respelled)) }
     }
 
     for word in speech.for_piece(piece, rules).words() { words.push(pieces.folded(word)) }

@@ -10,11 +10,12 @@ import ./rules { Rules }
 pub fn propose(names: NameList, rules: Rules, found: [Clash]) -> List<Text> {
   if found.is_empty() { return [] }
   words = Markers.choose(names, rules)
-  marked = Set.of(piece_search.choose(names, found, rules))
+  choice = piece_search.choose(names, found, rules)
+  marked = Set.of(choice.pieces)
   var lines = marked.map(piece => "exact {piece} = {words.speak(piece, rules, _ => true)}")
-  for clash in found {
+  for index in choice.unsettled {
     lines.append(
-      name_overrides(clash.map(position => names.text_at(position)), rules, words, marked)
+      name_overrides(found[index].map(position => names.text_at(position)), rules, words, marked)
     )
   }
 

@@ -6,23 +6,35 @@
 // greedy.
 import splitmix
 import ./clashes { Clash }
-import ./markers { Mark }
+import ./markers { Mark, Marks }
 import ./name_list { Name, NameList }
 import ./pieces
 import ./rules { Rules }
+import ./signatures { Effect, Signatures }
 import ./speech
+import ./spellings { Spellings }
 
-// Marking a piece adds `amount` to the signature of a spelling that has it.
-data Effect { spelling: Size, amount: u64 }
+// Its effects are those from `first_effect` up to `end_effect`.
+data Candidate {
+  piece: Size,
+  mark: Mark,
+  first_effect: Size = 0,
+  end_effect: Size = 0,
+  is_chosen: Bool = false,
+}
 
-data Candidate { piece: Text, mark: Mark, effects: List<Effect> = [], is_chosen: Bool = false }
+// A candidate's piece is a position in `pieces`.
+type Search {
+  pieces: Spellings,
+  candidates: List<Candidate>,
+  effects: List<Effect>,
+  signatures: Signatures,
+}
 
-// A signature is the sum of a hash of the spelling's clash, and one for each marker and where it
-// stands. So trying a piece takes a step for each use of it, and no name is spoken again. Equal
-// signatures by chance could only cost an extra override, since the caller compares real sounds.
-type Search { candidates: List<Candidate>, signatures: List<u64>, counts: Map<u64, Int> }
+// `unsettled` has the positions of the clashes where some spellings may still sound alike.
+pub data Choice { pieces: List<Text>, unsettled: List<Size> }
 
-pub fn choose(names: NameList, found: [Clash], rules: Rules) -> List<Text> {
+pub fn choose(names: NameList, found: [Clash], rules: Rules) -> Choice {
   var search = Search.new(names, found, rules)
   loop {
     before = search.override_count()
@@ -34,45 +46,85 @@ pub fn choose(names: NameList, found: [Clash], rules: Rules) -> List<Text> {
     if search.override_count() == before { break }
   }
 
-  search.candidates.filter(each => each.is_chosen).map(each => each.piece)
+  Choice {
+    pieces: search.candidates
+      .filter(each => each.is_chosen)
+      .map(each => search.pieces.at(each.piece)),
+    unsettled: List<Size>
+      .filled_by(found.size, clash => clash)
+      .filter(clash => not search.signatures.is_settled(clash)),
+  }
 }
 
-fn Search.new(names: NameList, found: [Clash], rules: Rules) -> Search {
-  var by_piece = Map<Text, Candidate>(), signatures = List<u64>(), counts = Map<u64, Int>()
-  for index, clash in found {
-    signature = splitmix.mix(~u64(index))
-    counts[signature] = clash.size
-    for position in clash {
-      name = names.text_at(position)
-      if rules.for_name(Name.of(name)) is none {
-        add_effects(edit by_piece, signatures.size, name, rules)
-      }
+// What's the same for every use of a piece.
+data Traits { marks: Marks, word_count: Size, use_count: Size = 0 }
 
-      signatures.push(signature)
+// One use of the piece at this position.
+data Use { piece: u32, effect: Effect }
+
+simd fn Search.new(names: NameList, found: [Clash], rules: Rules) -> Search {
+  var all = Spellings.new(), traits = List<Traits>(), uses = List<Use>()
+  var signatures = Signatures.new()
+  for index, clash in found {
+    for offset, position in clash {
+      if rules.for_name(names.at(position)) is not none { continue }
+      spelling = u32(signatures.spelling_count() + offset)
+      var words_before = 0
+      for piece in pieces.split(names.at(position)) {
+        id = all.add(piece)
+        if id == traits.size { traits.push(traits_of(piece, rules)) }
+        edit own = traits[id]
+        effect = Effect { clash: u32(index), spelling, amount: amount_of(own.marks, words_before) }
+        uses.push(Use { piece: u32(id), effect })
+        own.use_count += 1
+        words_before += own.word_count
+      }
     }
+
+    signatures.add_clash(clash.size)
+  }
+
+  (candidates, effects) = group_by_piece(traits, uses)
+  Search { pieces: all, candidates, effects, signatures }
+}
+
+fn traits_of(piece: Name, rules: Rules) -> Traits {
+  Traits { marks: markers.marks(piece, rules), word_count: speech.word_count(piece, rules) }
+}
+
+inline fn amount_of(marks: Marks, words_before: Size) -> u64 {
+  place = 1 + words_before * Mark.all.size
+  splitmix.mix(u64(place + Int(marks.first)))
+    +% splitmix.mix(u64(place + Int(Mark.respelled))) *% u64(marks.then_respelled)
+}
+
+fn group_by_piece(traits: [Traits], uses: [Use]) -> (List<Candidate>, List<Effect>) {
+  var candidates = List<Candidate>(), start = 0
+  for piece, own in traits {
+    candidates.push(Candidate {
+      piece,
+      mark: own.marks.first,
+      first_effect: start,
+      end_effect: start,
+    })
+
+    start += own.use_count
+  }
+
+  var effects = List.filled(uses.size, Effect {})
+  for use in uses {
+    edit end = candidates[use.piece].end_effect
+    effects[end] = use.effect
+    end += 1
   }
 
   // Ties go to the earlier candidate, so "cap name" is preferred to "lowercase name".
-  Search { candidates: by_piece.values().sorted_by(each => Int(each.mark)), signatures, counts }
-}
-
-fn add_effects(edit by_piece: Map<Text, Candidate>, spelling: Size, name: Str, rules: Rules) {
-  var words_before = 0
-  for piece in pieces.of(name) {
-    marks = markers.marks(piece, rules)
-    var amount: u64 = 0
-    for mark in marks {
-      amount = amount +% splitmix.mix(u64(1 + words_before * Mark.all.size + Int(mark)))
-    }
-
-    edit candidate = by_piece.get_or_insert_by(piece, () => Candidate { piece, mark: marks[0] })
-    candidate.effects.push(Effect { spelling, amount })
-    words_before += speech.for_piece(piece, rules).words().count()
-  }
+  candidates.sort_by_int(each => Int(each.mark))
+  (candidates, effects)
 }
 
 fn Search.override_count(self) -> Int {
-  @candidates.count(each => each.is_chosen) + @signatures.size - @counts.size
+  @candidates.count(each => each.is_chosen) + @signatures.spelling_count() - @signatures.sound_count
 }
 
 // Takes the best candidate while any adds a sound. One that adds just one saves nothing by itself,
@@ -80,7 +132,9 @@ fn Search.override_count(self) -> Int {
 fn Search.add_useful(edit self) {
   var queue = Heap<(Int, Size)>()
   for index in 0..@candidates.size {
-    if not @candidates[index].is_chosen { queue.push((@gain(index), index), is_better) }
+    if @candidates[index].is_chosen { continue }
+    gain = @gain(index)
+    if gain > 0 { queue.push((gain, index), is_better) }
   }
 
   while queue.pop(is_better) is some((expected, index)) and expected > 0 {
@@ -108,27 +162,12 @@ fn Search.drop_costing(edit self, sounds: Int) -> Bool {
 
 // Returns how many more different sounds there would be if the candidate were toggled.
 fn Search.gain(edit self, index: Size) -> Int {
-  before = @counts.size
-  @toggle(index)
-  after = @counts.size
-  @toggle(index)
-  after - before
+  candidate = @candidates[index]
+  @signatures.gain(@effects[candidate.first_effect..candidate.end_effect], not candidate.is_chosen)
 }
 
 fn Search.toggle(edit self, index: Size) {
   edit candidate = @candidates[index]
   candidate.is_chosen = not candidate.is_chosen
-  for effect in candidate.effects {
-    edit signature = @signatures[effect.spelling]
-    edit count = @counts.get(signature) else panic("every signature is counted")
-    count -= 1
-    if count == 0 { _ = @counts.swap_remove(signature) }
-    signature = if candidate.is_chosen {
-      signature +% effect.amount
-    } else {
-      signature -% effect.amount
-    }
-
-    @counts.increment(signature)
-  }
+  _ = @signatures.apply(@effects[candidate.first_effect..candidate.end_effect], candidate.is_chosen)
 }

@@ -3,7 +3,7 @@ import ./clashes
 fn chosen(names: Str, source: Str = "") -> List<Text> {
   rules = Rules.parse(source)
   list = NameList.of(names.words().list())
-  choose(list, clashes.find(list, rules), rules)
+  choose(list, clashes.find(list, rules), rules).pieces
 }
 
 test "a piece is chosen only if it saves an override" {

@@ -57,6 +57,11 @@ pub fn for_piece(piece: Str, rules: Rules) -> Text {
   if piece == "_" { "" } else { piece }
 }
 
+pub fn word_count(piece: Name, rules: Rules) -> Size {
+  if rules.for_piece(piece) is some(saying) { return saying.end - saying.first }
+  Int(piece.bytes() != "_".bytes)
+}
+
 pub inline fn hash(name: Name, rules: Rules) -> u64 {
   claim never allocates
 

@@ -1,0 +1,23 @@
+data Step { clash: Bool, spelling: u8, amount: Bool }
+
+test "it counts the different sums in a small clash and a large one" (tries: List<List<Step>>) {
+  sizes = [3, few + 1]
+  var signatures = Signatures.new(), sums = sizes.map(size => List.filled(size, 0))
+  for size in sizes { signatures.add_clash(size) }
+  for steps in tries {
+    var effects = List<Effect>()
+    for step in steps {
+      (clash, amount) = (Int(step.clash), 1 + Int(step.amount))
+      at = Int(step.spelling) % sizes[clash]
+      sums[clash][at] += amount
+      effects.push(Effect { clash: u32(clash), spelling: u32(3 * clash + at), amount: u64(amount) })
+    }
+
+    gain = sums.sum(own => Set.of(own).size) - signatures.sound_count
+    expect signatures.gain(effects, true) == gain and signatures.apply(effects, true) == gain
+    expect signatures.gain(effects, false) == -gain
+    for clash, own in sums {
+      expect signatures.is_settled(clash) == (Set.of(own).size == own.size)
+    }
+  }
+}
