@@ -3,10 +3,13 @@
 // An override only ever inserts markers, and no scanned name is spoken with one. Taking the markers
 // out of a name's new sound gives back its old one, so two names that sound alike afterward already
 // did before. That's why no choice of overrides can create a clash.
+import parallel
+import ./key_filter { KeyFilter }
 import ./name_list { Name, NameList }
 import ./pieces
 import ./rules { Rules }
 import ./speech
+import ./words
 
 // The choices are in order of preference.
 pub table Mark | choices: Str {
@@ -22,15 +25,49 @@ pub table Mark | choices: Str {
 
 pub type Markers { words: List<Text> }
 
+// A core listens to this many names at once.
+const chunk_size = 8192
+
 pub fn Markers.choose(names: NameList, rules: Rules) -> Markers {
+  var choices = KeyFilter.new()
+  for mark in Mark.all {
+    for choice in mark.choices.words() { choices.add(words.key(Name.of(choice))) }
+  }
+
+  chunks = parallel.filled_by(names.count().ceil_div(chunk_size), chunk => {
+    start = chunk * chunk_size
+    possible_markers(names, start, min(start + chunk_size, names.count()), rules, choices)
+  })
+
   var heard = Set<Text>()
-  for position in 0..names.count() {
-    speech.each_word(names.at(position), rules, (word, _) => {
-      _ = heard.add(pieces.folded(word.text()))
+  for chunk in chunks { heard.add_all(chunk) }
+  Markers { words: Mark.all.map(mark => unheard_word(mark.choices, heard)) }
+}
+
+// Of the words that these names are spoken with, returns any that a marker could be, and a few
+// more.
+simd fn possible_markers(
+  names: NameList,
+  start: Size,
+  end: Size,
+  rules: Rules,
+  choices: KeyFilter,
+) -> Set<Text> {
+  var heard = Set<Text>()
+  for position in start..end {
+    speech.each_word(names.at(position), rules, (word, key) => {
+      if choices.may_have(key) or could_be_made_up(word) {
+        _ = heard.add(pieces.folded(word.text()))
+      }
     })
   }
 
-  Markers { words: Mark.all.map(mark => unheard_word(mark.choices, heard)) }
+  heard
+}
+
+// A made-up word is long, and ends in "ish".
+inline fn could_be_made_up(word: Name) -> Bool {
+  word.size > 8 and (word.run_on[word.size - 1] is 'h' | 'H' or word.run_on[word.size - 1] >= 128)
 }
 
 // If every choice is taken, it makes a word up from the last one.
@@ -70,16 +107,16 @@ pub fn is_plain(piece: Str, rules: Rules) -> Bool {
 
 // Returns how the name's pieces are spoken, with markers before those that `is_marked` picks.
 pub fn Markers.speak(self, name: Str, rules: Rules, is_marked: fn(Str) -> Bool) -> Text {
-  var words = List<Text>()
+  var said = List<Text>()
   for piece in pieces.of(name) {
     if is_marked(piece) {
       own = marks(Name.of(piece), rules)
-      words.push(@word(own.first))
-      if own.then_respelled { words.push(@word(:respelled)) }
+      said.push(@word(own.first))
+      if own.then_respelled { said.push(@word(:respelled)) }
     }
 
-    for word in speech.for_piece(piece, rules).words() { words.push(pieces.folded(word)) }
+    for word in speech.for_piece(piece, rules).words() { said.push(pieces.folded(word)) }
   }
 
-  words.join(" ")
+  said.join(" ")
 }

@@ -22,3 +22,18 @@ test "no two marks can have the same word, and each word is one piece" {
     word => word.bytes.all(byte => byte is 'a'..='z') and not word.ends_with("ish")
   )
 }
+
+test "every choice is noticed, and so is a word that's made up from one" {
+  mark = each(Mark.all)
+  var taken = mark.choices.words().map(word => word.upper_ascii())
+  last = taken[taken.size - 1]
+  taken.push("{last}ISH")
+  chosen = Markers.choose(NameList.of(taken.map(word => word[..])), Rules.parse(""))
+  expect chosen.word(mark) == "{last.lower_ascii()}ishish"
+}
+
+test "a word is noticed in any chunk of the names" {
+  var names = List.filled(2 * chunk_size + 1, "a")
+  names[each(0, chunk_size - 1, chunk_size, 2 * chunk_size)] = "cap"
+  expect fully_marked("A", names.map(name => name[..])) == "capital a"
+}

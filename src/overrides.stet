@@ -1,4 +1,5 @@
 // Proposes rules that make every name sound different.
+import parallel
 import ./clashes { Clash }
 import ./markers { Markers }
 import ./name_list { Name, NameList }
@@ -9,15 +10,18 @@ import ./rules { Rules }
 // Returns lines to add after the user's rules. `found` has to be the clashes among `names`.
 pub fn propose(names: NameList, rules: Rules, found: [Clash]) -> List<Text> {
   if found.is_empty() { return [] }
-  words = Markers.choose(names, rules)
-  choice = piece_search.choose(names, found, rules)
+  (choice, words) = parallel.both_complete(
+    () => piece_search.choose(names, found, rules),
+    () => Markers.choose(names, rules),
+  )
+
   marked = Set.of(choice.pieces)
   var lines = marked.map(piece => "exact {piece} = {words.speak(piece, rules, _ => true)}")
-  for index in choice.unsettled {
-    lines.append(
-      name_overrides(found[index].map(position => names.text_at(position)), rules, words, marked)
-    )
-  }
+  by_clash = parallel.map(choice.unsettled, index => {
+    name_overrides(found[index].map(position => names.text_at(position)), rules, words, marked)
+  })
+
+  for more in take by_clash { lines.append(more) }
 
   // The lines are read back just as the user's next run would read them.
   if not leaves_no_clash(names, rules, lines) { panic("the overrides leave or create a clash") }

@@ -4,6 +4,7 @@
 //     exact ID = I D               # a piece that's written just so
 //     name iOS = eye oh ess        # a whole name that's written just so
 import ./flat_table { FlatTable, mix }
+import ./key_filter { KeyFilter }
 import ./name_list { Name, NameList }
 import ./pieces
 import ./spellings { Spellings }
@@ -24,9 +25,6 @@ type WordRules {
   table: FlatTable = FlatTable.new(0),
 }
 
-// A set of keys that may also claim to have a few others. It's small enough to stay in the cache.
-type Filter { bits: [u64; 1024] = [0; 1024] }
-
 pub type Rules {
   // These words are in small letters.
   pub readonly said: NameList = NameList.new(),
@@ -35,8 +33,8 @@ pub type Rules {
   exact_pieces: ExactRules = ExactRules {},
   word_rules: WordRules = WordRules {},
   // Most names and pieces have no rule, which these tell without a search.
-  name_filter: Filter = Filter {},
-  piece_filter: Filter = Filter {},
+  name_filter: KeyFilter = KeyFilter.new(),
+  piece_filter: KeyFilter = KeyFilter.new(),
 }
 
 pub table Problem | advice: Str {
@@ -146,15 +144,3 @@ fn WordRules.find(self, word: Name, key: u64) -> Size? {
 }
 
 inline fn name_key(name: Name) -> u64 { name.head() +% u64(name.size) }
-
-fn Filter.add(edit self, key: u64) {
-  bit = bit_for(key)
-  @bits[bit / 64] |= u64(1) << (bit % 64)
-}
-
-inline fn Filter.may_have(self, key: u64) -> Bool {
-  bit = bit_for(key)
-  (@bits[bit / 64] >> (bit % 64)) & 1 == 1
-}
-
-inline fn bit_for(key: u64) -> Size { Int((key *% 0x9e37_79b9_7f4a_7c15) >> 48) }
