@@ -1,14 +1,15 @@
 // soundalike [--rules FILE] [--overrides] PATH...
 import cli
 import io
+import parallel
 import system
-import ./clashes
+import ./clashes { Clash }
 import ./nearness
 import ./overrides
-import ./project
+import ./project { Project }
 import ./report
 import ./rules { BadRule, Rules }
-import ./sources
+import ./sources { Listing }
 
 // Finds names in source files that a screen reader would speak identically.
 data Options {
@@ -37,27 +38,36 @@ fn run(options: Options) -> u8 {
   file_count = listing.sources.size - scanned.troubles.size
   if file_count == 0 { return complain("no source files were read") }
 
-  names = scanned.names
-  found = clashes.find(names, rules)
-  proposed = overrides.propose(names, rules, found)
-  if options.overrides {
-    io.with_stdout(add => add(report.overrides_alone(proposed)))
-  } else {
-    folder_of = listing.sources.map(source => source.folder)
-    located = nearness.locate(found, scanned.survey, folder_of, listing.tree)
-    file_names = listing.sources.map(source => source.name[..])
-    io.with_stdout(add => {
-      add(report.summary(found.size, names.count(), file_count))
-      for index, clash in located {
-        add(report.paragraph(index + 1, clash, names, file_names, rules))
-      }
+  found = clashes.find(scanned.names, rules)
+  io.with_stdout(add => {
+    if options.overrides {
+      return add(report.overrides_alone(overrides.propose(scanned.names, rules, found)))
+    }
 
-      add(report.advice(proposed))
-    })
-  }
+    // Much of the search for overrides runs on one core, so the others print the clashes meanwhile.
+    add(report.summary(found.size, scanned.names.count(), file_count))
+    (_, proposed) = parallel.both_complete(
+      () => print_clashes(found, listing, scanned, rules),
+      () => overrides.propose(scanned.names, rules, found),
+    )
+
+    add(report.advice(proposed))
+  })
 
   if not troubles.is_empty() { return exit_trouble }
   if found.is_empty() { 0 } else { exit_clashes }
+}
+
+// If any of this output is lost, the `with_stdout` around it fails.
+fn print_clashes(found: [Clash], listing: Listing, scanned: Project, rules: Rules) {
+  folder_of = listing.sources.map(source => source.folder)
+  located = nearness.locate(found, scanned.survey, folder_of, listing.tree)
+  files = listing.sources.map(source => source.name)
+  report.paragraphs(
+    located,
+    report.Subject { names: scanned.names, files, rules },
+    text => Stdout.write(text),
+  )
 }
 
 fn main() -> u8 {

@@ -159,6 +159,16 @@ pub inline fn fold(char: Char) -> Char {
 
 pub fn folded(piece: Str) -> Text {
   var text = ""
-  for char in piece.chars { text.push_char(fold(char)) }
+  add_folded(edit text, piece)
   text
+}
+
+pub inline fn add_folded(edit text: Text, piece: Str) {
+  if piece.bytes.is_ascii() {
+    start = text.size
+    text.add(piece)
+    text.lower_from(start)
+  } else {
+    for char in piece.chars { text.push_char(fold(char)) }
+  }
 }

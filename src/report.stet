@@ -1,4 +1,5 @@
 // Words the results as plain sentences, to be read aloud.
+import parallel
 import printf
 import unicode
 import ./name_list { Name, NameList }
@@ -13,27 +14,57 @@ pub fn summary(clash_count: Size, name_count: Size, file_count: Size) -> Text {
   "Found {found} among {names} in {file_count.with_noun("file", "files")}.\n"
 }
 
-pub fn paragraph(
-  number: Int,
-  clash: Located,
-  names: NameList,
-  file_names: [Str],
-  rules: Rules,
-) -> Text {
-  spoken = speech.text(names.at(clash.mentions[0].spelling), rules)
-  sound = if spoken.is_empty() { "are silent" } else { "sound like \"{spoken}\"" }
-  home = clash.mentions[0].place.file
-  var text = "\nClash {number}: {clash.mentions.size} names {sound}, "
-  text.add("{nearness(clash, printable(file_names[home]))}.\n")
-  for mention in clash.mentions {
-    (name, place) = (names.text_at(mention.spelling), mention.place)
-    is_home = clash.distance is :lines(_) and place.file == home
-    file = if is_home { "" } else { " of {printable(file_names[place.file])}" }
-    text.add("{name}, on line {place.line}{file}, ")
-    text.add("is written: {description(name, rules)}.\n")
-  }
+// What it takes to word a clash. A place's file is a position in `files`.
+pub data Subject { names: read NameList, files: [Text], rules: read Rules }
 
-  text
+// A core words this many clashes at once, and this many such parts are in memory together.
+const part_size = 128
+const parts_at_once = 16
+
+// Passes the clashes' paragraphs to `write`, in order.
+pub fn paragraphs(located: [Located], subject: Subject, write: fn([u8])) {
+  for start in 0..located.size by part_size * parts_at_once {
+    parts = located[start..].first_items(part_size * parts_at_once).chunks(part_size).list()
+    texts = parallel.filled_by(parts.size, index => {
+      var text = ""
+      for offset, clash in parts[index] {
+        subject.add_paragraph(edit text, start + index * part_size + offset + 1, clash)
+      }
+
+      text
+    })
+
+    for text in texts { write(text) }
+  }
+}
+
+simd fn Subject.add_paragraph(self, edit text: Text, number: Int, clash: Located) {
+  text.add("\nClash {number}: {clash.mentions.size} names ")
+  add_sound(edit text, @names.at(clash.mentions[0].spelling), @rules)
+  @add_nearness(edit text, clash)
+  for mention in clash.mentions {
+    (name, place) = (@names.at(mention.spelling), mention.place)
+    spelling = name.text()
+    text.add("{spelling}, on line {place.line}")
+    if clash.distance is :folders(_) or place.file != clash.mentions[0].place.file {
+      text.add(" of ")
+      @add_file_name(edit text, place.file)
+    }
+
+    text.add(", is written: ")
+    add_description(edit text, name, spelling, @rules)
+    text.add(".\n")
+  }
+}
+
+inline fn add_sound(edit text: Text, name: Name, rules: Rules) {
+  start = text.size
+  speech.each_word(name, rules, (word, _) => {
+    if text.size == start { text.add("sound like \"") } else { text.push(' ') }
+    pieces.add_folded(edit text, word.text())
+  })
+
+  text.add(if text.size == start { "are silent, " } else { "\", " })
 }
 
 pub fn advice(overrides: [Text]) -> Text {
@@ -50,45 +81,68 @@ pub fn overrides_alone(overrides: [Text]) -> Text {
   "# Overrides proposed by soundalike.\n{overrides.join("\n")}\n"
 }
 
-fn nearness(clash: Located, file_name: Str) -> Text {
-  subject = if clash.mentions.size > 2 { "with the nearest two " } else { "" }
-  subject + match clash.distance {
-    :lines(0) => "on the same line of {file_name}"
-    :lines(count) => "{count.with_noun("line")} apart in {file_name}"
-    :folders(0) => "in different files of one folder"
-    :folders(count) => "in files {count.with_noun("folder")} apart"
+fn Subject.add_nearness(self, edit text: Text, clash: Located) {
+  if clash.mentions.size > 2 { text.add("with the nearest two ") }
+  match clash.distance {
+    :lines(0) => text.add("on the same line of ")
+    :lines(count) => text.add("{count.with_noun("line")} apart in ")
+    :folders(0) => text.add("in different files of one folder")
+    :folders(count) => text.add("in files {count.with_noun("folder")} apart")
+  }
+
+  if clash.distance is :lines(_) { @add_file_name(edit text, clash.mentions[0].place.file) }
+  text.add(".\n")
+}
+
+const printable = ascii_set_where(byte => byte is ' '..='~')
+
+// A file's name could otherwise add lines to the report, or send commands to the terminal.
+fn Subject.add_file_name(self, edit text: Text, file: Size) {
+  name = @files[file]
+  if name.bytes.skip(0, printable) == name.size {
+    text.add(name)
+  } else {
+    text.add(printf.replace_control_chars(name))
   }
 }
 
-// A file's name could otherwise add lines to the report, or send commands to the terminal.
-fn printable(file_name: Str) -> Text { printf.replace_control_chars(file_name) }
-
 // The names in a clash sound the same in the report too, so each is described in words that don't.
-fn description(name: Str, rules: Rules) -> Text {
-  has_own_rule = rules.for_name(Name.of(name)) is not none
-  pieces.of(name)
-    .map(
-      piece => describe_piece(piece, has_own_rule or rules.for_piece(Name.of(piece)) is not none)
+// `spelling` is the name as text.
+inline fn add_description(edit text: Text, name: Name, spelling: Str, rules: Rules) {
+  has_own_rule = rules.for_name(name) is not none
+  var at = 0
+  for piece in pieces.split(name) {
+    if at > 0 { text.add(", ") }
+    add_piece(
+      edit text,
+      spelling[at..at + piece.size],
+      has_own_rule or rules.for_piece(piece) is not none,
     )
-    .join(", ")
+    at += piece.size
+  }
 }
 
 // A piece that a rule would turn into something else is given letter by letter.
-fn describe_piece(piece: Str, has_rule: Bool) -> Text {
-  if piece == "_" { return "underscore" }
-  word = pieces.folded(piece)
-  is_spelled_out =
-    has_rule or word == "underscore" or not piece.char_list().all(char => is_usual(char))
-  letters = if is_spelled_out {
-    piece.char_list().map(char => letter(char)).join(" ")
-  } else {
-    word
+inline fn add_piece(edit text: Text, piece: Str, has_rule: Bool) {
+  match pieces.shape(piece) {
+    :underscore => return text.add("underscore")
+    :capitalized => text.add("cap ")
+    :all_capitals => text.add("all caps ")
+    :small | :digits => {}
   }
 
-  match pieces.shape(piece) {
-    :capitalized => "cap {letters}"
-    :all_capitals => "all caps {letters}"
-    :small | :digits | :underscore => letters
+  start = text.size
+  pieces.add_folded(edit text, piece)
+  is_spelled_out = has_rule
+    or text[start..] == "underscore"
+    or not (piece.bytes.is_ascii() or piece.char_list().all(char => is_usual(char)))
+  if not is_spelled_out { return }
+
+  text.truncate(start)
+  for char in piece.chars {
+    if text.size > start { text.push(' ') }
+    text.push_char(pieces.fold(char))
+    if Int(char) >= 128 and not is_usual(char) { text.add(" with code {Int(char)}") }
   }
 }
 
@@ -96,8 +150,4 @@ fn describe_piece(piece: Str, has_rule: Bool) -> Text {
 // apart.
 fn is_usual(char: Char) -> Bool {
   char == pieces.fold(char) or char == unicode.upper_char(pieces.fold(char))
-}
-
-fn letter(char: Char) -> Text {
-  if is_usual(char) { "{pieces.fold(char)}" } else { "{pieces.fold(char)} with code {Int(char)}" }
 }

@@ -1,6 +1,12 @@
 import ./model
 import ./nearness { Distance, Mention, Place }
 
+fn description(name: Str, rules: Rules) -> Text {
+  var text = ""
+  add_description(edit text, NameList.of([name]).at(0), name, rules)
+  text
+}
+
 test "a description says what the name's sound leaves out" {
   rules = Rules.parse("word cfg = config\nname iOS = apple")
   expect description("userName", rules) == "user, cap name"
@@ -34,7 +40,13 @@ fn worded(distance: Distance, mentions: [(Str, Size, Size)]) -> List<Text> {
   }
 
   names = NameList.of(mentions.map(mention => mention.0))
-  paragraph(7, clash, names, ["a.c", "b\n.c"], Rules.parse("")).trim().lines().map(line => "{line}")
+  var text = ""
+  Subject { names, files: ["a.c", "b\n.c"], rules: Rules.parse("") }.add_paragraph(
+    edit text,
+    7,
+    clash,
+  )
+  text.trim().lines().map(line => "{line}")
 }
 
 test "a clash within a file names other files only for its other spellings" {
@@ -56,4 +68,21 @@ test "a clash across files names each file" {
 test "no distance is given as zero" {
   expect worded(:lines(0), [("x", 0, 1), ("X", 0, 1)])[0].ends_with("on the same line of a.c.")
   expect worded(:folders(0), [("x", 0, 1), ("X", 1, 1)])[0].ends_with("files of one folder.")
+}
+
+test "clashes are numbered in order, however many parts they're worded in" {
+  count = part_size * parts_at_once + part_size + 1
+  located = List.filled_by(count, line => Located {
+    distance: :lines(0),
+    mentions: List.filled_by(2, spelling => Mention { spelling, place: Place { file: 0, line } }),
+  })
+
+  var written = List<u8>()
+  subject = Subject { names: NameList.of(["a", "A"]), files: ["a.c"], rules: Rules.parse("") }
+  paragraphs(located, subject, part => written.extend(part))
+  found = written.utf8_lossy().split_text("\nClash ")[1..].map(paragraph => "{paragraph}")
+  expect found.size == count
+  for index, paragraph in found {
+    expect paragraph.starts_with("{index + 1}: ") and paragraph.contains("on line {index},")
+  }
 }

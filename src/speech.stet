@@ -82,8 +82,3 @@ pub simd fn sound_alike(first: Name, second: Name, rules: Rules) -> Bool {
 
   others.next() is none
 }
-
-// Builds the spoken form, to show it to the user.
-pub fn text(name: Name, rules: Rules) -> Text {
-  words_of(name, rules).map(word => pieces.folded(word.text())).join(" ")
-}

@@ -4,7 +4,13 @@ import ./plain/plain_speech
 import ./plain/samples
 
 // Names are put in a list, as they are in a run, which lets them take the fast paths.
-fn spoken(name: Str, rules: Rules) -> Text { text(NameList.of([name]).at(0), rules) }
+fn spoken(name: Str, rules: Rules) -> Text {
+  list = NameList.of([name])
+  var pushed = List<Text>()
+  each_word(list.at(0), rules, (word, _) => pushed.push(pieces.folded(word.text())))
+  expect words_of(list.at(0), rules).map(word => pieces.folded(word.text())) == pushed
+  pushed.join(" ")
+}
 
 fn hashed(name: Str, rules: Rules) -> u64 { hash(NameList.of([name]).at(0), rules) }
 
