@@ -62,10 +62,9 @@ fn run(options: Options) -> u8 {
 fn print_clashes(found: [Clash], listing: Listing, scanned: Project, rules: Rules) {
   folder_of = listing.sources.map(source => source.folder)
   located = nearness.locate(found, scanned.survey, folder_of, listing.tree)
-  files = listing.sources.map(source => source.name)
   report.paragraphs(
     located,
-    report.Subject { names: scanned.names, files, rules },
+    report.Subject { names: scanned.names, files: listing.names, rules },
     text => Stdout.write(text),
   )
 }

@@ -50,14 +50,16 @@ fn plan_batches(sources: [Source], target_bytes: Size) -> List<Plan> {
 
 fn scan_batch(listing: Listing, plan: Plan, rules: Rules) -> (Batch, List<Trouble>) {
   var scanner = Scanner.new(plan.bytes / bytes_per_name), troubles = List<Trouble>()
+  var buffer = List<u8>()
   for file in plan.first..plan.end {
     source = listing.sources[file]
-    text = source.read() catch trouble {
+    _ = listing.read(
+      file,
+      edit buffer,
+      text => scanner.scan(file, source.folder, text, source.language, rules),
+    ) catch trouble {
       troubles.push(trouble)
-      continue
     }
-
-    scanner.scan(file, source.folder, text, source.language, rules)
   }
 
   (scanner.finish(), troubles)

@@ -15,7 +15,7 @@ pub fn summary(clash_count: Size, name_count: Size, file_count: Size) -> Text {
 }
 
 // What it takes to word a clash. A place's file is a position in `files`.
-pub data Subject { names: read NameList, files: [Text], rules: read Rules }
+pub data Subject { names: read NameList, files: read NameList, rules: read Rules }
 
 // A core words this many clashes at once, and this many such parts are in memory together.
 const part_size = 128
@@ -98,7 +98,7 @@ const printable = ascii_set_where(byte => byte is ' '..='~')
 
 // A file's name could otherwise add lines to the report, or send commands to the terminal.
 fn Subject.add_file_name(self, edit text: Text, file: Size) {
-  name = @files[file]
+  name = @files.text_at(file)
   if name.bytes.skip(0, printable) == name.size {
     text.add(name)
   } else {

@@ -1,20 +1,29 @@
 // Chooses the files to scan, and reads them.
+import cores
 import io
+import system { FileTime }
 import ./folders { FolderTree }
+import ./name_list { Name, NameList }
 import ./syntax { Language }
 
-// `name` is the file's path as the user knows it. `folder` is a position in the listing's tree,
-// which has real paths, so that distances don't depend on how paths were typed.
-pub data Source { path: Path, name: Text, folder: Size, language: Language, size: Size }
+// A path that the user named. The names of the files in it start with `prefix_size` bytes for it.
+data Top { path: Path, prefix_size: Size }
+
+// `top` is a position in the listing's tops, and `folder` in its tree. That has real paths, so that
+// distances don't depend on how paths were typed.
+pub data Source { top: Size, folder: Size, language: Language, size: Size, modified: FileTime }
 
 // Why a file or a folder was left out.
 pub data Trouble { name: Text, reason: Text }
 
-// `seen` has each listed file's device and inode, so a file that's reached twice is listed once.
+// `names` has each source's path as the user knows it.
 pub type Listing {
   pub readonly sources: List<Source> = [],
+  pub readonly names: NameList = NameList.new(),
   pub readonly troubles: List<Trouble> = [],
   pub readonly tree: FolderTree = FolderTree.new(),
+  tops: List<Top> = [],
+  // Each file's device and inode, so that one that's reached twice is listed once.
   seen: Set<(Int, Int)> = Set(),
 }
 
@@ -24,43 +33,117 @@ pub fn list(paths: [Path]) -> Listing {
     listing.add_path(path) catch e { listing.troubles.push(trouble(path.display(), e)) }
   }
 
+  listing.seen = Set()
   listing
 }
 
 fn Listing.add_path(edit self, path: Path) {
   stat = io.stat(path) else fail io.error(path, :missing)
-  if stat.kind is :folder { return @add_folder(path) }
 
   // Reading a pipe could wait forever.
-  if stat.kind is not :file { fail io.error(path, :not_file) }
-  @add_file(path, path.display(), io.real_path(path), stat)
+  if stat.kind is not :file | :folder { fail io.error(path, :not_file) }
+  (shown, real_path) = (path.display(), io.real_path(path))
+  if stat.kind is :file {
+    @tops.push(Top { path, prefix_size: shown.size })
+    return @add_file(shown, @tree.add(real_path.cut_last('/').0), Language.of_file(shown), stat)
+  }
+
+  var name = if shown == "." { "" } else { "{shown.trim_suffix("/")}/" }
+  @tops.push(Top { path, prefix_size: name.size })
+  earlier = @troubles.size
+  @add_folder(walk(path), 0, edit name, real_path.trim_suffix("/"))
+
+  // Folders that can't be read are named in the order of `io.walk`, which enters the last first.
+  @troubles[earlier..].sort_by(each => each.name.split('/').list())
+  @troubles[earlier..].reverse()
 }
 
-// Takes the files in known languages, apart from hidden ones and links.
-fn Listing.add_folder(edit self, top: Path) {
-  real_top = io.real_path(top)
-  shown_top = top.display()
-  prefix = if shown_top == "." { "" } else { "{shown_top.trim_suffix("/")}/" }
-  entries = io.walk(
-    top,
-    enter: below => not is_hidden(below),
-    on_failure: (below, e) => @troubles.push(trouble("{prefix}{below}", e)),
-  )
+// A source file, or else a folder, whose language is unknown and whose name ends with a slash.
+data Entry { name: Text, language: Language, stat: io.Stat }
 
-  for entry in entries {
-    if entry.stat.kind is not :file or is_hidden(entry.name) { continue }
-    if Language.of_file(entry.name) is :unknown { continue }
-    real_path = "{real_top.trim_suffix("/")}/{entry.name}"
-    @add_file(entry.path, "{prefix}{entry.name}", real_path, entry.stat)
+// `first_child` is where the contents of the first folder among the entries are.
+data Contents { entries: List<Entry> = [], failure: io.Error? = none, first_child: Size = 0 }
+
+// Returns the contents of the top and each folder below it. The cores list a level at a time.
+fn walk(top: Path) -> List<Contents> {
+  var all = [Contents { entries: entries_in(top) }].list(), level: List<Text> = [""]
+  loop {
+    var next_level = List<Text>()
+    first = all.size - level.size
+    for index, above in level {
+      all[first + index].first_child = all.size + next_level.size
+      for entry in all[first + index].entries {
+        if entry.stat.kind is :folder { next_level.push(above + entry.name) }
+      }
+    }
+
+    if next_level.is_empty() { return all }
+    all.append(cores.map(next_level, below => contents_of(top, below.trim_suffix("/"))))
+    level = next_level
   }
 }
 
-fn is_hidden(path: Str) -> Bool { (path.cut_last('/').1 else path).starts_with(".") }
+// A folder that has disappeared is passed over.
+fn contents_of(top: Path, below: Str) -> Contents {
+  entries = entries_in(inside(top, below)) catch e {
+    return Contents { failure: if e.reason is :missing { none } else { e } }
+  }
 
-fn Listing.add_file(edit self, path: Path, name: Str, real_path: Str, stat: io.Stat) {
+  Contents { entries }
+}
+
+// Takes the folders and the files in known languages, apart from hidden ones and links. The slash
+// after a folder's name puts them in the order of their whole paths.
+fn entries_in(folder: Path) -> List<Entry> {
+  var entries = List<Entry>()
+  for entry in take io.list(folder) {
+    if entry.name.starts_with(".") { continue }
+    stat = entry.stat
+    if stat.kind is :folder {
+      entries.push(Entry { name: "{entry.name}/", language: :unknown, stat })
+    } else if stat.kind is :file {
+      language = Language.of_file(entry.name)
+      if language is not :unknown {
+        entries.push(Entry { name: take entry.name, language, stat })
+      }
+    }
+  }
+
+  entries.sort_by(entry => entry.name[..])
+  entries
+}
+
+fn inside(top: Path, below: Str) -> Path { top.inside(below) else fail io.error(top, :invalid) }
+
+// `name` is the folder's, with a slash at the end. Its entries' names are added to it for a while.
+fn Listing.add_folder(edit self, all: [Contents], position: Size, edit name: Text, real_path: Str) {
+  contents = all[position]
+  if contents.failure is some(e) { @troubles.push(trouble(name.trim_suffix("/"), e)) }
+  (folder, size) = (@tree.add(real_path), name.size)
+  var child = contents.first_child
+  for entry in contents.entries {
+    name.add(entry.name)
+    if entry.stat.kind is :folder {
+      @add_folder(all, child, edit name, "{real_path}/{entry.name.trim_suffix("/")}")
+      child += 1
+    } else {
+      @add_file(name, folder, entry.language, entry.stat)
+    }
+
+    name.truncate(size)
+  }
+}
+
+fn Listing.add_file(edit self, name: Str, folder: Size, language: Language, stat: io.Stat) {
   if not @seen.add((stat.device, stat.inode)) { return }
-  folder = @tree.add(real_path.cut_last('/').0)
-  @sources.push(Source { path, name, folder, language: Language.of_file(name), size: stat.size })
+  @names.push(Name.of(name))
+  @sources.push(Source {
+    top: @tops.size - 1,
+    folder,
+    language,
+    size: stat.size,
+    modified: stat.modified,
+  })
 }
 
 fn trouble(name: Str, error: io.Error) -> Trouble { Trouble { name, reason: "{error.reason}" } }
@@ -68,13 +151,38 @@ fn trouble(name: Str, error: io.Error) -> Trouble { Trouble { name, reason: "{er
 // A zero byte this near the start marks a file as binary, as it does for git.
 const binary_test_bytes = 8000
 
-// Bytes that aren't UTF-8 become a character that's no part of any name.
-pub fn Source.read(self) -> Text {
-  bytes = io.read(@path) catch e { fail trouble(@name, e) }
+// Passes a file's text to `use`. Bytes that aren't UTF-8 become a character that's no part of any
+// name. `buffer` is only room to read into, which can serve for file after file.
+pub inline fn Listing.read(self, file: Size, edit buffer: List<u8>, use: fn(Str)) {
+  name = @names.text_at(file)
+  size = @read_into(file, edit buffer) catch e { fail trouble(name, e) }
+  bytes = buffer[..size]
   if bytes.first_items(binary_test_bytes).has(0) {
-    fail Trouble { name: @name, reason: "it's binary or UTF-16, and not UTF-8 text" }
+    fail Trouble { name, reason: "it's binary or UTF-16, and not UTF-8 text" }
   }
 
-  if bytes.utf8() is none { return bytes.utf8_lossy() }
-  bytes.into_text() else panic("the bytes were just checked")
+  if bytes.utf8() is some(text) { use(text) } else { use(bytes.utf8_lossy()) }
+}
+
+// Returns the file's size.
+fn Listing.read_into(self, file: Size, edit buffer: List<u8>) -> Size {
+  source = @sources[file]
+  top = @tops[source.top]
+  below = @names.text_at(file)[top.prefix_size..]
+  path = if below.is_empty() { top.path } else { inside(top.path, below) }
+  if read_as_listed(path, source, edit buffer) catch _ { false } { return source.size }
+
+  // This copes with a file that's changing or whose size is wrong, or else says what's the matter.
+  buffer = io.read(path)
+  buffer.size
+}
+
+// Returns true if it read the file, and that hadn't changed since it was listed.
+fn read_as_listed(path: Path, source: Source, edit buffer: List<u8>) -> Bool {
+  if source.size == 0 { return false }
+  file = io.open(path)
+  buffer.grow_to(source.size, 0)
+  size = file.handle.read(0, edit buffer[..source.size])
+  stat = file.stat()
+  size == source.size and stat.size == source.size and stat.modified == source.modified
 }

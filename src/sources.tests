@@ -1,5 +1,6 @@
 import file_details
 import system { FakeDisk }
+import ./plain/plain_sources
 
 fn disk_with(names: Str) -> FakeDisk {
   var disk = FakeDisk.new()
@@ -9,7 +10,11 @@ fn disk_with(names: Str) -> FakeDisk {
 
 with Fs, Disk, FileInfo, FileControl = disk_with("p/a.c p/notes p/.b.c p/.git/c.c p/q/d.py p/z.rs")
 
-fn listed(paths: [Path]) -> Text { list(paths).sources.map(source => source.name).join(" ") }
+fn Listing.file_names(self) -> List<Text> {
+  List.filled_by(@names.count(), at => "{@names.text_at(at)}")
+}
+
+fn listed(paths: [Path]) -> Text { list(paths).file_names().join(" ") }
 
 test "a folder gives its source files, without hidden ones or links" {
   file_details.make_symlink("q", "p/link")
@@ -35,4 +40,29 @@ test "a folder that can't be read is named, and the rest is still listed" {
 test "so is a folder that was named" {
   Fs.denied = ["p/q"]
   expect list(["p"]).troubles.map(each => each.name) == ["p"]
+}
+
+// A slash sorts after a dash or a dot, and before a digit.
+table Step | text: Str {
+  plain    | "a"
+  dashed   | "a-b"
+  dotted   | "a.b"
+  numbered | "a0"
+  hidden   | ".a"
+}
+
+type Steps = List<Step> where 1 <= it.size <= 3
+
+test "a tree is listed as one walk would list it" (files: List<(Steps, Bool)>) {
+  io.make_folders("t")
+  var denied = List<Text>()
+  for (steps, is_denied) in files {
+    name = "t/{steps.map(step => step.text).join("/")}.c"
+    Fs.files[name] = []
+    if is_denied and steps.size > 1 { denied.push(name) }
+  }
+
+  Fs.denied = denied
+  listing = list(["t"])
+  expect (listing.file_names(), listing.troubles.map(each => each.name)) == plain_sources.list("t")
 }

@@ -14,10 +14,13 @@ pub table Language | extensions: Str {
   unknown          | ""
 }
 
+const by_extension: Map<Text, Language> = Map.of_pairs(
+  Language.all.flat_map(language => language.extensions.words().map(word => ("{word}", language)))
+)
+
 pub fn Language.of_file(path: Str) -> Language {
   (_, some(extension)) = path.cut_last('.') else return :unknown
-  wanted = extension.lower_ascii()
-  Language.all.first_where(language => language.extensions.words().has(wanted)) else :unknown
+  by_extension.get(extension.lower_ascii()) else :unknown
 }
 
 pub type Extent =
