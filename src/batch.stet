@@ -1,7 +1,8 @@
 // Scans a run of files on one core. Files that lie together share most of their names, so each name
 // is spoken and passed on once for the whole batch, and the tables stay in the core's cache.
-import ./name_list { Name }
-import ./name_map { NameMap, most_in_stretch, stretch_blocks }
+import ./name_list { NameList }
+import ./name_map { NameMap, Offset, Stretch, most_in_stretch, stretch_size }
+import ./recent { Recent }
 import ./rules { Rules }
 import ./sounds { Sounds }
 import ./speech
@@ -19,47 +20,51 @@ pub data Pair { first: u32, second: u32, file: Size, line: Size, gap: Size }
 
 // Spellings are positions in `names`. `pairs` has the nearest for each sound that has any.
 pub data Batch {
+  names: NameList,
+  sightings: List<Sighting>,
+  files: List<FileEnd>,
+  pairs: List<Pair>,
+}
+
+// A sound's latest mention. `at` counts bytes from the start of the batch. `pair` is one more than
+// the position of the sound's pair, or 0.
+data Track { at: Size = 0, spelling: u32, pair: u32 = 0 }
+
+// A sound is known by the position of its representative.
+pub type Scanner {
   names: Spellings,
   sightings: List<Sighting> = [],
   files: List<FileEnd> = [],
   pairs: List<Pair> = [],
-}
-
-// A sound's latest mention. `at` counts bytes from the start of the batch. The tag has the spelling
-// in its low half, and in its high half the number of the visit to a folder, which counts from 1.
-data Mention { tag: u64 = 0, at: Size = 0 }
-
-// The name at `index` in a stretch differs in spelling or visit from the mention before it.
-data Change { index: Size = 0, before: Mention = Mention {} }
-
-// `visit` is the latest in which the spelling was sighted. `pair` is for a representative, and is
-// one more than the position of its sound's pair, or 0.
-data Memo { visit: u32 = 0, pair: u32 = 0 }
-
-// A sound is known by the position of its representative.
-pub type Scanner {
-  batch: Batch,
   sounds: Sounds,
   sound_of: List<u32> = [],
-  latest: List<Mention> = [],
-  memos: List<Memo> = [],
-  folder: Size? = none,
+  tracks: List<Track> = [],
+  // Visits to folders count up from 1. This has the latest in which each spelling was sighted.
+  sighted_in: List<u32> = [],
   visit: u32 = 0,
-  // Where the file that's being scanned starts. Nothing is mentioned before 1.
-  file_start: Size = 1,
+  folder: Size? = none,
+  recent: Recent = Recent.new(),
   map: NameMap = NameMap.new(),
+  // Where the file that's being scanned starts in the batch. Nothing is mentioned before 1.
+  file_start: Size = 1,
   // These are for the names in one stretch of a file.
-  starts: List<Size> = List.filled(most_in_stretch, 0),
+  starts: List<Offset> = List.filled(most_in_stretch, 0),
   spellings: List<u32> = List.filled(most_in_stretch, 0),
-  changes: List<Change> = List.filled(most_in_stretch, Change {}),
 }
 
 // `room` is the number of different names to expect.
 pub fn Scanner.new(room: Size) -> Scanner {
-  Scanner { batch: Batch { names: Spellings.new(room) }, sounds: Sounds.new(room) }
+  Scanner { names: Spellings.new(room), sounds: Sounds.new(room) }
 }
 
-pub fn Scanner.finish(take self) -> Batch { take @batch }
+pub fn Scanner.finish(take self) -> Batch {
+  Batch {
+    names: (take @names).into_list(),
+    sightings: take @sightings,
+    files: take @files,
+    pairs: take @pairs,
+  }
+}
 
 pub fn Scanner.scan(
   edit self,
@@ -71,96 +76,89 @@ pub fn Scanner.scan(
 ) {
   if @folder != folder { (@folder, @visit) = (folder, @visit + 1) }
   @map.draw(text, language)
-  for block in 0..@map.block_count() by stretch_blocks {
-    count = @map.list_starts(block, edit @starts)
-    look_up(text, @map, @starts[..count], edit @batch.names, edit @spellings[..count])
+  for first in 0..text.size by stretch_size {
+    count = @map.stretch(text.bytes, first).list_starts(edit @starts)
+    @look_up(text, first, count)
     @speak_new_names(rules)
-    change_count = follow(
-      @spellings[..count],
-      @starts[..count],
-      Mention { tag: u64(@visit) << 32, at: @file_start },
-      @sound_of,
-      edit @latest,
-      edit @changes[..count],
-    )
-
-    @note_changes(file, change_count)
+    @follow(file, first, count)
   }
 
-  @batch.files.push(FileEnd { file, end: @batch.sightings.size })
+  @files.push(FileEnd { file, end: @sightings.size })
   @file_start += text.size
 }
 
-simd fn look_up(
-  text: [u8],
-  map: NameMap,
-  starts: [Size],
-  edit names: Spellings,
-  edit spellings: [u32],
-) {
-  require spellings.size == starts.size
-
-  for index, start in starts {
-    spellings[index] = u32(names.add(Name { run_on: text[start..], size: map.name_size(start) }))
+// Finds the spellings of the stretch's names. One that's recalled has been sighted in this visit.
+simd fn Scanner.look_up(edit self, text: [u8], first: Size, count: Size) {
+  stretch = @map.stretch(text, first)
+  var missed = [u8(0); recent.most_at_once]
+  for group in 0..count by recent.most_at_once {
+    starts = @starts[group..min(group + recent.most_at_once, count)]
+    edit spellings = @spellings[group..group + starts.size]
+    missed_count = @recent.recall(stretch, starts, @visit, edit spellings, edit missed)
+    @names.add_each(
+      missed_count,
+      k => stretch.name(starts[missed[k]]),
+      (k, position) => {
+        (start, spelling) = (starts[missed[k]], u32(position))
+        spellings[missed[k]] = spelling
+        @recent.remember(stretch, start, @visit, spelling)
+        if spelling == @sighted_in.size { @sighted_in.push(0) }
+        if replace(edit @sighted_in[spelling], @visit) != @visit {
+          @sightings.push(Sighting { spelling, line: @map.line_at(first + start) })
+        }
+      },
+    )
   }
 }
 
 simd fn Scanner.speak_new_names(edit self, rules: Rules) {
-  names = @batch.names.list
+  names = @names.list
   for position in @sound_of.size..names.count() {
-    name = names.at(position)
-    hash = u32.wrap(speech.hash(name, rules))
-    @sound_of.push(
-      u32(@sounds.add(hash, first => speech.sound_alike(names.at(first), name, rules)))
+    @sounds.add(u32.wrap(speech.hash(names.at(position), rules)))
+  }
+
+  for position in @sound_of.size..names.count() {
+    sound = @sounds.group(
+      position,
+      first => speech.sound_alike(names.at(first), names.at(position), rules),
     )
+    @sound_of.push(u32(sound))
+    @tracks.push(Track { spelling: u32(position) })
   }
-
-  @latest.grow_to(names.count(), Mention {})
-  @memos.grow_to(names.count(), Memo {})
 }
 
-// Makes each name its sound's latest mention, and returns the number of changes. Most names just
-// repeat that mention, but no branch could predict which. `origin` is added to each mention.
-fn follow(
-  spellings: [u32],
-  starts: [Size],
-  origin: Mention,
-  sound_of: [u32],
-  edit latest: [Mention],
-  edit changes: [Change],
-) -> Size {
-  require starts.size == spellings.size, changes.size == spellings.size
+// The nearest pair has no other mention of its sound in between, so only the latest one is kept.
+simd fn Scanner.follow(edit self, file: Size, first: Size, count: Size) {
+  (starts, sound_of) = (@starts[..count], @sound_of[..])
+  edit tracks = @tracks[..]
+  origin = @file_start + first
+  for index, spelling in @spellings[..count] {
+    edit track = tracks[sound_of[spelling]]
+    if track.spelling != spelling {
+      if track.at >= @file_start {
+        line = @map.line_at(track.at - @file_start)
+        gap = @map.line_at(first + starts[index]) - line
+        keep_if_nearer(edit @pairs, edit track.pair, Pair {
+          first: track.spelling,
+          second: spelling,
+          file,
+          line,
+          gap,
+        })
+      }
 
-  var count = 0
-  for index, spelling in spellings {
-    here = Mention { tag: origin.tag | u64(spelling), at: origin.at + starts[index] }
-    before = replace(edit latest[sound_of[spelling]], here)
-    changes[count] = Change { index, before }
-    count += Int(before.tag != here.tag)
+      track.spelling = spelling
+    }
+
+    track.at = origin + starts[index]
   }
-
-  count
 }
 
-// The nearest pair has no other mention of its sound in between, so it's one of the changes.
-simd fn Scanner.note_changes(edit self, file: Size, count: Size) {
-  for change in @changes[..count] {
-    spelling = @spellings[change.index]
-    line = @map.line_at(@starts[change.index])
-    if replace(edit @memos[spelling].visit, @visit) != @visit {
-      @batch.sightings.push(Sighting { spelling, line })
-    }
-
-    if change.before.at < @file_start { continue }
-    earlier = @map.line_at(change.before.at - @file_start)
-    first = u32.wrap(change.before.tag)
-    pair = Pair { first, second: spelling, file, line: earlier, gap: line - earlier }
-    edit kept = @memos[@sound_of[spelling]].pair
-    if kept == 0 {
-      @batch.pairs.push(pair)
-      kept = u32(@batch.pairs.size)
-    } else if pair.gap < @batch.pairs[kept - 1].gap {
-      @batch.pairs[kept - 1] = pair
-    }
+inline fn keep_if_nearer(edit pairs: List<Pair>, edit kept: u32, pair: Pair) {
+  if kept == 0 {
+    pairs.push(pair)
+    kept = u32(pairs.size)
+  } else if pair.gap < pairs[kept - 1].gap {
+    pairs[kept - 1] = pair
   }
 }

@@ -79,8 +79,9 @@ fn repeats_among(positions: [u32], names: NameList, hashes: [u32], rules: Rules)
   }
 
   var sounds = Sounds.new(positions.size), found = List<Repeat>()
+  for position in positions { sounds.add(hashes[position]) }
   for index, position in positions {
-    first = sounds.add(hashes[position], stored => {
+    first = sounds.group(index, stored => {
       speech.sound_alike(names.at(positions[stored]), names.at(position), rules)
     })
 

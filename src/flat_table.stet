@@ -31,6 +31,11 @@ pub inline fn FlatTable.find(self, hash: u64, is_wanted: fn(Size) -> Bool) -> Si
   if position == empty { none } else { Int(position) }
 }
 
+// Starts to fetch the slot where a search for this hash begins.
+pub inline fn FlatTable.prefetch(self, hash: u64) {
+  @slots.prefetch(Int(hash & u64(@slots.size - 1)))
+}
+
 // Returns the stored position whose key is wanted. If there's none, stores and returns `position`.
 pub inline fn FlatTable.find_or_add(
   edit self,

@@ -1,14 +1,15 @@
-import ./name_map { NameMap, most_in_stretch, stretch_blocks }
+import ./name_map { NameMap, Offset, most_in_stretch, stretch_size }
 import ./plain/plain_lexer
 
 // Calls `visit` with each name and the offset where it starts.
 fn each_name(source: Str, language: Language, visit: fn(Str, Size)) {
   var map = NameMap.new()
   map.draw(source, language)
-  var starts = List<Size>.filled(most_in_stretch, 0)
-  for block in 0..map.block_count() by stretch_blocks {
-    count = map.list_starts(block, edit starts)
-    for start in starts[..count] { visit(source[start..start + map.name_size(start)], start) }
+  var starts = List<Offset>.filled(most_in_stretch, 0)
+  for first in 0..source.size by stretch_size {
+    stretch = map.stretch(source.bytes, first)
+    count = stretch.list_starts(edit starts)
+    for start in starts[..count] { visit(stretch.name(start).text(), first + start) }
   }
 }
 
@@ -137,4 +138,12 @@ test "a name, a number or a span can cross from one block to the next, or end wi
 test "a file can have as many names as there's room for" {
   expect_plain_names("a ".repeat(5_000), :c)
   expect_plain_names("{each("a b c   ", "         a b c d")}{" a".repeat(5_000)}", :c)
+}
+
+test "a name can cross from one stretch to the next, near the end of a file or far from it" {
+  start = " ".repeat(stretch_size - each(0, 1, 60))
+  expect_plain_names(
+    "{start}{"n".repeat(each(1, 63, 64, 130, 9_000))}{" ".repeat(each(0, 64))}",
+    :c,
+  )
 }

@@ -2,6 +2,7 @@
 // of 64 bytes, with no branch that depends on what's in them.
 import masks
 import ./lexer
+import ./name_list { Name }
 import ./syntax { Language }
 
 pub const block_size = 64
@@ -10,19 +11,24 @@ pub const block_size = 64
 data Lines { newlines: u64, first: Size }
 
 // One map can be used for file after file. `in_name` is kept as bytes, so that the bits from any
-// place on can be loaded at once. It ends with zeros.
-pub type NameMap { in_name: List<u8> = [], lines: List<Lines> = [] }
+// place on can be loaded at once. It ends with zeros. `tail` has a copy of the text from the first
+// stretch that would run past its end, with room to spare.
+pub type NameMap { in_name: List<u8> = [], lines: List<Lines> = [], tail: List<u8> = [] }
 
 pub fn NameMap.new() -> NameMap { NameMap {} }
 
 pub fn NameMap.draw(edit self, source: Str, language: Language) {
   block_count = source.size / block_size + 1
   @in_name.clear()
-  @in_name.grow_by(8 * block_count + 8, 0)
+  @in_name.grow_by(8 * block_count + stretch_bits_size, 0)
   @lines.truncate(block_count)
   @lines.grow_to(block_count, Lines { newlines: 0, first: 0 })
   lexer.mark_gaps(source, language, edit @in_name)
   draw_blocks(source.bytes, edit @in_name, edit @lines)
+
+  rest = source.bytes[tail_start(source.size)..]
+  @tail.grow_to(stretch_size + stretch_text_size, 0)
+  @tail[..rest.size].copy_from(rest)
 }
 
 // `bits` has the edges of the gaps to begin with, and the bytes of the names afterward.
@@ -73,24 +79,40 @@ inline fn between_edges(edges: u64) -> u64 {
   bits
 }
 
-pub fn NameMap.block_count(self) -> Size { @lines.size }
+// Names are listed a stretch of the file at a time, so that the list stays in the fastest cache.
+pub const stretch_size = 4096
+pub const most_in_stretch = stretch_size / 2
 
-// Names are listed a stretch of blocks at a time, so that the list stays in the fastest cache.
-pub const stretch_blocks = 64
+// A place in a stretch.
+pub type Offset = u16 where it <= stretch_size
 
-// A block has room for this many names.
-const most_in_block = block_size / 2
+const stretch_text_size = stretch_size + 64
+const stretch_bits_size = stretch_size / 8 + 8
 
-pub const most_in_stretch = stretch_blocks * most_in_block
+// The text and the bits run on, so that a load from any offset needs no guard.
+pub type Stretch { pub readonly text: [u8], bits: [u8], before: u64, block_count: Size }
+  where text.size >= stretch_text_size and bits.size >= stretch_bits_size
 
-// Finds where the names start in the stretch that begins with this block, and returns their count.
-pub simd fn NameMap.list_starts(self, first_block: Size, edit starts: [Size]) -> Size {
+fn tail_start(source_size: Size) -> Size { max(source_size - 64, 0).round_down(stretch_size) }
+
+// `source` is the text that was drawn, and `first` is a multiple of `stretch_size`.
+pub inline fn NameMap.stretch(self, source: [u8], first: Size) -> Stretch {
+  tail = tail_start(source.size)
+  Stretch {
+    text: if first < tail { source[first..] } else { @tail[first - tail..] },
+    bits: @in_name[first / 8..],
+    before: if first == 0 { 0 } else { u64(@in_name[first / 8 - 1] >> 7) },
+    block_count: @lines.size - first / block_size,
+  }
+}
+
+// Finds where the names start, and returns their count.
+pub simd fn Stretch.list_starts(self, edit starts: [Offset]) -> Size {
   require starts.size == most_in_stretch
 
-  var count = 0
-  var before = if first_block == 0 { u64(0) } else { u64(@in_name[8 * first_block - 1] >> 7) }
-  for block in first_block..min(first_block + stretch_blocks, @lines.size) {
-    names = @in_name.load_le64(8 * block)
+  var count = 0, before = @before
+  for block in 0..min(@block_count, stretch_size / block_size) {
+    names = @bits.load_le64(8 * block)
     var left = names & ~((names <<% 1) | before), at = count
     before = names >> 63
     count += left.count_ones()
@@ -99,7 +121,7 @@ pub simd fn NameMap.list_starts(self, first_block: Size, edit starts: [Size]) ->
     loop {
       edit eight = starts[at..at + 8]
       for k in 0..8 {
-        eight[k] = block * block_size + masks.first_set_bit(left)
+        eight[k] = u16(block * block_size + masks.first_set_bit(left))
         left = masks.clear_first_set_bit(left)
       }
 
@@ -114,13 +136,21 @@ pub simd fn NameMap.list_starts(self, first_block: Size, edit starts: [Size]) ->
 // One load has at least this many bits from any place on.
 const reach = 56
 
-pub inline fn NameMap.name_size(self, start: Size) -> Size {
-  var size = 0
-  loop {
-    run = (~(@in_name.load_le64((start + size) >> 3) >> (start & 7))).trailing_zeros()
-    if run < reach { return size + run }
+// Returns the name's size, if that's less than `reach`, and otherwise at least `reach`.
+pub inline fn Stretch.rough_size(self, start: Offset) -> Size { run_at(@bits, start) }
+
+pub inline fn Stretch.name(self, start: Offset) -> Name {
+  var run = run_at(@bits, start), size = 0
+  while run >= reach {
     size += reach
+    run = run_at(@bits, start + size)
   }
+
+  Name { run_on: @text[start..], size: size + run }
+}
+
+inline fn run_at(bits: [u8], at: Size) -> Size {
+  (~(bits.load_le64(at >> 3) >> (at & 7))).trailing_zeros()
 }
 
 pub inline fn NameMap.line_at(self, at: Size) -> Size {

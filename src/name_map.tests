@@ -4,11 +4,13 @@ test "a map gives the line of every byte, even after it was used for another fil
   var map = NameMap.new()
   for line_sizes in files {
     lines = line_sizes.map(size => "x".repeat(size % 100))
-    map.draw(lines.join("\n"), :c)
+    text = lines.join("\n")
+    map.draw(text, :c)
     var at = 0
     for index, line in lines {
       expect map.line_at(at) == index + 1 and map.line_at(at + line.size) == index + 1
-      expect map.name_size(at) == line.size
+      first = at.round_down(stretch_size)
+      expect map.stretch(text.bytes, first).name(u16(at - first)).size == line.size
       at += line.size + 1
     }
   }

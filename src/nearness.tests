@@ -1,8 +1,8 @@
 import ./batch { Scanner }
-import ./catalog { Catalog }
 import ./clashes
 import ./model
 import ./rules { Rules }
+import ./spellings { Spellings }
 
 // These have names in place of positions.
 data NamedMention { name: Text, place: Place }
@@ -11,7 +11,7 @@ data NamedClash { distance: Distance, mentions: List<NamedMention> }
 // Each file is a folder and a text.
 fn ranked(files: [(Text, Text)]) -> List<NamedClash> {
   rules = Rules.parse("")
-  var tree = FolderTree.new(), catalog = Catalog.new(), surveyed = Survey.new()
+  var tree = FolderTree.new(), all = Spellings.new(), surveyed = Survey.new()
   folder_of = files.map(file => tree.add(file.0))
   batch_size = each(1, 2, 6)
   for first in 0..files.size by batch_size {
@@ -21,10 +21,10 @@ fn ranked(files: [(Text, Text)]) -> List<NamedClash> {
     }
 
     scanned = scanner.finish()
-    surveyed.add(scanned, catalog.add_all(scanned.names))
+    surveyed.add(scanned, all.add_all(scanned.names))
   }
 
-  names = catalog.names
+  names = all.list
   locate(clashes.find(names, rules), surveyed, folder_of, tree).map(clash => NamedClash {
     distance: clash.distance,
     mentions: clash.mentions.map(each => NamedMention {

@@ -2,16 +2,16 @@
 // scanned, and only its spellings and a few bytes about their places are kept.
 import cores
 import ./batch { Batch, Scanner }
-import ./catalog { Catalog }
 import ./name_list { NameList }
 import ./rules { Rules }
 import ./sources { Listing, Source, Trouble }
+import ./spellings { Spellings }
 import ./survey { Survey }
 
 // `troubles` has the files that were listed, but couldn't be read.
 pub data Project { names: NameList, survey: Survey, troubles: List<Trouble> }
 
-data Progress { catalog: Catalog, survey: Survey, troubles: List<Trouble> }
+data Progress { names: Spellings, survey: Survey, troubles: List<Trouble> }
 
 // A core takes about this many bytes of files at once.
 pub const batch_bytes = 1 << 20
@@ -23,13 +23,13 @@ pub fn scan(listing: Listing, rules: Rules, target_bytes: Size = batch_bytes) ->
   progress = cores.fold(
     plan_batches(listing.sources, target_bytes),
     :in_order,
-    Progress { catalog: Catalog.new(), survey: Survey.new(), troubles: [] },
+    Progress { names: Spellings.new(), survey: Survey.new(), troubles: [] },
     plan => scan_batch(listing, plan, rules),
     (edit so_far, take scanned) => so_far.add(scanned.0, scanned.1),
   )
 
-  Progress { catalog, survey, troubles } = take progress
-  Project { names: catalog.into_names(), survey, troubles }
+  Progress { names, survey, troubles } = take progress
+  Project { names: names.into_list(), survey, troubles }
 }
 
 // A batch's files are those from `first` up to `end`. `bytes` is only a guide.
@@ -66,6 +66,6 @@ fn scan_batch(listing: Listing, plan: Plan, rules: Rules) -> (Batch, List<Troubl
 }
 
 fn Progress.add(edit self, batch: Batch, troubles: [Trouble]) {
-  @survey.add(batch, @catalog.add_all(batch.names))
+  @survey.add(batch, @names.add_all(batch.names))
   @troubles.extend(troubles)
 }

@@ -3,7 +3,8 @@ test "a name's representative is the first that sounds like it, whatever the has
   hashes: [u32; 2],
 ) {
   var sounds = Sounds.new(0)
-  for sound in heard {
-    expect sounds.add(hashes[sound % 2], stored => heard[stored] == sound) == heard.find(sound)
+  for sound in heard { sounds.add(hashes[sound % 2]) }
+  for position, sound in heard {
+    expect sounds.group(position, stored => heard[stored] == sound) == heard.find(sound)
   }
 }

@@ -29,3 +29,24 @@ test "what follows a name makes no difference, and each of its own bytes does" {
     expect spellings.add(Name.of("{text[..at]}m{text[at + 1..]}")) == at + 1
   }
 }
+
+test "it agrees with a plain list, as batches are added" (batches: List<List<u8>>) {
+  var spellings = Spellings.new(), model = List<Text>()
+  for numbers in batches {
+    names = numbers.map(number => "{"n".repeat(number % 40)}_{number}")
+    for at, position in spellings.add_all(NameList.of(names.map(name => name[..]))) {
+      model.push_unique(names[at])
+      expect Int(position) == model.find(names[at])
+    }
+  }
+
+  expect List.filled_by(spellings.count(), at => "{spellings.at(at)}") == model
+}
+
+test "names with the same hash are kept apart" {
+  var spellings = Spellings.new(3)
+  hash = each(u64(0), u64.max_value())
+  for at, name in ["a", "b", "c", "a", "b", "c"] {
+    expect spellings.add_hashed(Name.of(name), hash) == at % 3
+  }
+}
