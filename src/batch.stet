@@ -18,9 +18,11 @@ pub data FileEnd { file: Size, end: Size }
 // Two spellings of one sound in one file. The first is on `line`, and the second `gap` lines later.
 pub data Pair { first: u32, second: u32, file: Size, line: Size, gap: Size }
 
-// Spellings are positions in `names`. `pairs` has the nearest for each sound that has any.
+// Spellings are positions in `names`, and `hashes` has each one's `speech.hash`. `pairs` has the
+// nearest for each sound that has any.
 pub data Batch {
   names: NameList,
+  hashes: List<u32>,
   sightings: List<Sighting>,
   files: List<FileEnd>,
   pairs: List<Pair>,
@@ -60,6 +62,7 @@ pub fn Scanner.new(room: Size) -> Scanner {
 pub fn Scanner.finish(take self) -> Batch {
   Batch {
     names: (take @names).into_list(),
+    hashes: (take @sounds).into_hashes(),
     sightings: take @sightings,
     files: take @files,
     pairs: take @pairs,
@@ -114,7 +117,7 @@ simd fn Scanner.look_up(edit self, text: [u8], first: Size, count: Size) {
 simd fn Scanner.speak_new_names(edit self, rules: Rules) {
   names = @names.list
   for position in @sound_of.size..names.count() {
-    @sounds.add(u32.wrap(speech.hash(names.at(position), rules)))
+    @sounds.add(speech.hash(names.at(position), rules))
   }
 
   for position in @sound_of.size..names.count() {

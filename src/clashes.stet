@@ -14,15 +14,17 @@ data Repeat { position: Size, first: Size }
 
 // The clashes are in the order of their second spellings.
 pub fn find(names: NameList, rules: Rules) -> List<Clash> {
+  var hashes = List<u32>.filled(names.count(), 0)
+  hashes.parallel_chunks(4096, (start, edit chunk) => hash_each(names, start, rules, edit chunk))
+  find_hashed(names, hashes, rules)
+}
+
+// The same, for a caller that has each name's `speech.hash` already.
+pub fn find_hashed(names: NameList, hashes: [u32], rules: Rules) -> List<Clash> {
+  require hashes.size == names.count()
   tested claim every clash in result {
     clash.size >= 2 and all_sound_like_first(clash, names, rules)
   }
-
-  var hashes = List<u32>.filled(names.count().round_up(64), 0)
-  hashes[..names.count()].parallel_chunks(
-    4096,
-    (start, edit chunk) => hash_each(names, start, rules, edit chunk),
-  )
 
   var by_representative = Map<Size, Clash>()
   for repeat in repeats(names, hashes, rules) {
@@ -39,18 +41,17 @@ spec fn all_sound_like_first(clash: [Size], names: NameList, rules: Rules) -> Bo
 }
 
 simd fn hash_each(names: NameList, start: Size, rules: Rules, edit hashes: [u32]) {
-  for index, edit hash in hashes { hash = u32.wrap(speech.hash(names.at(start + index), rules)) }
+  for index, edit hash in hashes { hash = speech.hash(names.at(start + index), rules) }
 }
 
 // The top bits of a hash divide the sounds into shares. Each has a table of its own, which one core
 // fills, and which fits that core's cache.
 const share_bits = 4
 
-// `hashes` has one for each name, and is filled out to a multiple of 64.
 fn repeats(names: NameList, hashes: [u32], rules: Rules) -> List<Repeat> {
   var all = parallel
     .filled_by(1 << share_bits, share => {
-      repeats_among(positions_in_share(hashes, names.count(), u32(share)), names, hashes, rules)
+      repeats_among(positions_in_share(hashes, u32(share)), names, hashes, rules)
     })
     .flatten()
 
@@ -58,15 +59,20 @@ fn repeats(names: NameList, hashes: [u32], rules: Rules) -> List<Repeat> {
   all
 }
 
-simd fn positions_in_share(hashes: [u32], count: Size, share: u32) -> List<u32> {
+simd fn positions_in_share(hashes: [u32], share: u32) -> List<u32> {
   var positions = List<u32>()
-  for start in 0..count by 64 {
+  whole = hashes.size.round_down(64)
+  for start in 0..whole by 64 {
     block = hashes[start..start + 64]
     var own = masks.bitmask_x64(k => block[k] >> (32 - share_bits) == share)
-    while own != 0 and start + masks.first_set_bit(own) < count {
+    while own != 0 {
       positions.push(u32(start + masks.first_set_bit(own)))
       own = masks.clear_first_set_bit(own)
     }
+  }
+
+  for position in whole..hashes.size {
+    if hashes[position] >> (32 - share_bits) == share { positions.push(u32(position)) }
   }
 
   positions

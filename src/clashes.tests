@@ -16,7 +16,7 @@ test "spellings that sound alike are grouped, and the rest are left out" {
 
 test "an equal hash doesn't group names" {
   names = NameList.of(["a_b", "ab", "c", "aB", "C"])
-  expect repeats(names, [7; 64], Rules.parse(""))
+  expect repeats(names, [7; 5], Rules.parse(""))
     == [Repeat { position: 3, first: 0 }, Repeat { position: 4, first: 2 }]
 }
 

@@ -38,7 +38,7 @@ fn run(options: Options) -> u8 {
   file_count = listing.sources.size - scanned.troubles.size
   if file_count == 0 { return complain("no source files were read") }
 
-  found = clashes.find(scanned.names, rules)
+  found = clashes.find_hashed(scanned.names, scanned.hashes, rules)
   io.with_stdout(add => {
     if options.overrides {
       return add(report.overrides_alone(overrides.propose(scanned.names, rules, found)))

@@ -8,10 +8,11 @@ import ./sources { Listing, Source, Trouble }
 import ./spellings { Spellings }
 import ./survey { Survey }
 
-// `troubles` has the files that were listed, but couldn't be read.
-pub data Project { names: NameList, survey: Survey, troubles: List<Trouble> }
+// `hashes` has each name's `speech.hash`. `troubles` has the files that were listed, but couldn't
+// be read.
+pub data Project { names: NameList, hashes: List<u32>, survey: Survey, troubles: List<Trouble> }
 
-data Progress { names: Spellings, survey: Survey, troubles: List<Trouble> }
+data Progress { names: Spellings, hashes: List<u32>, survey: Survey, troubles: List<Trouble> }
 
 // A core takes about this many bytes of files at once.
 pub const batch_bytes = 1 << 20
@@ -23,13 +24,13 @@ pub fn scan(listing: Listing, rules: Rules, target_bytes: Size = batch_bytes) ->
   progress = cores.fold(
     plan_batches(listing.sources, target_bytes),
     :in_order,
-    Progress { names: Spellings.new(), survey: Survey.new(), troubles: [] },
+    Progress { names: Spellings.new(), hashes: [], survey: Survey.new(), troubles: [] },
     plan => scan_batch(listing, plan, rules),
     (edit so_far, take scanned) => so_far.add(scanned.0, scanned.1),
   )
 
-  Progress { names, survey, troubles } = take progress
-  Project { names: names.into_list(), survey, troubles }
+  Progress { names, hashes, survey, troubles } = take progress
+  Project { names: names.into_list(), hashes, survey, troubles }
 }
 
 // A batch's files are those from `first` up to `end`. `bytes` is only a guide.
@@ -66,6 +67,12 @@ fn scan_batch(listing: Listing, plan: Plan, rules: Rules) -> (Batch, List<Troubl
 }
 
 fn Progress.add(edit self, batch: Batch, troubles: [Trouble]) {
-  @survey.add(batch, @names.add_all(batch.names))
+  positions = @names.add_all(batch.names)
+  @hashes.grow_to(@names.count(), 0)
+  for index, position in positions {
+    if position >= @survey.name_count { @hashes[position] = batch.hashes[index] }
+  }
+
+  @survey.add(batch, positions)
   @troubles.extend(troubles)
 }

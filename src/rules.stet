@@ -26,8 +26,9 @@ type WordRules {
 }
 
 pub type Rules {
-  // These words are in small letters.
+  // These words are in small letters, and each has its `words.key`.
   pub readonly said: NameList = NameList.new(),
+  pub readonly said_keys: List<u64> = [],
   pub readonly is_underscore_heard: Bool = false,
   names: ExactRules = ExactRules {},
   exact_pieces: ExactRules = ExactRules {},
@@ -91,7 +92,10 @@ fn Rules.add_words(edit self, text: Str) -> Saying {
   first = @said.count()
   for part in text.words() {
     if pieces.name_end(part, 0) < part.size or part.has('_') { fail Problem.not_words }
-    for piece in pieces.of(part) { @said.push(Name.of(pieces.folded(piece))) }
+    for piece in pieces.of(part) {
+      @said.push(Name.of(pieces.folded(piece)))
+      @said_keys.push(words.key(@said.at(@said_keys.size)))
+    }
   }
 
   Saying { first, end: @said.count() }
@@ -121,7 +125,7 @@ fn ExactRules.put(edit self, name: Name, saying: Saying) {
   if position < @sayings.size { @sayings[position] = saying } else { @sayings.push(saying) }
 }
 
-fn ExactRules.get(self, name: Name) -> Saying? { @sayings[try @written.find(name)] }
+inline fn ExactRules.get(self, name: Name) -> Saying? { @sayings[try @written.find(name)] }
 
 fn WordRules.put(edit self, word: Name, saying: Saying) {
   key = words.key(word)
@@ -139,7 +143,7 @@ fn WordRules.put(edit self, word: Name, saying: Saying) {
   @sayings.push(saying)
 }
 
-fn WordRules.find(self, word: Name, key: u64) -> Size? {
+inline fn WordRules.find(self, word: Name, key: u64) -> Size? {
   @table.find(mix(0, key), position => words.are_same(@written.at(position), word))
 }
 

@@ -2,9 +2,11 @@
 import ./flat_table { FlatTable }
 
 // The table has only the position of each sound's first name, which is its representative.
-pub type Sounds { table: FlatTable, pub readonly hashes: List<u32> }
+pub type Sounds { table: FlatTable, hashes: List<u32> }
 
 pub fn Sounds.new(room: Size) -> Sounds { Sounds { table: FlatTable.new(room), hashes: [] } }
+
+pub fn Sounds.into_hashes(take self) -> List<u32> { take @hashes }
 
 // Adds a name's hash. To give its slot time to be fetched, add several before grouping them.
 pub inline fn Sounds.add(edit self, hash: u32) {

@@ -21,8 +21,7 @@ pub inline fn each_word(name: Name, rules: Rules, visit: fn(Name, u64)) {
 
 inline fn each_said(saying: Saying, rules: Rules, visit: fn(Name, u64)) {
   for position in saying.first..saying.end {
-    word = rules.said.at(position)
-    visit(word, words.key(word))
+    visit(rules.said.at(position), rules.said_keys[position])
   }
 }
 
@@ -62,12 +61,12 @@ pub fn word_count(piece: Name, rules: Rules) -> Size {
   Int(piece.bytes() != "_".bytes)
 }
 
-pub inline fn hash(name: Name, rules: Rules) -> u64 {
+pub inline fn hash(name: Name, rules: Rules) -> u32 {
   claim never allocates
 
   var state: u64 = 0
   each_word(name, rules, (_, key) => { state = mix(state, key) })
-  state
+  u32.wrap(state)
 }
 
 // Returns true if the two names' full spoken forms match.

@@ -12,7 +12,7 @@ fn spoken(name: Str, rules: Rules) -> Text {
   pushed.join(" ")
 }
 
-fn hashed(name: Str, rules: Rules) -> u64 { hash(NameList.of([name]).at(0), rules) }
+fn hashed(name: Str, rules: Rules) -> u32 { hash(NameList.of([name]).at(0), rules) }
 
 fn are_alike(first: Str, second: Str, rules: Rules) -> Bool {
   list = NameList.of([first, second])
