@@ -34,6 +34,14 @@ pub fn find_hashed(names: NameList, hashes: [u32], rules: Rules) -> List<Clash> 
   by_representative.values()
 }
 
+// A clash's names are scattered among the rest. A loop over clashes can call this to have the next
+// ones' names fetched ahead.
+pub inline fn prefetch(found: [Clash], index: Size, names: NameList) {
+  if index + 8 >= found.size { return }
+  for position in found[index + 8][..2] { names.prefetch_bounds(position) }
+  for position in found[index + 4][..2] { names.prefetch_bytes(position) }
+}
+
 spec fn all_sound_like_first(clash: [Size], names: NameList, rules: Rules) -> Bool {
   every at in 1..clash.size {
     speech.sound_alike(names.at(clash[0]), names.at(clash[at]), rules)

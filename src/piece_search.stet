@@ -14,13 +14,16 @@ import ./signatures { Effect, Signatures }
 import ./speech
 import ./spellings { Spellings }
 
-// Its effects are those from `first_effect` up to `end_effect`.
+// Its effects are those from `first_effect` up to `end_effect`. `gain` is as it was in the version
+// of the signatures that's in `tried_in`.
 data Candidate {
   piece: Size,
   mark: Mark,
   first_effect: Size = 0,
   end_effect: Size = 0,
   is_chosen: Bool = false,
+  gain: Int = 0,
+  tried_in: Size = 0,
 }
 
 // A candidate's piece is a position in `pieces`.
@@ -66,6 +69,7 @@ simd fn Search.new(names: NameList, found: [Clash], rules: Rules) -> Search {
   var all = Spellings.new(), traits = List<Traits>(), uses = List<Use>()
   var signatures = Signatures.new()
   for index, clash in found {
+    clashes.prefetch(found, index, names)
     for offset, position in clash {
       if rules.for_name(names.at(position)) is not none { continue }
       spelling = u32(signatures.spelling_count() + offset)
@@ -162,12 +166,18 @@ fn Search.drop_costing(edit self, sounds: Int) -> Bool {
 
 // Returns how many more different sounds there would be if the candidate were toggled.
 fn Search.gain(edit self, index: Size) -> Int {
-  candidate = @candidates[index]
-  @signatures.gain(@effects[candidate.first_effect..candidate.end_effect], not candidate.is_chosen)
+  edit candidate = @candidates[index]
+  if candidate.tried_in < @signatures.version {
+    edit effects = @effects[candidate.first_effect..candidate.end_effect]
+    candidate.gain = @signatures.gain(edit effects, not candidate.is_chosen, candidate.tried_in)
+    candidate.tried_in = @signatures.version
+  }
+
+  candidate.gain
 }
 
 fn Search.toggle(edit self, index: Size) {
   edit candidate = @candidates[index]
   candidate.is_chosen = not candidate.is_chosen
-  _ = @signatures.apply(@effects[candidate.first_effect..candidate.end_effect], candidate.is_chosen)
+  @signatures.apply(@effects[candidate.first_effect..candidate.end_effect], candidate.is_chosen)
 }

@@ -6,15 +6,18 @@
 import splitmix
 
 // Marking a piece adds `amount` to the signature of a spelling that has it. Spellings are numbered
-// from 0, clash by clash.
-pub data Effect { clash: u32 = 0, spelling: u32 = 0, amount: u64 = 0 }
+// from 0, clash by clash. `gain` is what it added to its piece's gain when that was last tried.
+pub data Effect { clash: u32 = 0, spelling: u32 = 0, amount: u64 = 0, gain: i8 = 0 }
 
 // Nearly every clash has only a few spellings, which are quickest to compare with each other.
 const few = 16
 
 // `counts` has how many spellings have each signature, in the clashes that have more than a few.
+// `version` counts the changes from 1, and `changed_in` has each clash's latest.
 pub type Signatures {
   pub readonly sound_count: Size = 0,
+  pub readonly version: Size = 1,
+  changed_in: List<Size> = [],
   values: List<u64> = [],
   bounds: List<Size> = [0],
   counts: Map<u64, Int> = Map(),
@@ -29,22 +32,35 @@ pub fn Signatures.add_clash(edit self, size: Size) {
   if size > few { @counts[signature] = size }
   @values.grow_by(size, signature)
   @bounds.push(@values.size)
+  @changed_in.push(@version)
   @sound_count += 1
 }
 
-// Adds the effects, or takes them away. Returns how many more different sounds there are.
-pub simd fn Signatures.apply(edit self, effects: [Effect], is_adding: Bool) -> Int {
-  var gain = 0
-  for effect in effects { gain += @shift(effect, is_adding) }
-  @sound_count += gain
-  gain
+// Adds the effects, or takes them away.
+pub simd fn Signatures.apply(edit self, effects: [Effect], is_adding: Bool) {
+  @version += 1
+  for effect in effects {
+    @sound_count += @shift(effect, is_adding)
+    @changed_in[effect.clash] = @version
+  }
 }
 
-// Returns what `apply` would, and leaves the signatures as they were.
-pub simd fn Signatures.gain(edit self, effects: [Effect], is_adding: Bool) -> Int {
+// Returns how many more different sounds `apply` would leave. `tried_in` is the version in which
+// these effects were last tried, or 0. Only the clashes that have changed since are counted again.
+pub simd fn Signatures.gain(
+  edit self,
+  edit effects: [Effect],
+  is_adding: Bool,
+  tried_in: Size,
+) -> Int {
   var gain = 0
-  for effect in effects { gain += @shift(effect, is_adding) }
+  for edit effect in effects {
+    if @changed_in[effect.clash] > tried_in { effect.gain = i8(@shift(effect, is_adding)) }
+    gain += effect.gain
+  }
+
   for effect in effects {
+    if @changed_in[effect.clash] <= tried_in { continue }
     if @counts.is_empty() or @size_of(effect.clash) <= few {
       @values[effect.spelling] = shifted(@values[effect.spelling], effect, not is_adding)
     } else {

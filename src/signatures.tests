@@ -4,6 +4,8 @@ test "it counts the different sums in a small clash and a large one" (tries: Lis
   sizes = [3, few + 1]
   var signatures = Signatures.new(), sums = sizes.map(size => List.filled(size, 0))
   for size in sizes { signatures.add_clash(size) }
+  var watched = [Effect { amount: 1 }, Effect { clash: 1, spelling: 3, amount: 1 }], tried_in = 0
+  var fresh = copy watched
   for steps in tries {
     var effects = List<Effect>()
     for step in steps {
@@ -14,8 +16,14 @@ test "it counts the different sums in a small clash and a large one" (tries: Lis
     }
 
     gain = sums.sum(own => Set.of(own).size) - signatures.sound_count
-    expect signatures.gain(effects, true) == gain and signatures.apply(effects, true) == gain
-    expect signatures.gain(effects, false) == -gain
+    expect signatures.gain(edit effects, true, 0) == gain
+    signatures.apply(effects, true)
+    expect signatures.sound_count == sums.sum(own => Set.of(own).size)
+    expect signatures.gain(edit effects, false, 0) == -gain
+
+    // Trying the same effects again after each change gives what a first try would.
+    expect signatures.gain(edit watched, true, tried_in) == signatures.gain(edit fresh, true, 0)
+    tried_in = signatures.version
     for clash, own in sums {
       expect signatures.is_settled(clash) == (Set.of(own).size == own.size)
     }
