@@ -2,6 +2,7 @@
 // is spoken and passed on once for the whole batch, and the tables stay in the core's cache.
 import ./name_list { NameList }
 import ./name_map { NameMap, Offset, Stretch, most_in_stretch, stretch_size }
+import ./packed { Packed }
 import ./recent { Recent }
 import ./rules { Rules }
 import ./sounds { Sounds }
@@ -9,8 +10,9 @@ import ./speech
 import ./spellings { Spellings }
 import ./syntax { Language }
 
-// Where a spelling first comes in a folder. A later file of that folder is never nearer to another.
-pub data Sighting { spelling: u32, line: Size }
+// A sighting is where a spelling first comes in a folder. A later file of that folder is never
+// nearer to another. `lines` has the lines since the last sighting in the same file.
+pub data Sightings { spellings: List<u32> = [], lines: Packed = Packed.new() }
 
 // A file's sightings come after the previous file's, and stop at `end`.
 pub data FileEnd { file: Size, end: Size }
@@ -23,7 +25,7 @@ pub data Pair { first: u32, second: u32, file: Size, line: Size, gap: Size }
 pub data Batch {
   names: NameList,
   hashes: List<u32>,
-  sightings: List<Sighting>,
+  sightings: Sightings,
   files: List<FileEnd>,
   pairs: List<Pair>,
 }
@@ -35,7 +37,8 @@ data Track { at: Size = 0, spelling: u32, pair: u32 = 0 }
 // A sound is known by the position of its representative.
 pub type Scanner {
   names: Spellings,
-  sightings: List<Sighting> = [],
+  sightings: Sightings = Sightings {},
+  sighted_line: Size = 0,
   files: List<FileEnd> = [],
   pairs: List<Pair> = [],
   sounds: Sounds,
@@ -79,6 +82,7 @@ pub fn Scanner.scan(
 ) {
   if @folder != folder { (@folder, @visit) = (folder, @visit + 1) }
   @map.draw(text, language)
+  @sighted_line = 0
   for first in 0..text.size by stretch_size {
     count = @map.stretch(text.bytes, first).list_starts(edit @starts)
     @look_up(text, first, count)
@@ -86,7 +90,7 @@ pub fn Scanner.scan(
     @follow(file, first, count)
   }
 
-  @files.push(FileEnd { file, end: @sightings.size })
+  @files.push(FileEnd { file, end: @sightings.spellings.size })
   @file_start += text.size
 }
 
@@ -107,7 +111,9 @@ simd fn Scanner.look_up(edit self, text: [u8], first: Size, count: Size) {
         @recent.remember(stretch, start, @visit, spelling)
         if spelling == @sighted_in.size { @sighted_in.push(0) }
         if replace(edit @sighted_in[spelling], @visit) != @visit {
-          @sightings.push(Sighting { spelling, line: @map.line_at(first + start) })
+          line = @map.line_at(first + start)
+          @sightings.spellings.push(spelling)
+          @sightings.lines.push(line - replace(edit @sighted_line, line))
         }
       },
     )

@@ -1,5 +1,6 @@
 // Keeps names end to end in one buffer. A name is known by its position, which counts up from 0 in
 // the order that they were added.
+import hint
 import masks
 
 // A name is the first `size` bytes of `run_on`, which goes on to the end of its buffer. That lets
@@ -43,10 +44,26 @@ pub inline fn Name.is_spelled_as(self, other: Name) -> Bool {
 // Every name in a list is followed by at least this many bytes.
 pub const padding = 72
 
-// The name at a position runs from `bounds[position]` to the next bound.
-pub type NameList { buffer: List<u8>, bounds: List<Size> } where bounds.size > 0
+// The name at a position runs from its bound to the next. `bounds` has their low 32 bits. Past 4
+// GB, `wraps` has the position of the first bound in each further 4 GB.
+pub type NameList { buffer: List<u8>, bounds: List<u32>, wraps: List<Size> = [] }
+  where bounds.size > 0
 
 pub fn NameList.new() -> NameList { NameList { buffer: [], bounds: [0] } }
+
+inline fn NameList.bound(self, position: Size) -> Size {
+  if @wraps.is_empty() { @bounds[position] } else { @far_bound(position) }
+}
+
+fn NameList.far_bound(self, position: Size) -> Size {
+  hint.no_inline()
+  (@wraps.partition_point(first => first <= position) << 32) + @bounds[position]
+}
+
+inline fn NameList.push_bound(edit self, bound: Size) {
+  while @wraps.size < bound >> 32 { @wraps.push(@bounds.size) }
+  @bounds.push(u32.wrap(bound))
+}
 
 pub fn NameList.of(names: [Str]) -> NameList {
   var list = NameList.new()
@@ -57,8 +74,8 @@ pub fn NameList.of(names: [Str]) -> NameList {
 pub inline fn NameList.count(self) -> Size { @bounds.size - 1 }
 
 pub inline fn NameList.at(self, position: Size) -> Name {
-  start = @bounds[position]
-  Name { run_on: @buffer[start..], size: @bounds[position + 1] - start }
+  start = @bound(position)
+  Name { run_on: @buffer[start..], size: @bound(position + 1) - start }
 }
 
 pub fn NameList.text_at(self, position: Size) -> Str { @at(position).text() }
@@ -71,7 +88,7 @@ pub inline fn NameList.prefetch_bytes(self, position: Int) {
 }
 
 pub inline fn NameList.push(edit self, name: Name) {
-  start = @bounds[@bounds.size - 1]
+  start = @bound(@count())
   end = start + name.size
   if end + padding > @buffer.size { @buffer.grow_to(end + 1024, 0) }
   if name.size <= stride and name.run_on.size >= stride {
@@ -80,5 +97,5 @@ pub inline fn NameList.push(edit self, name: Name) {
     @buffer[start..end].copy_from(name.bytes())
   }
 
-  @bounds.push(end)
+  @push_bound(end)
 }
