@@ -7,9 +7,10 @@ import ./clashes { Clash }
 import ./nearness
 import ./overrides
 import ./project { Project }
-import ./report
+import ./report { Subject }
 import ./rules { BadRule, Rules }
 import ./sources { Listing }
+import ./survey { Survey }
 
 // Finds names in source files that a screen reader would speak identically.
 data Options {
@@ -32,41 +33,51 @@ fn complain(message: Str) -> u8 {
 fn run(options: Options) -> u8 {
   rules = Rules.parse(if options.rules is some(file) { io.read_text(file.path()) } else { "" })
   listing = sources.list(options.paths.map(file => file.path()))
-  scanned = project.scan(listing, rules)
-  troubles = listing.troubles + scanned.troubles
-  for trouble in troubles { _ = complain("left out {trouble.name}: {trouble.reason}") }
-  file_count = listing.sources.size - scanned.troubles.size
+  Project { names, hashes, survey, troubles } = project.scan(listing, rules)
+  for trouble in listing.troubles + troubles {
+    _ = complain("left out {trouble.name}: {trouble.reason}")
+  }
+
+  file_count = listing.sources.size - troubles.size
   if file_count == 0 { return complain("no source files were read") }
 
-  found = clashes.find_hashed(scanned.names, scanned.hashes, rules)
-  io.with_stdout(add => {
-    if options.overrides {
-      return add(report.overrides_alone(overrides.propose(scanned.names, rules, found)))
-    }
+  found = clashes.find_hashed(names, hashes, rules)
+  _ = take hashes
+  if options.overrides {
+    _ = take survey
+    io.with_stdout(add => add(report.overrides_alone(overrides.propose(names, rules, found))))
+  } else {
+    print_report(found, Subject { names, files: listing.names, rules }, listing, survey, file_count)
+  }
 
-    // Much of the search for overrides runs on one core, so the others print the clashes meanwhile.
-    add(report.summary(found.size, scanned.names.count(), file_count))
+  if not (listing.troubles.is_empty() and troubles.is_empty()) { return exit_trouble }
+  if found.is_empty() { 0 } else { exit_clashes }
+}
+
+// Much of the search for overrides runs on one core, so the others print the clashes meanwhile.
+fn print_report(
+  found: [Clash],
+  subject: Subject,
+  listing: Listing,
+  take survey: Survey,
+  file_count: Size,
+) {
+  io.with_stdout(add => {
+    add(report.summary(found.size, subject.names.count(), file_count))
     (_, proposed) = parallel.both_complete(
-      () => print_clashes(found, listing, scanned, rules),
-      () => overrides.propose(scanned.names, rules, found),
+      () => print_clashes(found, subject, listing, replace(edit survey, Survey.new())),
+      () => overrides.propose(subject.names, subject.rules, found),
     )
 
     add(report.advice(proposed))
   })
-
-  if not troubles.is_empty() { return exit_trouble }
-  if found.is_empty() { 0 } else { exit_clashes }
 }
 
 // If any of this output is lost, the `with_stdout` around it fails.
-fn print_clashes(found: [Clash], listing: Listing, scanned: Project, rules: Rules) {
+fn print_clashes(found: [Clash], subject: Subject, listing: Listing, take survey: Survey) {
   folder_of = listing.sources.map(source => source.folder)
-  located = nearness.locate(found, scanned.survey, folder_of, listing.tree)
-  report.paragraphs(
-    located,
-    report.Subject { names: scanned.names, files: listing.names, rules },
-    text => Stdout.write(text),
-  )
+  located = nearness.locate(found, survey, folder_of, listing.tree)
+  report.paragraphs(located, subject, text => Stdout.write(text))
 }
 
 fn main() -> u8 {

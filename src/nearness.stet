@@ -18,9 +18,6 @@ pub data Mention { spelling: Size, place: Place }
 // apart, and the others are where they first appear.
 pub data Located { distance: Distance, mentions: List<Mention> }
 
-// A mention of a clashing spelling, and whether it's that spelling's first.
-data Clue { clash: u32, is_first: Bool, mention: Mention }
-
 // The two mentions that are nearest, and how far apart they are.
 data Nearest { gap: Size, first: Mention, second: Mention }
 
@@ -29,10 +26,34 @@ const no_clash = u32.max_value()
 // Returns the clashes with their places, nearest first. `folder_of` has each file's folder.
 pub fn locate(
   clashes: [Clash],
-  survey: Survey,
+  take survey: Survey,
   folder_of: [Size],
   tree: FolderTree,
 ) -> List<Located> {
+  evidence = gather(clashes, survey)
+  var located = List<Located>(), arrivals = List<Arrival?>.filled(tree.count(), none)
+  for clash, pair in evidence.pairs {
+    own = evidence.mentions[evidence.bounds[clash]..evidence.bounds[clash + 1]]
+    located.push(
+      if pair is some(found) {
+        with_others(:lines(found.gap), nearest_in_file(found), own)
+      } else {
+        nearest = nearest_across_files(clash, own, folder_of, tree, edit arrivals)
+        with_others(:folders(nearest.gap), nearest, own)
+      }
+    )
+  }
+
+  _ = take evidence
+  rank(edit located)
+  located
+}
+
+// Each clash has its nearest pair within a file, if there is one, and the mentions from its bound
+// to the next. Those are in the order of the files.
+data Evidence { pairs: List<Pair?>, mentions: List<Mention>, bounds: List<Size> }
+
+fn gather(clashes: [Clash], take survey: Survey) -> Evidence {
   var clash_of = List.filled(survey.name_count, no_clash)
   for index, clash in clashes {
     for spelling in clash { clash_of[spelling] = u32(index) }
@@ -47,52 +68,54 @@ pub fn locate(
   }
 
   is_across_files = pairs.map(pair => pair is none)
-  var clues =
-    parallel.map(survey.pages, page => clues_in(page, clash_of, is_across_files)).flatten()
-  clues.sort_by_int(clue => clue.clash)
+  by_page = parallel.map(survey.pages, page => mentions_in(page, clash_of, is_across_files))
+  _ = take survey
 
-  var located = List<Located>(), arrivals = List<Arrival?>.filled(tree.count(), none)
-  for own in clues.chunks_by(clue => clue.clash) {
-    located.push(
-      if pairs[own[0].clash] is some(pair) {
-        with_others(:lines(pair.gap), nearest_in_file(pair), own)
-      } else {
-        nearest = nearest_across_files(own, folder_of, tree, edit arrivals)
-        with_others(:folders(nearest.gap), nearest, own)
-      }
-    )
+  // Each bound starts at its clash's end, and moves back as the mentions are put in.
+  var bounds = List<Size>.filled(clashes.size + 1, 0)
+  for page in by_page {
+    for mention in page { bounds[clash_of[mention.spelling]] += 1 }
   }
 
-  rank(edit located)
-  located
+  for clash in 0..clashes.size { bounds[clash + 1] += bounds[clash] }
+  var mentions =
+    List.filled(bounds[clashes.size], Mention { spelling: 0, place: Place { file: 0, line: 0 } })
+  for page in reverse by_page {
+    for mention in reverse page {
+      edit bound = bounds[clash_of[mention.spelling]]
+      bound -= 1
+      mentions[bound] = mention
+    }
+  }
+
+  Evidence { pairs, mentions, bounds }
 }
 
 // A clash that has a pair in one file needs only the first sighting of each spelling.
-simd fn clues_in(page: Page, clash_of: [u32], is_across_files: [Bool]) -> List<Clue> {
-  var clues = List<Clue>()
+simd fn mentions_in(page: Page, clash_of: [u32], is_across_files: [Bool]) -> List<Mention> {
+  var mentions = List<Mention>()
   page.each_sighting((spelling, file, line, is_first) => {
     clash = clash_of[spelling]
     if clash != no_clash and (is_first or is_across_files[clash]) {
-      clues.push(Clue {
-        clash,
-        is_first,
-        mention: Mention { spelling, place: Place { file, line } },
-      })
+      mentions.push(Mention { spelling, place: Place { file, line } })
     }
   })
 
-  clues
+  mentions
 }
 
-fn with_others(distance: Distance, nearest: Nearest, clues: [Clue]) -> Located {
-  var mentions: List<Mention> = [nearest.first, nearest.second]
-  for clue in clues {
-    spelling = clue.mention.spelling
-    if clue.is_first
+// Spellings are numbered as they first appear, so a first mention has a higher one than any before.
+fn with_others(distance: Distance, nearest: Nearest, all: [Mention]) -> Located {
+  var mentions: List<Mention> = [nearest.first, nearest.second], highest = -1
+  for mention in all {
+    spelling = mention.spelling
+    if spelling > highest
         and spelling != nearest.first.spelling
         and spelling != nearest.second.spelling {
-      mentions.push(clue.mention)
+      mentions.push(mention)
     }
+
+    highest = max(highest, spelling)
   }
 
   Located { distance, mentions }
@@ -109,30 +132,31 @@ fn nearest_in_file(pair: Pair) -> Nearest {
   }
 }
 
-// The first of a clash's clues to reach a folder, and how many steps that took.
-data Arrival { clue: Clue, steps: Size }
+// The first of a clash's mentions to reach a folder, and how many steps that took.
+data Arrival { clash: Size, mention: Mention, steps: Size }
 
-// Each clue climbs from its folder to the root. The shallowest go first, so the first to reach a
+// Each mention climbs from its folder to the root. The shallowest go first, so the first to reach a
 // folder is the nearest to it, and the best pair that meets there includes that one. `arrivals` has
 // an item for each folder, which may be left over from another clash.
 fn nearest_across_files(
-  clues: [Clue],
+  clash: Size,
+  mentions: [Mention],
   folder_of: [Size],
   tree: FolderTree,
   edit arrivals: [Arrival?],
 ) -> Nearest {
   var nearest: Nearest? = none
-  for clue in clues.sorted_by(each => tree.depth(folder_of[each.mention.place.file])) {
-    var folder = folder_of[clue.mention.place.file], steps = 0
+  for mention in mentions.sorted_by(each => tree.depth(folder_of[each.place.file])) {
+    var folder = folder_of[mention.place.file], steps = 0
     loop {
-      if arrivals[folder] is some(other) and other.clue.clash == clue.clash {
+      if arrivals[folder] is some(other) and other.clash == clash {
         gap = other.steps + steps
         is_best = not (nearest is some(kept) and kept.gap <= gap)
-        if is_best and other.clue.mention.spelling != clue.mention.spelling {
-          nearest = Nearest { gap, first: other.clue.mention, second: clue.mention }
+        if is_best and other.mention.spelling != mention.spelling {
+          nearest = Nearest { gap, first: other.mention, second: mention }
         }
       } else {
-        arrivals[folder] = Arrival { clue, steps }
+        arrivals[folder] = Arrival { clash, mention, steps }
       }
 
       if folder == folders.root { break }

@@ -17,18 +17,18 @@ import ./spellings { Spellings }
 // Its effects are those from `first_effect` up to `end_effect`. `gain` is as it was in the version
 // of the signatures that's in `tried_in`.
 data Candidate {
-  piece: Size,
+  piece: u32,
   mark: Mark,
-  first_effect: Size = 0,
-  end_effect: Size = 0,
   is_chosen: Bool = false,
+  first_effect: Size,
+  end_effect: Size,
   gain: Int = 0,
   tried_in: Size = 0,
 }
 
 // A candidate's piece is a position in `pieces`.
 type Search {
-  pieces: Spellings,
+  pieces: NameList,
   candidates: List<Candidate>,
   effects: List<Effect>,
   signatures: Signatures,
@@ -52,79 +52,90 @@ pub fn choose(names: NameList, found: [Clash], rules: Rules) -> Choice {
   Choice {
     pieces: search.candidates
       .filter(each => each.is_chosen)
-      .map(each => search.pieces.at(each.piece)),
+      .map(each => search.pieces.text_at(each.piece)),
     unsettled: List<Size>
       .filled_by(found.size, clash => clash)
       .filter(clash => not search.signatures.is_settled(clash)),
   }
 }
 
-// What's the same for every use of a piece.
-data Traits { marks: Marks, word_count: Size, use_count: Size = 0 }
+// What's the same for every use of a piece. `next_effect` counts its uses at first, and is then
+// where its next effect goes.
+data Traits { marks: Marks, word_count: Size, next_effect: Size = 0 }
 
-// One use of the piece at this position.
-data Use { piece: u32, effect: Effect }
+// In a list of the spellings' pieces, this follows each spelling's.
+const end_of_spelling = u32.max_value()
 
 simd fn Search.new(names: NameList, found: [Clash], rules: Rules) -> Search {
-  var all = Spellings.new(), traits = List<Traits>(), uses = List<Use>()
+  var all = Spellings.new(), traits = List<Traits>(), uses = List<u32>()
   var signatures = Signatures.new()
   for index, clash in found {
     clashes.prefetch(found, index, names)
-    for offset, position in clash {
-      if rules.for_name(names.at(position)) is not none { continue }
-      spelling = u32(signatures.spelling_count() + offset)
-      var words_before = 0
-      for piece in pieces.split(names.at(position)) {
-        id = all.add(piece)
-        if id == traits.size { traits.push(traits_of(piece, rules)) }
-        edit own = traits[id]
-        effect = Effect { clash: u32(index), spelling, amount: amount_of(own.marks, words_before) }
-        uses.push(Use { piece: u32(id), effect })
-        own.use_count += 1
-        words_before += own.word_count
-      }
-    }
-
     signatures.add_clash(clash.size)
+    for position in clash {
+      if rules.for_name(names.at(position)) is none {
+        for piece in pieces.split(names.at(position)) {
+          id = all.add(piece)
+          if id == traits.size { traits.push(traits_of(piece, rules)) }
+          traits[id].next_effect += 1
+          uses.push(u32(id))
+        }
+      }
+
+      uses.push(end_of_spelling)
+    }
   }
 
-  (candidates, effects) = group_by_piece(traits, uses)
-  Search { pieces: all, candidates, effects, signatures }
+  candidates = candidates_for(edit traits)
+  effects = effects_of(uses, edit traits, uses.size - signatures.spelling_count())
+  Search { pieces: all.into_list(), candidates, effects, signatures }
 }
 
 fn traits_of(piece: Name, rules: Rules) -> Traits {
   Traits { marks: markers.marks(piece, rules), word_count: speech.word_count(piece, rules) }
 }
 
-inline fn amount_of(marks: Marks, words_before: Size) -> u64 {
-  place = 1 + words_before * Mark.all.size
-  splitmix.mix(u64(place + Int(marks.first)))
-    +% splitmix.mix(u64(place + Int(Mark.respelled))) *% u64(marks.then_respelled)
-}
-
-fn group_by_piece(traits: [Traits], uses: [Use]) -> (List<Candidate>, List<Effect>) {
-  var candidates = List<Candidate>(), start = 0
-  for piece, own in traits {
+// Gives each piece a range of effects, with room for its uses.
+fn candidates_for(edit traits: [Traits]) -> List<Candidate> {
+  var candidates = List<Candidate>(), start: Size = 0
+  for piece, edit own in traits {
+    end = start + replace(edit own.next_effect, start)
     candidates.push(Candidate {
-      piece,
+      piece: u32(piece),
       mark: own.marks.first,
       first_effect: start,
-      end_effect: start,
+      end_effect: end,
     })
 
-    start += own.use_count
-  }
-
-  var effects = List.filled(uses.size, Effect {})
-  for use in uses {
-    edit end = candidates[use.piece].end_effect
-    effects[end] = use.effect
-    end += 1
+    start = end
   }
 
   // Ties go to the earlier candidate, so "cap name" is preferred to "lowercase name".
   candidates.sort_by_int(each => Int(each.mark))
-  (candidates, effects)
+  candidates
+}
+
+fn effects_of(uses: [u32], edit traits: [Traits], count: Size) -> List<Effect> {
+  var effects = List.filled(count, Effect {}), spelling: u32 = 0, words_before = 0
+  for piece in uses {
+    if piece == end_of_spelling {
+      (spelling, words_before) = (spelling + 1, 0)
+      continue
+    }
+
+    edit own = traits[piece]
+    effects[own.next_effect] = Effect { spelling, amount: amount_of(own.marks, words_before) }
+    own.next_effect += 1
+    words_before += own.word_count
+  }
+
+  effects
+}
+
+inline fn amount_of(marks: Marks, words_before: Size) -> u64 {
+  place = 1 + words_before * Mark.all.size
+  splitmix.mix(u64(place + Int(marks.first)))
+    +% splitmix.mix(u64(place + Int(Mark.respelled))) *% u64(marks.then_respelled)
 }
 
 fn Search.override_count(self) -> Int {

@@ -7,7 +7,7 @@ import splitmix
 
 // Marking a piece adds `amount` to the signature of a spelling that has it. Spellings are numbered
 // from 0, clash by clash. `gain` is what it added to its piece's gain when that was last tried.
-pub data Effect { clash: u32 = 0, spelling: u32 = 0, amount: u64 = 0, gain: i8 = 0 }
+pub data Effect { amount: u64 = 0, spelling: u32 = 0, gain: i8 = 0 }
 
 // Nearly every clash has only a few spellings, which are quickest to compare with each other.
 const few = 16
@@ -19,6 +19,7 @@ pub type Signatures {
   pub readonly version: Size = 1,
   changed_in: List<Size> = [],
   values: List<u64> = [],
+  clash_of: List<u32> = [],
   bounds: List<Size> = [0],
   counts: Map<u64, Int> = Map(),
 }
@@ -31,6 +32,7 @@ pub fn Signatures.add_clash(edit self, size: Size) {
   signature = splitmix.mix(~u64(@sound_count))
   if size > few { @counts[signature] = size }
   @values.grow_by(size, signature)
+  @clash_of.grow_by(size, u32(@changed_in.size))
   @bounds.push(@values.size)
   @changed_in.push(@version)
   @sound_count += 1
@@ -41,7 +43,7 @@ pub simd fn Signatures.apply(edit self, effects: [Effect], is_adding: Bool) {
   @version += 1
   for effect in effects {
     @sound_count += @shift(effect, is_adding)
-    @changed_in[effect.clash] = @version
+    @changed_in[@clash_of[effect.spelling]] = @version
   }
 }
 
@@ -55,13 +57,16 @@ pub simd fn Signatures.gain(
 ) -> Int {
   var gain = 0
   for edit effect in effects {
-    if @changed_in[effect.clash] > tried_in { effect.gain = i8(@shift(effect, is_adding)) }
+    if @changed_in[@clash_of[effect.spelling]] > tried_in {
+      effect.gain = i8(@shift(effect, is_adding))
+    }
+
     gain += effect.gain
   }
 
   for effect in effects {
-    if @changed_in[effect.clash] <= tried_in { continue }
-    if @counts.is_empty() or @size_of(effect.clash) <= few {
+    if @changed_in[@clash_of[effect.spelling]] <= tried_in { continue }
+    if @counts.is_empty() or @size_of(@clash_of[effect.spelling]) <= few {
       @values[effect.spelling] = shifted(@values[effect.spelling], effect, not is_adding)
     } else {
       _ = @shift(effect, not is_adding)
@@ -91,10 +96,11 @@ inline fn Signatures.shift(edit self, effect: Effect, is_adding: Bool) -> Int {
   before = @values[effect.spelling]
   after = shifted(before, effect, is_adding)
   @values[effect.spelling] = after
-  if @size_of(effect.clash) > few { return @recount(before, after) }
+  clash = @clash_of[effect.spelling]
+  if @size_of(clash) > few { return @recount(before, after) }
 
   var like_before = 0, like_after = 0
-  for value in @values[@bounds[effect.clash]..@bounds[effect.clash + 1]] {
+  for value in @values[@bounds[clash]..@bounds[clash + 1]] {
     like_before += Int(value == before)
     like_after += Int(value == after)
   }

@@ -4,7 +4,7 @@ test "it counts the different sums in a small clash and a large one" (tries: Lis
   sizes = [3, few + 1]
   var signatures = Signatures.new(), sums = sizes.map(size => List.filled(size, 0))
   for size in sizes { signatures.add_clash(size) }
-  var watched = [Effect { amount: 1 }, Effect { clash: 1, spelling: 3, amount: 1 }], tried_in = 0
+  var watched = [Effect { amount: 1 }, Effect { spelling: 3, amount: 1 }], tried_in = 0
   var fresh = copy watched
   for steps in tries {
     var effects = List<Effect>()
@@ -12,7 +12,7 @@ test "it counts the different sums in a small clash and a large one" (tries: Lis
       (clash, amount) = (Int(step.clash), 1 + Int(step.amount))
       at = Int(step.spelling) % sizes[clash]
       sums[clash][at] += amount
-      effects.push(Effect { clash: u32(clash), spelling: u32(3 * clash + at), amount: u64(amount) })
+      effects.push(Effect { spelling: u32(3 * clash + at), amount: u64(amount) })
     }
 
     gain = sums.sum(own => Set.of(own).size) - signatures.sound_count
