@@ -15,16 +15,21 @@ pub data Project { names: NameList, hashes: List<u32>, survey: Survey, troubles:
 data Progress { names: Spellings, hashes: List<u32>, survey: Survey, troubles: List<Trouble> }
 
 // A core takes about this many bytes of files at once.
-pub const batch_bytes = 1 << 20
+const batch_bytes = 1 << 20
 
-// Real code has about one new name in this many bytes of a batch.
-const bytes_per_name = 128
+// These only choose the sizes that tables start with. Real code has about one new name in this many
+// bytes of a batch, and fewer in a whole project. A large guess could waste a lot of memory.
+const batch_bytes_per_name = 128
+const project_bytes_per_name = 512
+const largest_guess = 1 << 19
 
 pub fn scan(listing: Listing, rules: Rules, target_bytes: Size = batch_bytes) -> Project {
+  plans = plan_batches(listing.sources, target_bytes)
+  room = min(plans.sum(plan => plan.bytes) / project_bytes_per_name, largest_guess)
   progress = cores.fold(
-    plan_batches(listing.sources, target_bytes),
+    plans,
     :in_order,
-    Progress { names: Spellings.new(), hashes: [], survey: Survey.new(), troubles: [] },
+    Progress { names: Spellings.new(room), hashes: [], survey: Survey.new(), troubles: [] },
     plan => scan_batch(listing, plan, rules),
     (edit so_far, take scanned) => so_far.add(scanned.0, scanned.1),
   )
@@ -50,17 +55,15 @@ fn plan_batches(sources: [Source], target_bytes: Size) -> List<Plan> {
 }
 
 fn scan_batch(listing: Listing, plan: Plan, rules: Rules) -> (Batch, List<Trouble>) {
-  var scanner = Scanner.new(plan.bytes / bytes_per_name), troubles = List<Trouble>()
-  var buffer = List<u8>()
+  var scanner = Scanner.new(plan.bytes / batch_bytes_per_name), troubles = List<Trouble>()
   for file in plan.first..plan.end {
-    source = listing.sources[file]
-    _ = listing.read(
-      file,
-      edit buffer,
-      text => scanner.scan(file, source.folder, text, source.language, rules),
-    ) catch trouble {
+    text = listing.read(file) catch trouble {
       troubles.push(trouble)
+      continue
     }
+
+    source = listing.sources[file]
+    scanner.scan(file, source.folder, text, source.language, rules)
   }
 
   (scanner.finish(), troubles)

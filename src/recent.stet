@@ -26,7 +26,7 @@ inline fn key_at(stretch: Stretch, start: Offset) -> Key {
 }
 
 // Each key has one place, where it pushes out any other.
-const place_bits = 12
+const place_bits = 11
 
 inline fn Key.place(self) -> Size {
   Int(((@low *% 0x9e37_79b9_7f4a_7c15) +% (@high *% 0xff51_afd7_ed55_8ccd)) >> (64 - place_bits))

@@ -1,7 +1,6 @@
 // Chooses the files to scan, and reads them.
 import cores
 import io
-import system { FileTime }
 import ./folders { FolderTree }
 import ./name_list { Name, NameList }
 import ./syntax { Language }
@@ -11,7 +10,7 @@ data Top { path: Path, prefix_size: Size }
 
 // `top` is a position in the listing's tops, and `folder` in its tree. That has real paths, so that
 // distances don't depend on how paths were typed.
-pub data Source { top: Size, folder: Size, language: Language, size: Size, modified: FileTime }
+pub data Source { top: Size, folder: Size, language: Language, size: Size }
 
 // Why a file or a folder was left out.
 pub data Trouble { name: Text, reason: Text }
@@ -137,13 +136,7 @@ fn Listing.add_folder(edit self, all: [Contents], position: Size, edit name: Tex
 fn Listing.add_file(edit self, name: Str, folder: Size, language: Language, stat: io.Stat) {
   if not @seen.add((stat.device, stat.inode)) { return }
   @names.push(Name.of(name))
-  @sources.push(Source {
-    top: @tops.size - 1,
-    folder,
-    language,
-    size: stat.size,
-    modified: stat.modified,
-  })
+  @sources.push(Source { top: @tops.size - 1, folder, language, size: stat.size })
 }
 
 fn trouble(name: Str, error: io.Error) -> Trouble { Trouble { name, reason: "{error.reason}" } }
@@ -151,38 +144,17 @@ fn trouble(name: Str, error: io.Error) -> Trouble { Trouble { name, reason: "{er
 // A zero byte this near the start marks a file as binary, as it does for git.
 const binary_test_bytes = 8000
 
-// Passes a file's text to `use`. Bytes that aren't UTF-8 become a character that's no part of any
-// name. `buffer` is only room to read into, which can serve for file after file.
-pub inline fn Listing.read(self, file: Size, edit buffer: List<u8>, use: fn(Str)) {
-  name = @names.text_at(file)
-  size = @read_into(file, edit buffer) catch e { fail trouble(name, e) }
-  bytes = buffer[..size]
+// Bytes that aren't UTF-8 become a character that's no part of any name.
+pub fn Listing.read(self, file: Size) -> Text {
+  (name, top) = (@names.text_at(file), @tops[@sources[file].top])
+  below = name[top.prefix_size..]
+  bytes = io.read(if below.is_empty() { top.path } else { inside(top.path, below) }) catch e {
+    fail trouble(name, e)
+  }
+
   if bytes.first_items(binary_test_bytes).has(0) {
     fail Trouble { name, reason: "it's binary or UTF-16, and not UTF-8 text" }
   }
 
-  if bytes.utf8() is some(text) { use(text) } else { use(bytes.utf8_lossy()) }
-}
-
-// Returns the file's size.
-fn Listing.read_into(self, file: Size, edit buffer: List<u8>) -> Size {
-  source = @sources[file]
-  top = @tops[source.top]
-  below = @names.text_at(file)[top.prefix_size..]
-  path = if below.is_empty() { top.path } else { inside(top.path, below) }
-  if read_as_listed(path, source, edit buffer) catch _ { false } { return source.size }
-
-  // This copes with a file that's changing or whose size is wrong, or else says what's the matter.
-  buffer = io.read(path)
-  buffer.size
-}
-
-// Returns true if it read the file, and that hadn't changed since it was listed.
-fn read_as_listed(path: Path, source: Source, edit buffer: List<u8>) -> Bool {
-  if source.size == 0 { return false }
-  file = io.open(path)
-  buffer.grow_to(source.size, 0)
-  size = file.handle.read(0, edit buffer[..source.size])
-  stat = file.stat()
-  size == source.size and stat.size == source.size and stat.modified == source.modified
+  bytes.into_text_lossy()
 }
