@@ -8,6 +8,7 @@ import ./key_filter { KeyFilter }
 import ./name_list { Name, NameList }
 import ./pieces
 import ./spellings { Spellings }
+import ./steps { Shortcut, Step, StepTable }
 import ./words
 
 type Scope = word | exact | name
@@ -30,6 +31,8 @@ pub type Rules {
   pub readonly said: NameList = NameList.new(),
   pub readonly said_keys: List<u64> = [],
   pub readonly is_underscore_heard: Bool = false,
+  // This has every piece that has a rule and a `words.short_form`, in each case that it can be in.
+  pub readonly steps: StepTable = StepTable.of([]),
   names: ExactRules = ExactRules {},
   exact_pieces: ExactRules = ExactRules {},
   word_rules: WordRules = WordRules {},
@@ -60,7 +63,31 @@ pub fn Rules.followed_by(take self, text: Str) -> Rules {
   }
 
   @is_underscore_heard = @for_piece(Name.of("_")) is some(saying) and saying.first < saying.end
+  @steps = StepTable.of(@shortcuts())
   self
+}
+
+fn Rules.shortcuts(self) -> List<Shortcut> {
+  var ruled = Set<Text>()
+  for position in 0..@exact_pieces.sayings.size { ruled.add(@exact_pieces.written.at(position)) }
+  for position in 0..@word_rules.sayings.size {
+    word = pieces.folded(@word_rules.written.text_at(position))
+    if not word.bytes.is_ascii() { continue }
+    for piece in [word, word.upper_ascii(), word[..1].upper_ascii() + word[1..]] {
+      ruled.add(piece)
+    }
+  }
+
+  ruled.filter(piece => piece.size <= 8 and piece.bytes.is_ascii()).map(piece => {
+    saying = @for_piece(Name.of(piece)) else panic("the piece comes from a rule")
+    Shortcut { piece: Name.of(piece).head(), step: @step_of(saying) }
+  })
+}
+
+pub fn Rules.step_of(self, saying: Saying) -> Step {
+  var step = Step {}
+  for key in @said_keys[saying.first..saying.end] { step = step.then(Step.of_word(key)) }
+  step
 }
 
 fn Rules.add(edit self, line: Str) {
@@ -147,4 +174,6 @@ inline fn WordRules.find(self, word: Name, key: u64) -> Size? {
   @table.find(mix(0, key), position => words.are_same(@written.at(position), word))
 }
 
-inline fn name_key(name: Name) -> u64 { name.head() +% u64(name.size) }
+inline fn name_key(name: Name) -> u64 {
+  name.head() +% name.part(max(name.size - 8, 0), name.size).head().rotate_left(29)
+}

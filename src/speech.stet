@@ -1,9 +1,11 @@
 // How a name is spoken. Its words are streamed as slices of the name or of a rule, so hashing or
 // comparing spoken forms never builds them.
+import hint
 import ./flat_table { mix }
 import ./name_list { Name }
 import ./pieces { Split }
 import ./rules { Rules, Saying }
+import ./steps { Step }
 import ./words
 
 // Calls `visit` with each word and its `words.key`. A word keeps the case that it's written in.
@@ -64,10 +66,27 @@ pub fn word_count(piece: Name, rules: Rules) -> Size {
 pub inline fn hash(name: Name, rules: Rules) -> u32 {
   claim never allocates
 
-  var state: u64 = 0
-  each_word(name, rules, (_, key) => { state = mix(state, key) })
-  u32.wrap(state)
+  if rules.for_name(name) is some(saying) { return finish(rules.step_of(saying).apply(1)) }
+  var state: u64 = 1
+  for piece in pieces.split(name, rules.is_underscore_heard) {
+    state = (quick_step(piece, rules) else step_by_search(piece, rules)).apply(state)
+  }
+
+  finish(state)
 }
+
+inline fn quick_step(piece: Name, rules: Rules) -> Step? {
+  key = try words.short_form(piece)
+  rules.steps.get(piece.head(), Step.of_word(key))
+}
+
+fn step_by_search(piece: Name, rules: Rules) -> Step {
+  hint.no_inline()
+  key = words.key(piece)
+  if rules.for_key(piece, key) is some(saying) { rules.step_of(saying) } else { Step.of_word(key) }
+}
+
+inline fn finish(state: u64) -> u32 { u32.wrap(mix(0, state)) }
 
 // Returns true if the two names' full spoken forms match.
 pub simd fn sound_alike(first: Name, second: Name, rules: Rules) -> Bool {

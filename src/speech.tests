@@ -9,6 +9,11 @@ fn spoken(name: Str, rules: Rules) -> Text {
   var pushed = List<Text>()
   each_word(list.at(0), rules, (word, _) => pushed.push(pieces.folded(word.text())))
   expect words_of(list.at(0), rules).map(word => pieces.folded(word.text())) == pushed
+
+  // The hash is of those same words, however it was worked out.
+  var state: u64 = 1
+  for word in pushed { state = Step.of_word(words.key(Name.of(word))).apply(state) }
+  expect hash(list.at(0), rules) == finish(state)
   pushed.join(" ")
 }
 

@@ -10,7 +10,7 @@ const high_bits: u64 = 0x8080_8080_8080_8080
 inline fn without_case(bytes: u64) -> u64 { bytes | ((bytes >> 1) & 0x2020_2020_2020_2020) }
 
 // Returns the whole word without its case, if it's ASCII and can be loaded at once.
-inline fn short_form(word: Name) -> u64? {
+pub inline fn short_form(word: Name) -> u64? {
   if word.size > 8 or word.run_on.size < 8 { return none }
   bytes = word.head()
   if bytes & high_bits == 0 { without_case(bytes) } else { none }
