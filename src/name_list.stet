@@ -49,16 +49,7 @@ pub const padding = 72
 pub type NameList { buffer: List<u8>, bounds: List<u32>, wraps: List<Size> = [] }
   where bounds.size > 0
 
-// Few projects' names are longer than this on average.
-const usual_size = 24
-
-// `room` is the number of names to expect.
-pub fn NameList.new(room: Size = 0) -> NameList {
-  var list = NameList { buffer: [], bounds: [0] }
-  list.buffer.reserve(room * usual_size)
-  list.bounds.reserve(room)
-  list
-}
+pub fn NameList.new() -> NameList { NameList { buffer: [], bounds: [0] } }
 
 inline fn NameList.bound(self, position: Size) -> Size {
   if @wraps.is_empty() { @bounds[position] } else { @far_bound(position) }

@@ -10,7 +10,7 @@ pub type Spellings { pub readonly list: NameList, slots: List<u32> } where slots
 
 // `room` is the number of names to expect.
 pub fn Spellings.new(room: Size = 0) -> Spellings {
-  var spellings = Spellings { list: NameList.new(room), slots: [0] }
+  var spellings = Spellings { list: NameList.new(), slots: [0] }
   spellings.make_room(room)
   spellings
 }
