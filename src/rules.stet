@@ -67,21 +67,28 @@ pub fn Rules.followed_by(take self, text: Str) -> Rules {
   self
 }
 
+// A piece in ASCII is in small letters, in capitals, or capitalized.
 fn Rules.shortcuts(self) -> List<Shortcut> {
-  var ruled = Set<Text>()
-  for position in 0..@exact_pieces.sayings.size { ruled.add(@exact_pieces.written.at(position)) }
-  for position in 0..@word_rules.sayings.size {
+  var found = List<Shortcut>()
+  for position, saying in @exact_pieces.sayings {
+    piece = @exact_pieces.written.list.at(position)
+    if words.short_form(piece) is none { continue }
+    found.push(Shortcut { piece: piece.head(), step: @step_of(saying) })
+  }
+
+  for position, saying in @word_rules.sayings {
     word = pieces.folded(@word_rules.written.text_at(position))
-    if not word.bytes.is_ascii() { continue }
-    for piece in [word, word.upper_ascii(), word[..1].upper_ascii() + word[1..]] {
-      ruled.add(piece)
+    if word.size > 8 or not word.bytes.is_ascii() { continue }
+    var forms: List<Text> = [word]
+    forms.push_unique(word.upper_ascii())
+    forms.push_unique(word[..1].upper_ascii() + word[1..])
+    for form in forms {
+      if @exact_pieces.get(Name.of(form)) is not none { continue }
+      found.push(Shortcut { piece: Name.of(form).head(), step: @step_of(saying) })
     }
   }
 
-  ruled.filter(piece => piece.size <= 8 and piece.bytes.is_ascii()).map(piece => {
-    saying = @for_piece(Name.of(piece)) else panic("the piece comes from a rule")
-    Shortcut { piece: Name.of(piece).head(), step: @step_of(saying) }
-  })
+  found
 }
 
 pub fn Rules.step_of(self, saying: Saying) -> Step {
