@@ -22,12 +22,16 @@ pub fn find(names: NameList, rules: Rules) -> List<Clash> {
 // The same, for a caller that has each name's `speech.hash` already.
 pub fn find_hashed(names: NameList, hashes: [u32], rules: Rules) -> List<Clash> {
   require hashes.size == names.count()
-  tested claim every clash in result {
+  claim every clash in result {
     clash.size >= 2 and all_sound_like_first(clash, names, rules)
   }
 
   var by_representative = Map<Size, Clash>()
   for repeat in repeats(names, hashes, rules) {
+    invariant every key, clash in by_representative {
+      clash.size >= 2 and clash[0] == key and all_sound_like_first(clash, names, rules)
+    }
+
     by_representative.get_or_insert_by(repeat.first, () => [repeat.first]).push(repeat.position)
   }
 
@@ -48,6 +52,10 @@ spec fn all_sound_like_first(clash: [Size], names: NameList, rules: Rules) -> Bo
   }
 }
 
+spec fn sounds_like_first(repeat: Repeat, names: NameList, rules: Rules) -> Bool {
+  speech.sound_alike(names.at(repeat.first), names.at(repeat.position), rules)
+}
+
 simd fn hash_each(names: NameList, start: Size, rules: Rules, edit hashes: [u32]) {
   for index, edit hash in hashes { hash = speech.hash(names.at(start + index), rules) }
 }
@@ -57,6 +65,8 @@ simd fn hash_each(names: NameList, start: Size, rules: Rules, edit hashes: [u32]
 const share_bits = 4
 
 fn repeats(names: NameList, hashes: [u32], rules: Rules) -> List<Repeat> {
+  claim every repeat in result { sounds_like_first(repeat, names, rules) }
+
   var all = parallel
     .filled_by(1 << share_bits, share => {
       repeats_among(positions_in_share(hashes, u32(share)), names, hashes, rules)
@@ -88,9 +98,7 @@ simd fn positions_in_share(hashes: [u32], share: u32) -> List<u32> {
 
 fn repeats_among(positions: [u32], names: NameList, hashes: [u32], rules: Rules) -> List<Repeat> {
   // Whatever the hash does, a name is only grouped with one whose full spoken form matches.
-  tested claim every repeat in result {
-    speech.sound_alike(names.at(repeat.first), names.at(repeat.position), rules)
-  }
+  claim every repeat in result { sounds_like_first(repeat, names, rules) }
 
   var sounds = Sounds.new(positions.size), found = List<Repeat>()
   for position in positions { sounds.add(hashes[position]) }
