@@ -1,6 +1,5 @@
 // Keeps names end to end in one buffer. A name is known by its position, which counts up from 0 in
 // the order that they were added.
-import hint
 import masks
 
 // A name is the first `size` bytes of `run_on`, which goes on to the end of its buffer. That lets
@@ -56,7 +55,6 @@ inline fn NameList.bound(self, position: Size) -> Size {
 }
 
 fn NameList.far_bound(self, position: Size) -> Size {
-  hint.no_inline()
   (@wraps.partition_point(first => first <= position) << 32) + @bounds[position]
 }
 

@@ -1,6 +1,5 @@
 // How a name is spoken. Its words are streamed as slices of the name or of a rule, so hashing or
 // comparing spoken forms never builds them.
-import hint
 import ./flat_table { mix }
 import ./name_list { Name }
 import ./pieces { Split }
@@ -81,7 +80,6 @@ inline fn quick_step(piece: Name, rules: Rules) -> Step? {
 }
 
 fn step_by_search(piece: Name, rules: Rules) -> Step {
-  hint.no_inline()
   key = words.key(piece)
   if rules.for_key(piece, key) is some(saying) { rules.step_of(saying) } else { Step.of_word(key) }
 }

@@ -1,6 +1,5 @@
 // A set of names that keeps each spelling once. A spelling is known by its position, which counts
 // up from 0 in the order that they were added.
-import hint
 import ./flat_table { mix }
 import ./name_list { Name, NameList }
 
@@ -172,7 +171,6 @@ inline fn folded_product(first: u64, second: u64) -> u64 {
 }
 
 fn rare_hash(name: Name) -> u64 {
-  hint.no_inline()
   if name.size <= short_size {
     var bytes = [u8(0); short_size]
     bytes[..name.size].copy_from(name.bytes())

@@ -1,5 +1,4 @@
 // Hashes and compares words without their case. A word in ASCII is taken eight bytes at a time.
-import hint
 import ./flat_table { mix }
 import ./name_list { Name }
 import ./pieces { fold }
@@ -20,7 +19,6 @@ pub inline fn short_form(word: Name) -> u64? {
 pub inline fn key(word: Name) -> u64 { short_form(word) else long_key(word) }
 
 fn long_key(word: Name) -> u64 {
-  hint.no_inline()
   var state: u64 = 0
   for at in 0..word.size by 8 {
     bytes = word.part(at, word.size).head()
@@ -55,7 +53,6 @@ pub inline fn are_same(first: Name, second: Name) -> Bool {
 }
 
 fn are_same_by_chars(first: Name, second: Name) -> Bool {
-  hint.no_inline()
   if first.bytes().equals_no_case_ascii(second.bytes()) { return true }
   var rest = second.text()
   for char in first.text().chars {
