@@ -28,6 +28,8 @@ check project 'Found 20,000 clashes among 1,000,001 names in 1,000 files.'
 # Files are scanned on several cores at once, which mustn't show in the report.
 "$PROGRAM" project > again || [ $? = 1 ]
 cmp report again
+STET_CORES=1 "$PROGRAM" project > again || [ $? = 1 ]
+cmp report again
 
 # One sound with 65,536 spellings.
 awk 'BEGIN {
