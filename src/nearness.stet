@@ -3,6 +3,7 @@ import parallel
 import ./batch { Pair }
 import ./clashes { Clash }
 import ./folders { FolderTree }
+import ./packed { Packed }
 import ./survey { Page, Survey }
 
 // `file` is a position in the list of files.
@@ -23,6 +24,13 @@ data Nearest { gap: Size, first: Mention, second: Mention }
 
 const no_clash = u32.max_value()
 
+// `pairs` has each clash's nearest pair within a file, if there is one.
+data Evidence { clash_of: List<u32>, pairs: List<Pair?>, is_across_files: List<Bool> }
+
+// The pages are read in this many runs, and the clashes are located in this many shares. In
+// between, the mentions stay packed, since there can be millions.
+const part_count = 32
+
 // Returns the clashes with their places, nearest first. `folder_of` has each file's folder.
 pub fn locate(
   clashes: [Clash],
@@ -30,30 +38,25 @@ pub fn locate(
   folder_of: [Size],
   tree: FolderTree,
 ) -> List<Located> {
-  evidence = gather(clashes, survey)
-  var located = List<Located>(), arrivals = List<Arrival?>.filled(tree.count(), none)
-  for clash, pair in evidence.pairs {
-    own = evidence.mentions[evidence.bounds[clash]..evidence.bounds[clash + 1]]
-    located.push(
-      if pair is some(found) {
-        with_others(:lines(found.gap), nearest_in_file(found), own)
-      } else {
-        nearest = nearest_across_files(clash, own, folder_of, tree, edit arrivals)
-        with_others(:folders(nearest.gap), nearest, own)
-      }
-    )
-  }
+  if clashes.is_empty() { return [] }
+  evidence = Evidence.new(clashes, survey)
+  share_bits = (clashes.size / part_count).bit_width()
+  runs = parallel.map(survey.pages.chunks(survey.pages.size.ceil_div(part_count)).list(), pages => {
+    evidence.pack_mentions(pages, share_bits)
+  })
 
-  _ = take evidence
+  _ = take survey
+  shares = parallel.filled_by(runs[0].size, share => {
+    evidence.locate_share(unpack_mentions(runs, share), folder_of, tree)
+  })
+
+  var located = List<Located>()
+  for share in take shares { located.append(share) }
   rank(edit located)
   located
 }
 
-// Each clash has its nearest pair within a file, if there is one, and the mentions from its bound
-// to the next. Those are in the order of the files.
-data Evidence { pairs: List<Pair?>, mentions: List<Mention>, bounds: List<Size> }
-
-fn gather(clashes: [Clash], take survey: Survey) -> Evidence {
+fn Evidence.new(clashes: [Clash], survey: Survey) -> Evidence {
   var clash_of = List.filled(survey.name_count, no_clash)
   for index, clash in clashes {
     for spelling in clash { clash_of[spelling] = u32(index) }
@@ -67,41 +70,61 @@ fn gather(clashes: [Clash], take survey: Survey) -> Evidence {
     kept = pair
   }
 
-  is_across_files = pairs.map(pair => pair is none)
-  by_page = parallel.map(survey.pages, page => mentions_in(page, clash_of, is_across_files))
-  _ = take survey
-
-  // Each bound starts at its clash's end, and moves back as the mentions are put in.
-  var bounds = List<Size>.filled(clashes.size + 1, 0)
-  for page in by_page {
-    for mention in page { bounds[clash_of[mention.spelling]] += 1 }
-  }
-
-  for clash in 0..clashes.size { bounds[clash + 1] += bounds[clash] }
-  var mentions =
-    List.filled(bounds[clashes.size], Mention { spelling: 0, place: Place { file: 0, line: 0 } })
-  for page in reverse by_page {
-    for mention in reverse page {
-      edit bound = bounds[clash_of[mention.spelling]]
-      bound -= 1
-      mentions[bound] = mention
-    }
-  }
-
-  Evidence { pairs, mentions, bounds }
+  Evidence { clash_of, is_across_files: pairs.map(pair => pair is none), pairs }
 }
 
+// Returns the mentions for each share, which is a clash's position without its lowest `share_bits`.
 // A clash that has a pair in one file needs only the first sighting of each spelling.
-simd fn mentions_in(page: Page, clash_of: [u32], is_across_files: [Bool]) -> List<Mention> {
+simd fn Evidence.pack_mentions(self, pages: [Page], share_bits: Int) -> List<Packed> {
+  var shares = List.filled(((@pairs.size - 1) >> share_bits) + 1, Packed.new())
+  for page in pages {
+    page.each_sighting((spelling, file, line, is_first) => {
+      clash = @clash_of[spelling]
+      if clash != no_clash and (is_first or @is_across_files[clash]) {
+        for number in [spelling, file, line] { shares[Int(clash) >> share_bits].push(number) }
+      }
+    })
+  }
+
+  shares.map(share => share.trimmed())
+}
+
+fn unpack_mentions(runs: [List<Packed>], share: Size) -> List<Mention> {
   var mentions = List<Mention>()
-  page.each_sighting((spelling, file, line, is_first) => {
-    clash = clash_of[spelling]
-    if clash != no_clash and (is_first or is_across_files[clash]) {
-      mentions.push(Mention { spelling, place: Place { file, line } })
+  for run in runs {
+    var at: Size = 0
+    while at < run[share].end {
+      spelling = run[share].next(edit at)
+      file = run[share].next(edit at)
+      mentions.push(Mention { spelling, place: Place { file, line: run[share].next(edit at) } })
     }
-  })
+  }
 
   mentions
+}
+
+// The mentions are in the order of the files.
+fn Evidence.locate_share(
+  self,
+  take mentions: List<Mention>,
+  folder_of: [Size],
+  tree: FolderTree,
+) -> List<Located> {
+  mentions.sort_by_int(mention => @clash_of[mention.spelling])
+  var located = List<Located>(), arrivals = List.filled(tree.count(), Arrival {})
+  for own in mentions.chunks_by(mention => @clash_of[mention.spelling]) {
+    clash = @clash_of[own[0].spelling]
+    located.push(
+      if @pairs[clash] is some(pair) {
+        with_others(:lines(pair.gap), nearest_in_file(pair), own)
+      } else {
+        nearest = nearest_across_files(clash, own, folder_of, tree, edit arrivals)
+        with_others(:folders(nearest.gap), nearest, own)
+      }
+    )
+  }
+
+  located
 }
 
 // Spellings are numbered as they first appear, so a first mention has a higher one than any before.
@@ -132,31 +155,33 @@ fn nearest_in_file(pair: Pair) -> Nearest {
   }
 }
 
-// The first of a clash's mentions to reach a folder, and how many steps that took.
-data Arrival { clash: Size, mention: Mention, steps: Size }
+// The position of the first of a clash's mentions to reach a folder, and how many steps that took.
+data Arrival { clash: u32 = no_clash, steps: u32 = 0, mention: Size = 0 }
 
 // Each mention climbs from its folder to the root. The shallowest go first, so the first to reach a
 // folder is the nearest to it, and the best pair that meets there includes that one. `arrivals` has
 // an item for each folder, which may be left over from another clash.
 fn nearest_across_files(
-  clash: Size,
+  clash: u32,
   mentions: [Mention],
   folder_of: [Size],
   tree: FolderTree,
-  edit arrivals: [Arrival?],
+  edit arrivals: [Arrival],
 ) -> Nearest {
   var nearest: Nearest? = none
-  for mention in mentions.sorted_by(each => tree.depth(folder_of[each.place.file])) {
+  by_depth = mentions.sorted_by(each => tree.depth(folder_of[each.place.file]))
+  for index, mention in by_depth {
     var folder = folder_of[mention.place.file], steps = 0
     loop {
-      if arrivals[folder] is some(other) and other.clash == clash {
-        gap = other.steps + steps
-        is_best = not (nearest is some(kept) and kept.gap <= gap)
-        if is_best and other.mention.spelling != mention.spelling {
-          nearest = Nearest { gap, first: other.mention, second: mention }
-        }
-      } else {
-        arrivals[folder] = Arrival { clash, mention, steps }
+      edit arrival = arrivals[folder]
+      if arrival.clash != clash {
+        arrival = Arrival { clash, steps: u32(steps), mention: index }
+      }
+
+      (other, gap) = (by_depth[arrival.mention], steps + arrival.steps)
+      is_best = not (nearest is some(kept) and kept.gap <= gap)
+      if is_best and other.spelling != mention.spelling {
+        nearest = Nearest { gap, first: other, second: mention }
       }
 
       if folder == folders.root { break }

@@ -121,3 +121,13 @@ test "it agrees with trying every pair" (files: Files) {
 
   expect distances.is_sorted()
 }
+
+test "clashes in every share are located, and ties stay in the order of their second spellings" {
+  count = each(part_count - 1, part_count, 3 * part_count + 1)
+  files: List<(Text, Text)> = [
+    ("", List.filled_by(count, n => "n{n} ").join("")),
+    ("", List.filled_by(count, n => "N{n} ").join("")),
+  ]
+  expect ranked(files).map(clash => outline(clash))
+    == List.filled_by(count, n => "n{n}@0:1 N{n}@1:1")
+}

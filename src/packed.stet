@@ -2,7 +2,7 @@
 // the first. Unlike LEB128, that takes no branch to write or to read.
 
 // `bytes` has room to load or store eight from any number's start.
-pub type Packed { bytes: List<u8> = [], end: Size = 0 }
+pub type Packed { bytes: List<u8> = [], pub readonly end: Size = 0 }
 
 pub type Number = Int where 0 <= it < 1 << 61
 
