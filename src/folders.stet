@@ -20,6 +20,9 @@ pub fn FolderTree.add(edit self, path: Str) -> Size {
   @folders.size - 1
 }
 
+// Saves memory, once no more folders will be added.
+pub fn FolderTree.forget_paths(edit self) { @by_path = Map() }
+
 pub fn FolderTree.count(self) -> Size { @folders.size }
 
 pub fn FolderTree.parent(self, folder: Size) -> Size { @folders[folder].parent }

@@ -35,7 +35,7 @@ const part_count = 32
 pub fn locate(
   clashes: [Clash],
   take survey: Survey,
-  folder_of: [Size],
+  folder_of: [u32],
   tree: FolderTree,
 ) -> List<Located> {
   if clashes.is_empty() { return [] }
@@ -107,7 +107,7 @@ fn unpack_mentions(runs: [List<Packed>], share: Size) -> List<Mention> {
 fn Evidence.locate_share(
   self,
   take mentions: List<Mention>,
-  folder_of: [Size],
+  folder_of: [u32],
   tree: FolderTree,
 ) -> List<Located> {
   mentions.sort_by_int(mention => @clash_of[mention.spelling])
@@ -164,14 +164,14 @@ data Arrival { clash: u32 = no_clash, steps: u32 = 0, mention: Size = 0 }
 fn nearest_across_files(
   clash: u32,
   mentions: [Mention],
-  folder_of: [Size],
+  folder_of: [u32],
   tree: FolderTree,
   edit arrivals: [Arrival],
 ) -> Nearest {
   var nearest: Nearest? = none
   by_depth = mentions.sorted_by(each => tree.depth(folder_of[each.place.file]))
   for index, mention in by_depth {
-    var folder = folder_of[mention.place.file], steps = 0
+    var folder = Int(folder_of[mention.place.file]), steps = 0
     loop {
       edit arrival = arrivals[folder]
       if arrival.clash != clash {

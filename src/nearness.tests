@@ -12,7 +12,7 @@ data NamedClash { distance: Distance, mentions: List<NamedMention> }
 fn ranked(files: [(Text, Text)]) -> List<NamedClash> {
   rules = Rules.parse("")
   var tree = FolderTree.new(), all = Spellings.new(), surveyed = Survey.new()
-  folder_of = files.map(file => tree.add(file.0))
+  folder_of = files.map(file => u32(tree.add(file.0)))
   batch_size = each(1, 2, 6)
   for first in 0..files.size by batch_size {
     var scanner = Scanner.new(0)

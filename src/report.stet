@@ -2,6 +2,7 @@
 import parallel
 import printf
 import unicode
+import ./file_names { FileNames }
 import ./name_list { Name, NameList }
 import ./nearness { Located }
 import ./pieces
@@ -15,7 +16,7 @@ pub fn summary(clash_count: Size, name_count: Size, file_count: Size) -> Text {
 }
 
 // What it takes to word a clash. A place's file is a position in `files`.
-pub data Subject { names: read NameList, files: read NameList, rules: read Rules }
+pub data Subject { names: read NameList, files: read FileNames, rules: read Rules }
 
 // A core words this many clashes at once, and this many such parts are in memory together.
 const part_size = 128
@@ -98,12 +99,11 @@ const printable = ascii_set_where(byte => byte is ' '..='~')
 
 // A file's name could otherwise add lines to the report, or send commands to the terminal.
 fn Subject.add_file_name(self, edit text: Text, file: Size) {
-  name = @files.text_at(file)
-  if name.bytes.skip(0, printable) == name.size {
-    text.add(name)
-  } else {
-    text.add(printf.replace_control_chars(name))
-  }
+  start = text.size
+  @files.add_to(edit text, file)
+  if text.bytes.skip(start, printable) == text.size { return }
+  safe = printf.replace_control_chars(text[start..])
+  text.replace_range(start, text.size, safe)
 }
 
 // The names in a clash sound the same in the report too, so each is described in words that don't.

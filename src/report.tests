@@ -41,7 +41,7 @@ fn worded(distance: Distance, mentions: [(Str, Size, Size)]) -> List<Text> {
 
   names = NameList.of(mentions.map(mention => mention.0))
   var text = ""
-  Subject { names, files: NameList.of(["a.c", "b\n.c"]), rules: Rules.parse("") }.add_paragraph(
+  Subject { names, files: FileNames.of(["a.c", "b\n.c"]), rules: Rules.parse("") }.add_paragraph(
     edit text,
     7,
     clash,
@@ -80,7 +80,7 @@ test "clashes are numbered in order, however many parts they're worded in" {
   var written = List<u8>()
   subject = Subject {
     names: NameList.of(["a", "A"]),
-    files: NameList.of(["a.c"]),
+    files: FileNames.of(["a.c"]),
     rules: Rules.parse(""),
   }
 

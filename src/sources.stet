@@ -1,8 +1,8 @@
 // Chooses the files to scan, and reads them.
 import cores
 import io
+import ./file_names { FileNames }
 import ./folders { FolderTree }
-import ./name_list { Name, NameList }
 import ./syntax { Language }
 
 // A path that the user named. The names of the files in it start with `prefix_size` bytes for it.
@@ -10,7 +10,7 @@ data Top { path: Path, prefix_size: Size }
 
 // `top` is a position in the listing's tops, and `folder` in its tree. That has real paths, so that
 // distances don't depend on how paths were typed.
-pub data Source { top: Size, folder: Size, language: Language, size: Size }
+pub data Source { top: u32, folder: u32, language: Language, size: Size }
 
 // Why a file or a folder was left out.
 pub data Trouble { name: Text, reason: Text }
@@ -18,7 +18,7 @@ pub data Trouble { name: Text, reason: Text }
 // `names` has each source's path as the user knows it.
 pub type Listing {
   pub readonly sources: List<Source> = [],
-  pub readonly names: NameList = NameList.new(),
+  pub readonly names: FileNames = FileNames.of([]),
   pub readonly troubles: List<Trouble> = [],
   pub readonly tree: FolderTree = FolderTree.new(),
   tops: List<Top> = [],
@@ -33,6 +33,7 @@ pub fn list(paths: [Path]) -> Listing {
   }
 
   listing.seen = Set()
+  listing.tree.forget_paths()
   listing
 }
 
@@ -44,36 +45,61 @@ fn Listing.add_path(edit self, path: Path) {
   (shown, real_path) = (path.display(), io.real_path(path))
   if stat.kind is :file {
     @tops.push(Top { path, prefix_size: shown.size })
-    return @add_file(shown, @tree.add(real_path.cut_last('/').0), Language.of_file(shown), stat)
+    folder = @tree.add(real_path.cut_last('/').0)
+    return @add_file("", shown, folder, Entry.of(stat, Language.of_file(shown), 0))
   }
 
-  var name = if shown == "." { "" } else { "{shown.trim_suffix("/")}/" }
-  @tops.push(Top { path, prefix_size: name.size })
+  prefix = if shown == "." { "" } else { "{shown.trim_suffix("/")}/" }
+  @tops.push(Top { path, prefix_size: prefix.size })
   earlier = @troubles.size
-  @add_folder(walk(path), 0, edit name, real_path.trim_suffix("/"))
+  @add_folder(walk(path), 0, prefix, real_path.trim_suffix("/"))
 
   // Folders that can't be read are named in the order of `io.walk`, which enters the last first.
   @troubles[earlier..].sort_by(each => each.name.split('/').list())
   @troubles[earlier..].reverse()
 }
 
-// A source file, or else a folder, whose language is unknown and whose name ends with a slash.
-data Entry { name: Text, language: Language, stat: io.Stat }
+// A source file, or else a folder, whose language is unknown.
+data Entry { name_size: u32, language: Language, size: Size, device: Int, inode: Int }
 
-// `first_child` is where the contents of the first folder among the entries are.
-data Contents { entries: List<Entry> = [], failure: io.Error? = none, first_child: Size = 0 }
+fn Entry.of(stat: io.Stat, language: Language, name_size: Size) -> Entry {
+  Entry {
+    name_size: u32(name_size),
+    language,
+    size: stat.size,
+    device: stat.device,
+    inode: stat.inode,
+  }
+}
+
+// `names` has the entries' names end to end, and a folder's has a slash at its end. `first_child`
+// is where the contents of the first folder among them are.
+data Contents {
+  entries: List<Entry> = [],
+  names: Text = "",
+  failure: Box<io.Error>? = none,
+  first_child: Size = 0,
+}
+
+inline fn Contents.each_entry(self, visit: fn(Str, Entry)) {
+  var at = 0
+  for entry in @entries {
+    visit(@names[at..at + entry.name_size], entry)
+    at += entry.name_size
+  }
+}
 
 // Returns the contents of the top and each folder below it. The cores list a level at a time.
 fn walk(top: Path) -> List<Contents> {
-  var all = [Contents { entries: entries_in(top) }].list(), level: List<Text> = [""]
+  var all: List<Contents> = [contents_in(top)], level: List<Text> = [""]
   loop {
     var next_level = List<Text>()
     first = all.size - level.size
     for index, above in level {
       all[first + index].first_child = all.size + next_level.size
-      for entry in all[first + index].entries {
-        if entry.stat.kind is :folder { next_level.push(above + entry.name) }
-      }
+      all[first + index].each_entry((name, entry) => {
+        if entry.language is :unknown { next_level.push(above + name) }
+      })
     }
 
     if next_level.is_empty() { return all }
@@ -84,59 +110,59 @@ fn walk(top: Path) -> List<Contents> {
 
 // A folder that has disappeared is passed over.
 fn contents_of(top: Path, below: Str) -> Contents {
-  entries = entries_in(inside(top, below)) catch e {
-    return Contents { failure: if e.reason is :missing { none } else { e } }
+  contents_in(inside(top, below)) catch e {
+    Contents { failure: if e.reason is :missing { none } else { Box.of(e) } }
   }
-
-  Contents { entries }
 }
 
 // Takes the folders and the files in known languages, apart from hidden ones and links. The slash
 // after a folder's name puts them in the order of their whole paths.
-fn entries_in(folder: Path) -> List<Entry> {
-  var entries = List<Entry>()
-  for entry in take io.list(folder) {
-    if entry.name.starts_with(".") { continue }
-    stat = entry.stat
-    if stat.kind is :folder {
-      entries.push(Entry { name: "{entry.name}/", language: :unknown, stat })
-    } else if stat.kind is :file {
-      language = Language.of_file(entry.name)
-      if language is not :unknown {
-        entries.push(Entry { name: take entry.name, language, stat })
-      }
-    }
+fn contents_in(folder: Path) -> Contents {
+  var listed = io.list(folder)
+  for edit entry in listed {
+    if entry.stat.kind is :folder { entry.name.push('/') }
   }
 
-  entries.sort_by(entry => entry.name[..])
-  entries
+  listed.sort_by(entry => entry.name[..])
+  var contents = Contents {}
+  for entry in listed {
+    language = if entry.stat.kind is :file { Language.of_file(entry.name) } else { :unknown }
+    if entry.name.starts_with(".") or (language is :unknown and entry.stat.kind is not :folder) {
+      continue
+    }
+
+    contents.entries.push(Entry.of(entry.stat, language, entry.name.size))
+    contents.names.add(entry.name)
+  }
+
+  contents.entries.shrink_to_fit()
+  contents
 }
 
 fn inside(top: Path, below: Str) -> Path { top.inside(below) else fail io.error(top, :invalid) }
 
-// `name` is the folder's, with a slash at the end. Its entries' names are added to it for a while.
-fn Listing.add_folder(edit self, all: [Contents], position: Size, edit name: Text, real_path: Str) {
+// `prefix` is the folder's name as the user knows it, with a slash at the end.
+fn Listing.add_folder(edit self, all: [Contents], position: Size, prefix: Str, real_path: Str) {
   contents = all[position]
-  if contents.failure is some(e) { @troubles.push(trouble(name.trim_suffix("/"), e)) }
-  (folder, size) = (@tree.add(real_path), name.size)
+  if contents.failure is some(e) { @troubles.push(trouble(prefix.trim_suffix("/"), e)) }
+  folder = @tree.add(real_path)
   var child = contents.first_child
-  for entry in contents.entries {
-    name.add(entry.name)
-    if entry.stat.kind is :folder {
-      @add_folder(all, child, edit name, "{real_path}/{entry.name.trim_suffix("/")}")
-      child += 1
-    } else {
-      @add_file(name, folder, entry.language, entry.stat)
-    }
-
-    name.truncate(size)
-  }
+  contents.each_entry((name, entry) => {
+    if entry.language is not :unknown { return @add_file(prefix, name, folder, entry) }
+    @add_folder(all, child, prefix + name, "{real_path}/{name.trim_suffix("/")}")
+    child += 1
+  })
 }
 
-fn Listing.add_file(edit self, name: Str, folder: Size, language: Language, stat: io.Stat) {
-  if not @seen.add((stat.device, stat.inode)) { return }
-  @names.push(Name.of(name))
-  @sources.push(Source { top: @tops.size - 1, folder, language, size: stat.size })
+fn Listing.add_file(edit self, prefix: Str, name: Str, folder: Size, entry: Entry) {
+  if not @seen.add((entry.device, entry.inode)) { return }
+  @names.push(prefix, name)
+  @sources.push(Source {
+    top: u32(@tops.size - 1),
+    folder: u32(folder),
+    language: entry.language,
+    size: entry.size,
+  })
 }
 
 fn trouble(name: Str, error: io.Error) -> Trouble { Trouble { name, reason: "{error.reason}" } }
@@ -146,7 +172,7 @@ const binary_test_bytes = 8000
 
 // Bytes that aren't UTF-8 become a character that's no part of any name.
 pub fn Listing.read(self, file: Size) -> Text {
-  (name, top) = (@names.text_at(file), @tops[@sources[file].top])
+  (name, top) = (@names.at(file), @tops[@sources[file].top])
   below = name[top.prefix_size..]
   bytes = io.read(if below.is_empty() { top.path } else { inside(top.path, below) }) catch e {
     fail trouble(name, e)

@@ -10,9 +10,7 @@ fn disk_with(names: Str) -> FakeDisk {
 
 with Fs, Disk, FileInfo, FileControl = disk_with("p/a.c p/notes p/.b.c p/.git/c.c p/q/d.py p/z.rs")
 
-fn Listing.file_names(self) -> List<Text> {
-  List.filled_by(@names.count(), at => "{@names.text_at(at)}")
-}
+fn Listing.file_names(self) -> List<Text> { List.filled_by(@sources.size, at => @names.at(at)) }
 
 fn listed(paths: [Path]) -> Text { list(paths).file_names().join(" ") }
 
