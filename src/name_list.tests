@@ -7,7 +7,7 @@ test "each name reads back, with padding after it" (names: List<Text>) {
 
 test "bounds read back past 4 GB" {
   bounds = [5, (1 << 32) - 1, 1 << 32, (1 << 32) + 5, 4 << 32, (4 << 32) + 1]
-  var list = NameList.new()
-  for bound in bounds { list.push_bound(bound) }
-  for index, bound in bounds { expect list.bound(index + 1) == bound }
+  var list = Bounds.new()
+  for bound in bounds { list.push(bound) }
+  for index, bound in bounds { expect list.at(index + 1) == bound }
 }
