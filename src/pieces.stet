@@ -154,7 +154,23 @@ pub fn shape(piece: Str) -> Shape {
 
 // Returns the character as it's heard, which is without its case.
 pub inline fn fold(char: Char) -> Char {
+  claim Int(result) == heard_code(Int(char))
+
   if Int(char) < 128 { char.lower_ascii() } else { unicode.lower_char(unicode.fold_char(char)) }
+}
+
+pub spec fn heard_code(code: Int) -> Int {
+  claim 0 <= result < 0x11_0000
+
+  if 'A' <= code <= 'Z' { return code + 32 }
+  if 0 <= code < 128 { return code }
+  if not 0 <= code < 0x11_0000 { return 0 }
+  small_form(u32(code)) else 0
+}
+
+// This is for claims, which can't rely on the library's calls returning.
+fn small_form(code: u32) -> u32? {
+  u32(Int(unicode.lower_char(unicode.fold_char(try Char.of(code)))))
 }
 
 pub fn folded(piece: Str) -> Text {

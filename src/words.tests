@@ -26,3 +26,10 @@ test "a letter that's heard as an ASCII one matches it, anywhere in a word" {
     expect_alike("{start}k", "{start}j", false)
   }
 }
+
+test "only letters have a case, and a zero byte isn't the end of a word" {
+  expect_alike("_", "\u{7f}", false)
+  expect_alike("@[", "`\{", false)
+  list = NameList.of(["a", "a\u{0}"])
+  expect not are_same(list.at(0), list.at(1))
+}
