@@ -4,13 +4,24 @@ import masks
 import unicode
 import ./name_list { Name }
 
+part proofs/pieces
+
 // A letter that has no case counts as small, and so does an accent that's a character of its own.
 pub type CharKind = capital | small | digit | underscore | other
 
-const ascii_kinds: List<CharKind> = List.filled_by(128, code => kind_of(Char(u8(code))))
+const ascii_kinds: List<CharKind> = List.filled_by(128, code => ascii_kind(u8(code)))
+
+fn ascii_kind(byte: u8) -> CharKind {
+  match byte {
+    'A'..='Z' => :capital
+    'a'..='z' => :small
+    '0'..='9' => :digit
+    '_' => :underscore
+    else => :other
+  }
+}
 
 fn kind_of(char: Char) -> CharKind {
-  if char == '_' { return :underscore }
   if unicode.is_digit(char) { return :digit }
   if unicode.is_letter(char) {
     return if unicode.lower_char(char) == char { :small } else { :capital }
@@ -19,12 +30,80 @@ fn kind_of(char: Char) -> CharKind {
   if unicode.category(char) is :nonspacing_mark | :spacing_mark { :small } else { :other }
 }
 
+// This is for claims, which can't rely on the library's calls returning.
+fn kind_of_first(text: [u8], at: Size) -> CharKind? { kind_of((try text.decode_char(at)).0) }
+
+// The kind of the character that starts at `at`. The end of the text counts as `other`.
+pub spec fn kind(text: [u8], at: Int) -> CharKind {
+  if not 0 <= at < text.size { return :other }
+  match text[at] {
+    'A'..='Z' => :capital
+    'a'..='z' => :small
+    '0'..='9' => :digit
+    '_' => :underscore
+    else => if text[at] < 128 { :other } else { kind_beyond_ascii(text, at) }
+  }
+}
+
+spec fn kind_beyond_ascii(text: [u8], at: Int) -> CharKind {
+  opaque
+
+  claim result is not :underscore
+
+  if not 0 <= at < text.size <= 1 << 48 { return :other }
+  match kind_of_first(text, at) {
+    some(:capital) => :capital
+    some(:small) => :small
+    some(:digit) => :digit
+    else => :other
+  }
+}
+
+// Where the character that starts at `at` ends.
+spec fn char_end(text: [u8], at: Int) -> Int {
+  if 0 <= at < text.size { min(at + utf8_width(text[at]), text.size) } else { at }
+}
+
+// Whether a piece ends between two characters. `next` is the kind of the one after them.
+spec fn is_break(before: CharKind, after: CharKind, next: CharKind) -> Bool {
+  match (before, after) {
+    (:small, :small) | (:digit, :digit) | (:capital, :small) => false
+    (:capital, :capital) => next is :small
+    else => true
+  }
+}
+
+// Where the piece that has the character at `at` ends.
+pub spec fn piece_end(name: [u8], at: Int) -> Int {
+  require 0 <= at < name.size
+  decreases name.size - at
+  claim at < result <= name.size
+
+  next = char_end(name, at)
+  ends = is_break(kind(name, at), kind(name, next), kind(name, char_end(name, next)))
+  if ends { next } else { piece_end(name, next) }
+}
+
+// A name's pieces, from the one that starts at `at` on.
+pub spec fn pieces_from(name: [u8], at: Int, with_underscores: Bool) -> [[u8]] {
+  decreases name.size - at
+
+  if not 0 <= at < name.size { return [] }
+  end = piece_end(name, at)
+  rest = pieces_from(name, end, with_underscores)
+  if with_underscores or name[at] != '_' { [name[at..end]] + rest } else { rest }
+}
+
 // Returns the kind of the character that starts at `at`, and where it ends. The end of the text
 // counts as `other`.
 pub inline fn kind_at(text: Str, at: Int) -> (CharKind, Int) {
+  claim result.0 == kind(text, at) and result.1 == char_end(text, at)
+
   byte = text.get(at) else return (:other, at)
   if byte < 128 { return (ascii_kinds[byte], at + 1) }
   (char, size) = text.bytes.decode_char(at) else panic("`at` is where a character starts")
+  prove kind_of_first(text, at) == kind_of(char)
+  proof unfold kind_beyond_ascii(text, at)
   (kind_of(char), at + size)
 }
 
@@ -32,8 +111,8 @@ pub inline fn kind_at(text: Str, at: Int) -> (CharKind, Int) {
 pub fn name_end(text: Str, from: Int) -> Int {
   var at = from
   loop {
-    (kind, next) = kind_at(text, at)
-    if kind is :other { return at }
+    (found, next) = kind_at(text, at)
+    if found is :other { return at }
     at = next
   }
 }
@@ -43,54 +122,105 @@ pub fn is_name(text: Str) -> Bool {
   not text.is_empty() and kind_at(text, 0).0 is not :digit and name_end(text, 0) == text.size
 }
 
-pub type Pieces { rest: Str }
+// The next piece starts at `at`.
+pub type Pieces { name: Str, at: Size } where at <= name.size
 
-pub fn of(name: Str) -> Pieces { Pieces { rest: name } }
+pub fn of(name: Str) -> Pieces {
+  claim result.remaining() == pieces_from(name, 0, true)
+
+  Pieces { name, at: 0 }
+}
+
+pub spec fn Pieces.remaining(self) -> [[u8]] { pieces_from(@name, @at, true) }
 
 pub Pieces is Iterator {
   fn next(edit self) -> Str? {
-    if @rest.is_empty() { return none }
-    end = first_piece_end(@rest)
-    piece = @rest[..end]
-    @rest = @rest[end..]
-    piece
+    claim @name == old @name
+    claim if result is some(piece) {
+      old @at < @name.size and @at == piece_end(@name, old @at) and piece == @name[old @at..@at]
+    } else {
+      @at == old @at == @name.size
+    }
+
+    if @at == @name.size { return none }
+    start = replace(edit @at, end_of_piece(@name, @at))
+    @name[start..@at]
   }
 }
 
-fn first_piece_end(name: Str) -> Int {
-  (kind, second) = kind_at(name, 0)
-  match kind {
-    :small | :digit => run_end(name, second, kind)
+fn end_of_piece(name: Str, start: Size) -> Size {
+  proved require start < name.size
+  claim result == piece_end(name, start)
+
+  (first, second) = kind_at(name, start)
+  match first {
+    :small | :digit => run_end(name, start, first)
     :capital if kind_at(name, second).0 is :small => run_end(name, second, :small)
-    :capital => capitals_end(name, second)
+    :capital => capitals_end(name, start, second)
     :underscore | :other => second
   }
 }
 
 inline fn run_end(name: Str, from: Int, wanted: CharKind) -> Int {
+  proved require kind(name, from) == wanted and wanted is :small | :digit
+  claim result == piece_end(name, from)
+
   var at = from
   loop {
-    (kind, next) = kind_at(name, at)
-    if kind != wanted { return at }
+    invariant from <= at <= name.size
+    invariant piece_end(name, from)
+      == if kind(name, at) == wanted { piece_end(name, at) } else { at }
+
+    (found, next) = kind_at(name, at)
+    if found != wanted { return at }
     at = next
   }
 }
 
 // A run of capitals leaves its last one to the small letters after it, as in HTTPServer.
-fn capitals_end(name: Str, from: Int) -> Int {
-  var at = from
+fn capitals_end(name: Str, start: Int, second: Int) -> Int {
+  proved require kind(name, start) is :capital, second == char_end(name, start)
+  proved require kind(name, second) is not :small
+  claim result == piece_end(name, start)
+
+  var at = second
+  spec var last = start
   loop {
-    (kind, next) = kind_at(name, at)
-    if kind is not :capital or kind_at(name, next).0 is :small { return at }
+    invariant kind(name, last) is :capital and at == char_end(name, last)
+    invariant kind(name, at) is not :small and piece_end(name, last) == piece_end(name, start)
+
+    (found, next) = kind_at(name, at)
+    if found is not :capital or kind_at(name, next).0 is :small { return at }
+    spec last = at
     at = next
   }
 }
 
 // The same pieces as `of` gives. If the name is short and in ASCII, they're all found at once, and
-// `starts` and `ends` have a bit for each. Otherwise they come from `slow`.
-pub type Split { name: Name, starts: u64, ends: u64, slow: Pieces, with_underscores: Bool }
+// `starts` and `ends` have a bit for each one from `passed` on. Otherwise they come from `slow`.
+pub type Split {
+  name: Name,
+  starts: u64,
+  ends: u64,
+  slow: Pieces,
+  with_underscores: Bool,
+  passed: ProofOnly<Size>,
+}
+  claim if @slow.name.is_empty() {
+    are_marked(@name.spelled(), @passed, @with_underscores, @starts, @ends)
+  } else {
+    @starts == 0 and @slow.name == @name.spelled() and @passed == @slow.at
+  }
+
+// The pieces that are still to come.
+pub spec fn Split.remaining(self) -> [[u8]] {
+  pieces_from(@name.spelled(), @passed, @with_underscores)
+}
 
 pub inline fn split(name: Name, with_underscores: Bool = true) -> Split {
+  claim result.remaining() == pieces_from(name.spelled(), 0, with_underscores)
+
+  passed: ProofOnly<Size> = proof_only(0)
   if name.size < 64 and name.run_on.size >= 64 {
     bytes = name.run_on[..64]
     own = (u64(1) << name.size) - 1
@@ -99,39 +229,88 @@ pub inline fn split(name: Name, with_underscores: Bool = true) -> Split {
     digits = masks.bitmask_x64(k => bytes[k] -% '0' < 10) & own
     underscores = masks.bitmask_x64(k => bytes[k] == '_') & own
     if capitals | smalls | digits | underscores == own {
-      breaks = 1
-        | (own + 1)
-        | underscores
-        | (underscores << 1)
-        | (digits ^ (digits << 1))
-        | (capitals & ((smalls << 1) | (smalls >> 1)))
-      kept = if with_underscores { own } else { own & ~underscores }
+      spec all = name.spelled()
+      proof low_bits(name.size)
+      prove every k in 0..64 {
+        has_bit(capitals, k) == (k < all.size and all[k] is 'A'..='Z')
+      }
+
+      prove every k in 0..64 { has_bit(smalls, k) == (k < all.size and all[k] is 'a'..='z') }
+      prove every k in 0..64 { has_bit(digits, k) == (k < all.size and all[k] is '0'..='9') }
+      prove every k in 0..64 { has_bit(underscores, k) == (k < all.size and all[k] == '_') }
+      proof masks_mark_pieces(
+        all,
+        Kinds { own, capitals, smalls, digits, underscores },
+        with_underscores,
+      )
+      (starts, ends) = Kinds { own, capitals, smalls, digits, underscores }.edges(with_underscores)
       return Split {
         name,
-        starts: breaks & kept,
-        ends: breaks & (kept << 1),
-        slow: of(""),
+        starts,
+        ends,
+        slow: Pieces { name: "", at: 0 },
         with_underscores,
+        passed,
       }
     }
   }
 
-  Split { name, starts: 0, ends: 0, slow: of(name.text()), with_underscores }
+  Split {
+    name,
+    starts: 0,
+    ends: 0,
+    slow: Pieces { name: name.text(), at: 0 },
+    with_underscores,
+    passed,
+  }
+}
+
+// These have a bit for each of a name's bytes, and for those of each kind.
+data Kinds { own: u64, capitals: u64, smalls: u64, digits: u64, underscores: u64 }
+
+// Returns where the pieces start, and where they end.
+inline fn Kinds.edges(self, with_underscores: Bool) -> (u64, u64) {
+  breaks = 1
+    | (@own +% 1)
+    | @underscores
+    | (@underscores <<% 1)
+    | (@digits ^ (@digits <<% 1))
+    | (@capitals & ((@smalls <<% 1) | (@smalls >> 1)))
+  kept = if with_underscores { @own } else { @own & ~@underscores }
+  (breaks & kept, breaks & (kept <<% 1))
 }
 
 pub Split is Iterator {
   inline fn next(edit self) -> Name? {
+    claim if result is some(piece) {
+      (old self).remaining() == [piece.spelled()] + @remaining()
+    } else {
+      (old self).remaining().size == 0 and @remaining().size == 0
+    }
+
+    spec all = @name.spelled()
+    proof if @slow.name.is_empty() {
+      first_marked(all, @passed, @with_underscores, @starts, @ends)
+    }
+
     if @starts != 0 {
-      piece = @name.part(masks.first_set_bit(@starts), masks.first_set_bit(@ends))
+      end = masks.first_set_bit(@ends)
+      piece = @name.part(masks.first_set_bit(@starts), end)
       @starts = masks.clear_first_set_bit(@starts)
       @ends = masks.clear_first_set_bit(@ends)
+      @passed = proof_only(end)
       return piece
     }
 
-    while not @slow.rest.is_empty() {
-      start = @name.size - @slow.rest.size
-      piece = try @slow.next()
-      if @with_underscores or piece != "_" { return @name.part(start, start + piece.size) }
+    while @slow.at < @slow.name.size {
+      invariant @slow.name == (old self).slow.name and @starts == 0 and @ends == old @ends
+      invariant if @slow.name.is_empty() { @passed == old @passed } else { @passed == @slow.at }
+      invariant pieces_from(all, @passed, @with_underscores) == (old self).remaining()
+
+      start = @slow.at
+      _ = @slow.next()
+      @passed = proof_only(@slow.at)
+      if @with_underscores or @slow.name[start] != '_' { return @name.part(start, @slow.at) }
     }
 
     none
@@ -142,8 +321,8 @@ pub type Shape = underscore | capitalized | all_capitals | digits | small
 
 // A single capital counts as capitalized.
 pub fn shape(piece: Str) -> Shape {
-  (kind, second) = kind_at(piece, 0)
-  match kind {
+  (first, second) = kind_at(piece, 0)
+  match first {
     :capital => if kind_at(piece, second).0 is :capital { :all_capitals } else { :capitalized }
     :small => :small
     :digit => :digits
