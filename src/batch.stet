@@ -97,26 +97,23 @@ pub fn Scanner.scan(
 // Finds the spellings of the stretch's names. One that's recalled has been sighted in this visit.
 simd fn Scanner.look_up(edit self, text: [u8], first: Size, count: Size) {
   stretch = @map.stretch(text, first)
-  var missed = [u8(0); recent.most_at_once]
+  var missed = [u8(0); recent.most_at_once], found = [u32(0); recent.most_at_once]
   for group in 0..count by recent.most_at_once {
     starts = @starts[group..min(group + recent.most_at_once, count)]
     edit spellings = @spellings[group..group + starts.size]
     missed_count = @recent.recall(stretch, starts, @visit, edit spellings, edit missed)
-    @names.add_each(
-      missed_count,
-      k => stretch.name(starts[missed[k]]),
-      (k, position) => {
-        (start, spelling) = (starts[missed[k]], u32(position))
-        spellings[missed[k]] = spelling
-        @recent.remember(stretch, start, @visit, spelling)
-        if spelling == @sighted_in.size { @sighted_in.push(0) }
-        if replace(edit @sighted_in[spelling], @visit) != @visit {
-          line = @map.line_at(first + start)
-          @sightings.spellings.push(spelling)
-          @sightings.lines.push(line - replace(edit @sighted_line, line))
-        }
-      },
-    )
+    @names.add_each(k => stretch.name(starts[missed[k]]), edit found[..missed_count])
+    for k, spelling in found[..missed_count] {
+      start = starts[missed[k]]
+      spellings[missed[k]] = spelling
+      @recent.remember(stretch, start, @visit, spelling)
+      if spelling == @sighted_in.size { @sighted_in.push(0) }
+      if replace(edit @sighted_in[spelling], @visit) != @visit {
+        line = @map.line_at(first + start)
+        @sightings.spellings.push(spelling)
+        @sightings.lines.push(line - replace(edit @sighted_line, line))
+      }
+    }
   }
 }
 

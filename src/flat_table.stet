@@ -1,23 +1,59 @@
 // A hash table with open addressing that stores nothing but positions, four bytes each. The keys
 // stay in a list of the caller's, so each call takes a function that says whether the key at a
 // position is the one that's wanted.
+import ./probing { is_on_way, is_power_of_two, is_reachable }
 
 const empty = u32.max_value()
 
-// The number of slots is a power of two, and at least half are empty, so a search soon ends.
-pub type FlatTable { slots: List<u32>, pub readonly room: Size } where slots.size > 0
+// The number of slots is a power of two, and at least half are empty, so a search soon ends. For
+// claims, `stored` has each position's hash, and `slot_of` its slot.
+pub type FlatTable {
+  slots: List<u32>,
+  pub readonly room: Size,
+  pub readonly stored: ProofOnly<SpecMap<Int, u64>> = proof_only(SpecMap<Int, u64>()),
+  slot_of: ProofOnly<SpecMap<Int, Int>> = proof_only(SpecMap<Int, Int>()),
+} where slots.size > 0
+  claim is_power_of_two(@slots.size)
+  claim every position, hash in @stored {
+    @slot_of.get(position) is some(slot)
+      and is_reachable(@slots, empty, hash, slot)
+      and @slots[slot] == position
+      and 0 <= position < empty
+  }
+  claim every slot, position in @slots {
+    position == empty or (@stored.has(position) and @slot_of.get(position) == slot)
+  }
 
 // Returns a table with room for at least this many positions.
 pub fn FlatTable.new(count: Size) -> FlatTable {
+  claim every position: Int { not result.stored.has(position) }
+
   var room = 8
-  while room < count { room *= 2 }
+  while room < count {
+    invariant room >= 8 and (room > 1 << 48 or is_power_of_two(2 * room))
+
+    proof if room < 1 << 48 { probing.doubling(2 * room) }
+    room *= 2
+  }
+
   FlatTable { slots: List.filled(2 * room, empty), room }
 }
 
 // Doubles the table. It has to be told each position's hash again.
 pub fn FlatTable.grow(edit self, hash_of: fn(Size) -> u64) {
+  proved require every position, hash in @stored {
+    if hash_of(position) returns again { again == hash }
+  }
+
+  claim every position: Int { @stored.get(position) == (old @stored).get(position) }
+
   var larger = FlatTable.new(@slots.size)
-  for position in @slots {
+  for at, position in @slots {
+    invariant every other: Int {
+      larger.stored.get(other)
+        == if @slot_of.get(other) is some(slot) and slot < at { @stored.get(other) } else { none }
+    }
+
     if position != empty {
       _ = larger.find_or_add(hash_of(position), position, _ => false)
     }
@@ -27,13 +63,19 @@ pub fn FlatTable.grow(edit self, hash_of: fn(Size) -> u64) {
 }
 
 pub inline fn FlatTable.find(self, hash: u64, is_wanted: fn(Size) -> Bool) -> Size? {
+  claim if result is some(found) {
+    @stored.has(found) and is_wanted(found)
+  } else {
+    every position, other in @stored { other != hash or not is_wanted(position) }
+  }
+
   position = @slots[@slot_for(hash, is_wanted)]
   if position == empty { none } else { Int(position) }
 }
 
 // Starts to fetch the slot where a search for this hash begins.
 pub inline fn FlatTable.prefetch(self, hash: u64) {
-  @slots.prefetch(Int(hash & u64(@slots.size - 1)))
+  @slots.prefetch(probing.home(hash, @slots.size))
 }
 
 // Returns the stored position whose key is wanted. If there's none, stores and returns `position`.
@@ -43,19 +85,44 @@ pub inline fn FlatTable.find_or_add(
   position: Size,
   is_wanted: fn(Size) -> Bool,
 ) -> Size {
+  proved require not @stored.has(position)
+  claim if result == position {
+    identical(@stored, (old @stored).with_entry(position, hash))
+      and every earlier, other in old @stored { other != hash or not is_wanted(earlier) }
+  } else {
+    identical(@stored, old @stored) and @stored.has(result) and is_wanted(result)
+  }
+
   slot = @slot_for(hash, is_wanted)
   if @slots[slot] != empty { return Int(@slots[slot]) }
   if @room == 0 or position >= empty { panic("the table is full") }
   @slots[slot] = u32(position)
   @room -= 1
+  @stored = proof_only(@stored.with_entry(position, hash))
+  @slot_of = proof_only(@slot_of.with_entry(position, slot))
   position
 }
 
 // Returns the slot that has the wanted key, or else the empty one where it belongs.
 inline fn FlatTable.slot_for(self, hash: u64, is_wanted: fn(Size) -> Bool) -> Size {
-  mask = @slots.size - 1
-  var slot = Int(hash & u64(mask))
-  while @slots[slot] != empty and not is_wanted(Int(@slots[slot])) { slot = (slot + 1) & mask }
+  claim is_reachable(@slots, empty, hash, result)
+  claim if @slots[result] != empty {
+    is_wanted(@slots[result])
+  } else {
+    every position, other in @stored { other != hash or not is_wanted(position) }
+  }
+
+  var slot = probing.home(hash, @slots.size)
+  spec home = slot
+  while @slots[slot] != empty and not is_wanted(Int(@slots[slot])) {
+    invariant slot < @slots.size
+    invariant every passed, position in @slots {
+      if is_on_way(home, passed, slot) { position != empty and not is_wanted(position) }
+    }
+
+    slot = probing.next(slot, @slots.size)
+  }
+
   slot
 }
 

@@ -53,6 +53,10 @@ pub spec fn head_of(bytes: [u8]) -> u64 {
     | (byte[7] << 56)
 }
 
+pub proof fn same_bytes(first: u64, second: u64) {
+  claim if every k in 0..8 { byte_of(first, k) == byte_of(second, k) } { first == second } by bits
+}
+
 // This many bytes of a name are compared or copied at once.
 const stride = 32
 

@@ -1,6 +1,6 @@
 // Hashes and compares words without their case. A word in ASCII is taken eight bytes at a time.
 import ./flat_table { mix }
-import ./name_list { Name, head_of }
+import ./name_list { Name, head_of, same_bytes }
 import ./pieces { fold, heard_code }
 
 part proofs/words

@@ -40,10 +40,6 @@ proof fn same_start_same_head(first: [u8], second: [u8]) {
   same_bytes(head_of(first), head_of(second))
 }
 
-proof fn same_bytes(first: u64, second: u64) {
-  claim if every k in 0..8 { byte_of(first, k) == byte_of(second, k) } { first == second } by bits
-}
-
 proof fn high_bits_of(bytes: u64) {
   claim (bytes & high_bits == 0) == every k in 0..8 { byte_of(bytes, k) < 128 } by bits
 }
