@@ -66,7 +66,7 @@ pub inline fn FlatTable.find(self, hash: u64, is_wanted: fn(Size) -> Bool) -> Si
   claim if result is some(found) {
     @stored.has(found) and is_wanted(found)
   } else {
-    every position, other in @stored { other != hash or not is_wanted(position) }
+    every position, other in @stored { other != hash or answer(is_wanted, position) == false }
   }
 
   position = @slots[@slot_for(hash, is_wanted)]
@@ -88,7 +88,9 @@ pub inline fn FlatTable.find_or_add(
   proved require not @stored.has(position)
   claim if result == position {
     identical(@stored, (old @stored).with_entry(position, hash))
-      and every earlier, other in old @stored { other != hash or not is_wanted(earlier) }
+      and every earlier, other in old @stored {
+        other != hash or answer(is_wanted, earlier) == false
+      }
   } else {
     identical(@stored, old @stored) and @stored.has(result) and is_wanted(result)
   }
@@ -103,13 +105,16 @@ pub inline fn FlatTable.find_or_add(
   position
 }
 
+// This is for claims, to which it's none if the call doesn't return.
+fn answer(is_wanted: fn(Size) -> Bool, position: Size) -> Bool? { is_wanted(position) }
+
 // Returns the slot that has the wanted key, or else the empty one where it belongs.
 inline fn FlatTable.slot_for(self, hash: u64, is_wanted: fn(Size) -> Bool) -> Size {
   claim is_reachable(@slots, empty, hash, result)
   claim if @slots[result] != empty {
     is_wanted(@slots[result])
   } else {
-    every position, other in @stored { other != hash or not is_wanted(position) }
+    every position, other in @stored { other != hash or answer(is_wanted, position) == false }
   }
 
   var slot = probing.home(hash, @slots.size)
@@ -117,7 +122,9 @@ inline fn FlatTable.slot_for(self, hash: u64, is_wanted: fn(Size) -> Bool) -> Si
   while @slots[slot] != empty and not is_wanted(Int(@slots[slot])) {
     invariant slot < @slots.size
     invariant every passed, position in @slots {
-      if is_on_way(home, passed, slot) { position != empty and not is_wanted(position) }
+      if is_on_way(home, passed, slot) {
+        position != empty and answer(is_wanted, position) == false
+      }
     }
 
     slot = probing.next(slot, @slots.size)

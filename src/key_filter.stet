@@ -5,6 +5,11 @@ pub type KeyFilter { bits: [u64; 1024] = [0; 1024] }
 pub fn KeyFilter.new() -> KeyFilter { KeyFilter {} }
 
 pub fn KeyFilter.add(edit self, key: u64) {
+  claim @may_have(key)
+  claim every other: u64 {
+    if (old self).may_have(other) { @may_have(other) }
+  }
+
   bit = bit_for(key)
   @bits[bit / 64] |= u64(1) << (bit % 64)
 }

@@ -3,6 +3,7 @@ import ./flat_table { FlatTable }
 
 // The table has only the position of each sound's first name, which is its representative.
 pub type Sounds { table: FlatTable, hashes: List<u32> }
+  claim every position, hash in @table.stored { @hashes.get(position) is some(own) and own == hash }
 
 pub fn Sounds.new(room: Size) -> Sounds { Sounds { table: FlatTable.new(room), hashes: [] } }
 

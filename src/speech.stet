@@ -3,7 +3,8 @@
 import ./flat_table { mix }
 import ./name_list { Name }
 import ./pieces { Split }
-import ./rules { Rules, Saying }
+import ./rules { Rules, step_of }
+import ./rule_book { Saying }
 import ./steps { Step }
 import ./words
 
@@ -12,7 +13,7 @@ pub inline fn each_word(name: Name, rules: Rules, visit: fn(Name, u64)) {
   if rules.for_name(name) is some(saying) { return each_said(saying, rules, visit) }
   for piece in pieces.split(name, rules.is_underscore_heard) {
     key = words.key(piece)
-    if rules.for_key(piece, key) is some(saying) {
+    if rules.book.for_piece(piece, key) is some(saying) {
       each_said(saying, rules, visit)
     } else {
       visit(piece, key)
@@ -22,7 +23,7 @@ pub inline fn each_word(name: Name, rules: Rules, visit: fn(Name, u64)) {
 
 inline fn each_said(saying: Saying, rules: Rules, visit: fn(Name, u64)) {
   for position in saying.first..saying.end {
-    visit(rules.said.at(position), rules.said_keys[position])
+    visit(rules.book.said.list.at(position), rules.book.said.keys[position])
   }
 }
 
@@ -47,7 +48,7 @@ Words is Iterator {
     }
 
     @pending.first += 1
-    @rules.said.at(@pending.first - 1)
+    @rules.book.said.list.at(@pending.first - 1)
   }
 }
 
@@ -65,7 +66,7 @@ pub fn word_count(piece: Name, rules: Rules) -> Size {
 pub inline fn hash(name: Name, rules: Rules) -> u32 {
   claim never allocates
 
-  if rules.for_name(name) is some(saying) { return finish(rules.step_of(saying).apply(1)) }
+  if rules.for_name(name) is some(saying) { return finish(step_of(rules.book, saying).apply(1)) }
   var state: u64 = 1
   for piece in pieces.split(name, rules.is_underscore_heard) {
     state = (quick_step(piece, rules) else step_by_search(piece, rules)).apply(state)
@@ -81,7 +82,11 @@ inline fn quick_step(piece: Name, rules: Rules) -> Step? {
 
 fn step_by_search(piece: Name, rules: Rules) -> Step {
   key = words.key(piece)
-  if rules.for_key(piece, key) is some(saying) { rules.step_of(saying) } else { Step.of_word(key) }
+  if rules.book.for_piece(piece, key) is some(saying) {
+    step_of(rules.book, saying)
+  } else {
+    Step.of_word(key)
+  }
 }
 
 inline fn finish(state: u64) -> u32 { u32.wrap(mix(0, state)) }
