@@ -55,11 +55,11 @@ simd fn possible_markers(
 ) -> Set<Text> {
   var heard = Set<Text>()
   for position in start..end {
-    speech.each_word(names.at(position), rules, (word, key) => {
-      if choices.may_have(key) or could_be_made_up(word) {
-        _ = heard.add(pieces.folded(word.text()))
+    for word in speech.words_of(names.at(position), rules) {
+      if choices.may_have(word.key) or could_be_made_up(word.name) {
+        _ = heard.add(pieces.folded(word.name.text()))
       }
-    })
+    }
   }
 
   heard

@@ -60,10 +60,10 @@ simd fn Subject.add_paragraph(self, edit text: Text, number: Int, clash: Located
 
 inline fn add_sound(edit text: Text, name: Name, rules: Rules) {
   start = text.size
-  speech.each_word(name, rules, (word, _) => {
+  for word in speech.words_of(name, rules) {
     if text.size == start { text.add("sound like \"") } else { text.push(' ') }
-    pieces.add_folded(edit text, word.text())
-  })
+    pieces.add_folded(edit text, word.name.text())
+  }
 
   text.add(if text.size == start { "are silent, " } else { "\", " })
 }

@@ -1,54 +1,78 @@
 // How a name is spoken. Its words are streamed as slices of the name or of a rule, so hashing or
 // comparing spoken forms never builds them.
 import ./flat_table { mix }
-import ./name_list { Name }
-import ./pieces { Split }
-import ./rules { Rules, step_of }
+import ./name_list { Name, head_of }
+import ./pieces { Split, pieces_from }
 import ./rule_book { Saying }
+import ./rules { Rules, step_of }
+import ./spoken { Rule, Sound, piece_sound, rule_for_piece, sound }
 import ./steps { Step }
-import ./words
+import ./words { heard, key_of }
 
-// Calls `visit` with each word and its `words.key`. A word keeps the case that it's written in.
-pub inline fn each_word(name: Name, rules: Rules, visit: fn(Name, u64)) {
-  if rules.for_name(name) is some(saying) { return each_said(saying, rules, visit) }
-  for piece in pieces.split(name, rules.is_underscore_heard) {
-    key = words.key(piece)
-    if rules.book.for_piece(piece, key) is some(saying) {
-      each_said(saying, rules, visit)
-    } else {
-      visit(piece, key)
-    }
+// A word keeps the case that it's written in. `key` is its `words.key`.
+pub data Word { name: Name, key: u64 }
+
+// A name's words. `pending` is what's left to say for the latest rule.
+pub type Words { rules: read Rules, unspoken: Split, pending: Saying }
+  claim @pending.first <= @pending.end <= @rules.book.said.sound.size
+
+pub spec fn Words.remaining(self) -> Sound {
+  @rules.book.said.sound[@pending.first..@pending.end]
+    + said_for(@unspoken.remaining(), @rules.listed())
+}
+
+// The words for these pieces, if any underscore among them has a rule.
+spec fn said_for(parts: [[u8]], rules: [Rule]) -> Sound {
+  first = parts.first() else return []
+  (rule_for_piece(rules, first) else [heard(first)]) + said_for(parts[1..], rules)
+}
+
+// Underscores are only skipped if they're silent.
+proof fn skipping_changes_nothing(name: [u8], at: Int, rules: Rules) {
+  claim said_for(pieces_from(name, at, rules.is_underscore_heard), rules.listed())
+    == pieces_from(name, at, true).flat_map(piece => piece_sound(piece, rules.listed()))
+  decreases name.size - at
+
+  if 0 <= at < name.size {
+    end = pieces.piece_end(name, at)
+    prove (name[at..end] == "_".bytes) == (name[at] == '_')
+    skipping_changes_nothing(name, end, rules)
   }
 }
 
-inline fn each_said(saying: Saying, rules: Rules, visit: fn(Name, u64)) {
-  for position in saying.first..saying.end {
-    visit(rules.book.said.list.at(position), rules.book.said.keys[position])
-  }
-}
+pub inline fn words_of(name: Name, rules: Rules) -> Words {
+  claim result.remaining() == sound(name.spelled(), rules.listed())
 
-// The same words, for a caller that has to ask for one at a time. `pending` is what's left to say
-// for the latest rule.
-type Words { rules: read Rules, unspoken: Split, pending: Saying }
-
-inline fn words_of(name: Name, rules: Rules) -> Words {
+  proof unfold sound(name.spelled(), rules.listed())
   if rules.for_name(name) is some(pending) {
     return Words { rules, unspoken: pieces.split(name.part(0, 0)), pending }
   }
 
+  proof skipping_changes_nothing(name.spelled(), 0, rules)
   unspoken = pieces.split(name, rules.is_underscore_heard)
   Words { rules, unspoken, pending: Saying { first: 0, end: 0 } }
 }
 
-Words is Iterator {
-  inline fn next(edit self) -> Name? {
-    while @pending.first == @pending.end {
-      piece = try @unspoken.next()
-      @pending = @rules.for_piece(piece) else return piece
+pub Words is Iterator {
+  inline fn next(edit self) -> Word? {
+    claim if result is some(word) {
+      (old self).remaining() == [heard(word.name.spelled())] + @remaining()
+        and word.key == key_of(heard(word.name.spelled()))
+    } else {
+      (old self).remaining().size == 0 and @remaining().size == 0
     }
 
-    @pending.first += 1
-    @rules.book.said.list.at(@pending.first - 1)
+    while @pending.first == @pending.end {
+      invariant @pending.first <= @pending.end <= @rules.book.said.sound.size
+      invariant @remaining() == (old self).remaining()
+
+      piece = try @unspoken.next()
+      key = words.key(piece)
+      @pending = @rules.book.for_piece(piece, key) else return Word { name: piece, key }
+    }
+
+    position = replace(edit @pending.first, @pending.first + 1)
+    Word { name: @rules.book.said.list.at(position), key: @rules.book.said.keys[position] }
   }
 }
 
@@ -93,12 +117,16 @@ inline fn finish(state: u64) -> u32 { u32.wrap(mix(0, state)) }
 
 // Returns true if the two names' full spoken forms match.
 pub simd fn sound_alike(first: Name, second: Name, rules: Rules) -> Bool {
+  spec is_match = sound(first.spelled(), rules.listed()) == sound(second.spelled(), rules.listed())
+  claim result == is_match
   claim never allocates
 
   var others = words_of(second, rules)
   for word in words_of(first, rules) {
+    invariant is_match == (_rest.remaining() == others.remaining())
+
     other = others.next() else return false
-    if not words.are_same(word, other) { return false }
+    if not words.are_same(word.name, other.name) { return false }
   }
 
   others.next() is none

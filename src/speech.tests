@@ -6,9 +6,8 @@ import ./plain/samples
 // Names are put in a list, as they are in a run, which lets them take the fast paths.
 fn spoken(name: Str, rules: Rules) -> Text {
   list = NameList.of([name])
-  var pushed = List<Text>()
-  each_word(list.at(0), rules, (word, _) => pushed.push(pieces.folded(word.text())))
-  expect words_of(list.at(0), rules).map(word => pieces.folded(word.text())) == pushed
+  pushed = words_of(list.at(0), rules).map(word => pieces.folded(word.name.text()))
+  expect words_of(list.at(0), rules).all(word => word.key == words.key(word.name))
 
   // The hash is of those same words, however it was worked out.
   var state: u64 = 1
