@@ -94,6 +94,17 @@ pub spec fn pieces_from(name: [u8], at: Int, with_underscores: Bool) -> [[u8]] {
   if with_underscores or name[at] != '_' { [name[at..end]] + rest } else { rest }
 }
 
+// A piece in ASCII is in small letters, in capitals or capitalized, and a zero byte is a piece by
+// itself.
+pub spec fn is_regular(piece: [u8]) -> Bool {
+  piece.size > 0
+    and if every byte in piece { byte < 128 } {
+      (every at in 1..piece.size { piece[at] != 0 })
+        and ((every at in 1..piece.size { piece[at] is not 'A'..='Z' })
+          or every byte in piece { byte is not 'a'..='z' })
+    }
+}
+
 // Returns the kind of the character that starts at `at`, and where it ends. The end of the text
 // counts as `other`.
 pub inline fn kind_at(text: Str, at: Int) -> (CharKind, Int) {
@@ -352,18 +363,36 @@ fn small_form(code: u32) -> u32? {
   u32(Int(unicode.lower_char(unicode.fold_char(try Char.of(code)))))
 }
 
+// What's heard of a word is its characters without their case.
+pub spec fn heard(word: [u8]) -> [Int] { utf8_chars(word).map(code => heard_code(code)) }
+
 pub fn folded(piece: Str) -> Text {
+  claim utf8_chars(result) == heard(piece)
+
   var text = ""
   add_folded(edit text, piece)
   text
 }
 
 pub inline fn add_folded(edit text: Text, piece: Str) {
+  claim utf8_chars(text) == utf8_chars(old text) + heard(piece)
+
   if piece.bytes.is_ascii() {
     start = text.size
     text.add(piece)
     text.lower_from(start)
+    prove text.bytes == (old text).bytes + text.bytes[start..]
+    proof utf8_chars_join(old text, text.bytes[start..])
+    proof ascii_is_bytewise(piece)
+    proof ascii_is_bytewise(text.bytes[start..])
+    prove utf8_chars(text.bytes[start..]) == heard(piece)
   } else {
-    for char in piece.chars { text.push_char(fold(char)) }
+    for char in piece.chars {
+      invariant utf8_chars(text) + heard(_rest) == utf8_chars(old text) + heard(piece)
+
+      small = fold(char)
+      proof utf8_push(text, Int(small))
+      text.push_char(small)
+    }
   }
 }

@@ -2,9 +2,10 @@
 import ./flat_table { FlatTable, mix }
 import ./key_filter { KeyFilter }
 import ./name_list { Name, NameList, head_of }
+import ./pieces { heard }
 import ./spellings { Spellings }
 import ./spoken { Rule, Scope, Sound, rule_for, rule_for_piece }
-import ./words { heard, key_of }
+import ./words { key_of }
 
 // What a rule says is the words at these positions in `Said`. A silent rule has none.
 pub data Saying { first: Size, end: Size }

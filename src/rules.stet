@@ -5,9 +5,10 @@
 //     name iOS = eye oh ess        # a whole name that's written just so
 import ./name_list { Name }
 import ./pieces
-import ./rule_book { RuleBook, Saying, says }
-import ./spoken { Rule, Scope, rule_for, rule_for_piece }
-import ./steps { Shortcut, Step, StepTable }
+import ./rule_book { RuleBook, Saying }
+import ./shortcuts
+import ./spoken { Rule, Scope }
+import ./steps { StepTable }
 import ./words
 
 pub type Rules {
@@ -17,6 +18,8 @@ pub type Rules {
   pub readonly steps: StepTable,
 }
   claim @is_underscore_heard == (spoken.piece_sound("_", @book.listed).size > 0)
+  claim shortcuts.are_right(@steps.shortcuts[1..], @book.listed)
+  claim shortcuts.are_complete(@steps.shortcuts[1..], @book.listed)
 
 // The rules in order, for claims.
 pub spec fn Rules.listed(self) -> [Rule] { @book.listed }
@@ -47,40 +50,7 @@ fn from_book(take book: RuleBook, text: Str) -> Rules {
   underscore = Name.of("_")
   is_underscore_heard =
     book.for_piece(underscore, words.key(underscore)) is some(saying) and saying.first < saying.end
-  Rules { is_underscore_heard, steps: StepTable.of(shortcuts(book)), book }
-}
-
-// A piece in ASCII is in small letters, in capitals, or capitalized.
-fn shortcuts(book: RuleBook) -> List<Shortcut> {
-  var found = List<Shortcut>()
-  for position in 0..book.exact_spellings().count() {
-    add_shortcut(edit found, book.exact_spellings().at(position), book)
-  }
-
-  for position in 0..book.word_spellings().count() {
-    word = pieces.folded(book.word_spellings().text_at(position))
-    if word.size > 8 or not word.bytes.is_ascii() { continue }
-    var forms: List<Text> = [word]
-    forms.push_unique(word.upper_ascii())
-    forms.push_unique(word[..1].upper_ascii() + word[1..])
-    for form in forms {
-      if not book.has_exact(Name.of(form)) { add_shortcut(edit found, Name.of(form), book) }
-    }
-  }
-
-  found
-}
-
-fn add_shortcut(edit found: List<Shortcut>, piece: Name, book: RuleBook) {
-  if piece.size > 8 or not piece.bytes().is_ascii() { return }
-  saying = book.for_piece(piece, words.key(piece)) else return
-  found.push(Shortcut { piece: piece.head(), step: step_of(book, saying) })
-}
-
-pub fn step_of(book: RuleBook, saying: Saying) -> Step {
-  var step = Step {}
-  for key in book.said.keys[saying.first..saying.end] { step = step.then(Step.of_word(key)) }
-  step
+  Rules { is_underscore_heard, steps: StepTable.of(shortcuts.all(book)), book }
 }
 
 fn add_line(edit book: RuleBook, line: Str) {

@@ -2,12 +2,13 @@
 // comparing spoken forms never builds them.
 import ./flat_table { mix }
 import ./name_list { Name, head_of }
-import ./pieces { Split, pieces_from }
+import ./pieces { Split, heard, pieces_from }
 import ./rule_book { Saying }
-import ./rules { Rules, step_of }
+import ./rules { Rules }
+import ./shortcuts { step_of }
 import ./spoken { Rule, Sound, piece_sound, rule_for_piece, sound }
-import ./steps { Step }
-import ./words { heard, key_of }
+import ./steps { Step, hash_after }
+import ./words { key_of }
 
 // A word keeps the case that it's written in. `key` is its `words.key`.
 pub data Word { name: Name, key: u64 }
@@ -24,7 +25,22 @@ pub spec fn Words.remaining(self) -> Sound {
 // The words for these pieces, if any underscore among them has a rule.
 spec fn said_for(parts: [[u8]], rules: [Rule]) -> Sound {
   first = parts.first() else return []
-  (rule_for_piece(rules, first) else [heard(first)]) + said_for(parts[1..], rules)
+  said_for_one(first, rules) + said_for(parts[1..], rules)
+}
+
+spec fn said_for_one(piece: [u8], rules: [Rule]) -> Sound {
+  rule_for_piece(rules, piece) else [heard(piece)]
+}
+
+proof fn first_piece_first(parts: [[u8]], rules: [Rule], start: u64) {
+  about hash_after(said_for(parts, rules), start)
+  claim parts.size == 0
+    or hash_after(said_for(parts, rules), start)
+      == hash_after(said_for(parts[1..], rules), hash_after(said_for_one(parts[0], rules), start))
+
+  if parts.size > 0 {
+    steps.hashed_in_turn(said_for_one(parts[0], rules), said_for(parts[1..], rules), start)
+  }
 }
 
 // Underscores are only skipped if they're silent.
@@ -87,12 +103,28 @@ pub fn word_count(piece: Name, rules: Rules) -> Size {
   Int(piece.bytes() != "_".bytes)
 }
 
+// Names that sound alike get one hash, since it depends only on the spoken form.
+pub spec fn hash_of(form: Sound) -> u32 {
+  opaque
+
+  finish(hash_after(form, 1))
+}
+
 pub inline fn hash(name: Name, rules: Rules) -> u32 {
+  claim result == hash_of(sound(name.spelled(), rules.listed()))
   claim never allocates
 
+  spec whole = sound(name.spelled(), rules.listed())
+  proof unfold sound(name.spelled(), rules.listed())
+  proof unfold hash_of(whole)
   if rules.for_name(name) is some(saying) { return finish(step_of(rules.book, saying).apply(1)) }
+  proof skipping_changes_nothing(name.spelled(), 0, rules)
+  proof pieces.pieces_are_regular(name.spelled(), 0, rules.is_underscore_heard)
   var state: u64 = 1
   for piece in pieces.split(name, rules.is_underscore_heard) {
+    invariant hash_after(said_for(_rest.remaining(), rules.listed()), state) == hash_after(whole, 1)
+    invariant every each in _rest.remaining() { pieces.is_regular(each) }
+
     state = (quick_step(piece, rules) else step_by_search(piece, rules)).apply(state)
   }
 
@@ -100,11 +132,19 @@ pub inline fn hash(name: Name, rules: Rules) -> u32 {
 }
 
 inline fn quick_step(piece: Name, rules: Rules) -> Step? {
+  proved require pieces.is_regular(piece.spelled())
+  claim if result is some(step) {
+    step.stands_for(said_for_one(piece.spelled(), rules.listed()))
+  }
+
   key = try words.short_form(piece)
+  prove byte_of(head_of(piece.spelled()), 0) < 128
   rules.steps.get(piece.head(), Step.of_word(key))
 }
 
 fn step_by_search(piece: Name, rules: Rules) -> Step {
+  claim result.stands_for(said_for_one(piece.spelled(), rules.listed()))
+
   key = words.key(piece)
   if rules.book.for_piece(piece, key) is some(saying) {
     step_of(rules.book, saying)

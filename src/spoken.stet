@@ -1,7 +1,6 @@
 // What a name's spoken form is under a list of rules. Only claims use this, so it's written to be
 // read, and not to be fast. `pieces.pieces_from` says where a name breaks.
-import ./pieces { pieces_from }
-import ./words { heard }
+import ./pieces { heard, pieces_from }
 
 pub type Scope = word | exact | name
 

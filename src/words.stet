@@ -1,12 +1,9 @@
 // Hashes and compares words without their case. A word in ASCII is taken eight bytes at a time.
 import ./flat_table { mix }
 import ./name_list { Name, head_of, same_bytes }
-import ./pieces { fold, heard_code }
+import ./pieces { fold, heard, heard_code }
 
 part proofs/words
-
-// What's heard of a word is its characters without their case.
-pub spec fn heard(word: [u8]) -> [Int] { utf8_chars(word).map(code => heard_code(code)) }
 
 pub spec fn is_ascii(word: [u8]) -> Bool {
   every byte in word { byte < 128 }

@@ -140,3 +140,41 @@ proof fn first_marked(name: [u8], from: Int, with_underscores: Bool, starts: u64
     }
   }
 }
+
+pub proof fn ascii_is_bytewise(word: [u8]) {
+  require every byte in word { byte < 128 }
+  claim utf8_chars(word).size == word.size
+  claim every at, byte in word {
+    utf8_chars(word)[at] == byte and heard(word)[at] == byte.lower_ascii()
+  }
+
+  if word.size > 0 { ascii_is_bytewise(word[1..]) }
+}
+
+// Small letters go on to the end of their piece, and capitals to the end of theirs.
+proof fn kinds_in_piece(name: [u8], at: Int) {
+  require 0 <= at < name.size
+
+  spec end = piece_end(name, at)
+
+  require every k in at..end { name[k] < 128 }
+
+  claim every k in at + 1..end { name[k] != 0 and kind(name, k) == kind(name, at + 1) }
+  claim end == at + 1 or kind(name, at + 1) is :small or kind(name, at + 1) == kind(name, at)
+
+  decreases name.size - at
+
+  if end > at + 1 { kinds_in_piece(name, at + 1) }
+}
+
+pub proof fn pieces_are_regular(name: [u8], at: Int, with_underscores: Bool) {
+  claim every piece in pieces_from(name, at, with_underscores) { is_regular(piece) }
+  decreases name.size - at
+
+  if 0 <= at < name.size {
+    end = piece_end(name, at)
+    if every k in at..end { name[k] < 128 } { kinds_in_piece(name, at) }
+    prove is_regular(name[at..end])
+    pieces_are_regular(name, end, with_underscores)
+  }
+}

@@ -15,14 +15,6 @@ spec fn keyed(codes: [Int]) -> Keyed {
   Keyed { state: so_far.state ^ (code <<% (8 * so_far.filled)), filled: so_far.filled + 1 }
 }
 
-pub proof fn ascii_is_heard_bytewise(word: [u8]) {
-  require is_ascii(word)
-  claim heard(word).size == word.size
-  claim every at, byte in word { heard(word)[at] == byte.lower_ascii() }
-
-  if word.size > 0 { ascii_is_heard_bytewise(word[1..]) }
-}
-
 proof fn ascii_case_is_unheard(first: [u8], second: [u8]) {
   require first.equals_no_case_ascii(second)
   claim heard(first) == heard(second)
@@ -78,8 +70,8 @@ proof fn short_forms_compare(first: [u8], second: [u8]) {
 
   short_form_bytes(first)
   short_form_bytes(second)
-  ascii_is_heard_bytewise(first)
-  ascii_is_heard_bytewise(second)
+  pieces.ascii_is_bytewise(first)
+  pieces.ascii_is_bytewise(second)
   same_bytes(one, other)
   prove if one == other and first.size == second.size {
     every k in 0..first.size {
@@ -136,8 +128,8 @@ proof fn key_of_chunk(word: [u8], at: Int) {
   claim keyed(heard(word)).filled == word.size - at
   claim keyed(heard(word)).state == mix(keyed(heard(word[..at])).state, 0) ^ bytes
 
-  ascii_is_heard_bytewise(word)
-  ascii_is_heard_bytewise(word[..at])
+  pieces.ascii_is_bytewise(word)
+  pieces.ascii_is_bytewise(word[..at])
   prove heard(word)[..at] == heard(word[..at])
   short_form_bytes(word[at..])
   key_of_codes(heard(word), at, bytes)
