@@ -120,7 +120,10 @@ simd fn Scanner.look_up(edit self, text: [u8], first: Size, count: Size) {
 simd fn Scanner.speak_new_names(edit self, rules: Rules) {
   names = @names.list
   for position in @sound_of.size..names.count() {
-    @sounds.add(speech.hash(names.at(position), rules))
+    @sounds.add(
+      speech.hash(names.at(position), rules),
+      proof_only(speech.forms(names, rules)[position]),
+    )
   }
 
   for position in @sound_of.size..names.count() {

@@ -64,7 +64,7 @@ pub fn FlatTable.grow(edit self, hash_of: fn(Size) -> u64) {
 
 pub inline fn FlatTable.find(self, hash: u64, is_wanted: fn(Size) -> Bool) -> Size? {
   claim if result is some(found) {
-    @stored.has(found) and is_wanted(found)
+    @stored.has(found) and answer(is_wanted, found) == true
   } else {
     every position, other in @stored { other != hash or answer(is_wanted, position) == false }
   }
@@ -92,7 +92,7 @@ pub inline fn FlatTable.find_or_add(
         other != hash or answer(is_wanted, earlier) == false
       }
   } else {
-    identical(@stored, old @stored) and @stored.has(result) and is_wanted(result)
+    identical(@stored, old @stored) and @stored.has(result) and answer(is_wanted, result) == true
   }
 
   slot = @slot_for(hash, is_wanted)
@@ -112,7 +112,7 @@ fn answer(is_wanted: fn(Size) -> Bool, position: Size) -> Bool? { is_wanted(posi
 inline fn FlatTable.slot_for(self, hash: u64, is_wanted: fn(Size) -> Bool) -> Size {
   claim is_reachable(@slots, empty, hash, result)
   claim if @slots[result] != empty {
-    is_wanted(@slots[result])
+    answer(is_wanted, @slots[result]) == true
   } else {
     every position, other in @stored { other != hash or answer(is_wanted, position) == false }
   }

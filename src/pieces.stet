@@ -349,11 +349,11 @@ pub inline fn fold(char: Char) -> Char {
   if Int(char) < 128 { char.lower_ascii() } else { unicode.lower_char(unicode.fold_char(char)) }
 }
 
-pub spec fn heard_code(code: Int) -> Int {
+pub spec fn heard_code(code: Int) -> u32 {
   claim 0 <= result < 0x11_0000
 
-  if 'A' <= code <= 'Z' { return code + 32 }
-  if 0 <= code < 128 { return code }
+  if 'A' <= code <= 'Z' { return u32(code + 32) }
+  if 0 <= code < 128 { return u32(code) }
   if not 0 <= code < 0x11_0000 { return 0 }
   small_form(u32(code)) else 0
 }
@@ -364,7 +364,7 @@ fn small_form(code: u32) -> u32? {
 }
 
 // What's heard of a word is its characters without their case.
-pub spec fn heard(word: [u8]) -> [Int] { utf8_chars(word).map(code => heard_code(code)) }
+pub spec fn heard(word: [u8]) -> [u32] { utf8_chars(word).map(code => heard_code(code)) }
 
 pub fn folded(piece: Str) -> Text {
   claim utf8_chars(result) == heard(piece)

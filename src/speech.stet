@@ -1,7 +1,7 @@
 // How a name is spoken. Its words are streamed as slices of the name or of a rule, so hashing or
 // comparing spoken forms never builds them.
 import ./flat_table { mix }
-import ./name_list { Name, head_of }
+import ./name_list { Name, NameList, head_of }
 import ./pieces { Split, heard, pieces_from }
 import ./rule_book { Saying }
 import ./rules { Rules }
@@ -170,4 +170,12 @@ pub simd fn sound_alike(first: Name, second: Name, rules: Rules) -> Bool {
   }
 
   others.next() is none
+}
+
+// Each name's spoken form.
+pub spec fn forms(names: NameList, rules: Rules) -> [Sound] {
+  claim result.size == names.spelled.size
+  claim every position, name in names.spelled { result[position] == sound(name, rules.listed()) }
+
+  names.spelled.map(name => sound(name, rules.listed()))
 }

@@ -5,7 +5,7 @@ import ./pieces { heard, pieces_from }
 pub type Scope = word | exact | name
 
 // A spoken form is a list of words, and a word is the codes of its characters, without their case.
-pub type Sound = List<List<Int>>
+pub type Sound = List<List<u32>>
 
 pub spec data Rule { scope: Scope, written: List<u8>, words: Sound }
 

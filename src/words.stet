@@ -10,7 +10,7 @@ pub spec fn is_ascii(word: [u8]) -> Bool {
 }
 
 // A word's key depends only on what's heard of it.
-pub spec fn key_of(codes: [Int]) -> u64 { keyed(codes).state }
+pub spec fn key_of(codes: [u32]) -> u64 { keyed(codes).state }
 
 const high_bits: u64 = 0x8080_8080_8080_8080
 
@@ -67,7 +67,7 @@ fn key_by_chars(word: Str) -> u64 {
   claim result == key_of(heard(word))
 
   var state: u64 = 0, filled = 0
-  spec var done: List<Int> = []
+  spec var done: List<u32> = []
   for char in word.chars {
     invariant done + heard(_rest) == heard(word)
     invariant keyed(done).state == state and keyed(done).filled == filled

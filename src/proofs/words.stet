@@ -4,13 +4,13 @@ part of words
 // A key so far. `filled` counts the ASCII characters since it was last mixed.
 spec data Keyed { state: u64, filled: Int }
 
-spec fn keyed(codes: [Int]) -> Keyed {
+spec fn keyed(codes: [u32]) -> Keyed {
   claim 0 <= result.filled <= 8
 
   last = codes.last() else return Keyed { state: 0, filled: 0 }
   var so_far = keyed(codes[..codes.size - 1])
   if so_far.filled == 8 { so_far = Keyed { state: mix(so_far.state, 0), filled: 0 } }
-  code = if 0 <= last < 0x11_0000 { u64(last) } else { 0 }
+  code = u64(last)
   if code >= 128 { return Keyed { state: mix(so_far.state, code), filled: 0 } }
   Keyed { state: so_far.state ^ (code <<% (8 * so_far.filled)), filled: so_far.filled + 1 }
 }
@@ -105,7 +105,7 @@ proof fn no_more_bytes(bytes: u64, count: Int) {
 }
 
 // Up to eight ASCII characters after `at` go into the key as one number.
-proof fn key_of_codes(codes: [Int], at: Int, bytes: u64) {
+proof fn key_of_codes(codes: [u32], at: Int, bytes: u64) {
   require 0 <= at <= codes.size <= at + 8
   require at == 0 or (at < codes.size and keyed(codes[..at]).filled == 8)
   require every k in at..codes.size { codes[k] == byte_of(bytes, k - at) and codes[k] < 128 }
