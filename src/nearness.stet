@@ -1,9 +1,9 @@
 // Finds where each clash's spellings come closest to each other, and ranks the clashes by that.
 import parallel
-import ./batch { Pair }
 import ./clashes { Clash }
 import ./folders { FolderTree }
 import ./packed { Packed }
+import ./pairs { Pair }
 import ./survey { Page, Survey }
 
 // `file` is a position in the list of files.

@@ -1,8 +1,9 @@
 // Keeps what it takes to locate any name that turns out to clash, so that no file is read twice.
 // That's a few bytes for each name in each folder.
 import leb128
-import ./batch { Batch, FileEnd, Pair }
+import ./batch { Batch, FileEnd }
 import ./packed { Packed }
+import ./pairs { Pair }
 
 // A batch's sightings. A spelling that's new is written as 0, since new ones count up from
 // `first_new`. Any other is written as its distance from the last such, which is often small.
