@@ -21,7 +21,7 @@ fn ranked(files: [(Text, Text)]) -> List<NamedClash> {
     }
 
     scanned = scanner.finish()
-    surveyed.add(scanned, all.add_all(scanned.names))
+    surveyed.add(scanned, all.add_all(scanned.names), proof_only([]))
   }
 
   names = all.list

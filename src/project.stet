@@ -4,8 +4,10 @@ import cores
 import ./batch { Batch, Scanner }
 import ./name_list { NameList }
 import ./rules { Rules }
+import ./sounds { are_hashes }
+import ./speech
 import ./sources { Listing, Source, Trouble }
-import ./spellings { Spellings }
+import ./spellings { Spellings, are_different }
 import ./survey { Survey }
 
 // `hashes` has each name's `speech.hash`. `troubles` has the files that were listed, but couldn't
@@ -13,6 +15,15 @@ import ./survey { Survey }
 pub data Project { names: NameList, hashes: List<u32>, survey: Survey, troubles: List<Trouble> }
 
 data Progress { names: Spellings, hashes: List<u32>, survey: Survey, troubles: List<Trouble> }
+
+// Whether the hashes and the pairs so far are right for these rules.
+spec fn Progress.follows(self, rules: Rules) -> Bool {
+  opaque
+
+  @survey.forms == speech.forms(@names.list, rules)
+    and are_hashes(@hashes, @survey.forms)
+    and @survey.has_true_pairs()
+}
 
 // A core takes about this many bytes of files at once.
 const batch_bytes = 1 << 20
@@ -24,16 +35,24 @@ const project_bytes_per_name = 512
 const largest_guess = 1 << 19
 
 pub fn scan(listing: Listing, rules: Rules, target_bytes: Size = batch_bytes) -> Project {
+  claim are_different(result.names.spelled)
+  claim result.survey.forms == speech.forms(result.names, rules) and result.survey.has_true_pairs()
+  claim are_hashes(result.hashes, speech.forms(result.names, rules))
+
   plans = plan_batches(listing.sources, target_bytes)
   room = min(plans.sum(plan => plan.bytes) / project_bytes_per_name, largest_guess)
+  start = Progress { names: Spellings.new(room), hashes: [], survey: Survey.new(), troubles: [] }
+  prove start.follows(rules)
+  same_rules: ProofOnly<Rules> = proof_only(rules)
   progress = cores.fold(
     plans,
     :in_order,
-    Progress { names: Spellings.new(room), hashes: [], survey: Survey.new(), troubles: [] },
+    start,
     plan => scan_batch(listing, plan, rules),
-    (edit so_far, take scanned) => so_far.add(scanned.0, scanned.1),
+    (edit so_far, take scanned) => so_far.add(scanned.0, scanned.1, same_rules),
   )
 
+  prove progress.follows(rules)
   Progress { names, hashes, survey, troubles } = take progress
   Project { names: names.into_list(), hashes, survey, troubles }
 }
@@ -55,8 +74,12 @@ fn plan_batches(sources: [Source], target_bytes: Size) -> List<Plan> {
 }
 
 fn scan_batch(listing: Listing, plan: Plan, rules: Rules) -> (Batch, List<Trouble>) {
+  claim result.0.forms == speech.forms(result.0.names, rules)
+
   var scanner = Scanner.new(plan.bytes / batch_bytes_per_name), troubles = List<Trouble>()
   for file in plan.first..plan.end {
+    invariant scanner.has_spoken(rules)
+
     text = listing.read(file) catch trouble {
       troubles.push(trouble)
       continue
@@ -69,13 +92,28 @@ fn scan_batch(listing: Listing, plan: Plan, rules: Rules) -> (Batch, List<Troubl
   (scanner.finish(), troubles)
 }
 
-fn Progress.add(edit self, batch: Batch, troubles: [Trouble]) {
+fn Progress.add(edit self, batch: Batch, troubles: [Trouble], rules: ProofOnly<Rules>) {
+  spec fits = (old self).follows(rules) and batch.forms == speech.forms(batch.names, rules)
+  claim if fits { @follows(rules) }
+
+  proof unfold @follows(rules)
+  known = @hashes.size
   positions = @names.add_all(batch.names)
+  spec forms = speech.forms(@names.list, rules)
   @hashes.grow_to(@names.count(), 0)
   for index, position in positions {
-    if position >= @survey.name_count { @hashes[position] = batch.hashes[index] }
+    invariant if fits {
+      @hashes.size == forms.size
+        and (every at in 0..known { @hashes[at] == speech.hash_of(forms[at]) })
+        and every done in 0..index {
+          @hashes[positions[done]] == speech.hash_of(forms[positions[done]])
+        }
+    }
+
+    if position >= known { @hashes[position] = batch.hashes[index] }
   }
 
-  @survey.add(batch, positions)
+  @survey.add(batch, positions, proof_only(forms))
   @troubles.extend(troubles)
+  proof unfold @follows(rules)
 }

@@ -69,6 +69,7 @@ const group_size = 64
 // Adds a name for each of `positions`, in order, and fills that in. It's faster than `add`, which
 // has to wait for a slot, then for a name's bounds, then for its bytes.
 pub inline fn Spellings.add_each(edit self, name_at: fn(Size) -> Name, edit positions: [u32]) {
+  claim are_among((old @list.spelled).size, @list.spelled.size, positions)
   claim (old @list.spelled).is_prefix_of(@list.spelled)
   claim every index, position in positions {
     position < @list.spelled.size
@@ -78,6 +79,11 @@ pub inline fn Spellings.add_each(edit self, name_at: fn(Size) -> Name, edit posi
   var scratch = [u64(0); group_size]
   for start in 0..positions.size by group_size {
     invariant (old @list.spelled).is_prefix_of(@list.spelled)
+    invariant are_among(
+      (old @list.spelled).size,
+      @list.spelled.size,
+      positions[..min(start, positions.size)],
+    )
     invariant every index in 0..min(start, positions.size) {
       positions[index] < @list.spelled.size
         and if name_at(index) returns name { @list.spelled[positions[index]] == name.spelled() }
@@ -99,6 +105,7 @@ pub inline fn Spellings.add_each(edit self, name_at: fn(Size) -> Name, edit posi
     for k, each in hashes {
       invariant (old @list.spelled).is_prefix_of(@list.spelled)
       invariant @count() + hashes.size - k < @slots.size
+      invariant are_among((old @list.spelled).size, @list.spelled.size, positions[..start + k])
       invariant every index in 0..start + k {
         positions[index] < @list.spelled.size
           and if name_at(index) returns name { @list.spelled[positions[index]] == name.spelled() }
@@ -109,9 +116,17 @@ pub inline fn Spellings.add_each(edit self, name_at: fn(Size) -> Name, edit posi
   }
 }
 
+// Whether each position from `start` up to `end` is in the list, so that no other name was added.
+pub spec fn are_among(start: Int, end: Int, positions: [u32]) -> Bool {
+  every added in start..end {
+    any position in positions { position == added }
+  }
+}
+
 // Returns the position of each of the names.
 pub simd fn Spellings.add_all(edit self, names: NameList) -> List<u32> {
   claim (old @list.spelled).is_prefix_of(@list.spelled)
+  claim are_among((old @list.spelled).size, @list.spelled.size, result)
   claim result.size == names.spelled.size
   claim every index, position in result { @list.spelled.get(position) == names.spelled[index] }
 
