@@ -6,6 +6,7 @@ import system
 import ./clashes { Clash }
 import ./nearness
 import ./overrides
+import ./pairs { Content }
 import ./project { Project }
 import ./report { Subject }
 import ./rules { BadRule, Rules }
@@ -62,6 +63,8 @@ fn print_report(
   take survey: Survey,
   file_count: Size,
 ) {
+  proved require subject.has_clashes(found, survey)
+
   io.with_stdout(add => {
     add(report.summary(found.size, subject.names.count(), file_count))
     (_, proposed) = parallel.both_complete(
@@ -75,9 +78,12 @@ fn print_report(
 
 // If any of this output is lost, the `with_stdout` around it fails.
 fn print_clashes(found: [Clash], subject: Subject, listing: Listing, take survey: Survey) {
+  proved require subject.has_clashes(found, survey)
+
+  contents: ProofOnly<List<Content>> = proof_only(survey.contents)
   folder_of = listing.sources.map(source => source.folder)
   located = nearness.locate(found, survey, folder_of, listing.tree)
-  report.paragraphs(located, subject, text => Stdout.write(text))
+  report.paragraphs(located, subject, contents, text => Stdout.write(text))
 }
 
 fn main() -> u8 {

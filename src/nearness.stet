@@ -1,10 +1,13 @@
 // Finds where each clash's spellings come closest to each other, and ranks the clashes by that.
 import parallel
-import ./clashes { Clash }
+import ./clashes { Clash, are_clashes, is_clash, is_rising }
 import ./folders { FolderTree }
 import ./packed { Packed }
-import ./pairs { Pair }
+import ./pairs { Content, Pair, are_together }
+import ./spoken { Sound }
 import ./survey { Page, Survey }
+
+part proofs/nearness
 
 // `file` is a position in the list of files.
 pub data Place { file: Size, line: Size }
@@ -27,6 +30,52 @@ const no_clash = u32.max_value()
 // `pairs` has each clash's nearest pair within a file, if there is one.
 data Evidence { clash_of: List<u32>, pairs: List<Pair?>, is_across_files: List<Bool> }
 
+// Whether two of these spellings were met in one file.
+pub spec fn shares_a_file(clash: [Int], contents: [Content]) -> Bool {
+  any content in contents {
+    any first in clash {
+      any second in clash {
+        first != second and content.has(first) and content.has(second)
+      }
+    }
+  }
+}
+
+pub spec fn Located.has(self, spelling: Int) -> Bool {
+  any mention in @mentions { mention.spelling == spelling }
+}
+
+pub spec fn Located.is_within_a_file(self, contents: [Content]) -> Bool {
+  any content in contents {
+    any first in @mentions {
+      any second in @mentions {
+        first.spelling != second.spelling
+          and content.has(first.spelling)
+          and content.has(second.spelling)
+      }
+    }
+  }
+}
+
+// Whether it mentions each of the clash's spellings once, and no other.
+spec fn Located.lists(self, clash: [Int]) -> Bool {
+  @mentions.size >= 2
+    and @mentions.all_distinct(mention => mention.spelling)
+    and (every mention in @mentions { clash.has(mention.spelling) })
+    and every spelling in clash { @has(spelling) }
+}
+
+// Its distance is in lines just if two of its spellings share a file, and then its first two do.
+spec fn Located.describes(self, clash: [Int], contents: [Content]) -> Bool {
+  @lists(clash)
+    and (@distance is :lines(_)) == shares_a_file(clash, contents)
+    and if @distance is :lines(_) {
+      spec (first, second) = (@mentions[0], @mentions[1])
+      first.place.file == second.place.file
+        and are_together(contents, first.place.file, first.spelling, second.spelling)
+    }
+}
+
 // The pages are read in this many runs, and the clashes are located in this many shares. In
 // between, the mentions stay packed, since there can be millions.
 const part_count = 32
@@ -38,7 +87,22 @@ pub fn locate(
   folder_of: [u32],
   tree: FolderTree,
 ) -> List<Located> {
+  proved require survey.has_true_pairs(), are_clashes(clashes, survey.forms)
+  claim result.size == clashes.size and is_ranked(result)
+  claim every clash in clashes {
+    any each in result { each.describes(clash, survey.contents) }
+  }
+
+  claim every each in result {
+    (each.distance is :lines(_)) == each.is_within_a_file(survey.contents)
+  }
+
+  claim every each in result {
+    any clash in clashes { each.describes(clash, survey.contents) }
+  }
+
   if clashes.is_empty() { return [] }
+  contents: ProofOnly<List<Content>> = proof_only(survey.contents)
   evidence = Evidence.new(clashes, survey)
   share_bits = (clashes.size / part_count).bit_width()
   runs = parallel.map(survey.pages.chunks(survey.pages.size.ceil_div(part_count)).list(), pages => {
@@ -46,31 +110,128 @@ pub fn locate(
   })
 
   _ = take survey
-  shares = parallel.filled_by(runs[0].size, share => {
-    evidence.locate_share(unpack_mentions(runs, share), folder_of, tree)
+  share_size = 1 << share_bits
+  shares = parallel.filled_by(clashes.size.ceil_div(share_size), share => {
+    start = share * share_size
+    evidence.locate_share(
+      clashes,
+      start,
+      min(start + share_size, clashes.size),
+      unpack_mentions(runs, share),
+      folder_of,
+      tree,
+      contents,
+    )
   })
 
   var located = List<Located>()
-  for share in take shares { located.append(share) }
+  spec all_shares = shares
+  for index, share in take shares {
+    invariant located.size == min(index * share_size, clashes.size)
+    invariant every at, each in located { each.describes(clashes[at], contents) }
+
+    prove are_located(
+      all_shares[index],
+      clashes,
+      located.size,
+      min((index + 1) * share_size, clashes.size),
+      contents,
+    )
+    located.append(share)
+  }
+
+  spec unranked = located
   rank(edit located)
+  proof permutation_has_same_items(located, unranked)
+  prove every at, clash in clashes { unranked[at].describes(clash, contents) }
   located
 }
 
 fn Evidence.new(clashes: [Clash], survey: Survey) -> Evidence {
-  var clash_of = List.filled(survey.name_count, no_clash)
-  for index, clash in clashes {
-    for spelling in clash { clash_of[spelling] = u32(index) }
-  }
+  require clashes.size <= no_clash
+  proved require survey.has_true_pairs(), are_clashes(clashes, survey.forms)
+  claim result.is_about(clashes, survey.contents)
+
+  clash_of = number_spellings(clashes, survey.name_count, proof_only(survey.forms))
 
   // Of two pairs that are equally near, the earlier one is kept.
   var pairs = List<Pair?>.filled(clashes.size, none)
   for spelling, pair in survey.pairs {
+    invariant pairs.size == clashes.size
+    invariant every index, each in pairs {
+      if each is some(own) { is_pair_of(own, clashes[index], survey.contents) }
+    }
+
+    invariant every key, _ in survey.pairs {
+      _rest.has(key)
+        or (key < clash_of.size and clash_of[key] < pairs.size and pairs[clash_of[key]] is not none)
+    }
+
+    prove pair.is_true(survey.contents, survey.forms) and pair.first == spelling
     edit kept = pairs[clash_of[spelling]]
+    prove is_clash(clashes[clash_of[spelling]], survey.forms)
+    prove is_pair_of(pair, clashes[clash_of[spelling]], survey.contents)
     if kept is some(other) and (other.gap, other.file) < (pair.gap, pair.file) { continue }
     kept = pair
   }
 
+  prove every index, clash in clashes {
+    if shares_a_file(clash, survey.contents) { pairs[index] is not none }
+  } by {
+    has_a_pair(clash, survey)
+    prove every key, _ in survey.pairs {
+      if clash.has(key) { clash_of[key] == index }
+    }
+  }
+
   Evidence { clash_of, is_across_files: pairs.map(pair => pair is none), pairs }
+}
+
+// Returns each spelling's clash.
+fn number_spellings(
+  clashes: [Clash],
+  name_count: Size,
+  forms: ProofOnly<List<Sound>>,
+) -> List<u32> {
+  proved require are_clashes(clashes, forms)
+  claim every spelling, clash in result {
+    clash == no_clash or (clash < clashes.size and clashes[clash].has(spelling))
+  }
+
+  claim every index, clash in clashes {
+    every spelling in clash { result.get(spelling) == index }
+  }
+
+  var clash_of = List.filled(name_count, no_clash)
+  for index, clash in clashes {
+    invariant every spelling, own in clash_of {
+      own == no_clash or (own < index and clashes[own].has(spelling))
+    }
+
+    invariant every done in 0..index {
+      every spelling in clashes[done] { clash_of.get(spelling) == done }
+    }
+
+    prove every done in 0..index {
+      every spelling in clashes[done] { not clash.has(spelling) }
+    }
+
+    for at, spelling in clash {
+      invariant every other, own in clash_of {
+        own == no_clash or (own <= index and clashes[own].has(other))
+      }
+
+      invariant every done in 0..index {
+        every other in clashes[done] { clash_of.get(other) == done }
+      }
+
+      invariant every done in 0..at { clash_of.get(clash[done]) == index }
+
+      clash_of[spelling] = u32(index)
+    }
+  }
+
+  clash_of
 }
 
 // Returns the mentions for each share, which is a clash's position without its lowest `share_bits`.
@@ -103,44 +264,82 @@ fn unpack_mentions(runs: [List<Packed>], share: Size) -> List<Mention> {
   mentions
 }
 
-// The mentions are in the order of the files.
+// Locates the clashes from `start` up to `end`. Their mentions are in the order of the files.
 fn Evidence.locate_share(
   self,
+  clashes: [Clash],
+  start: Size,
+  end: Size,
   take mentions: List<Mention>,
   folder_of: [u32],
   tree: FolderTree,
+  contents: ProofOnly<List<Content>>,
 ) -> List<Located> {
+  proved require start <= end <= clashes.size, @is_about(clashes, contents)
+  claim are_located(result, clashes, start, end, contents)
+
   mentions.sort_by_int(mention => @clash_of[mention.spelling])
-  var located = List<Located>(), arrivals = List.filled(tree.count(), Arrival {})
-  for own in mentions.chunks_by(mention => @clash_of[mention.spelling]) {
-    clash = @clash_of[own[0].spelling]
-    located.push(
-      if @pairs[clash] is some(pair) {
-        with_others(:lines(pair.gap), nearest_in_file(pair), own)
-      } else {
-        nearest = nearest_across_files(clash, own, folder_of, tree, edit arrivals)
-        with_others(:folders(nearest.gap), nearest, own)
-      }
-    )
+  var located = List<Located>()
+  var arrivals = List.filled(tree.count(), Arrival {})
+  var rest = mentions[..]
+  for index in start..end {
+    invariant are_located(located, clashes, start, index, contents)
+
+    clash = clashes[index]
+    own = rest[..@count_in(index, rest)]
+    rest = rest[own.size..]
+    prove every mention in own { clash.has(mention.spelling) }
+    one = if @pairs[index] is some(pair) {
+      with_others(:lines(pair.gap), nearest_in_file(pair), clash, own)
+    } else {
+      nearest = nearest_across_files(u32(index), own, folder_of, tree, edit arrivals)
+      with_others(:folders(nearest.gap), nearest, clash, own)
+    }
+
+    prove one.describes(clash, contents)
+    located.push(one)
   }
 
   located
 }
 
-// Spellings are numbered as they first appear, so a first mention has a higher one than any before.
-fn with_others(distance: Distance, nearest: Nearest, all: [Mention]) -> Located {
-  var mentions: List<Mention> = [nearest.first, nearest.second], highest = -1
+// Counts the mentions at the front that are of this clash.
+inline fn Evidence.count_in(self, clash: Size, mentions: [Mention]) -> Size {
+  claim result <= mentions.size
+  claim every at in 0..result { @clash_of.get(mentions[at].spelling) == clash }
+
+  var count = 0
+  while count < mentions.size and @clash_of[mentions[count].spelling] == clash { count += 1 }
+  count
+}
+
+// Spellings are numbered as they first appear, so their first mentions come in the clash's order.
+fn with_others(distance: Distance, nearest: Nearest, clash: Clash, all: [Mention]) -> Located {
+  spec first = nearest.first.spelling
+  spec second = nearest.second.spelling
+  proved require is_rising(clash), first != second, clash.has(first), clash.has(second)
+  claim result.lists(clash) and result.distance == distance
+  claim result.mentions[0] == nearest.first and result.mentions[1] == nearest.second
+
+  var mentions: List<Mention> = [nearest.first, nearest.second], found = 0
   for mention in all {
-    spelling = mention.spelling
-    if spelling > highest
-        and spelling != nearest.first.spelling
-        and spelling != nearest.second.spelling {
-      mentions.push(mention)
+    invariant 0 <= found <= clash.size and mentions.size >= 2
+    invariant mentions[0] == nearest.first and mentions[1] == nearest.second
+    invariant mentions.all_distinct(each => each.spelling)
+    invariant every at in 2..mentions.size { clash[..found].has(mentions[at].spelling) }
+    invariant every at in 0..found {
+      any each in mentions { each.spelling == clash[at] }
     }
 
-    highest = max(highest, spelling)
+    spelling = mention.spelling
+    if clash.get(found) != spelling { continue }
+    found += 1
+    if spelling != nearest.first.spelling and spelling != nearest.second.spelling {
+      mentions.push(mention)
+    }
   }
 
+  if found < clash.size { panic("every spelling was sighted") }
   Located { distance, mentions }
 }
 
@@ -168,11 +367,17 @@ fn nearest_across_files(
   tree: FolderTree,
   edit arrivals: [Arrival],
 ) -> Nearest {
+  claim result.is_among(mentions)
+
   var nearest: Nearest? = none
   by_depth = mentions.sorted_by(each => tree.depth(folder_of[each.place.file]))
   for index, mention in by_depth {
+    invariant if nearest is some(kept) { kept.is_among(mentions) }
+
     var folder = Int(folder_of[mention.place.file]), steps = 0
     loop {
+      invariant if nearest is some(kept) { kept.is_among(mentions) }
+
       edit arrival = arrivals[folder]
       if arrival.clash != clash {
         arrival = Arrival { clash, steps: u32(steps), mention: index }
@@ -196,11 +401,7 @@ fn nearest_across_files(
 // Clashes that are equally near stay in the order that they appear in the files.
 pub fn rank(edit located: [Located]) {
   claim is_permutation(located, old located)
-  claim every later in 0..located.size {
-    every earlier in 0..later {
-      not is_nearer(located[later].distance, located[earlier].distance)
-    }
-  }
+  claim is_ranked(located)
 
   located.sort_by(clash => {
     place = clash.mentions[0].place
@@ -209,6 +410,14 @@ pub fn rank(edit located: [Located]) {
       :folders(count) => (1, count, place.file, place.line)
     }
   })
+}
+
+pub spec fn is_ranked(located: [Located]) -> Bool {
+  every later in 0..located.size {
+    every earlier in 0..later {
+      not is_nearer(located[later].distance, located[earlier].distance)
+    }
+  }
 }
 
 // Any distance within a file is nearer than any across files.

@@ -2,12 +2,15 @@
 import parallel
 import printf
 import unicode
+import ./clashes { are_clashes }
 import ./file_names { FileNames }
 import ./name_list { Name, NameList }
 import ./nearness { Located }
+import ./pairs { Content, are_alike }
 import ./pieces
 import ./rules { Rules }
 import ./speech
+import ./survey { Survey }
 
 pub fn summary(clash_count: Size, name_count: Size, file_count: Size) -> Text {
   found = if clash_count == 0 { "no clashes" } else { clash_count.with_noun("clash", "clashes") }
@@ -22,8 +25,51 @@ pub data Subject { names: read NameList, files: read FileNames, rules: read Rule
 const part_size = 128
 const parts_at_once = 16
 
-// Passes the clashes' paragraphs to `write`, in order.
-pub fn paragraphs(located: [Located], subject: Subject, write: fn([u8])) {
+// Whether these are the clashes among the subject's names, and the survey is of those names.
+pub spec fn Subject.has_clashes(self, found: [List<Int>], survey: Survey) -> Bool {
+  survey.forms == speech.forms(@names, @rules)
+    and survey.has_true_pairs()
+    and are_clashes(found, survey.forms)
+}
+
+// Passes the clashes' paragraphs to `write`, in order. What's required here is the spec's rules
+// about the list, in terms of the names themselves. `contents` has those that were met in each
+// file.
+pub fn paragraphs(
+  located: [Located],
+  subject: Subject,
+  contents: ProofOnly<List<Content>>,
+  write: fn([u8]),
+) {
+  spec forms = speech.forms(subject.names, subject.rules)
+
+  // Names are grouped only when their full spoken forms match, and none is listed twice in a clash.
+  proved require every clash in located {
+    every later in 0..clash.mentions.size {
+      every earlier in 0..later {
+        are_alike(forms, clash.mentions[earlier].spelling, clash.mentions[later].spelling)
+      }
+    }
+  }
+
+  // No two names that sound alike are left out.
+  proved require every second in 0..forms.size {
+    every first in 0..second {
+      if forms[first] == forms[second] {
+        any clash in located { clash.has(first) and clash.has(second) }
+      }
+    }
+  }
+
+  // Clashes within one file come before clashes across files.
+  proved require every later in 0..located.size {
+    every earlier in 0..later {
+      located[earlier].is_within_a_file(contents) or not located[later].is_within_a_file(contents)
+    }
+  }
+
+  proved require nearness.is_ranked(located)
+
   for start in 0..located.size by part_size * parts_at_once {
     parts = located[start..].first_items(part_size * parts_at_once).chunks(part_size).list()
     texts = parallel.filled_by(parts.size, index => {

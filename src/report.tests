@@ -84,7 +84,7 @@ test "clashes are numbered in order, however many parts they're worded in" {
     rules: Rules.parse(""),
   }
 
-  paragraphs(located, subject, part => written.extend(part))
+  paragraphs(located, subject, proof_only([]), part => written.extend(part))
   found = written.utf8_lossy().split_text("\nClash ")[1..].map(paragraph => "{paragraph}")
   expect found.size == count
   for index, paragraph in found {
