@@ -294,7 +294,7 @@ inline fn Kinds.edges(self, with_underscores: Bool) -> (u64, u64) {
 pub Split is Iterator {
   inline fn next(edit self) -> Name? {
     claim if result is some(piece) {
-      (old self).remaining() == [piece.spelled()] + @remaining()
+      (old self).remaining() == [piece.spelled()] + @remaining() and is_utf8(piece.spelled())
     } else {
       (old self).remaining().size == 0 and @remaining().size == 0
     }

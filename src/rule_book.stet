@@ -17,6 +17,7 @@ pub type Said {
   pub readonly sound: ProofOnly<Sound> = proof_only([]),
 }
   claim @list.spelled.size == @sound.size and @keys.size == @sound.size
+  claim every word in @list.spelled { is_utf8(word) }
   claim every at, word in @sound {
     word == heard(@list.spelled[at]) and @keys[at] == key_of(word)
   }

@@ -73,6 +73,7 @@ pub Words is Iterator {
   inline fn next(edit self) -> Word? {
     claim if result is some(word) {
       (old self).remaining() == [heard(word.name.spelled())] + @remaining()
+        and is_utf8(word.name.spelled())
         and word.key == key_of(heard(word.name.spelled()))
     } else {
       (old self).remaining().size == 0 and @remaining().size == 0
