@@ -1,8 +1,4 @@
 // The words that overrides add to a name's sound, such as "cap" in "user cap name".
-//
-// An override only ever inserts markers, and no scanned name is spoken with one. Taking the markers
-// out of a name's new sound gives back its old one, so two names that sound alike afterward already
-// did before. That's why no choice of overrides can create a clash.
 import parallel
 import ./key_filter { KeyFilter }
 import ./name_list { Name, NameList }
@@ -193,7 +189,24 @@ fn is_free(word: Str, taken: Set<Text>) -> Bool {
   not taken.has(folded)
 }
 
-pub fn Markers.word(self, mark: Mark) -> Str { @words[Int(mark)] }
+pub fn Markers.word(self, mark: Mark) -> Str {
+  claim @heard().has(heard(result))
+
+  @words[Int(mark)]
+}
+
+pub fn Markers.has(self, word: Name) -> Bool {
+  claim result == @heard().has(heard(word.spelled()))
+
+  for index, marker in @words {
+    invariant every done in 0..index { @heard()[done] != heard(word.spelled()) }
+
+    prove @heard()[index] == heard(marker)
+    if words.are_same(Name.of(marker), word) { return true }
+  }
+
+  false
+}
 
 // The marks that say how a piece is written: one, and perhaps `respelled` after it.
 pub data Marks { first: Mark, then_respelled: Bool = false }

@@ -1,14 +1,23 @@
 // Proposes rules that make every name sound different.
 import parallel
+import ./adoption { create_no_clash, end_every_clash }
 import ./clashes { Clash }
 import ./markers { Markers }
 import ./name_list { Name, NameList }
 import ./piece_search
 import ./pieces
-import ./rules { Rules }
+import ./rules { Rules, as_rules, read_back }
 
 // Returns lines to add after the user's rules. `found` has to be the clashes among `names`.
 pub fn propose(names: NameList, rules: Rules, found: [Clash]) -> List<Text> {
+  // These two hold because they're checked on every call.
+  claim found.is_empty()
+    or read_back(result) is some(added)
+      and create_no_clash(as_rules(added), names.spelled, rules.listed())
+  claim found.is_empty()
+    or read_back(result) is some(added)
+      and end_every_clash(as_rules(added), names.spelled, rules.listed())
+
   if found.is_empty() { return [] }
   (choice, words) = parallel.both_complete(
     () => piece_search.choose(names, found, rules),
@@ -23,14 +32,15 @@ pub fn propose(names: NameList, rules: Rules, found: [Clash]) -> List<Text> {
 
   for more in take by_clash { lines.append(more) }
 
-  // The lines are read back just as the user's next run would read them.
-  if not leaves_no_clash(names, rules, lines) { panic("the overrides leave or create a clash") }
-  lines
-}
+  added = read_back(lines) else panic("the overrides can be read")
+  (is_safe, is_enough) = parallel.both_complete(
+    () => adoption.only_add_markers(added, rules, words),
+    () => adoption.leave_no_clash(added, names, rules),
+  )
 
-fn leaves_no_clash(names: NameList, rules: Rules, lines: [Text]) -> Bool {
-  extended = rules.followed_by(lines.join("\n")) catch _ { return false }
-  clashes.find(names, extended).is_empty()
+  if not is_safe { panic("some of the overrides could create a clash") }
+  if not is_enough { panic("the overrides leave a clash") }
+  lines
 }
 
 // Where spellings still sound alike once the pieces are marked, the plainest keeps its sound, and

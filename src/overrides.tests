@@ -30,13 +30,6 @@ test "the obvious override isn't proposed if another name sounds like that" {
   expect proposed(["size", "Size", "cap_size"]) == ["name Size = capital size"]
 }
 
-test "the check refuses overrides that leave a clash, make one, or can't be read" {
-  names = NameList.of(["a", "A", "b"])
-  rules = Rules.parse("word c = d # with no newline")
-  expect leaves_no_clash(names, rules, ["name A = cap a"])
-  expect not leaves_no_clash(names, rules, [each("", "name A = b", "name A")])
-}
-
 test "by the model, all the overrides end every clash, and no choice of them makes one" (
   generated: List<model.Name>,
   chosen: List<model.Rule>,

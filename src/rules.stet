@@ -34,18 +34,56 @@ pub table Problem | advice: Str {
 
 pub data BadRule { line_number: Int, problem: Problem }
 
-pub fn Rules.parse(text: Str) -> Rules { from_book(RuleBook.new(), text.trim_prefix("\u{feff}")) }
+// A rule as it's read from one line. Its words are in small letters.
+pub data Written { scope: Scope, spelling: Text, words: List<Text> }
 
-// Returns the rules as they'd be with this text added to the end of their file. Where two rules
-// have the same scope and spelling, the later one wins.
-pub fn Rules.followed_by(self, text: Str) -> Rules { from_book(@book, text) }
+pub spec fn Written.rule(self) -> Rule {
+  Rule { scope: @scope, written: @spelling.bytes, words: @words.map(word => pieces.heard(word)) }
+}
 
-fn from_book(take book: RuleBook, text: Str) -> Rules {
+pub spec fn as_rules(lines: [Written]) -> [Rule] { lines.map(line => line.rule()) }
+
+pub fn Rules.parse(text: Str) -> Rules {
+  var book = RuleBook.new()
+  each_rule(
+    text.trim_prefix("\u{feff}"),
+    line => book.add(line.scope, Name.of(line.spelling), line.words),
+  )
+  from_book(book)
+}
+
+// Reads lines just as the user's next run would, at the end of their file. Returns none if one of
+// them would be refused.
+pub fn read_back(lines: [Text]) -> List<Written>? {
+  var written = List<Written>()
+  each_rule(lines.join("\n"), (take line) => written.push(line)) catch _ { return none }
+  written
+}
+
+// Returns the rules as they'd be with more added to the end of their file.
+pub fn Rules.followed_by(self, more: [Written]) -> Rules {
+  claim result.listed() == @listed() + as_rules(more)
+
+  var book = copy @book
+  for index, line in more {
+    invariant book.listed == @listed() + as_rules(more)[..index]
+
+    book.add(line.scope, Name.of(line.spelling), line.words)
+  }
+
+  from_book(book)
+}
+
+fn each_rule(text: Str, visit: fn(take Written)) {
   for index, line in text.lines() {
     (content, _) = line.cut('#')
     if content.is_blank() { continue }
-    add_line(edit book, content) catch problem { fail BadRule { line_number: index + 1, problem } }
+    visit(read_line(content) catch problem { fail BadRule { line_number: index + 1, problem } })
   }
+}
+
+fn from_book(take book: RuleBook) -> Rules {
+  claim result.listed() == book.listed
 
   underscore = Name.of("_")
   is_underscore_heard =
@@ -53,7 +91,7 @@ fn from_book(take book: RuleBook, text: Str) -> Rules {
   Rules { is_underscore_heard, steps: StepTable.of(shortcuts.all(book)), book }
 }
 
-fn add_line(edit book: RuleBook, line: Str) {
+fn read_line(line: Str) -> Written {
   (left, some(right)) = line.cut('=') else fail Problem.no_equals_sign
   [keyword, written] = left.words().list() else fail Problem.bad_scope
   scope = Scope.from_name(keyword) else fail Problem.bad_scope
@@ -63,7 +101,7 @@ fn add_line(edit book: RuleBook, line: Str) {
     fail Problem.not_a_piece
   }
 
-  book.add(scope, Name.of(written), words_in(right))
+  Written { scope, spelling: written, words: words_in(right) }
 }
 
 // The words are broken up as a name is, so "utf8" sounds the same on either side of a rule.

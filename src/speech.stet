@@ -93,6 +93,30 @@ pub Words is Iterator {
   }
 }
 
+pub fn name_words(name: Name, rules: Rules) -> List<Name> {
+  claim result.map(word => heard(word.spelled())) == sound(name.spelled(), rules.listed())
+
+  var said = List<Name>()
+  for word in words_of(name, rules) {
+    invariant said.map(each => heard(each.spelled())) + _rest.remaining()
+      == sound(name.spelled(), rules.listed())
+
+    said.push(word.name)
+  }
+
+  said
+}
+
+pub fn piece_words(piece: Name, rules: Rules) -> List<Name> {
+  claim result.map(word => heard(word.spelled())) == piece_sound(piece.spelled(), rules.listed())
+
+  if rules.for_piece(piece) is some(saying) {
+    return List.filled_by(saying.end - saying.first, k => rules.book.said.list.at(saying.first + k))
+  }
+
+  if piece.bytes() == "_".bytes { [] } else { [piece] }
+}
+
 // Returns the words for one piece, with spaces between them.
 pub fn for_piece(piece: Str, rules: Rules) -> Text {
   if rules.for_piece(Name.of(piece)) is some(saying) { return rules.text_of(saying) }
