@@ -1,15 +1,19 @@
 // Proposes rules that make every name sound different.
 import parallel
 import ./adoption { create_no_clash, end_every_clash }
-import ./clashes { Clash }
+import ./clashes { Clash, are_clashes }
 import ./markers { Markers }
 import ./name_list { Name, NameList }
 import ./piece_search
 import ./pieces
 import ./rules { Rules, as_rules, read_back }
+import ./speech
 
-// Returns lines to add after the user's rules. `found` has to be the clashes among `names`.
+// Returns lines to add after the user's rules.
 pub fn propose(names: NameList, rules: Rules, found: [Clash]) -> List<Text> {
+  proved require are_clashes(found, speech.forms(names, rules))
+  claim if found.is_empty() { result.is_empty() }
+
   // These two hold because they're checked on every call.
   claim found.is_empty()
     or read_back(result) is some(added)

@@ -1,5 +1,6 @@
 import ./model
 import ./nearness { Distance, Mention, Place }
+import ./plain/samples
 
 fn description(name: Str, rules: Rules) -> Text {
   var text = ""
@@ -29,6 +30,30 @@ test "different spellings have different descriptions" (
   names = Set.of(generated.map(name => model.spelled(name)) + ["_", "underscore"])
   heard = Set.of(names.map(name => description(name, rules).lower_ascii()))
   expect heard.size == names.size
+}
+
+test "so do spellings in other scripts, and long ones" (
+  generated: List<samples.Parts>,
+  chosen: List<samples.Rule>,
+) {
+  rules = Rules.parse(samples.rules_text(chosen))
+  names = Set.of(generated.map(parts => samples.spelled(parts)))
+  heard = Set.of(names.map(name => pieces.folded(description(name, rules))))
+  expect heard.size == names.size
+}
+
+test "every letter that has a case is described in its own way" {
+  rules = Rules.parse("")
+  var heard = Set<Text>()
+  for code in 0..0x20000 {
+    char = Char.of(u32(code)) else continue
+    if pieces.fold(char) == char and unicode.upper_char(char) == char { continue }
+    if pieces.is_name("{char}") {
+      expect heard.add(pieces.folded(description("{char}", rules)))
+    }
+  }
+
+  expect heard.size > 2_000
 }
 
 fn worded(distance: Distance, mentions: [(Str, Size, Size)]) -> List<Text> {
