@@ -94,13 +94,14 @@ pub fn Scanner.scan(
 ) {
   proved require @has_spoken(rules)
   claim @has_spoken(rules)
+  claim @pairs.is_in_file_after(file, (old @pairs).contents())
 
   if @folder != folder { (@folder, @visit) = (folder, @visit + 1) }
   @map.draw(text, language)
   @sighted_line = 0
   @pairs.start_file(file)
   for first in 0..text.size by stretch_size {
-    invariant @has_spoken(rules)
+    invariant @has_spoken(rules) and @pairs.is_in_file_after(file, (old @pairs).contents())
 
     count = @map.stretch(text.bytes, first).list_starts(edit @starts)
     @look_up(text, first, count)

@@ -111,6 +111,13 @@ pub spec fn PairFinder.contents(self) -> [Content] {
   @earlier + [Content { file: @file, spellings: @current }]
 }
 
+// Whether this file has been kept apart from those before it.
+pub spec fn PairFinder.is_in_file_after(self, file: Int, before: [Content]) -> Bool {
+  @contents().size == before.size + 1
+    and before.is_prefix_of(@contents())
+    and @contents()[before.size].file == file
+}
+
 pub fn PairFinder.new() -> PairFinder {
   claim result.forms.size == 0
   claim every content in result.contents() { content.spellings.size == 0 }
