@@ -66,12 +66,7 @@ pub fn only_add_markers(overrides: [Written], rules: Rules, markers: Markers) ->
 
   variant = markers.word(:variant)
   spec marking = Marking { markers: markers.heard(), variant: heard(variant) }
-  prove marking.markers.has(marking.variant)
-  for index, override in overrides {
-    invariant every done in 0..index {
-      marking.is_kept_by(as_rules(overrides)[done], rules.listed())
-    }
-
+  for override in overrides {
     if not only_adds_markers(override, rules, markers, variant) { return false }
   }
 
@@ -80,11 +75,6 @@ pub fn only_add_markers(overrides: [Written], rules: Rules, markers: Markers) ->
       create_no_clash(as_rules(overrides), names.spelled, rules.listed())
     }
   } by {
-    prove every at, name in names.spelled {
-      lacks(speech.forms(names, rules)[at], markers.heard())
-        and lacks(sound(name, rules.listed()), marking.markers)
-    }
-
     no_choice_creates_a_clash(marking, as_rules(overrides), names.spelled, rules.listed())
   }
 
@@ -109,7 +99,6 @@ fn only_adds_markers(override: Written, rules: Rules, markers: Markers, variant:
   spec now = override.rule().words
   var matched = 0
   for at, said in override.words {
-    invariant 0 <= matched <= before.size
     invariant if lacks(was, marking.markers) {
       was[..matched] + marking.removed(now[at..]) == marking.removed(now)
     }
@@ -117,9 +106,7 @@ fn only_adds_markers(override: Written, rules: Rules, markers: Markers, variant:
     invariant if lacks(was, marking.markers) { not now[..at].has(marking.variant) }
 
     word = Name.of(said)
-    prove now[at..][0] == heard(said) and now[at..][1..] == now[at + 1..]
     if matched < before.size and words.are_same(word, before[matched]) {
-      prove was[matched] == heard(said) and was[..matched] + [heard(said)] == was[..matched + 1]
       matched += 1
     } else if words.are_same(word, Name.of(variant)) {
       return override.scope is :name and matched == before.size

@@ -101,7 +101,8 @@ pub fn Scanner.scan(
   @sighted_line = 0
   @pairs.start_file(file)
   for first in 0..text.size by stretch_size {
-    invariant @has_spoken(rules) and @pairs.is_in_file_after(file, (old @pairs).contents())
+    // Each stretch's new names are spoken before its names are followed.
+    invariant @has_spoken(rules)
 
     count = @map.stretch(text.bytes, first).list_starts(edit @starts)
     @look_up(text, first, count)
@@ -119,8 +120,6 @@ simd fn Scanner.look_up(edit self, text: [u8], first: Size, count: Size) {
   stretch = @map.stretch(text, first)
   var missed = [u8(0); recent.most_at_once], found = [u32(0); recent.most_at_once]
   for group in 0..count by recent.most_at_once {
-    invariant (old @names.list.spelled).is_prefix_of(@names.list.spelled)
-
     starts = @starts[group..min(group + recent.most_at_once, count)]
     edit spellings = @spellings[group..group + starts.size]
     missed_count = @recent.recall(stretch, starts, @visit, edit spellings, edit missed)
@@ -146,8 +145,6 @@ simd fn Scanner.speak_new_names(edit self, rules: Rules) {
 
   (names, known) = (@names.list, @pairs.spelling_count())
   for position in known..names.count() {
-    invariant @sounds.forms == forms[..position] and @sounds.grouped == known
-
     @sounds.add(speech.hash(names.at(position), rules), proof_only(forms[position]))
   }
 
@@ -160,7 +157,6 @@ simd fn Scanner.speak_new_names(edit self, rules: Rules) {
       first => speech.sound_alike(names.at(first), names.at(position), rules),
     )
 
-    prove first_like(@pairs.forms + [forms[position]], position) == first_like(forms, position)
     @pairs.add_spelling(sound, proof_only(forms[position]))
   }
 }

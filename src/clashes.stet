@@ -51,11 +51,6 @@ pub fn find(names: NameList, rules: Rules) -> List<Clash> {
 
   var hashes = List<u32>.filled(names.count(), 0)
   hashes.parallel_chunks(4096, (start, edit chunk) => {
-    invariant hashes.size == names.spelled.size
-    invariant every done in 0..min(start, hashes.size) {
-      hashes[done] == speech.hash_of(forms(names, rules)[done])
-    }
-
     hash_each(names, start, rules, edit chunk)
   })
 
@@ -172,13 +167,10 @@ fn repeats(names: NameList, hashes: [u32], rules: Rules) -> List<Repeat> {
       share_of(hashes[position]) >= share or is_listed(all, said, position)
     }
 
-    prove are_repeats_in(u32(share), own, said, hashes)
     all.extend(own)
   }
 
-  spec unsorted = all
   all.sort_by_int(repeat => repeat.position)
-  proof permutation_distinct(all, unsorted, repeat => repeat.position)
   all
 }
 
@@ -188,8 +180,6 @@ simd fn positions_in_share(hashes: [u32], share: u32) -> List<u32> {
   var positions = List<u32>()
   whole = hashes.size / 64
   for index in 0..whole {
-    invariant lists_share(positions, hashes, share, 64 * index)
-
     start = 64 * index
     block = hashes[start..start + 64]
     var own = masks.bitmask_x64(k => share_of(block[k]) == share)
@@ -200,18 +190,9 @@ simd fn positions_in_share(hashes: [u32], share: u32) -> List<u32> {
         has_bit(own, k) == (k >= from and share_of(hashes[start + k]) == share)
       }
 
-      spec bit = masks.first_set_bit(own)
-      prove every position in start + from..start + bit {
-        not has_bit(own, position - start) and share_of(hashes[position]) != share
-      }
-
-      spec from = bit + 1
+      spec from = masks.first_set_bit(own) + 1
       positions.push(u32(start + masks.first_set_bit(own)))
       own = masks.clear_first_set_bit(own)
-    }
-
-    prove every position in start + from..start + 64 {
-      not has_bit(own, position - start) and share_of(hashes[position]) != share
     }
   }
 

@@ -120,7 +120,6 @@ inline fn FlatTable.slot_for(self, hash: u64, is_wanted: fn(Size) -> Bool) -> Si
   var slot = probing.home(hash, @slots.size)
   spec home = slot
   while @slots[slot] != empty and not is_wanted(Int(@slots[slot])) {
-    invariant slot < @slots.size
     invariant every passed, position in @slots {
       if is_on_way(home, passed, slot) {
         position != empty and answer(is_wanted, position) == false

@@ -74,8 +74,6 @@ fn filter_for(choices: [List<Text>]) -> KeyFilter {
 
   var filter = KeyFilter.new()
   for index, own in choices {
-    invariant every done in 0..index { passes(choices[done], filter) }
-
     for at, choice in own {
       invariant passes(own[..at], filter)
         and every done in 0..index { passes(choices[done], filter) }
@@ -155,10 +153,7 @@ proof fn last_heard(word: [u8]) {
   }
 
   utf8_chars_size(word)
-  if word.last() is some(last) and last < 128 {
-    utf8_chars_cut(word, word.size - 1)
-    prove utf8_chars(word[word.size - 1..]) == [Int(last)]
-  }
+  if word.last() is some(last) and last < 128 { utf8_chars_cut(word, word.size - 1) }
 }
 
 // If every choice is taken, it makes a word up from the last one.
@@ -198,10 +193,7 @@ pub fn Markers.word(self, mark: Mark) -> Str {
 pub fn Markers.has(self, word: Name) -> Bool {
   claim result == @heard().has(heard(word.spelled()))
 
-  for index, marker in @words {
-    invariant every done in 0..index { @heard()[done] != heard(word.spelled()) }
-
-    prove @heard()[index] == heard(marker)
+  for marker in @words {
     if words.are_same(Name.of(marker), word) { return true }
   }
 

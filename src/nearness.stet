@@ -143,7 +143,6 @@ pub fn locate(
   spec unranked = located
   rank(edit located)
   proof permutation_has_same_items(located, unranked)
-  prove every at, clash in clashes { unranked[at].describes(clash, contents) }
   located
 }
 
@@ -157,7 +156,6 @@ fn Evidence.new(clashes: [Clash], survey: Survey) -> Evidence {
   // Of two pairs that are equally near, the earlier one is kept.
   var pairs = List<Pair?>.filled(clashes.size, none)
   for spelling, pair in survey.pairs {
-    invariant pairs.size == clashes.size
     invariant every index, each in pairs {
       if each is some(own) { is_pair_of(own, clashes[index], survey.contents) }
     }
@@ -167,10 +165,7 @@ fn Evidence.new(clashes: [Clash], survey: Survey) -> Evidence {
         or (key < clash_of.size and clash_of[key] < pairs.size and pairs[clash_of[key]] is not none)
     }
 
-    prove pair.is_true(survey.contents, survey.forms) and pair.first == spelling
     edit kept = pairs[clash_of[spelling]]
-    prove is_clash(clashes[clash_of[spelling]], survey.forms)
-    prove is_pair_of(pair, clashes[clash_of[spelling]], survey.contents)
     if kept is some(other) and (other.gap, other.file) < (pair.gap, pair.file) { continue }
     kept = pair
   }
@@ -179,9 +174,6 @@ fn Evidence.new(clashes: [Clash], survey: Survey) -> Evidence {
     if shares_a_file(clash, survey.contents) { pairs[index] is not none }
   } by {
     has_a_pair(clash, survey)
-    prove every key, _ in survey.pairs {
-      if clash.has(key) { clash_of[key] == index }
-    }
   }
 
   Evidence { clash_of, is_across_files: pairs.map(pair => pair is none), pairs }
@@ -204,28 +196,10 @@ fn number_spellings(
 
   var clash_of = List.filled(name_count, no_clash)
   for index, clash in clashes {
-    invariant every spelling, own in clash_of {
-      own == no_clash or (own < index and clashes[own].has(spelling))
-    }
-
-    invariant every done in 0..index {
-      every spelling in clashes[done] { clash_of.get(spelling) == done }
-    }
-
-    prove every done in 0..index {
-      every spelling in clashes[done] { not clash.has(spelling) }
-    }
-
-    for at, spelling in clash {
-      invariant every other, own in clash_of {
-        own == no_clash or (own <= index and clashes[own].has(other))
-      }
-
+    for spelling in clash {
       invariant every done in 0..index {
         every other in clashes[done] { clash_of.get(other) == done }
       }
-
-      invariant every done in 0..at { clash_of.get(clash[done]) == index }
 
       clash_of[spelling] = u32(index)
     }
@@ -288,7 +262,6 @@ fn Evidence.locate_share(
     clash = clashes[index]
     own = rest[..@count_in(index, rest)]
     rest = rest[own.size..]
-    prove every mention in own { clash.has(mention.spelling) }
     one = if @pairs[index] is some(pair) {
       with_others(:lines(pair.gap), nearest_in_file(pair), clash, own)
     } else {
@@ -296,7 +269,6 @@ fn Evidence.locate_share(
       with_others(:folders(nearest.gap), nearest, clash, own)
     }
 
-    prove one.describes(clash, contents)
     located.push(one)
   }
 
@@ -323,9 +295,6 @@ fn with_others(distance: Distance, nearest: Nearest, clash: Clash, all: [Mention
 
   var mentions: List<Mention> = [nearest.first, nearest.second], found = 0
   for mention in all {
-    invariant 0 <= found <= clash.size and mentions.size >= 2
-    invariant mentions[0] == nearest.first and mentions[1] == nearest.second
-    invariant mentions.all_distinct(each => each.spelling)
     invariant every at in 2..mentions.size { clash[..found].has(mentions[at].spelling) }
     invariant every at in 0..found {
       any each in mentions { each.spelling == clash[at] }
@@ -376,8 +345,6 @@ fn nearest_across_files(
 
     var folder = Int(folder_of[mention.place.file]), steps = 0
     loop {
-      invariant if nearest is some(kept) { kept.is_among(mentions) }
-
       edit arrival = arrivals[folder]
       if arrival.clash != clash {
         arrival = Arrival { clash, steps: u32(steps), mention: index }

@@ -135,11 +135,6 @@ pub inline fn PairFinder.add_spelling(edit self, sound: Size, form: ProofOnly<So
   proved require sound == first_like(@forms + [form], @forms.size)
   claim @forms == old @forms + [form] and @contents() == (old self).contents()
 
-  prove every spelling in 0..@forms.size {
-    first_like(@forms + [form], spelling) == first_like(@forms, spelling)
-  }
-
-  prove sound == @forms.size or @sound_of[sound] == sound
   @tracks.push(Track { spelling: u32(@sound_of.size) })
   @sound_of.push(u32(sound))
   @forms = proof_only(@forms + [form])
@@ -148,11 +143,6 @@ pub inline fn PairFinder.add_spelling(edit self, sound: Size, form: ProofOnly<So
 pub fn PairFinder.start_file(edit self, file: Size) {
   claim @forms == old @forms
   claim @contents() == (old self).contents() + [Content { file, spellings: [] }]
-
-  prove is_paired(@tracks, @sound_of, @current)
-  prove every pair in @pairs {
-    are_together(@contents(), pair.file, pair.first, pair.second)
-  }
 
   @earlier = proof_only(@contents())
   @current = proof_only([])
@@ -176,7 +166,6 @@ pub simd fn PairFinder.follow(
   @reached = max(@reached, origin + stretch_size)
   edit tracks = @tracks[..]
   for index, spelling in spellings {
-    invariant @current == old @current + spellings[..index]
     invariant are_tracks(tracks, @pairs, sound_of)
     invariant every each in tracks { each.at <= @reached }
     invariant are_current(tracks, sound_of, @current, @file_start)
@@ -218,16 +207,6 @@ inline fn keep_if_nearer(edit pairs: List<Pair>, edit kept: u32, pair: Pair) {
 
 pub fn PairFinder.into_pairs(take self) -> List<Pair> {
   claim are_pairs(result, @contents(), @forms)
-
-  prove is_paired(@tracks, @sound_of, @current)
-  prove every pair in @pairs {
-    are_together(@contents(), pair.file, pair.first, pair.second)
-  }
-
-  prove every content in @contents() { is_paired(@tracks, @sound_of, content.spellings) }
-  prove every spelling, sound in @sound_of {
-    @tracks[sound].pair == 0 or @forms[@pairs[@tracks[sound].pair - 1].first] == @forms[spelling]
-  }
 
   take @pairs
 }

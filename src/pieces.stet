@@ -113,8 +113,6 @@ pub inline fn kind_at(text: Str, at: Int) -> (CharKind, Int) {
   byte = text.get(at) else return (:other, at)
   if byte < 128 { return (ascii_kinds[byte], at + 1) }
   (char, size) = text.bytes.decode_char(at) else panic("`at` is where a character starts")
-  prove kind_of_first(text, at) == kind_of(char)
-  proof unfold kind_beyond_ascii(text, at)
   (kind_of(char), at + size)
 }
 
@@ -178,7 +176,6 @@ inline fn run_end(name: Str, from: Int, wanted: CharKind) -> Int {
 
   var at = from
   loop {
-    invariant from <= at <= name.size
     invariant piece_end(name, from)
       == if kind(name, at) == wanted { piece_end(name, at) } else { at }
 
@@ -241,14 +238,7 @@ pub inline fn split(name: Name, with_underscores: Bool = true) -> Split {
     underscores = masks.bitmask_x64(k => bytes[k] == '_') & own
     if capitals | smalls | digits | underscores == own {
       spec all = name.spelled()
-      proof low_bits(name.size)
-      prove every k in 0..64 {
-        has_bit(capitals, k) == (k < all.size and all[k] is 'A'..='Z')
-      }
 
-      prove every k in 0..64 { has_bit(smalls, k) == (k < all.size and all[k] is 'a'..='z') }
-      prove every k in 0..64 { has_bit(digits, k) == (k < all.size and all[k] is '0'..='9') }
-      prove every k in 0..64 { has_bit(underscores, k) == (k < all.size and all[k] == '_') }
       proof masks_mark_pieces(
         all,
         Kinds { own, capitals, smalls, digits, underscores },
@@ -382,10 +372,8 @@ pub inline fn add_folded(edit text: Text, piece: Str) {
     text.add(piece)
     text.lower_from(start)
     prove text.bytes == (old text).bytes + text.bytes[start..]
-    proof utf8_chars_join(old text, text.bytes[start..])
     proof ascii_is_bytewise(piece)
     proof ascii_is_bytewise(text.bytes[start..])
-    prove utf8_chars(text.bytes[start..]) == heard(piece)
   } else {
     for char in piece.chars {
       invariant utf8_chars(text) + heard(_rest) == utf8_chars(old text) + heard(piece)

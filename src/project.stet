@@ -42,7 +42,6 @@ pub fn scan(listing: Listing, rules: Rules, target_bytes: Size = batch_bytes) ->
   plans = plan_batches(listing.sources, target_bytes)
   room = min(plans.sum(plan => plan.bytes) / project_bytes_per_name, largest_guess)
   start = Progress { names: Spellings.new(room), hashes: [], survey: Survey.new(), troubles: [] }
-  prove start.follows(rules)
   same_rules: ProofOnly<Rules> = proof_only(rules)
   progress = cores.fold(
     plans,
@@ -78,8 +77,6 @@ fn scan_batch(listing: Listing, plan: Plan, rules: Rules) -> (Batch, List<Troubl
 
   var scanner = Scanner.new(plan.bytes / batch_bytes_per_name), troubles = List<Trouble>()
   for file in plan.first..plan.end {
-    invariant scanner.has_spoken(rules)
-
     text = listing.read(file) catch trouble {
       troubles.push(trouble)
       continue
@@ -94,9 +91,10 @@ fn scan_batch(listing: Listing, plan: Plan, rules: Rules) -> (Batch, List<Troubl
 
 fn Progress.add(edit self, batch: Batch, troubles: [Trouble], rules: ProofOnly<Rules>) {
   spec fits = (old self).follows(rules) and batch.forms == speech.forms(batch.names, rules)
+
+  // This is a condition, and not a requirement, since a fold's closure knows nothing of its caller.
   claim if fits { @follows(rules) }
 
-  proof unfold @follows(rules)
   known = @hashes.size
   positions = @names.add_all(batch.names)
   spec forms = speech.forms(@names.list, rules)
@@ -115,5 +113,4 @@ fn Progress.add(edit self, batch: Batch, troubles: [Trouble], rules: ProofOnly<R
 
   @survey.add(batch, positions, proof_only(forms))
   @troubles.extend(troubles)
-  proof unfold @follows(rules)
 }

@@ -33,9 +33,7 @@ fn Said.add(edit self, more: [Text]) -> Saying {
   claim result.first == (old @sound).size and result.end == @sound.size
 
   first = @keys.size
-  for at, word in more {
-    invariant @sound == old @sound + more[..at].map(each => heard(each))
-
+  for word in more {
     key = words.key(Name.of(word))
     @list.push(Name.of(word))
     @keys.push(key)
@@ -212,8 +210,6 @@ pub fn RuleBook.has_exact(self, piece: Name) -> Bool {
 inline fn name_key(name: Name) -> u64 {
   claim result == name_key_of(name.spelled())
 
-  prove name.part(max(name.size - 8, 0), name.size).spelled()
-    == name.spelled()[max(name.size - 8, 0)..]
   name.head() +% name.part(max(name.size - 8, 0), name.size).head().rotate_left(29)
 }
 

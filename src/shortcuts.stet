@@ -14,8 +14,6 @@ pub fn step_of(book: RuleBook, saying: Saying) -> Step {
   for position in saying.first..saying.end {
     invariant step.stands_for(book.said.sound[saying.first..position])
 
-    prove book.said.sound[saying.first..position + 1][..position - saying.first]
-      == book.said.sound[saying.first..position]
     step = step.then(Step.of_word(book.said.keys[position]))
   }
 
@@ -57,14 +55,12 @@ pub fn all(book: RuleBook) -> List<Shortcut> {
   var found = List<Shortcut>()
   (exact, caseless) = (book.exact_spellings(), book.word_spellings())
   for position in 0..exact.count() {
-    invariant are_right(found, book.listed)
     invariant every done in 0..position { covers(found, exact.spelled[done], book.listed) }
 
     add(edit found, exact.at(position), book)
   }
 
   for position in 0..caseless.count() {
-    invariant are_right(found, book.listed)
     invariant every piece: List<u8> {
       if rule_for(book.listed, :exact, piece) is not none { covers(found, piece, book.listed) }
     }
@@ -102,7 +98,6 @@ fn add_each_case(edit found: List<Shortcut>, written: Name, book: RuleBook) {
   if not (0 < word.size <= 8 and word.bytes.is_ascii()) { return }
   forms = cases_of(word)
   for index, form in forms {
-    invariant are_right(found, book.listed) and (old found).is_prefix_of(found)
     invariant every done in 0..index {
       covers(found, forms[done], book.listed)
         or rule_for(book.listed, :exact, forms[done]) is not none
@@ -123,7 +118,6 @@ proof fn folds_bytewise(piece: [u8], word: Str) {
   small = piece.map(byte => byte.lower_ascii())
   pieces.ascii_is_bytewise(piece)
   pieces.ascii_is_bytewise(small)
-  utf8_ascii(small)
   utf8_back(small, word)
 }
 
@@ -137,11 +131,6 @@ fn cases_of(word: Str) -> List<Text> {
   }
 
   (capitals, capitalized) = (word.upper_ascii(), word[..1].upper_ascii() + word[1..])
-  prove every piece: List<u8> {
-    if is_regular(piece) and is_ascii(piece) and is_lowered(piece, word) {
-      piece == word.bytes or piece == capitals.bytes or piece == capitalized.bytes
-    }
-  }
 
   var forms: List<Text> = [word]
   forms.push_unique(capitals)
@@ -169,14 +158,4 @@ fn add(edit found: List<Shortcut>, piece: Name, book: RuleBook) {
 proof fn known_by_head(first: [u8], second: [u8]) {
   require is_short(first), is_short(second), head_of(first) == head_of(second)
   claim first == second
-
-  prove every k in 0..8 {
-    byte_of(head_of(first), k) == (second.get(k) else 0)
-      and (first.get(k) else 0) == (second.get(k) else 0)
-  }
-
-  prove first.size == 8 or byte_of(head_of(first), first.size) == 0
-  prove second.size == 8 or byte_of(head_of(second), second.size) == 0
-  prove first.size == second.size
-  prove every k, byte in first { byte_of(head_of(first), k) == byte and byte == second[k] }
 }

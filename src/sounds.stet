@@ -51,10 +51,6 @@ pub inline fn Sounds.add(edit self, hash: u32, form: ProofOnly<Sound>) {
   proved require hash == speech.hash_of(form)
   claim @forms == old @forms + [form] and @grouped == old @grouped
 
-  prove every position in 0..@forms.size {
-    first_like(@forms + [form], position) == first_like(@forms, position)
-  }
-
   @table.prefetch(hash)
   @hashes.push(hash)
   @forms = proof_only(@forms + [form])

@@ -51,7 +51,6 @@ proof fn skipping_changes_nothing(name: [u8], at: Int, rules: Rules) {
 
   if 0 <= at < name.size {
     end = pieces.piece_end(name, at)
-    prove (name[at..end] == "_".bytes) == (name[at] == '_')
     skipping_changes_nothing(name, end, rules)
   }
 }
@@ -59,7 +58,6 @@ proof fn skipping_changes_nothing(name: [u8], at: Int, rules: Rules) {
 pub inline fn words_of(name: Name, rules: Rules) -> Words {
   claim result.remaining() == sound(name.spelled(), rules.listed())
 
-  proof unfold sound(name.spelled(), rules.listed())
   if rules.for_name(name) is some(pending) {
     return Words { rules, unspoken: pieces.split(name.part(0, 0)), pending }
   }
@@ -97,12 +95,7 @@ pub fn name_words(name: Name, rules: Rules) -> List<Name> {
   claim result.map(word => heard(word.spelled())) == sound(name.spelled(), rules.listed())
 
   var said = List<Name>()
-  for word in words_of(name, rules) {
-    invariant said.map(each => heard(each.spelled())) + _rest.remaining()
-      == sound(name.spelled(), rules.listed())
-
-    said.push(word.name)
-  }
+  for word in words_of(name, rules) { said.push(word.name) }
 
   said
 }
@@ -140,8 +133,6 @@ pub inline fn hash(name: Name, rules: Rules) -> u32 {
   claim never allocates
 
   spec whole = sound(name.spelled(), rules.listed())
-  proof unfold sound(name.spelled(), rules.listed())
-  proof unfold hash_of(whole)
   if rules.for_name(name) is some(saying) { return finish(step_of(rules.book, saying).apply(1)) }
   proof skipping_changes_nothing(name.spelled(), 0, rules)
   proof pieces.pieces_are_regular(name.spelled(), 0, rules.is_underscore_heard)

@@ -78,24 +78,9 @@ pub inline fn Spellings.add_each(edit self, name_at: fn(Size) -> Name, edit posi
 
   var scratch = [u64(0); group_size]
   for start in 0..positions.size by group_size {
-    invariant (old @list.spelled).is_prefix_of(@list.spelled)
-    invariant are_among(
-      (old @list.spelled).size,
-      @list.spelled.size,
-      positions[..min(start, positions.size)],
-    )
-    invariant every index in 0..min(start, positions.size) {
-      positions[index] < @list.spelled.size
-        and if name_at(index) returns name { @list.spelled[positions[index]] == name.spelled() }
-    }
-
     edit hashes = scratch[..min(group_size, positions.size - start)]
     @make_room(hashes.size)
     for k, edit each in hashes {
-      invariant every done in 0..k {
-        if name_at(start + done) returns name { hashes[done] == hash_of(name.spelled()) }
-      }
-
       each = hash(name_at(start + k))
       @slots.prefetch(@home(each))
     }
@@ -163,7 +148,6 @@ inline fn Spellings.slot_for(self, name: Name, hash: u64) -> Size {
   var slot = @home(hash)
   spec home = slot
   while @slots[slot] != 0 {
-    invariant slot < @slots.size
     invariant every passed, filled in @slots {
       if is_on_way(home, passed, slot) {
         filled != 0 and @list.spelled.get(position_of(filled, @slots.size)) != name.spelled()
@@ -209,13 +193,7 @@ simd fn Spellings.grow(edit self, count: Size) {
 
   if count >= most_slots { panic("the table is full") }
   var size = @slots.size
-  while size < most_slots and is_crowded(count, size) {
-    invariant is_power_of_two(size) and @slots.size <= size <= most_slots
-
-    proof probing.doubling(size)
-    proof doubling_fits(size)
-    size *= 2
-  }
+  while size < most_slots and is_crowded(count, size) { size *= 2 }
 
   if size == @slots.size { return }
 
@@ -225,7 +203,7 @@ simd fn Spellings.grow(edit self, count: Size) {
   @slot_of = proof_only([])
   var scratch = [u64(0); group_size]
   for start in 0..@list.count() by group_size {
-    invariant @slots.size == size
+    // The slots are an index of the names that have been put back.
     invariant is_index(@slots, @slot_of, @list.spelled[..min(start, @list.spelled.size)])
 
     edit hashes = scratch[..min(group_size, @list.count() - start)]
@@ -247,8 +225,6 @@ simd fn Spellings.grow(edit self, count: Size) {
       }
 
       proof one_more(@slots, @slot_of, @list.spelled[..start + k], @list.spelled[start + k], slot)
-      prove @list.spelled[..start + k] + [@list.spelled[start + k]]
-        == @list.spelled[..start + k + 1]
       @slots[slot] = filled_slot(each, start + k, size)
       @slot_of = proof_only(@slot_of + [slot])
     }
@@ -265,7 +241,6 @@ const fillers: List<u8> =
 inline fn hash(name: Name) -> u64 {
   claim result == hash_of(name.spelled())
 
-  proof unfold hash_of(name.spelled())
   if name.size <= short_size and name.run_on.size >= short_size {
     short_hash(name.run_on, name.size)
   } else {
@@ -303,7 +278,6 @@ inline fn folded_product(first: u64, second: u64) -> u64 {
 fn rare_hash(name: Name) -> u64 {
   claim result == hash_of(name.spelled())
 
-  proof unfold hash_of(name.spelled())
   if name.size <= short_size {
     var bytes = [u8(0); short_size]
     bytes[..name.size].copy_from(name.bytes())
@@ -315,7 +289,6 @@ fn rare_hash(name: Name) -> u64 {
     invariant state == long_hash_of(name.spelled(), index)
 
     at = min(index * short_size, name.size - short_size)
-    prove name.run_on[at..][..short_size] == name.spelled()[at..at + short_size]
     state = mix(state, short_hash(name.run_on[at..], short_size))
   }
 

@@ -68,8 +68,6 @@ pub fn StepTable.of(take shortcuts: List<Shortcut>) -> StepTable {
   shortcuts.insert(0, Shortcut { piece: no_piece, step: Step {} })
   var places = List<u32>.filled(1 << (spread * shortcuts.size).bit_width(), 0)
   for position in 1..shortcuts.size {
-    invariant every done in 1..position { is_placed(places, shortcuts[done].piece, done) }
-
     edit place = places[place_of(shortcuts[position].piece, places.size)]
     place = if place == 0 { u32(position) } else { shared }
   }
@@ -92,7 +90,6 @@ pub inline fn StepTable.get(self, piece: u64, plain: Step) -> Step? {
   if position == shared { return none }
   shortcut = @shortcuts[position]
   is_own = shortcut.piece == piece
-  prove position == 0 or @shortcuts[1..][position - 1] == shortcut
   Step {
     scale: chosen(is_own, shortcut.step.scale, plain.scale),
     sum: chosen(is_own, shortcut.step.sum, plain.sum),

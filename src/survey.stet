@@ -117,14 +117,6 @@ proof fn stay_together(contents: [Content], positions: [u32], pair: Pair) {
 
   spec added = contents.map(content => renumbered(content, positions))
   claim are_together(added, pair.file, positions[pair.first], positions[pair.second])
-
-  prove every at, content in contents {
-    if content.has(pair.first) and content.has(pair.second) {
-      added[at].has(positions[pair.first])
-        and added[at].has(positions[pair.second])
-        and added[at].file == content.file
-    }
-  }
 }
 
 // Calls `visit` with each sighting's spelling, file and line, and whether it's the spelling's

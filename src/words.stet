@@ -48,7 +48,6 @@ fn long_key(word: Name) -> u64 {
   for at in 0..word.size by 8 {
     invariant is_ascii(all[..min(at, all.size)])
     invariant keyed(heard(all[..min(at, all.size)])).state == state
-    invariant at == 0 or at > all.size or keyed(heard(all[..at])).filled == 8
 
     bytes = word.part(at, word.size).head()
     spec end = min(at + 8, all.size)

@@ -37,10 +37,7 @@ proof fn removed_in_turn(marking: Marking, first: Sound, second: Sound) {
   require not first.has(marking.variant)
   claim marking.removed(first + second) == marking.removed(first) + marking.removed(second)
 
-  if first.size > 0 {
-    prove (first + second)[1..] == first[1..] + second
-    removed_in_turn(marking, first[1..], second)
-  }
+  if first.size > 0 { removed_in_turn(marking, first[1..], second) }
 }
 
 // After some rules are added, the one for a spelling is one of those, or else as it was.
@@ -51,7 +48,6 @@ proof fn added_or_unchanged(rules: [Rule], added: [Rule], scope: Scope, written:
   }
 
   if added.size > 0 {
-    prove (rules + added)[..rules.size + added.size - 1] == rules + added[..added.size - 1]
     added_or_unchanged(rules, added[..added.size - 1], scope, written)
   }
 }
@@ -68,15 +64,10 @@ proof fn pieces_are_restored(marking: Marking, rules: [Rule], adopted: [Rule], p
   claim marking.removed(now) == was
 
   if parts.first() is some(piece) {
-    rest_was = parts[1..].flat_map(each => piece_sound(each, rules))
     rest_now = parts[1..].flat_map(each => piece_sound(each, rules + adopted))
-    prove was == piece_sound(piece, rules) + rest_was
     prove now == piece_sound(piece, rules + adopted) + rest_now
-    prove lacks(piece_sound(piece, rules), marking.markers) and lacks(rest_was, marking.markers)
     added_or_unchanged(rules, adopted, :exact, piece)
-    added_or_unchanged(rules, adopted, :word, piece)
     nothing_to_remove(marking, piece_sound(piece, rules))
-    prove marking.restores(piece_sound(piece, rules + adopted), piece_sound(piece, rules), false)
     removed_in_turn(marking, piece_sound(piece, rules + adopted), rest_now)
     pieces_are_restored(marking, rules, adopted, parts[1..])
   }
@@ -88,8 +79,6 @@ proof fn name_is_restored(marking: Marking, rules: [Rule], adopted: [Rule], name
   require lacks(sound(name, rules), marking.markers)
   claim marking.removed(sound(name, rules + adopted)) == sound(name, rules)
 
-  unfold sound(name, rules)
-  unfold sound(name, rules + adopted)
   added_or_unchanged(rules, adopted, :name, name)
   nothing_to_remove(marking, sound(name, rules))
   if rule_for(rules, :name, name) is none {

@@ -29,11 +29,6 @@ spec fn are_marked(name: [u8], from: Int, with_underscores: Bool, starts: u64, e
     }
 }
 
-proof fn low_bits(count: Int) {
-  require 0 <= count < 64
-  claim every k in 0..64 { has_bit((u64(1) <<% count) -% 1, k) == (k < count) } by bits
-}
-
 // What the shifts in `Kinds.edges` do to one bit.
 proof fn edge_bits(kinds: Kinds, size: Int, with_underscores: Bool, k: Int) {
   require 0 <= size < 64, 0 <= k < 64, kinds.own == (u64(1) <<% size) -% 1
@@ -75,7 +70,6 @@ proof fn masks_mark_pieces(name: [u8], kinds: Kinds, with_underscores: Bool) {
   spec edges = kinds.edges(with_underscores)
   claim are_marked(name, 0, with_underscores, edges.0, edges.1)
 
-  low_bits(name.size)
   prove every k in 0..name.size {
     has_bit(kinds.own, k) and name[k] < 128 and kind(name, k) is not :other
   }
@@ -87,8 +81,6 @@ proof fn masks_mark_pieces(name: [u8], kinds: Kinds, with_underscores: Bool) {
     edge_bits(kinds, name.size, with_underscores, k)
     unfold is_edge(name, k)
   }
-
-  prove is_edge(name, 0) by { unfold is_edge(name, 0) }
 }
 
 // A piece ends at the next edge, and an underscore is a piece by itself.
@@ -101,7 +93,6 @@ proof fn ends_at_next_edge(name: [u8], at: Int) {
 
   decreases name.size - at
 
-  unfold is_edge(name, at + 1)
   if not is_edge(name, at + 1) { ends_at_next_edge(name, at + 1) }
 }
 
@@ -132,10 +123,7 @@ proof fn first_marked(name: [u8], from: Int, with_underscores: Bool, starts: u64
 
   if from < name.size {
     ends_at_next_edge(name, from)
-    if is_kept(name, from, with_underscores) {
-      prove has_bit(starts, from) and has_bit(ends, piece_end(name, from))
-      prove start == from and end == piece_end(name, from)
-    } else {
+    if not is_kept(name, from, with_underscores) {
       first_marked(name, from + 1, with_underscores, starts, ends)
     }
   }
@@ -174,7 +162,6 @@ pub proof fn pieces_are_regular(name: [u8], at: Int, with_underscores: Bool) {
   if 0 <= at < name.size {
     end = piece_end(name, at)
     if every k in at..end { name[k] < 128 } { kinds_in_piece(name, at) }
-    prove is_regular(name[at..end])
     pieces_are_regular(name, end, with_underscores)
   }
 }

@@ -25,11 +25,6 @@ proof fn slot_reads_back(hash: u64, position: Size, slot_count: Size) {
   claim filled ^ tag(hash, slot_count) <= slot_count - 1 by bits
 }
 
-proof fn doubling_fits(size: Size) {
-  require is_power_of_two(size), size < most_slots
-  claim 2 * size <= most_slots by bits
-}
-
 proof fn one_more(slots: [u32], slot_of: [Int], names: [[u8]], name: [u8], slot: Int) {
   require is_index(slots, slot_of, names), names.size + 1 < slots.size
   require is_reachable(slots, 0, hash_of(name), slot), slots[slot] == 0
@@ -83,7 +78,6 @@ proof fn word_is_filled(bytes: [u8], size: Int, index: Int) {
   claim loaded | filler == filled_word(bytes[..size], index)
 
   loaded_word_has_bytes(bytes, 8 * index)
-  loaded_word_has_bytes(fillers, short_size - size + 8 * index)
   bytes_of_or(loaded, filler)
   prove every k in 0..8 {
     byte_of(filler, k) == if 8 * index + k < size { 0 } else { 0xff }
@@ -92,6 +86,4 @@ proof fn word_is_filled(bytes: [u8], size: Int, index: Int) {
   prove every k in 0..8 {
     byte_of(loaded | filler, k) == byte_of(filled_word(bytes[..size], index), k)
   }
-
-  same_bytes(loaded | filler, filled_word(bytes[..size], index))
 }

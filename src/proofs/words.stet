@@ -28,27 +28,11 @@ proof fn ascii_case_is_unheard(first: [u8], second: [u8]) {
 proof fn same_start_same_head(first: [u8], second: [u8]) {
   require every k in 0..8 { first.get(k) == second.get(k) }
   claim head_of(first) == head_of(second)
-
-  same_bytes(head_of(first), head_of(second))
-}
-
-proof fn high_bits_of(bytes: u64) {
-  claim (bytes & high_bits == 0) == every k in 0..8 { byte_of(bytes, k) < 128 } by bits
 }
 
 proof fn high_bits_show_ascii(word: [u8]) {
   require word.size <= 8
   claim (head_of(word) & high_bits == 0) == is_ascii(word)
-
-  high_bits_of(head_of(word))
-  prove every k, byte in word { byte_of(head_of(word), k) == byte }
-}
-
-proof fn lowers_each_byte(bytes: u64) {
-  require bytes & high_bits == 0
-  claim every k in 0..8 {
-    byte_of(without_case(bytes), k) == byte_of(bytes, k).lower_ascii()
-  } by bits
 }
 
 proof fn short_form_bytes(word: [u8]) {
@@ -58,7 +42,6 @@ proof fn short_form_bytes(word: [u8]) {
   }
 
   high_bits_show_ascii(word)
-  lowers_each_byte(head_of(word))
 }
 
 proof fn short_forms_compare(first: [u8], second: [u8]) {
