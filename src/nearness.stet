@@ -76,6 +76,16 @@ spec fn Located.describes(self, clash: [Int], contents: [Content]) -> Bool {
     }
 }
 
+// Whether each has two or more spellings, and a sound of its own.
+pub spec fn are_apart(located: [Located], forms: [Sound]) -> Bool {
+  (every each in located { each.mentions.size >= 2 })
+    and located.all_distinct(each => each.sound(forms))
+}
+
+spec fn Located.sound(self, forms: [Sound]) -> Sound? {
+  forms.get((try @mentions.first()).spelling)
+}
+
 // The pages are read in this many runs, and the clashes are located in this many shares. In
 // between, the mentions stay packed, since there can be millions.
 const part_count = 32
@@ -88,7 +98,7 @@ pub fn locate(
   tree: FolderTree,
 ) -> List<Located> {
   proved require survey.has_true_pairs(), are_clashes(clashes, survey.forms)
-  claim result.size == clashes.size and is_ranked(result)
+  claim result.size == clashes.size and is_ranked(result) and are_apart(result, survey.forms)
   claim every clash in clashes {
     any each in result { each.describes(clash, survey.contents) }
   }
@@ -103,6 +113,7 @@ pub fn locate(
 
   if clashes.is_empty() { return [] }
   contents: ProofOnly<List<Content>> = proof_only(survey.contents)
+  spec forms = survey.forms
   evidence = Evidence.new(clashes, survey)
   share_bits = (clashes.size / part_count).bit_width()
   runs = parallel.map(survey.pages.chunks(survey.pages.size.ceil_div(part_count)).list(), pages => {
@@ -140,6 +151,9 @@ pub fn locate(
     located.append(share)
   }
 
+  // A clash's first mention has the clash's sound, so no two have the same one.
+  prove every at, each in located { each.sound(forms) == forms[clashes[at][0]] }
+  prove are_apart(located, forms)
   spec unranked = located
   rank(edit located)
   proof permutation_has_same_items(located, unranked)

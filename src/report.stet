@@ -52,6 +52,9 @@ pub fn paragraphs(
     }
   }
 
+  // No clash is listed twice.
+  proved require nearness.are_apart(located, forms)
+
   // No two names that sound alike are left out.
   proved require every second in 0..forms.size {
     every first in 0..second {
@@ -69,6 +72,9 @@ pub fn paragraphs(
   }
 
   proved require nearness.is_ranked(located)
+  proved require every clash in located {
+    (clash.distance is :lines(_)) == clash.is_within_a_file(contents)
+  }
 
   for start in 0..located.size by part_size * parts_at_once {
     parts = located[start..].first_items(part_size * parts_at_once).chunks(part_size).list()
