@@ -68,6 +68,12 @@ test "a Rust lifetime doesn't open a string" {
   expect names("f<'a, 'b>(x: &'a T)", :rust) == "f a b x a T"
 }
 
+test "a regular expression takes in a slash between brackets, and its flags" {
+  expect names("a(/[^/]+?/, user_name, userName)", :javascript) == "a user_name userName"
+  expect names("a(/[/`]/)\nb", :javascript) == "a b"
+  expect names("I = /no/i", :javascript) == "I"
+}
+
 table Token | text: Str {
   word      | "a"
   prefix    | "r"
