@@ -153,3 +153,52 @@ test "a name can cross from one stretch to the next, near the end of a file or f
     :c,
   )
 }
+
+// The plain lexer shares this one's idea of each language, and so its mistakes. The tests from here
+// on write valid code by the language's own grammar, and know which names they put in it.
+
+// `inside` has the names in `code`, with spaces between them.
+fn expect_only(inside: Str, code: Str, language: Language) {
+  source = "before({code}, after);\nbelow{" ".repeat(each(0, 64))}"
+  expect names(source, language) == "before {inside} after below".words().list().join(" ")
+  expect_plain_names(source, language)
+}
+
+// Text that means something in code, and nothing in most strings.
+table Lure   | text: Str {
+  word       | "no"
+  apostrophe | "'"
+  backtick   | "`"
+  hash       | "#"
+  colon      | ":"
+  equals     | "="
+  wide       | "é"
+}
+
+table InBrackets | text: Str {
+  slash          | "/"
+  star           | "*"
+  quote          | `"`
+  backtick       | "`"
+  open           | "["
+  close          | `\]`
+  backslash      | `\\`
+  word           | "no"
+}
+
+type PatternPart = plain(Lure) | brackets(List<InBrackets>) | slash | bracket | backslash
+
+test "no regular expression has a name in it, or hides one" (
+  parts: List<PatternPart>,
+  has_flags: Bool,
+) {
+  texts: List<Text> = parts.map(part => match part {
+    :plain(lure) => "{lure.text}"
+    :brackets(members) => "[{members.map(member => member.text).join("")}]"
+    :slash => `\/`
+    :bracket => `\[`
+    :backslash => `\\`
+  })
+
+  expect_only("", "/^{texts.join("")}/{if has_flags { "gi" } else { "" }}", :javascript)
+}
