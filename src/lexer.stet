@@ -1,5 +1,6 @@
 // Finds the comments and strings in a source file. It jumps over the code between them.
 import masks
+import ./patterns
 import ./pieces
 import ./syntax { Interpolation, Language, Span, Stops, Syntax }
 
@@ -143,7 +144,7 @@ inline fn Lexer.skip_span(edit self, spans: [Span]) -> Bool {
 
   span = spans.first_where(span => opens_at(@source, @at, span)) else return false
   @at += span.open.size
-  @skip_inside(span)
+  if span.extent is :pattern { @at = patterns.end(@source, @at) } else { @skip_inside(span) }
   true
 }
 
@@ -155,7 +156,7 @@ inline fn opens_at(source: [u8], at: Size, span: Span) -> Bool {
       (char, size) = source.decode_char(inside) else return false
       char == '\\' or source[inside + size..].starts_with(span.close)
     }
-    :operand => {
+    :pattern => {
       before = source[..at].trim_end_chars(blanks)
       last = before.last() else return true
       before_operand.has(last) or before.ends_with("return") or before.ends_with("=>")

@@ -98,6 +98,8 @@ table Token | text: Str {
   at_sign   | "@"
   paren     | "("
   unparen   | ")"
+  bracket   | "["
+  unbracket | "]"
   raw       | "R"
   eastern   | "٣"
   triple    | "\"\"\""

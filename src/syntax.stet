@@ -28,8 +28,8 @@ pub type Extent =
   | one_char
   // If it isn't closed, it ends with its line.
   | one_line
-  // The same, but only where a value is due. Elsewhere its opening is an operator.
-  | operand
+  // A regular expression. It only opens where a value is due, and elsewhere its slash divides.
+  | pattern
   | many_lines
   | nesting
 
@@ -74,7 +74,7 @@ fn span(open: Str, close: Str, extent: Extent, has_escapes: Bool) -> Span {
     then: close.get(1) else 0xff,
     ignored: if close.size > 1 { 0 } else { 0xff },
     escape: if has_escapes { '\\' } else { unused },
-    line_end: if extent is :one_char | :one_line | :operand { '\n' } else { unused },
+    line_end: if extent is :one_char | :one_line { '\n' } else { unused },
     opening: if extent is :nesting { open[0] } else { unused },
   }
 
@@ -123,7 +123,7 @@ fn describe(language: Language) -> Syntax {
       spans: [
         line_comment,
         block_comment,
-        quoted("/", :operand),
+        quoted("/", :pattern),
         string,
         quoted("'", :one_line),
         quoted("`", :many_lines).interpolating(:dollar_braces),

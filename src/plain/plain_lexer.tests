@@ -69,8 +69,22 @@ fn Lexer.skip_span(edit self, spans: [Span]) -> Bool {
 
   span = spans.first_where(span => opens_at(@source, @at, span)) else return false
   @at += span.open.size
-  @skip_inside(span)
+  if span.extent is :pattern { @skip_pattern() } else { @skip_inside(span) }
   true
+}
+
+fn Lexer.skip_pattern(edit self) {
+  var awaited: u8 = '/'
+  while @source.get(@at) is some(byte) and byte != '\n' {
+    @at += 1
+    if byte == '\\' and @source.get(@at) is some(next) and next != '\n' { @at += 1 }
+    if byte == '[' { awaited = ']' }
+    if byte == ']' { awaited = '/' }
+    if byte == '/' and awaited == '/' {
+      while @source.get(@at) is 'a'..='z' { @at += 1 }
+      return
+    }
+  }
 }
 
 fn opens_at(source: [u8], at: Size, span: Span) -> Bool {
@@ -81,7 +95,7 @@ fn opens_at(source: [u8], at: Size, span: Span) -> Bool {
       (char, size) = source.decode_char(inside) else return false
       char == '\\' or source[inside + size..].starts_with(span.close)
     }
-    :operand => {
+    :pattern => {
       before = source[..at].trim_end_chars(blanks)
       last = before.last() else return true
       before_operand.has(last) or before.ends_with("return") or before.ends_with("=>")
@@ -101,7 +115,7 @@ fn Lexer.skip_inside(edit self, span: read Span) {
       @at += span.close.size
       depth -= 1
       if depth == 0 { return }
-    } else if rest[0] == '\n' and span.extent is :one_char | :one_line | :operand {
+    } else if rest[0] == '\n' and span.extent is :one_char | :one_line {
       return
     } else if rest[0] == '\\' and span.has_escapes {
       @at += escape_size(rest, span)
