@@ -74,6 +74,14 @@ test "a regular expression takes in a slash between brackets, and its flags" {
   expect names("I = /no/i", :javascript) == "I"
 }
 
+test "a division isn't taken for a regular expression, nor the other way around" {
+  expect names("annual_return / user_name + userName", :javascript)
+    == "annual_return user_name userName"
+  expect names("total! / a", Language.of_file("a.ts")) == "total a"
+  expect names("[\n  // no\n  /no`/,\n  a]", :javascript) == "a"
+  expect names("#!/usr/bin/env node\na", :javascript) == "a"
+}
+
 table Token | text: Str {
   word      | "a"
   prefix    | "r"
