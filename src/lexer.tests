@@ -212,3 +212,43 @@ test "no regular expression has a name in it, or hides one" (
 
   expect_only("", "/^{texts.join("")}/{if has_flags { "gi" } else { "" }}", :javascript)
 }
+
+// What can come between two tokens.
+table Spacer | text: Str {
+  space      | " "
+  newline    | "\r\n"
+  question   | " // no?\n"
+  keyword    | " // return\n"
+  remark     | " // no\n"
+  block      | " /* no */"
+}
+
+fn words_in(code: Str) -> Text { names(code, :unknown) }
+
+const operator_words = "return typeof case in instanceof new delete void throw else do yield await"
+
+test "a slash after a value divides" (spacers: List<Spacer>) {
+  space = spacers.map(spacer => spacer.text).join("")
+  var values = "a é 1 1. a() a[0] a++ a-- '' `` /./ a$".words().map(value => "{value}")
+  for word in operator_words.words() {
+    for start in "a a_ a. a?. a.# $ é".words() { values.push("{start}{word}") }
+  }
+
+  for value in values {
+    for (file, end) in [("a.js", ""), ("a.ts", ""), ("a.ts", "!")] {
+      expect names("{value}{end}{space}/ b / c", Language.of_file(file)) == words_in("{value} b c")
+    }
+  }
+}
+
+test "a slash where a value is due opens a regular expression" (spacers: List<Spacer>) {
+  space = spacers.map(spacer => spacer.text).join("")
+  signs = "( [ \{ a, a; a= a=> a? a: a&& a|| a+ a- a* a% a^ ~ ! !! [... [...await return!"
+  for lead in "{signs} {operator_words}".words().list() + ["", "a\n!", "export default"] {
+    for file in ["a.js", "a.ts"] {
+      expect names("{lead}{space}/no`/.b\nc", Language.of_file(file)) == words_in("{lead} b c")
+    }
+  }
+
+  expect names("if(a)!{space}/no`/.b", :javascript) == "if a b"
+}
