@@ -2,13 +2,9 @@
 import masks
 import ./patterns
 import ./pieces
-import ./syntax { Interpolation, Language, Span, Stops, Syntax }
+import ./syntax { Interpolation, Language, Span, Stops, Syntax, ascii_in_name }
 
 const blanks = ascii_set(" \t\r\n")
-const before_operand = ascii_set("(,=:[!&|?;")
-
-pub const ascii_in_name =
-  ascii_set_where(byte => byte.is_letter() or byte.is_digit() or byte == '_')
 
 // The ASCII bytes that can open a span, follow its prefix or escape its opening.
 type Triggers = [u8; 6]
@@ -66,13 +62,22 @@ inline fn search(source: [u8], from: Size, is_wanted: fn(u8, u8) -> Bool) -> Siz
 // Code inside a string. `depth` counts the brackets that are open in it.
 type Hole { string: read Span, style: Interpolation, depth: Int = 0 }
 
-type Lexer { source: [u8], syntax: read Syntax, at: Size = 0, holes: List<Hole> = [] }
+type Lexer {
+  source: [u8],
+  language: Language,
+  syntax: read Syntax,
+  at: Size = 0,
+  holes: List<Hole> = [],
+  // Where the latest comment ends, and where the last code before it does.
+  comment_end: Size = 0,
+  code_end: Size = 0,
+}
 
 // `edges` has a bit for each byte of the source, and one for its end. This flips the bits at both
 // ends of each stretch that has no names. What's left may still have numbers that start with an
 // ASCII digit, and any ASCII punctuation.
 pub simd fn mark_gaps(source: Str, language: Language, edit edges: [u8]) {
-  var lexer = Lexer { source: source.bytes, syntax: syntax.of(language) }
+  var lexer = Lexer { source: source.bytes, language, syntax: syntax.of(language) }
   triggers = triggers_by_language[Int(language)]
   loop {
     // In a hole every byte matters, since its brackets have to be counted.
@@ -142,25 +147,29 @@ fn Lexer.leave_hole(edit self) -> Bool {
 inline fn Lexer.skip_span(edit self, spans: [Span]) -> Bool {
   from spans
 
-  span = spans.first_where(span => opens_at(@source, @at, span)) else return false
+  span = spans.first_where(span => @opens(span)) else return false
+  if span.is_comment { @code_end = @code_so_far().size }
   @at += span.open.size
   if span.extent is :pattern { @at = patterns.end(@source, @at) } else { @skip_inside(span) }
+  if span.is_comment { @comment_end = @at }
   true
 }
 
-inline fn opens_at(source: [u8], at: Size, span: Span) -> Bool {
-  if not begins(source[at..], span.open) { return false }
-  inside = at + span.open.size
+// Returns the source up to here, without the blanks and comments at its end.
+inline fn Lexer.code_so_far(self) -> [u8] {
+  since_comment = @source[@comment_end..@at].trim_end_chars(blanks).size
+  @source[..if since_comment == 0 { @code_end } else { @comment_end + since_comment }]
+}
+
+inline fn Lexer.opens(self, span: Span) -> Bool {
+  if not begins(@source[@at..], span.open) { return false }
+  inside = @at + span.open.size
   match span.extent {
     :one_char => {
-      (char, size) = source.decode_char(inside) else return false
-      char == '\\' or source[inside + size..].starts_with(span.close)
+      (char, size) = @source.decode_char(inside) else return false
+      char == '\\' or @source[inside + size..].starts_with(span.close)
     }
-    :pattern => {
-      before = source[..at].trim_end_chars(blanks)
-      last = before.last() else return true
-      before_operand.has(last) or before.ends_with("return") or before.ends_with("=>")
-    }
+    :pattern => patterns.can_follow(@code_so_far(), @language)
     :one_line | :many_lines | :nesting => true
   }
 }

@@ -20,7 +20,7 @@ fn names(source: Str, language: Language) -> Text {
 }
 
 test "a file's extension gives its language" {
-  expect Language.of_file("src/a.test.TS") is :javascript
+  expect Language.of_file("src/a.test.TS") is :typescript
   expect Language.of_file(each("Makefile", "a.", "a.c/b", "c")) is :unknown
 }
 
@@ -109,6 +109,9 @@ table Token | text: Str {
   bracket   | "["
   unbracket | "]"
   raw       | "R"
+  keyword   | "in"
+  point     | "."
+  plus      | "+"
   eastern   | "٣"
   triple    | "\"\"\""
   // These two push what follows them into another block of 64 bytes.

@@ -1,4 +1,32 @@
 // JavaScript's regular expressions, which are written between slashes.
+import ./syntax { Language, ascii_in_name }
+
+const operators = ascii_set("([\{,;=:?&|+-*%^~!")
+
+const operator_words: List<Text> =
+  "await case default delete do else in instanceof new return throw typeof void yield".words()
+    .map(word => "{word}")
+
+// Returns true if a slash after this code opens a pattern, and false if it divides. The code
+// mustn't end with a space or a comment. After `)` or `}` it would take a parser to tell, and a
+// pattern is the less likely.
+pub fn can_follow(code: [u8], language: Language) -> Bool {
+  // TypeScript's ! can also come straight after a value, which is then still a value.
+  bare = if language is :typescript { code.trim_end_chars("!") } else { code }
+  last = bare.last() else return true
+  if bare.ends_with("++") or bare.ends_with("--") { return false }
+  operators.has(last)
+    or last.is_space()
+    or bare.ends_with("=>")
+    or bare.ends_with("...")
+    or ends_with_operator_word(bare)
+}
+
+fn ends_with_operator_word(code: [u8]) -> Bool {
+  before = code.trim_end_chars(ascii_in_name)
+  is_name = before.last() is '.' | '#' | '$' | 128..=255 and not before.ends_with("...")
+  not is_name and operator_words.any(word => word.bytes == code[before.size..])
+}
 
 const flags = ascii_set_where(byte => byte is 'a'..='z')
 

@@ -6,7 +6,8 @@ pub table Language | extensions: Str {
   csharp           | "cs"
   go               | "go"
   java             | "java"
-  javascript       | "js jsx mjs cjs ts tsx mts cts"
+  javascript       | "js jsx mjs cjs"
+  typescript       | "ts tsx mts cts"
   python           | "py pyi"
   rust             | "rs"
   stet             | "stet tests"
@@ -22,6 +23,9 @@ pub fn Language.of_file(path: Str) -> Language {
   (_, some(extension)) = path.cut_last('.') else return :unknown
   by_extension.get(extension.lower_ascii()) else :unknown
 }
+
+pub const ascii_in_name =
+  ascii_set_where(byte => byte.is_letter() or byte.is_digit() or byte == '_')
 
 pub type Extent =
   // If it's any longer, its opening is only punctuation, as in a Rust lifetime.
@@ -53,6 +57,7 @@ pub data Span {
   close: Text,
   extent: Extent,
   has_escapes: Bool,
+  is_comment: Bool = false,
   interpolation: Interpolation? = none,
   stops: Stops,
 }
@@ -85,6 +90,10 @@ fn raw(open: Str, close: Str, extent: Extent = :many_lines) -> Span {
   span(open, close, extent, has_escapes: false)
 }
 
+fn comment(open: Str, close: Str, extent: Extent = :many_lines) -> Span {
+  Span { ..raw(open, close, extent), is_comment: true }
+}
+
 fn quoted(quote: Str, extent: Extent, prefix: Str = "") -> Span {
   span("{prefix}{quote}", quote, extent, has_escapes: true)
 }
@@ -96,8 +105,8 @@ fn Span.interpolating(self, style: Interpolation) -> Span {
 }
 
 fn describe(language: Language) -> Syntax {
-  line_comment = raw("//", "\n")
-  block_comment = raw("/*", "*/")
+  line_comment = comment("//", "\n")
+  block_comment = comment("/*", "*/")
   char = quoted("'", :one_char)
   string = quoted(`"`, :one_line)
   text_block = quoted(`"""`, :many_lines)
@@ -119,8 +128,9 @@ fn describe(language: Language) -> Syntax {
     }
     :go => Syntax { spans: [line_comment, block_comment, string, char, raw("`", "`")] }
     :java => Syntax { spans: [line_comment, block_comment, text_block, string, char] }
-    :javascript => Syntax {
+    :javascript | :typescript => Syntax {
       spans: [
+        comment("#!", "\n"),
         line_comment,
         block_comment,
         quoted("/", :pattern),
@@ -130,11 +140,11 @@ fn describe(language: Language) -> Syntax {
       ],
     }
     :python => Syntax {
-      spans: python_strings("") + [raw("#", "\n")],
+      spans: python_strings("") + [comment("#", "\n")],
       prefixed_spans: python_prefixes.words().list().flat_map(prefix => python_strings(prefix)),
     }
     :rust => Syntax {
-      spans: [line_comment, raw("/*", "*/", :nesting), quoted(`"`, :many_lines), char],
+      spans: [line_comment, comment("/*", "*/", :nesting), quoted(`"`, :many_lines), char],
       prefixed_spans: rust_strings(),
     }
     :stet => Syntax {

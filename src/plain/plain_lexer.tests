@@ -3,16 +3,29 @@ import ../pieces
 import ../syntax { Interpolation, Language, Span, Syntax }
 
 const blanks = ascii_set(" \t\r\n")
-const before_operand = ascii_set("(,=:[!&|?;")
 
 // Code inside a string. `depth` counts the brackets that are open in it.
 type Hole { string: read Span, style: Interpolation, depth: Int = 0 }
 
-type Lexer { source: [u8], syntax: read Syntax, at: Size = 0, holes: List<Hole> = [] }
+// `code` is the source with spaces for the comments so far.
+type Lexer {
+  source: [u8],
+  code: List<u8>,
+  language: Language,
+  syntax: read Syntax,
+  at: Size = 0,
+  holes: List<Hole> = [],
+}
 
 // Calls `visit` with each name and the offset where it starts.
 pub fn each_name(source: Str, language: Language, visit: fn(Str, Size)) {
-  var lexer = Lexer { source: source.bytes, syntax: syntax.of(language) }
+  var lexer = Lexer {
+    source: source.bytes,
+    code: copy source.bytes,
+    language,
+    syntax: syntax.of(language),
+  }
+
   loop {
     start = lexer.at
     if start == source.size { return }
@@ -67,9 +80,11 @@ fn Lexer.leave_hole(edit self) -> Bool {
 fn Lexer.skip_span(edit self, spans: [Span]) -> Bool {
   from spans
 
-  span = spans.first_where(span => opens_at(@source, @at, span)) else return false
+  span = spans.first_where(span => @opens(span)) else return false
+  start = @at
   @at += span.open.size
   if span.extent is :pattern { @skip_pattern() } else { @skip_inside(span) }
+  if span.is_comment { @code[start..@at].fill(' ') }
   true
 }
 
@@ -87,7 +102,26 @@ fn Lexer.skip_pattern(edit self) {
   }
 }
 
-fn opens_at(source: [u8], at: Size, span: Span) -> Bool {
+fn is_value_due(code: [u8], language: Language) -> Bool {
+  if code.is_empty() or code.trim_end().size < code.size { return true }
+  if language is :typescript and code.strip_suffix("!") is some(rest) {
+    return is_value_due(rest, language)
+  }
+
+  if code.ends_with("++") or code.ends_with("--") { return false }
+  words = "return typeof case in instanceof new delete void throw else do yield await default"
+  for word in words.words() {
+    rest = code.strip_suffix(word) else continue
+    last = rest.last() else return true
+    return rest.ends_with("...")
+      or not (syntax.ascii_in_name.has(last) or ".#$".has(last) or last >= 128)
+  }
+
+  "( [ \{ , ; = : ? & | + - * % ^ ~ ! => ...".words().any(sign => code.ends_with(sign))
+}
+
+fn Lexer.opens(self, span: Span) -> Bool {
+  (source, at) = (@source, @at)
   if not source[at..].starts_with(span.open) { return false }
   inside = at + span.open.size
   match span.extent {
@@ -95,11 +129,7 @@ fn opens_at(source: [u8], at: Size, span: Span) -> Bool {
       (char, size) = source.decode_char(inside) else return false
       char == '\\' or source[inside + size..].starts_with(span.close)
     }
-    :pattern => {
-      before = source[..at].trim_end_chars(blanks)
-      last = before.last() else return true
-      before_operand.has(last) or before.ends_with("return") or before.ends_with("=>")
-    }
+    :pattern => is_value_due(@code[..at].trim_end_chars(blanks), @language)
     :one_line | :many_lines | :nesting => true
   }
 }
