@@ -82,6 +82,13 @@ test "a division isn't taken for a regular expression, nor the other way around"
   expect names("#!/usr/bin/env node\na", :javascript) == "a"
 }
 
+test "a C# string can hold quotes" {
+  expect names(`$@"no ""{user_name}"" {userName}"`, :csharp) == "user_name userName"
+  expect names(`a(@"<no no=""no"">` + "\n" + `no/*.cs", b)`, :csharp) == "a b"
+  expect names(`a(""""no """ no"""", b)`, :csharp) == "a b"
+  expect names(`$$"""{"no": {{a}} }"""`, :csharp) == "a"
+}
+
 table Token | text: Str {
   word      | "a"
   prefix    | "r"
