@@ -262,3 +262,49 @@ test "a slash where a value is due opens a regular expression" (spacers: List<Sp
 
   expect names("if(a)!{space}/no`/.b", :javascript) == "if a b"
 }
+
+// What a string can hold. Each language has its own way to write these.
+type Content = plain(Lure) | quote | backslash | newline | comment | brace | code | braced_code
+
+// `ways` has how to write a quote, a backslash and a newline. `hole` has what goes around code, and
+// `braces` what stands for a pair of them.
+fn written(contents: [Content], ways: [Str; 3], braces: (Str, Str), hole: (Str, Str)?) -> Text {
+  code = if hole is some((open, close)) { "{open}a:no{close}" } else { "" }
+  texts: List<Text> = contents.map(content => match content {
+    :plain(lure) => "{lure.text}"
+    :quote => ways[0]
+    :backslash => ways[1]
+    :newline => ways[2]
+    :comment => "/*"
+    :brace => "{braces.0}no{braces.1}"
+    :code => code
+    :braced_code => "{braces.0}{code}{braces.1}"
+  })
+
+  texts.join("")
+}
+
+fn interpolated(contents: [Content]) -> Text {
+  "a ".repeat(contents.count(content => content is :code | :braced_code))
+}
+
+test "a C# verbatim string has just the names that are interpolated" (contents: List<Content>) {
+  ways: [Str; 3] = [`""`, `\`, "\n"]
+  expect_only("", "@\"{written(contents, ways, (`{`, `}`), none)}\"", :csharp)
+  inside = written(contents, ways, (`{{`, `}}`), (`{`, `}`))
+  expect_only(interpolated(contents), "{each("$@", "@$")}\"{inside}\"", :csharp)
+}
+
+test "a C# raw string has just the names that are interpolated" (contents: List<Content>) {
+  (quotes, dollars) = (`"`.repeat(each(3, 4, 9)), each(0..=3))
+  (open, close) = (`{`.repeat(dollars), `}`.repeat(dollars))
+  inside = written(
+    contents,
+    ["{quotes[1..]} ", `\`, "\n"],
+    if dollars == 0 { (`{`, `}`) } else { (open[1..], close[1..]) },
+    if dollars == 0 { none } else { (open[..], close[..]) },
+  )
+
+  expected = if dollars == 0 { "" } else { interpolated(contents) }
+  expect_only(expected, "{"$".repeat(dollars)}{quotes}\n{inside}\n{quotes}", :csharp)
+}
