@@ -59,8 +59,8 @@ inline fn search(source: [u8], from: Size, is_wanted: fn(u8, u8) -> Bool) -> Siz
   at
 }
 
-// Code inside a string. `depth` counts the brackets that are open in it.
-type Hole { string: read Span, style: Interpolation, depth: Int = 0 }
+// Code inside a string. `depth` counts the brackets that are open in it. `tag` is the string's.
+type Hole { string: read Span, tag: [u8], style: Interpolation, depth: Int = 0 }
 
 type Lexer {
   source: [u8],
@@ -131,10 +131,10 @@ fn Lexer.leave_hole(edit self) -> Bool {
   byte = @source[@at]
   starts_format = byte == ':' or (byte == '!' and @source.get(@at + 2) is ':' | '}')
   if hole.depth == 0 and (byte == '}' or (hole.style.has_format and starts_format)) {
-    string = hole.string
+    (string, tag) = (hole.string, hole.tag)
     _ = @holes.pop()
     @at += 1
-    @skip_inside(string)
+    @skip_inside(string, tag)
     return true
   }
 
@@ -150,7 +150,14 @@ inline fn Lexer.skip_span(edit self, spans: [Span]) -> Bool {
   span = spans.first_where(span => @opens(span)) else return false
   if span.is_comment { @code_end = @code_so_far().size }
   @at += span.open.size
-  if span.extent is :pattern { @at = patterns.end(@source, @at) } else { @skip_inside(span) }
+  if span.extent is :pattern {
+    @at = patterns.end(@source, @at)
+  } else {
+    tag = tag_of(span, @source[@at..])
+    @at += tag.size
+    @skip_inside(span, tag)
+  }
+
   if span.is_comment { @comment_end = @at }
   true
 }
@@ -174,17 +181,26 @@ inline fn Lexer.opens(self, span: Span) -> Bool {
   }
 }
 
+// A span's tag comes straight after its opening, and has to be repeated after its close.
+inline fn tag_of(span: Span, inside: [u8]) -> [u8] {
+  from inside
+
+  inside[..if span.escapes is :more_quotes { inside.skip(0, `"`) } else { 0 }]
+}
+
 // Moves past the end of the span, or into the next hole in it.
-inline fn Lexer.skip_inside(edit self, span: read Span) {
-  from span
+inline fn Lexer.skip_inside(edit self, span: read Span, tag: [u8]) {
+  from span, tag
 
   var depth = 1
   while @at < @source.size {
     @at = next_stop(@source, @at, span.stops)
     if @at == @source.size { break }
     rest = @source[@at..]
-    if begins(rest, span.close) {
-      @at += span.close.size
+    if span.escapes is :doubling and rest.starts_with(`""`) {
+      @at += 2
+    } else if begins(rest, span.close) and begins(rest[span.close.size..], tag) {
+      @at += span.close.size + tag.size
       depth -= 1
       if depth == 0 { return }
     } else if rest[0] == '\n' {
@@ -193,9 +209,9 @@ inline fn Lexer.skip_inside(edit self, span: read Span) {
       @at += escape_size(rest, span)
     } else if span.interpolation is :formatted and rest.starts_with("\{\{") {
       @at += 2
-    } else if span.interpolation is some(style) and rest.starts_with(style.open) {
+    } else if span.interpolation is some(style) and opens_hole(rest, style) {
       @at += style.open.size
-      @holes.push(Hole { string: span, style })
+      @holes.push(Hole { string: span, tag, style })
       return
     } else if span.extent is :nesting and rest.starts_with(span.open) {
       @at += span.open.size
@@ -206,6 +222,12 @@ inline fn Lexer.skip_inside(edit self, span: read Span) {
   }
 
   @at = @source.size
+}
+
+// Where it takes several braces to open a hole, they're the last of their run.
+inline fn opens_hole(rest: [u8], style: Interpolation) -> Bool {
+  rest.starts_with(style.open)
+    and not (style is :two_braces | :three_braces and rest.get(style.open.size) == '{')
 }
 
 // For a byte or two, this is faster than `starts_with`.

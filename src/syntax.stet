@@ -37,12 +37,24 @@ pub type Extent =
   | many_lines
   | nesting
 
-// How code is put inside a string. With a format, the code ends at a colon, and {{ is only a brace.
+// How code is put inside a string. With a format, the code ends at a colon. In `formatted`, {{ is
+// only a brace.
 pub table Interpolation | open: Str | has_format: Bool {
   braces                | "\{"      | false
   dollar_braces         | "$\{"     | false
   formatted             | "\{"      | true
+  two_braces            | `{{`      | true
+  three_braces          | `{{{`     | true
 }
+
+// How a span can hold what would otherwise close it.
+pub type Escapes =
+  | no_escapes
+  | backslash
+  // Its close is written twice.
+  | doubling
+  // It opens with more quotes than usual, and closes with as many.
+  | more_quotes
 
 // This byte isn't in any UTF-8 text, so it stands in for one that a search has no need of.
 pub const unused: u8 = 0xff
@@ -56,7 +68,7 @@ pub data Span {
   open: Text,
   close: Text,
   extent: Extent,
-  has_escapes: Bool,
+  escapes: Escapes,
   is_comment: Bool = false,
   interpolation: Interpolation? = none,
   stops: Stops,
@@ -73,21 +85,21 @@ const syntaxes: List<Syntax> = Language.all.map(language => describe(language))
 
 pub fn of(language: Language) -> read Syntax { syntaxes[Int(language)] }
 
-fn span(open: Str, close: Str, extent: Extent, has_escapes: Bool) -> Span {
+fn span(open: Str, close: Str, extent: Extent, escapes: Escapes) -> Span {
   stops = Stops {
     close: close[0],
     then: close.get(1) else 0xff,
     ignored: if close.size > 1 { 0 } else { 0xff },
-    escape: if has_escapes { '\\' } else { unused },
+    escape: if escapes is :backslash { '\\' } else { unused },
     line_end: if extent is :one_char | :one_line { '\n' } else { unused },
     opening: if extent is :nesting { open[0] } else { unused },
   }
 
-  Span { open, close, extent, has_escapes, stops }
+  Span { open, close, extent, escapes, stops }
 }
 
 fn raw(open: Str, close: Str, extent: Extent = :many_lines) -> Span {
-  span(open, close, extent, has_escapes: false)
+  span(open, close, extent, :no_escapes)
 }
 
 fn comment(open: Str, close: Str, extent: Extent = :many_lines) -> Span {
@@ -95,7 +107,7 @@ fn comment(open: Str, close: Str, extent: Extent = :many_lines) -> Span {
 }
 
 fn quoted(quote: Str, extent: Extent, prefix: Str = "") -> Span {
-  span("{prefix}{quote}", quote, extent, has_escapes: true)
+  span("{prefix}{quote}", quote, extent, :backslash)
 }
 
 fn Span.interpolating(self, style: Interpolation) -> Span {
@@ -112,20 +124,7 @@ fn describe(language: Language) -> Syntax {
   text_block = quoted(`"""`, :many_lines)
   match language {
     :c => Syntax { spans: [line_comment, block_comment, string, char], prefixed_spans: c_strings() }
-    :csharp => Syntax {
-      spans: [
-        line_comment,
-        block_comment,
-        raw(`"""`, `"""`),
-        raw(`@"`, `"`),
-        raw(`$"""`, `"""`).interpolating(:formatted),
-        raw(`$@"`, `"`).interpolating(:formatted),
-        raw(`@$"`, `"`).interpolating(:formatted),
-        quoted(`"`, :one_line, "$").interpolating(:formatted),
-        string,
-        char,
-      ],
-    }
+    :csharp => Syntax { spans: [line_comment, block_comment, char] + csharp_strings() }
     :go => Syntax { spans: [line_comment, block_comment, string, char, raw("`", "`")] }
     :java => Syntax { spans: [line_comment, block_comment, text_block, string, char] }
     :javascript | :typescript => Syntax {
@@ -168,6 +167,20 @@ fn c_strings() -> List<Span> {
   }
 
   spans
+}
+
+fn csharp_strings() -> List<Span> {
+  [
+    span(`"""`, `"""`, :many_lines, :more_quotes),
+    quoted(`"`, :one_line),
+    span(`$"""`, `"""`, :many_lines, :more_quotes).interpolating(:formatted),
+    span(`$$"""`, `"""`, :many_lines, :more_quotes).interpolating(:two_braces),
+    span(`$$$"""`, `"""`, :many_lines, :more_quotes).interpolating(:three_braces),
+    quoted(`"`, :one_line, "$").interpolating(:formatted),
+    span(`@"`, `"`, :many_lines, :doubling),
+    span(`$@"`, `"`, :many_lines, :doubling).interpolating(:formatted),
+    span(`@$"`, `"`, :many_lines, :doubling).interpolating(:formatted),
+  ]
 }
 
 const python_prefixes = "r R b B u U f F rb br rf fr Rb bR RB BR rB Br Rf fR RF FR rF Fr"

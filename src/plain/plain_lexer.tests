@@ -5,7 +5,7 @@ import ../syntax { Interpolation, Language, Span, Syntax }
 const blanks = ascii_set(" \t\r\n")
 
 // Code inside a string. `depth` counts the brackets that are open in it.
-type Hole { string: read Span, style: Interpolation, depth: Int = 0 }
+type Hole { string: read Span, close: Text, style: Interpolation, depth: Int = 0 }
 
 // `code` is the source with spaces for the comments so far.
 type Lexer {
@@ -64,10 +64,10 @@ fn Lexer.leave_hole(edit self) -> Bool {
   byte = @source[@at]
   starts_format = byte == ':' or (byte == '!' and @source.get(@at + 2) is ':' | '}')
   if hole.depth == 0 and (byte == '}' or (hole.style.has_format and starts_format)) {
-    string = hole.string
+    (string, close) = (hole.string, copy hole.close)
     _ = @holes.pop()
     @at += 1
-    @skip_inside(string)
+    @skip_inside(string, close)
     return true
   }
 
@@ -83,7 +83,13 @@ fn Lexer.skip_span(edit self, spans: [Span]) -> Bool {
   span = spans.first_where(span => @opens(span)) else return false
   start = @at
   @at += span.open.size
-  if span.extent is :pattern { @skip_pattern() } else { @skip_inside(span) }
+  var close = copy span.close
+  while span.escapes is :more_quotes and @source.get(@at) == '"' {
+    close.push('"')
+    @at += 1
+  }
+
+  if span.extent is :pattern { @skip_pattern() } else { @skip_inside(span, close) }
   if span.is_comment { @code[start..@at].fill(' ') }
   true
 }
@@ -135,25 +141,31 @@ fn Lexer.opens(self, span: Span) -> Bool {
 }
 
 // Moves past the end of the span, or into the next hole in it.
-fn Lexer.skip_inside(edit self, span: read Span) {
+fn Lexer.skip_inside(edit self, span: read Span, close: Str) {
   from span
 
   var depth = 1
   while @at < @source.size {
     rest = @source[@at..]
-    if rest.starts_with(span.close) {
-      @at += span.close.size
+    if span.escapes is :doubling and rest.starts_with(close.repeat(2)) {
+      @at += 2 * close.size
+    } else if rest.starts_with(close) {
+      @at += close.size
       depth -= 1
       if depth == 0 { return }
     } else if rest[0] == '\n' and span.extent is :one_char | :one_line {
       return
-    } else if rest[0] == '\\' and span.has_escapes {
+    } else if rest[0] == '\\' and span.escapes is :backslash {
       @at += escape_size(rest, span)
     } else if span.interpolation is :formatted and rest.starts_with("\{\{") {
       @at += 2
+    } else if span.interpolation is :two_braces and rest.starts_with(`{{{`) {
+      @at += 1
+    } else if span.interpolation is :three_braces and rest.starts_with(`{{{{`) {
+      @at += 1
     } else if span.interpolation is some(style) and rest.starts_with(style.open) {
       @at += style.open.size
-      @holes.push(Hole { string: span, style })
+      @holes.push(Hole { string: span, close, style })
       return
     } else if span.extent is :nesting and rest.starts_with(span.open) {
       @at += span.open.size
