@@ -89,6 +89,16 @@ test "a C# string can hold quotes" {
   expect names(`$$"""{"no": {{a}} }"""`, :csharp) == "a"
 }
 
+test "the rarer literals and comments of C and C++" {
+  expect names(`a(LR"(C:\)", user_name, userName)`, :c) == "a user_name userName"
+  expect names("a(R\"sh(\nls no/*\n)sh\");\nb", :c) == "a b"
+  expect names("riff = 'RIFF'", :c) == "riff"
+  expect names("// no \\\n no\na", :c) == "a"
+
+  // With no parenthesis to follow, R is a macro.
+  expect names(`a(R"no no(", R"no"(b))`, :c) == "a R R b"
+}
+
 table Token | text: Str {
   word      | "a"
   prefix    | "r"
