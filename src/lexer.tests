@@ -189,9 +189,11 @@ test "a name can cross from one stretch to the next, near the end of a file or f
 
 // `inside` has the names in `code`, with spaces between them.
 fn expect_only(inside: Str, code: Str, language: Language) {
-  source = "before({code}, after);\nbelow{" ".repeat(each(0, 64))}"
-  expect names(source, language) == "before {inside} after below".words().list().join(" ")
-  expect_plain_names(source, language)
+  for padding in [0, 64] {
+    source = "before({code}, after);\nbelow{" ".repeat(padding)}"
+    expect names(source, language) == "before {inside} after below".words().list().join(" ")
+    expect_plain_names(source, language)
+  }
 }
 
 // Text that means something in code, and nothing in most strings.
@@ -317,4 +319,21 @@ test "a C# raw string has just the names that are interpolated" (contents: List<
 
   expected = if dollars == 0 { "" } else { interpolated(contents) }
   expect_only(expected, "{"$".repeat(dollars)}{quotes}\n{inside}\n{quotes}", :csharp)
+}
+
+test "no C++ raw string has a name in it, or hides one" (contents: List<Content>) {
+  for prefix in "R LR uR UR u8R".words() {
+    for delimiter in ["", "json", "~*~", "sixteen_letters_"] {
+      inside = written(contents, [`) ")other"`, `\`, "\n"], ("(", "){delimiter} "), none)
+      expect_only("", "{prefix}\"{delimiter}({inside}){delimiter}\"", :c)
+    }
+  }
+}
+
+test "no C character constant or line comment has a name in it, or hides one" (
+  contents: List<Content>,
+) {
+  inside = written(contents, [`"`, `\\ `, each("\\\n", "\\\r\n")], (`{`, `}`), none)
+  expect_only("", "{each("", "L")}'x{inside.replace("'", `\'`)}'", :c)
+  expect_only("", "//{inside}\n", :c)
 }
