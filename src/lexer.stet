@@ -6,6 +6,9 @@ import ./syntax { Interpolation, Language, Span, Stops, Syntax, ascii_in_name }
 
 const blanks = ascii_set(" \t\r\n")
 
+const in_delimiter =
+  ascii_set_where(byte => byte is '!'..='~' and byte is not '(' | ')' | '\\' | '"')
+
 // The ASCII bytes that can open a span, follow its prefix or escape its opening.
 type Triggers = [u8; 6]
 
@@ -87,7 +90,9 @@ pub simd fn mark_gaps(source: Str, language: Language, edit edges: [u8]) {
     (kind, next) = pieces.kind_at(source, start)
     if kind is :other {
       if not lexer.skip_punctuation() { lexer.at = next }
-    } else if not lexer.skip_word(pieces.name_end(source, next)) and kind is not :digit {
+    } else if kind is :digit {
+      lexer.skip_number(source)
+    } else if not lexer.skip_word(pieces.name_end(source, next)) {
       continue
     }
 
@@ -110,6 +115,18 @@ inline fn Lexer.skip_word(edit self, end: Size) -> Bool {
   if @source.get(end) is '"' | '\'' | '#' and @skip_span(@syntax.prefixed_spans) { return true }
   @at = end
   false
+}
+
+// `text` is the source.
+inline fn Lexer.skip_number(edit self, text: Str) {
+  @at = pieces.name_end(text, @at)
+  while @is_inside_number() { @at = pieces.name_end(text, @at + 1) }
+}
+
+// Returns true if the number that has come this far goes on after the punctuation here.
+inline fn Lexer.is_inside_number(self) -> Bool {
+  next = @source.get(@at + 1) else return false
+  @source[@at] == '\'' and @syntax.has_digit_separator and ascii_in_name.has(next)
 }
 
 // Returns false if the character here starts nothing longer.
@@ -177,6 +194,9 @@ inline fn Lexer.opens(self, span: Span) -> Bool {
       char == '\\' or @source[inside + size..].starts_with(span.close)
     }
     :pattern => patterns.can_follow(@code_so_far(), @language)
+    :many_lines if span.escapes is :delimiter => {
+      @source.get(inside + tag_of(span, @source[inside..]).size) == '('
+    }
     :one_line | :many_lines | :nesting => true
   }
 }
@@ -185,7 +205,21 @@ inline fn Lexer.opens(self, span: Span) -> Bool {
 inline fn tag_of(span: Span, inside: [u8]) -> [u8] {
   from inside
 
-  inside[..if span.escapes is :more_quotes { inside.skip(0, `"`) } else { 0 }]
+  size = match span.escapes {
+    :more_quotes => inside.skip(0, `"`)
+    :delimiter => inside.skip(0, in_delimiter)
+    :no_escapes | :backslash | :doubling => 0
+  }
+
+  inside[..size]
+}
+
+// Returns how many of these bytes close the span, if they start with its close.
+inline fn closing_size(rest: [u8], span: Span, tag: [u8]) -> Size? {
+  if not (begins(rest, span.close) and begins(rest[span.close.size..], tag)) { return none }
+  size = span.close.size + tag.size
+  if span.escapes is not :delimiter { return size }
+  if rest.get(size) == '"' { size + 1 } else { none }
 }
 
 // Moves past the end of the span, or into the next hole in it.
@@ -199,8 +233,8 @@ inline fn Lexer.skip_inside(edit self, span: read Span, tag: [u8]) {
     rest = @source[@at..]
     if span.escapes is :doubling and rest.starts_with(`""`) {
       @at += 2
-    } else if begins(rest, span.close) and begins(rest[span.close.size..], tag) {
-      @at += span.close.size + tag.size
+    } else if closing_size(rest, span, tag) is some(size) {
+      @at += size
       depth -= 1
       if depth == 0 { return }
     } else if rest[0] == '\n' {

@@ -55,6 +55,8 @@ pub type Escapes =
   | doubling
   // It opens with more quotes than usual, and closes with as many.
   | more_quotes
+  // It has a word of its own at each end, as in R"sql(…)sql".
+  | delimiter
 
 // This byte isn't in any UTF-8 text, so it stands in for one that a search has no need of.
 pub const unused: u8 = 0xff
@@ -79,6 +81,8 @@ pub data Syntax {
   spans: List<Span>,
   // These open with a name that runs into a quote, as in r"…".
   prefixed_spans: List<Span> = [],
+  // Whether an apostrophe can come inside a number, as in 1'000, where it opens nothing.
+  has_digit_separator: Bool = false,
 }
 
 const syntaxes: List<Syntax> = Language.all.map(language => describe(language))
@@ -98,12 +102,15 @@ fn span(open: Str, close: Str, extent: Extent, escapes: Escapes) -> Span {
   Span { open, close, extent, escapes, stops }
 }
 
-fn raw(open: Str, close: Str, extent: Extent = :many_lines) -> Span {
-  span(open, close, extent, :no_escapes)
-}
+fn raw(open: Str, close: Str) -> Span { span(open, close, :many_lines, :no_escapes) }
 
-fn comment(open: Str, close: Str, extent: Extent = :many_lines) -> Span {
-  Span { ..raw(open, close, extent), is_comment: true }
+fn comment(
+  open: Str,
+  close: Str,
+  extent: Extent = :many_lines,
+  escapes: Escapes = :no_escapes,
+) -> Span {
+  Span { ..span(open, close, extent, escapes), is_comment: true }
 }
 
 fn quoted(quote: Str, extent: Extent, prefix: Str = "") -> Span {
@@ -123,7 +130,16 @@ fn describe(language: Language) -> Syntax {
   string = quoted(`"`, :one_line)
   text_block = quoted(`"""`, :many_lines)
   match language {
-    :c => Syntax { spans: [line_comment, block_comment, string, char], prefixed_spans: c_strings() }
+    :c => Syntax {
+      spans: [
+        comment("//", "\n", escapes: :backslash),
+        block_comment,
+        string,
+        quoted("'", :one_line),
+      ],
+      prefixed_spans: c_strings(),
+      has_digit_separator: true,
+    }
     :csharp => Syntax { spans: [line_comment, block_comment, char] + csharp_strings() }
     :go => Syntax { spans: [line_comment, block_comment, string, char, raw("`", "`")] }
     :java => Syntax { spans: [line_comment, block_comment, text_block, string, char] }
@@ -160,10 +176,11 @@ fn describe(language: Language) -> Syntax {
 }
 
 fn c_strings() -> List<Span> {
-  var spans: List<Span> = [raw(`R"(`, `)"`)]
+  var spans: List<Span> = [span(`R"`, ")", :many_lines, :delimiter)]
   for prefix in "L u U u8".words() {
     spans.push(quoted(`"`, :one_line, prefix))
-    spans.push(quoted("'", :one_char, prefix))
+    spans.push(quoted("'", :one_line, prefix))
+    spans.push(span("{prefix}R\"", ")", :many_lines, :delimiter))
   }
 
   spans

@@ -35,14 +35,38 @@ pub fn each_name(source: Str, language: Language, visit: fn(Str, Size)) {
       continue
     }
 
+    if kind is :digit {
+      lexer.at = number_end(source, start, lexer.syntax)
+      continue
+    }
+
     end = pieces.name_end(source, next)
     if source.get(end) is '"' | '\'' | '#' and lexer.skip_span(lexer.syntax.prefixed_spans) {
       continue
     }
 
-    if kind is not :digit { visit(source[start..end], start) }
+    visit(source[start..end], start)
     lexer.at = end
   }
+}
+
+fn number_end(source: Str, start: Size, rules: Syntax) -> Size {
+  var at = start
+  loop {
+    (kind, next) = pieces.kind_at(source, at)
+    after = source.get(next) else ' '
+    is_separator =
+      rules.has_digit_separator and source.get(at) == '\'' and syntax.ascii_in_name.has(after)
+    if kind is :other and not is_separator { return at }
+    at = next
+  }
+}
+
+// `inside` is what follows R".
+fn delimiter(inside: [u8]) -> Text? {
+  (before, some(_)) = inside.cut('(') else return none
+  if before.any(byte => byte is 0..=32 | 127..=255 | ')' | '\\' | '"') { return none }
+  before.utf8_lossy()
 }
 
 // Returns false if the character here starts nothing longer.
@@ -87,6 +111,11 @@ fn Lexer.skip_span(edit self, spans: [Span]) -> Bool {
   while span.escapes is :more_quotes and @source.get(@at) == '"' {
     close.push('"')
     @at += 1
+  }
+
+  if span.escapes is :delimiter and delimiter(@source[@at..]) is some(word) {
+    close = "){word}\""
+    @at += word.size + 1
   }
 
   if span.extent is :pattern { @skip_pattern() } else { @skip_inside(span, close) }
@@ -136,7 +165,8 @@ fn Lexer.opens(self, span: Span) -> Bool {
       char == '\\' or source[inside + size..].starts_with(span.close)
     }
     :pattern => is_value_due(@code[..at].trim_end_chars(blanks), @language)
-    :one_line | :many_lines | :nesting => true
+    :one_line | :many_lines | :nesting =>
+      span.escapes is not :delimiter or delimiter(source[inside..]) is not none
   }
 }
 
