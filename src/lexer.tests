@@ -99,6 +99,11 @@ test "the rarer literals and comments of C and C++" {
   expect names(`a(R"no no(", R"no"(b))`, :c) == "a R R b"
 }
 
+test "the letters after a number's point aren't a name" {
+  expect names("F = 1.f", :c) == "F"
+  expect names("J = 1.j + 1.e5", :python) == "J"
+}
+
 table Token | text: Str {
   word      | "a"
   prefix    | "r"
