@@ -342,3 +342,32 @@ test "no C character constant or line comment has a name in it, or hides one" (
   expect_only("", "{each("", "L")}'x{inside.replace("'", `\'`)}'", :c)
   expect_only("", "//{inside}\n", :c)
 }
+
+test "no number has a name in it" {
+  (language, suffixes) = each(
+    (Language.c, "f F L _km"),
+    (Language.go, "i"),
+    (Language.java, "f D"),
+    (Language.javascript, ""),
+    (Language.typescript, ""),
+    (Language.python, "j J"),
+  )
+
+  start = each("1", "10.", "1.5", ".5") + each("", "e5", "E5", "e-5", "E+5")
+  for suffix in suffixes.words().list() + [""] { expect_only("", start + suffix, language) }
+}
+
+test "no number in hexadecimal has a name in it" {
+  expect_only("", each("0xFF", "0x1.fp3", "0x1.p-3", "0xc.9Ap+1"), each(Language.c, :go, :java))
+  expect_only("", each("0xFF'FF", "0xa'b'c", "0x1.f'fp3"), :c)
+}
+
+test "no number hides the name of a method or a field" {
+  expect_only(
+    "to",
+    each("1..to", "1.5.to", "0xF1.to", "1e5.to"),
+    each(Language.javascript, :python),
+  )
+  expect_only("e", each("1.e()", "0..e", "().0.e"), each(Language.csharp, :rust, :stet))
+  expect_only("a1 e", "a1.e", each(Language.all))
+}
