@@ -25,11 +25,13 @@ fn triggers_in(language: Language) -> Triggers {
   triggers
 }
 
-// Returns where the next trigger or character outside ASCII is, or else the end of the source.
+// Returns where the next trigger, digit before a point or character outside ASCII is, or else the
+// end of the source.
 inline fn next_trigger(source: [u8], from: Size, triggers: Triggers) -> Size {
   [a, b, c, d, e, f] = triggers
-  search(source, from, (byte, _) => {
+  search(source, from, (byte, next) => {
     (byte >= 128)
+      | ((byte -% '0' < 10) & (next == '.'))
       | (byte == a)
       | (byte == b)
       | (byte == c)
@@ -126,7 +128,11 @@ inline fn Lexer.skip_number(edit self, text: Str) {
 // Returns true if the number that has come this far goes on after the punctuation here.
 inline fn Lexer.is_inside_number(self) -> Bool {
   next = @source.get(@at + 1) else return false
-  @source[@at] == '\'' and @syntax.has_digit_separator and ascii_in_name.has(next)
+  match @source[@at] {
+    '\'' => @syntax.has_digit_separator and ascii_in_name.has(next)
+    '.' => @source[@at - 1].is_digit() and syntax.can_start(@syntax.fraction, next)
+    else => false
+  }
 }
 
 // Returns false if the character here starts nothing longer.

@@ -83,6 +83,17 @@ pub data Syntax {
   prefixed_spans: List<Span> = [],
   // Whether an apostrophe can come inside a number, as in 1'000, where it opens nothing.
   has_digit_separator: Bool = false,
+  fraction: Fraction = :digits,
+}
+
+// Which letters are still part of a number straight after its point. Others start a name, as in
+// 1.max(n).
+pub type Fraction = digits | exponent_or_imaginary | any_letter
+
+pub table can_start(fraction: Fraction, byte: u8) -> Bool {
+  :exponent_or_imaginary | 'e' or 'E' or 'j' or 'J'      => true
+  :any_letter            | 'a'..='z' or 'A'..='Z' or '_' => true
+  _                      | _                             => false
 }
 
 const syntaxes: List<Syntax> = Language.all.map(language => describe(language))
@@ -139,10 +150,17 @@ fn describe(language: Language) -> Syntax {
       ],
       prefixed_spans: c_strings(),
       has_digit_separator: true,
+      fraction: :any_letter,
     }
     :csharp => Syntax { spans: [line_comment, block_comment, char] + csharp_strings() }
-    :go => Syntax { spans: [line_comment, block_comment, string, char, raw("`", "`")] }
-    :java => Syntax { spans: [line_comment, block_comment, text_block, string, char] }
+    :go => Syntax {
+      spans: [line_comment, block_comment, string, char, raw("`", "`")],
+      fraction: :any_letter,
+    }
+    :java => Syntax {
+      spans: [line_comment, block_comment, text_block, string, char],
+      fraction: :any_letter,
+    }
     :javascript | :typescript => Syntax {
       spans: [
         comment("#!", "\n"),
@@ -153,10 +171,12 @@ fn describe(language: Language) -> Syntax {
         quoted("'", :one_line),
         quoted("`", :many_lines).interpolating(:dollar_braces),
       ],
+      fraction: :exponent_or_imaginary,
     }
     :python => Syntax {
       spans: python_strings("") + [comment("#", "\n")],
       prefixed_spans: python_prefixes.words().list().flat_map(prefix => python_strings(prefix)),
+      fraction: :exponent_or_imaginary,
     }
     :rust => Syntax {
       spans: [line_comment, comment("/*", "*/", :nesting), quoted(`"`, :many_lines), char],

@@ -57,7 +57,10 @@ fn number_end(source: Str, start: Size, rules: Syntax) -> Size {
     after = source.get(next) else ' '
     is_separator =
       rules.has_digit_separator and source.get(at) == '\'' and syntax.ascii_in_name.has(after)
-    if kind is :other and not is_separator { return at }
+    is_point = source.get(at) == '.'
+      and source[at - 1].is_digit()
+      and syntax.can_start(rules.fraction, after)
+    if kind is :other and not (is_separator or is_point) { return at }
     at = next
   }
 }
