@@ -104,6 +104,11 @@ test "the letters after a number's point aren't a name" {
   expect names("J = 1.j + 1.e5", :python) == "J"
 }
 
+test "Python's template strings and named characters" {
+  expect names(`t"no {user_name} {userName}"`, :python) == "user_name userName"
+  expect names(`f"{sign}\N{DEGREE SIGN}"`, :python) == "sign"
+}
+
 table Token | text: Str {
   word      | "a"
   prefix    | "r"
