@@ -376,3 +376,22 @@ test "no number hides the name of a method or a field" {
   expect_only("e", each("1.e()", "0..e", "().0.e"), each(Language.csharp, :rust, :stet))
   expect_only("a1 e", "a1.e", each(Language.all))
 }
+
+test "a Python string has just the names that are interpolated" (contents: List<Content>) {
+  for prefix in "u R b Br rB f F fr Rf t T tR rt".words().list() + [""] {
+    letters = prefix.lower_ascii()
+    has_code = letters.has('f') or letters.has('t')
+    backslash = if letters.has('r') { `\N` } else { `\N{EM DASH}\\N` }
+    ways: [Str; 3] = [`\"`, backslash, "\\\n"]
+    inside = if has_code {
+      written(contents, ways, (`{{`, `}}`), (`{`, `}`))
+    } else {
+      written(contents, ways, (`{`, `}`), none)
+    }
+
+    for quote in [`"`, `"""`, "'", "'''"] {
+      literal = "{prefix}{quote}{inside.replace("'", `\'`)}{quote}"
+      expect_only(if has_code { interpolated(contents) } else { "" }, literal, :python)
+    }
+  }
+}
