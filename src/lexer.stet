@@ -214,7 +214,7 @@ inline fn tag_of(span: Span, inside: [u8]) -> [u8] {
   size = match span.escapes {
     :more_quotes => inside.skip(0, `"`)
     :delimiter => inside.skip(0, in_delimiter)
-    :no_escapes | :backslash | :doubling => 0
+    :no_escapes | :backslash | :named_characters | :doubling => 0
   }
 
   inside[..size]
@@ -281,5 +281,6 @@ inline fn begins(source: [u8], start: [u8]) -> Bool {
 
 fn escape_size(escape: [u8], span: Span) -> Size {
   if escape.starts_with("\\\r\n") { return 3 }
+  if span.escapes is :named_characters and escape.starts_with(`\N{`) { return 3 }
   if span.interpolation is :formatted and escape.starts_with("\\\{") { 1 } else { 2 }
 }

@@ -51,6 +51,8 @@ pub table Interpolation | open: Str | has_format: Bool {
 pub type Escapes =
   | no_escapes
   | backslash
+  // The same, and the brace in \N{EM DASH} opens no code.
+  | named_characters
   // Its close is written twice.
   | doubling
   // It opens with more quotes than usual, and closes with as many.
@@ -105,7 +107,7 @@ fn span(open: Str, close: Str, extent: Extent, escapes: Escapes) -> Span {
     close: close[0],
     then: close.get(1) else 0xff,
     ignored: if close.size > 1 { 0 } else { 0xff },
-    escape: if escapes is :backslash { '\\' } else { unused },
+    escape: if escapes is :backslash | :named_characters { '\\' } else { unused },
     line_end: if extent is :one_char | :one_line { '\n' } else { unused },
     opening: if extent is :nesting { open[0] } else { unused },
   }
@@ -220,7 +222,8 @@ fn csharp_strings() -> List<Span> {
   ]
 }
 
-const python_prefixes = "r R b B u U f F rb br rf fr Rb bR RB BR rB Br Rf fR RF FR rF Fr"
+const python_prefixes =
+  "r R b B u U f F t T rb br Rb bR RB BR rB Br rf fr Rf fR RF FR rF Fr rt tr Rt tR RT TR rT Tr"
 
 // Even in a raw string, a backslash keeps the quote after it from ending the string.
 fn python_strings(prefix: Str) -> List<Span> {
@@ -231,11 +234,10 @@ fn python_strings(prefix: Str) -> List<Span> {
     quoted("'", :one_line, prefix),
   ]
 
-  if prefix.lower_ascii().has('f') {
-    spans.map(span => span.interpolating(:formatted))
-  } else {
-    spans
-  }
+  letters = prefix.lower_ascii()
+  if not (letters.has('f') or letters.has('t')) { return spans }
+  escapes: Escapes = if letters.has('r') { :backslash } else { :named_characters }
+  spans.map(span => Span { ..span.interpolating(:formatted), escapes })
 }
 
 fn rust_strings() -> List<Span> {

@@ -188,7 +188,7 @@ fn Lexer.skip_inside(edit self, span: read Span, close: Str) {
       if depth == 0 { return }
     } else if rest[0] == '\n' and span.extent is :one_char | :one_line {
       return
-    } else if rest[0] == '\\' and span.escapes is :backslash {
+    } else if rest[0] == '\\' and span.escapes is :backslash | :named_characters {
       @at += escape_size(rest, span)
     } else if span.interpolation is :formatted and rest.starts_with("\{\{") {
       @at += 2
@@ -213,5 +213,6 @@ fn Lexer.skip_inside(edit self, span: read Span, close: Str) {
 
 fn escape_size(escape: [u8], span: Span) -> Size {
   if escape.starts_with("\\\r\n") { return 3 }
+  if span.escapes is :named_characters and escape.starts_with(`\N{`) { return 3 }
   if span.interpolation is :formatted and escape.starts_with("\\\{") { 1 } else { 2 }
 }
