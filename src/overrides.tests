@@ -30,6 +30,10 @@ test "the obvious override isn't proposed if another name sounds like that" {
   expect proposed(["size", "Size", "cap_size"]) == ["name Size = capital size"]
 }
 
+test "no override is proposed for names that the order of their markers tells apart" {
+  expect proposed(["_", "__", "_m", "_m_", "mM_", "mM__"], "word m =").size == 2
+}
+
 test "by the model, all the overrides end every clash, and no choice of them makes one" (
   generated: List<model.Name>,
   chosen: List<model.Rule>,
