@@ -1,3 +1,4 @@
+import random
 import ./model
 import ./spellings { Spellings }
 
@@ -66,4 +67,21 @@ test "overrides for names in any script read back" (parts: List<Char>) {
   }
 
   expect proposed([name, "{name}_"]).size == 1
+}
+
+// Few sets of names have overrides that overlap, so each run tries several.
+test "by the model, each override for a piece saves at least two for names" (seed: u64) {
+  var rng = random.new(seed)
+  parts = ["_", "Ab", "CD", "2"]
+  for _ in 0..20 {
+    names =
+      List.filled_by(8, _ => "x" + List.filled_by(rng.below(4), _ => parts[rng.below(4)]).join(""))
+    source = ["word ab =\nword cd =\nword 2 =\n", "word ab =\n", ""][rng.below(3)]
+    lines = proposed(names.map(name => name[..]), source)
+    expect model.clashes(names, source + lines.join("\n")) == []
+    for line in lines {
+      left = model.clashes(names, source + lines.filter(other => other != line).join("\n"))
+      expect left.sum(clash => clash.size - 1) >= if line.starts_with("exact") { 2 } else { 1 }
+    }
+  }
 }
