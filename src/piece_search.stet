@@ -49,10 +49,14 @@ pub fn choose(names: NameList, found: [Clash], rules: Rules) -> Choice {
     if search.override_count() == before { break }
   }
 
+  // Signatures ignore the order of the markers between two words. That can only vary if a rule
+  // silences a marked piece, and then it may tell spellings apart in another piece's place.
+  if search.chosen().any(piece => piece != "_" and speech.word_count(Name.of(piece), rules) == 0) {
+    while search.drop_by_sound(names, found, rules) {}
+  }
+
   Choice {
-    pieces: search.candidates
-      .filter(each => each.is_chosen)
-      .map(each => search.pieces.text_at(each.piece)),
+    pieces: search.chosen(),
     unsettled: List<Size>
       .filled_by(found.size, clash => clash)
       .filter(clash => not search.signatures.is_settled(clash)),
@@ -138,6 +142,10 @@ inline fn amount_of(marks: Marks, words_before: Size) -> u64 {
     +% splitmix.mix(u64(place + Int(Mark.respelled))) *% u64(marks.then_respelled)
 }
 
+fn Search.chosen(self) -> List<Text> {
+  @candidates.filter(each => each.is_chosen).map(each => @pieces.text_at(each.piece))
+}
+
 fn Search.override_count(self) -> Int {
   @candidates.count(each => each.is_chosen) + @signatures.spelling_count() - @signatures.sound_count
 }
@@ -173,6 +181,53 @@ fn Search.drop_costing(edit self, sounds: Int) -> Bool {
   }
 
   has_dropped
+}
+
+// Like `drop_costing(1)`, but it counts the real sounds, which is slower.
+fn Search.drop_by_sound(edit self, names: NameList, found: [Clash], rules: Rules) -> Bool {
+  var marked = Set.of(@chosen())
+  before = marked.size
+  for index in reverse 0..@candidates.size {
+    candidate = @candidates[index]
+    if not candidate.is_chosen { continue }
+    piece = @pieces.text_at(candidate.piece)
+    var cost = 0
+    for clash in @signatures.clashes_of(@effects[candidate.first_effect..candidate.end_effect]) {
+      cost += sound_count(names, found[clash], rules, each => marked.has(each))
+        - sound_count(names, found[clash], rules, each => marked.has(each) and each != piece)
+      if cost > 1 { break }
+    }
+
+    if cost <= 1 {
+      _ = marked.swap_remove(piece)
+      @toggle(index)
+    }
+  }
+
+  marked.size < before
+}
+
+// A clash's spellings all have the same words, so they differ just if their markers do.
+fn sound_count(names: NameList, clash: Clash, rules: Rules, is_marked: fn(Str) -> Bool) -> Size {
+  var sounds = Set<List<(Size, Mark)>>()
+  for position in clash {
+    var placed = List<(Size, Mark)>(), words_before: Size = 0
+    if rules.for_name(names.at(position)) is none {
+      for piece in pieces.split(names.at(position)) {
+        own = traits_of(piece, rules)
+        if is_marked(piece.text()) {
+          placed.push((words_before, own.marks.first))
+          if own.marks.then_respelled { placed.push((words_before, :respelled)) }
+        }
+
+        words_before += own.word_count
+      }
+    }
+
+    sounds.add(placed)
+  }
+
+  sounds.size
 }
 
 // Returns how many more different sounds there would be if the candidate were toggled.

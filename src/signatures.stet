@@ -76,6 +76,13 @@ pub simd fn Signatures.gain(
   gain
 }
 
+// Returns the clashes that these effects, which are in the order of their spellings, are in.
+pub fn Signatures.clashes_of(self, effects: [Effect]) -> List<u32> {
+  var clashes = effects.map(effect => @clash_of[effect.spelling])
+  clashes.dedup()
+  clashes
+}
+
 // Returns true if all of the clash's spellings sound different.
 pub fn Signatures.is_settled(self, clash: Size) -> Bool {
   own = @values[@bounds[clash]..@bounds[clash + 1]]

@@ -104,7 +104,23 @@ fn Speaker.choose_pieces(self, found: [List<Text>]) -> List<Text> {
     if chosen.size - @sound_count(found, chosen) == before { break }
   }
 
-  candidates.filter(piece => chosen.has(piece))
+  loop {
+    before = chosen.size
+    for piece in reverse candidates {
+      if not chosen.has(piece) { continue }
+      rest = chosen.difference(Set.of([piece]))
+      if @spoken_count(found, chosen) - @spoken_count(found, rest) <= 1 { chosen = rest }
+    }
+
+    if chosen.size == before { return candidates.filter(piece => chosen.has(piece)) }
+  }
+}
+
+// Unlike `sound_count`, this hears the order of the markers.
+fn Speaker.spoken_count(self, found: [List<Text>], chosen: Set<Text>) -> Int {
+  said =
+    found.flatten().map(name => @rules.for_name(name) else @speak(name, piece => chosen.has(piece)))
+  Set.of(said).size
 }
 
 fn Speaker.add_useful(self, found: [List<Text>], candidates: [Text], edit chosen: Set<Text>) {
