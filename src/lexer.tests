@@ -395,3 +395,15 @@ test "a Python string has just the names that are interpolated" (contents: List<
     }
   }
 }
+
+test "a slash in the text of JSX hides no name" {
+  (text, close) =
+    (each("50% /", "+/-", "Sign in /", "Path: /"), each("</p>", "</>", "</A.B1>", "\n</p>"))
+  source = "<p>{text} \{a}{close}; b"
+  expect names(source, :javascript) == words_in(source)
+  expect_plain_names(source, :javascript)
+}
+
+test "a regular expression can look like a closing tag" {
+  expect_only("", each("/</", "/</g", "/[</>]/", `/<\/p>/`), :javascript)
+}
