@@ -199,7 +199,8 @@ inline fn Lexer.opens(self, span: Span) -> Bool {
       (char, size) = @source.decode_char(inside) else return false
       char == '\\' or @source[inside + size..].starts_with(span.close)
     }
-    :pattern => patterns.can_follow(@code_so_far(), @language)
+    :pattern =>
+      patterns.can_follow(@code_so_far(), @language) and patterns.can_close(@source[inside..])
     :many_lines if span.escapes is :delimiter => {
       @source.get(inside + tag_of(span, @source[inside..]).size) == '('
     }

@@ -11,7 +11,8 @@ const operator_words: List<Text> =
 // mustn't end with a space or a comment. After `)` or `}` it would take a parser to tell, and a
 // pattern is the less likely.
 pub fn can_follow(code: [u8], language: Language) -> Bool {
-  // TypeScript's ! can also come straight after a value, which is then still a value.
+  // TypeScript's ! can also come straight after a value, which is then still a value. After a
+  // space, it means "not".
   bare = if language is :typescript { code.trim_end_chars("!") } else { code }
   last = bare.last() else return true
   if bare.ends_with("++") or bare.ends_with("--") { return false }
@@ -26,6 +27,18 @@ fn ends_with_operator_word(code: [u8]) -> Bool {
   before = code.trim_end_chars(ascii_in_name)
   is_name = before.last() is '.' | '#' | '$' | 128..=255 and not before.ends_with("...")
   not is_name and operator_words.any(word => word.bytes == code[before.size..])
+}
+
+const slash_bracket_or_newline = ascii_set("/[\n")
+const in_tag_name = ascii_set_where(byte => ascii_in_name.has(byte) or byte is '.' | '-')
+
+// A slash in the text of JSX can seem to be where a value is due. But then its line or its element
+// usually ends before another slash. `inside` is all that follows it.
+pub fn can_close(inside: [u8]) -> Bool {
+  at = inside.find_in(slash_bracket_or_newline) else return false
+  is_closing_tag =
+    inside[..at + 1].ends_with("</") and inside.get(inside.skip(at + 1, in_tag_name)) == '>'
+  inside[at] != '\n' and not is_closing_tag
 }
 
 const flags = ascii_set_where(byte => byte is 'a'..='z')

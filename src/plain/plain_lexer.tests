@@ -158,6 +158,15 @@ fn is_value_due(code: [u8], language: Language) -> Bool {
   "( [ \{ , ; = : ? & | + - * % ^ ~ ! => ...".words().any(sign => code.ends_with(sign))
 }
 
+fn is_jsx_text(inside: [u8]) -> Bool {
+  (before, after) = inside.cut('\n').0.cut('/')
+  if before.has('[') { return false }
+  (tag, rest) = (after else return true).cut('>')
+  before.ends_with("<")
+    and rest is not none
+    and tag.all(byte => syntax.ascii_in_name.has(byte) or ".-".has(byte))
+}
+
 fn Lexer.opens(self, span: Span) -> Bool {
   (source, at) = (@source, @at)
   if not source[at..].starts_with(span.open) { return false }
@@ -168,6 +177,7 @@ fn Lexer.opens(self, span: Span) -> Bool {
       char == '\\' or source[inside + size..].starts_with(span.close)
     }
     :pattern => is_value_due(@code[..at].trim_end_chars(blanks), @language)
+      and not is_jsx_text(source[inside..])
     :one_line | :many_lines | :nesting =>
       span.escapes is not :delimiter or delimiter(source[inside..]) is not none
   }
