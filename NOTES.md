@@ -1,13 +1,8 @@
 # Notes
 
 ## Open questions
-- **Do `filename` and `file_name` sound the same?** The spec says that such names "may", and that names are grouped only when their full spoken forms match. One is a single word and the other is two, as with `nowhere` and `now_here`, so they're kept apart. A user who hears no difference can add the rule `word filename = file name`.
-- **Which screen reader?** The spec names none. With no rules, underscores are silent, capitals aren't announced, and a name is broken into words at underscores, at capitals and around digits.
-- **What is "nearest"?** It's taken to be the distance between two spellings of one sound: in lines within a file, and in steps between folders across files.
 - **Is JavaScript worth a parser?** Without one, text in JSX is read as code, and so is a regular expression straight after `)`, `}`, `<`, `>` or `of`. Their words count as names. A quote in one hides the rest of its line, and a backtick or `/*` can hide the rest of the file, with no warning.
 - **Should a folder's files in other languages be mentioned?** Kotlin or Ruby beside the Java is passed over silently, so "no clashes" may cover less than it seems to.
-- **Should a clash be listed for each file that has it?** It's listed once, where it's nearest, so renaming there can uncover it elsewhere.
-- **Should `$` count, and should accents be normalized?** `user$` is taken for `user`, and `é` differs from `e` with a separate accent. Neither pair is reported.
 - **Are the words in `#include <a/b.h>`, `#error` and `#region` names?** They count as names now.
 
 ## Rules that always hold
@@ -20,9 +15,12 @@
 7. My files are only read, and never changed.
 
 ## Other rules that a user would notice
+- `filename` and `file_name` stay apart, unless I add the rule `word filename = file name`. The default speech is the one in README.md, and no particular screen reader's.
+- "Nearest" is the distance between two spellings of one sound: in lines within a file, and in steps between folders across files.
+- A clash is listed once, where it's nearest, so renaming there can uncover it elsewhere.
 - A clash has all the spellings of one sound, and is ranked by its nearest two. The other spellings are listed where they first appear. Equally near clashes are in the order of their files and lines.
 - Each name is described in words, as in "user, cap name". A piece that has a rule is spelled out letter by letter.
-- Keywords count as names, and scopes are ignored. `$` and `-` are no part of a name. A word that starts with a digit is a number, and so is all of `1.f` or `0xFF'FF` in a language that has them.
+- Keywords count as names, and scopes are ignored. `$` and `-` are no part of a name, so `user$` is taken for `user`. A word that starts with a digit is a number, and so is all of `1.f` or `0xFF'FF` in a language that has them.
 - Letters and digits of any script count. Text isn't normalized, so an accented letter differs from a letter followed by a separate accent.
 - Code that's interpolated into a string is scanned, but Rust's format strings aren't. Besides the JavaScript above, a few rare forms are misread: Rust's `r#type` adds the name `r`, and `0xa.bp3` the name `bp3`. Raw strings are understood with up to six `#` in Rust, and three `$` in C#.
 - A line ends with LF or CR LF. A CR alone doesn't end a line or its comment.
