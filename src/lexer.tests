@@ -1,23 +1,5 @@
-import ./name_map { NameMap, Offset, most_in_stretch, stretch_size }
-import ./plain/plain_lexer
-
-// Calls `visit` with each name and the offset where it starts.
-fn each_name(source: Str, language: Language, visit: fn(Str, Size)) {
-  var map = NameMap.new()
-  map.draw(source, language)
-  var starts = List<Offset>.filled(most_in_stretch, 0)
-  for first in 0..source.size by stretch_size {
-    stretch = map.stretch(source.bytes, first)
-    count = stretch.list_starts(edit starts)
-    for start in starts[..count] { visit(stretch.name(start).text(), first + start) }
-  }
-}
-
-fn names(source: Str, language: Language) -> Text {
-  var found = List<Text>()
-  each_name(source, language, (name, _) => found.push(name))
-  found.join(" ")
-}
+import ./name_checks { Spacer, each_name, expect_only, expect_plain_names, names, words_in }
+import ./name_map { stretch_size }
 
 test "a file's extension gives its language" {
   expect Language.of_file("src/a.test.TS") is :typescript
@@ -158,13 +140,6 @@ test "any text gives names that are where they're said to be, in order" (
   })
 }
 
-fn expect_plain_names(source: Str, language: Language) {
-  var found = List<(Text, Size)>(), expected = List<(Text, Size)>()
-  each_name(source, language, (name, at) => found.push((name, at)))
-  plain_lexer.each_name(source, language, (name, at) => expected.push((name, at)))
-  expect found == expected
-}
-
 test "it finds the plain lexer's names in any text" (parts: [List<Token>; 4]) {
   source = parts.flat_map(tokens => tokens.map(token => token.text)).join("")
   for language in Language.all { expect_plain_names(source, language) }
@@ -196,15 +171,6 @@ test "a name can cross from one stretch to the next, near the end of a file or f
 
 // The plain lexer shares this one's idea of each language, and so its mistakes. The tests from here
 // on write valid code by the language's own grammar, and know which names they put in it.
-
-// `inside` has the names in `code`, with spaces between them.
-fn expect_only(inside: Str, code: Str, language: Language) {
-  for padding in [0, 64] {
-    source = "before({code}, after);\nbelow{" ".repeat(padding)}"
-    expect names(source, language) == "before {inside} after below".words().list().join(" ")
-    expect_plain_names(source, language)
-  }
-}
 
 // Text that means something in code, and nothing in most strings.
 table Lure   | text: Str {
@@ -244,18 +210,6 @@ test "no regular expression has a name in it, or hides one" (
 
   expect_only("", "/^{texts.join("")}/{if has_flags { "gi" } else { "" }}", :javascript)
 }
-
-// What can come between two tokens.
-table Spacer | text: Str {
-  space      | " "
-  newline    | "\r\n"
-  question   | " // no?\n"
-  keyword    | " // return\n"
-  remark     | " // no\n"
-  block      | " /* no */"
-}
-
-fn words_in(code: Str) -> Text { names(code, :unknown) }
 
 const operator_words = "return typeof case in instanceof new delete void throw else do yield await"
 
