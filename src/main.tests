@@ -163,3 +163,26 @@ test "the report is the plain version's, for real code" with scenarios {
     each("", "word raw = quoted\nword of =\nexact Span = open\nname text = name"),
   )
 }
+
+test "a regular expression after a condition hides no clash" with scenarios {
+  source = """
+    if (ok(s)) /`Ok/.test(s);
+    let n = ok(s) / user_name / 2;
+    let userName;
+
+    """
+  stdout = """
+    Found 1 clash among 8 names in 1 file.
+
+    Clash 1: 2 names sound like "user name", 1 line apart in a.js.
+    user_name, on line 2, is written: user, underscore, name.
+    userName, on line 3, is written: user, cap name.
+
+    1 override would make every name sound different. Add it to the end of your rules:
+    name userName = user cap name
+
+    """
+  with_files([("a.js", source)], () => {
+    expect run_command("a.js") == CommandResult { exit_code: 1, stdout }
+  })
+}
