@@ -239,6 +239,38 @@ test "a slash where a value is due opens a regular expression" (spacers: List<Sp
   expect names("if(a)!{space}/no`/.b", :javascript) == "if a b"
 }
 
+// Parentheses that don't close a statement's head, and other things that one can hold.
+table InHead | text: Str                              | names: Str {
+  call       | "f(g(a), [b])"                         | "f g a b"
+  division   | "(a) / b / c"                          | "a b c"
+  string     | `")" + '('`                            | ""
+  template   | "`)$\{(a) / b / c}(`"                  | "a b c"
+  pattern    | `/\)[(]/`                              | ""
+  comment    | "/* ) */ a // if (\n"                  | "a"
+  statement  | "(() => \{ if (a) /no`\\)/.test(b) })" | "if a test b"
+}
+
+test "a slash after a parenthesis opens a regular expression just if that closes a head" (
+  parts: List<InHead>,
+  spacers: List<Spacer>,
+) {
+  space = spacers.map(spacer => spacer.text).join("")
+  inside = parts.map(part => "{part.text}, ").join("") + "0"
+  expected = parts.map(part => part.names).join(" ")
+  language = Language.of_file(each("a.js", "a.ts", "a.tsx"))
+  for lead in ["if", "else if", "a;while", "do \{} while", "for", "a$\nif", "\u{feff}if"] {
+    expect names("{lead}{space}({inside}){space}/no`/.b\nc", language)
+      == words_in("{lead} {expected} b c")
+  }
+
+  expect names("for {space}await{space}(a of {inside}){space}/no`/.b\nc", language)
+    == words_in("for await a of {expected} b c")
+  for lead in "= f elif if_ if$ $if éif a.if a?.while a.#if await if(a) for(;;)f".words() {
+    expect names("{lead.replace(".", ".{space}")}{space}({inside}){space}/ b / c", language)
+      == words_in("{lead} {expected} b c")
+  }
+}
+
 // What a string can hold. Each language has its own way to write these.
 type Content = plain(Lure) | quote | backslash | newline | comment | brace | code | braced_code
 
