@@ -1,7 +1,7 @@
 # Notes
 
 ## Open questions
-- **Is JavaScript worth a parser?** Without one, text in JSX is read as code, and so is a regular expression straight after `)`, `}`, `<`, `>` or `of`. Their words count as names. A quote in one hides the rest of its line, and a backtick or `/*` can hide the rest of the file, with no warning.
+- **Is JavaScript worth a parser?** Without one, text in JSX is read as code, and so is a regular expression straight after `}`, `<`, `>` or `of`. Their words count as names. A quote in one hides the rest of its line, and a backtick or `/*` can hide the rest of the file, with no warning.
 - **Should a folder's files in other languages be mentioned?** Kotlin or Ruby beside the Java is passed over silently, so "no clashes" may cover less than it seems to.
 - **Are the words in `#include <a/b.h>`, `#error` and `#region` names?** They count as names now.
 

@@ -2,9 +2,7 @@
 import masks
 import ./patterns
 import ./pieces
-import ./syntax { Interpolation, Language, Span, Stops, Syntax, ascii_in_name }
-
-const blanks = ascii_set(" \t\r\n")
+import ./syntax { Interpolation, Language, Span, Stops, Syntax, ascii_in_name, blanks }
 
 const in_delimiter =
   ascii_set_where(byte => byte is '!'..='~' and byte is not '(' | ')' | '\\' | '"')
@@ -25,20 +23,32 @@ fn triggers_in(language: Language) -> Triggers {
   triggers
 }
 
-// Returns where the next trigger, digit before a point or character outside ASCII is, or else the
-// end of the source.
-inline fn next_trigger(source: [u8], from: Size, triggers: Triggers) -> Size {
+// Returns true for a trigger, a digit before a point or a character outside ASCII.
+inline fn needs_look(byte: u8, next: u8, triggers: Triggers) -> Bool {
   [a, b, c, d, e, f] = triggers
-  search(source, from, (byte, next) => {
-    (byte >= 128)
-      | ((byte -% '0' < 10) & (next == '.'))
-      | (byte == a)
-      | (byte == b)
-      | (byte == c)
-      | (byte == d)
-      | (byte == e)
-      | (byte == f)
-  })
+  (byte >= 128)
+    | ((byte -% '0' < 10) & (next == '.'))
+    | (byte == a)
+    | (byte == b)
+    | (byte == c)
+    | (byte == d)
+    | (byte == e)
+    | (byte == f)
+}
+
+inline fn may_start_head(byte: u8, next: u8) -> Bool {
+  ((byte == 'i') & (next == 'f'))
+    | ((byte == 'w') & (next == 'h'))
+    | ((byte == 'f') & (next == 'o'))
+}
+
+// Returns true for a bracket, or for what can start the format at the end of a hole.
+inline fn may_end_frame(byte: u8) -> Bool {
+  ((byte | 1) == ')')
+    | ((byte | 0x20) == '{')
+    | ((byte | 0x20) == '}')
+    | (byte == ':')
+    | (byte == '!')
 }
 
 inline fn next_stop(source: [u8], from: Size, stops: Stops) -> Size {
@@ -64,15 +74,25 @@ inline fn search(source: [u8], from: Size, is_wanted: fn(u8, u8) -> Bool) -> Siz
   at
 }
 
-// Code inside a string. `depth` counts the brackets that are open in it. `tag` is the string's.
-type Hole { string: read Span, tag: [u8], style: Interpolation, depth: Int = 0 }
+// Code inside a string. `tag` is the string's.
+type Hole { string: read Span, tag: [u8], style: Interpolation }
+
+type Context =
+  | hole(Hole)
+  // From JavaScript's `if`, `while` or `for` to the parenthesis that closes its head.
+  | head
+
+// Code whose end is found by counting brackets. `depth` counts those that are open in it.
+type Frame { context: Context, depth: Size = 0 }
 
 type Lexer {
   source: [u8],
   language: Language,
   syntax: read Syntax,
   at: Size = 0,
-  holes: List<Hole> = [],
+  frames: List<Frame> = [],
+  // Where the latest head ends.
+  head_end: Size? = none,
   // Where the latest comment ends, and where the last code before it does.
   comment_end: Size = 0,
   code_end: Size = 0,
@@ -85,8 +105,7 @@ pub simd fn mark_gaps(source: Str, language: Language, edit edges: [u8]) {
   var lexer = Lexer { source: source.bytes, language, syntax: syntax.of(language) }
   triggers = triggers_by_language[Int(language)]
   loop {
-    // In a hole every byte matters, since its brackets have to be counted.
-    if lexer.holes.is_empty() { lexer.skip_ordinary(triggers) }
+    lexer.skip_ordinary(triggers)
     start = lexer.at
     if start == source.size { return }
     (kind, next) = pieces.kind_at(source, start)
@@ -105,9 +124,22 @@ pub simd fn mark_gaps(source: Str, language: Language, edit edges: [u8]) {
 
 inline fn flip(edit bits: [u8], at: Size) { bits[at >> 3] ^= u8(1) << (at & 7) }
 
-// Moves to the next trigger, or to the start of a word that runs into it.
+// Moves to the next place that needs a closer look, or to the start of a word that runs into it.
 inline fn Lexer.skip_ordinary(edit self, triggers: Triggers) {
-  var at = next_trigger(@source, @at, triggers)
+  var at = if not @frames.is_empty() {
+    search(@source, @at, (byte, next) => {
+      needs_look(byte, next, triggers) | may_start_head(byte, next) | may_end_frame(byte)
+    })
+  } else if @syntax.has_heads {
+    search(
+      @source,
+      @at,
+      (byte, next) => needs_look(byte, next, triggers) | may_start_head(byte, next),
+    )
+  } else {
+    search(@source, @at, (byte, next) => needs_look(byte, next, triggers))
+  }
+
   while at > @at and ascii_in_name.has(@source[at - 1]) { at -= 1 }
   @at = at
 }
@@ -115,8 +147,16 @@ inline fn Lexer.skip_ordinary(edit self, triggers: Triggers) {
 // Moves past the word that ends at `end`. Returns true if it was the prefix of a span.
 inline fn Lexer.skip_word(edit self, end: Size) -> Bool {
   if @source.get(end) is '"' | '\'' | '#' and @skip_span(@syntax.prefixed_spans) { return true }
+  if @syntax.has_heads and @starts_head(end) { @frames.push(Frame { context: :head }) }
   @at = end
   false
+}
+
+// The word that ends at `end` is no keyword in `Symbol.for(key)` or `$if(x)`.
+fn Lexer.starts_head(self, end: Size) -> Bool {
+  patterns.starts_head(@source[@at..end], @source[end..])
+    and @source.get(@at - 1) is not '$' | '#'
+    and not patterns.is_property_due(@code_so_far())
 }
 
 // `text` is the source.
@@ -137,7 +177,7 @@ inline fn Lexer.is_inside_number(self) -> Bool {
 
 // Returns false if the character here starts nothing longer.
 inline fn Lexer.skip_punctuation(edit self) -> Bool {
-  if not @holes.is_empty() and @leave_hole() { return true }
+  if not @frames.is_empty() and @follow_frame() { return true }
 
   // This limits the damage from a regular expression that wasn't recognized.
   if @source[@at] == '\\' and @source.get(@at + 1) is '/' | '"' | '\'' | '`' {
@@ -148,22 +188,39 @@ inline fn Lexer.skip_punctuation(edit self) -> Bool {
   @skip_span(@syntax.spans)
 }
 
-// Counts brackets in the innermost hole. If the hole ends here, goes on with its string.
-fn Lexer.leave_hole(edit self) -> Bool {
-  edit hole = @holes.last() else return false
+// Counts a bracket in the innermost frame, or leaves the frame if it ends here. Returns false if
+// the character here does neither.
+fn Lexer.follow_frame(edit self) -> Bool {
+  edit frame = @frames.last() else return false
   byte = @source[@at]
-  starts_format = byte == ':' or (byte == '!' and @source.get(@at + 2) is ':' | '}')
-  if hole.depth == 0 and (byte == '}' or (hole.style.has_format and starts_format)) {
-    (string, tag) = (hole.string, hole.tag)
-    _ = @holes.pop()
+  ends = match frame.context {
+    :hole(hole) => {
+      starts_format = byte == ':' or (byte == '!' and @source.get(@at + 2) is ':' | '}')
+      frame.depth == 0 and (byte == '}' or (hole.style.has_format and starts_format))
+    }
+    :head => frame.depth == 1 and byte is ')' | ']' | '}'
+  }
+
+  if not ends {
+    match byte {
+      '(' | '[' | '{' => frame.depth += 1
+      ')' | ']' | '}' if frame.depth > 0 => frame.depth -= 1
+      else => return false
+    }
+
     @at += 1
-    @skip_inside(string, tag)
     return true
   }
 
-  if byte is '(' | '[' | '{' { hole.depth += 1 }
-  if byte is ')' | ']' | '}' and hole.depth > 0 { hole.depth -= 1 }
-  false
+  context = frame.context
+  _ = @frames.pop()
+  @at += 1
+  match context {
+    :hole(hole) => @skip_inside(hole.string, hole.tag)
+    :head => @head_end = @at
+  }
+
+  true
 }
 
 // Returns false if none of the spans opens here.
@@ -199,8 +256,11 @@ inline fn Lexer.opens(self, span: Span) -> Bool {
       (char, size) = @source.decode_char(inside) else return false
       char == '\\' or @source[inside + size..].starts_with(span.close)
     }
-    :pattern =>
-      patterns.can_follow(@code_so_far(), @language) and patterns.can_close(@source[inside..])
+    :pattern => {
+      code = @code_so_far()
+      @head_end == code.size
+        or (patterns.can_follow(code, @language) and patterns.can_close(@source[inside..]))
+    }
     :many_lines if span.escapes is :delimiter => {
       @source.get(inside + tag_of(span, @source[inside..]).size) == '('
     }
@@ -252,7 +312,7 @@ inline fn Lexer.skip_inside(edit self, span: read Span, tag: [u8]) {
       @at += 2
     } else if span.interpolation is some(style) and opens_hole(rest, style) {
       @at += style.open.size
-      @holes.push(Hole { string: span, tag, style })
+      @frames.push(Frame { context: :hole(Hole { string: span, tag, style }) })
       return
     } else if span.extent is :nesting and rest.starts_with(span.open) {
       @at += span.open.size

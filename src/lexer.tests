@@ -119,6 +119,7 @@ table Token | text: Str {
   unbracket | "]"
   raw       | "R"
   keyword   | "in"
+  condition | "if("
   point     | "."
   plus      | "+"
   eastern   | "٣"
@@ -258,14 +259,23 @@ test "a slash after a parenthesis opens a regular expression just if that closes
   inside = parts.map(part => "{part.text}, ").join("") + "0"
   expected = parts.map(part => part.names).join(" ")
   language = Language.of_file(each("a.js", "a.ts", "a.tsx"))
-  for lead in ["if", "else if", "a;while", "do \{} while", "for", "a$\nif", "\u{feff}if"] {
+  for lead in [
+    "if",
+    "else if",
+    "a;while",
+    "do \{} while",
+    "for",
+    "a$\nif",
+    "1.\nif",
+    "\u{feff}if",
+  ] {
     expect names("{lead}{space}({inside}){space}/no`/.b\nc", language)
       == words_in("{lead} {expected} b c")
   }
 
-  expect names("for {space}await{space}(a of {inside}){space}/no`/.b\nc", language)
+  expect names("for {space}await{space}(a of [{inside}]){space}/no`/.b\nc", language)
     == words_in("for await a of {expected} b c")
-  for lead in "= f elif if_ if$ $if éif a.if a?.while a.#if await if(a) for(;;)f".words() {
+  for lead in "= f elif if_ if$ $if éif a.if a1.if a$1.for a?.while a.#if await if(a) for(;;)f".words() {
     expect names("{lead.replace(".", ".{space}")}{space}({inside}){space}/ b / c", language)
       == words_in("{lead} {expected} b c")
   }

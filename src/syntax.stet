@@ -27,6 +27,8 @@ pub fn Language.of_file(path: Str) -> Language {
 pub const ascii_in_name =
   ascii_set_where(byte => byte.is_letter() or byte.is_digit() or byte == '_')
 
+pub const blanks = ascii_set(" \t\r\n")
+
 pub type Extent =
   // If it's any longer, its opening is only punctuation, as in a Rust lifetime.
   | one_char
@@ -86,6 +88,8 @@ pub data Syntax {
   // Whether an apostrophe can come inside a number, as in 1'000, where it opens nothing.
   has_digit_separator: Bool = false,
   fraction: Fraction = :digits,
+  // Whether it matters where the head of an `if`, `while` or `for` ends, as a pattern can follow.
+  has_heads: Bool = false,
 }
 
 // Which letters are still part of a number straight after its point. Others start a name, as in
@@ -174,6 +178,7 @@ fn describe(language: Language) -> Syntax {
         quoted("`", :many_lines).interpolating(:dollar_braces),
       ],
       fraction: :exponent_or_imaginary,
+      has_heads: true,
     }
     :python => Syntax {
       spans: python_strings("") + [comment("#", "\n")],

@@ -4,8 +4,8 @@ import ../syntax { Interpolation, Language, Span, Syntax }
 
 const blanks = ascii_set(" \t\r\n")
 
-// Code inside a string. `depth` counts the brackets that are open in it.
-type Hole { string: read Span, close: Text, style: Interpolation, depth: Int = 0 }
+// Code inside a string. `depth` counts the brackets that are open around it.
+type Hole { string: read Span, close: Text, style: Interpolation, depth: Size }
 
 // `code` is the source with spaces for the comments so far.
 type Lexer {
@@ -15,6 +15,10 @@ type Lexer {
   syntax: read Syntax,
   at: Size = 0,
   holes: List<Hole> = [],
+  // Where the open brackets are, and where the heads of statements start and end.
+  brackets: List<Size> = [],
+  head_starts: List<Size> = [],
+  head_ends: List<Size> = [],
 }
 
 // Calls `visit` with each name and the offset where it starts.
@@ -46,8 +50,38 @@ pub fn each_name(source: Str, language: Language, visit: fn(Str, Size)) {
     }
 
     visit(source[start..end], start)
+    if language is :javascript | :typescript { lexer.note_head(source[start..end]) }
     lexer.at = end
   }
+}
+
+fn Lexer.note_head(edit self, word: Str) {
+  before = @code[..@at]
+  if before.last() is '$' | '#' or ends_with_dot(before.trim_end_chars(blanks)) { return }
+  var next = @token_from(@at + word.size)
+  if word == "for" and @source[next..].starts_with("await") { next = @token_from(next + 5) }
+  if word is "if" | "while" | "for" and @source.get(next) == '(' { @head_starts.push(next) }
+}
+
+// The point in `1.` is no dot.
+fn ends_with_dot(code: [u8]) -> Bool {
+  value = code.strip_suffix(".") else return false
+  sign = value.find_last_where(
+    byte => byte is not '$' | 128..=255 and not syntax.ascii_in_name.has(byte)
+  )
+  not code[(sign else -1) + 1].is_digit()
+}
+
+// Returns where JavaScript's next token starts.
+fn Lexer.token_from(self, at: Size) -> Size {
+  rest = @source[at..]
+  for (open, close) in [("//", "\n"), ("/*", "*/")] {
+    inside = rest.strip_prefix(open) else continue
+    after = inside.cut_bytes(close).1 else return @source.size
+    return @token_from(@source.size - after.size)
+  }
+
+  if rest.first() is some(byte) and blanks.has(byte) { @token_from(at + 1) } else { at }
 }
 
 fn number_end(source: Str, start: Size, rules: Syntax) -> Size {
@@ -75,6 +109,10 @@ fn delimiter(inside: [u8]) -> Text? {
 // Returns false if the character here starts nothing longer.
 fn Lexer.skip_punctuation(edit self) -> Bool {
   if @leave_hole() { return true }
+  if @source[@at] is '(' | '[' | '{' { @brackets.push(@at) }
+  if @source[@at] is ')' | ']' | '}' and @brackets.size > (@holes.last()?.depth else 0) {
+    if @head_starts.has(@brackets.remove(@brackets.size - 1)) { @head_ends.push(@at + 1) }
+  }
 
   // This limits the damage from a regular expression that wasn't recognized.
   if @source[@at] == '\\' and @source.get(@at + 1) is '/' | '"' | '\'' | '`' {
@@ -85,12 +123,12 @@ fn Lexer.skip_punctuation(edit self) -> Bool {
   @skip_span(@syntax.spans)
 }
 
-// Counts brackets in the innermost hole. If the hole ends here, goes on with its string.
+// If the innermost hole ends here, goes on with its string.
 fn Lexer.leave_hole(edit self) -> Bool {
-  edit hole = @holes.last() else return false
+  hole = @holes.last() else return false
   byte = @source[@at]
   starts_format = byte == ':' or (byte == '!' and @source.get(@at + 2) is ':' | '}')
-  if hole.depth == 0 and (byte == '}' or (hole.style.has_format and starts_format)) {
+  if hole.depth == @brackets.size and (byte == '}' or (hole.style.has_format and starts_format)) {
     (string, close) = (hole.string, copy hole.close)
     _ = @holes.pop()
     @at += 1
@@ -98,8 +136,6 @@ fn Lexer.leave_hole(edit self) -> Bool {
     return true
   }
 
-  if byte is '(' | '[' | '{' { hole.depth += 1 }
-  if byte is ')' | ']' | '}' and hole.depth > 0 { hole.depth -= 1 }
   false
 }
 
@@ -176,8 +212,11 @@ fn Lexer.opens(self, span: Span) -> Bool {
       (char, size) = source.decode_char(inside) else return false
       char == '\\' or source[inside + size..].starts_with(span.close)
     }
-    :pattern => is_value_due(@code[..at].trim_end_chars(blanks), @language)
-      and not is_jsx_text(source[inside..])
+    :pattern => {
+      code = @code[..at].trim_end_chars(blanks)
+      @head_ends.has(code.size)
+        or (is_value_due(code, @language) and not is_jsx_text(source[inside..]))
+    }
     :one_line | :many_lines | :nesting =>
       span.escapes is not :delimiter or delimiter(source[inside..]) is not none
   }
@@ -208,7 +247,7 @@ fn Lexer.skip_inside(edit self, span: read Span, close: Str) {
       @at += 1
     } else if span.interpolation is some(style) and rest.starts_with(style.open) {
       @at += style.open.size
-      @holes.push(Hole { string: span, close, style })
+      @holes.push(Hole { string: span, close, style, depth: @brackets.size })
       return
     } else if span.extent is :nesting and rest.starts_with(span.open) {
       @at += span.open.size
