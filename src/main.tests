@@ -186,3 +186,88 @@ test "a regular expression after a condition hides no clash" with scenarios {
     expect run_command("a.js") == CommandResult { exit_code: 1, stdout }
   })
 }
+
+test "text in JSX hides no clash" with scenarios {
+  source = """
+    const tip = <p>Accepts image/* only. Don't use https://x, \{user_name}`</p>;
+    let userName;
+
+    """
+  stdout = """
+    Found 1 clash among 6 names in 1 file.
+
+    Clash 1: 2 names sound like "user name", 1 line apart in up.jsx.
+    user_name, on line 1, is written: user, underscore, name.
+    userName, on line 2, is written: user, cap name.
+
+    1 override would make every name sound different. Add it to the end of your rules:
+    name userName = user cap name
+
+    """
+  with_files([("up.jsx", source)], () => {
+    expect run_command("up.jsx") == CommandResult { exit_code: 1, stdout }
+  })
+}
+
+test "text in JSX makes no clash" with scenarios {
+  source = """
+    const form = <>
+      <h1>Form</h1>
+      <button onClick=\{save}>Save</button>
+    </>;
+
+    """
+  stdout = "Found no clashes among 6 names in 1 file.\n"
+  with_files([("form.tsx", source)], () => {
+    expect run_command("form.tsx") == CommandResult { stdout }
+  })
+}
+
+test "code in JSX counts, on its true lines" with scenarios {
+  source = """
+    const list = <ul title="C:\\" alt="Two
+    Rows">
+      Rows \{/* Row */}
+      \{rows.map(row => <li>Row's id: \{row.item_id}<br/>List</li>)}
+    </ul>;
+    let itemId;
+
+    """
+  stdout = """
+    Found 1 clash among 13 names in 1 file.
+
+    Clash 1: 2 names sound like "item id", 2 lines apart in list.js.
+    item_id, on line 4, is written: item, underscore, id.
+    itemId, on line 6, is written: item, cap id.
+
+    1 override would make every name sound different. Add it to the end of your rules:
+    name itemId = item cap id
+
+    """
+  with_files([("list.js", source)], () => {
+    expect run_command("list.js") == CommandResult { exit_code: 1, stdout }
+  })
+}
+
+test "TypeScript's casts and type parameters aren't JSX" with scenarios {
+  first = "const n = <number>max_size;\n"
+  second = """
+    const f = <T,>(x: T) => x;
+    const g = <T extends U>(x: T) => x <n && maxSize> x;
+
+    """
+  stdout = """
+    Found 1 clash among 11 names in 2 files.
+
+    Clash 1: 2 names sound like "max size", in different files of one folder.
+    max_size, on line 1 of src/a.ts, is written: max, underscore, size.
+    maxSize, on line 2 of src/b.tsx, is written: max, cap size.
+
+    1 override would make every name sound different. Add it to the end of your rules:
+    name maxSize = max cap size
+
+    """
+  with_files([("src/a.ts", first), ("src/b.tsx", second)], () => {
+    expect run_command("src") == CommandResult { exit_code: 1, stdout }
+  })
+}
