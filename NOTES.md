@@ -1,7 +1,6 @@
 # Notes
 
 ## Open questions
-- **Is JavaScript worth a parser?** Without one, text in JSX is read as code, and so is a regular expression straight after `}`, `<`, `>` or `of`. Their words count as names. A quote in one hides the rest of its line, and a backtick or `/*` can hide the rest of the file, with no warning.
 - **Should a folder's files in other languages be mentioned?** Kotlin or Ruby beside the Java is passed over silently, so "no clashes" may cover less than it seems to.
 - **Are the words in `#include <a/b.h>`, `#error` and `#region` names?** They count as names now.
 
@@ -22,7 +21,8 @@
 - Each name is described in words, as in "user, cap name". A piece that has a rule is spelled out letter by letter.
 - Keywords count as names, and scopes are ignored. `$` and `-` are no part of a name, so `user$` is taken for `user`. A word that starts with a digit is a number, and so is all of `1.f` or `0xFF'FF` in a language that has them.
 - Letters and digits of any script count. Text isn't normalized, so an accented letter differs from a letter followed by a separate accent.
-- Code that's interpolated into a string is scanned, but Rust's format strings aren't. Besides the JavaScript above, a few rare forms are misread: Rust's `r#type` adds the name `r`, and `0xa.bp3` the name `bp3`. Raw strings are understood with up to six `#` in Rust, and three `$` in C#.
+- Code that's interpolated into a string is scanned, but Rust's format strings aren't. A few rare forms are misread: Rust's `r#type` adds the name `r`, and `0xa.bp3` the name `bp3`. Raw strings are understood with up to six `#` in Rust, and three `$` in C#.
+- In the text of JSX, `>`, `}` and a `<` that starts no tag are text too, though compilers may refuse them. The exception is after what reads as type parameters, such as `<T extends U>`, or `<T>(` with a capital in a `.tsx` file. There `=>` or `}` shows that it's a generic function, and so code.
 - A line ends with LF or CR LF. A CR alone doesn't end a line or its comment.
 - In a folder, hidden files and folders, links and files in unknown languages are passed over without a message. A path that's named is always taken. A file that's reached twice is scanned once.
 - A file that can't be read, is a pipe, or has a zero byte in its first 8,000 bytes is named on standard error and left out. The rest is still reported, and the exit code is 2. Bytes that aren't UTF-8 separate names.

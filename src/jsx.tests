@@ -22,7 +22,7 @@ table Prose  | text: Str {
   brace      | "}"
 }
 
-type Step =
+type Action =
   | prose(Prose)
   | open(Tag, List<Attribute>)
   | empty(Tag, List<Attribute>)
@@ -108,8 +108,8 @@ fn Writer.open(edit self, tag: Tag, attributes: [Attribute], then: Str) {
 
 fn Writer.close(edit self) { @add_code(@closers.remove(@closers.size - 1)) }
 
-fn Writer.write(edit self, step: Step) {
-  match step {
+fn Writer.write(edit self, action: Action) {
+  match action {
     :prose(prose) => @add(prose.text, "")
     :open(tag, attributes) => @open(tag, attributes, "")
     :empty(tag, attributes) => {
@@ -128,16 +128,16 @@ fn Writer.write(edit self, step: Step) {
 test "an element has just the names in its tags and its code, where they were written" (
   tag: Tag,
   attributes: List<Attribute>,
-  steps: List<Step>,
+  actions: List<Action>,
 ) {
   var writer = Writer {}
   writer.add_code("before = ")
   writer.open(tag, attributes, " / after / 2\nbelow")
-  for step in steps { writer.write(step) }
+  for action in actions { writer.write(action) }
   while not writer.closers.is_empty() { writer.close() }
 
   // To TypeScript, `<T>(…}` can only be a method's signature.
-  may_be_signature = steps.has(:prose(:paren)) and steps.has(:prose(:brace))
+  may_be_signature = actions.has(:prose(:paren)) and actions.has(:prose(:brace))
   for extension in "js jsx mjs cjs tsx".words() {
     if extension == "tsx" and may_be_signature { continue }
     var found = List<(Text, Size)>()
@@ -197,6 +197,7 @@ test "comparisons and type parameters stay code, whatever is around them" {
     "a <<T> b",
     "a\n< T && b > c",
     "f<T>(a)",
+    "Array.of<T>(a)",
     "<T,>(a) => a",
     "<T, U>(a) => a",
     "<T extends U>(a) => a",
@@ -225,4 +226,46 @@ test "text can look like a function" {
 
 test "TypeScript's other files have no JSX" {
   expect_names("a = <T>b; c = '</T>'", each("a.ts", "a.mts", "a.cts"), "a T b c")
+}
+
+test "an element that's never closed is read as code" {
+  file = each("a.js", "a.tsx")
+  expect_names("a = <b><i>No`</i> C <i>D</i>; e", file, "a b i i C i D i e")
+  expect_names("a = <b>C<br>D</b>; e = <b>No`</b>", file, "a b C br D b e b b")
+  expect_names("<p>No`\{a = <b>C}No'</p>; d", file, "p a b C p d")
+  expect_names("a = <b c=\"no\nd", file, "a b c d")
+  expect_names("a = <b c=\{d // no\ne", file, "a b c d e")
+}
+
+table Scrap | text: Str {
+  open      | "<a>"
+  close     | "</a>"
+  generic   | "=<T>("
+  end       | "</T>"
+  start     | "<a "
+  empty     | "/>"
+  attribute | "b="
+  less      | "<"
+  greater   | ">"
+  arrow     | "=>"
+  brace     | `{`
+  unbrace   | `}`
+  quote     | "'"
+  template  | "`$\{"
+  backtick  | "`"
+  comment   | "/*c*/"
+  slash     | "/"
+  condition | "if("
+  unparen   | ")"
+  extending | " extends "
+  wide      | "é→٣"
+  newline   | "\n"
+}
+
+test "it finds the plain lexer's names in any scraps of JSX" (parts: [List<Scrap>; 3]) {
+  texts = parts.map(scraps => scraps.map(scrap => scrap.text).join(""))
+  (first, second, third) = (texts[0], texts[1], texts[2])
+  for source in ["{first};<a>{second}</a>{third}", "<a b=\{{first}} {second}>\{{third}}'</a>z"] {
+    for language in [Language.javascript, :tsx] { expect_plain_names(source, language) }
+  }
 }

@@ -1,5 +1,6 @@
 // Finds the comments and strings in a source file. It jumps over the code between them.
 import masks
+import ./jsx { Markup }
 import ./patterns
 import ./pieces
 import ./syntax { Interpolation, Language, Span, Stops, Syntax, ascii_in_name, blanks }
@@ -7,8 +8,8 @@ import ./syntax { Interpolation, Language, Span, Stops, Syntax, ascii_in_name, b
 const in_delimiter =
   ascii_set_where(byte => byte is '!'..='~' and byte is not '(' | ')' | '\\' | '"')
 
-// The ASCII bytes that can open a span, follow its prefix or escape its opening.
-type Triggers = [u8; 6]
+// The ASCII bytes that can open a span or an element, follow a span's prefix or escape its opening.
+type Triggers = [u8; 7]
 
 const triggers_by_language: List<Triggers> = Language.all.map(language => triggers_in(language))
 
@@ -18,14 +19,15 @@ fn triggers_in(language: Language) -> Triggers {
     found.push_unique(span.open[span.open.bytes.skip(0, ascii_in_name)])
   }
 
-  var triggers = [syntax.unused; 6]
+  if syntax.of(language).has_jsx { found.push('<') }
+  var triggers = [syntax.unused; 7]
   triggers[..found.size].copy_from(found)
   triggers
 }
 
 // Returns true for a trigger, a digit before a point or a character outside ASCII.
 inline fn needs_look(byte: u8, next: u8, triggers: Triggers) -> Bool {
-  [a, b, c, d, e, f] = triggers
+  [a, b, c, d, e, f, g] = triggers
   (byte >= 128)
     | ((byte -% '0' < 10) & (next == '.'))
     | (byte == a)
@@ -34,6 +36,7 @@ inline fn needs_look(byte: u8, next: u8, triggers: Triggers) -> Bool {
     | (byte == d)
     | (byte == e)
     | (byte == f)
+    | (byte == g)
 }
 
 inline fn may_start_head(byte: u8, next: u8) -> Bool {
@@ -81,8 +84,12 @@ type Context =
   | hole(Hole)
   // From JavaScript's `if`, `while` or `for` to the parenthesis that closes its head.
   | head
+  // The tags and the text of JSX.
+  | markup
+  // Code inside markup.
+  | braces
 
-// Code whose end is found by counting brackets. `depth` counts those that are open in it.
+// Something that's followed closely, to find its end. `depth` counts the brackets open in it.
 type Frame { context: Context, depth: Size = 0 }
 
 type Lexer {
@@ -91,6 +98,7 @@ type Lexer {
   syntax: read Syntax,
   at: Size = 0,
   frames: List<Frame> = [],
+  markup: Markup,
   // Where the latest head ends.
   head_end: Size? = none,
   // Where the latest comment ends, and where the last code before it does.
@@ -102,12 +110,23 @@ type Lexer {
 // ends of each stretch that has no names. What's left may still have numbers that start with an
 // ASCII digit, and any ASCII punctuation.
 pub simd fn mark_gaps(source: Str, language: Language, edit edges: [u8]) {
-  var lexer = Lexer { source: source.bytes, language, syntax: syntax.of(language) }
+  var lexer = Lexer {
+    source: source.bytes,
+    language,
+    syntax: syntax.of(language),
+    markup: Markup.new(source, language),
+  }
+
   triggers = triggers_by_language[Int(language)]
   loop {
+    while lexer.is_in_markup() { lexer.follow_markup(edit edges) }
     lexer.skip_ordinary(triggers)
     start = lexer.at
-    if start == source.size { return }
+    if start == source.size {
+      if lexer.reject_open_elements(edit edges) { continue }
+      return
+    }
+
     (kind, next) = pieces.kind_at(source, start)
     if kind is :other {
       if not lexer.skip_punctuation() { lexer.at = next }
@@ -123,6 +142,53 @@ pub simd fn mark_gaps(source: Str, language: Language, edit edges: [u8]) {
 }
 
 inline fn flip(edit bits: [u8], at: Size) { bits[at >> 3] ^= u8(1) << (at & 7) }
+
+inline fn Lexer.is_in_markup(self) -> Bool {
+  @frames.last()?.context is :markup and @at < @source.size
+}
+
+// Returns false if the `<` here starts no element.
+fn Lexer.enter_markup(edit self) -> Bool {
+  code = @code_so_far()
+  is_due = @head_end == code.size or jsx.can_follow(code, @source[code.size..@at], @language)
+  if not (is_due and @markup.enter(@at)) { return false }
+  @frames.push(Frame { context: :markup })
+  @at += 1
+  true
+}
+
+fn Lexer.follow_markup(edit self, edit edges: [u8]) {
+  start = @at
+  step = @markup.step(start)
+  if step is :opening_brace(_) { @frames.push(Frame { context: :braces }) }
+  if step is :end_of_markup(_) | :back_in_code(_) { _ = @frames.pop() }
+  match step {
+    :name(end) | :gap(end) | :opening_brace(end) | :end_of_markup(end) => @at = end
+    :string => if not @skip_span(@syntax.spans) { panic("each quote opens a string") }
+    :back_in_markup(place) | :back_in_code(place) => return @go_back(place, edit edges)
+  }
+
+  if step is :name(_) { return }
+  flip(edit edges, start)
+  flip(edit edges, @at)
+}
+
+// Goes back to the first element that's open at the end of the source. Returns false if none is.
+fn Lexer.reject_open_elements(edit self, edit edges: [u8]) -> Bool {
+  place = @markup.reject_all() else return false
+  outside = @frames.find_where(frame => frame.context is :markup) else panic("an element is open")
+  @frames.truncate(outside)
+  @go_back(place, edit edges)
+  true
+}
+
+// Forgets the gap that starts with the `<` at this place, and all that has been found since.
+fn Lexer.go_back(edit self, place: Size, edit edges: [u8]) {
+  flip(edit edges, place)
+  for at in place + 1..=@at { edges[at >> 3] &= ~(u8(1) << (at & 7)) }
+  (@at, @comment_end, @code_end) = (place, place, place)
+  @head_end = none
+}
 
 // Moves to the next place that needs a closer look, or to the start of a word that runs into it.
 inline fn Lexer.skip_ordinary(edit self, triggers: Triggers) {
@@ -178,6 +244,7 @@ inline fn Lexer.is_inside_number(self) -> Bool {
 // Returns false if the character here starts nothing longer.
 inline fn Lexer.skip_punctuation(edit self) -> Bool {
   if not @frames.is_empty() and @follow_frame() { return true }
+  if @source[@at] == '<' { return @syntax.has_jsx and @enter_markup() }
 
   // This limits the damage from a regular expression that wasn't recognized.
   if @source[@at] == '\\' and @source.get(@at + 1) is '/' | '"' | '\'' | '`' {
@@ -199,6 +266,8 @@ fn Lexer.follow_frame(edit self) -> Bool {
       frame.depth == 0 and (byte == '}' or (hole.style.has_format and starts_format))
     }
     :head => frame.depth == 1 and byte is ')' | ']' | '}'
+    :braces => frame.depth == 0 and byte == '}'
+    :markup => panic("markup isn't read as code")
   }
 
   if not ends {
@@ -218,6 +287,7 @@ fn Lexer.follow_frame(edit self) -> Bool {
   match context {
     :hole(hole) => @skip_inside(hole.string, hole.tag)
     :head => @head_end = @at
+    :braces | :markup => {}
   }
 
   true

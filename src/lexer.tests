@@ -120,6 +120,8 @@ table Token | text: Str {
   raw       | "R"
   keyword   | "in"
   condition | "if("
+  less      | "<"
+  greater   | ">"
   point     | "."
   plus      | "+"
   eastern   | "٣"
@@ -396,7 +398,8 @@ test "a slash in the text of JSX hides no name" {
   (text, close) =
     (each("50% /", "+/-", "Sign in /", "Path: /"), each("</p>", "</>", "</A.B1>", "\n</p>"))
   source = "<p>{text} \{a}{close}; b"
-  expect names(source, :javascript) == words_in(source)
+  is_closed = close.ends_with("</p>")
+  expect names(source, :javascript) == if is_closed { "p a p b" } else { words_in(source) }
   expect_plain_names(source, :javascript)
 }
 

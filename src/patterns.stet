@@ -13,20 +13,21 @@ const operator_words: List<Text> =
 pub fn can_follow(code: [u8], language: Language) -> Bool {
   // TypeScript's ! can also come straight after a value, which is then still a value. After a
   // space, it means "not".
-  bare = if language is :typescript { code.trim_end_chars("!") } else { code }
+  bare = if language is :typescript | :tsx { code.trim_end_chars("!") } else { code }
   last = bare.last() else return true
   if bare.ends_with("++") or bare.ends_with("--") { return false }
   operators.has(last)
     or last.is_space()
     or bare.ends_with("=>")
     or bare.ends_with("...")
-    or ends_with_operator_word(bare)
+    or ends_with_keyword(bare, operator_words)
 }
 
-fn ends_with_operator_word(code: [u8]) -> Bool {
+// A keyword is only a name in `a.in` or `$in`.
+pub fn ends_with_keyword(code: [u8], keywords: [Text]) -> Bool {
   before = code.trim_end_chars(ascii_in_name)
   is_name = before.last() is '.' | '#' | '$' | 128..=255 and not before.ends_with("...")
-  not is_name and operator_words.any(word => word.bytes == code[before.size..])
+  not is_name and keywords.any(word => word.bytes == code[before.size..])
 }
 
 // Returns true if this word and what's after it read as the head of an `if`, `while` or `for`.
@@ -62,8 +63,9 @@ pub fn space_end(source: [u8], from: Size) -> Size {
 const slash_bracket_or_newline = ascii_set("/[\n")
 const in_tag_name = ascii_set_where(byte => ascii_in_name.has(byte) or byte is '.' | '-')
 
-// A slash in the text of JSX can seem to be where a value is due. But then its line or its element
-// usually ends before another slash. `inside` is all that follows it.
+// JSX that's never closed is read as code, and a slash in its text can seem to be where a value is
+// due. But then a line or an element usually ends before another slash. `inside` is all that
+// follows it.
 pub fn can_close(inside: [u8]) -> Bool {
   at = inside.find_in(slash_bracket_or_newline) else return false
   is_closing_tag =

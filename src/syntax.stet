@@ -7,7 +7,8 @@ pub table Language | extensions: Str {
   go               | "go"
   java             | "java"
   javascript       | "js jsx mjs cjs"
-  typescript       | "ts tsx mts cts"
+  typescript       | "ts mts cts"
+  tsx              | "tsx"
   python           | "py pyi"
   rust             | "rs"
   stet             | "stet tests"
@@ -90,6 +91,7 @@ pub data Syntax {
   fraction: Fraction = :digits,
   // Whether it matters where the head of an `if`, `while` or `for` ends, as a pattern can follow.
   has_heads: Bool = false,
+  has_jsx: Bool = false,
 }
 
 // Which letters are still part of a number straight after its point. Others start a name, as in
@@ -167,7 +169,7 @@ fn describe(language: Language) -> Syntax {
       spans: [line_comment, block_comment, text_block, string, char],
       fraction: :any_letter,
     }
-    :javascript | :typescript => Syntax {
+    :javascript | :typescript | :tsx => Syntax {
       spans: [
         comment("#!", "\n"),
         line_comment,
@@ -179,6 +181,7 @@ fn describe(language: Language) -> Syntax {
       ],
       fraction: :exponent_or_imaginary,
       has_heads: true,
+      has_jsx: language is not :typescript,
     }
     :python => Syntax {
       spans: python_strings("") + [comment("#", "\n")],

@@ -51,3 +51,21 @@ check long.c 'Found 1 clash among 3 names in 1 file.'
 # Strings inside strings, 500,000 deep, that are never closed.
 awk 'BEGIN { for (n = 0; n < 500000; n++) printf "`${a+A+" }' > nested.js
 check nested.js 'Found 1 clash among 2 names in 1 file.'
+
+# Writes each further argument 200,000 times, and then a clash that has to be found.
+check_repeated() {
+  file=$1
+  shift
+  for text in "$@"; do yes "$text" | head -n 200000; done > "$file"
+  echo '; a, A' >> "$file"
+  check "$file" 'Found 1 clash among 2 names in 1 file.'
+}
+
+# Deep elements, and ones that are never closed, which mustn't each cost a reading of the rest.
+check_repeated deep.jsx '<a>No`{' '}</a>'
+check_repeated unclosed.jsx 'a = <a>'
+check_repeated unclosed.jsx '<a a={'
+check_repeated unclosed.jsx '<a'
+check_repeated unclosed.jsx '<a>{' '}'
+check_repeated generic.js 'a = { a: <A>(a: A) => A }'
+check_repeated generic.tsx 'a = { a: <A>(a: A) => A }'

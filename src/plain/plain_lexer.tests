@@ -9,6 +9,7 @@ type Hole { string: read Span, close: Text, style: Interpolation, depth: Size }
 
 // `code` is the source with spaces for the comments so far.
 type Lexer {
+  text: Str,
   source: [u8],
   code: List<u8>,
   language: Language,
@@ -19,39 +20,58 @@ type Lexer {
   brackets: List<Size> = [],
   head_starts: List<Size> = [],
   head_ends: List<Size> = [],
+  // Where each `<` is that's open in JSX, and each that's known to start no element.
+  tags: List<Size> = [],
+  not_elements: List<Size>,
+  // Where the names start.
+  names: List<Size> = [],
 }
 
-// Calls `visit` with each name and the offset where it starts.
+// The places of some `<` that were taken to start elements, and don't.
+type NotElements { starts: List<Size> }
+
+// Calls `visit` with each name and the offset where it starts. After each wrong guess about JSX, it
+// starts again from the top.
 pub fn each_name(source: Str, language: Language, visit: fn(Str, Size)) {
-  var lexer = Lexer {
-    source: source.bytes,
-    code: copy source.bytes,
-    language,
-    syntax: syntax.of(language),
-  }
-
+  var not_elements = List<Size>()
   loop {
-    start = lexer.at
-    if start == source.size { return }
-    (kind, next) = pieces.kind_at(source, start)
-    if kind is :other {
-      if not lexer.skip_punctuation() { lexer.at = next }
+    var lexer = Lexer {
+      text: source,
+      source: source.bytes,
+      code: copy source.bytes,
+      language,
+      syntax: syntax.of(language),
+      not_elements,
+    }
+
+    lexer.read_file() catch wrong {
+      not_elements.extend(wrong.starts)
       continue
     }
 
-    if kind is :digit {
-      lexer.at = number_end(source, start, lexer.syntax)
-      continue
-    }
+    for start in lexer.names { visit(source[start..pieces.name_end(source, start)], start) }
+    return
+  }
+}
 
-    end = pieces.name_end(source, next)
-    if source.get(end) is '"' | '\'' | '#' and lexer.skip_span(lexer.syntax.prefixed_spans) {
-      continue
-    }
+fn Lexer.read_file(edit self) {
+  while @at < @source.size { @read_token() }
+}
 
-    visit(source[start..end], start)
-    if language is :javascript | :typescript { lexer.note_head(source[start..end]) }
-    lexer.at = end
+fn Lexer.read_token(edit self) {
+  (kind, next) = pieces.kind_at(@text, @at)
+  if @starts_element() {
+    @read_element(@tags.size, @looks_generic())
+  } else if kind is :other {
+    if not @skip_punctuation() { @at = next }
+  } else if kind is :digit {
+    @at = number_end(@text, @at, @syntax)
+  } else {
+    end = pieces.name_end(@text, next)
+    if @source.get(end) is '"' | '\'' | '#' and @skip_span(@syntax.prefixed_spans) { return }
+    @names.push(@at)
+    if @language is :javascript | :typescript | :tsx { @note_head(@text[@at..end]) }
+    @at = end
   }
 }
 
@@ -178,7 +198,7 @@ fn Lexer.skip_pattern(edit self) {
 
 fn is_value_due(code: [u8], language: Language) -> Bool {
   if code.is_empty() or code.trim_end().size < code.size { return true }
-  if language is :typescript and code.strip_suffix("!") is some(rest) {
+  if language is :typescript | :tsx and code.strip_suffix("!") is some(rest) {
     return is_value_due(rest, language)
   }
 
@@ -264,4 +284,155 @@ fn escape_size(escape: [u8], span: Span) -> Size {
   if escape.starts_with("\\\r\n") { return 3 }
   if span.escapes is :named_characters and escape.starts_with(`\N{`) { return 3 }
   if span.interpolation is :formatted and escape.starts_with("\\\{") { 1 } else { 2 }
+}
+
+// The rest reads JSX, by recursive descent.
+
+fn Lexer.starts_element(self) -> Bool {
+  if @language is not :javascript | :tsx or not @is_at_untried_angle() { return false }
+  code = @code[..@at].trim_end_chars(blanks)
+  if @code[..@at].ends_with("<") { return false }
+  is_value_due(code, @language)
+    or @head_ends.has(code.size)
+    or code.last() is '}' | '<' | '>' | '/' | 128..=255
+    or "of extends".words().any(word => {
+      code.strip_suffix(word) is some(rest) and is_value_due(concat([rest, "return"]), @language)
+    })
+    or @source[code.size..@at].has('\n')
+}
+
+fn Lexer.is_at_untried_angle(self) -> Bool {
+  @source.get(@at) == '<' and not @not_elements.has(@at)
+}
+
+fn Lexer.word_from(self, at: Size) -> Text {
+  start = @token_from(at)
+  @text[start..pieces.name_end(@text, start)]
+}
+
+fn Lexer.looks_generic(self) -> Bool {
+  name = @word_from(@at + 1)
+  next = @token_from(@token_from(@at + 1) + name.size)
+  is_signature = @language is :tsx
+    and pieces.kind_at(name, 0).0 is :capital
+    and @source[next..].strip_prefix(">") is some(rest)
+    and rest.trim_start_chars(blanks).starts_with("(")
+  is_signature
+    or @source.get(next) == '='
+    or @word_from(next) == "extends"
+    or (name == "const" and @word_from(next) != "")
+}
+
+// Gives up on the open tags from this position on.
+fn Lexer.give_up(self, first: Size) -> NotElements { NotElements { starts: copy @tags[first..] } }
+
+// Moves to the next token in a tag, and returns its first byte.
+fn Lexer.peek(edit self) -> u8 {
+  @at = @token_from(@at)
+  @source.get(@at) else fail @give_up(0)
+}
+
+// Reads any names in a tag, and returns the byte after them.
+fn Lexer.read_tag_names(edit self) -> u8 {
+  loop {
+    byte = @peek()
+    (kind, next) = pieces.kind_at(@text, @at)
+    if kind is :other and byte < 128 and not "$-.:".has(byte) { return byte }
+    if kind is not :other | :digit { @names.push(@at) }
+    @at = max(next, pieces.name_end(@text, @at))
+  }
+}
+
+// `root` is the position in `tags` of the nearest element that's in code.
+fn Lexer.read_element(edit self, root: Size, looks_generic: Bool) {
+  name = @word_from(@at + 1)
+  @tags.push(@at)
+  @at += 1
+  if @read_opening_tag(root, looks_generic) {
+    @read_children(root, looks_generic)
+    @at = @token_from(@at + 1) + 1
+    if @word_from(@at) != name or @read_tag_names() != '>' { fail @give_up(root) }
+  }
+
+  @at += 1
+  _ = @tags.pop()
+}
+
+// Returns false, at the tag's `>`, if it closes itself.
+fn Lexer.read_opening_tag(edit self, root: Size, looks_generic: Bool) -> Bool {
+  own = @tags.size - 1
+  loop {
+    byte = @read_tag_names()
+    if byte is not '{' | '<' { @at += 1 }
+    match byte {
+      '{' => @read_braces()
+      '<' => @read_type_arguments(own)
+      '>' => return true
+      '/' if @source.get(@token_from(@at)) == '>' => {
+        @at = @token_from(@at)
+        return false
+      }
+      '=' => match @peek() {
+        '{' => @read_braces()
+        '<' if @is_at_untried_angle() => @read_element(root, looks_generic)
+        '"' | '\'' => @at += 2 + (@source[@at + 1..].find(@source[@at]) else fail @give_up(own))
+        else => fail @give_up(own)
+      }
+      else => fail @give_up(own)
+    }
+  }
+}
+
+fn Lexer.read_type_arguments(edit self, tag: Size) {
+  if not @is_at_untried_angle() { fail @give_up(tag) }
+  @tags.push(@at)
+  @at += 1
+  while @read_tag_names() != '>' {
+    match @source[@at] {
+      '{' => @read_braces()
+      '<' => @read_type_arguments(tag)
+      '"' | '\'' | '`' => {
+        around = @holes.size
+        @read_inner_token()
+        while @holes.size > around { @read_inner_token() }
+      }
+      '=' if @source.get(@at + 1) == '>' => @at += 2
+      byte if "()[],|&?=".has(byte) => @at += 1
+      else => fail @give_up(tag)
+    }
+  }
+
+  @at += 1
+  _ = @tags.pop()
+}
+
+// Stops at a closing tag.
+fn Lexer.read_children(edit self, root: Size, looks_generic: Bool) {
+  loop {
+    byte = @source.get(@at) else fail @give_up(0)
+    if looks_generic and (byte == '}' or @source[@at..].starts_with("=>")) { fail @give_up(root) }
+    match byte {
+      '{' => @read_braces()
+      '<' if @source.get(@token_from(@at + 1)) == '/' => return
+      '<' if @is_at_untried_angle() => @read_element(root, looks_generic)
+      else => @at += 1
+    }
+  }
+}
+
+// The code in braces knows nothing of the strings and brackets around its element.
+fn Lexer.read_braces(edit self) {
+  (holes, brackets) = (replace(edit @holes, []), replace(edit @brackets, []))
+  @at += 1
+  while not (@holes.is_empty() and @brackets.is_empty() and @source.get(@at) == '}') {
+    @read_inner_token()
+  }
+
+  @at += 1
+  (@holes, @brackets) = (holes, brackets)
+}
+
+fn Lexer.read_inner_token(edit self) {
+  if @at == @source.size { fail @give_up(0) }
+  @read_token()
 }
