@@ -271,3 +271,26 @@ test "TypeScript's casts and type parameters aren't JSX" with scenarios {
     expect run_command("src") == CommandResult { exit_code: 1, stdout }
   })
 }
+
+test "files in other languages aren't passed over in silence" with scenarios {
+  files: List<(Str, [u8])> = [
+    ("app/A.java", "int a;\n"),
+    ("app/a.rb", "x = 1\n"),
+    ("app/B.kt", "val userName = user_name\n"),
+    ("app/ui/C.KT", "val c = 1\n"),
+    ("app/.old.php", "x\n"),
+    ("app/notes.md", "Notes\n"),
+  ]
+
+  with_files(files, () => {
+    stderr = "soundalike: passed over 3 files in other languages: .kt, .rb\n"
+    expect run_command("app")
+      == CommandResult { stdout: "Found no clashes among 2 names in 1 file.\n", stderr }
+    expect run_command("--overrides app") == CommandResult { stderr }
+    expect run_command("app/ui") == CommandResult {
+      exit_code: 2,
+      stderr: "soundalike: passed over 1 file in other languages: .kt\n"
+        + "soundalike: no source files were read\n",
+    }
+  })
+}
