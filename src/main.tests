@@ -294,3 +294,48 @@ test "files in other languages aren't passed over in silence" with scenarios {
     }
   })
 }
+
+// These are in alphabetical order. All but java, kts and md are told of.
+type Ending = dart | java | kt | kts | lua | md | php | rb | scala | svelte | swift | vue
+
+table Spot      | start: Str | is_hidden: Bool {
+  top           | "p/f"      | false
+  below         | "p/q.rb/f" | false
+  elsewhere     | "r/f.vue." | false
+  hidden        | "p/.f"     | true
+  hidden_folder | "p/.q/f"   | true
+}
+
+type Naming = unnamed | named_first | named_last
+data Planted { spot: Spot, ending: Ending, is_in_capitals: Bool, naming: Naming }
+
+test "each file in another language is scanned, or else counted once" (files: List<Planted>)
+    with scenarios {
+  with_files([("p/q.rb/a.c", ""), ("r/a.c", "")], () => {
+    var paths = "p r ./p/q.rb p"
+    for index, file in files {
+      ending = if file.is_in_capitals {
+        file.ending.name.upper_ascii()
+      } else {
+        "{file.ending.name}"
+      }
+
+      path = "{file.spot.start}{index}.{ending}"
+      write_file(path, "")
+      if file.naming is :named_first { paths = "{path} {paths}" }
+      if file.naming is :named_last { paths = "{paths} {path}" }
+    }
+
+    unread = files.filter(file => {
+      file.naming is :unnamed and not file.spot.is_hidden and file.ending is not :java | :kts | :md
+    })
+
+    endings = Ending.all.filter(ending => unread.any(file => file.ending == ending))
+    count = if unread.size == 1 { "1 file" } else { "{unread.size} files" }
+    line = "soundalike: passed over {count} in other languages: "
+      + endings.map(ending => ".{ending.name}").join(", ")
+    printed = run_command(paths)
+    expect printed.stderr == if unread.is_empty() { "" } else { "{line}\n" }
+    expect printed.exit_code == 0
+  })
+}
