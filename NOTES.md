@@ -1,7 +1,6 @@
 # Notes
 
 ## Open questions
-- **Should a folder's files in other languages be mentioned?** Kotlin or Ruby beside the Java is passed over silently, so "no clashes" may cover less than it seems to.
 - **Are the words in `#include <a/b.h>`, `#error` and `#region` names?** They count as names now.
 
 ## Rules that always hold
@@ -24,7 +23,8 @@
 - Code that's interpolated into a string is scanned, but Rust's format strings aren't. A few rare forms are misread: Rust's `r#type` adds the name `r`, and `0xa.bp3` the name `bp3`. Raw strings are understood with up to six `#` in Rust, and three `$` in C#.
 - In the text of JSX, `>`, `}` and a `<` that starts no tag are text too, though compilers may refuse them. The exception is after what reads as type parameters, such as `<T extends U>`, or `<T>(` with a capital in a `.tsx` file. There `=>` or `}` shows that it's a generic function, and so code.
 - A line ends with LF or CR LF. A CR alone doesn't end a line or its comment.
-- In a folder, hidden files and folders, links and files in unknown languages are passed over without a message. A path that's named is always taken. A file that's reached twice is scanned once.
+- In a folder, hidden files and folders, links and files in languages that README.md doesn't mention are passed over without a message. A path that's named is always taken. A file that's reached twice is scanned once.
+- The line about other languages counts each file once, and leaves out any that I named, even one that then can't be read. It comes after the files that were left out, and is written with `--overrides` too, or when no source file was found.
 - A file that can't be read, is a pipe, or has a zero byte in its first 8,000 bytes is named on standard error and left out. The rest is still reported, and the exit code is 2. Bytes that aren't UTF-8 separate names.
 - Finding no source file at all is an error. So is a bad rule.
 - Each file is read once, and the report describes it as it was then.

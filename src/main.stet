@@ -39,6 +39,7 @@ fn run(options: Options) -> u8 {
     _ = complain("left out {trouble.name}: {trouble.reason}")
   }
 
+  if listing.passed_over() is some(notice) { _ = complain(notice) }
   file_count = listing.sources.size - troubles.size
   if file_count == 0 { return complain("no source files were read") }
 

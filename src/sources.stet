@@ -3,7 +3,7 @@ import cores
 import io
 import ./file_names { FileNames }
 import ./folders { FolderTree }
-import ./syntax { Language }
+import ./syntax { Language, OtherLanguage }
 
 // A path that the user named. The names of the files in it start with `prefix_size` bytes for it.
 data Top { path: Path, prefix_size: Size }
@@ -15,6 +15,9 @@ pub data Source { top: u32, folder: u32, language: Language, size: Size }
 // Why a file or a folder was left out.
 pub data Trouble { name: Text, reason: Text }
 
+// A file's device and inode.
+type FileId = (Int, Int)
+
 // `names` has each source's path as the user knows it.
 pub type Listing {
   pub readonly sources: List<Source> = [],
@@ -22,8 +25,10 @@ pub type Listing {
   pub readonly troubles: List<Trouble> = [],
   pub readonly tree: FolderTree = FolderTree.new(),
   tops: List<Top> = [],
-  // Each file's device and inode, so that one that's reached twice is listed once.
-  seen: Set<(Int, Int)> = Set(),
+  // The sources, so that one that's reached twice is listed once.
+  seen: Set<FileId> = Set(),
+  // The files in other languages that were met in folders.
+  others: List<(FileId, OtherLanguage)> = [],
 }
 
 pub fn list(paths: [Path]) -> Listing {
@@ -32,9 +37,18 @@ pub fn list(paths: [Path]) -> Listing {
     listing.add_path(path) catch e { listing.troubles.push(trouble(path.display(), e)) }
   }
 
-  listing.seen = Set()
+  seen = replace(edit listing.seen, Set())
+  listing.others.retain(((file, _)) => not seen.has(file))
   listing.tree.forget_paths()
   listing
+}
+
+// Says which files in other languages were met and not listed, if any were.
+pub fn Listing.passed_over(self) -> Text? {
+  if @others.is_empty() { return none }
+  count = Set.of(@others.map(((file, _)) => file)).size
+  endings = Set.of(@others.map(((_, language)) => ".{language.name}")).keys().sorted()
+  "passed over {count.with_noun("file")} in other languages: {endings.join(", ")}"
 }
 
 fn Listing.add_path(edit self, path: Path) {
@@ -46,7 +60,8 @@ fn Listing.add_path(edit self, path: Path) {
   if stat.kind is :file {
     @tops.push(Top { path, prefix_size: shown.size })
     folder = @tree.add(real_path.cut_last('/').0)
-    return @add_file("", shown, folder, Entry.of(stat, Language.of_file(shown), 0))
+    language = Language.of_file(shown)
+    return @add_file("", shown, folder, language, Entry.of(stat, :source(language), 0))
   }
 
   prefix = if shown == "." { "" } else { "{shown.trim_suffix("/")}/" }
@@ -59,17 +74,20 @@ fn Listing.add_path(edit self, path: Path) {
   @troubles[earlier..].reverse()
 }
 
-// A source file, or else a folder, whose language is unknown.
-data Entry { name_size: u32, language: Language, size: Size, device: Int, inode: Int }
+type Kind = folder | source(Language) | other(OtherLanguage)
 
-fn Entry.of(stat: io.Stat, language: Language, name_size: Size) -> Entry {
-  Entry {
-    name_size: u32(name_size),
-    language,
-    size: stat.size,
-    device: stat.device,
-    inode: stat.inode,
-  }
+data Entry { name_size: u32, kind: Kind, size: Size, id: FileId }
+
+fn Entry.of(stat: io.Stat, kind: Kind, name_size: Size) -> Entry {
+  Entry { name_size: u32(name_size), kind, size: stat.size, id: (stat.device, stat.inode) }
+}
+
+// Returns none for what a search passes over in silence.
+fn kind_in_folder(name: Str, stat: io.Stat) -> Kind? {
+  if name.starts_with(".") or stat.kind is not :file | :folder { return none }
+  if stat.kind is :folder { return :folder }
+  language = Language.of_file(name)
+  if language is :unknown { :other(try OtherLanguage.of_file(name)) } else { :source(language) }
 }
 
 // `names` has the entries' names end to end, and a folder's has a slash at its end. `first_child`
@@ -98,7 +116,7 @@ fn walk(top: Path) -> List<Contents> {
     for index, above in level {
       all[first + index].first_child = all.size + next_level.size
       all[first + index].each_entry((name, entry) => {
-        if entry.language is :unknown { next_level.push(above + name) }
+        if entry.kind is :folder { next_level.push(above + name) }
       })
     }
 
@@ -115,8 +133,7 @@ fn contents_of(top: Path, below: Str) -> Contents {
   }
 }
 
-// Takes the folders and the files in known languages, apart from hidden ones and links. The slash
-// after a folder's name puts them in the order of their whole paths.
+// The slash after a folder's name puts the entries in the order of their whole paths.
 fn contents_in(folder: Path) -> Contents {
   var listed = io.list(folder)
   for edit entry in listed {
@@ -126,12 +143,8 @@ fn contents_in(folder: Path) -> Contents {
   listed.sort_by(entry => entry.name[..])
   var contents = Contents {}
   for entry in listed {
-    language = if entry.stat.kind is :file { Language.of_file(entry.name) } else { :unknown }
-    if entry.name.starts_with(".") or (language is :unknown and entry.stat.kind is not :folder) {
-      continue
-    }
-
-    contents.entries.push(Entry.of(entry.stat, language, entry.name.size))
+    kind = kind_in_folder(entry.name, entry.stat) else continue
+    contents.entries.push(Entry.of(entry.stat, kind, entry.name.size))
     contents.names.add(entry.name)
   }
 
@@ -147,20 +160,30 @@ fn Listing.add_folder(edit self, all: [Contents], position: Size, prefix: Str, r
   if contents.failure is some(e) { @troubles.push(trouble(prefix.trim_suffix("/"), e)) }
   folder = @tree.add(real_path)
   var child = contents.first_child
-  contents.each_entry((name, entry) => {
-    if entry.language is not :unknown { return @add_file(prefix, name, folder, entry) }
-    @add_folder(all, child, prefix + name, "{real_path}/{name.trim_suffix("/")}")
-    child += 1
+  contents.each_entry((name, entry) => match entry.kind {
+    :source(language) => @add_file(prefix, name, folder, language, entry)
+    :other(language) => @others.push((entry.id, language))
+    :folder => {
+      @add_folder(all, child, prefix + name, "{real_path}/{name.trim_suffix("/")}")
+      child += 1
+    }
   })
 }
 
-fn Listing.add_file(edit self, prefix: Str, name: Str, folder: Size, entry: Entry) {
-  if not @seen.add((entry.device, entry.inode)) { return }
+fn Listing.add_file(
+  edit self,
+  prefix: Str,
+  name: Str,
+  folder: Size,
+  language: Language,
+  entry: Entry,
+) {
+  if not @seen.add(entry.id) { return }
   @names.push(prefix, name)
   @sources.push(Source {
     top: u32(@tops.size - 1),
     folder: u32(folder),
-    language: entry.language,
+    language,
     size: entry.size,
   })
 }

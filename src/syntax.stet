@@ -25,6 +25,13 @@ pub fn Language.of_file(path: Str) -> Language {
   by_extension.get(extension.lower_ascii()) else :unknown
 }
 
+// Languages that can't be read, by their extensions.
+pub type OtherLanguage = dart | kt | lua | php | rb | scala | svelte | swift | vue
+
+pub fn OtherLanguage.of_file(path: Str) -> OtherLanguage? {
+  OtherLanguage.from_name((try path.cut_last('.').1).lower_ascii())
+}
+
 pub const ascii_in_name =
   ascii_set_where(byte => byte.is_letter() or byte.is_digit() or byte == '_')
 

@@ -51,6 +51,14 @@ mkfifo pipe.c
 expect_exit 2 "$PROGRAM" pipe.c
 expect_text err 'left out pipe.c'
 
+# A link to a file in another language isn't counted, and a second name for one counts once.
+mkdir mixed
+touch mixed/a.java mixed/b.kt outside.rb
+ln mixed/b.kt mixed/again.kt
+ln -s ../outside.rb mixed/link.rb
+expect_exit 0 "$PROGRAM" mixed
+echo 'soundalike: passed over 1 file in other languages: .kt' | diff - err
+
 # A file's name needn't be UTF-8.
 mkdir odd
 if printf 'a A\n' 2> /dev/null > "odd/$(printf '\377').c"; then expect_exit 1 "$PROGRAM" odd; fi
