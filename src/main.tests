@@ -339,3 +339,24 @@ test "each file in another language is scanned, or else counted once" (files: Li
     expect printed.exit_code == 0
   })
 }
+
+test "a header's path and a directive's message make no clash" with scenarios {
+  first = """
+    #include <GL/gl.h>
+    #include CONFIG_FILE
+      #  error Don't set Size, \\
+        or Int
+    int size;
+
+    """
+  second = """
+    #region Public Methods /* old
+    public int Count;
+    #endregion count
+
+    """
+  stdout = "Found no clashes among 9 names in 2 files.\n"
+  with_files([("a.h", first), ("b.cs", second)], () => {
+    expect run_command("a.h b.cs") == CommandResult { stdout }
+  })
+}
