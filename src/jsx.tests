@@ -1,5 +1,5 @@
 // These tests write JSX by its grammar, and know which names they put in it, and where.
-import ./name_checks { Spacer, each_name, expect_only, expect_plain_names, names, words_in }
+import ./name_checks { Spacer, each_name, expect_names, expect_only, expect_plain_names, words_in }
 import ./syntax { Language }
 
 // Text that would mean something in code. Strictly, JSX forbids the last three.
@@ -150,11 +150,6 @@ test "an element has just the names in its tags and its code, where they were wr
   }
 
   expect_plain_names(writer.source, Language.of_file("a.tsx"))
-}
-
-fn expect_names(source: Str, file: Str, expected: Str) {
-  expect names(source, Language.of_file(file)) == words_in(expected)
-  expect_plain_names(source, Language.of_file(file))
 }
 
 test "an element can start wherever a value can" {

@@ -48,3 +48,9 @@ pub table Spacer | text: Str {
   remark         | " // no\n"
   block          | " /* no */"
 }
+
+// Expects a file to give just the words that `expected` has.
+pub fn expect_names(source: Str, file: Str, expected: Str) {
+  expect names(source, Language.of_file(file)) == words_in(expected)
+  expect_plain_names(source, Language.of_file(file))
+}
