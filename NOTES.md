@@ -1,7 +1,7 @@
 # Notes
 
 ## Open questions
-- **Are the words in `#include <a/b.h>`, `#error` and `#region` names?** They count as names now.
+None.
 
 ## Rules that always hold
 1. Names are grouped only when their full spoken forms match under my rules. An equal hash is never enough.
@@ -22,6 +22,7 @@
 - Letters and digits of any script count. Text isn't normalized, so an accented letter differs from a letter followed by a separate accent.
 - Code that's interpolated into a string is scanned, but Rust's format strings aren't. A few rare forms are misread: Rust's `r#type` adds the name `r`, and `0xa.bp3` the name `bp3`. Raw strings are understood with up to six `#` in Rust, and three `$` in C#.
 - In the text of JSX, `>`, `}` and a `<` that starts no tag are text too, though compilers may refuse them. The exception is after what reads as type parameters, such as `<T extends U>`, or `<T>(` with a capital in a `.tsx` file. There `=>` or `}` shows that it's a generic function, and so code.
+- A directive's `#` comes first on its line, and not on a continued one. A comment that opens in a C message is skipped to its end, unless another opens first. Then its `/*` was only prose.
 - A line ends with LF or CR LF. A CR alone doesn't end a line or its comment.
 - In a folder, hidden files and folders, links and files in languages that README.md doesn't mention are passed over without a message. A path that's named is always taken. A file that's reached twice is scanned once.
 - The line about other languages counts each file once, and leaves out any that I named, even one that then can't be read. It comes after the files that were left out, and is written with `--overrides` too, or when no source file was found.

@@ -1,5 +1,7 @@
-// Finds the comments and strings in a source file. It jumps over the code between them.
+// Finds the comments, strings and other prose in a source file. It jumps over the code between
+// them.
 import masks
+import ./directives
 import ./jsx { Markup }
 import ./patterns
 import ./pieces
@@ -8,7 +10,8 @@ import ./syntax { Interpolation, Language, Span, Stops, Syntax, ascii_in_name, b
 const in_delimiter =
   ascii_set_where(byte => byte is '!'..='~' and byte is not '(' | ')' | '\\' | '"')
 
-// The ASCII bytes that can open a span or an element, follow a span's prefix or escape its opening.
+// The ASCII bytes that can open a span, an element or a directive, follow a span's prefix or escape
+// its opening.
 type Triggers = [u8; 7]
 
 const triggers_by_language: List<Triggers> = Language.all.map(language => triggers_in(language))
@@ -20,6 +23,7 @@ fn triggers_in(language: Language) -> Triggers {
   }
 
   if syntax.of(language).has_jsx { found.push('<') }
+  if syntax.of(language).has_directives { found.push('#') }
   var triggers = [syntax.unused; 7]
   triggers[..found.size].copy_from(found)
   triggers
@@ -121,14 +125,16 @@ pub simd fn mark_gaps(source: Str, language: Language, edit edges: [u8]) {
   loop {
     while lexer.is_in_markup() { lexer.follow_markup(edit edges) }
     lexer.skip_ordinary(triggers)
-    start = lexer.at
+    var start = lexer.at
     if start == source.size {
       if lexer.reject_open_elements(edit edges) { continue }
       return
     }
 
     (kind, next) = pieces.kind_at(source, start)
-    if kind is :other {
+    if lexer.directive_text(source) is some(text) {
+      (start, lexer.at) = text
+    } else if kind is :other {
       if not lexer.skip_punctuation() { lexer.at = next }
     } else if kind is :digit {
       lexer.skip_number(source)
@@ -208,6 +214,12 @@ inline fn Lexer.skip_ordinary(edit self, triggers: Triggers) {
 
   while at > @at and ascii_in_name.has(@source[at - 1]) { at -= 1 }
   @at = at
+}
+
+// If a directive starts here, returns where its path or its message is. `text` is the source.
+inline fn Lexer.directive_text(self, text: Str) -> (Size, Size)? {
+  if not (@syntax.has_directives and @source[@at] == '#') { return none }
+  directives.find_text(text, @code_so_far().size, @at, @language)
 }
 
 // Moves past the word that ends at `end`. Returns true if it was the prefix of a span.

@@ -122,6 +122,8 @@ table Token | text: Str {
   condition | "if("
   less      | "<"
   greater   | ">"
+  include   | "\n#include"
+  message   | "#error "
   point     | "."
   plus      | "+"
   eastern   | "٣"

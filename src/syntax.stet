@@ -99,6 +99,7 @@ pub data Syntax {
   // Whether it matters where the head of an `if`, `while` or `for` ends, as a pattern can follow.
   has_heads: Bool = false,
   has_jsx: Bool = false,
+  has_directives: Bool = false,
 }
 
 // Which letters are still part of a number straight after its point. Others start a name, as in
@@ -166,8 +167,12 @@ fn describe(language: Language) -> Syntax {
       prefixed_spans: c_strings(),
       has_digit_separator: true,
       fraction: :any_letter,
+      has_directives: true,
     }
-    :csharp => Syntax { spans: [line_comment, block_comment, char] + csharp_strings() }
+    :csharp => Syntax {
+      spans: [line_comment, block_comment, char] + csharp_strings(),
+      has_directives: true,
+    }
     :go => Syntax {
       spans: [line_comment, block_comment, string, char, raw("`", "`")],
       fraction: :any_letter,

@@ -3,6 +3,7 @@ import ../pieces
 import ../syntax { Interpolation, Language, Span, Syntax }
 
 const blanks = ascii_set(" \t\r\n")
+const spaces_or_backslashes = ascii_set(" \t\r\n\u{b}\u{c}\\")
 
 // Code inside a string. `depth` counts the brackets that are open around it.
 type Hole { string: read Span, close: Text, style: Interpolation, depth: Size }
@@ -60,6 +61,7 @@ fn Lexer.read_file(edit self) {
 
 fn Lexer.read_token(edit self) {
   (kind, next) = pieces.kind_at(@text, @at)
+  if @read_directive() { return }
   if @starts_element() {
     @read_element(@tags.size, @looks_generic())
   } else if kind is :other {
@@ -284,6 +286,70 @@ fn escape_size(escape: [u8], span: Span) -> Size {
   if escape.starts_with("\\\r\n") { return 3 }
   if span.escapes is :named_characters and escape.starts_with(`\N{`) { return 3 }
   if span.interpolation is :formatted and escape.starts_with("\\\{") { 1 } else { 2 }
+}
+
+// Returns false if no directive with a path or a message starts here.
+fn Lexer.read_directive(edit self) -> Bool {
+  if @language is not :c | :csharp or @source[@at] != '#' { return false }
+  before = @code[..@at].trim_end_chars(spaces_or_backslashes)
+  if before.utf8_lossy() is not "" | "\u{feff}" and @next_on_line(before.size) >= @at {
+    return false
+  }
+
+  start = @next_on_line(@at + 1)
+  end = pieces.name_end(@text, start)
+  match (@language, @text[start..end]) {
+    (:csharp, "region" | "endregion" | "error" | "warning") => @at = @stop_on_line(end, '\n')
+    (:c, "error" | "warning") => @at = @message_end(end)
+    (:c, "include" | "include_next") if @source.get(@next_on_line(end)) == '<' =>
+      @at = @stop_on_line(@next_on_line(end), '>')
+    else => return false
+  }
+
+  @names.push(start)
+  true
+}
+
+// Returns where a line of C goes on, if it's continued here.
+fn Lexer.continuation(self, at: Size) -> Size? {
+  rest = try (@source[at..].strip_prefix("\\\n") else @source[at..].strip_prefix("\\\r\n"))
+  if @language is :c { @source.size - rest.size } else { none }
+}
+
+fn Lexer.next_on_line(self, at: Size) -> Size {
+  if @source.get(at) is ' ' | '\t' | 11..=13 { return @next_on_line(at + 1) }
+  if @continuation(at) is some(next) { return @next_on_line(next) }
+  inside = @source[at..].strip_prefix("/*") else return at
+  rest = inside.cut_bytes("*/").1 else return at
+  if @language is :c { @next_on_line(@source.size - rest.size) } else { at }
+}
+
+fn Lexer.stop_on_line(self, from: Size, stop: u8) -> Size {
+  var at = from
+  while @source.get(at) is some(byte) and byte != stop and byte != '\n' {
+    at = @continuation(at) else (at + 1)
+  }
+
+  at
+}
+
+fn Lexer.message_end(self, from: Size) -> Size {
+  end = @stop_on_line(from, '\n')
+  line = @source[from..end]
+  for at in 0..line.size {
+    if line[at..].starts_with("//") { break }
+    if line[at] == '"' {
+      return @message_end(from + at + 2 + (line[at + 1..].find('"') else break))
+    }
+
+    inside = line[at..].strip_prefix("/*") else continue
+    if inside.cut_bytes("*/").1 is some(rest) { return @message_end(end - rest.size) }
+    close = end + (@source[end..].find_bytes("*/") else break)
+    if @source[end..].first_items(close - end + 3).contains("/*") { break }
+    return @message_end(close + 2)
+  }
+
+  end
 }
 
 // The rest reads JSX, by recursive descent.
