@@ -360,3 +360,12 @@ test "a header's path and a directive's message make no clash" with scenarios {
     expect run_command("a.h b.cs") == CommandResult { stdout }
   })
 }
+
+test "a raw name's prefix and a hexadecimal fraction make no clash" with scenarios {
+  first = "fn f<R>(r#type: R) \{}\n"
+  second = "double BP3 = 0xa.bp3;\n"
+  stdout = "Found no clashes among 6 names in 2 files.\n"
+  with_files([("a.rs", first), ("b.c", second)], () => {
+    expect run_command("a.rs b.c") == CommandResult { stdout }
+  })
+}
