@@ -367,6 +367,39 @@ test "no number in hexadecimal has a name in it" {
   expect_only("", each("0xFF'FF", "0xa'b'c", "0x1.f'fp3"), :c)
 }
 
+table HexDigit | text: Str {
+  decimal      | "1"
+  small        | "a"
+  exponent     | "e"
+  capital      | "F"
+}
+
+test "no hexadecimal fraction has a name in it" (whole: List<HexDigit>, fraction: List<HexDigit>) {
+  if whole.is_empty() and fraction.is_empty() { return }
+  (language, separator) = each((Language.c, "'"), (Language.go, "_"), (Language.java, "_"))
+  for between in ["", separator] {
+    digits = [whole, fraction].map(side => side.map(digit => digit.text).join(between)).join(".")
+    for number in ["0x{digits}p3", "0X{digits}P-3f"] { expect_only("", number, language) }
+  }
+}
+
+test "a whole hexadecimal number hides no name after it" {
+  expect_only("bp3", "0xa.bp3", each(Language.csharp, :javascript, :python, :rust, :stet))
+  expect_only("bp3", "0xa...bp3", each(Language.all))
+  expect_only("x0xa bp3", "x0xa.bp3", each(Language.all))
+}
+
+test "a raw name in Rust is the name alone, wherever it is" {
+  name = each("type", "r", "b", "br", "_a", "été")
+  code = each("@", "a.@", "@::@", "&'@ T", "r(@)", "@!(r #a)", "#@")
+  expect_only(words_in(code.replace("@", name)), code.replace("@", "r#{name}"), :rust)
+}
+
+test "an r before a hash is a name anywhere else" {
+  expect_only("r a", "r#a", each(Language.c, :javascript, :unknown))
+  expect_only("ar a r a", "ar#a r#[a]", :rust)
+}
+
 test "no number hides the name of a method or a field" {
   expect_only(
     "to",
