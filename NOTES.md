@@ -18,9 +18,9 @@ None.
 - A clash is listed once, where it's nearest, so renaming there can uncover it elsewhere.
 - A clash has all the spellings of one sound, and is ranked by its nearest two. The other spellings are listed where they first appear. Equally near clashes are in the order of their files and lines.
 - Each name is described in words, as in "user, cap name". A piece that has a rule is spelled out letter by letter.
-- Keywords count as names, and scopes are ignored. `$` and `-` are no part of a name, so `user$` is taken for `user`. A word that starts with a digit is a number, and so is all of `1.f` or `0xFF'FF` in a language that has them.
+- Keywords count as names, and scopes are ignored. `$` and `-` are no part of a name, so `user$` is taken for `user`. A word that starts with a digit is a number, and so is all of `1.f`, `0xa.bp3` or `0xFF'FF` in a language that has them.
 - Letters and digits of any script count. Text isn't normalized, so an accented letter differs from a letter followed by a separate accent.
-- Code that's interpolated into a string is scanned, but Rust's format strings aren't. A few rare forms are misread: Rust's `r#type` adds the name `r`, and `0xa.bp3` the name `bp3`. Raw strings are understood with up to six `#` in Rust, and three `$` in C#.
+- Code that's interpolated into a string is scanned, but Rust's format strings aren't. Rust's `r#type` is the name `type`. Raw strings are understood with up to six `#` in Rust, and three `$` in C#.
 - In the text of JSX, `>`, `}` and a `<` that starts no tag are text too, though compilers may refuse them. The exception is after what reads as type parameters, such as `<T extends U>`, or `<T>(` with a capital in a `.tsx` file. There `=>` or `}` shows that it's a generic function, and so code.
 - A directive's `#` comes first on its line, and not on a continued one. A comment that opens in a C message is skipped to its end, unless another opens first. Then its `/*` was only prose.
 - A line ends with LF or CR LF. A CR alone doesn't end a line or its comment.

@@ -29,18 +29,32 @@ fn triggers_in(language: Language) -> Triggers {
   triggers
 }
 
-// Returns true for a trigger, a digit before a point or a character outside ASCII.
-inline fn needs_look(byte: u8, next: u8, triggers: Triggers) -> Bool {
+// Returns where the next trigger, digit before a point, character outside ASCII or place that's
+// also wanted is, or else the end of the source.
+inline fn next_trigger(
+  source: [u8],
+  from: Size,
+  triggers: Triggers,
+  is_also_wanted: fn(u8, u8) -> Bool,
+) -> Size {
   [a, b, c, d, e, f, g] = triggers
-  (byte >= 128)
-    | ((byte -% '0' < 10) & (next == '.'))
-    | (byte == a)
-    | (byte == b)
-    | (byte == c)
-    | (byte == d)
-    | (byte == e)
-    | (byte == f)
-    | (byte == g)
+  search(source, from, (byte, next) => {
+    (byte >= 128)
+      | ((byte -% '0' < 10) & (next == '.'))
+      | (byte == a)
+      | (byte == b)
+      | (byte == c)
+      | (byte == d)
+      | (byte == e)
+      | (byte == f)
+      | (byte == g)
+      | is_also_wanted(byte, next)
+  })
+}
+
+// Returns true for a point before a hexadecimal letter or exponent.
+inline fn may_be_hex_point(byte: u8, next: u8) -> Bool {
+  (byte == '.') & (((next | 0x20) -% 'a' < 6) | ((next | 0x20) == 'p'))
 }
 
 inline fn may_start_head(byte: u8, next: u8) -> Bool {
@@ -96,7 +110,9 @@ type Context =
 // Something that's followed closely, to find its end. `depth` counts the brackets open in it.
 type Frame { context: Context, depth: Size = 0 }
 
+// `source` has the bytes of `text`.
 type Lexer {
+  text: Str,
   source: [u8],
   language: Language,
   syntax: read Syntax,
@@ -115,6 +131,7 @@ type Lexer {
 // ASCII digit, and any ASCII punctuation.
 pub simd fn mark_gaps(source: Str, language: Language, edit edges: [u8]) {
   var lexer = Lexer {
+    text: source,
     source: source.bytes,
     language,
     syntax: syntax.of(language),
@@ -132,12 +149,12 @@ pub simd fn mark_gaps(source: Str, language: Language, edit edges: [u8]) {
     }
 
     (kind, next) = pieces.kind_at(source, start)
-    if lexer.directive_text(source) is some(text) {
+    if lexer.directive_text() is some(text) {
       (start, lexer.at) = text
     } else if kind is :other {
       if not lexer.skip_punctuation() { lexer.at = next }
     } else if kind is :digit {
-      lexer.skip_number(source)
+      lexer.skip_number()
     } else if not lexer.skip_word(pieces.name_end(source, next)) {
       continue
     }
@@ -199,35 +216,37 @@ fn Lexer.go_back(edit self, place: Size, edit edges: [u8]) {
 // Moves to the next place that needs a closer look, or to the start of a word that runs into it.
 inline fn Lexer.skip_ordinary(edit self, triggers: Triggers) {
   var at = if not @frames.is_empty() {
-    search(@source, @at, (byte, next) => {
-      needs_look(byte, next, triggers) | may_start_head(byte, next) | may_end_frame(byte)
+    next_trigger(@source, @at, triggers, (byte, next) => {
+      may_start_head(byte, next) | may_end_frame(byte)
     })
   } else if @syntax.has_heads {
-    search(
-      @source,
-      @at,
-      (byte, next) => needs_look(byte, next, triggers) | may_start_head(byte, next),
-    )
+    next_trigger(@source, @at, triggers, (byte, next) => may_start_head(byte, next))
+  } else if @syntax.fraction is :any_letter {
+    next_trigger(@source, @at, triggers, (byte, next) => may_be_hex_point(byte, next))
   } else {
-    search(@source, @at, (byte, next) => needs_look(byte, next, triggers))
+    next_trigger(@source, @at, triggers, (_, _) => false)
   }
 
   while at > @at and ascii_in_name.has(@source[at - 1]) { at -= 1 }
   @at = at
 }
 
-// If a directive starts here, returns where its path or its message is. `text` is the source.
-inline fn Lexer.directive_text(self, text: Str) -> (Size, Size)? {
+// If a directive starts here, returns where its path or its message is.
+inline fn Lexer.directive_text(self) -> (Size, Size)? {
   if not (@syntax.has_directives and @source[@at] == '#') { return none }
-  directives.find_text(text, @code_so_far().size, @at, @language)
+  directives.find_text(@text, @code_so_far().size, @at, @language)
 }
 
-// Moves past the word that ends at `end`. Returns true if it was the prefix of a span.
+// Moves past the word that ends at `end`. Returns true if it was the prefix of a span or a raw
+// name.
 inline fn Lexer.skip_word(edit self, end: Size) -> Bool {
   if @source.get(end) is '"' | '\'' | '#' and @skip_span(@syntax.prefixed_spans) { return true }
   if @syntax.has_heads and @starts_head(end) { @frames.push(Frame { context: :head }) }
+  is_raw_prefix = @syntax.has_raw_names
+    and begins(@source[@at..], "r#")
+    and pieces.kind_at(@text, end + 1).0 is not :other | :digit
   @at = end
-  false
+  is_raw_prefix
 }
 
 // The word that ends at `end` is no keyword in `Symbol.for(key)` or `$if(x)`.
@@ -237,17 +256,18 @@ fn Lexer.starts_head(self, end: Size) -> Bool {
     and not patterns.is_property_due(@code_so_far())
 }
 
-// `text` is the source.
-inline fn Lexer.skip_number(edit self, text: Str) {
-  @at = pieces.name_end(text, @at)
-  while @is_inside_number() { @at = pieces.name_end(text, @at + 1) }
+inline fn Lexer.skip_number(edit self) {
+  has_hex_point = @syntax.fraction is :any_letter and @source[@at..] is ['0', 'x' | 'X', ..]
+  @at = pieces.name_end(@text, @at)
+  while @is_inside_number(has_hex_point) { @at = pieces.name_end(@text, @at + 1) }
 }
 
 // Returns true if the number that has come this far goes on after the punctuation here.
-inline fn Lexer.is_inside_number(self) -> Bool {
+inline fn Lexer.is_inside_number(self, has_hex_point: Bool) -> Bool {
   next = @source.get(@at + 1) else return false
   match @source[@at] {
     '\'' => @syntax.has_digit_separator and ascii_in_name.has(next)
+    '.' if has_hex_point and may_be_hex_point('.', next) => true
     '.' => @source[@at - 1].is_digit() and syntax.can_start(@syntax.fraction, next)
     else => false
   }

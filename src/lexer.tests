@@ -34,7 +34,7 @@ test "each language's own strings" {
   expect names("a \"\"\"\nno \" no\"\"\" b", :java) == "a b"
   expect names("a 'no no' `no\nno` b(/no'\\/\"/) c", :javascript) == "a b c"
   expect names("a # no\nb rb'no\\'' '''no\n'no''' c // d", :python) == "a b c d"
-  expect names("a \"no\nno\" r#\"no\"no\\\"# b'x' r#b /* /* no */ no */ c", :rust) == "a r b c"
+  expect names("a \"no\nno\" r#\"no\"no\\\"# b'x' r#b /* /* no */ no */ c", :rust) == "a b c"
   expect names("a `no\"` b // no", :stet) == "a b"
 }
 
@@ -124,6 +124,7 @@ table Token | text: Str {
   greater   | ">"
   include   | "\n#include"
   message   | "#error "
+  hex       | "0x"
   point     | "."
   plus      | "+"
   eastern   | "٣"

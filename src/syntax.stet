@@ -98,12 +98,14 @@ pub data Syntax {
   fraction: Fraction = :digits,
   // Whether it matters where the head of an `if`, `while` or `for` ends, as a pattern can follow.
   has_heads: Bool = false,
+  // Whether a name can be written as r#type.
+  has_raw_names: Bool = false,
   has_jsx: Bool = false,
   has_directives: Bool = false,
 }
 
 // Which letters are still part of a number straight after its point. Others start a name, as in
-// 1.max(n).
+// 1.max(n). With `any_letter`, a point can also follow a hexadecimal digit, as in 0xa.bp3.
 pub type Fraction = digits | exponent_or_imaginary | any_letter
 
 pub table can_start(fraction: Fraction, byte: u8) -> Bool {
@@ -203,6 +205,7 @@ fn describe(language: Language) -> Syntax {
     :rust => Syntax {
       spans: [line_comment, comment("/*", "*/", :nesting), quoted(`"`, :many_lines), char],
       prefixed_spans: rust_strings(),
+      has_raw_names: true,
     }
     :stet => Syntax {
       spans: [

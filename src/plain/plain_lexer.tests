@@ -71,7 +71,10 @@ fn Lexer.read_token(edit self) {
   } else {
     end = pieces.name_end(@text, next)
     if @source.get(end) is '"' | '\'' | '#' and @skip_span(@syntax.prefixed_spans) { return }
-    @names.push(@at)
+    is_raw_prefix = @language is :rust
+      and @text[@at..].starts_with("r#")
+      and pieces.is_name(@text[end + 1..pieces.name_end(@text, end + 1)])
+    if not is_raw_prefix { @names.push(@at) }
     if @language is :javascript | :typescript | :tsx { @note_head(@text[@at..end]) }
     @at = end
   }
@@ -107,6 +110,7 @@ fn Lexer.token_from(self, at: Size) -> Size {
 }
 
 fn number_end(source: Str, start: Size, rules: Syntax) -> Size {
+  is_hex = rules.fraction is :any_letter and source.bytes[start..].starts_with_no_case_ascii("0x")
   var at = start
   loop {
     (kind, next) = pieces.kind_at(source, at)
@@ -116,7 +120,8 @@ fn number_end(source: Str, start: Size, rules: Syntax) -> Size {
     is_point = source.get(at) == '.'
       and source[at - 1].is_digit()
       and syntax.can_start(rules.fraction, after)
-    if kind is :other and not (is_separator or is_point) { return at }
+    is_hex_point = is_hex and source.get(at) == '.' and "abcdefp".has(after.lower_ascii())
+    if kind is :other and not (is_separator or is_point or is_hex_point) { return at }
     at = next
   }
 }
