@@ -1,7 +1,7 @@
 # Notes
 
 ## Open questions
-None.
+- **Is a comment that opens in C's `#error` or `#warning` a part of the message?** It's taken for a comment, as a compiler takes it, so its later lines are skipped too. If another comment opens before it's closed, or it never is, its `/*` is only prose.
 
 ## Rules that always hold
 1. Names are grouped only when their full spoken forms match under my rules. An equal hash is never enough.
@@ -11,6 +11,7 @@ None.
 5. Once I adopt all the overrides, every name sounds different, and it never takes more of them than giving each extra spelling its own.
 6. I can tell the names in a clash apart by listening to the report.
 7. My files are only read, and never changed.
+8. In valid code, changing only the text between JSX tags, a header's path or a directive's message never adds or hides a name.
 
 ## Other rules that a user would notice
 - `filename` and `file_name` stay apart, unless I add the rule `word filename = file name`. The default speech is the one in README.md, and no particular screen reader's.
@@ -22,7 +23,7 @@ None.
 - Letters and digits of any script count. Text isn't normalized, so an accented letter differs from a letter followed by a separate accent.
 - Code that's interpolated into a string is scanned, but Rust's format strings aren't. Rust's `r#type` is the name `type`. Raw strings are understood with up to six `#` in Rust, and three `$` in C#.
 - In the text of JSX, `>`, `}` and a `<` that starts no tag are text too, though compilers may refuse them. The exception is after what reads as type parameters, such as `<T extends U>`, or `<T>(` with a capital in a `.tsx` file. There `=>` or `}` shows that it's a generic function, and so code.
-- A directive's `#` comes first on its line, and not on a continued one. A comment that opens in a C message is skipped to its end, unless another opens first. Then its `/*` was only prose.
+- A directive's `#` comes first on its line, and not on a continued one.
 - A line ends with LF or CR LF. A CR alone doesn't end a line or its comment.
 - In a folder, hidden files and folders, links and files in languages that README.md doesn't mention are passed over without a message. A path that's named is always taken. A file that's reached twice is scanned once.
 - The line about other languages counts each file once, and leaves out any that I named, even one that then can't be read. It comes after the files that were left out, and is written with `--overrides` too, or when no source file was found.
