@@ -1,7 +1,7 @@
 # Notes
 
 ## Open questions
-- **Is a comment that opens in C's `#error` or `#warning` a part of the message?** It's taken for a comment, as a compiler takes it, so its later lines are skipped too. If another comment opens before it's closed, or it never is, its `/*` is only prose.
+- **What should a merge do with a line of mine that itself ends with a CR, or starts with a byte order mark?** Printed plainly, the next merge would take that character off, against rule 10. So a line that ends with a CR is printed with CR LF after it, and not just LF. If the output would start with my line's byte order mark, another is printed before it. Other files aren't affected.
 
 ## Rules that always hold
 1. Names are grouped only when their full spoken forms match under my rules. An equal hash is never enough.
@@ -12,6 +12,8 @@
 6. I can tell the names in a clash apart by listening to the report.
 7. My files are only read, and never changed.
 8. In valid code, changing only the text between JSX tags, a header's path or a directive's message never adds or hides a name.
+9. Once a dictionary's new entries are applied in order, and what's left is spoken with no rules, each scanned name sounds exactly as my rules and the overrides say. So no two sound alike.
+10. Merging never loses, changes or reorders a line of my own, and merging the result again gives the same text.
 
 ## Other rules that a user would notice
 - `filename` and `file_name` stay apart, unless I add the rule `word filename = file name`. The default speech is the one in README.md, and no particular screen reader's.
@@ -24,12 +26,17 @@
 - Code that's interpolated into a string is scanned, but Rust's format strings aren't. Rust's `r#type` is the name `type`. Raw strings are understood with up to six `#` in Rust, and three `$` in C#.
 - In the text of JSX, `>`, `}` and a `<` that starts no tag are text too, though compilers may refuse them. The exception is after what reads as type parameters, such as `<T extends U>`, or `<T>(` with a capital in a `.tsx` file. There `=>` or `}` shows that it's a generic function, and so code.
 - A directive's `#` comes first on its line, and not on a continued one.
+- A comment that opens in C's `#error` or `#warning` is taken for a comment, as a compiler takes it, so its later lines are skipped too. If another comment opens before it's closed, or it never is, its `/*` is only prose.
 - A line ends with LF or CR LF. A CR alone doesn't end a line or its comment.
 - In a folder, hidden files and folders, links and files in languages that README.md doesn't mention are passed over without a message. A path that's named is always taken. A file that's reached twice is scanned once.
-- The line about other languages counts each file once, and leaves out any that I named, even one that then can't be read. It comes after the files that were left out, and is written with `--overrides` too, or when no source file was found.
+- The line about other languages counts each file once, and leaves out any that I named, even one that then can't be read. It comes after the files that were left out, and is written with `--overrides` or `--dictionary` too, or when no source file was found.
 - A file that can't be read, is a pipe, or has a zero byte in its first 8,000 bytes is named on standard error and left out. The rest is still reported, and the exit code is 2. Bytes that aren't UTF-8 separate names.
 - Finding no source file at all is an error. So is a bad rule.
 - Each file is read once, and the report describes it as it was then.
 - What a rule says is letters, digits and spaces. It's broken into words as a name is, and no other rule applies to it.
 - An override for a piece is proposed only if it saves an override. It applies to every name with that piece, even those that didn't clash.
 - If a scanned name is already spoken with "cap", overrides say "capital" instead, and so on. So a later run, after some were adopted, picks other words.
+- A dictionary entry comes after every other entry whose name is one of its words. It may have its own name among them. Of the entries that may come next, the one whose name is first by character codes does.
+- If no order works, the error names one circle, and no name that only leads into it. Each name there is spoken with the next, and the last with the first.
+- A merge drops every line that's exactly `# soundalike`, and an entry directly after one. An entry is a line with exactly three tabs that doesn't start with `#`.
+- The file to merge is read before the scan, so if it can't be, that's the only message. Its byte order mark is dropped, and its lines are printed with LF.
