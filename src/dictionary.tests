@@ -1,0 +1,46 @@
+import ./plain/plain_speech
+import ./plain/samples
+
+fn entries(names: [Str], source: Str) -> List<Text> {
+  entries_for(NameList.of(names), Rules.parse(source))
+    .map(entry => "{entry.name}: {entry.words.join(" ")}")
+}
+
+test "a name gets an entry just if the rules change its sound" {
+  source = "word api = A P I\nword size = Size\nword tmp =\nname iOS = eye oh ess\nname a_b = a b"
+  expect entries(["tmp", "size", "api", "a_b", "_", "ApiKey"], source)
+    == ["ApiKey: a p i key", "api: a p i", "tmp: "]
+  expect entries(["aB"], "word a =\nword b = a b") == []
+  expect entries(["ab"], "word ab = a b") == ["ab: a b"]
+}
+
+test "entries are in the order of their characters' codes" {
+  expect entries(["\u{10428}2", "\u{ff41}2", "é2", "z2", "_2", "Z2"], "word 2 =")
+    == ["Z2: z", "_2: ", "z2: z", "é2: é", "\u{ff41}2: \u{ff41}", "\u{10428}2: \u{10428}"]
+}
+
+test "the entries agree with plain speech" (
+  generated: List<samples.Parts>,
+  chosen: List<samples.Rule>,
+) {
+  names = Set.of(generated.map(parts => samples.spelled(parts))).keys()
+  source = samples.rules_text(chosen)
+  (mine, no_rules) = (plain_speech.Rules.parse(source), plain_speech.Rules.parse(""))
+  expected = names.sorted()
+    .filter(name => plain_speech.text(name, mine) != plain_speech.text(name, no_rules))
+    .map(name => "{name}: {plain_speech.text(name, mine)}")
+  expect entries(names.map(name => name[..]), source) == expected
+}
+
+// The reader speaks an entry's words afresh, so none may break apart or change when it does.
+test "in every script, a piece in small letters is one piece, and is heard as it's written" {
+  set_time_limit(120s)
+  for code in 0..0x11_0000 {
+    char = Char.of(u32(code)) else continue
+    (kind, _) = pieces.kind_at("{char}", 0)
+    if kind is :other { continue }
+    small = pieces.fold(char)
+    expect pieces.fold(small) == small
+    expect pieces.kind_at("{small}", 0).0 == if kind is :capital { :small } else { kind }
+  }
+}
