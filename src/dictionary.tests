@@ -32,6 +32,22 @@ test "the entries agree with plain speech" (
   expect entries(names.map(name => name[..]), source) == expected
 }
 
+fn order_of(names: [Str], source: Str) -> List<Text> {
+  make(NameList.of(names), Rules.parse(source)).map(entry => entry.name)
+}
+
+test "an entry comes after those for its words, but not for its own name or another spelling" {
+  source = "word api = a p i\nword i = eye\nword zip = zip file\nname P = pea"
+  expect order_of(["zip", "api", "i", "p", "Api"], source) == ["i", "Api", "api", "zip"]
+  expect order_of(["A", "P"], "name A = p\nname P = pea") == ["A", "P"]
+}
+
+test "names that are spoken with each other have no order" {
+  source = "word left = not right\nword right = not left\nword back = left turn"
+  expect order_of(["back", "left", "right"], source) fails NoOrder { circle: ["left", "right"] }
+  expect order_of(["back", "left", "Right"], source) == ["left", "Right", "back"]
+}
+
 // The reader speaks an entry's words afresh, so none may break apart or change when it does.
 test "in every script, a piece in small letters is one piece, and is heard as it's written" {
   set_time_limit(120s)
