@@ -1,16 +1,20 @@
-// soundalike [--rules FILE] [--overrides] PATH...
+// soundalike [--rules FILE] [--overrides | --dictionary] PATH...
 import cli
 import io
 import parallel
 import system
 import ./clashes { Clash }
+import ./dictionary { NoOrder }
+import ./dictionary_file
+import ./name_list { NameList }
 import ./nearness
 import ./overrides
 import ./pairs { Content }
 import ./project { Project }
 import ./report { Subject }
-import ./rules { BadRule, Rules }
+import ./rules { BadRule, Rules, read_back }
 import ./sources { Listing }
+import ./speech
 import ./survey { Survey }
 
 // Finds names in source files that a screen reader would speak identically.
@@ -18,7 +22,8 @@ data Options {
   paths: Paths,      // source files, or folders to search for them
   rules: cli.File?,  // your pronunciation rules
   overrides: Bool,   // print only the overrides, ready to add to your rules
-}
+  dictionary: Bool,  // print only a speech dictionary for the NVDA screen reader
+} where not (dictionary and overrides), "--dictionary can't be used with --overrides"
 
 type Paths = List<cli.File> where it.size > 0
 
@@ -48,12 +53,23 @@ fn run(options: Options) -> u8 {
   if options.overrides {
     _ = take survey
     io.with_stdout(add => add(report.overrides_alone(overrides.propose(names, rules, found))))
+  } else if options.dictionary {
+    _ = take survey
+    print_dictionary(found, names, rules)
   } else {
     print_report(found, Subject { names, files: listing.names, rules }, listing, survey, file_count)
   }
 
   if not (listing.troubles.is_empty() and troubles.is_empty()) { return exit_trouble }
   if found.is_empty() { 0 } else { exit_clashes }
+}
+
+fn print_dictionary(found: [Clash], names: NameList, rules: Rules) {
+  proved require clashes.are_clashes(found, speech.forms(names, rules))
+
+  added = read_back(overrides.propose(names, rules, found)) else panic("the overrides can be read")
+  entries = dictionary.make(names, rules.followed_by(added))
+  io.with_stdout(add => add(dictionary_file.text(entries)))
 }
 
 // Much of the search for overrides runs on one core, so the others print the clashes meanwhile.
@@ -92,6 +108,8 @@ fn main() -> u8 {
   run(options) catch e {
     match e {
       BadRule(bad) => complain("line {bad.line_number} of the rules: {bad.problem.advice}")
+      NoOrder(stuck) =>
+        complain("the entries would spoil each other in a circle: {stuck.circle.join(", ")}")
       io.Error(error) => complain(error.unquoted())
     }
   }
