@@ -1,4 +1,4 @@
-// soundalike [--rules FILE] [--overrides | --dictionary] PATH...
+// soundalike [--rules FILE] [--overrides | --dictionary [--merge FILE]] PATH...
 import cli
 import io
 import parallel
@@ -23,11 +23,16 @@ data Options {
   rules: cli.File?,  // your pronunciation rules
   overrides: Bool,   // print only the overrides, ready to add to your rules
   dictionary: Bool,  // print only a speech dictionary for the NVDA screen reader
-} where not (dictionary and overrides), "--dictionary can't be used with --overrides"
+  merge: cli.File?,  // with --dictionary, a dictionary whose own lines are printed too
+}
+  where not (dictionary and overrides), "--dictionary can't be used with --overrides",
+    dictionary or merge is none, "--merge needs --dictionary"
 
 type Paths = List<cli.File> where it.size > 0
 
-Options is cli.Cli { paths as "PATH", rules as "-r --rules FILE" }
+Options is cli.Cli {
+  paths as "PATH", rules as "-r --rules FILE", merge as "--merge FILE"
+}
 
 const exit_clashes: u8 = 1
 const exit_trouble: u8 = 2
@@ -38,6 +43,7 @@ fn complain(message: Str) -> u8 {
 
 fn run(options: Options) -> u8 {
   rules = Rules.parse(if options.rules is some(file) { io.read_text(file.path()) } else { "" })
+  earlier = if options.merge is some(file) { io.read_text(file.path()) } else { "" }
   listing = sources.list(options.paths.map(file => file.path()))
   Project { names, hashes, survey, troubles } = project.scan(listing, rules)
   for trouble in listing.troubles + troubles {
@@ -55,7 +61,7 @@ fn run(options: Options) -> u8 {
     io.with_stdout(add => add(report.overrides_alone(overrides.propose(names, rules, found))))
   } else if options.dictionary {
     _ = take survey
-    print_dictionary(found, names, rules)
+    print_dictionary(found, names, rules, earlier)
   } else {
     print_report(found, Subject { names, files: listing.names, rules }, listing, survey, file_count)
   }
@@ -64,12 +70,12 @@ fn run(options: Options) -> u8 {
   if found.is_empty() { 0 } else { exit_clashes }
 }
 
-fn print_dictionary(found: [Clash], names: NameList, rules: Rules) {
+fn print_dictionary(found: [Clash], names: NameList, rules: Rules, earlier: Str) {
   proved require clashes.are_clashes(found, speech.forms(names, rules))
 
   added = read_back(overrides.propose(names, rules, found)) else panic("the overrides can be read")
   entries = dictionary.make(names, rules.followed_by(added))
-  io.with_stdout(add => add(dictionary_file.text(entries)))
+  io.with_stdout(add => add(dictionary_file.text(entries, earlier)))
 }
 
 // Much of the search for overrides runs on one core, so the others print the clashes meanwhile.

@@ -1,5 +1,5 @@
 // These tests run the real main on a simulated machine.
-import server/scenarios { CommandResult, run_command, start_command, write_file }
+import server/scenarios { CommandResult, read_file, run_command, start_command, write_file }
 import ./model
 import ./plain/plain_dictionary
 import ./plain/plain_places { File }
@@ -437,6 +437,8 @@ test "options that don't go together are refused" with scenarios {
   with_files([("a.c", "a A")], () => {
     expect run_command("--dictionary --overrides a.c")
       == refusal("--dictionary can't be used with --overrides (see --help)")
+    expect run_command(each("--merge a.c a.c", "--overrides --merge a.c a.c"))
+      == refusal("--merge needs --dictionary (see --help)")
   })
 }
 
@@ -471,5 +473,46 @@ test "the dictionary is the plain version's, and the reader then says what the r
 
     write_file("mine", adopted)
     expect run_command("-r mine --dictionary a.c") == CommandResult { stdout }
+  })
+}
+
+test "a merge keeps the user's own lines after the new entries, and only reads the file"
+    with scenarios {
+  mine = "\u{feff}#mine\r\nsql\tsequel\t0\t2\r\n# soundalike\r\noldName\told cap name\t1\t2\r\n\r\n"
+    + "# soundalike\r\n# soundalike is handy\r\nGIF\tjif\t1\t2"
+  stdout = "# soundalike\nuser_name\tuser underscore name\t1\t2\n"
+    + "#mine\nsql\tsequel\t0\t2\n\n# soundalike is handy\nGIF\tjif\t1\t2\n"
+  with_files(
+    [("a.js", "let userName, user_name;\n"), ("default.dic", mine), ("new.dic", stdout)],
+    () => {
+      file = each("default.dic", "new.dic")
+      expect run_command("--dictionary --merge {file} a.js")
+        == CommandResult { exit_code: 1, stdout }
+      expect read_file("default.dic") == mine
+    },
+  )
+}
+
+test "a merge drops an entry that's no longer needed" with scenarios {
+  mine = "# soundalike\nuserName\tuser cap name\t1\t2\nsql\tsequel\t0\t2\n"
+  with_files([("a.js", "let userName;\n"), ("default.dic", mine)], () => {
+    expect run_command("--dictionary --merge default.dic a.js")
+      == CommandResult { stdout: "sql\tsequel\t0\t2\n" }
+  })
+}
+
+test "a file to merge that can't be read, or isn't UTF-8, stops the run" with scenarios {
+  with_files([("a.js", "let userName, user_name;\n"), ("latin.dic", ['c', 0xe9, '\n'])], () => {
+    expect run_command("--dictionary --merge gone.dic a.js")
+      == refusal("gone.dic: no such file or folder")
+    expect run_command("--dictionary --merge latin.dic a.js")
+      == refusal("latin.dic: it isn't UTF-8 text")
+  })
+}
+
+test "nothing of a file to merge is printed if there's a circle, or no source file" with scenarios {
+  with_files([("a.c", "a b"), ("rules", "word a = b\nword b = a"), ("my.dic", "#mine\n")], () => {
+    printed = run_command("-r rules --dictionary --merge my.dic {each("a.c", "gone.c")}")
+    expect printed.exit_code == 2 and printed.stdout == ""
   })
 }
