@@ -15,43 +15,44 @@ pub data NoOrder { circle: List<Text> }
 // Returns the entries in the order that the reader has to apply them. It applies each to the text
 // that the earlier ones left, so an entry would be spoiled by a later one for one of its words.
 pub fn make(names: NameList, rules: Rules) -> List<Entry> {
-  entries = entries_for(names, rules)
-  order = ordering.arrange(needs_of(entries)) catch circle {
-    fail NoOrder { circle: circle.items.map(position => entries[position].name) }
+  changed = changed_names(names, rules)
+  order = ordering.arrange(needs_of(changed, rules)) catch circle {
+    fail NoOrder { circle: circle.items.map(position => "{changed[position]}") }
   }
 
-  order.map(position => entries[position])
-}
-
-// For each entry, returns the positions of the others whose names are among its words.
-fn needs_of(entries: [Entry]) -> List<List<Size>> {
-  var positions = Map<Text, Size>()
-  for position, entry in entries { positions[entry.name] = position }
-
-  parallel.map(entries, entry => {
-    entry.words.filter_map(word => if word == entry.name { none } else { copy positions.get(word) })
+  parallel.map(order, position => {
+    Entry { name: changed[position], words: words_for(changed[position], rules) }
   })
 }
 
-// Returns an entry for each name that the rules change the sound of, in the order of their
-// characters' codes.
-fn entries_for(names: NameList, rules: Rules) -> List<Entry> {
+// Returns the names whose sound the rules change, in the order of their characters' codes.
+fn changed_names(names: NameList, rules: Rules) -> List<Str> {
   no_rules = Rules.parse("")
-  possible = parallel.filled_by(names.count(), at => entry_for(names.at(at), rules, no_rules))
-  var entries = List<Entry>()
-  for each in take possible {
-    if take each is some(entry) { entries.push(entry) }
+  is_changed = parallel.filled_by(names.count(), at => {
+    words_for(names.text_at(at), rules) != words_for(names.text_at(at), no_rules)
+  })
+
+  var changed = List<Str>()
+  for at in 0..names.count() {
+    if is_changed[at] { changed.push(names.text_at(at)) }
   }
 
-  entries.sort_by(entry => entry.name[..])
-  entries
+  changed.sort()
+  changed
 }
 
-fn entry_for(name: Name, rules: Rules, no_rules: Rules) -> Entry? {
-  words = written_words(name, rules)
-  if words == written_words(name, no_rules) { none } else { Entry { name: name.text(), words } }
+// For each name, returns the positions of the others that are among its words.
+fn needs_of(changed: [Str], rules: Rules) -> List<List<Size>> {
+  var positions = Map<Text, Size>()
+  for position, name in changed { positions[name] = position }
+
+  parallel.map(changed, name => {
+    words_for(name, rules)
+      .filter_map(word => if word == name { none } else { copy positions.get(word) })
+  })
 }
 
-fn written_words(name: Name, rules: Rules) -> List<Text> {
-  speech.name_words(name, rules).map(word => pieces.folded(word.text()))
+// Words take many times the room of their name, so they're worked out again and not kept.
+fn words_for(name: Str, rules: Rules) -> List<Text> {
+  speech.name_words(Name.of(name), rules).map(word => pieces.folded(word.text()))
 }

@@ -2,8 +2,8 @@ import ./plain/plain_speech
 import ./plain/samples
 
 fn entries(names: [Str], source: Str) -> List<Text> {
-  entries_for(NameList.of(names), Rules.parse(source))
-    .map(entry => "{entry.name}: {entry.words.join(" ")}")
+  (list, rules) = (NameList.of(names), Rules.parse(source))
+  changed_names(list, rules).map(name => "{name}: {words_for(name, rules).join(" ")}")
 }
 
 test "a name gets an entry just if the rules change its sound" {
