@@ -15,6 +15,7 @@ import ./report { Subject }
 import ./rules { BadRule, Rules, read_back }
 import ./sources { Listing }
 import ./speech
+import ./spellings { are_different }
 import ./survey { Survey }
 
 // Finds names in source files that a screen reader would speak identically.
@@ -72,6 +73,7 @@ fn run(options: Options) -> u8 {
 
 fn print_dictionary(found: [Clash], names: NameList, rules: Rules, earlier: Str) {
   proved require clashes.are_clashes(found, speech.forms(names, rules))
+  proved require are_different(names.spelled)
 
   added = read_back(overrides.propose(names, rules, found)) else panic("the overrides can be read")
   entries = dictionary.make(names, rules.followed_by(added))

@@ -43,6 +43,12 @@ pub spec fn Written.rule(self) -> Rule {
 
 pub spec fn as_rules(lines: [Written]) -> [Rule] { lines.map(line => line.rule()) }
 
+pub fn Rules.empty() -> Rules {
+  claim result.listed().size == 0
+
+  from_book(RuleBook.new())
+}
+
 pub fn Rules.parse(text: Str) -> Rules {
   var book = RuleBook.new()
   each_rule(
