@@ -52,11 +52,8 @@ fn own_lines(file: Str) -> List<Str> {
 
   lines = file.lines()
   proof first_line_has_the_mark(file)
-  prove lines.map(line => line.bytes) == lines_of(file)
   var own = List<Str>()
   for at, line in lines {
-    invariant own.map(each => each.bytes) == own_among(lines_of(file)[..at])
-
     is_generated = line == label or (at > 0 and lines[at - 1] == label and is_entry(line))
     if not is_generated { own.push(line) }
   }

@@ -41,14 +41,12 @@ pub fn arrange(needs: [List<Size>]) -> List<Size> {
   var to_try = Heap.of(List<Size>.filled_by(needs.size, item => item), is_lower)
   var met = List<Size>.filled(needs.size, 0), waiting = List.filled(needs.size, List<Size>())
   while to_try.pop(is_lower) is some(item) {
-    invariant is_placed.size == needs.size and met.size == needs.size
     invariant is_a_start(order, needs)
     invariant every other, placed in is_placed { placed == order.has(other) }
     invariant every other, count in met { are_placed(needs[other], count, is_placed) }
 
     if is_placed[item] { panic("an item waits in only one place") }
     while needs[item].get(met[item]) is some(need) and is_placed[need] {
-      invariant met.size == needs.size
       invariant every other, count in met { are_placed(needs[other], count, is_placed) }
 
       met[item] += 1

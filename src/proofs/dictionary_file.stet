@@ -16,10 +16,7 @@ proof fn one_more_line(file: [u8], line: [u8]) {
   if file.size > 0 {
     end = file.find_or_end('\n')
     prove longer.find_or_end('\n') == end
-    prove longer[end + 1..] == file[end + 1..] + line + ending_for(line)
     one_more_line(file[end + 1..], line)
-  } else {
-    prove longer.find_or_end('\n') == longer.size - 1
   }
 }
 
@@ -30,11 +27,5 @@ proof fn first_line_has_the_mark(file: [u8]) {
       and all[0].size >= 3
       and all[0][..3] == file[..3]
       and lines_of(file) == [all[0][3..]] + all[1..]
-  }
-
-  if file.size > 3 and unmarked(file) != file {
-    end = file.find_or_end('\n')
-    prove file[3..].find_or_end('\n') == end - 3
-    prove if end < file.size { file[3..][end - 2..] == file[end + 1..] }
   }
 }
