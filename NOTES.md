@@ -1,7 +1,7 @@
 # Notes
 
 ## Open questions
-- **What should a merge do with a line of mine that itself ends with a CR, or starts with a byte order mark?** Printed plainly, the next merge would take that character off, against rule 10. So a line that ends with a CR is printed with CR LF after it, and not just LF. If the output would start with my line's byte order mark, another is printed before it. Other files aren't affected.
+- **What should happen when my own marker word would make two names sound alike?** With `marker cap = big`, `name Body = big body` would clash with a scanned `big_body`, against rule 4. One word for two markers can leave a clash, against rule 5. Those rules win, so just that override keeps its usual words, with no message. Should I be told, or should the whole marker give way?
 
 ## Rules that always hold
 1. Names are grouped only when their full spoken forms match under my rules. An equal hash is never enough.
@@ -14,6 +14,7 @@
 8. In valid code, changing only the text between JSX tags, a header's path or a directive's message never adds or hides a name.
 9. Once a dictionary's new entries are applied in order, and what's left is spoken with no rules, each scanned name sounds exactly as my rules and the overrides say. So no two sound alike.
 10. Merging never loses, changes or reorders a line of my own, and merging the result again gives the same text.
+11. Valid marker lines never change which clashes are found, their order or their descriptions.
 
 ## Other rules that a user would notice
 - `filename` and `file_name` stay apart, unless I add the rule `word filename = file name`. The default speech is the one in README.md, and no particular screen reader's.
@@ -35,8 +36,12 @@
 - Each file is read once, and the report describes it as it was then.
 - What a rule says is letters, digits and spaces. It's broken into words as a name is, and no other rule applies to it.
 - An override for a piece is proposed only if it saves an override. It applies to every name with that piece, even those that didn't clash.
-- If a scanned name is already spoken with "cap", overrides say "capital" instead, and so on. So a later run, after some were adopted, picks other words.
+- A marker's usual word is one that no scanned name is spoken with: "cap", or else "capital", and so on. So a later run, after some overrides were adopted, picks other words. My own word is used even if names are spoken with it, unless that would break rule 4 or 5.
+- Marker lines change only the words of the overrides, and not which names and pieces get one.
+- If my words only do harm in several overrides together, the last of those keeps its usual words, for all its markers.
+- In a marker's word, an accent that's a character of its own counts as a small letter, as it does in a name.
 - A dictionary entry comes after every other entry whose name is one of its words. It may have its own name among them. Of the entries that may come next, the one whose name is first by character codes does.
 - If no order works, the error names one circle, and no name that only leads into it. Each name there is spoken with the next, and the last with the first.
 - A merge drops every line that's exactly `# soundalike`, and an entry directly after one. An entry is a line with exactly three tabs that doesn't start with `#`.
 - The file to merge is read before the scan, so if it can't be, that's the only message. Its byte order mark is dropped, and its lines are printed with LF.
+- A line of mine that itself ends with a CR is printed with CR LF after it. If the output would start with my line's byte order mark, another is printed before it. Both keep rule 10.
