@@ -11,11 +11,11 @@ import ./words { key_of }
 // The choices are in order of preference.
 pub table Mark | choices: Str {
   underscore   | "underscore underline underbar lowline"
-  capitalized  | "cap capital capitalized"
-  all_capitals | "uppercase shouted shouting"
+  cap          | "cap capital capitalized"
+  uppercase    | "uppercase shouted shouting"
   respelled    | "respelled alias nickname"
-  digits       | "numeral figures"
-  small        | "lowercase whispered"
+  numeral      | "numeral figures"
+  lowercase    | "lowercase whispered"
   // This one ends a name's sound, and the number after it counts as part of the marker.
   variant      | "variant variation"
 }
@@ -207,16 +207,16 @@ pub fn marks(piece: Name, rules: Rules) -> Marks {
   has_rule = rules.for_piece(piece) is not none
   match pieces.shape(piece.text()) {
     :underscore => Marks { first: :underscore }
-    :capitalized => Marks { first: :capitalized, then_respelled: has_rule }
-    :all_capitals => Marks { first: :all_capitals, then_respelled: has_rule }
-    :digits => Marks { first: if has_rule { :respelled } else { :digits } }
-    :small => Marks { first: if has_rule { :respelled } else { :small } }
+    :capitalized => Marks { first: :cap, then_respelled: has_rule }
+    :all_capitals => Marks { first: :uppercase, then_respelled: has_rule }
+    :digits => Marks { first: if has_rule { :respelled } else { :numeral } }
+    :small => Marks { first: if has_rule { :respelled } else { :lowercase } }
   }
 }
 
 // Returns true if the piece is spoken just as it's written.
 pub fn is_plain(piece: Str, rules: Rules) -> Bool {
-  marks(Name.of(piece), rules).first is :digits | :small
+  marks(Name.of(piece), rules).first is :numeral | :lowercase
 }
 
 // Returns how the name's pieces are spoken, with markers before those that `is_marked` picks.

@@ -24,14 +24,14 @@ fn Speaker.marks(self, piece: Str) -> List<Mark> {
   respelled: List<Mark> = if @rules.for_piece(piece) is none { [] } else { [:respelled] }
   match pieces.shape(piece) {
     :underscore => [:underscore]
-    :capitalized => [Mark.capitalized] + respelled
-    :all_capitals => [Mark.all_capitals] + respelled
-    :digits => if respelled.is_empty() { [:digits] } else { respelled }
-    :small => if respelled.is_empty() { [:small] } else { respelled }
+    :capitalized => [Mark.cap] + respelled
+    :all_capitals => [Mark.uppercase] + respelled
+    :digits => if respelled.is_empty() { [:numeral] } else { respelled }
+    :small => if respelled.is_empty() { [:lowercase] } else { respelled }
   }
 }
 
-fn Speaker.is_odd(self, piece: Str) -> Bool { @marks(piece)[0] is not :digits | :small }
+fn Speaker.is_odd(self, piece: Str) -> Bool { @marks(piece)[0] is not :numeral | :lowercase }
 
 fn Speaker.speak(self, name: Str, is_marked: fn(Str) -> Bool) -> Text {
   var words = List<Text>()
