@@ -8,7 +8,8 @@ import ./speech
 import ./spoken { Sound }
 import ./words { key_of }
 
-// The choices are in order of preference.
+// A marker line names a mark just as it's named here. The choices for its usual word are in order
+// of preference.
 pub table Mark | choices: Str {
   underscore   | "underscore underline underbar lowline"
   cap          | "cap capital capitalized"

@@ -3,6 +3,8 @@
 //     word cfg = config            # a piece of a name, whatever its capitals
 //     exact ID = I D               # a piece that's written just so
 //     name iOS = eye oh ess        # a whole name that's written just so
+//     marker cap = big             # the user's own word for overrides to add
+import ./markers { Mark }
 import ./name_list { Name }
 import ./pieces
 import ./rule_book { RuleBook, Saying }
@@ -16,6 +18,8 @@ pub type Rules {
   pub readonly is_underscore_heard: Bool,
   // This has every piece that has a rule and a `words.short_form`, in each case that it can be in.
   pub readonly steps: StepTable,
+  // These are in small letters. They aren't in the book, since no name is spoken by them.
+  pub readonly own_words: Map<Mark, Text>,
 }
   claim @is_underscore_heard == (spoken.piece_sound("_", @book.listed).size > 0)
   claim shortcuts.are_right(@steps.shortcuts[1..], @book.listed)
@@ -26,16 +30,20 @@ pub spec fn Rules.listed(self) -> [Rule] { @book.listed }
 
 pub table Problem | advice: Str {
   no_equals_sign  | "a rule needs an equals sign, as in: word cfg = config"
-  bad_scope       | "a rule starts with word, exact or name, and then one spelling"
+  bad_scope       | "a rule starts with word, exact, name or marker, and then one spelling"
   not_a_piece     | "a word or exact rule is for one piece of a name; for more, use a name rule"
   not_a_name      | "a name has only letters, digits and underscores, and can't start with a digit"
   not_words       | "after the equals sign, write only letters, digits and spaces"
+  not_a_marker    | "after marker, write underscore, cap, uppercase, respelled, numeral, lowercase or variant"
+  not_one_word    | "after the equals sign, write one word, all in small letters, as in: marker cap = big"
 }
 
 pub data BadRule { line_number: Int, problem: Problem }
 
 // A rule as it's read from one line. Its words are in small letters.
 pub data Written { scope: Scope, spelling: Text, words: List<Text> }
+
+type Line = pronunciation(Written) | marker(Mark, Text)
 
 pub spec fn Written.rule(self) -> Rule {
   Rule { scope: @scope, written: @spelling.bytes, words: @words.map(word => pieces.heard(word)) }
@@ -46,23 +54,31 @@ pub spec fn as_rules(lines: [Written]) -> [Rule] { lines.map(line => line.rule()
 pub fn Rules.empty() -> Rules {
   claim result.listed().size == 0
 
-  from_book(RuleBook.new())
+  from_book(RuleBook.new(), Map())
 }
 
 pub fn Rules.parse(text: Str) -> Rules {
-  var book = RuleBook.new()
-  each_rule(
-    text.trim_prefix("\u{feff}"),
-    line => book.add(line.scope, Name.of(line.spelling), line.words),
-  )
-  from_book(book)
+  var book = RuleBook.new(), own_words = Map<Mark, Text>()
+  each_rule(text.trim_prefix("\u{feff}"), line => {
+    match line {
+      :pronunciation(rule) => book.add(rule.scope, Name.of(rule.spelling), rule.words)
+      :marker(mark, word) => own_words[mark] = word
+    }
+  })
+
+  from_book(book, own_words)
 }
 
 // Reads lines just as the user's next run would, at the end of their file. Returns none if one of
 // them would be refused.
 pub fn read_back(lines: [Text]) -> List<Written>? {
   var written = List<Written>()
-  each_rule(lines.join("\n"), (take line) => written.push(line)) catch _ { return none }
+  each_rule(lines.join("\n"), (take line) => {
+    if take line is :pronunciation(rule) { written.push(rule) }
+  }) catch _ {
+    return none
+  }
+
   written
 }
 
@@ -77,10 +93,10 @@ pub fn Rules.followed_by(self, more: [Written]) -> Rules {
     book.add(line.scope, Name.of(line.spelling), line.words)
   }
 
-  from_book(book)
+  from_book(book, @own_words)
 }
 
-fn each_rule(text: Str, visit: fn(take Written)) {
+fn each_rule(text: Str, visit: fn(take Line)) {
   for index, line in text.lines() {
     (content, _) = line.cut('#')
     if content.is_blank() { continue }
@@ -88,18 +104,25 @@ fn each_rule(text: Str, visit: fn(take Written)) {
   }
 }
 
-fn from_book(take book: RuleBook) -> Rules {
+fn from_book(take book: RuleBook, take own_words: Map<Mark, Text>) -> Rules {
   claim result.listed() == book.listed
 
   underscore = Name.of("_")
   is_underscore_heard =
     book.for_piece(underscore, words.key(underscore)) is some(saying) and saying.first < saying.end
-  Rules { is_underscore_heard, steps: StepTable.of(shortcuts.all(book)), book }
+  Rules { is_underscore_heard, steps: StepTable.of(shortcuts.all(book)), book, own_words }
 }
 
-fn read_line(line: Str) -> Written {
+fn read_line(line: Str) -> Line {
   (left, some(right)) = line.cut('=') else fail Problem.no_equals_sign
-  [keyword, written] = left.words().list() else fail Problem.bad_scope
+  head = left.words().list()
+  if head is ["marker", ..] {
+    [_, name] = head else fail Problem.not_a_marker
+    mark = Mark.from_name(name) else fail Problem.not_a_marker
+    return :marker(mark, one_word_in(right) else fail Problem.not_one_word)
+  }
+
+  [keyword, written] = head else fail Problem.bad_scope
   scope = Scope.from_name(keyword) else fail Problem.bad_scope
   if scope is :name {
     if not pieces.is_name(written) { fail Problem.not_a_name }
@@ -107,7 +130,13 @@ fn read_line(line: Str) -> Written {
     fail Problem.not_a_piece
   }
 
-  Written { scope, spelling: written, words: words_in(right) }
+  :pronunciation(Written { scope, spelling: written, words: words_in(right) })
+}
+
+// Digits are always a piece of their own, and can't start a name.
+fn one_word_in(text: Str) -> Text? {
+  said = words_in(text) catch _ { return none }
+  if said is [word] and pieces.is_name(word) { word } else { none }
 }
 
 // The words are broken up as a name is, so "utf8" sounds the same on either side of a rule.

@@ -48,7 +48,7 @@ test "a bad rule is refused, with its line" {
 }
 
 test "any text is read or refused, without a panic" (written: Text, said: Text) {
-  _ = Rules.parse("{each("word", "exact", "name")} {written} = {said}") catch _ { return }
+  _ = Rules.parse("{each("word", "exact", "name", "marker")} {written} = {said}") catch _ { return }
 }
 
 test "no rule is lost as the tables grow" {
@@ -57,4 +57,54 @@ test "no rule is lost as the tables grow" {
   for n in 0..100 {
     expect rules.piece_text("{n}") == "is {n}" and rules.name_text("n{n}") == "{n}"
   }
+}
+
+test "each of the seven markers can have a word" {
+  name = each("underscore", "cap", "uppercase", "respelled", "numeral", "lowercase", "variant")
+  own = Rules.parse("marker {name} = mine").own_words
+  expect own.map((mark, word) => "{mark.name} {word}") == ["{name} mine"]
+}
+
+test "a marker's word is one piece in any script, and is kept in small letters" {
+  (written, kept) = each(
+    ("Big", "big"),
+    ("BIG", "big"),
+    ("ÉLEVÉ", "élevé"),
+    ("e\u{301}", "e\u{301}"),
+    ("大", "大"),
+    ("बड़ा", "बड़ा"),
+  )
+
+  expect Rules.parse("marker cap = {written}").own_words.values() == [kept]
+}
+
+test "the later line for a marker wins, and neither is a pronunciation" {
+  rules = Rules.parse("\u{feff}marker cap = big\r\n\t marker  cap=tall# why\r\nword tall = high")
+  expect rules.own_words.values() == ["tall"]
+  expect rules.piece_text("cap") is none and rules.name_text("cap") is none
+  expect Rules.parse("word marker = pen").piece_text("marker") == "pen"
+}
+
+test "an unknown marker is refused" {
+  name = each("", "Cap", "capital", "cap uppercase", "_", "ca")
+  expect Rules.parse("\nmarker {name} = big") fails BadRule {
+    line_number: 2,
+    problem: :not_a_marker,
+  }
+}
+
+test "a marker needs just one word, even if a later line would replace it" {
+  word = each("", "# big", "a b", "bigOne", "BIg", "2", "big2", "٢", "_", "big_", "it's", "a=b")
+  expect Rules.parse("marker cap = {word}\nmarker cap = big") fails BadRule {
+    line_number: 1,
+    problem: :not_one_word,
+  }
+}
+
+test "any text is a marker's word just if it's letters that make one piece" (chars: List<Char>) {
+  word = chars.filter(char => char is not '#' | '\n').map(char => "{char}").join("")
+  is_word =
+    pieces.of(word.trim()).count() == 1 and pieces.kind_at(word.trim(), 0).0 is :capital | :small
+  own = Rules.parse("marker cap = {word}").own_words.values() catch _ { [] }
+  expect own == if is_word { [pieces.folded(word.trim())] } else { [] }
 }
