@@ -90,3 +90,10 @@ pub fn clashes(names: [Text], rules: Str) -> List<List<Text>> {
 
   by_sound.values().filter(group => group.size > 1).sorted()
 }
+
+// Returns every way to adopt some of the lines.
+pub fn choices(lines: [Text]) -> List<List<Text>> {
+  var all: List<List<Text>> = [[]]
+  for line in lines { all.append(all.map(choice => choice + [line])) }
+  all
+}

@@ -1,14 +1,15 @@
 // A template is a name's sound, with a slot for each override that would change it. Comparing two
 // templates stands for comparing the names under every choice of overrides.
+import ./spoken { Sound }
 import ./steps { Step }
 
-// A word is its `words.key`, and a slot is its override's position.
-pub type Part = word(u64) | slot(Size)
+// A word is what's heard of it, and a slot is its override's position.
+pub type Part = word(List<u32>) | slot(Size)
 pub type Template = List<Part>
 
 // What a slot says if its override is adopted, and what it says if not. With none for that, the
 // override is taken to be adopted.
-pub data Slot { adopted: List<u64>, otherwise: List<u64>? }
+pub data Slot { adopted: Sound, otherwise: Sound? }
 
 pub data TooMuchWork {}
 
@@ -45,7 +46,7 @@ fn leading_slot(template: [Part]) -> Size? {
   if template.first() is some(:slot(index)) { index } else { none }
 }
 
-fn filled(template: [Part], index: Size, words: [u64]) -> Template {
+fn filled(template: [Part], index: Size, words: Sound) -> Template {
   var parts = Template()
   for part in template {
     if part == :slot(index) { parts.append(of_words(words)) } else { parts.push(part) }
@@ -54,11 +55,11 @@ fn filled(template: [Part], index: Size, words: [u64]) -> Template {
   parts
 }
 
-pub fn of_words(words: [u64]) -> Template { words.map(word => Part.word(word)) }
+pub fn of_words(words: Sound) -> Template { words.map(word => Part.word(word)) }
 
 // Hashes what the template says with every override adopted, but for the markers.
-pub fn unmarked_hash(template: [Part], slots: [Slot], markers: [u64]) -> u64 {
-  var words = List<u64>()
+pub fn unmarked_hash(template: [Part], slots: [Slot], markers: Sound) -> u64 {
+  var words = Sound()
   for part in template {
     match part {
       :word(word) => words.push(word)
@@ -69,12 +70,16 @@ pub fn unmarked_hash(template: [Part], slots: [Slot], markers: [u64]) -> u64 {
   hash(unmarked(words, markers))
 }
 
-pub fn unmarked(words: [u64], markers: [u64]) -> List<u64> {
+pub fn unmarked(words: Sound, markers: Sound) -> Sound {
   words.filter(word => not markers.has(word))
 }
 
-fn hash(words: [u64]) -> u64 {
+fn hash(words: Sound) -> u64 {
   var state: u64 = 1
-  for word in words { state = Step.of_word(word).apply(state) }
+  for word in words {
+    for code in word { state = Step.of_word(code).apply(state) }
+    state = Step.of_word(' ').apply(state)
+  }
+
   state
 }

@@ -1,12 +1,12 @@
-const big: u64 = 1
-const body: u64 = 2
+const big: List<u32> = [1]
+const body: List<u32> = [2]
 
 fn matching(first: [Part], second: [Part], slots: [Slot]) -> List<Size>? {
   var budget = 10_000
   overrides_to_match(first, second, slots, edit budget)
 }
 
-fn marking(word: u64) -> Slot { Slot { adopted: [big, word], otherwise: [word] } }
+fn marking(word: List<u32>) -> Slot { Slot { adopted: [big, word], otherwise: [word] } }
 
 test "an override can make one name say another's words" {
   expect matching([:slot(0)], [:word(big), :word(body)], [marking(body)]) == [0]
@@ -31,15 +31,15 @@ type Short = List<Bool> where it.size <= 2
 type Code = Int where 0 <= it < 6
 type Codes = List<Code> where it.size <= 4
 
-fn words_of(short: Short) -> List<u64> {
+fn words_of(short: Short) -> Sound {
   short.map(is_big => if is_big { big } else { body })
 }
 
 fn template_of(codes: Codes) -> Template {
-  codes.map(code => if code < 4 { Part.slot(code) } else { Part.word(u64(code - 3)) })
+  codes.map(code => if code < 4 { Part.slot(code) } else { Part.word([u32(code - 3)]) })
 }
 
-fn plainly_said(template: [Part], slots: [Slot], adopted: [Size]) -> List<u64> {
+fn plainly_said(template: [Part], slots: [Slot], adopted: [Size]) -> Sound {
   template.flat_map(part => match part {
     :word(word) => [word]
     :slot(index) if not adopted.has(index) and slots[index].otherwise is some(words) => words
@@ -78,7 +78,7 @@ test "it agrees with trying every choice, and names no override that isn't neede
 
 test "the hash leaves out the markers, and nothing else" {
   slots = [marking(body)]
-  plain = unmarked_hash([:word(body), :word(3)], slots, [big])
-  expect unmarked_hash([:slot(0), :word(3), :word(big)], slots, [big]) == plain
-  expect unmarked_hash([:word(3), :slot(0)], slots, [big]) != plain
+  plain = unmarked_hash([:word(body), :word([3])], slots, [big])
+  expect unmarked_hash([:slot(0), :word([3]), :word(big)], slots, [big]) == plain
+  expect unmarked_hash([:word([3]), :slot(0)], slots, [big]) != plain
 }
