@@ -21,6 +21,7 @@ pub table Mark | choices: Str {
   variant      | "variant variation"
 }
 
+// The usual word for each mark.
 pub type Markers { words: List<Text> }
 
 // A core listens to this many names at once.
@@ -199,6 +200,15 @@ pub fn Markers.has(self, word: Name) -> Bool {
   }
 
   false
+}
+
+// Returns the user's own word if this is a marker that has one, and otherwise the same word.
+pub fn Markers.reworded(self, word: Str, rules: Rules) -> Text {
+  for mark, own in rules.own_words {
+    if word == @word(mark) { return own }
+  }
+
+  word
 }
 
 // The marks that say how a piece is written: one, and perhaps `respelled` after it.

@@ -50,11 +50,6 @@ test "the spellings of one sound cost none of the budget" {
   expect created_by(["exact A = big a"], "a_a a_A a_a_big", budget: 0) fails TooMuchWork {}
 }
 
-fn has_new_clash(names: [Text], source: Str, adopted: [Text]) -> Bool {
-  model.clashes(names, source + adopted.join("\n"))
-    .any(clash => Set.of(clash.map(name => model.spoken(name, source))).size > 1)
-}
-
 test "by the model, it finds a mixup just if there is one, and each is real" (
   generated: List<model.Name>,
   chosen: List<model.Rule>,
@@ -74,9 +69,9 @@ test "by the model, it finds a mixup just if there is one, and each is real" (
 
   found = created_by(lines, names.join(" "), source)
   expect found.is_empty()
-    != model.choices(lines).any(choice => has_new_clash(names, source, choice))
+    != model.choices(lines).any(choice => model.has_new_clash(names, source, choice))
   for mixup in found {
-    expect has_new_clash(names, source, mixup.map(index => lines[index]))
+    expect model.has_new_clash(names, source, mixup.map(index => lines[index]))
   }
 
   expect left_by(lines, names.join(" "), source).size

@@ -97,3 +97,8 @@ pub fn choices(lines: [Text]) -> List<List<Text>> {
   for line in lines { all.append(all.map(choice => choice + [line])) }
   all
 }
+
+pub fn has_new_clash(names: [Text], source: Str, adopted: [Text]) -> Bool {
+  clashes(names, source + adopted.join("\n"))
+    .any(clash => Set.of(clash.map(name => spoken(name, source))).size > 1)
+}

@@ -6,6 +6,7 @@ import ./markers { Markers }
 import ./name_list { Name, NameList }
 import ./piece_search
 import ./pieces
+import ./rewording
 import ./rules { Rules, as_rules, read_back }
 import ./speech
 
@@ -44,7 +45,8 @@ pub fn propose(names: NameList, rules: Rules, found: [Clash]) -> List<Text> {
 
   if not is_safe { panic("some of the overrides could create a clash") }
   if not is_enough { panic("the overrides leave a clash") }
-  lines
+  if rules.own_words.is_empty() { return lines }
+  rewording.in_own_words(added, words, names, rules) else lines
 }
 
 // Where spellings still sound alike once the pieces are marked, the plainest keeps its sound, and

@@ -85,3 +85,77 @@ test "by the model, each override for a piece saves at least two for names" (see
     }
   }
 }
+
+test "each marker can be the user's own word, which no rule changes" {
+  source = "marker underscore = u\nmarker cap = c\nmarker uppercase = s\nmarker respelled = r\n"
+    + "marker numeral = n\nmarker lowercase = l\nmarker variant = v\nword c = sea\n"
+  expect proposed(["ab", "Ab", "AB", "ab_"], source)
+    == ["name Ab = c ab", "name AB = s ab", "name ab_ = ab u"]
+  expect proposed(["x", "y", "z"], source + "word y = x\nword z = x")
+    == ["name y = r x", "name z = r x v 2"]
+  expect proposed(["a2", "b2", "x", "y"], source + "name x = a 2\nname y = b 2")
+    == ["exact 2 = n 2"]
+  expect proposed(["a1", "a2", "x", "y"], source + "name x = a 1\nname y = a 2")
+    == ["exact a = l a"]
+}
+
+test "the user's word replaces only the marker, and is used though names are spoken with it" {
+  expect proposed(["cap", "Cap", "big", "Big", "bigInt"], "marker cap = big")
+    == ["name Cap = big cap", "name Big = big big"]
+  expect proposed(["a", "A", "cap"], "marker cap = cap") == ["name A = cap a"]
+  expect proposed(["a", "A", "b", "B"], "marker cap = big\nname A = big a") == ["name B = big b"]
+  expect proposed(["a", "A", "b", "b_"], "marker cap = underscore")
+    == ["name A = underscore a", "name b_ = b underscore"]
+}
+
+test "just the override that would create a clash keeps its usual words" {
+  expect proposed(["body", "Body", "url", "Url", "big_body", "cap"], "marker cap = big")
+    == ["name Body = capital body", "name Url = big url"]
+}
+
+test "two markers can have one word, until that would leave a clash" {
+  source = "marker cap = big\nmarker uppercase = big"
+  expect proposed(["url", "Url", "URL", "max", "MAX"], source)
+    == ["name Url = big url", "name URL = uppercase url", "name MAX = big max"]
+  expect proposed(["url", "Url", "URL"], "marker cap = uppercase")
+    == ["name Url = cap url", "name URL = uppercase url"]
+}
+
+test "going back to the usual words can't leave a clash either" {
+  source = "marker cap = big\nmarker uppercase = cap"
+  expect proposed(["url", "Url", "URL", "big_url"], source)
+    == ["name Url = cap url", "name URL = uppercase url"]
+}
+
+fn are_harmless(lines: [Text], names: [Text], source: Str) -> Bool {
+  model.clashes(names, source + lines.join("\n")).is_empty()
+    and not model.choices(lines).any(choice => model.has_new_clash(names, source, choice))
+}
+
+test "by the model, any words of the user's do no harm, and are all used if they can be" (
+  chosen: List<model.Rule>,
+  seed: u64,
+) {
+  set_time_limit(120s)
+  var rng = random.new(seed)
+  parts = ["ab", "Ab", "AB", "c", "C", "_", "_2"]
+  names =
+    List.filled_by(7, _ => List.filled_by(1 + rng.below(2), _ => parts[rng.below(7)]).join(""))
+  source = model.rules_text(chosen.first_items(2))
+  usual = proposed(names.map(name => name[..]), source)
+
+  var marker_lines = "", swaps = Map<Text, Text>()
+  words = Markers.choose(NameList.of(names.map(name => name[..])), Rules.parse(source))
+  for mark in markers.Mark.all {
+    own = ["ab", "c", "c", "cap", "underscore", "big"].get(rng.below(7)) else continue
+    marker_lines.add("marker {mark.name} = {own}\n")
+    swaps[words.word(mark)] = own
+  }
+
+  wanted = usual.map(line => line.words().map(word => "{swaps.get(word) else word}").join(" "))
+  lines = proposed(names.map(name => name[..]), marker_lines + source)
+  expect are_harmless(lines, names, source)
+  expect lines == wanted or not are_harmless(wanted, names, source)
+  expect lines.size == usual.size
+  for at, line in lines { expect line == wanted[at] or line == usual[at] }
+}

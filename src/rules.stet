@@ -49,6 +49,8 @@ pub spec fn Written.rule(self) -> Rule {
   Rule { scope: @scope, written: @spelling.bytes, words: @words.map(word => pieces.heard(word)) }
 }
 
+pub fn Written.line(self) -> Text { "{@scope.name} {@spelling} = {@words.join(" ")}" }
+
 pub spec fn as_rules(lines: [Written]) -> [Rule] { lines.map(line => line.rule()) }
 
 pub fn Rules.empty() -> Rules {

@@ -1,0 +1,43 @@
+// Puts the user's own words in the overrides, in place of the usual markers.
+//
+// Names may be spoken with those words, and two markers may have the same one. So an override keeps
+// its usual words if the user's would make two names sound alike.
+import ./markers { Markers }
+import ./mixups
+import ./name_list { NameList }
+import ./rules { Rules, Written, read_back }
+import ./templates { TooMuchWork }
+
+// This is about a second's work, for names that differ only by markers. Real ones take far less.
+const budget = 10_000_000
+
+// The `usual` overrides have to be safe and enough. Returns none if it would take too long to show
+// that the new ones are.
+pub fn in_own_words(
+  usual: [Written],
+  words: Markers,
+  names: NameList,
+  rules: Rules,
+) -> List<Text>? {
+  var lines = usual.map(override => {
+    Written { ..override, words: override.words.map(word => words.reworded(word, rules)) }.line()
+  })
+
+  loop {
+    added = read_back(lines) else panic("the overrides can be read")
+    var found = mixups.created(added, names, rules, budget) catch TooMuchWork {} { return none }
+    if found.is_empty() {
+      found = mixups.left(added, names, rules, budget) catch TooMuchWork {} { return none }
+    }
+
+    if found.is_empty() { return lines }
+
+    // Overrides for whole names come last, and change the least of what the user hears.
+    at_fault = found.map(mixup => {
+      mixup.filter(index => lines[index] != usual[index].line()).max()
+        else panic("the usual words make no mixup")
+    })
+
+    for index in at_fault { lines[index] = usual[index].line() }
+  }
+}
