@@ -1,5 +1,6 @@
 // These tests run the real main on a simulated machine.
 import server/scenarios { CommandResult, read_file, run_command, start_command, write_file }
+import ./markers { Mark }
 import ./model
 import ./plain/plain_dictionary
 import ./plain/plain_places { File }
@@ -514,5 +515,94 @@ test "nothing of a file to merge is printed if there's a circle, or no source fi
   with_files([("a.c", "a b"), ("rules", "word a = b\nword b = a"), ("my.dic", "#mine\n")], () => {
     printed = run_command("-r rules --dictionary --merge my.dic {each("a.c", "gone.c")}")
     expect printed.exit_code == 2 and printed.stdout == ""
+  })
+}
+
+// Runs the command on a file a.py, with these rules.
+fn expect_run(options: Str, source: Str, rules: Str, expected: CommandResult) {
+  with_files([("a.py", source), ("rules", rules)], () => {
+    expect run_command("--rules rules {options} a.py") == expected
+  })
+}
+
+test "a marker line changes the report's overrides, and not its descriptions" with scenarios {
+  stdout = """
+    Found 1 clash among 3 names in 1 file.
+
+    Clash 1: 2 names sound like "body", on the same line of a.py.
+    body, on line 1, is written: body.
+    Body, on line 1, is written: cap body.
+
+    1 override would make every name sound different. Add it to the end of your rules:
+    name Body = big body
+
+    """
+  expect_run("", "body = Body(cap)\n", "marker cap = big\n", CommandResult { exit_code: 1, stdout })
+}
+
+test "a dictionary has the user's own markers" with scenarios {
+  source = "user_name = userName\nmax_size = maxSize + tax_rate\nurl = URL\n"
+  rules = "marker underscore = bar\nmarker uppercase = loud\n"
+  stdout = "# soundalike\nURL\tloud url\t1\t2\n"
+    + "# soundalike\nmax_size\tmax bar size\t1\t2\n"
+    + "# soundalike\ntax_rate\ttax bar rate\t1\t2\n"
+    + "# soundalike\nuser_name\tuser bar name\t1\t2\n"
+  expect_run("--dictionary", source, rules, CommandResult { exit_code: 1, stdout })
+}
+
+test "the later marker line wins, and a marker with none has its usual word" with scenarios {
+  source = "url = URL + Url\ncfg = config\n"
+  rules = "marker cap = big\nword cfg = config\n  marker  cap=ÉLEVÉ  # the later one\n"
+  stdout = "# Overrides proposed by soundalike.\n"
+    + "name URL = uppercase url\nname Url = élevé url\nname cfg = respelled config\n"
+  expect_run("--overrides", source, rules, CommandResult { exit_code: 1, stdout })
+}
+
+test "no other rule applies to a marker's word" with scenarios {
+  rules = "word cfg = config\nword conf = config\nword short = brief\nmarker respelled = short\n"
+    + "marker variant = take\nmarker numeral = num\nmarker lowercase = low\n"
+  stdout = "# Overrides proposed by soundalike.\n"
+    + "name cfg = short config\nname conf = short config take 2\n"
+  expect_run("--overrides", "cfg = conf + config\n", rules, CommandResult { exit_code: 1, stdout })
+}
+
+test "no dictionary entry applies to a marker's word" with scenarios {
+  rules = "marker cap = big\nword big = large\n"
+  stdout = "# soundalike\nbig\tlarge\t1\t2\n# soundalike\nBody\tbig body\t1\t2\n"
+  expect_run("--dictionary", "body = Body(big)\n", rules, CommandResult { exit_code: 1, stdout })
+}
+
+test "overrides that were adopted keep their words" with scenarios {
+  rules = "name Body = capital body\nmarker cap = big\n"
+  stdout = "# soundalike\nBody\tcapital body\t1\t2\n"
+  expect_run("--dictionary", "body = Body(cap)\n", rules, CommandResult { stdout })
+}
+
+test "a bad marker line stops the run, and the message says what to write" with scenarios {
+  marker =
+    "after marker, write underscore, cap, uppercase, respelled, numeral, lowercase or variant"
+  word = "after the equals sign, write one word, all in small letters, as in: marker cap = big"
+  (options, rules, line, advice) = each(
+    ("", "marker cap = big\nmarker capital = tall\n", 2, marker),
+    ("", "marker underscore = bar\n\nmarker cap = bigOne\n", 3, word),
+    ("--overrides", "marker underscore = bar\nmarker cap =\nmarker cap = big\n", 2, word),
+  )
+
+  expect_run(options, "body = Body\n", rules, refusal("line {line} of the rules: {advice}"))
+}
+
+test "marker lines change nothing in a report but what its overrides say" (
+  generated: List<model.Name>,
+  chosen: List<model.Rule>,
+  own: List<(Mark, Bool)>,
+) with scenarios {
+  source = generated.map(name => model.spelled(name)).join("\n") + " ab Ab AB c_ab"
+  rules = model.rules_text(chosen)
+  lines = own.map(((mark, is_cap)) => "marker {mark.name} = {if is_cap { "cap" } else { "c" }}\n")
+  with_files([("a.c", source), ("without", rules), ("with", rules + lines.join(""))], () => {
+    (before, after) = (run_command("-r without a.c"), run_command("-r with a.c"))
+    expect after.exit_code == before.exit_code and after.stderr == ""
+    expect after.stdout.lines().map(line => line.cut('=').0)
+      == before.stdout.lines().map(line => line.cut('=').0)
   })
 }

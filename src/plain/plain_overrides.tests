@@ -5,10 +5,12 @@ import ./plain_speech { Rules }
 
 type Speaker { rules: Rules, markers: List<Text> }
 
+// The user's own marker words have to be all different, and in no name's sound.
 pub fn propose(names: [Text], found: [List<Text>], rules: Rules) -> List<Text> {
   heard =
     Set.of(names.flat_map(name => plain_speech.text(name, rules).words().map(word => "{word}")))
-  speaker = Speaker { rules, markers: Mark.all.map(mark => unheard_word(mark, heard)) }
+  markers = Mark.all.map(mark => rules.for_marker(mark.name) else unheard_word(mark, heard))
+  speaker = Speaker { rules, markers }
   marked = speaker.choose_pieces(found)
   marked.map(piece => "exact {piece} = {speaker.speak(piece, _ => true)}")
     + found.flat_map(clash => speaker.name_overrides(clash, marked))

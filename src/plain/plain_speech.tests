@@ -24,6 +24,8 @@ pub fn Rules.for_piece(self, piece: Str) -> Text? {
   @get("exact", piece) else @get("word", pieces.folded(piece))
 }
 
+pub fn Rules.for_marker(self, name: Str) -> Text? { @get("marker", name) }
+
 pub fn piece_words(piece: Str, rules: Rules) -> List<Text> {
   said = rules.for_piece(piece) else pieces.folded(piece).replace("_", "")
   said.words().map(word => "{word}")

@@ -36,6 +36,9 @@ pub table Rule | text: Str {
   renames      | "name ks = a"
   renames_long | "name _a_name_of_about_28_bytes_x = ks"
   quiets_name  | "name A ="
+  own_cap      | "marker cap = ÉLEVÉ"
+  own_line     | "marker underscore = bar"
+  own_variant  | "marker variant = take"
 }
 
 pub fn rules_text(rules: [Rule]) -> Text { rules.map(rule => "{rule.text}\n").join("") }
