@@ -2,10 +2,11 @@
 //
 // Names may be spoken with those words, and two markers may have the same one. So an override keeps
 // its usual words if the user's would make two names sound alike.
+import ./adoption { create_no_clash, end_every_clash }
 import ./markers { Markers }
 import ./mixups
 import ./name_list { NameList }
-import ./rules { Rules, Written, read_back }
+import ./rules { Rules, Written, as_rules, read_back }
 import ./templates { TooMuchWork }
 
 // This is about a second's work, for names that differ only by markers. Real ones take far less.
@@ -19,6 +20,12 @@ pub fn in_own_words(
   names: NameList,
   rules: Rules,
 ) -> List<Text>? {
+  claim if result is some(reworded) {
+    read_back(reworded) is some(added)
+      and create_no_clash(as_rules(added), names.spelled, rules.listed())
+      and end_every_clash(as_rules(added), names.spelled, rules.listed())
+  }
+
   var lines = usual.map(override => {
     Written { ..override, words: override.words.map(word => words.reworded(word, rules)) }.line()
   })

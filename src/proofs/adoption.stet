@@ -41,7 +41,7 @@ proof fn removed_in_turn(marking: Marking, first: Sound, second: Sound) {
 }
 
 // After some rules are added, the one for a spelling is one of those, or else as it was.
-proof fn added_or_unchanged(rules: [Rule], added: [Rule], scope: Scope, written: [u8]) {
+pub proof fn added_or_unchanged(rules: [Rule], added: [Rule], scope: Scope, written: [u8]) {
   spec said = rule_for(rules + added, scope, written)
   claim said == rule_for(rules, scope, written) or any rule in added {
     rule.scope == scope and said == rule.words and (scope is :word or rule.written == written)
