@@ -154,8 +154,6 @@ fn Proposal.readings(self, names: NameList) -> List<Reading> {
 
   var all = List<Reading>()
   for position in 0..names.count() {
-    invariant @are_all(all, names.spelled[..position])
-
     all.push(Reading { position, override: none })
     if @by_name.get(names.at(position).bytes()) is some(override) {
       all.push(Reading { position, override })
@@ -287,10 +285,7 @@ fn split_by_sound(
   claim every each in result.0 { sound(each.name(names.spelled), rules.listed()) == form }
 
   var alike = List<Reading>(), others = List<Reading>()
-  for at, reading in readings {
-    invariant every each in readings[..at] { alike.has(each) or others.has(each) }
-    invariant every each in alike { sound(each.name(names.spelled), rules.listed()) == form }
-
+  for reading in readings {
     is_alike = speech.sound_alike(names.at(reading.position), name, rules)
     if is_alike { alike.push(reading) } else { others.push(reading) }
   }
@@ -315,13 +310,7 @@ fn Proposal.created_between(
   }
 
   var found = List<Mixup>()
-  for index, one in ones {
-    invariant if found.is_empty() {
-      every done in ones[..index] {
-        every other in others { @keeps_apart(done, other, spelled, listed) }
-      }
-    }
-
+  for one in ones {
     first = @template(one, names, rules)
     for at, other in others {
       invariant if found.is_empty() {

@@ -33,12 +33,7 @@ pub fn overrides_to_match(
   if budget < 0 { fail TooMuchWork {} }
 
   var same = 0
-  while same < min(first.size, second.size) and first[same] == second[same] {
-    invariant same <= min(first.size, second.size) and first[..same] == second[..same]
-
-    same += 1
-  }
-
+  while same < min(first.size, second.size) and first[same] == second[same] { same += 1 }
   (one, other) = (first[same..], second[same..])
   if one.is_empty() and other.is_empty() { return [] }
 
@@ -49,6 +44,8 @@ pub fn overrides_to_match(
     }
   } by {
     same_start_cancels(first, second, same, fill)
+
+    // If neither starts with a slot, they start with different words, or just one is empty.
     first_word_first(one, fill)
     first_word_first(other, fill)
   }
@@ -76,11 +73,7 @@ fn filled(template: [Part], index: Size, words: Sound) -> Template {
   }
 
   var parts = Template()
-  for at, part in template {
-    invariant every fill: List<Sound> {
-      if fill.get(index) == words { said(parts, fill) == said(template[..at], fill) }
-    }
-
+  for part in template {
     if part == :slot(index) { add_words(edit parts, words) } else { parts.push(part) }
   }
 

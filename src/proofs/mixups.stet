@@ -108,7 +108,6 @@ proof fn choice_fits(proposal: Proposal, overrides: [Rule], rules: [Rule], adopt
     slot.adopted == fill[index] or slot.otherwise == fill[index]
   } by {
     added_or_unchanged(rules, adopted, :exact, overrides[index].written)
-    added_or_unchanged(rules, adopted, :word, overrides[index].written)
   }
 }
 
@@ -125,9 +124,6 @@ proof fn pieces_are_said(
 
   if parts.first() is some(first) {
     added_or_unchanged(rules, adopted, :exact, first)
-    added_or_unchanged(rules, adopted, :word, first)
-    prove proposal.piece_says(first, rules, fill_for(overrides, rules + adopted))
-      == piece_sound(first, rules + adopted)
     pieces_are_said(proposal, overrides, rules, adopted, parts[1..])
   }
 }
@@ -175,6 +171,8 @@ proof fn pair_stays_apart(
   other = reading_in(readings, second, proposal.override_for(names[second], rules, later))
   fill = fill_for(overrides, later)
   prove fits(fill, proposal.slots) by { choice_fits(proposal, overrides, rules, adopted) }
+
+  // With these words in the slots, each reading says just what its name now sounds like.
   prove proposal.says(one.name(names), one.override, rules, fill) == sound(names[first], later) by {
     name_is_said(proposal, overrides, rules, adopted, names[first])
   }
@@ -198,11 +196,7 @@ proof fn pair_stays_apart(
     }
   }
 
-  prove fill.size <= Size.max_items()
   prove every words in fill { words.size <= Size.max_items() }
-  prove every words in fill {
-    every word in words { word.size <= Size.max_items() }
-  }
 }
 
 proof fn no_choice_creates_a_clash(
@@ -249,9 +243,5 @@ proof fn one_sound_is_set_aside(
 
   claim if proposal.keeps_all_apart(rest, names, rules) {
     proposal.keeps_all_apart(all, names, rules)
-  }
-
-  prove every one in alike {
-    every other in rest { proposal.keeps_apart(other, one, names, rules) }
   }
 }

@@ -68,6 +68,4 @@ proof fn same_start_cancels(first: [Part], second: [Part], same: Int, fill: [Sou
 
 proof fn first_word_first(template: [Part], fill: [Sound]) {
   claim if template.first() is some(:word(word)) { said(template, fill).first() == word }
-
-  if template.size > 0 { said_in_turn(template[..1], template[1..], fill) }
 }
