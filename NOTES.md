@@ -39,6 +39,7 @@
 - A marker's usual word is one that no scanned name is spoken with: "cap", or else "capital", and so on. So a later run, after some overrides were adopted, picks other words. My own word is used even if names are spoken with it, unless that would break rule 4 or 5.
 - Marker lines change only the words of the overrides, and not which names and pieces get one.
 - If my words only do harm in several overrides together, the last of those keeps its usual words, for all its markers.
+- If it would take more than about a second to check my words against one set of names that differ only by them, every override keeps its usual words.
 - In a marker's word, an accent that's a character of its own counts as a small letter, as it does in a name.
 - A dictionary entry comes after every other entry whose name is one of its words. It may have its own name among them. Of the entries that may come next, the one whose name is first by character codes does.
 - If no order works, the error names one circle, and no name that only leads into it. Each name there is spoken with the next, and the last with the first.
