@@ -606,3 +606,30 @@ test "marker lines change nothing in a report but what its overrides say" (
       == before.stdout.lines().map(line => line.cut('=').0)
   })
 }
+
+test "a search reads the rarer endings of C++, C# and Python" with scenarios {
+  stdout = """
+    Found 1 clash among 14 names in 12 files.
+
+    Clash 1: 2 names sound like "user name", in different files of one folder.
+    user_name, on line 1 of src/a.cxx, is written: user, underscore, name.
+    userName, on line 1 of src/a.hxx, is written: user, cap name.
+
+    1 override would make every name sound different. Add it to the end of your rules:
+    name userName = user cap name
+
+    """
+  files: List<(Str, [u8])> = [
+    ("src/a.cxx", "int user_name;\n"),
+    ("src/a.hxx", "extern int userName; // Extern\n"),
+    ("src/c.pyw", "w = 1  # W\n"),
+  ]
+
+  with_files(files, () => {
+    for index, ending in "h++ c++ inl ipp TCC tpp cppm ixx csx".words().list() {
+      write_file("src/b.{ending}", "int v{index}; // Int\n")
+    }
+
+    expect run_command("src") == CommandResult { exit_code: 1, stdout }
+  })
+}
