@@ -64,3 +64,43 @@ test "a tree is listed as one walk would list it" (files: List<(Steps, Bool)>) {
   listing = list(["t"])
   expect (listing.file_names(), listing.troubles.map(each => each.name)) == plain_sources.list("t")
 }
+
+// These are README.md's, and not the program's.
+table endings_of(language: Language) -> Str {
+  :c          => "c h cc cpp cxx c++ hh hpp hxx h++ inl ipp tcc tpp cppm ixx"
+  :csharp     => "cs csx"
+  :go         => "go"
+  :java       => "java"
+  :javascript => "js jsx mjs cjs"
+  :typescript => "ts mts cts"
+  :tsx        => "tsx"
+  :python     => "py pyi pyw"
+  :rust       => "rs"
+  :stet       => "stet tests"
+  :unknown    => ""
+}
+
+test "each ending is read as its language, in any capitals, whether it's found or named" (
+  is_capital: [Bool; 5],
+) {
+  for language in Language.all {
+    for ending in endings_of(language).words() {
+      var name = "a."
+      for at, letter in ending.bytes {
+        name.push_char(Char(if is_capital[at] { letter.upper_ascii() } else { letter }))
+      }
+
+      Fs.files["t/{ending}/{name}"] = []
+      for listing in [list(["t/{ending}"]), list(["t/{ending}/{name}"])] {
+        expect listing.file_names() == ["t/{ending}/{name}"]
+        expect listing.sources[0].language == language
+      }
+    }
+  }
+}
+
+test "a link or a file with no ending is read only when it's named" {
+  file_details.make_symlink("notes", "p/link.c")
+  expect listed(["p"]) == "p/a.c p/q/d.py p/z.rs"
+  expect listed(["p/link.c"]) == "p/link.c" and listed(["p/notes"]) == "p/notes"
+}
