@@ -29,7 +29,7 @@
 - A directive's `#` comes first on its line, and not on a continued one.
 - A comment that opens in C's `#error` or `#warning` is taken for a comment, as a compiler takes it, so its later lines are skipped too. If another comment opens before it's closed, or it never is, its `/*` is only prose.
 - A line ends with LF or CR LF. A CR alone doesn't end a line or its comment.
-- In a folder, hidden files and folders, links and files in languages that README.md doesn't mention are passed over without a message. A path that's named is always taken. A file that's reached twice is scanned once.
+- In a folder, hidden files and folders, links, and files with no ending or one that README.md doesn't mention are passed over without a message. A path that's named is always taken. A file that's reached twice is scanned once.
 - The line about other languages counts each file once, and leaves out any that I named, even one that then can't be read. It comes after the files that were left out, and is written with `--overrides` or `--dictionary` too, or when no source file was found.
 - A file that can't be read, is a pipe, or has a zero byte in its first 8,000 bytes is named on standard error and left out. The rest is still reported, and the exit code is 2. Bytes that aren't UTF-8 separate names.
 - Finding no source file at all is an error. So is a bad rule.

@@ -2,14 +2,14 @@
 // prose.
 
 pub table Language | extensions: Str {
-  c                | "c h cc cpp cxx hh hpp"
-  csharp           | "cs"
+  c                | "c h cc cpp cxx c++ hh hpp hxx h++ inl ipp tcc tpp cppm ixx"
+  csharp           | "cs csx"
   go               | "go"
   java             | "java"
   javascript       | "js jsx mjs cjs"
   typescript       | "ts mts cts"
   tsx              | "tsx"
-  python           | "py pyi"
+  python           | "py pyi pyw"
   rust             | "rs"
   stet             | "stet tests"
   // Every word counts as a name.
