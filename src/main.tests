@@ -633,3 +633,13 @@ test "a search reads the rarer endings of C++, C# and Python" with scenarios {
     expect run_command("src") == CommandResult { exit_code: 1, stdout }
   })
 }
+
+test "a merge keeps an entry of the user's that follows a stray label" with scenarios {
+  mine = "# soundalike\nnginx\tengine x\t0\t2\n# soundalike\noldName\told cap name\t1\t2\n"
+    + "# soundalike\nGIF\tjif\t1\t0\nSQL\tsequel\t1\t2\n"
+  stdout = "# soundalike\nuserName\tuser cap name\t1\t2\n"
+    + "nginx\tengine x\t0\t2\nGIF\tjif\t1\t0\nSQL\tsequel\t1\t2\n"
+  with_files([("a.py", "user_name = userName\n"), ("d.dic", mine)], () => {
+    expect run_command("--dictionary --merge d.dic a.py") == CommandResult { exit_code: 1, stdout }
+  })
+}
