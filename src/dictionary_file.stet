@@ -13,6 +13,11 @@ pub fn text(entries: [Entry], earlier: Str) -> Text {
   // Read back as the next merge reads it, it ends with all of the user's lines, just as they were.
   claim ends_with_lines(lines_of(result), own_among(lines_of(earlier)))
 
+  // Wherever it stands, no line is lost unless it's a label or ends as the program's entries do.
+  claim every line in lines_of(earlier) {
+    lines_of(result).has(line) or line == "# soundalike".bytes or line.ends_with("\t1\t2")
+  }
+
   var out = ""
 
   // The 1 has the reader match capitals, and the 2 has it match only whole words.
