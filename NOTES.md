@@ -13,7 +13,7 @@
 7. My files are only read, and never changed.
 8. In valid code, changing only the text between JSX tags, a header's path or a directive's message never adds or hides a name.
 9. Once a dictionary's new entries are applied in order, and what's left is spoken with no rules, each scanned name sounds exactly as my rules and the overrides say. So no two sound alike.
-10. Merging never loses, changes or reorders a line of my own, and merging the result again gives the same text.
+10. Merging never loses, changes or reorders a line of my own, and merging the result again gives the same text. An entry that ends in other fields than `1` and `2` is mine, wherever it stands.
 11. Valid marker lines never change which clashes are found, their order or their descriptions.
 
 ## Other rules that a user would notice
@@ -43,6 +43,6 @@
 - In a marker's word, an accent that's a character of its own counts as a small letter, as it does in a name.
 - A dictionary entry comes after every other entry whose name is one of its words. It may have its own name among them. Of the entries that may come next, the one whose name is first by character codes does.
 - If no order works, the error names one circle, and no name that only leads into it. Each name there is spoken with the next, and the last with the first.
-- A merge drops every line that's exactly `# soundalike`, and an entry directly after one. An entry is a line with exactly three tabs that doesn't start with `#`.
+- A merge drops every line that's exactly `# soundalike`, and an entry directly after one if its last two fields are exactly `1` and `2`. An entry is a line with exactly three tabs that doesn't start with `#`.
 - The file to merge is read before the scan, so if it can't be, that's the only message. Its byte order mark is dropped, and its lines are printed with LF.
 - A line of mine that itself ends with a CR is printed with CR LF after it. If the output would start with my line's byte order mark, another is printed before it. Both keep rule 10.

@@ -5,6 +5,9 @@ part proofs/dictionary_file
 
 // This line comes before each of the program's entries, to tell them from the user's own.
 const label = "# soundalike"
+
+// This ends each of them. The 1 has the reader match capitals, and the 2 only whole words.
+const last_fields = "\t1\t2"
 const byte_order_mark = "\u{feff}"
 
 // Returns the entries, and then the user's own lines from an earlier dictionary, which may be
@@ -19,12 +22,10 @@ pub fn text(entries: [Entry], earlier: Str) -> Text {
   }
 
   var out = ""
-
-  // The 1 has the reader match capitals, and the 2 has it match only whole words.
   for entry in entries {
     invariant out.size == 0 or (out.bytes[0] == '#' and out.bytes[out.size - 1] == '\n')
 
-    out.add("{label}\n{entry.name}\t{entry.words.join(" ")}\t1\t2\n")
+    out.add("{label}\n{entry.name}\t{entry.words.join(" ")}{last_fields}\n")
   }
 
   own = own_lines(earlier)
@@ -35,6 +36,7 @@ pub fn text(entries: [Entry], earlier: Str) -> Text {
     add_line(edit out, line)
   }
 
+  proof other_lines_are_own(lines_of(earlier))
   out
 }
 
@@ -59,15 +61,17 @@ fn own_lines(file: Str) -> List<Str> {
   proof first_line_has_the_mark(file)
   var own = List<Str>()
   for at, line in lines {
-    is_generated = line == label or (at > 0 and lines[at - 1] == label and is_entry(line))
+    is_generated = line == label or (at > 0 and lines[at - 1] == label and looks_generated(line))
     if not is_generated { own.push(line) }
   }
 
   own
 }
 
-fn is_entry(line: Str) -> Bool {
-  line.bytes.count(byte => byte == '\t') == 3 and not line.starts_with("#")
+fn looks_generated(line: Str) -> Bool {
+  line.bytes.count(byte => byte == '\t') == 3
+    and line.ends_with(last_fields)
+    and not line.starts_with("#")
 }
 
 // A file's lines, without its byte order mark or their endings.
@@ -81,13 +85,14 @@ spec fn unmarked(file: [u8]) -> [u8] {
   }
 }
 
-// All the lines but the labels, and any entry that's directly after one.
+// All the lines but the labels, and any entry directly after one whose last fields are 1 and 2.
 spec fn own_among(lines: [List<u8>]) -> [List<u8>] {
   last = lines.last() else return []
   before = lines[..lines.size - 1]
   is_labeled_entry = before.last() == "# soundalike".bytes
     and last.count(byte => byte == '\t') == 3
     and last.first() != '#'
+    and last.ends_with("\t1\t2")
   own_among(before) + if last == "# soundalike".bytes or is_labeled_entry { [] } else { [last] }
 }
 

@@ -13,9 +13,26 @@ test "the new entries come first" {
 test "a label takes only an entry with it, and only the one directly after it" {
   expect text([], "# soundalike\n# soundalike\na\tb\t1\t2\nc\td\t1\t2\n# soundalike")
     == "c\td\t1\t2\n"
-  expect text([], "\u{feff}# soundalike\r\n\t\t\t") == ""
-  line = each("", "a\tb\t1", "a\tb\t1\t2\t", "#a\tb\t1\t2", "# soundalike ", "# Soundalike")
+  expect text([], "\u{feff}# soundalike\r\n\t\t1\t2") == ""
+  line = each(
+    "",
+    "a\tb\t1",
+    "a\t1\t2",
+    "a\tb\tc\t1\t2",
+    "a\tb\t1\t2\t",
+    "#a\tb\t1\t2",
+    "# soundalike ",
+    "# Soundalike",
+  )
   expect text([], "# soundalike\n{line}\na\tb\t1\t2\n") == "{line}\na\tb\t1\t2\n"
+}
+
+test "an entry after a label is kept unless its last two fields are exactly 1 and 2" {
+  fields = ["", "0", "1", "2", "01", "12", " 1", "2 "]
+  (third, fourth) = (each(fields), each(fields))
+  entry = "{each("a\tb", "\t", "1\t2")}\t{third}\t{fourth}"
+  expect text([], "# soundalike\n{entry}{each("", "\n", "\r\n")}")
+    == if third == "1" and fourth == "2" { "" } else { "{entry}\n" }
 }
 
 test "a line keeps a CR at its end, and a byte order mark at its start, however often it's merged" {
@@ -35,7 +52,9 @@ fn plain_own_lines(file: Str) -> List<Text> {
     line = lines.remove(0)
     if line != "# soundalike" {
       own.push(line)
-    } else if lines.first() is some(next) and next.split('\t').count() == 4 and next.get(0) != '#' {
+    } else if lines.first() is some(next)
+        and next.split('\t').list() is [_, _, "1", "2"]
+        and next.get(0) != '#' {
       _ = lines.remove(0)
     }
   }

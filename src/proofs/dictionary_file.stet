@@ -1,4 +1,4 @@
-// Why a line that's printed is read back the same.
+// Why a line that's printed is read back the same, and none of the user's is lost.
 part of dictionary_file
 
 spec fn is_whole_lines(file: [u8]) -> Bool { file.size == 0 or file[file.size - 1] == '\n' }
@@ -28,4 +28,14 @@ proof fn first_line_has_the_mark(file: [u8]) {
       and all[0][..3] == file[..3]
       and lines_of(file) == [all[0][3..]] + all[1..]
   }
+}
+
+proof fn other_lines_are_own(lines: [List<u8>]) {
+  claim every line in lines {
+    own_among(lines).has(line) or line == "# soundalike".bytes or line.ends_with("\t1\t2")
+  }
+
+  decreases lines.size
+
+  if lines.size > 0 { other_lines_are_own(lines[..lines.size - 1]) }
 }
