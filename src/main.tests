@@ -643,3 +643,21 @@ test "a merge keeps an entry of the user's that follows a stray label" with scen
     expect run_command("--dictionary --merge d.dic a.py") == CommandResult { exit_code: 1, stdout }
   })
 }
+
+test "a backtick in a Stet string hides no clash" with scenarios {
+  source = `
+    const tick = ``a ` b``
+    const hint = ``Run `make` as Main``
+    fn main() {
+      user_name = "x"
+      userName = "y"
+      Console.print("{tick}{hint}{user_name}")
+      Console.print(userName)
+    }
+
+    `
+  stdout = "# Overrides proposed by soundalike.\nname userName = user cap name\n"
+  with_files([("a.stet", source)], () => {
+    expect run_command("--overrides a.stet") == CommandResult { exit_code: 1, stdout }
+  })
+}
