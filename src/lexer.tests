@@ -430,6 +430,56 @@ test "a Python string has just the names that are interpolated" (contents: List<
   }
 }
 
+// Text in a Stet string: as it is, as it's written between quotes, and the names that it then has.
+table InStet | raw: Str | quoted: Str               | names: Str {
+  word       | "no"     | "no"                      | ""
+  space      | " "      | " "                       | ""
+  tab        | "\t"     | "\t"                      | ""
+  backtick   | "`"      | "`"                       | ""
+  backticks  | "``"     | "``"                      | ""
+  quote      | `"`      | `\"`                      | ""
+  quotes     | `"""`    | `\"\"\"`                  | ""
+  apostrophe | "'"      | "'"                       | ""
+  backslash  | `\`      | `\\`                      | ""
+  comment    | "//"     | "//"                      | ""
+  braces     | `{no}`   | `\{no}`                   | ""
+  code       | `{`      | `{a}`                     | "a"
+  nested     | `}`      | ```{b("{c}", ``}`"``)}``` | "b c"
+}
+
+fn names_among(parts: [InStet]) -> Text { parts.map(part => part.names).join(" ") }
+
+test "a Stet string on one line has just the names that are interpolated" (parts: List<InStet>) {
+  expect_only(names_among(parts), "\"{parts.map(part => part.quoted).join("")}\"", :stet)
+
+  // Any run of backticks that the text doesn't have can go around it.
+  inside = " {parts.map(part => part.raw).join("")}\\"
+  runs = inside.bytes.split_where(byte => byte != '`').map(run => run.size)
+  for count in 1..=5 {
+    ticks = "`".repeat(count)
+    if not runs.has(count) { expect_only("", "{ticks}{inside}{ticks}", :stet) }
+  }
+}
+
+test "so does one on several lines" (lines: List<List<InStet>>) {
+  (quote, line_end, indent) = (each("`", `"""`), each("\n", "\r\n"), each("", "  ", "\t"))
+  var literal = "{quote}{line_end}", expected = ""
+  for parts in lines {
+    line = if quote == "`" {
+      parts.map(part => part.raw).join("")
+    } else {
+      parts.map(part => if part is :quote | :quotes { part.raw } else { part.quoted }).join("")
+    }
+
+    // A line that started with the quote would close the string.
+    lead = if line.trim_start().starts_with(quote) { "no" } else { "" }
+    literal.add("{indent}{lead}{line}{line_end}")
+    if quote != "`" { expected.add(" {names_among(parts)}") }
+  }
+
+  expect_only(expected, "{literal}{indent}{quote}", :stet)
+}
+
 test "a slash in the text of JSX hides no name" {
   (text, close) =
     (each("50% /", "+/-", "Sign in /", "Path: /"), each("</p>", "</>", "</A.B1>", "\n</p>"))
