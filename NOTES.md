@@ -15,6 +15,7 @@
 9. Once a dictionary's new entries are applied in order, and what's left is spoken with no rules, each scanned name sounds exactly as my rules and the overrides say. So no two sound alike.
 10. Merging never loses, changes or reorders a line of my own, and merging the result again gives the same text. An entry that ends in other fields than `1` and `2` is mine, wherever it stands.
 11. Valid marker lines never change which clashes are found, their order or their descriptions.
+12. In valid Stet, changing only a string's text never adds or hides a name.
 
 ## Other rules that a user would notice
 - `filename` and `file_name` stay apart, unless I add the rule `word filename = file name`. The default speech is the one in README.md, and no particular screen reader's.
@@ -25,6 +26,7 @@
 - Keywords count as names, and scopes are ignored. `$` and `-` are no part of a name, so `user$` is taken for `user`. A word that starts with a digit is a number, and so is all of `1.f`, `0xa.bp3` or `0xFF'FF` in a language that has them.
 - Letters and digits of any script count. Text isn't normalized, so an accented letter differs from a letter followed by a separate accent.
 - Code that's interpolated into a string is scanned, but Rust's format strings aren't. Rust's `r#type` is the name `type`. Raw strings are understood with up to six `#` in Rust, and three `$` in C#.
+- In Stet, a raw string on one line ends at a run of just as many backticks as opened it. A string that's opened by one backtick or `"""` at the end of a line ends only at a line that starts with the same, after any indentation.
 - In the text of JSX, `>`, `}` and a `<` that starts no tag are text too, though compilers may refuse them. The exception is after what reads as type parameters, such as `<T extends U>`, or `<T>(` with a capital in a `.tsx` file. There `=>` or `}` shows that it's a generic function, and so code.
 - A directive's `#` comes first on its line, and not on a continued one.
 - A comment that opens in C's `#error` or `#warning` is taken for a comment, as a compiler takes it, so its later lines are skipped too. If another comment opens before it's closed, or it never is, its `/*` is only prose.

@@ -7,6 +7,8 @@ import ./patterns
 import ./pieces
 import ./syntax { Interpolation, Language, Span, Stops, Syntax, ascii_in_name, blanks }
 
+const indentation = ascii_set(" \t")
+
 const in_delimiter =
   ascii_set_where(byte => byte is '!'..='~' and byte is not '(' | ')' | '\\' | '"')
 
@@ -366,6 +368,7 @@ inline fn Lexer.opens(self, span: Span) -> Bool {
     :many_lines if span.escapes is :delimiter => {
       @source.get(inside + tag_of(span, @source[inside..]).size) == '('
     }
+    :whole_lines => @source[inside..] is ['\n', ..] | ['\r', '\n', ..]
     :one_line | :many_lines | :nesting => true
   }
 }
@@ -376,6 +379,7 @@ inline fn tag_of(span: Span, inside: [u8]) -> [u8] {
 
   size = match span.escapes {
     :more_quotes => inside.skip(0, `"`)
+    :other_runs => inside.skip(0, "`")
     :delimiter => inside.skip(0, in_delimiter)
     :no_escapes | :backslash | :named_characters | :doubling => 0
   }
@@ -402,7 +406,11 @@ inline fn Lexer.skip_inside(edit self, span: read Span, tag: [u8]) {
     rest = @source[@at..]
     if span.escapes is :doubling and rest.starts_with(`""`) {
       @at += 2
-    } else if closing_size(rest, span, tag) is some(size) {
+    } else if span.escapes is :other_runs and rest[0] == '`' {
+      run = rest.skip(0, "`")
+      @at += run
+      if run == span.close.size + tag.size { return }
+    } else if closing_size(rest, span, tag) is some(size) and @can_close(span) {
       @at += size
       depth -= 1
       if depth == 0 { return }
@@ -425,6 +433,10 @@ inline fn Lexer.skip_inside(edit self, span: read Span, tag: [u8]) {
   }
 
   @at = @source.size
+}
+
+inline fn Lexer.can_close(self, span: Span) -> Bool {
+  span.extent is not :whole_lines or @source[..@at].trim_end_chars(indentation).last() == '\n'
 }
 
 // Where it takes several braces to open a hole, they're the last of their run.

@@ -480,6 +480,12 @@ test "so does one on several lines" (lines: List<List<InStet>>) {
   expect_only(expected, "{literal}{indent}{quote}", :stet)
 }
 
+test "a slip in a Stet string's opening doesn't hide the rest of the file" {
+  quote = each("`", `"""`)
+  expect_only("", "{quote} \n  no\n  {quote}\n", :stet)
+  expect_only("", "``\n", :stet)
+}
+
 test "a slash in the text of JSX hides no name" {
   (text, close) =
     (each("50% /", "+/-", "Sign in /", "Path: /"), each("</p>", "</>", "</A.B1>", "\n</p>"))

@@ -45,6 +45,8 @@ pub type Extent =
   // A regular expression. It only opens where a value is due, and elsewhere its slash divides.
   | pattern
   | many_lines
+  // It only opens at the end of a line, and only closes at the start of one, after any indentation.
+  | whole_lines
   | nesting
 
 // How code is put inside a string. With a format, the code ends at a colon. In `formatted`, {{ is
@@ -67,6 +69,8 @@ pub type Escapes =
   | doubling
   // It opens with more quotes than usual, and closes with as many.
   | more_quotes
+  // It opens with a run of backticks, and a longer or shorter run doesn't close it.
+  | other_runs
   // It has a word of its own at each end, as in R"sql(…)sql".
   | delimiter
 
@@ -207,13 +211,18 @@ fn describe(language: Language) -> Syntax {
       prefixed_spans: rust_strings(),
       has_raw_names: true,
     }
+    // Stet refuses a string that goes on past its line if anything follows its opening, even a
+    // space. It's still read to its close, which could otherwise open another and hide the rest.
     :stet => Syntax {
       spans: [
         line_comment,
+        quoted(`"""`, :whole_lines).interpolating(:braces),
         text_block.interpolating(:braces),
         string.interpolating(:braces),
         char,
-        raw("`", "`"),
+        span("`", "`", :whole_lines, :no_escapes),
+        span("``", "``", :one_line, :other_runs),
+        span("`", "`", :many_lines, :other_runs),
       ],
     }
     :unknown => Syntax { spans: [] }

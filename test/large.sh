@@ -52,6 +52,11 @@ check long.c 'Found 1 clash among 3 names in 1 file.'
 awk 'BEGIN { for (n = 0; n < 500000; n++) printf "`${a+A+" }' > nested.js
 check nested.js 'Found 1 clash among 2 names in 1 file.'
 
+# A raw string that opens with a million backticks, and holds one fewer and one more.
+ticks() { head -c "$1" /dev/zero | tr '\0' '`'; printf '%s' "$2"; }
+{ ticks 1000000 No; ticks 999999 No; ticks 1000001 No; ticks 1000000 ', a, A'; } > ticks.stet
+check ticks.stet 'Found 1 clash among 2 names in 1 file.'
+
 # Writes each further argument 200,000 times, and then a clash that has to be found.
 check_repeated() {
   file=$1

@@ -179,6 +179,11 @@ fn Lexer.skip_span(edit self, spans: [Span]) -> Bool {
     @at += 1
   }
 
+  while span.escapes is :other_runs and @source.get(@at) == '`' {
+    close.push('`')
+    @at += 1
+  }
+
   if span.escapes is :delimiter and delimiter(@source[@at..]) is some(word) {
     close = "){word}\""
     @at += word.size + 1
@@ -244,6 +249,7 @@ fn Lexer.opens(self, span: Span) -> Bool {
       @head_ends.has(code.size)
         or (is_value_due(code, @language) and not is_jsx_text(source[inside..]))
     }
+    :whole_lines => ["\n", "\r\n"].any(end => source[inside..].starts_with(end))
     :one_line | :many_lines | :nesting =>
       span.escapes is not :delimiter or delimiter(source[inside..]) is not none
   }
@@ -258,7 +264,7 @@ fn Lexer.skip_inside(edit self, span: read Span, close: Str) {
     rest = @source[@at..]
     if span.escapes is :doubling and rest.starts_with(close.repeat(2)) {
       @at += 2 * close.size
-    } else if rest.starts_with(close) {
+    } else if rest.starts_with(close) and @can_close(span, close) {
       @at += close.size
       depth -= 1
       if depth == 0 { return }
@@ -285,6 +291,15 @@ fn Lexer.skip_inside(edit self, span: read Span, close: Str) {
   }
 
   @at = @source.size
+}
+
+fn Lexer.can_close(self, span: Span, close: Str) -> Bool {
+  if span.escapes is :other_runs {
+    return @source[@at - 1] != '`' and @source.get(@at + close.size) != '`'
+  }
+
+  span.extent is not :whole_lines
+    or (@source[..@at].cut_last('\n').1 is some(line) and line.all(byte => byte is ' ' | '\t'))
 }
 
 fn escape_size(escape: [u8], span: Span) -> Size {
