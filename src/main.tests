@@ -661,3 +661,27 @@ test "a backtick in a Stet string hides no clash" with scenarios {
     expect run_command("--overrides a.stet") == CommandResult { exit_code: 1, stdout }
   })
 }
+
+test "an escape in a Stet string makes no clash" with scenarios {
+  source = "const raw = `\n  One ` and Raw \{Const}\n  `\n"
+    + "const b = \"\\u\{B}\\u\{feff}\"\n"
+    + "const doc = \"\"\"\n  Python: \"\"\"Main\"\"\" \{b.size}\n  \"\"\"\n"
+    + "fn main() \{ Console.print(\"\{raw}\{doc}\") }\n"
+  stdout = "Found no clashes among 9 names in 1 file.\n"
+  with_files([("a.stet", source)], () => {
+    expect run_command("a.stet") == CommandResult { stdout }
+  })
+}
+
+test "a string's suffix makes no clash" with scenarios {
+  files: List<(Str, [u8])> = [
+    ("a.cs", "var U8 = \"hi\"u8;\n"),
+    ("b.cpp", "struct S; struct SV;\nauto x = \"hi\"s; auto y = R\"(hi)\"sv;\n"),
+    ("c.c", "char *z = \"%\"PRIu64 \"\"suffix;\n"),
+  ]
+
+  stdout = "Found no clashes among 12 names in 3 files.\n"
+  with_files(files, () => {
+    expect run_command("a.cs b.cpp c.c") == CommandResult { stdout }
+  })
+}
