@@ -441,6 +441,9 @@ table InStet | raw: Str | quoted: Str               | names: Str {
   quotes     | `"""`    | `\"\"\"`                  | ""
   apostrophe | "'"      | "'"                       | ""
   backslash  | `\`      | `\\`                      | ""
+  coded      | `\u{b}`  | `\u{b}\u{FEFF}`           | ""
+  escapes    | `\n`     | `\n\r\t\0\'\}\xab`        | ""
+  not_coded  | `\\u{a}` | `\\u{a}`                  | "a"
   comment    | "//"     | "//"                      | ""
   braces     | `{no}`   | `\{no}`                   | ""
   code       | `{`      | `{a}`                     | "a"
@@ -484,6 +487,30 @@ test "a slip in a Stet string's opening doesn't hide the rest of the file" {
   quote = each("`", `"""`)
   expect_only("", "{quote} \n  no\n  {quote}\n", :stet)
   expect_only("", "``\n", :stet)
+}
+
+test "a word straight after a string is a name, unless it's one of the language's suffixes" {
+  (language, suffixes, literals) = each(
+    (Language.c, "s sv", `"" "no" L"no" u"no" U"no" u8"no" R"(no)" LR"x(no)x" u8R"(no)"`),
+    (Language.csharp, "u8 U8", `"" "no" @"no""" """no""" """"no"""" $"{1}" $@"no" $$"""no"""`),
+    (Language.c, "", `'n' L'n' /*no*/ ("no")`),
+    (Language.csharp, "", `'n' /*no*/ ("no")`),
+    (Language.java, "", `"no"`),
+    (Language.python, "", `"no"`),
+  )
+
+  for literal in literals.words() {
+    for word in "s sv u8 U8 S SV svn s1 s_ sé _s u u80 u8é PRIu64".words() {
+      expect_only(if suffixes.words().has(word) { "" } else { word }, "{literal}{word}", language)
+      expect_only(word, "{literal} {word}", language)
+    }
+  }
+}
+
+test "a suffix only follows a string's close, and another string can follow it" {
+  expect_only("s", "\"no\ns", :c)
+  expect_only("u8", `$"{u8}"`, :csharp)
+  expect_only("size", `"no"s"no"sv.size()`, :c)
 }
 
 test "a slash in the text of JSX hides no name" {
