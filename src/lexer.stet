@@ -381,7 +381,7 @@ inline fn tag_of(span: Span, inside: [u8]) -> [u8] {
     :more_quotes => inside.skip(0, `"`)
     :other_runs => inside.skip(0, "`")
     :delimiter => inside.skip(0, in_delimiter)
-    :no_escapes | :backslash | :named_characters | :doubling => 0
+    :no_escapes | :backslash | :named_characters | :coded_characters | :doubling => 0
   }
 
   inside[..size]
@@ -413,7 +413,7 @@ inline fn Lexer.skip_inside(edit self, span: read Span, tag: [u8]) {
     } else if closing_size(rest, span, tag) is some(size) and @can_close(span) {
       @at += size
       depth -= 1
-      if depth == 0 { return }
+      if depth == 0 { return @skip_suffix(span) }
     } else if rest[0] == '\n' {
       return
     } else if rest[0] == '\\' {
@@ -439,6 +439,12 @@ inline fn Lexer.can_close(self, span: Span) -> Bool {
   span.extent is not :whole_lines or @source[..@at].trim_end_chars(indentation).last() == '\n'
 }
 
+inline fn Lexer.skip_suffix(edit self, span: Span) {
+  if span.suffixes.is_empty() or @source.get(@at) is not 'a'..='z' | 'A'..='Z' { return }
+  end = pieces.name_end(@text, @at)
+  if span.suffixes.has(@text[@at..end]) { @at = end }
+}
+
 // Where it takes several braces to open a hole, they're the last of their run.
 inline fn opens_hole(rest: [u8], style: Interpolation) -> Bool {
   rest.starts_with(style.open)
@@ -457,5 +463,6 @@ inline fn begins(source: [u8], start: [u8]) -> Bool {
 fn escape_size(escape: [u8], span: Span) -> Size {
   if escape.starts_with("\\\r\n") { return 3 }
   if span.escapes is :named_characters and escape.starts_with(`\N{`) { return 3 }
+  if span.escapes is :coded_characters and escape.starts_with(`\u{`) { return 3 }
   if span.interpolation is :formatted and escape.starts_with("\\\{") { 1 } else { 2 }
 }

@@ -65,6 +65,8 @@ pub type Escapes =
   | backslash
   // The same, and the brace in \N{EM DASH} opens no code.
   | named_characters
+  // The same as `backslash`, and the brace in \u{feff} opens no code.
+  | coded_characters
   // Its close is written twice.
   | doubling
   // It opens with more quotes than usual, and closes with as many.
@@ -89,6 +91,8 @@ pub data Span {
   escapes: Escapes,
   is_comment: Bool = false,
   interpolation: Interpolation? = none,
+  // A word that's one of these is part of the span if it comes straight after the close.
+  suffixes: List<Text> = [],
   stops: Stops,
 }
 
@@ -127,7 +131,11 @@ fn span(open: Str, close: Str, extent: Extent, escapes: Escapes) -> Span {
     close: close[0],
     then: close.get(1) else 0xff,
     ignored: if close.size > 1 { 0 } else { 0xff },
-    escape: if escapes is :backslash | :named_characters { '\\' } else { unused },
+    escape: if escapes is :backslash | :named_characters | :coded_characters {
+      '\\'
+    } else {
+      unused
+    },
     line_end: if extent is :one_char | :one_line { '\n' } else { unused },
     opening: if extent is :nesting { open[0] } else { unused },
   }
@@ -156,6 +164,8 @@ fn Span.interpolating(self, style: Interpolation) -> Span {
   Span { ..self, interpolation: style, stops: Stops { ..@stops, opening: style.open[0] } }
 }
 
+fn Span.with_suffixes(self, suffixes: [Text]) -> Span { Span { ..self, suffixes } }
+
 fn describe(language: Language) -> Syntax {
   line_comment = comment("//", "\n")
   block_comment = comment("/*", "*/")
@@ -167,7 +177,7 @@ fn describe(language: Language) -> Syntax {
       spans: [
         comment("//", "\n", escapes: :backslash),
         block_comment,
-        string,
+        string.with_suffixes(c_suffixes),
         quoted("'", :one_line),
       ],
       prefixed_spans: c_strings(),
@@ -216,9 +226,9 @@ fn describe(language: Language) -> Syntax {
     :stet => Syntax {
       spans: [
         line_comment,
-        quoted(`"""`, :whole_lines).interpolating(:braces),
-        text_block.interpolating(:braces),
-        string.interpolating(:braces),
+        stet_string(`"""`, :whole_lines),
+        stet_string(`"""`, :many_lines),
+        stet_string(`"`, :one_line),
         char,
         span("`", "`", :whole_lines, :no_escapes),
         span("``", "``", :one_line, :other_runs),
@@ -229,19 +239,21 @@ fn describe(language: Language) -> Syntax {
   }
 }
 
+const c_suffixes: List<Text> = ["s", "sv"]
+
 fn c_strings() -> List<Span> {
-  var spans: List<Span> = [span(`R"`, ")", :many_lines, :delimiter)]
+  var spans: List<Span> = [span(`R"`, ")", :many_lines, :delimiter).with_suffixes(c_suffixes)]
   for prefix in "L u U u8".words() {
-    spans.push(quoted(`"`, :one_line, prefix))
+    spans.push(quoted(`"`, :one_line, prefix).with_suffixes(c_suffixes))
     spans.push(quoted("'", :one_line, prefix))
-    spans.push(span("{prefix}R\"", ")", :many_lines, :delimiter))
+    spans.push(span("{prefix}R\"", ")", :many_lines, :delimiter).with_suffixes(c_suffixes))
   }
 
   spans
 }
 
 fn csharp_strings() -> List<Span> {
-  [
+  spans: List<Span> = [
     span(`"""`, `"""`, :many_lines, :more_quotes),
     quoted(`"`, :one_line),
     span(`$"""`, `"""`, :many_lines, :more_quotes).interpolating(:formatted),
@@ -252,6 +264,8 @@ fn csharp_strings() -> List<Span> {
     span(`$@"`, `"`, :many_lines, :doubling).interpolating(:formatted),
     span(`@$"`, `"`, :many_lines, :doubling).interpolating(:formatted),
   ]
+
+  spans.map(span => span.with_suffixes(["u8", "U8"]))
 }
 
 const python_prefixes =
@@ -287,4 +301,8 @@ fn rust_strings() -> List<Span> {
   }
 
   spans
+}
+
+fn stet_string(quote: Str, extent: Extent) -> Span {
+  span(quote, quote, extent, :coded_characters).interpolating(:braces)
 }

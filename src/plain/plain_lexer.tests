@@ -267,10 +267,14 @@ fn Lexer.skip_inside(edit self, span: read Span, close: Str) {
     } else if rest.starts_with(close) and @can_close(span, close) {
       @at += close.size
       depth -= 1
+      word = @text[@at..pieces.name_end(@text, @at)]
+      is_suffix = (@language, word) is (:c, "s" | "sv") | (:csharp, "u8" | "U8")
+      if is_suffix and close.ends_with(`"`) { @at += word.size }
       if depth == 0 { return }
     } else if rest[0] == '\n' and span.extent is :one_char | :one_line {
       return
-    } else if rest[0] == '\\' and span.escapes is :backslash | :named_characters {
+    } else if rest[0] == '\\'
+        and span.escapes is :backslash | :named_characters | :coded_characters {
       @at += escape_size(rest, span)
     } else if span.interpolation is :formatted and rest.starts_with("\{\{") {
       @at += 2
@@ -305,6 +309,7 @@ fn Lexer.can_close(self, span: Span, close: Str) -> Bool {
 fn escape_size(escape: [u8], span: Span) -> Size {
   if escape.starts_with("\\\r\n") { return 3 }
   if span.escapes is :named_characters and escape.starts_with(`\N{`) { return 3 }
+  if span.escapes is :coded_characters and escape.starts_with(`\u{`) { return 3 }
   if span.interpolation is :formatted and escape.starts_with("\\\{") { 1 } else { 2 }
 }
 
