@@ -685,3 +685,28 @@ test "a string's suffix makes no clash" with scenarios {
     expect run_command("a.cs b.cpp c.c") == CommandResult { stdout }
   })
 }
+
+test "capitals before Chinese letters hide no clash" with scenarios {
+  stdout = """
+    Found 1 clash among 2 names in 1 file.
+
+    Clash 1: 2 names sound like "api 密钥", on the same line of a.py.
+    API密钥, on line 1, is written: all caps api, 密钥.
+    API_密钥, on line 1, is written: all caps api, underscore, 密钥.
+
+    1 override would make every name sound different. Add it to the end of your rules:
+    name API_密钥 = uppercase api underscore 密钥
+
+    """
+  expect_run("", "API密钥 = API_密钥\n", "", CommandResult { exit_code: 1, stdout })
+}
+
+test "a rule reaches a piece beside letters that have no case" with scenarios {
+  source = "api密钥 = API密钥(用户id, idデータ, id_नाम, id_größe)\n"
+  stdout = "# soundalike\nAPI密钥\tuppercase api 密钥\t1\t2\n"
+    + "# soundalike\nid_größe\teye dee größe\t1\t2\n"
+    + "# soundalike\nid_नाम\teye dee नाम\t1\t2\n"
+    + "# soundalike\nidデータ\teye dee データ\t1\t2\n"
+    + "# soundalike\n用户id\t用户 eye dee\t1\t2\n"
+  expect_run("--dictionary", source, "word id = eye dee\n", CommandResult { exit_code: 1, stdout })
+}
