@@ -26,6 +26,61 @@ test "letters of any script are letters" {
   expect folded("ΟΔΟΣ") == folded("οδος")
 }
 
+test "a word with case and a word without are two pieces, in either order" {
+  cased = each("api", "Api", "API", "A", "größe", "ИМЯ", "ǅep", "ℝ", "nº", "e\u{301}t")
+  caseless = each("密钥", "データ", "ユーザー", "이름", "नाम", "שם", "اسم", "人々")
+  expect spaced("{cased}{caseless}{cased}") == "{cased} {caseless} {cased}"
+}
+
+test "every letter breaks from just those on the other side of having a case" {
+  set_time_limit(120s)
+  for code in 0..0x11_0000 {
+    char = Char.of(u32(code)) else continue
+    if not unicode.is_letter(char) { continue }
+    if unicode.is_lower(char) or unicode.is_upper(char) or unicode.lower_char(char) != char {
+      expect spaced("密{char}密") == "密 {char} 密"
+    } else {
+      expect spaced("AB{char}密{char}a{char}") == "AB {char}密{char} a {char}"
+    }
+  }
+}
+
+table Sample | text: Str {
+  capital    | "É"
+  small      | "a"
+  caseless   | "密"
+  accent     | "\u{301}"
+  vowel_sign | "\u{93e}"
+  digit      | "2"
+  underscore | "_"
+}
+
+// By the words of README.md and NOTES.md.
+fn breaks_between(before: Sample, after: Sample, next: Sample?) -> Bool {
+  before is :underscore
+    or after is :underscore
+    or (before is :digit) != (after is :digit)
+    or (after is :capital and (before is not :capital or next is :small | :accent | :vowel_sign))
+    or (before is :capital | :small and after is :caseless)
+    or (before is :caseless and after is :capital | :small)
+}
+
+test "every name of up to five characters breaks just where it should" {
+  var names: List<List<Sample>> = [[]]
+  for _ in 0..5 {
+    names = names.flat_map(name => Sample.all.map(sample => name + [sample]))
+    for name in names {
+      var expected = ""
+      for at, sample in name {
+        if at > 0 and breaks_between(name[at - 1], sample, name.get(at + 1)) { expected.push(' ') }
+        expected.add(sample.text)
+      }
+
+      expect spaced(expected.replace(" ", "")) == expected
+    }
+  }
+}
+
 test "what counts as a name" {
   expect ["a", "_", "x1", "é"].all(text => is_name(text))
   expect not ["", "1x", "a-b", "a b", "a…"].any(text => is_name(text))

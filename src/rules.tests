@@ -47,6 +47,17 @@ test "a bad rule is refused, with its line" {
   }
 }
 
+test "letters with case and without are several pieces in a rule too" {
+  mixed = each("api密钥", "Api密钥", "用户id")
+  expect Rules.parse("{each("word", "exact")} {mixed} = a") fails BadRule {
+    problem: :not_a_piece,
+    ..,
+  }
+
+  expect Rules.parse("marker cap = {mixed}") fails BadRule { problem: :not_one_word, .. }
+  expect Rules.parse("name {mixed} = API密钥").name_text(mixed) == "api 密钥"
+}
+
 test "any text is read or refused, without a panic" (written: Text, said: Text) {
   _ = Rules.parse("{each("word", "exact", "name", "marker")} {written} = {said}") catch _ { return }
 }
