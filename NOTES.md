@@ -2,6 +2,7 @@
 
 ## Open questions
 - **What should happen when my own marker word would make two names sound alike?** With `marker cap = big`, `name Body = big body` would clash with a scanned `big_body`, against rule 4. One word for two markers can leave a clash, against rule 5. Those rules win, so just that override keeps its usual words, with no message. Should I be told, or should the whole marker give way?
+- **Should a name break where a separate accent or vowel sign stands between a letter with case and one without?** The ticket says that such a sign makes no new break, so `पताid` is still one piece, and doesn't clash with `पता_id`, though `नामid` clashes with `नाम_id`. Should the sign count as part of the letter before it?
 
 ## Rules that always hold
 1. Names are grouped only when their full spoken forms match under my rules. An equal hash is never enough.
@@ -42,7 +43,8 @@
 - Marker lines change only the words of the overrides, and not which names and pieces get one.
 - If my words only do harm in several overrides together, the last of those keeps its usual words, for all its markers.
 - If it would take more than about a second to check my words against one set of names that differ only by them, every override keeps its usual words.
-- In a marker's word, an accent that's a character of its own counts as a small letter, as it does in a name.
+- In a name or a marker's word, an accent or vowel sign that's a character of its own counts as a small letter, but doesn't break from a letter that has no case. The Greek iota subscript, U+0345, does. It's heard as ι, so rules 4 and 9 need it to break as ι does.
+- Unicode says which letters have no case. `ー` and `ʻ` have none, while `º`, and a capital with no small form such as `ℝ`, count as small.
 - A dictionary entry comes after every other entry whose name is one of its words. It may have its own name among them. Of the entries that may come next, the one whose name is first by character codes does.
 - If no order works, the error names one circle, and no name that only leads into it. Each name there is spoken with the next, and the last with the first.
 - A merge drops every line that's exactly `# soundalike`, and an entry directly after one if its last two fields are exactly `1` and `2`. An entry is a line with exactly three tabs that doesn't start with `#`.

@@ -69,6 +69,10 @@ test "overrides for names in any script read back" (parts: List<Char>) {
   expect proposed([name, "{name}_"]).size == 1
 }
 
+test "so does one with the accent that's heard as a letter" {
+  expect proposed(["密\u{345}", "密\u{345}_"]) == ["name 密\u{345}_ = 密 ι underscore"]
+}
+
 // Few sets of names have overrides that overlap, so each run tries several.
 test "by the model, each override for a piece saves at least two for names" (seed: u64) {
   var rng = random.new(seed)

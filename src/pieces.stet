@@ -6,8 +6,13 @@ import ./name_list { Name }
 
 part proofs/pieces
 
-// A letter that has no case counts as small, and so does an accent that's a character of its own.
-pub type CharKind = capital | small | digit | underscore | other
+// A `caseless` letter is one such as 密. An `accent` is a character of its own, and may be a vowel
+// sign. It counts as a small letter, except that it also joins caseless ones.
+pub type CharKind = capital | small | caseless | accent | digit | underscore | other
+
+// This accent is heard, and so written in overrides, as the small letter ι. It has to break as that
+// does, or they'd read back as other words.
+const iota_below = '\u{345}'
 
 const ascii_kinds: List<CharKind> = List.filled_by(128, code => ascii_kind(u8(code)))
 
@@ -22,12 +27,14 @@ fn ascii_kind(byte: u8) -> CharKind {
 }
 
 fn kind_of(char: Char) -> CharKind {
-  if unicode.is_digit(char) { return :digit }
-  if unicode.is_letter(char) {
-    return if unicode.lower_char(char) == char { :small } else { :capital }
+  match unicode.category(char) {
+    :uppercase_letter | :titlecase_letter if unicode.lower_char(char) != char => :capital
+    :uppercase_letter | :titlecase_letter | :lowercase_letter => :small
+    :other_letter | :modifier_letter => if unicode.is_lower(char) { :small } else { :caseless }
+    :nonspacing_mark | :spacing_mark => if char == iota_below { :small } else { :accent }
+    :decimal_number => :digit
+    else => :other
   }
-
-  if unicode.category(char) is :nonspacing_mark | :spacing_mark { :small } else { :other }
 }
 
 // This is for claims, which can't rely on the library's calls returning.
@@ -54,6 +61,8 @@ spec fn kind_beyond_ascii(text: [u8], at: Int) -> CharKind {
   match kind_of_first(text, at) {
     some(:capital) => :capital
     some(:small) => :small
+    some(:caseless) => :caseless
+    some(:accent) => :accent
     some(:digit) => :digit
     else => :other
   }
@@ -67,8 +76,9 @@ spec fn char_end(text: [u8], at: Int) -> Int {
 // Whether a piece ends between two characters. `next` is the kind of the one after them.
 spec fn is_break(before: CharKind, after: CharKind, next: CharKind) -> Bool {
   match (before, after) {
-    (:small, :small) | (:digit, :digit) | (:capital, :small) => false
-    (:capital, :capital) => next is :small
+    (:capital | :small | :accent, :small | :accent) => false
+    (:caseless | :accent, :caseless | :accent) | (:digit, :digit) => false
+    (:capital, :capital) => next is :small | :accent
     else => true
   }
 }
@@ -163,42 +173,55 @@ fn end_of_piece(name: Str, start: Size) -> Size {
 
   (first, second) = kind_at(name, start)
   match first {
-    :small | :digit => run_end(name, start, first)
-    :capital if kind_at(name, second).0 is :small => run_end(name, second, :small)
-    :capital => capitals_end(name, start, second)
+    :small | :caseless | :accent | :digit => run_end(name, start, first)
+    :capital => {
+      (after, _) = kind_at(name, second)
+      if after is :small | :accent {
+        run_end(name, second, after)
+      } else {
+        capitals_end(name, start, second)
+      }
+    }
     :underscore | :other => second
   }
 }
 
-inline fn run_end(name: Str, from: Int, wanted: CharKind) -> Int {
-  proved require kind(name, from) == wanted and wanted is :small | :digit
+inline fn run_end(name: Str, from: Int, first: CharKind) -> Int {
+  proved require kind(name, from) == first and first is :small | :caseless | :accent | :digit
   claim result == piece_end(name, from)
 
-  var at = from
+  var at = from, last = first
   loop {
+    invariant last is :small | :caseless | :accent | :digit
     invariant piece_end(name, from)
-      == if kind(name, at) == wanted { piece_end(name, at) } else { at }
+      == if runs_on(last, kind(name, at)) { piece_end(name, at) } else { at }
 
     (found, next) = kind_at(name, at)
-    if found != wanted { return at }
-    at = next
+    if not runs_on(last, found) { return at }
+    (at, last) = (next, found)
   }
+}
+
+inline fn runs_on(before: CharKind, after: CharKind) -> Bool {
+  before == after
+    or (before, after) is (:accent, :small | :caseless) | (:small | :caseless, :accent)
 }
 
 // A run of capitals leaves its last one to the small letters after it, as in HTTPServer.
 fn capitals_end(name: Str, start: Int, second: Int) -> Int {
   proved require kind(name, start) is :capital, second == char_end(name, start)
-  proved require kind(name, second) is not :small
+  proved require kind(name, second) is not :small | :accent
   claim result == piece_end(name, start)
 
   var at = second
   spec var last = start
   loop {
     invariant kind(name, last) is :capital and at == char_end(name, last)
-    invariant kind(name, at) is not :small and piece_end(name, last) == piece_end(name, start)
+    invariant kind(name, at) is not :small | :accent
+      and piece_end(name, last) == piece_end(name, start)
 
     (found, next) = kind_at(name, at)
-    if found is not :capital or kind_at(name, next).0 is :small { return at }
+    if found is not :capital or kind_at(name, next).0 is :small | :accent { return at }
     spec last = at
     at = next
   }
@@ -325,7 +348,7 @@ pub fn shape(piece: Str) -> Shape {
   (first, second) = kind_at(piece, 0)
   match first {
     :capital => if kind_at(piece, second).0 is :capital { :all_capitals } else { :capitalized }
-    :small => :small
+    :small | :caseless | :accent => :small
     :digit => :digits
     :underscore => :underscore
     :other => panic("the piece comes from a name")

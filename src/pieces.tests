@@ -89,12 +89,12 @@ test "what counts as a name" {
 test "the pieces add up to the name" (name: Text) { expect of(name).list().join("") == name }
 
 // Folded words are written into proposed rules, which have to read back as the same words.
-test "a folded letter is a small letter, and folds to itself" {
+test "a folded capital is small, any other letter keeps its kind, and each folds to itself" {
   for code in 0..0x20000 {
     char = Char.of(u32(code)) else continue
-    if kind_of(char) is :capital | :small {
-      expect kind_of(fold(char)) is :small and fold(fold(char)) == fold(char)
-    }
+    if kind_of(char) is :digit | :other { continue }
+    expect kind_of(fold(char)) == if kind_of(char) is :capital { :small } else { kind_of(char) }
+    expect fold(fold(char)) == fold(char)
   }
 }
 

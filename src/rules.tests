@@ -114,8 +114,8 @@ test "a marker needs just one word, even if a later line would replace it" {
 
 test "any text is a marker's word just if it's letters that make one piece" (chars: List<Char>) {
   word = chars.filter(char => char is not '#' | '\n').map(char => "{char}").join("")
-  is_word =
-    pieces.of(word.trim()).count() == 1 and pieces.kind_at(word.trim(), 0).0 is :capital | :small
+  is_word = pieces.of(word.trim()).count() == 1
+    and pieces.kind_at(word.trim(), 0).0 is :capital | :small | :caseless | :accent
   own = Rules.parse("marker cap = {word}").own_words.values() catch _ { [] }
   expect own == if is_word { [pieces.folded(word.trim())] } else { [] }
 }

@@ -13,6 +13,8 @@ pub table Part | text: Str {
   nine         | "underline"
   cap          | "Cap"
   accented     | "é"
+  caseless     | "密"
+  accent       | "\u{301}"
   long         | "_a_name_of_about_28_bytes_x"
 }
 
