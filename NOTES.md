@@ -1,7 +1,6 @@
 # Notes
 
 ## Open questions
-- **What should happen when my own marker word would make two names sound alike?** With `marker cap = big`, `name Body = big body` would clash with a scanned `big_body`, against rule 4. One word for two markers can leave a clash, against rule 5. Those rules win, so just that override keeps its usual words, with no message. Should I be told, or should the whole marker give way?
 - **Should a name break where a separate accent or vowel sign stands between a letter with case and one without?** The ticket says that such a sign makes no new break, so `पताid` is still one piece, and doesn't clash with `पता_id`, though `नामid` clashes with `नाम_id`. Should the sign count as part of the letter before it?
 
 ## Rules that always hold
@@ -39,10 +38,11 @@
 - Each file is read once, and the report describes it as it was then.
 - What a rule says is letters, digits and spaces. It's broken into words as a name is, and no other rule applies to it.
 - An override for a piece is proposed only if it saves an override. It applies to every name with that piece, even those that didn't clash.
-- A marker's usual word is one that no scanned name is spoken with: "cap", or else "capital", and so on. So a later run, after some overrides were adopted, picks other words. My own word is used even if names are spoken with it, unless that would break rule 4 or 5.
+- A marker's usual word is one that no scanned name is spoken with: "cap", or else "capital", and so on. So a later run, after some overrides were adopted, picks other words. My own word is used even if names are spoken with it, unless that would break rule 4 or 5. Then just that override keeps its usual words, and I'm told.
 - Marker lines change only the words of the overrides, and not which names and pieces get one.
 - If my words only do harm in several overrides together, the last of those keeps its usual words, for all its markers.
 - If it would take more than about a second to check my words against one set of names that differ only by them, every override keeps its usual words.
+- The line about usual words counts only the overrides that my words would have changed. Its pair would sound alike with my words in every override, and all or just some of them adopted. It comes after the lines about files, and is written even if the dictionary is then refused for a circle.
 - In a name or a marker's word, an accent or vowel sign that's a character of its own counts as a small letter, but doesn't break from a letter that has no case. The Greek iota subscript, U+0345, does. It's heard as ι, so rules 4 and 9 need it to break as ι does.
 - Unicode says which letters have no case. `ー` and `ʻ` have none, while `º`, and a capital with no small form such as `ℝ`, count as small.
 - A dictionary entry comes after every other entry whose name is one of its words. It may have its own name among them. Of the entries that may come next, the one whose name is first by character codes does.
