@@ -15,8 +15,8 @@ import ./templates { Slot, Template, differ_only_by, fits, overrides_to_match, s
 
 part proofs/mixups
 
-// The positions of some overrides that make two names sound alike, if they're all adopted.
-pub type Mixup = List<Size>
+// The positions of two names, and of some overrides that make them sound alike if all are adopted.
+pub data Mixup { names: (Size, Size), overrides: List<Size> }
 
 // The maps have the overrides' positions. `markers` has the words that those for pieces add.
 type Proposal {
@@ -83,8 +83,9 @@ pub fn left(overrides: [Written], names: NameList, rules: Rules, budget: Int) ->
       invariant found.size >= index + at - 1
 
       var unspent = budget
-      mixup = overrides_to_match(alike[at - 1], alike[at], slots, edit unspent)
-      found.push(mixup else panic("the templates of a clash match"))
+      adopted = overrides_to_match(alike[at - 1], alike[at], slots, edit unspent)
+        else panic("the templates of a clash match")
+      found.push(Mixup { names: (clash[at], clash[at - 1]), overrides: adopted })
     }
   }
 
@@ -318,7 +319,9 @@ fn Proposal.created_between(
       }
 
       second = @template(other, names, rules)
-      if overrides_to_match(first, second, @slots, edit budget) is some(mixup) { found.push(mixup) }
+      if overrides_to_match(first, second, @slots, edit budget) is some(overrides) {
+        found.push(Mixup { names: (one.position, other.position), overrides })
+      }
     }
   }
 

@@ -6,14 +6,19 @@ import ./words
 
 fn written(lines: [Text]) -> List<Written> { read_back(lines) else panic("the lines are rules") }
 
-fn created_by(lines: [Text], names: Str, source: Str = "", budget: Int = 1_000_000) -> List<Mixup> {
+fn created_by(
+  lines: [Text],
+  names: Str,
+  source: Str = "",
+  budget: Int = 1_000_000,
+) -> List<List<Size>> {
   created(written(lines), NameList.of(names.words().list()), Rules.parse(source), budget)
-    .map(mixup => mixup.sorted())
+    .map(mixup => mixup.overrides.sorted())
 }
 
-fn left_by(lines: [Text], names: Str, source: Str = "") -> List<Mixup> {
+fn left_by(lines: [Text], names: Str, source: Str = "") -> List<List<Size>> {
   left(written(lines), NameList.of(names.words().list()), Rules.parse(source), 1_000_000)
-    .map(mixup => mixup.sorted())
+    .map(mixup => mixup.overrides.sorted())
 }
 
 test "a marker that names are spoken with is only at fault if it makes a clash" {
@@ -76,4 +81,13 @@ test "by the model, it finds a mixup just if there is one, and each is real" (
 
   expect left_by(lines, names.join(" "), source).size
     == model.clashes(names, source + lines.join("\n")).sum(clash => clash.size - 1)
+
+  (overrides, rules) = (written(lines), Rules.parse(source))
+  list = NameList.of(names.map(name => name[..]))
+  for mixup in created(overrides, list, rules, 1_000_000)
+      + left(overrides, list, rules, 1_000_000) {
+    (one, other) = (names[mixup.names.0], names[mixup.names.1])
+    adopted = source + mixup.overrides.map(index => lines[index]).join("\n")
+    expect one != other and model.spoken(one, adopted) == model.spoken(other, adopted)
+  }
 }

@@ -41,7 +41,7 @@ pub fn in_own_words(
 
     // Overrides for whole names come last, and change the least of what the user hears.
     at_fault = found.map(mixup => {
-      mixup.filter(index => lines[index] != usual[index].line()).max()
+      mixup.overrides.filter(index => lines[index] != usual[index].line()).max()
         else panic("the usual words make no mixup")
     })
 
