@@ -8,7 +8,7 @@ import ./dictionary { NoOrder }
 import ./dictionary_file
 import ./name_list { NameList }
 import ./nearness
-import ./overrides
+import ./overrides { Proposed }
 import ./pairs { Content }
 import ./project { Project }
 import ./report { Subject }
@@ -42,6 +42,10 @@ fn complain(message: Str) -> u8 {
   io.report(exit_trouble, "soundalike: {system.unquoted_line(message)}")
 }
 
+fn tell_of_kept_words(proposed: Proposed) {
+  if proposed.kept is some(kept) { _ = complain(report.kept_words(kept)) }
+}
+
 fn run(options: Options) -> u8 {
   rules = Rules.parse(if options.rules is some(file) { io.read_text(file.path()) } else { "" })
   earlier = if options.merge is some(file) { io.read_text(file.path()) } else { "" }
@@ -59,7 +63,9 @@ fn run(options: Options) -> u8 {
   _ = take hashes
   if options.overrides {
     _ = take survey
-    io.with_stdout(add => add(report.overrides_alone(overrides.propose(names, rules, found))))
+    proposed = overrides.propose(names, rules, found)
+    tell_of_kept_words(proposed)
+    io.with_stdout(add => add(report.overrides_alone(proposed.lines)))
   } else if options.dictionary {
     _ = take survey
     print_dictionary(found, names, rules, earlier)
@@ -75,7 +81,9 @@ fn print_dictionary(found: [Clash], names: NameList, rules: Rules, earlier: Str)
   proved require clashes.are_clashes(found, speech.forms(names, rules))
   proved require are_different(names.spelled)
 
-  added = read_back(overrides.propose(names, rules, found)) else panic("the overrides can be read")
+  proposed = overrides.propose(names, rules, found)
+  tell_of_kept_words(proposed)
+  added = read_back(proposed.lines) else panic("the overrides can be read")
   entries = dictionary.make(names, rules.followed_by(added))
   io.with_stdout(add => add(dictionary_file.text(entries, earlier)))
 }
@@ -97,7 +105,8 @@ fn print_report(
       () => overrides.propose(subject.names, subject.rules, found),
     )
 
-    add(report.advice(proposed))
+    tell_of_kept_words(proposed)
+    add(report.advice(proposed.lines))
   })
 }
 

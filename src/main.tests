@@ -601,9 +601,24 @@ test "marker lines change nothing in a report but what its overrides say" (
   lines = own.map(((mark, is_cap)) => "marker {mark.name} = {if is_cap { "cap" } else { "c" }}\n")
   with_files([("a.c", source), ("without", rules), ("with", rules + lines.join(""))], () => {
     (before, after) = (run_command("-r without a.c"), run_command("-r with a.c"))
-    expect after.exit_code == before.exit_code and after.stderr == ""
+    expect after.exit_code == before.exit_code
     expect after.stdout.lines().map(line => line.cut('=').0)
       == before.stdout.lines().map(line => line.cut('=').0)
+
+    // Words that no name has never give way, so they show where the user's are wanted.
+    write_file(
+      "unheard",
+      rules + own.map(((mark, _)) => "marker {mark.name} = my{mark.name}\n").join(""),
+    )
+    var wanted = run_command("-r unheard a.c").stdout
+    for (mark, is_cap) in reverse own {
+      wanted = wanted.replace("my{mark.name}", if is_cap { "cap" } else { "c" })
+    }
+
+    count = wanted.lines().count(line => not after.stdout.lines().has(line))
+    start = "soundalike: kept the usual words in {count.with_noun("override")}"
+    expect after.stderr.lines().map(line => "{line.cut(',').0}")
+      == if count == 0 { [] } else { [start] }
   })
 }
 
@@ -709,4 +724,35 @@ test "a rule reaches a piece beside letters that have no case" with scenarios {
     + "# soundalike\nidデータ\teye dee データ\t1\t2\n"
     + "# soundalike\n用户id\t用户 eye dee\t1\t2\n"
   expect_run("--dictionary", source, "word id = eye dee\n", CommandResult { exit_code: 1, stdout })
+}
+
+test "the user is told when a marker word gives way, whatever is printed" with scenarios {
+  full_report = """
+    Found 2 clashes among 5 names in 1 file.
+
+    Clash 1: 2 names sound like "body", on the same line of a.py.
+    body, on line 1, is written: body.
+    Body, on line 1, is written: cap body.
+
+    Clash 2: 2 names sound like "url", on the same line of a.py.
+    url, on line 2, is written: url.
+    Url, on line 2, is written: cap url.
+
+    2 overrides would make every name sound different. Add them to the end of your rules:
+    name Body = cap body
+    name Url = big url
+
+    """
+  (options, stdout) = each(
+    ("", full_report),
+    (
+      "--overrides",
+      "# Overrides proposed by soundalike.\nname Body = cap body\nname Url = big url\n",
+    ),
+    ("--dictionary", "# soundalike\nBody\tcap body\t1\t2\n# soundalike\nUrl\tbig url\t1\t2\n"),
+  )
+
+  stderr = "soundalike: kept the usual words in 1 override, since Body would sound like big_body\n"
+  source = "body = Body(big_body)\nurl = Url\n"
+  expect_run(options, source, "marker cap = big\n", CommandResult { exit_code: 1, stdout, stderr })
 }

@@ -6,24 +6,26 @@ import ./markers { Markers }
 import ./name_list { Name, NameList }
 import ./piece_search
 import ./pieces
-import ./rewording
+import ./rewording { Kept }
 import ./rules { Rules, as_rules, read_back }
 import ./speech
 
-// Returns lines to add after the user's rules.
-pub fn propose(names: NameList, rules: Rules, found: [Clash]) -> List<Text> {
+// `lines` are to add after the user's rules. `kept` says if any of the user's own words gave way.
+pub data Proposed { lines: List<Text>, kept: Kept? = none }
+
+pub fn propose(names: NameList, rules: Rules, found: [Clash]) -> Proposed {
   proved require are_clashes(found, speech.forms(names, rules))
-  claim if found.is_empty() { result.is_empty() }
+  claim if found.is_empty() { result.lines.is_empty() }
 
   // These two hold because they're checked on every call.
   claim found.is_empty()
-    or read_back(result) is some(added)
+    or read_back(result.lines) is some(added)
       and create_no_clash(as_rules(added), names.spelled, rules.listed())
   claim found.is_empty()
-    or read_back(result) is some(added)
+    or read_back(result.lines) is some(added)
       and end_every_clash(as_rules(added), names.spelled, rules.listed())
 
-  if found.is_empty() { return [] }
+  if found.is_empty() { return Proposed { lines: [] } }
   (choice, words) = parallel.both_complete(
     () => piece_search.choose(names, found, rules),
     () => Markers.choose(names, rules),
@@ -45,8 +47,9 @@ pub fn propose(names: NameList, rules: Rules, found: [Clash]) -> List<Text> {
 
   if not is_safe { panic("some of the overrides could create a clash") }
   if not is_enough { panic("the overrides leave a clash") }
-  if rules.own_words.is_empty() { return lines }
-  rewording.in_own_words(added, words, names, rules) else lines
+  if rules.own_words.is_empty() { return Proposed { lines } }
+  (reworded, kept) = rewording.in_own_words(added, words, names, rules)
+  Proposed { lines: reworded else lines, kept }
 }
 
 // Where spellings still sound alike once the pieces are marked, the plainest keeps its sound, and

@@ -2,7 +2,9 @@ import random
 import ./model
 import ./spellings { Spellings }
 
-fn proposed(names: [Str], source: Str = "") -> List<Text> {
+fn proposed(names: [Str], source: Str = "") -> List<Text> { proposal(names, source).lines }
+
+fn proposal(names: [Str], source: Str) -> Proposed {
   spellings = Spellings.of(names).list
   rules = Rules.parse(source)
   propose(spellings, rules, clashes.find(spellings, rules))
@@ -129,6 +131,13 @@ test "going back to the usual words can't leave a clash either" {
   source = "marker cap = big\nmarker uppercase = cap"
   expect proposed(["url", "Url", "URL", "big_url"], source)
     == ["name Url = cap url", "name URL = uppercase url"]
+  expect proposal(["url", "Url", "URL", "big_url"], source).kept
+    == Kept { count: 2, reason: :alike("Url", "big_url") }
+}
+
+fn sound_alike(one: Str, other: Str, source: Str, adopted: [Text]) -> Bool {
+  all = source + adopted.join("\n")
+  model.spoken(one, all) == model.spoken(other, all)
 }
 
 fn are_harmless(lines: [Text], names: [Text], source: Str) -> Bool {
@@ -136,7 +145,7 @@ fn are_harmless(lines: [Text], names: [Text], source: Str) -> Bool {
     and not model.choices(lines).any(choice => model.has_new_clash(names, source, choice))
 }
 
-test "by the model, any words of the user's do no harm, and are all used if they can be" (
+test "by the model, any words of the user's do no harm, are all used if they can be, or are told of" (
   chosen: List<model.Rule>,
   seed: u64,
 ) {
@@ -157,9 +166,19 @@ test "by the model, any words of the user's do no harm, and are all used if they
   }
 
   wanted = usual.map(line => line.words().map(word => "{swaps.get(word) else word}").join(" "))
-  lines = proposed(names.map(name => name[..]), marker_lines + source)
+  Proposed { lines, kept } = proposal(names.map(name => name[..]), marker_lines + source)
   expect are_harmless(lines, names, source)
   expect lines == wanted or not are_harmless(wanted, names, source)
   expect lines.size == usual.size
   for at, line in lines { expect line == wanted[at] or line == usual[at] }
+
+  expect (kept?.count else 0) == lines.count(line => not wanted.has(line))
+  reason = kept?.reason else return
+  :alike(one, other) = reason else panic("so few names don't make the search give up")
+  expect one != other and names.has(one) and names.has(other)
+  if sound_alike(one, other, source, []) {
+    expect sound_alike(one, other, source, wanted)
+  } else {
+    expect model.choices(wanted).any(choice => sound_alike(one, other, source, choice))
+  }
 }

@@ -8,6 +8,7 @@ import ./name_list { Name, NameList }
 import ./nearness { Located }
 import ./pairs { Content, are_alike }
 import ./pieces
+import ./rewording { Kept }
 import ./rules { Rules }
 import ./speech
 import ./survey { Survey }
@@ -132,6 +133,15 @@ pub fn advice(overrides: [Text]) -> Text {
 pub fn overrides_alone(overrides: [Text]) -> Text {
   if overrides.is_empty() { return "" }
   "# Overrides proposed by soundalike.\n{overrides.join("\n")}\n"
+}
+
+pub fn kept_words(kept: Kept) -> Text {
+  reason = match kept.reason {
+    :alike(one, other) => "{one} would sound like {other}"
+    :gave_up => "the search gave up on checking yours"
+  }
+
+  "kept the usual words in {kept.count.with_noun("override")}, since {reason}"
 }
 
 fn Subject.add_nearness(self, edit text: Text, clash: Located) {

@@ -3,9 +3,10 @@
 set -eu
 
 # Checks that a file's overrides are those in the file expected, and that nothing clashes once
-# they're adopted.
+# they're adopted. If some should keep their usual words, $2 is how the line about that ends.
 check() {
-  "$PROGRAM" --rules rules --overrides "$1" > out || [ $? = 1 ]
+  "$PROGRAM" --rules rules --overrides "$1" > out 2> err || [ $? = 1 ]
+  if [ $# = 2 ]; then echo "soundalike: kept the usual words in $2"; fi | diff - err
   sort expected > sorted
   tail -n +2 out | sort | cmp - sorted || { echo "$1: the overrides aren't as expected"; exit 1; }
   cat rules out > adopted
@@ -23,7 +24,12 @@ awk 'BEGIN {
     print "name X" word " = " (n % 1000 ? "big" : "cap") " x" word > "expected"
   }
 }'
-check many.c
+check many.c '334 overrides, since Xaaaaaa would sound like big_xaaaaaa'
+
+# The pair doesn't depend on which core scanned which file.
+mkdir parts
+awk '{ print > ("parts/" int(NR / 40000) ".c") }' many.c
+check parts '334 overrides, since Xaaaaaa would sound like big_xaaaaaa'
 
 # Writes each of the 65,536 names that are made of 16 of these two parts.
 spellings() {
@@ -53,7 +59,12 @@ check long.c
 # There are too many pairs of names to compare, so the usual words are kept.
 { spellings big_a_ a_; echo b B b1 B1; } > pairs.c
 echo 'exact B = cap b' > expected
-check pairs.c
+check pairs.c '1 override, since the search gave up on checking yours'
+
+# An override that had no word of the user's isn't counted.
+echo c c_ >> pairs.c
+echo 'name c_ = c underscore' >> expected
+check pairs.c '1 override, since the search gave up on checking yours'
 
 # So they are when two names have too many choices of overrides: 2 to the power of 52.
 awk 'BEGIN {
@@ -65,4 +76,4 @@ awk 'BEGIN {
   }
   print first, second "big" > "choices.c"
 }'
-check choices.c
+check choices.c '52 overrides, since the search gave up on checking yours'
