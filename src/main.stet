@@ -8,10 +8,11 @@ import ./dictionary { NoOrder }
 import ./dictionary_file
 import ./name_list { NameList }
 import ./nearness
-import ./overrides { Proposed }
+import ./overrides
 import ./pairs { Content }
 import ./project { Project }
 import ./report { Subject }
+import ./rewording { Kept }
 import ./rules { BadRule, Rules, read_back }
 import ./sources { Listing }
 import ./speech
@@ -42,8 +43,8 @@ fn complain(message: Str) -> u8 {
   io.report(exit_trouble, "soundalike: {system.unquoted_line(message)}")
 }
 
-fn tell_of_kept_words(proposed: Proposed) {
-  if proposed.kept is some(kept) { _ = complain(report.kept_words(kept)) }
+fn tell_of_kept_words(kept: Kept?) {
+  if kept is some(words) { _ = complain(report.kept_words(words)) }
 }
 
 fn run(options: Options) -> u8 {
@@ -64,7 +65,7 @@ fn run(options: Options) -> u8 {
   if options.overrides {
     _ = take survey
     proposed = overrides.propose(names, rules, found)
-    tell_of_kept_words(proposed)
+    tell_of_kept_words(proposed.kept)
     io.with_stdout(add => add(report.overrides_alone(proposed.lines)))
   } else if options.dictionary {
     _ = take survey
@@ -82,7 +83,7 @@ fn print_dictionary(found: [Clash], names: NameList, rules: Rules, earlier: Str)
   proved require are_different(names.spelled)
 
   proposed = overrides.propose(names, rules, found)
-  tell_of_kept_words(proposed)
+  tell_of_kept_words(proposed.kept)
   added = read_back(proposed.lines) else panic("the overrides can be read")
   entries = dictionary.make(names, rules.followed_by(added))
   io.with_stdout(add => add(dictionary_file.text(entries, earlier)))
@@ -98,6 +99,7 @@ fn print_report(
 ) {
   proved require subject.has_clashes(found, survey)
 
+  var kept: Kept? = none
   io.with_stdout(add => {
     add(report.summary(found.size, subject.names.count(), file_count))
     (_, proposed) = parallel.both_complete(
@@ -105,9 +107,11 @@ fn print_report(
       () => overrides.propose(subject.names, subject.rules, found),
     )
 
-    tell_of_kept_words(proposed)
     add(report.advice(proposed.lines))
+    kept = proposed.kept
   })
+
+  tell_of_kept_words(kept)
 }
 
 // If any of this output is lost, the `with_stdout` around it fails.
