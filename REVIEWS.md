@@ -1,6 +1,7 @@
 # Reviews
 
 ## 2027-01-08, at b962030
+Bugs 1 and 2 have since been fixed. A merge now keeps the `nginx` entry, and there's a message when a marker word gives way.
 
 ### Tried
 All on the built program:
@@ -49,6 +50,8 @@ These follow from what README.md or NOTES.md says, but could hurt. I saw each on
 
 ## 2027-01-08, at f43d5d2
 The code is the same as in the review above, so its findings still stand, and aren't repeated here.
+
+Bugs 1 and 2 below have since been fixed.
 
 ### Tried
 All on the built program:
