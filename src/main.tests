@@ -12,6 +12,15 @@ fn with_files(files: [(Str, [u8])], scene: fn()) {
   scenarios.run(main, autostart: false, files: files, scene)
 }
 
+fn expect_run(arguments: Str, files: [(Str, [u8])], expected: CommandResult) {
+  with_files(files, () => { expect run_command(arguments) == expected })
+}
+
+// Runs the command on a file a.py, with these rules.
+fn expect_with_rules(options: Str, source: Str, rules: Str, expected: CommandResult) {
+  expect_run("--rules rules {options} a.py", [("a.py", source), ("rules", rules)], expected)
+}
+
 fn refusal(message: Str) -> CommandResult {
   CommandResult { exit_code: 2, stderr: "soundalike: {message}\n" }
 }
@@ -69,9 +78,8 @@ test "a file that can't be read is named, and the others are still scanned" with
 
 test "a file that's named twice is scanned once, and bytes that aren't UTF-8 separate names"
     with scenarios {
-  with_files([("a.c", ['x', 0xe9, 'y'])], () => {
-    expect run_command("a.c ./a.c")
-      == CommandResult { stdout: "Found no clashes among 2 names in 1 file.\n" }
+  expect_run("a.c ./a.c", [("a.c", ['x', 0xe9, 'y'])], CommandResult {
+    stdout: "Found no clashes among 2 names in 1 file.\n",
   })
 }
 
@@ -185,9 +193,7 @@ test "a regular expression after a condition hides no clash" with scenarios {
     name userName = user cap name
 
     """
-  with_files([("a.js", source)], () => {
-    expect run_command("a.js") == CommandResult { exit_code: 1, stdout }
-  })
+  expect_run("a.js", [("a.js", source)], CommandResult { exit_code: 1, stdout })
 }
 
 test "text in JSX hides no clash" with scenarios {
@@ -207,9 +213,7 @@ test "text in JSX hides no clash" with scenarios {
     name userName = user cap name
 
     """
-  with_files([("up.jsx", source)], () => {
-    expect run_command("up.jsx") == CommandResult { exit_code: 1, stdout }
-  })
+  expect_run("up.jsx", [("up.jsx", source)], CommandResult { exit_code: 1, stdout })
 }
 
 test "text in JSX makes no clash" with scenarios {
@@ -221,9 +225,7 @@ test "text in JSX makes no clash" with scenarios {
 
     """
   stdout = "Found no clashes among 6 names in 1 file.\n"
-  with_files([("form.tsx", source)], () => {
-    expect run_command("form.tsx") == CommandResult { stdout }
-  })
+  expect_run("form.tsx", [("form.tsx", source)], CommandResult { stdout })
 }
 
 test "code in JSX counts, on its true lines" with scenarios {
@@ -247,9 +249,7 @@ test "code in JSX counts, on its true lines" with scenarios {
     name itemId = item cap id
 
     """
-  with_files([("list.js", source)], () => {
-    expect run_command("list.js") == CommandResult { exit_code: 1, stdout }
-  })
+  expect_run("list.js", [("list.js", source)], CommandResult { exit_code: 1, stdout })
 }
 
 test "TypeScript's casts and type parameters aren't JSX" with scenarios {
@@ -270,8 +270,9 @@ test "TypeScript's casts and type parameters aren't JSX" with scenarios {
     name maxSize = max cap size
 
     """
-  with_files([("src/a.ts", first), ("src/b.tsx", second)], () => {
-    expect run_command("src") == CommandResult { exit_code: 1, stdout }
+  expect_run("src", [("src/a.ts", first), ("src/b.tsx", second)], CommandResult {
+    exit_code: 1,
+    stdout,
   })
 }
 
@@ -360,18 +361,14 @@ test "a header's path and a directive's message make no clash" with scenarios {
 
     """
   stdout = "Found no clashes among 9 names in 2 files.\n"
-  with_files([("a.h", first), ("b.cs", second)], () => {
-    expect run_command("a.h b.cs") == CommandResult { stdout }
-  })
+  expect_run("a.h b.cs", [("a.h", first), ("b.cs", second)], CommandResult { stdout })
 }
 
 test "a raw name's prefix and a hexadecimal fraction make no clash" with scenarios {
   first = "fn f<R>(r#type: R) \{}\n"
   second = "double BP3 = 0xa.bp3;\n"
   stdout = "Found no clashes among 6 names in 2 files.\n"
-  with_files([("a.rs", first), ("b.c", second)], () => {
-    expect run_command("a.rs b.c") == CommandResult { stdout }
-  })
+  expect_run("a.rs b.c", [("a.rs", first), ("b.c", second)], CommandResult { stdout })
 }
 
 test "a dictionary has the rules and the overrides, and adopting those doesn't change it"
@@ -411,26 +408,24 @@ test "a dictionary's entries don't spoil each other" with scenarios {
     + "# soundalike\ntmp_dir\tdir\t1\t2\n"
     + "# soundalike\nzip\tzip file\t1\t2\n"
     + "# soundalike\nété\tsummer 2\t1\t2\n"
-  with_files([("a.py", source), ("rules", rules)], () => {
-    expect run_command("--rules rules --dictionary a.py") == CommandResult { stdout }
-  })
+  expect_with_rules("--dictionary", source, rules, CommandResult { stdout })
 }
 
 test "a circle is named, and no dictionary is printed" with scenarios {
   rules = "word left = not right\nword right = not left\nword up = left turn\n"
-  with_files([("a.py", "left = right + up\n"), ("rules", rules)], () => {
-    expect run_command("--rules rules --dictionary a.py")
-      == refusal("the entries would spoil each other in a circle: left, right")
-  })
+  expect_with_rules(
+    "--dictionary",
+    "left = right + up\n",
+    rules,
+    refusal("the entries would spoil each other in a circle: left, right"),
+  )
 }
 
 test "a dictionary is still printed when a file is left out" with scenarios {
-  with_files([("a.js", "let userName, user_name;\n")], () => {
-    expect run_command("--dictionary a.js gone.js") == CommandResult {
-      exit_code: 2,
-      stdout: "# soundalike\nuser_name\tuser underscore name\t1\t2\n",
-      stderr: "soundalike: left out gone.js: no such file or folder\n",
-    }
+  expect_run("--dictionary a.js gone.js", [("a.js", "let userName, user_name;\n")], CommandResult {
+    exit_code: 2,
+    stdout: "# soundalike\nuser_name\tuser underscore name\t1\t2\n",
+    stderr: "soundalike: left out gone.js: no such file or folder\n",
   })
 }
 
@@ -496,10 +491,11 @@ test "a merge keeps the user's own lines after the new entries, and only reads t
 
 test "a merge drops an entry that's no longer needed" with scenarios {
   mine = "# soundalike\nuserName\tuser cap name\t1\t2\nsql\tsequel\t0\t2\n"
-  with_files([("a.js", "let userName;\n"), ("default.dic", mine)], () => {
-    expect run_command("--dictionary --merge default.dic a.js")
-      == CommandResult { stdout: "sql\tsequel\t0\t2\n" }
-  })
+  expect_run(
+    "--dictionary --merge default.dic a.js",
+    [("a.js", "let userName;\n"), ("default.dic", mine)],
+    CommandResult { stdout: "sql\tsequel\t0\t2\n" },
+  )
 }
 
 test "a file to merge that can't be read, or isn't UTF-8, stops the run" with scenarios {
@@ -518,13 +514,6 @@ test "nothing of a file to merge is printed if there's a circle, or no source fi
   })
 }
 
-// Runs the command on a file a.py, with these rules.
-fn expect_run(options: Str, source: Str, rules: Str, expected: CommandResult) {
-  with_files([("a.py", source), ("rules", rules)], () => {
-    expect run_command("--rules rules {options} a.py") == expected
-  })
-}
-
 test "a marker line changes the report's overrides, and not its descriptions" with scenarios {
   stdout = """
     Found 1 clash among 3 names in 1 file.
@@ -537,7 +526,10 @@ test "a marker line changes the report's overrides, and not its descriptions" wi
     name Body = big body
 
     """
-  expect_run("", "body = Body(cap)\n", "marker cap = big\n", CommandResult { exit_code: 1, stdout })
+  expect_with_rules("", "body = Body(cap)\n", "marker cap = big\n", CommandResult {
+    exit_code: 1,
+    stdout,
+  })
 }
 
 test "a dictionary has the user's own markers" with scenarios {
@@ -547,7 +539,7 @@ test "a dictionary has the user's own markers" with scenarios {
     + "# soundalike\nmax_size\tmax bar size\t1\t2\n"
     + "# soundalike\ntax_rate\ttax bar rate\t1\t2\n"
     + "# soundalike\nuser_name\tuser bar name\t1\t2\n"
-  expect_run("--dictionary", source, rules, CommandResult { exit_code: 1, stdout })
+  expect_with_rules("--dictionary", source, rules, CommandResult { exit_code: 1, stdout })
 }
 
 test "the later marker line wins, and a marker with none has its usual word" with scenarios {
@@ -555,7 +547,7 @@ test "the later marker line wins, and a marker with none has its usual word" wit
   rules = "marker cap = big\nword cfg = config\n  marker  cap=ÉLEVÉ  # the later one\n"
   stdout = "# Overrides proposed by soundalike.\n"
     + "name URL = uppercase url\nname Url = élevé url\nname cfg = respelled config\n"
-  expect_run("--overrides", source, rules, CommandResult { exit_code: 1, stdout })
+  expect_with_rules("--overrides", source, rules, CommandResult { exit_code: 1, stdout })
 }
 
 test "no other rule applies to a marker's word" with scenarios {
@@ -563,19 +555,25 @@ test "no other rule applies to a marker's word" with scenarios {
     + "marker variant = take\nmarker numeral = num\nmarker lowercase = low\n"
   stdout = "# Overrides proposed by soundalike.\n"
     + "name cfg = short config\nname conf = short config take 2\n"
-  expect_run("--overrides", "cfg = conf + config\n", rules, CommandResult { exit_code: 1, stdout })
+  expect_with_rules("--overrides", "cfg = conf + config\n", rules, CommandResult {
+    exit_code: 1,
+    stdout,
+  })
 }
 
 test "no dictionary entry applies to a marker's word" with scenarios {
   rules = "marker cap = big\nword big = large\n"
   stdout = "# soundalike\nbig\tlarge\t1\t2\n# soundalike\nBody\tbig body\t1\t2\n"
-  expect_run("--dictionary", "body = Body(big)\n", rules, CommandResult { exit_code: 1, stdout })
+  expect_with_rules("--dictionary", "body = Body(big)\n", rules, CommandResult {
+    exit_code: 1,
+    stdout,
+  })
 }
 
 test "overrides that were adopted keep their words" with scenarios {
   rules = "name Body = capital body\nmarker cap = big\n"
   stdout = "# soundalike\nBody\tcapital body\t1\t2\n"
-  expect_run("--dictionary", "body = Body(cap)\n", rules, CommandResult { stdout })
+  expect_with_rules("--dictionary", "body = Body(cap)\n", rules, CommandResult { stdout })
 }
 
 test "a bad marker line stops the run, and the message says what to write" with scenarios {
@@ -588,7 +586,7 @@ test "a bad marker line stops the run, and the message says what to write" with 
     ("--overrides", "marker underscore = bar\nmarker cap =\nmarker cap = big\n", 2, word),
   )
 
-  expect_run(options, "body = Body\n", rules, refusal("line {line} of the rules: {advice}"))
+  expect_with_rules(options, "body = Body\n", rules, refusal("line {line} of the rules: {advice}"))
 }
 
 test "marker lines change nothing in a report but what its overrides say" (
@@ -654,9 +652,11 @@ test "a merge keeps an entry of the user's that follows a stray label" with scen
     + "# soundalike\nGIF\tjif\t1\t0\nSQL\tsequel\t1\t2\n"
   stdout = "# soundalike\nuserName\tuser cap name\t1\t2\n"
     + "nginx\tengine x\t0\t2\nGIF\tjif\t1\t0\nSQL\tsequel\t1\t2\n"
-  with_files([("a.py", "user_name = userName\n"), ("d.dic", mine)], () => {
-    expect run_command("--dictionary --merge d.dic a.py") == CommandResult { exit_code: 1, stdout }
-  })
+  expect_run(
+    "--dictionary --merge d.dic a.py",
+    [("a.py", "user_name = userName\n"), ("d.dic", mine)],
+    CommandResult { exit_code: 1, stdout },
+  )
 }
 
 test "a backtick in a Stet string hides no clash" with scenarios {
@@ -672,9 +672,7 @@ test "a backtick in a Stet string hides no clash" with scenarios {
 
     `
   stdout = "# Overrides proposed by soundalike.\nname userName = user cap name\n"
-  with_files([("a.stet", source)], () => {
-    expect run_command("--overrides a.stet") == CommandResult { exit_code: 1, stdout }
-  })
+  expect_run("--overrides a.stet", [("a.stet", source)], CommandResult { exit_code: 1, stdout })
 }
 
 test "an escape in a Stet string makes no clash" with scenarios {
@@ -683,9 +681,7 @@ test "an escape in a Stet string makes no clash" with scenarios {
     + "const doc = \"\"\"\n  Python: \"\"\"Main\"\"\" \{b.size}\n  \"\"\"\n"
     + "fn main() \{ Console.print(\"\{raw}\{doc}\") }\n"
   stdout = "Found no clashes among 9 names in 1 file.\n"
-  with_files([("a.stet", source)], () => {
-    expect run_command("a.stet") == CommandResult { stdout }
-  })
+  expect_run("a.stet", [("a.stet", source)], CommandResult { stdout })
 }
 
 test "a string's suffix makes no clash" with scenarios {
@@ -696,9 +692,7 @@ test "a string's suffix makes no clash" with scenarios {
   ]
 
   stdout = "Found no clashes among 12 names in 3 files.\n"
-  with_files(files, () => {
-    expect run_command("a.cs b.cpp c.c") == CommandResult { stdout }
-  })
+  expect_run("a.cs b.cpp c.c", files, CommandResult { stdout })
 }
 
 test "capitals before Chinese letters hide no clash" with scenarios {
@@ -713,7 +707,7 @@ test "capitals before Chinese letters hide no clash" with scenarios {
     name API_密钥 = uppercase api underscore 密钥
 
     """
-  expect_run("", "API密钥 = API_密钥\n", "", CommandResult { exit_code: 1, stdout })
+  expect_with_rules("", "API密钥 = API_密钥\n", "", CommandResult { exit_code: 1, stdout })
 }
 
 test "a rule reaches a piece beside letters that have no case" with scenarios {
@@ -723,7 +717,10 @@ test "a rule reaches a piece beside letters that have no case" with scenarios {
     + "# soundalike\nid_नाम\teye dee नाम\t1\t2\n"
     + "# soundalike\nidデータ\teye dee データ\t1\t2\n"
     + "# soundalike\n用户id\t用户 eye dee\t1\t2\n"
-  expect_run("--dictionary", source, "word id = eye dee\n", CommandResult { exit_code: 1, stdout })
+  expect_with_rules("--dictionary", source, "word id = eye dee\n", CommandResult {
+    exit_code: 1,
+    stdout,
+  })
 }
 
 test "the user is told when a marker word gives way, whatever is printed" with scenarios {
@@ -754,5 +751,9 @@ test "the user is told when a marker word gives way, whatever is printed" with s
 
   stderr = "soundalike: kept the usual words in 1 override, since Body would sound like big_body\n"
   source = "body = Body(big_body)\nurl = Url\n"
-  expect_run(options, source, "marker cap = big\n", CommandResult { exit_code: 1, stdout, stderr })
+  expect_with_rules(options, source, "marker cap = big\n", CommandResult {
+    exit_code: 1,
+    stdout,
+    stderr,
+  })
 }
