@@ -8,20 +8,20 @@ import ./plain/plain_report
 import ./plain/plain_speech
 import ./plain/samples
 
-fn with_files(files: [(Str, [u8])], scene: fn()) {
+pub fn with_files(files: [(Str, [u8])], scene: fn()) {
   scenarios.run(main, autostart: false, files: files, scene)
 }
 
-fn expect_run(arguments: Str, files: [(Str, [u8])], expected: CommandResult) {
+pub fn expect_run(arguments: Str, files: [(Str, [u8])], expected: CommandResult) {
   with_files(files, () => { expect run_command(arguments) == expected })
 }
 
 // Runs the command on a file a.py, with these rules.
-fn expect_with_rules(options: Str, source: Str, rules: Str, expected: CommandResult) {
+pub fn expect_with_rules(options: Str, source: Str, rules: Str, expected: CommandResult) {
   expect_run("--rules rules {options} a.py", [("a.py", source), ("rules", rules)], expected)
 }
 
-fn refusal(message: Str) -> CommandResult {
+pub fn refusal(message: Str) -> CommandResult {
   CommandResult { exit_code: 2, stderr: "soundalike: {message}\n" }
 }
 
@@ -175,107 +175,6 @@ test "the report is the plain version's, for real code" with scenarios {
   )
 }
 
-test "a regular expression after a condition hides no clash" with scenarios {
-  source = """
-    if (ok(s)) /`Ok/.test(s);
-    let n = ok(s) / user_name / 2;
-    let userName;
-
-    """
-  stdout = """
-    Found 1 clash among 8 names in 1 file.
-
-    Clash 1: 2 names sound like "user name", 1 line apart in a.js.
-    user_name, on line 2, is written: user, underscore, name.
-    userName, on line 3, is written: user, cap name.
-
-    1 override would make every name sound different. Add it to the end of your rules:
-    name userName = user cap name
-
-    """
-  expect_run("a.js", [("a.js", source)], CommandResult { exit_code: 1, stdout })
-}
-
-test "text in JSX hides no clash" with scenarios {
-  source = """
-    const tip = <p>Accepts image/* only. Don't use https://x, \{user_name}`</p>;
-    let userName;
-
-    """
-  stdout = """
-    Found 1 clash among 6 names in 1 file.
-
-    Clash 1: 2 names sound like "user name", 1 line apart in up.jsx.
-    user_name, on line 1, is written: user, underscore, name.
-    userName, on line 2, is written: user, cap name.
-
-    1 override would make every name sound different. Add it to the end of your rules:
-    name userName = user cap name
-
-    """
-  expect_run("up.jsx", [("up.jsx", source)], CommandResult { exit_code: 1, stdout })
-}
-
-test "text in JSX makes no clash" with scenarios {
-  source = """
-    const form = <>
-      <h1>Form</h1>
-      <button onClick=\{save}>Save</button>
-    </>;
-
-    """
-  stdout = "Found no clashes among 6 names in 1 file.\n"
-  expect_run("form.tsx", [("form.tsx", source)], CommandResult { stdout })
-}
-
-test "code in JSX counts, on its true lines" with scenarios {
-  source = """
-    const list = <ul title="C:\\" alt="Two
-    Rows">
-      Rows \{/* Row */}
-      \{rows.map(row => <li>Row's id: \{row.item_id}<br/>List</li>)}
-    </ul>;
-    let itemId;
-
-    """
-  stdout = """
-    Found 1 clash among 13 names in 1 file.
-
-    Clash 1: 2 names sound like "item id", 2 lines apart in list.js.
-    item_id, on line 4, is written: item, underscore, id.
-    itemId, on line 6, is written: item, cap id.
-
-    1 override would make every name sound different. Add it to the end of your rules:
-    name itemId = item cap id
-
-    """
-  expect_run("list.js", [("list.js", source)], CommandResult { exit_code: 1, stdout })
-}
-
-test "TypeScript's casts and type parameters aren't JSX" with scenarios {
-  first = "const n = <number>max_size;\n"
-  second = """
-    const f = <T,>(x: T) => x;
-    const g = <T extends U>(x: T) => x <n && maxSize> x;
-
-    """
-  stdout = """
-    Found 1 clash among 11 names in 2 files.
-
-    Clash 1: 2 names sound like "max size", in different files of one folder.
-    max_size, on line 1 of src/a.ts, is written: max, underscore, size.
-    maxSize, on line 2 of src/b.tsx, is written: max, cap size.
-
-    1 override would make every name sound different. Add it to the end of your rules:
-    name maxSize = max cap size
-
-    """
-  expect_run("src", [("src/a.ts", first), ("src/b.tsx", second)], CommandResult {
-    exit_code: 1,
-    stdout,
-  })
-}
-
 test "files in other languages aren't passed over in silence" with scenarios {
   files: List<(Str, [u8])> = [
     ("app/A.java", "int a;\n"),
@@ -343,32 +242,6 @@ test "each file in another language is scanned, or else counted once" (files: Li
     expect printed.stderr == if unread.is_empty() { "" } else { "{line}\n" }
     expect printed.exit_code == 0
   })
-}
-
-test "a header's path and a directive's message make no clash" with scenarios {
-  first = """
-    #include <GL/gl.h>
-    #include CONFIG_FILE
-      #  error Don't set Size, \\
-        or Int
-    int size;
-
-    """
-  second = """
-    #region Public Methods /* old
-    public int Count;
-    #endregion count
-
-    """
-  stdout = "Found no clashes among 9 names in 2 files.\n"
-  expect_run("a.h b.cs", [("a.h", first), ("b.cs", second)], CommandResult { stdout })
-}
-
-test "a raw name's prefix and a hexadecimal fraction make no clash" with scenarios {
-  first = "fn f<R>(r#type: R) \{}\n"
-  second = "double BP3 = 0xa.bp3;\n"
-  stdout = "Found no clashes among 6 names in 2 files.\n"
-  expect_run("a.rs b.c", [("a.rs", first), ("b.c", second)], CommandResult { stdout })
 }
 
 test "a dictionary has the rules and the overrides, and adopting those doesn't change it"
@@ -657,42 +530,6 @@ test "a merge keeps an entry of the user's that follows a stray label" with scen
     [("a.py", "user_name = userName\n"), ("d.dic", mine)],
     CommandResult { exit_code: 1, stdout },
   )
-}
-
-test "a backtick in a Stet string hides no clash" with scenarios {
-  source = `
-    const tick = ``a ` b``
-    const hint = ``Run `make` as Main``
-    fn main() {
-      user_name = "x"
-      userName = "y"
-      Console.print("{tick}{hint}{user_name}")
-      Console.print(userName)
-    }
-
-    `
-  stdout = "# Overrides proposed by soundalike.\nname userName = user cap name\n"
-  expect_run("--overrides a.stet", [("a.stet", source)], CommandResult { exit_code: 1, stdout })
-}
-
-test "an escape in a Stet string makes no clash" with scenarios {
-  source = "const raw = `\n  One ` and Raw \{Const}\n  `\n"
-    + "const b = \"\\u\{B}\\u\{feff}\"\n"
-    + "const doc = \"\"\"\n  Python: \"\"\"Main\"\"\" \{b.size}\n  \"\"\"\n"
-    + "fn main() \{ Console.print(\"\{raw}\{doc}\") }\n"
-  stdout = "Found no clashes among 9 names in 1 file.\n"
-  expect_run("a.stet", [("a.stet", source)], CommandResult { stdout })
-}
-
-test "a string's suffix makes no clash" with scenarios {
-  files: List<(Str, [u8])> = [
-    ("a.cs", "var U8 = \"hi\"u8;\n"),
-    ("b.cpp", "struct S; struct SV;\nauto x = \"hi\"s; auto y = R\"(hi)\"sv;\n"),
-    ("c.c", "char *z = \"%\"PRIu64 \"\"suffix;\n"),
-  ]
-
-  stdout = "Found no clashes among 12 names in 3 files.\n"
-  expect_run("a.cs b.cpp c.c", files, CommandResult { stdout })
 }
 
 test "capitals before Chinese letters hide no clash" with scenarios {
