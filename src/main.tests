@@ -1,6 +1,6 @@
 // Runs the real main on a simulated machine. The tests here are of the command line itself, and
 // those in end_to_end/ use these helpers for one subject each.
-import server/scenarios { CommandResult, read_file, run_command, start_command, write_file }
+import server/scenarios { CommandResult, run_command, start_command, write_file }
 
 pub fn with_files(files: [(Str, [u8])], scene: fn()) {
   scenarios.run(main, autostart: false, files: files, scene)
@@ -26,6 +26,12 @@ test "rules that are missing or wrong stop the run" with scenarios {
     expect run_command("-r bad a.c")
       == refusal("line 2 of the rules: a rule needs an equals sign, as in: word cfg = config")
   })
+}
+
+test "a word rule for several pieces stops the run, and comments count as lines" with scenarios {
+  rules = "# Mine\nword cfg = config\nword fileName = file\n"
+  advice = "a word or exact rule is for one piece of a name; for more, use a name rule"
+  expect_with_rules("", "body = Body\n", rules, refusal("line 3 of the rules: {advice}"))
 }
 
 test "the overrides can be appended to the rules, and then nothing clashes" with scenarios {

@@ -1,6 +1,6 @@
 // Which files a run reads, and what it says of the others.
 import server/scenarios { CommandResult, run_command, write_file }
-import ../main { expect_run, with_files }
+import ../main { expect_run, refusal, with_files }
 
 test "a file that can't be read is named, and the others are still scanned" with scenarios {
   with_files([("a.c", "x"), ("wide.c", [0xff, 0xfe, 'x', 0])], () => {
@@ -13,6 +13,44 @@ test "a file that can't be read is named, and the others are still scanned" with
 
     expect run_command("gone.c").stdout == ""
   })
+}
+
+test "a binary file in a folder is named, and its names don't count" with scenarios {
+  files: List<(Str, [u8])> = [("p/a.c", "int count;\n"), ("p/b.c", "int Count;\0\n")]
+
+  expect_run("p", files, CommandResult {
+    exit_code: 2,
+    stdout: "Found no clashes among 2 names in 1 file.\n",
+    stderr: "soundalike: left out p/b.c: it's binary or UTF-16, and not UTF-8 text\n",
+  })
+}
+
+test "a folder with no source file is an error" with scenarios {
+  files: List<(Str, [u8])> = [("docs/guide.md", "user_name userName\n")]
+  expect_run("docs", files, refusal("no source files were read"))
+}
+
+test "a search passes over hidden files and those with no ending, unless they're named"
+    with scenarios {
+  files: List<(Str, [u8])> = [
+    ("p/a.c", "int count; // Int\n"),
+    ("p/.old.c", "int COUNT;\n"),
+    ("p/Makefile", "INT = 1\n"),
+    ("p/notes", "# Count\n"),
+  ]
+
+  stdout = """
+    Found 1 clash among 3 names in 2 files.
+
+    Clash 1: 2 names sound like "count", in different files of one folder.
+    count, on line 1 of p/a.c, is written: count.
+    Count, on line 1 of p/notes, is written: cap count.
+
+    1 override would make every name sound different. Add it to the end of your rules:
+    name Count = cap count
+
+    """
+  expect_run("p p/notes ./p/a.c", files, CommandResult { exit_code: 1, stdout })
 }
 
 test "a file that's named twice is scanned once, and bytes that aren't UTF-8 separate names"

@@ -1,8 +1,14 @@
-// Runs with the user's own marker words.
+// The words that a run's overrides add: the usual ones, and the user's own.
 import server/scenarios { CommandResult, run_command, write_file }
-import ../main { expect_with_rules, refusal, with_files }
+import ../main { expect_run, expect_with_rules, refusal, with_files }
 import ../markers { Mark }
 import ../model
+
+test "a marker has a stand-in if a name is spoken with its word" with scenarios {
+  source = "body = f\"BODY \{Body(bottle_cap)} \{\{Bottle_Cap}}\"\n"
+  stdout = "# Overrides proposed by soundalike.\nname Body = capital body\n"
+  expect_run("--overrides a.py", [("a.py", source)], CommandResult { exit_code: 1, stdout })
+}
 
 test "a marker line changes the report's overrides, and not its descriptions" with scenarios {
   stdout = """

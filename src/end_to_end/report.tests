@@ -1,6 +1,6 @@
 // Runs that print the report.
 import server/scenarios { CommandResult, run_command, write_file }
-import ../main { expect_with_rules, with_files }
+import ../main { expect_run, expect_with_rules, with_files }
 import ../model
 import ../plain/plain_places { File }
 import ../plain/plain_report
@@ -40,6 +40,70 @@ test "a project's clashes are listed nearest first" with scenarios {
       `Clash 4: 2 names sound like "far", in files 2 folders apart.`,
     ]
   })
+}
+
+test "a clash has all its spellings, and is ranked by its nearest two" with scenarios {
+  files: List<(Str, [u8])> = [
+    ("p/a.py", "total = 1\nitem_id = 2\nmax_size = 3\n\n\nmaxSize = 4\n"),
+    ("p/b.py", "itemId = 5\nMAX_SIZE = 6\n"),
+    ("p/q/r/c.py", "TOTAL = 7\n"),
+  ]
+
+  stdout = """
+    Found 3 clashes among 7 names in 3 files.
+
+    Clash 1: 3 names sound like "max size", with the nearest two 3 lines apart in p/a.py.
+    max_size, on line 3, is written: max, underscore, size.
+    maxSize, on line 6, is written: max, cap size.
+    MAX_SIZE, on line 2 of p/b.py, is written: all caps max, underscore, all caps size.
+
+    Clash 2: 2 names sound like "item id", in different files of one folder.
+    item_id, on line 2 of p/a.py, is written: item, underscore, id.
+    itemId, on line 1 of p/b.py, is written: item, cap id.
+
+    Clash 3: 2 names sound like "total", in files 2 folders apart.
+    total, on line 1 of p/a.py, is written: total.
+    TOTAL, on line 1 of p/q/r/c.py, is written: all caps total.
+
+    3 overrides would make every name sound different. Add them to the end of your rules:
+    exact _ = underscore
+    name MAX_SIZE = uppercase max underscore uppercase size
+    name TOTAL = uppercase total
+
+    """
+  expect_run("p", files, CommandResult { exit_code: 1, stdout })
+}
+
+test "a name rule wins, then an exact rule, and then the later word rule" with scenarios {
+  source = "userID = account\nrowID = row_key\nrowId = row_tag + row_code\n"
+  rules = "name userID = account\nexact ID = key\nword id = code\nword id = tag\n"
+  stdout = """
+    Found 3 clashes among 7 names in 1 file.
+
+    Clash 1: 2 names sound like "account", on the same line of a.py.
+    userID, on line 1, is written: u s e r, all caps i d.
+    account, on line 1, is written: account.
+
+    Clash 2: 2 names sound like "row key", on the same line of a.py.
+    rowID, on line 2, is written: row, all caps i d.
+    row_key, on line 2, is written: row, underscore, key.
+
+    Clash 3: 2 names sound like "row tag", on the same line of a.py.
+    rowId, on line 3, is written: row, cap i d.
+    row_tag, on line 3, is written: row, underscore, tag.
+
+    2 overrides would make every name sound different. Add them to the end of your rules:
+    exact _ = underscore
+    name userID = respelled account
+
+    """
+  expect_with_rules("", source, rules, CommandResult { exit_code: 1, stdout })
+}
+
+test "names that break in different places don't clash" with scenarios {
+  source = "userIDs = user_ids\nपताid = पता_id\nfilename = file_name\n"
+  stdout = "Found no clashes among 6 names in 1 file.\n"
+  expect_run("a.py", [("a.py", source)], CommandResult { stdout })
 }
 
 test "capitals before Chinese letters hide no clash" with scenarios {
