@@ -1,17 +1,15 @@
-import ./rules { read_back }
-
-fn written(lines: [Text]) -> List<Written> { read_back(lines) else panic("the lines are rules") }
+import ./rules { parsed, read_back }
 
 fn are_safe(lines: [Text]) -> Bool {
   rules = Rules.parse("word cfg = config file\nname iOS = apple")
-  only_add_markers(written(lines), rules, Markers.choose(NameList.of(["a", "A", "cap"]), rules))
+  only_add_markers(parsed(lines), rules, Markers.choose(NameList.of(["a", "A", "cap"]), rules))
 }
 
 test "the check refuses overrides that leave a clash, make one, or can't be read" {
   names = NameList.of(["a", "A", "b"])
   rules = Rules.parse("word c = d # with no newline")
-  expect leave_no_clash(written(["name A = cap a"]), names, rules)
-  expect not leave_no_clash(written([each("", "name A = b")]), names, rules)
+  expect leave_no_clash(parsed(["name A = cap a"]), names, rules)
+  expect not leave_no_clash(parsed([each("", "name A = b")]), names, rules)
   expect read_back(["name A"]) is none
 }
 
@@ -43,6 +41,6 @@ test "an override that adds another word, or drops or moves one, is refused" {
 test "overrides that are harmless together are refused if one alone would create a clash" {
   lines: List<Text> = ["name A = b", "name b = lowercase b"]
   (names, rules) = (NameList.of(["a", "A", "b"]), Rules.parse(""))
-  expect leave_no_clash(written(lines), names, rules)
-  expect not only_add_markers(written(lines), rules, Markers.choose(names, rules))
+  expect leave_no_clash(parsed(lines), names, rules)
+  expect not only_add_markers(parsed(lines), rules, Markers.choose(names, rules))
 }

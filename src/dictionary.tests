@@ -47,16 +47,3 @@ test "names that are spoken with each other have no order" {
   expect order_of(["back", "left", "right"], source) fails NoOrder { circle: ["left", "right"] }
   expect order_of(["back", "left", "Right"], source) == ["left", "Right", "back"]
 }
-
-// The reader speaks an entry's words afresh, so none may break apart or change when it does.
-test "in every script, a piece in small letters is one piece, and is heard as it's written" {
-  set_time_limit(120s)
-  for code in 0..0x11_0000 {
-    char = Char.of(u32(code)) else continue
-    (kind, _) = pieces.kind_at("{char}", 0)
-    if kind is :other { continue }
-    small = pieces.fold(char)
-    expect pieces.fold(small) == small
-    expect pieces.kind_at("{small}", 0).0 == if kind is :capital { :small } else { kind }
-  }
-}

@@ -1,10 +1,8 @@
 import random
 import ./model
-import ./rules { read_back }
+import ./rules { parsed }
 import ./templates { TooMuchWork }
 import ./words
-
-fn written(lines: [Text]) -> List<Written> { read_back(lines) else panic("the lines are rules") }
 
 fn created_by(
   lines: [Text],
@@ -12,12 +10,12 @@ fn created_by(
   source: Str = "",
   budget: Int = 1_000_000,
 ) -> List<List<Size>> {
-  created(written(lines), NameList.of(names.words().list()), Rules.parse(source), budget)
+  created(parsed(lines), NameList.of(names.words().list()), Rules.parse(source), budget)
     .map(mixup => mixup.overrides.sorted())
 }
 
 fn left_by(lines: [Text], names: Str, source: Str = "") -> List<List<Size>> {
-  left(written(lines), NameList.of(names.words().list()), Rules.parse(source), 1_000_000)
+  left(parsed(lines), NameList.of(names.words().list()), Rules.parse(source), 1_000_000)
     .map(mixup => mixup.overrides.sorted())
 }
 
@@ -82,7 +80,7 @@ test "by the model, it finds a mixup just if there is one, and each is real" (
   expect left_by(lines, names.join(" "), source).size
     == model.clashes(names, source + lines.join("\n")).sum(clash => clash.size - 1)
 
-  (overrides, rules) = (written(lines), Rules.parse(source))
+  (overrides, rules) = (parsed(lines), Rules.parse(source))
   list = NameList.of(names.map(name => name[..]))
   for mixup in created(overrides, list, rules, 1_000_000)
       + left(overrides, list, rules, 1_000_000) {

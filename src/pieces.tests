@@ -88,13 +88,17 @@ test "what counts as a name" {
 
 test "the pieces add up to the name" (name: Text) { expect of(name).list().join("") == name }
 
-// Folded words are written into proposed rules, which have to read back as the same words.
+// Folded words are written into overrides, which have to read back as the same words, and into a
+// dictionary's entries, which the reader speaks afresh. So none may break apart or change.
 test "a folded capital is small, any other letter keeps its kind, and each folds to itself" {
-  for code in 0..0x20000 {
+  set_time_limit(120s)
+  for code in 0..0x11_0000 {
     char = Char.of(u32(code)) else continue
-    if kind_of(char) is :digit | :other { continue }
-    expect kind_of(fold(char)) == if kind_of(char) is :capital { :small } else { kind_of(char) }
-    expect fold(fold(char)) == fold(char)
+    (before, _) = kind_at("{char}", 0)
+    if before is :other { continue }
+    small = fold(char)
+    expect kind_at("{small}", 0).0 == if before is :capital { :small } else { before }
+    expect fold(small) == small
   }
 }
 

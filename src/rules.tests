@@ -1,3 +1,5 @@
+pub fn parsed(lines: [Text]) -> List<Written> { read_back(lines) else panic("the lines are rules") }
+
 fn Rules.piece_text(self, piece: Str) -> Text? { @text_of(try @for_piece(Name.of(piece))) }
 
 fn Rules.name_text(self, name: Str) -> Text? { @text_of(try @for_name(Name.of(name))) }

@@ -2,15 +2,7 @@
 # Makes and merges dictionaries of half a million names with the built program, $PROGRAM, in an
 # empty folder.
 set -eu
-
-# Runs the program, saves what it prints in the files out and err, and checks its exit code.
-expect_exit() {
-  expected_code=$1
-  shift
-  code=0
-  "$PROGRAM" "$@" > out 2> err || code=$?
-  [ "$code" = "$expected_code" ] || { echo "$*: expected exit code $expected_code, but got $code"; exit 1; }
-}
+. "$(dirname "$0")/helpers.sh"
 
 # Writes a line for each of 500,000 words in small letters, which rise. The format is given that
 # word and the next.

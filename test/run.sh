@@ -1,18 +1,7 @@
 #!/bin/sh
 # Tests the output and exit codes of the built program, $PROGRAM. It runs in an empty folder.
 set -eu
-
-# Runs a command, saves what it prints in the files out and err, and checks its exit code.
-expect_exit() {
-  expected_code=$1
-  shift
-  code=0
-  "$@" > out 2> err || code=$?
-  if [ "$code" != "$expected_code" ]; then
-    echo "$*: expected exit code $expected_code, but got $code: $(cat err)"
-    exit 1
-  fi
-}
+. "$(dirname "$0")/helpers.sh"
 
 expect_text() {
   grep -qF -- "$2" "$1" || { echo "expected '$2' in $1, but got: $(cat "$1")"; exit 1; }
@@ -37,18 +26,18 @@ config, on line 1 of shop/tax/rate.go, is written: config.
 name userName = user cap name
 name cfg = respelled config
 END
-expect_exit 1 "$PROGRAM" --rules mine shop
+expect_exit 1 --rules mine shop
 diff expected out
 
 "$PROGRAM" --rules mine --overrides shop >> mine || [ $? = 1 ]
-expect_exit 0 "$PROGRAM" --rules mine shop
+expect_exit 0 --rules mine shop
 expect_text out 'Found no clashes among 4 names in 2 files.'
 
 # A link that's named is followed. A pipe is refused, and isn't waited for.
 ln -s shop link
-expect_exit 1 "$PROGRAM" link
+expect_exit 1 link
 mkfifo pipe.c
-expect_exit 2 "$PROGRAM" pipe.c
+expect_exit 2 pipe.c
 expect_text err 'left out pipe.c'
 
 # A link to a file in another language isn't counted, and a second name for one counts once.
@@ -56,15 +45,15 @@ mkdir mixed
 touch mixed/a.java mixed/b.kt outside.rb
 ln mixed/b.kt mixed/again.kt
 ln -s ../outside.rb mixed/link.rb
-expect_exit 0 "$PROGRAM" mixed
+expect_exit 0 mixed
 echo 'soundalike: passed over 1 file in other languages: .kt' | diff - err
 
 # A file's name needn't be UTF-8.
 mkdir odd
-if printf 'a A\n' 2> /dev/null > "odd/$(printf '\377').c"; then expect_exit 1 "$PROGRAM" odd; fi
+if printf 'a A\n' 2> /dev/null > "odd/$(printf '\377').c"; then expect_exit 1 odd; fi
 
-expect_exit 2 "$PROGRAM" --rules missing a.c
+expect_exit 2 --rules missing a.c
 expect_text err 'no such file or folder'
 
-expect_exit 0 "$PROGRAM" --help
+expect_exit 0 --help
 expect_text out usage
