@@ -20,7 +20,10 @@ test "an equal hash doesn't group names" {
     == [Repeat { position: 3, first: 0 }, Repeat { position: 4, first: 2 }]
 }
 
-test "it finds the model's clashes" (generated: List<model.Name>, chosen: List<model.Rule>) {
+test "the clashes that are found are the model's" (
+  generated: List<model.Name>,
+  chosen: List<model.Rule>,
+) {
   names = generated.map(name => model.spelled(name))
   source = model.rules_text(chosen)
   found = spelled_clashes(names.map(name => name[..]), source)

@@ -94,7 +94,10 @@ test "no file of up to five scraps loses a line, or changes when it's merged aga
   }
 }
 
-test "nor does a longer one, or any text" (scraps: List<Scrap>, other: Text) {
+test "no file of many scraps, or of any text, loses a line or changes when it's merged again" (
+  scraps: List<Scrap>,
+  other: Text,
+) {
   expect_faithful_merge(scraps.map(scrap => scrap.text).join(""))
   expect_faithful_merge(other)
 }

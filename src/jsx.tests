@@ -213,13 +213,13 @@ test "comparisons and type parameters stay code, whatever is around them" {
   expect_names("<p>'\{{code}, '\{', {after}}`</p>; z", "a.tsx", "p {code} {after_names} p z")
 }
 
-test "text can look like a function" {
+test "the text of JSX can look like a function" {
   (tag, file) = each(("T", "a.js"), ("code", "a.tsx"), ("", "a.tsx"), ("T a", "a.tsx"))
   name = tag.cut(' ').0
   expect_names("<{tag}>(no) => no }</{name}>; b", file, "{tag} {name} b")
 }
 
-test "TypeScript's other files have no JSX" {
+test "a TypeScript file that doesn't end in .tsx has no JSX" {
   expect_names("a = <T>b; c = '</T>'", each("a.ts", "a.mts", "a.cts"), "a T b c")
 }
 
@@ -257,7 +257,7 @@ table Scrap | text: Str {
   newline   | "\n"
 }
 
-test "it finds the plain lexer's names in any scraps of JSX" (parts: [List<Scrap>; 3]) {
+test "the lexer finds the plain lexer's names in any scraps of JSX" (parts: [List<Scrap>; 3]) {
   texts = parts.map(scraps => scraps.map(scrap => scrap.text).join(""))
   (first, second, third) = (texts[0], texts[1], texts[2])
   for source in ["{first};<a>{second}</a>{third}", "<a b=\{{first}} {second}>\{{third}}'</a>z"] {

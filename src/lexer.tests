@@ -27,7 +27,7 @@ test "a string that isn't closed ends with its line, unless that's escaped" {
   expect names("a /* no", :c) == "a" and names("a \"no\\", :c) == "a"
 }
 
-test "each language's own strings" {
+test "each language's own strings are passed over" {
   expect names(`a L"no" R"(no " no)" 1'000'000 b return"no"`, :c) == "a b return"
   expect names("a @\"no\\\" b \"\"\"no\n\" no\"\"\" c", :csharp) == "a b c"
   expect names("a `no\n\\` b", :go) == "a b"
@@ -71,7 +71,7 @@ test "a C# string can hold quotes" {
   expect names(`$$"""{"no": {{a}} }"""`, :csharp) == "a"
 }
 
-test "the rarer literals and comments of C and C++" {
+test "the rarer literals and comments of C and C++ are passed over" {
   expect names(`a(LR"(C:\)", user_name, userName)`, :c) == "a user_name userName"
   expect names("a(R\"sh(\nls no/*\n)sh\");\nb", :c) == "a b"
   expect names("riff = 'RIFF'", :c) == "riff"
@@ -86,7 +86,7 @@ test "the letters after a number's point aren't a name" {
   expect names("J = 1.j + 1.e5", :python) == "J"
 }
 
-test "Python's template strings and named characters" {
+test "a Python template string holds code, and a named character doesn't" {
   expect names(`t"no {user_name} {userName}"`, :python) == "user_name userName"
   expect names(`f"{sign}\N{DEGREE SIGN}"`, :python) == "sign"
 }
@@ -146,14 +146,14 @@ test "any text gives names that are where they're said to be, in order" (
   })
 }
 
-test "it finds the plain lexer's names in any text" (parts: [List<Token>; 4]) {
+test "the lexer finds the plain lexer's names in any text" (parts: [List<Token>; 4]) {
   source = parts.flat_map(tokens => tokens.map(token => token.text)).join("")
   for language in Language.all { expect_plain_names(source, language) }
 }
 
 const real_source: [u8] = embed "syntax.stet"
 
-test "it finds the plain lexer's names in real code, whatever language it's taken for" {
+test "the lexer finds the plain lexer's names in real code, whatever language it's taken for" {
   expect_plain_names(real_source.utf8_lossy(), each(Language.all))
 }
 
@@ -464,7 +464,9 @@ test "a Stet string on one line has just the names that are interpolated" (parts
   }
 }
 
-test "so does one on several lines" (lines: List<List<InStet>>) {
+test "a Stet string on several lines has just the names that are interpolated" (
+  lines: List<List<InStet>>,
+) {
   (quote, line_end, indent) = (each("`", `"""`), each("\n", "\r\n"), each("", "  ", "\t"))
   var literal = "{quote}{line_end}", expected = ""
   for parts in lines {

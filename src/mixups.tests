@@ -53,7 +53,7 @@ test "the spellings of one sound cost none of the budget" {
   expect created_by(["exact A = big a"], "a_a a_A a_a_big", budget: 0) fails TooMuchWork {}
 }
 
-test "by the model, it finds a mixup just if there is one, and each is real" (
+test "by the model, a mixup is found just if there is one, and each is real" (
   generated: List<model.Name>,
   chosen: List<model.Rule>,
   seed: u64,

@@ -85,7 +85,7 @@ fn plain_distance(first: Place, second: Place, files: Files) -> (Bool, Int) {
   (true, one.size + other.size - 2 * shared)
 }
 
-test "it agrees with trying every pair" (files: Files) {
+test "locating the clashes agrees with trying every pair" (files: Files) {
   texts: List<(Text, Text)> = files.map(((folder, lines)) => {
     text = lines.map(line => line.map(word => word.text).join("")).join("\n")
     (folder.map(turn => "/{turn}").join(""), text)

@@ -35,7 +35,7 @@ fn expect_plain_order(needs: [List<Size>]) {
   expect order == expected and order.size == needs.size
 }
 
-test "it agrees with the plain way, whatever four items need of each other" {
+test "the order agrees with the plain way, whatever four items need of each other" {
   for choice in 0..1 << 12 {
     expect_plain_order(List.filled_by(4, item => {
       others = List<Size>.filled_by(3, k => (item + 1 + k) % 4)
@@ -46,7 +46,7 @@ test "it agrees with the plain way, whatever four items need of each other" {
 
 type Item = Int where 0 <= it < 12
 
-test "and for more items, with needs that repeat" (
+test "the order agrees with the plain way for twelve items, with needs that repeat" (
   pairs: List<(Item, Item)>,
   ranks: [u8; 12],
   may_circle: Bool,

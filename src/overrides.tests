@@ -71,7 +71,7 @@ test "overrides for names in any script read back" (parts: List<Char>) {
   expect proposed([name, "{name}_"]).size == 1
 }
 
-test "so does one with the accent that's heard as a letter" {
+test "an override for a name with the accent that's heard as a letter reads back" {
   expect proposed(["密\u{345}", "密\u{345}_"]) == ["name 密\u{345}_ = 密 ι underscore"]
 }
 
@@ -127,7 +127,7 @@ test "two markers can have one word, until that would leave a clash" {
     == ["name Url = cap url", "name URL = uppercase url"]
 }
 
-test "going back to the usual words can't leave a clash either" {
+test "going back to the usual words leaves no clash" {
   source = "marker cap = big\nmarker uppercase = cap"
   expect proposed(["url", "Url", "URL", "big_url"], source)
     == ["name Url = cap url", "name URL = uppercase url"]

@@ -81,7 +81,7 @@ test "every name of up to five characters breaks just where it should" {
   }
 }
 
-test "what counts as a name" {
+test "a name is letters, digits and underscores, and doesn't start with a digit" {
   expect ["a", "_", "x1", "é"].all(text => is_name(text))
   expect not ["", "1x", "a-b", "a b", "a…"].any(text => is_name(text))
 }
@@ -113,7 +113,7 @@ test "splitting a name at once gives the same pieces" (
     == of(name).filter(piece => piece != "_")
 }
 
-test "so does a name that just fits a mask, or just doesn't" {
+test "splitting at once gives the same pieces for a name that just fits a mask, or just doesn't" {
   name = "a".repeat(each(60..=63)) + each("B", "Bc", "_", "1")
   list = NameList.of([name])
   expect split(list.at(0)).map(piece => piece.text()) == of(name).list()

@@ -32,7 +32,7 @@ test "different spellings have different descriptions" (
   expect heard.size == names.size
 }
 
-test "so do spellings in other scripts, and long ones" (
+test "spellings in other scripts, and long ones, have different descriptions" (
   generated: List<samples.Parts>,
   chosen: List<samples.Rule>,
 ) {

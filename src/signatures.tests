@@ -1,6 +1,6 @@
 data Step { clash: Bool, spelling: u8, amount: Bool }
 
-test "it counts the different sums in a small clash and a large one" (tries: List<List<Step>>) {
+test "the different sums are counted in a small clash and a large one" (tries: List<List<Step>>) {
   sizes = [3, few + 1]
   var signatures = Signatures.new(), sums = sizes.map(size => List.filled(size, 0))
   for size in sizes { signatures.add_clash(size) }

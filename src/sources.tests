@@ -35,7 +35,7 @@ test "a folder that can't be read is named, and the rest is still listed" {
   expect list(["p"]).troubles.map(each => each.name) == ["p/q"]
 }
 
-test "so is a folder that was named" {
+test "a folder on the command line is named if it can't be read" {
   Fs.denied = ["p/q"]
   expect list(["p"]).troubles.map(each => each.name) == ["p"]
 }

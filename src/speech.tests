@@ -48,7 +48,11 @@ test "rules aren't applied to what a rule says" {
   expect spoken("a_b", Rules.parse("word a = b\nword b = a")) == "b a"
 }
 
-test "it agrees with the model" (first: model.Name, second: model.Name, chosen: List<model.Rule>) {
+test "speech agrees with the model" (
+  first: model.Name,
+  second: model.Name,
+  chosen: List<model.Rule>,
+) {
   source = model.rules_text(chosen)
   rules = Rules.parse(source)
   (one, other) = (model.spelled(first), model.spelled(second))
@@ -58,7 +62,7 @@ test "it agrees with the model" (first: model.Name, second: model.Name, chosen: 
   if is_alike { expect hashed(one, rules) == hashed(other, rules) }
 }
 
-test "it agrees with plain speech, for long names and other scripts too" (
+test "speech agrees with the plain version, for long names and other scripts too" (
   generated: [samples.Parts; 6],
   chosen: List<samples.Rule>,
 ) {

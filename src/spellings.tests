@@ -1,4 +1,4 @@
-test "it agrees with a plain list" (names: List<Text>, repeats: List<u8>) {
+test "the table of spellings agrees with a plain list" (names: List<Text>, repeats: List<u8>) {
   var spellings = Spellings.new(), model = List<Text>()
   for name in names + repeats.map(number => "name_number_{number % 40}") {
     expect spellings.find(Name.of(name)) == model.find(name)
@@ -30,7 +30,9 @@ test "what follows a name makes no difference, and each of its own bytes does" {
   }
 }
 
-test "it agrees with a plain list, as batches are added" (batches: List<List<u8>>) {
+test "the table of spellings agrees with a plain list, as batches are added" (
+  batches: List<List<u8>>,
+) {
   var spellings = Spellings.new(), model = List<Text>()
   for numbers in batches {
     names = numbers.map(number => "{"n".repeat(number % 40)}_{number}")

@@ -47,7 +47,7 @@ fn plainly_said(template: [Part], slots: [Slot], adopted: [Size]) -> Sound {
   })
 }
 
-test "it agrees with trying every choice, and names no override that isn't needed" (
+test "matching templates agrees with trying every choice, and names no override that isn't needed" (
   generated: [(Short, Short?); 4],
   codes: [Codes; 6],
 ) {
