@@ -1,8 +1,9 @@
 // Checks what would happen if the user adopted the overrides: all of them, or any choice of them.
 //
-// An override may only insert markers, and no scanned name is spoken with one. Taking the markers
-// out of a name's new sound then gives back its old one, so two names that sound alike afterward
-// already did before. That lets one look at each override stand for every choice of them.
+// An override may only insert markers, and no scanned name is spoken with a marker's usual word.
+// Taking those out of a name's new sound then gives back its old one, so two names that sound alike
+// afterward already did before. That lets one look at each override stand for every choice of them.
+// Names may be spoken with the user's own words, so mixups.stet checks overrides with those.
 import ./clashes
 import ./markers { Mark, Markers, lacks }
 import ./name_list { Name, NameList }
@@ -57,21 +58,21 @@ pub fn leave_no_clash(overrides: [Written], names: NameList, rules: Rules) -> Bo
   found.is_empty()
 }
 
-pub fn only_add_markers(overrides: [Written], rules: Rules, markers: Markers) -> Bool {
+pub fn are_safe(overrides: [Written], rules: Rules, usual_words: Markers) -> Bool {
   claim every names: NameList {
-    if result and every form in speech.forms(names, rules) { lacks(form, markers.heard()) } {
+    if result and every form in speech.forms(names, rules) { lacks(form, usual_words.heard()) } {
       create_no_clash(as_rules(overrides), names.spelled, rules.listed())
     }
   }
 
-  variant = markers.word(:variant)
-  spec marking = Marking { markers: markers.heard(), variant: heard(variant) }
+  variant = usual_words.word(:variant)
+  spec marking = Marking { markers: usual_words.heard(), variant: heard(variant) }
   for override in overrides {
-    if not only_adds_markers(override, rules, markers, variant) { return false }
+    if not only_adds_markers(override, rules, usual_words, variant) { return false }
   }
 
   prove every names: NameList {
-    if every form in speech.forms(names, rules) { lacks(form, markers.heard()) } {
+    if every form in speech.forms(names, rules) { lacks(form, usual_words.heard()) } {
       create_no_clash(as_rules(overrides), names.spelled, rules.listed())
     }
   } by {
@@ -83,8 +84,8 @@ pub fn only_add_markers(overrides: [Written], rules: Rules, markers: Markers) ->
 
 // Goes through the override's words, matching them with those that it replaces. The `variant`
 // marker and its number may end a name's sound, but not a piece's.
-fn only_adds_markers(override: Written, rules: Rules, markers: Markers, variant: Str) -> Bool {
-  spec marking = Marking { markers: markers.heard(), variant: heard(variant) }
+fn only_adds_markers(override: Written, rules: Rules, usual_words: Markers, variant: Str) -> Bool {
+  spec marking = Marking { markers: usual_words.heard(), variant: heard(variant) }
   proved require marking.markers.has(marking.variant)
   claim if result { marking.is_kept_by(override.rule(), rules.listed()) }
 
@@ -110,7 +111,7 @@ fn only_adds_markers(override: Written, rules: Rules, markers: Markers, variant:
       matched += 1
     } else if words.are_same(word, Name.of(variant)) {
       return override.scope is :name and matched == before.size
-    } else if not markers.has(word) {
+    } else if not usual_words.has(word) {
       return false
     }
   }

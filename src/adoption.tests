@@ -1,8 +1,8 @@
 import ./rules { parsed, read_back }
 
-fn are_safe(lines: [Text]) -> Bool {
+fn are_accepted(lines: [Text]) -> Bool {
   rules = Rules.parse("word cfg = config file\nname iOS = apple")
-  only_add_markers(parsed(lines), rules, Markers.choose(NameList.of(["a", "A", "cap"]), rules))
+  are_safe(parsed(lines), rules, Markers.choose(NameList.of(["a", "A", "cap"]), rules))
 }
 
 test "the check refuses overrides that leave a clash, make one, or can't be read" {
@@ -14,7 +14,7 @@ test "the check refuses overrides that leave a clash, make one, or can't be read
 }
 
 test "overrides that only add markers are accepted" {
-  expect are_safe([
+  expect are_accepted([
     "exact _ = underscore",
     "exact Cfg = capital respelled config file",
     "name a_cfg = a underscore respelled config file",
@@ -35,12 +35,12 @@ test "an override that adds another word, or drops or moves one, is refused" {
     "word a = capital a",
   )
 
-  expect not are_safe(["name B = capital b", line])
+  expect not are_accepted(["name B = capital b", line])
 }
 
 test "overrides that are harmless together are refused if one alone would create a clash" {
   lines: List<Text> = ["name A = b", "name b = lowercase b"]
   (names, rules) = (NameList.of(["a", "A", "b"]), Rules.parse(""))
   expect leave_no_clash(parsed(lines), names, rules)
-  expect not only_add_markers(parsed(lines), rules, Markers.choose(names, rules))
+  expect not are_safe(parsed(lines), rules, Markers.choose(names, rules))
 }

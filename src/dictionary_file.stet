@@ -49,8 +49,9 @@ fn add_line(edit out: Text, line: Str) {
   if out.is_empty() and line.starts_with(byte_order_mark) { out.add(byte_order_mark) }
   out.add(line)
   out.add(if line.ends_with("\r") { "\r\n" } else { "\n" })
-  prove unmarked(out) == unmarked(old out) + line.bytes + ending_for(line)
-  proof one_more_line(unmarked(old out), line)
+  prove without_byte_order_mark(out)
+    == without_byte_order_mark(old out) + line.bytes + ending_for(line)
+  proof one_more_line(without_byte_order_mark(old out), line)
 }
 
 fn own_lines(file: Str) -> List<Str> {
@@ -75,9 +76,9 @@ fn looks_generated(line: Str) -> Bool {
 }
 
 // A file's lines, without its byte order mark or their endings.
-spec fn lines_of(file: [u8]) -> [List<u8>] { unmarked(file).line_list() }
+spec fn lines_of(file: [u8]) -> [List<u8>] { without_byte_order_mark(file).line_list() }
 
-spec fn unmarked(file: [u8]) -> [u8] {
+spec fn without_byte_order_mark(file: [u8]) -> [u8] {
   if file.size >= 3 and file[0] == 0xef and file[1] == 0xbb and file[2] == 0xbf {
     file[3..]
   } else {

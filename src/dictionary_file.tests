@@ -43,7 +43,7 @@ test "a line keeps a CR at its end, and a byte order mark at its start, however 
   expect text(some_entries(), "\u{feff}\u{feff}a\n") == some_text + "\u{feff}a\n"
 }
 
-// The user's lines, by the ticket's words.
+// The user's lines, by the words of README.md and NOTES.md.
 fn plain_own_lines(file: Str) -> List<Text> {
   ended = file.trim_prefix("\u{feff}").replace("\r\n", "\n")
   var lines = ended.split('\n').map(line => "{line}"), own = List<Text>()

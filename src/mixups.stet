@@ -19,7 +19,7 @@ part proofs/mixups
 pub data Mixup { names: (Size, Size), overrides: List<Size> }
 
 // The maps have the overrides' positions. `markers` has the words that those for pieces add.
-type Proposal {
+type SlotTable {
   slots: List<Slot> = [],
   by_piece: Map<List<u8>, Size> = Map(),
   by_name: Map<List<u8>, Size> = Map(),
@@ -35,28 +35,20 @@ pub fn created(overrides: [Written], names: NameList, rules: Rules, budget: Int)
     create_no_clash(as_rules(overrides), names.spelled, rules.listed())
   }
 
-  proposal = Proposal.of(overrides, rules)
-  readings = proposal.readings(names)
-  groups = proposal.groups(readings, names, rules)
+  table = SlotTable.of(overrides, rules)
+  readings = table.readings(names)
+  groups = table.groups(readings, names, rules)
   var found = List<Mixup>()
   for at, group in groups {
     invariant if found.is_empty() {
-      every done in groups[..at] {
-        proposal.keeps_all_apart(done, names.spelled, rules.listed())
-      }
+      every done in groups[..at] { table.keeps_all_apart(done, names.spelled, rules.listed()) }
     }
 
-    found.append(proposal.created_among(group, names, rules, budget))
+    found.append(table.created_among(group, names, rules, budget))
   }
 
   proof if found.is_empty() {
-    no_choice_creates_a_clash(
-      proposal,
-      as_rules(overrides),
-      rules.listed(),
-      readings,
-      names.spelled,
-    )
+    no_choice_creates_a_clash(table, as_rules(overrides), rules.listed(), readings, names.spelled)
   }
 
   found
@@ -68,15 +60,15 @@ pub fn left(overrides: [Written], names: NameList, rules: Rules, budget: Int) ->
     end_every_clash(as_rules(overrides), names.spelled, rules.listed())
   }
 
-  proposal = Proposal.of(overrides, rules)
-  slots = proposal.slots.map(slot => Slot { ..slot, otherwise: none })
+  table = SlotTable.of(overrides, rules)
+  slots = table.slots.map(slot => Slot { ..slot, otherwise: none })
   var found = List<Mixup>()
   for index, clash in clashes.find(names, rules.followed_by(overrides)) {
     invariant found.size >= index
 
     alike = clash.map(position => {
-      override = copy proposal.by_name.get(names.at(position).bytes())
-      proposal.template(Reading { position, override }, names, rules)
+      override = copy table.by_name.get(names.at(position).bytes())
+      table.template(Reading { position, override }, names, rules)
     })
 
     for at in 1..alike.size {
@@ -92,38 +84,38 @@ pub fn left(overrides: [Written], names: NameList, rules: Rules, budget: Int) ->
   found
 }
 
-fn Proposal.of(overrides: [Written], rules: Rules) -> Proposal {
+fn SlotTable.of(overrides: [Written], rules: Rules) -> SlotTable {
   claim result.is_of(as_rules(overrides), rules.listed())
   claim differ_only_by(result.slots, result.markers)
 
-  var proposal = Proposal {}
+  var table = SlotTable {}
   for index, override in overrides {
-    invariant proposal.is_of(as_rules(overrides)[..index], rules.listed())
+    invariant table.is_of(as_rules(overrides)[..index], rules.listed())
 
     adopted = override.words.map(word => codes_of(word))
     match override.scope {
       :name => {
-        put_new(edit proposal.by_name, override.spelling, index)
-        proposal.slots.push(Slot { adopted, otherwise: none })
+        put_new(edit table.by_name, override.spelling, index)
+        table.slots.push(Slot { adopted, otherwise: none })
       }
       :exact => {
         otherwise = sound_of(speech.piece_words(Name.of(override.spelling), rules))
-        for word in adopted[..adopted.size - otherwise.size] { proposal.markers.push_unique(word) }
-        put_new(edit proposal.by_piece, override.spelling, index)
-        proposal.slots.push(Slot { adopted, otherwise })
+        for word in adopted[..adopted.size - otherwise.size] { table.markers.push_unique(word) }
+        put_new(edit table.by_piece, override.spelling, index)
+        table.slots.push(Slot { adopted, otherwise })
       }
       :word => panic("no override is a word rule")
     }
   }
 
-  for slot in proposal.slots {
+  for slot in table.slots {
     before = slot.otherwise else continue
-    if unmarked(before, proposal.markers) != unmarked(slot.adopted, proposal.markers) {
+    if unmarked(before, table.markers) != unmarked(slot.adopted, table.markers) {
       panic("an override for a piece only adds markers")
     }
   }
 
-  proposal
+  table
 }
 
 fn put_new(edit positions: Map<List<u8>, Size>, spelling: [u8], index: Size) {
@@ -150,7 +142,7 @@ fn codes_of(word: Str) -> List<u32> {
   codes
 }
 
-fn Proposal.readings(self, names: NameList) -> List<Reading> {
+fn SlotTable.readings(self, names: NameList) -> List<Reading> {
   claim @are_all(result, names.spelled)
 
   var all = List<Reading>()
@@ -165,7 +157,7 @@ fn Proposal.readings(self, names: NameList) -> List<Reading> {
 }
 
 // Groups the readings that may sound alike, once the markers are left out.
-fn Proposal.groups(
+fn SlotTable.groups(
   self,
   readings: [Reading],
   names: NameList,
@@ -198,7 +190,7 @@ fn Proposal.groups(
   by_hash.values()
 }
 
-fn Proposal.hash(self, reading: Reading, names: NameList, rules: Rules) -> u64 {
+fn SlotTable.hash(self, reading: Reading, names: NameList, rules: Rules) -> u64 {
   proved require differ_only_by(@slots, @markers)
   claim every fill: List<Sound> {
     form = @says(reading.name(names.spelled), reading.override, rules.listed(), fill)
@@ -210,7 +202,7 @@ fn Proposal.hash(self, reading: Reading, names: NameList, rules: Rules) -> u64 {
   templates.unmarked_hash(@template(reading, names, rules), @slots, @markers)
 }
 
-fn Proposal.template(self, reading: Reading, names: NameList, rules: Rules) -> Template {
+fn SlotTable.template(self, reading: Reading, names: NameList, rules: Rules) -> Template {
   claim every fill: List<Sound> {
     said(result, fill) == @says(reading.name(names.spelled), reading.override, rules.listed(), fill)
   }
@@ -235,7 +227,7 @@ fn Proposal.template(self, reading: Reading, names: NameList, rules: Rules) -> T
   parts
 }
 
-fn Proposal.add_piece(self, edit parts: Template, piece: Name, rules: Rules) {
+fn SlotTable.add_piece(self, edit parts: Template, piece: Name, rules: Rules) {
   claim every fill: List<Sound> {
     said(parts, fill) == said(old parts, fill) + @piece_says(piece.spelled(), rules.listed(), fill)
   }
@@ -245,7 +237,7 @@ fn Proposal.add_piece(self, edit parts: Template, piece: Name, rules: Rules) {
 }
 
 // A clash can have very many spellings, so this sets them aside together, without pairing them.
-fn Proposal.created_among(
+fn SlotTable.created_among(
   self,
   group: [Reading],
   names: NameList,
@@ -294,7 +286,7 @@ fn split_by_sound(
   (alike, others)
 }
 
-fn Proposal.created_between(
+fn SlotTable.created_between(
   self,
   ones: [Reading],
   others: [Reading],

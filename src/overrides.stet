@@ -26,48 +26,58 @@ pub fn propose(names: NameList, rules: Rules, found: [Clash]) -> Proposed {
       and end_every_clash(as_rules(added), names.spelled, rules.listed())
 
   if found.is_empty() { return Proposed { lines: [] } }
-  (choice, words) = parallel.both_complete(
+  (choice, usual_words) = parallel.both_complete(
     () => piece_search.choose(names, found, rules),
     () => Markers.choose(names, rules),
   )
 
   marked = Set.of(choice.pieces)
-  var lines = marked.map(piece => "exact {piece} = {words.speak(piece, rules, _ => true)}")
+  var lines = marked.map(piece => "exact {piece} = {usual_words.speak(piece, rules, _ => true)}")
   by_clash = parallel.map(choice.unsettled, index => {
-    name_overrides(found[index].map(position => names.text_at(position)), rules, words, marked)
+    name_overrides(
+      found[index].map(position => names.text_at(position)),
+      rules,
+      usual_words,
+      marked,
+    )
   })
 
   for more in take by_clash { lines.append(more) }
 
   added = read_back(lines) else panic("the overrides can be read")
   (is_safe, is_enough) = parallel.both_complete(
-    () => adoption.only_add_markers(added, rules, words),
+    () => adoption.are_safe(added, rules, usual_words),
     () => adoption.leave_no_clash(added, names, rules),
   )
 
   if not is_safe { panic("some of the overrides could create a clash") }
   if not is_enough { panic("the overrides leave a clash") }
   if rules.own_words.is_empty() { return Proposed { lines } }
-  (reworded, kept) = rewording.in_own_words(added, words, names, rules)
+  (reworded, kept) = rewording.in_own_words(added, usual_words, names, rules)
   Proposed { lines: reworded else lines, kept }
 }
 
 // Where spellings still sound alike once the pieces are marked, the plainest keeps its sound, and
 // each of the others gets a rule of its own.
-fn name_overrides(clash: [Str], rules: Rules, words: Markers, marked: Set<Text>) -> List<Text> {
+fn name_overrides(
+  clash: [Str],
+  rules: Rules,
+  usual_words: Markers,
+  marked: Set<Text>,
+) -> List<Text> {
   var taken = Set<Text>(), extras = List<Text>()
   for name in clash.sorted_by(name => oddity_count(name, rules)) {
     said = rules.for_name(Name.of(name)).map(saying => rules.text_of(saying))
-      else words.speak(name, rules, piece => marked.has(piece))
+      else usual_words.speak(name, rules, piece => marked.has(piece))
     if not taken.add(said) { extras.push(name) }
   }
 
   var lines = List<Text>(), variant = 1
   for name in extras {
-    var said = describe(name, rules, words)
+    var said = describe(name, rules, usual_words)
     if not taken.add(said) {
       variant += 1
-      said = "{said} {words.word(:variant)} {variant}".trim()
+      said = "{said} {usual_words.word(:variant)} {variant}".trim()
     }
 
     lines.push("name {name} = {said}")
@@ -81,10 +91,10 @@ fn oddity_count(name: Str, rules: Rules) -> Int {
 }
 
 // A name that has a rule of its own isn't spoken by its pieces, so it can't be marked by them.
-fn describe(name: Str, rules: Rules, words: Markers) -> Text {
+fn describe(name: Str, rules: Rules, usual_words: Markers) -> Text {
   if rules.for_name(Name.of(name)) is some(saying) {
-    return "{words.word(:respelled)} {rules.text_of(saying)}".trim()
+    return "{usual_words.word(:respelled)} {rules.text_of(saying)}".trim()
   }
 
-  words.speak(name, rules, piece => not markers.is_plain(piece, rules))
+  usual_words.speak(name, rules, piece => not markers.is_plain(piece, rules))
 }

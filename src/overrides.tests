@@ -2,39 +2,39 @@ import random
 import ./model
 import ./spellings { Spellings }
 
-fn proposed(names: [Str], source: Str = "") -> List<Text> { proposal(names, source).lines }
+fn lines_for(names: [Str], source: Str = "") -> List<Text> { proposed(names, source).lines }
 
-fn proposal(names: [Str], source: Str) -> Proposed {
+fn proposed(names: [Str], source: Str) -> Proposed {
   spellings = Spellings.of(names).list
   rules = Rules.parse(source)
   propose(spellings, rules, clashes.find(spellings, rules))
 }
 
 test "the plainest spelling keeps its sound" {
-  expect proposed(["a", "b"]) == []
-  expect proposed(["MAX", "max"]) == ["name MAX = uppercase max"]
-  expect proposed(["cfg", "config"], "word cfg = config") == ["name cfg = respelled config"]
-  expect proposed(["_", "__"]) == ["name __ = underscore underscore"]
+  expect lines_for(["a", "b"]) == []
+  expect lines_for(["MAX", "max"]) == ["name MAX = uppercase max"]
+  expect lines_for(["cfg", "config"], "word cfg = config") == ["name cfg = respelled config"]
+  expect lines_for(["_", "__"]) == ["name __ = underscore underscore"]
 }
 
 test "one override for a piece can settle many clashes" {
   names = ["user_name", "userName", "max_size", "maxSize", "size", "SIZE"]
-  expect proposed(names) == ["exact _ = underscore", "name SIZE = uppercase size"]
-  expect proposed(["aB", "AB_", "Ab", "ab", "AbC", "abC"])
+  expect lines_for(names) == ["exact _ = underscore", "name SIZE = uppercase size"]
+  expect lines_for(["aB", "AB_", "Ab", "ab", "AbC", "abC"])
     == ["exact Ab = cap ab", "name AB_ = uppercase ab underscore"]
 }
 
 test "spellings that markers can't tell apart are numbered" {
-  expect proposed(["a", "b", "c"], "name a =\nname b =\nname c =")
+  expect lines_for(["a", "b", "c"], "name a =\nname b =\nname c =")
     == ["name b = respelled", "name c = respelled variant 2"]
 }
 
 test "the obvious override isn't proposed if another name sounds like that" {
-  expect proposed(["size", "Size", "cap_size"]) == ["name Size = capital size"]
+  expect lines_for(["size", "Size", "cap_size"]) == ["name Size = capital size"]
 }
 
 test "no override is proposed for names that the order of their markers tells apart" {
-  expect proposed(["_", "__", "_m", "_m_", "mM_", "mM__"], "word m =").size == 2
+  expect lines_for(["_", "__", "_m", "_m_", "mM_", "mM__"], "word m =").size == 2
 }
 
 test "by the model, all the overrides end every clash, and no choice of them makes one" (
@@ -45,7 +45,7 @@ test "by the model, all the overrides end every clash, and no choice of them mak
   names = generated.map(name => model.spelled(name)) + ["ab", "Ab", "ab_c", "abC", "c"]
   source = model.rules_text(chosen)
   before = model.clashes(names, source)
-  lines = proposed(names.map(name => name[..]), source)
+  lines = lines_for(names.map(name => name[..]), source)
   expect lines.size <= before.sum(clash => clash.size - 1)
   expect model.clashes(names, source + lines.join("\n")) == []
 
@@ -68,11 +68,11 @@ test "overrides for names in any script read back" (parts: List<Char>) {
     if pieces.is_name("_{char}") { name.push_char(char) }
   }
 
-  expect proposed([name, "{name}_"]).size == 1
+  expect lines_for([name, "{name}_"]).size == 1
 }
 
 test "an override for a name with the accent that's heard as a letter reads back" {
-  expect proposed(["密\u{345}", "密\u{345}_"]) == ["name 密\u{345}_ = 密 ι underscore"]
+  expect lines_for(["密\u{345}", "密\u{345}_"]) == ["name 密\u{345}_ = 密 ι underscore"]
 }
 
 // Few sets of names have overrides that overlap, so each run tries several.
@@ -83,7 +83,7 @@ test "by the model, each override for a piece saves at least two for names" (see
     names =
       List.filled_by(8, _ => "x" + List.filled_by(rng.below(4), _ => parts[rng.below(4)]).join(""))
     source = ["word ab =\nword cd =\nword 2 =\n", "word ab =\n", ""][rng.below(3)]
-    lines = proposed(names.map(name => name[..]), source)
+    lines = lines_for(names.map(name => name[..]), source)
     expect model.clashes(names, source + lines.join("\n")) == []
     for line in lines {
       left = model.clashes(names, source + lines.filter(other => other != line).join("\n"))
@@ -95,43 +95,43 @@ test "by the model, each override for a piece saves at least two for names" (see
 test "each marker can be the user's own word, which no rule changes" {
   source = "marker underscore = u\nmarker cap = c\nmarker uppercase = s\nmarker respelled = r\n"
     + "marker numeral = n\nmarker lowercase = l\nmarker variant = v\nword c = sea\n"
-  expect proposed(["ab", "Ab", "AB", "ab_"], source)
+  expect lines_for(["ab", "Ab", "AB", "ab_"], source)
     == ["name Ab = c ab", "name AB = s ab", "name ab_ = ab u"]
-  expect proposed(["x", "y", "z"], source + "word y = x\nword z = x")
+  expect lines_for(["x", "y", "z"], source + "word y = x\nword z = x")
     == ["name y = r x", "name z = r x v 2"]
-  expect proposed(["a2", "b2", "x", "y"], source + "name x = a 2\nname y = b 2")
+  expect lines_for(["a2", "b2", "x", "y"], source + "name x = a 2\nname y = b 2")
     == ["exact 2 = n 2"]
-  expect proposed(["a1", "a2", "x", "y"], source + "name x = a 1\nname y = a 2")
+  expect lines_for(["a1", "a2", "x", "y"], source + "name x = a 1\nname y = a 2")
     == ["exact a = l a"]
 }
 
 test "the user's word replaces only the marker, and is used though names are spoken with it" {
-  expect proposed(["cap", "Cap", "big", "Big", "bigInt"], "marker cap = big")
+  expect lines_for(["cap", "Cap", "big", "Big", "bigInt"], "marker cap = big")
     == ["name Cap = big cap", "name Big = big big"]
-  expect proposed(["a", "A", "cap"], "marker cap = cap") == ["name A = cap a"]
-  expect proposed(["a", "A", "b", "B"], "marker cap = big\nname A = big a") == ["name B = big b"]
-  expect proposed(["a", "A", "b", "b_"], "marker cap = underscore")
+  expect lines_for(["a", "A", "cap"], "marker cap = cap") == ["name A = cap a"]
+  expect lines_for(["a", "A", "b", "B"], "marker cap = big\nname A = big a") == ["name B = big b"]
+  expect lines_for(["a", "A", "b", "b_"], "marker cap = underscore")
     == ["name A = underscore a", "name b_ = b underscore"]
 }
 
 test "just the override that would create a clash keeps its usual words" {
-  expect proposed(["body", "Body", "url", "Url", "big_body", "cap"], "marker cap = big")
+  expect lines_for(["body", "Body", "url", "Url", "big_body", "cap"], "marker cap = big")
     == ["name Body = capital body", "name Url = big url"]
 }
 
 test "two markers can have one word, until that would leave a clash" {
   source = "marker cap = big\nmarker uppercase = big"
-  expect proposed(["url", "Url", "URL", "max", "MAX"], source)
+  expect lines_for(["url", "Url", "URL", "max", "MAX"], source)
     == ["name Url = big url", "name URL = uppercase url", "name MAX = big max"]
-  expect proposed(["url", "Url", "URL"], "marker cap = uppercase")
+  expect lines_for(["url", "Url", "URL"], "marker cap = uppercase")
     == ["name Url = cap url", "name URL = uppercase url"]
 }
 
 test "going back to the usual words leaves no clash" {
   source = "marker cap = big\nmarker uppercase = cap"
-  expect proposed(["url", "Url", "URL", "big_url"], source)
+  expect lines_for(["url", "Url", "URL", "big_url"], source)
     == ["name Url = cap url", "name URL = uppercase url"]
-  expect proposal(["url", "Url", "URL", "big_url"], source).kept
+  expect proposed(["url", "Url", "URL", "big_url"], source).kept
     == Kept { count: 2, reason: :alike("Url", "big_url") }
 }
 
@@ -155,18 +155,18 @@ test "by the model, any words of the user's do no harm, are all used if they can
   names =
     List.filled_by(7, _ => List.filled_by(1 + rng.below(2), _ => parts[rng.below(7)]).join(""))
   source = model.rules_text(chosen.first_items(2))
-  usual = proposed(names.map(name => name[..]), source)
+  usual = lines_for(names.map(name => name[..]), source)
 
   var marker_lines = "", swaps = Map<Text, Text>()
-  words = Markers.choose(NameList.of(names.map(name => name[..])), Rules.parse(source))
+  usual_words = Markers.choose(NameList.of(names.map(name => name[..])), Rules.parse(source))
   for mark in markers.Mark.all {
     own = ["ab", "c", "c", "cap", "underscore", "big"].get(rng.below(7)) else continue
     marker_lines.add("marker {mark.name} = {own}\n")
-    swaps[words.word(mark)] = own
+    swaps[usual_words.word(mark)] = own
   }
 
   wanted = usual.map(line => line.words().map(word => "{swaps.get(word) else word}").join(" "))
-  Proposed { lines, kept } = proposal(names.map(name => name[..]), marker_lines + source)
+  Proposed { lines, kept } = proposed(names.map(name => name[..]), marker_lines + source)
   expect are_harmless(lines, names, source)
   expect lines == wanted or not are_harmless(wanted, names, source)
   expect lines.size == usual.size

@@ -22,7 +22,7 @@ pub data Kept { count: Size, reason: Reason } where count > 0
 // ones are, there are no new ones.
 pub fn in_own_words(
   usual: [Written],
-  words: Markers,
+  usual_words: Markers,
   names: NameList,
   rules: Rules,
 ) -> (List<Text>?, Kept?) {
@@ -33,7 +33,10 @@ pub fn in_own_words(
   }
 
   var lines = usual.map(override => {
-    Written { ..override, words: override.words.map(word => words.reworded(word, rules)) }.line()
+    Written {
+      ..override,
+      words: override.words.map(word => usual_words.reworded(word, rules)),
+    }.line()
   })
 
   var kept: Kept? = none
@@ -60,6 +63,7 @@ pub fn in_own_words(
     kept = Kept { count: (kept?.count else 0) + at_fault.size, reason }
   }
 
-  count = usual.count(override => override.words.any(word => words.reworded(word, rules) != word))
+  count =
+    usual.count(override => override.words.any(word => usual_words.reworded(word, rules) != word))
   (none, if count == 0 { none } else { Kept { count, reason: :gave_up } })
 }

@@ -53,27 +53,27 @@ pub fn all(book: RuleBook) -> List<Shortcut> {
   claim are_right(result, book.listed) and are_complete(result, book.listed)
 
   var found = List<Shortcut>()
-  (exact, caseless) = (book.exact_spellings(), book.word_spellings())
+  (exact, any_case) = (book.exact_spellings(), book.word_spellings())
   for position in 0..exact.count() {
     invariant every done in 0..position { covers(found, exact.spelled[done], book.listed) }
 
     add(edit found, exact.at(position), book)
   }
 
-  for position in 0..caseless.count() {
+  for position in 0..any_case.count() {
     invariant every piece: List<u8> {
       if rule_for(book.listed, :exact, piece) is not none { covers(found, piece, book.listed) }
     }
 
     invariant every done in 0..position {
       every piece: List<u8> {
-        if is_regular(piece) and heard(piece) == heard(caseless.spelled[done]) {
+        if is_regular(piece) and heard(piece) == heard(any_case.spelled[done]) {
           covers(found, piece, book.listed)
         }
       }
     }
 
-    add_each_case(edit found, caseless.at(position), book)
+    add_each_case(edit found, any_case.at(position), book)
   }
 
   found

@@ -21,7 +21,7 @@ proof fn one_more_line(file: [u8], line: [u8]) {
 }
 
 proof fn first_line_has_the_mark(file: [u8]) {
-  claim if file.size > 3 and unmarked(file) != file {
+  claim if file.size > 3 and without_byte_order_mark(file) != file {
     all = file.line_list()
     all.size > 0
       and all[0].size >= 3

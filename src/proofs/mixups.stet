@@ -1,7 +1,7 @@
 // Why no choice of the overrides creates a clash, if no mixup is found.
 part of mixups
 
-spec fn Proposal.is_of(self, overrides: [Rule], rules: [Rule]) -> Bool {
+spec fn SlotTable.is_of(self, overrides: [Rule], rules: [Rule]) -> Bool {
   @slots.size == overrides.size
     and (every index, rule in overrides {
       @slots[index].adopted == rule.words and match rule.scope {
@@ -19,19 +19,19 @@ spec fn Proposal.is_of(self, overrides: [Rule], rules: [Rule]) -> Bool {
 }
 
 // How a name sounds by this override, or without its own, if `fill` has the words for each slot.
-spec fn Proposal.says(self, name: [u8], override: Size?, rules: [Rule], fill: [Sound]) -> Sound {
+spec fn SlotTable.says(self, name: [u8], override: Size?, rules: [Rule], fill: [Sound]) -> Sound {
   opaque
 
   if override is some(index) { return fill.get(index) else [] }
   rule_for(rules, :name, name) else @pieces_say(pieces_from(name, 0, true), rules, fill)
 }
 
-spec fn Proposal.pieces_say(self, parts: [[u8]], rules: [Rule], fill: [Sound]) -> Sound {
+spec fn SlotTable.pieces_say(self, parts: [[u8]], rules: [Rule], fill: [Sound]) -> Sound {
   first = parts.first() else return []
   @piece_says(first, rules, fill) + @pieces_say(parts[1..], rules, fill)
 }
 
-spec fn Proposal.piece_says(self, piece: [u8], rules: [Rule], fill: [Sound]) -> Sound {
+spec fn SlotTable.piece_says(self, piece: [u8], rules: [Rule], fill: [Sound]) -> Sound {
   index = @by_piece.get(piece) else return piece_sound(piece, rules)
   fill.get(index) else []
 }
@@ -39,7 +39,7 @@ spec fn Proposal.piece_says(self, piece: [u8], rules: [Rule], fill: [Sound]) -> 
 spec fn Reading.name(self, names: [[u8]]) -> [u8] { names.get(@position) else [] }
 
 // Whether the two names sounded alike already, or else never do when they're read in these ways.
-spec fn Proposal.keeps_apart(
+spec fn SlotTable.keeps_apart(
   self,
   one: Reading,
   other: Reading,
@@ -54,7 +54,7 @@ spec fn Proposal.keeps_apart(
   }
 }
 
-spec fn Proposal.keeps_all_apart(self, readings: [Reading], names: [[u8]], rules: [Rule]) -> Bool {
+spec fn SlotTable.keeps_all_apart(self, readings: [Reading], names: [[u8]], rules: [Rule]) -> Bool {
   every one in readings {
     every other in readings { @keeps_apart(one, other, names, rules) }
   }
@@ -75,7 +75,7 @@ spec fn reading_in(readings: [Reading], position: Int, override: Size?) -> Readi
   ]
 }
 
-spec fn Proposal.are_all(self, readings: [Reading], names: [[u8]]) -> Bool {
+spec fn SlotTable.are_all(self, readings: [Reading], names: [[u8]]) -> Bool {
   every position, name in names {
     has_reading(readings, position, none) and has_reading(readings, position, @by_name.get(name))
   }
@@ -91,7 +91,7 @@ spec fn fill_for(overrides: [Rule], later: [Rule]) -> [Sound] {
 }
 
 // The override of its own that a name is then spoken by, if there is one.
-spec fn Proposal.override_for(self, name: [u8], rules: [Rule], later: [Rule]) -> Size? {
+spec fn SlotTable.override_for(self, name: [u8], rules: [Rule], later: [Rule]) -> Size? {
   if rule_for(later, :name, name) == rule_for(rules, :name, name) {
     none
   } else {
@@ -99,12 +99,12 @@ spec fn Proposal.override_for(self, name: [u8], rules: [Rule], later: [Rule]) ->
   }
 }
 
-proof fn choice_fits(proposal: Proposal, overrides: [Rule], rules: [Rule], adopted: [Rule]) {
-  require proposal.is_of(overrides, rules), every rule in adopted { overrides.has(rule) }
-  claim fits(fill_for(overrides, rules + adopted), proposal.slots)
+proof fn choice_fits(table: SlotTable, overrides: [Rule], rules: [Rule], adopted: [Rule]) {
+  require table.is_of(overrides, rules), every rule in adopted { overrides.has(rule) }
+  claim fits(fill_for(overrides, rules + adopted), table.slots)
 
   fill = fill_for(overrides, rules + adopted)
-  prove every index, slot in proposal.slots {
+  prove every index, slot in table.slots {
     slot.adopted == fill[index] or slot.otherwise == fill[index]
   } by {
     added_or_unchanged(rules, adopted, :exact, overrides[index].written)
@@ -112,45 +112,41 @@ proof fn choice_fits(proposal: Proposal, overrides: [Rule], rules: [Rule], adopt
 }
 
 proof fn pieces_are_said(
-  proposal: Proposal,
+  table: SlotTable,
   overrides: [Rule],
   rules: [Rule],
   adopted: [Rule],
   parts: [[u8]],
 ) {
-  require proposal.is_of(overrides, rules), every rule in adopted { overrides.has(rule) }
-  claim proposal.pieces_say(parts, rules, fill_for(overrides, rules + adopted))
+  require table.is_of(overrides, rules), every rule in adopted { overrides.has(rule) }
+  claim table.pieces_say(parts, rules, fill_for(overrides, rules + adopted))
     == parts.flat_map(piece => piece_sound(piece, rules + adopted))
 
   if parts.first() is some(first) {
     added_or_unchanged(rules, adopted, :exact, first)
-    pieces_are_said(proposal, overrides, rules, adopted, parts[1..])
+    pieces_are_said(table, overrides, rules, adopted, parts[1..])
   }
 }
 
 proof fn name_is_said(
-  proposal: Proposal,
+  table: SlotTable,
   overrides: [Rule],
   rules: [Rule],
   adopted: [Rule],
   name: [u8],
 ) {
-  require proposal.is_of(overrides, rules), every rule in adopted { overrides.has(rule) }
+  require table.is_of(overrides, rules), every rule in adopted { overrides.has(rule) }
 
   spec later = rules + adopted
-  claim sound(name, later) == proposal.says(
-    name,
-    proposal.override_for(name, rules, later),
-    rules,
-    fill_for(overrides, later),
-  )
+  claim sound(name, later)
+    == table.says(name, table.override_for(name, rules, later), rules, fill_for(overrides, later))
 
   added_or_unchanged(rules, adopted, :name, name)
-  pieces_are_said(proposal, overrides, rules, adopted, pieces_from(name, 0, true))
+  pieces_are_said(table, overrides, rules, adopted, pieces_from(name, 0, true))
 }
 
 proof fn pair_stays_apart(
-  proposal: Proposal,
+  table: SlotTable,
   overrides: [Rule],
   rules: [Rule],
   adopted: [Rule],
@@ -159,33 +155,33 @@ proof fn pair_stays_apart(
   first: Int,
   second: Int,
 ) {
-  require proposal.is_of(overrides, rules), every rule in adopted { overrides.has(rule) }
-  require proposal.are_all(readings, names), proposal.keeps_all_apart(readings, names, rules)
+  require table.is_of(overrides, rules), every rule in adopted { overrides.has(rule) }
+  require table.are_all(readings, names), table.keeps_all_apart(readings, names, rules)
   require 0 <= first < names.size, 0 <= second < names.size
 
   spec later = rules + adopted
   claim sound(names[first], later) != sound(names[second], later)
     or sound(names[first], rules) == sound(names[second], rules)
 
-  one = reading_in(readings, first, proposal.override_for(names[first], rules, later))
-  other = reading_in(readings, second, proposal.override_for(names[second], rules, later))
+  one = reading_in(readings, first, table.override_for(names[first], rules, later))
+  other = reading_in(readings, second, table.override_for(names[second], rules, later))
   fill = fill_for(overrides, later)
-  prove fits(fill, proposal.slots) by { choice_fits(proposal, overrides, rules, adopted) }
+  prove fits(fill, table.slots) by { choice_fits(table, overrides, rules, adopted) }
 
   // With these words in the slots, each reading says just what its name now sounds like.
-  prove proposal.says(one.name(names), one.override, rules, fill) == sound(names[first], later) by {
-    name_is_said(proposal, overrides, rules, adopted, names[first])
+  prove table.says(one.name(names), one.override, rules, fill) == sound(names[first], later) by {
+    name_is_said(table, overrides, rules, adopted, names[first])
   }
 
-  prove proposal.says(other.name(names), other.override, rules, fill)
+  prove table.says(other.name(names), other.override, rules, fill)
       == sound(names[second], later) by {
-    name_is_said(proposal, overrides, rules, adopted, names[second])
+    name_is_said(table, overrides, rules, adopted, names[second])
   }
 
-  prove proposal.keeps_apart(one, other, names, rules)
+  prove table.keeps_apart(one, other, names, rules)
 
   // `every fill` is only about lists that code could hold.
-  prove every index, slot in proposal.slots {
+  prove every index, slot in table.slots {
     every at in 0..fill[index].size { fill[index][at].size <= Size.max_items() }
   } by {
     if slot.otherwise is some(words) and words == fill[index] {
@@ -200,14 +196,14 @@ proof fn pair_stays_apart(
 }
 
 proof fn no_choice_creates_a_clash(
-  proposal: Proposal,
+  table: SlotTable,
   overrides: [Rule],
   rules: [Rule],
   readings: [Reading],
   names: [[u8]],
 ) {
-  require proposal.is_of(overrides, rules), proposal.are_all(readings, names)
-  require proposal.keeps_all_apart(readings, names, rules)
+  require table.is_of(overrides, rules), table.are_all(readings, names)
+  require table.keeps_all_apart(readings, names, rules)
   claim create_no_clash(overrides, names, rules)
 
   prove every adopted: List<Rule> {
@@ -221,13 +217,13 @@ proof fn no_choice_creates_a_clash(
     }
   } by {
     if every rule in adopted { overrides.has(rule) } {
-      pair_stays_apart(proposal, overrides, rules, adopted, readings, names, first, second)
+      pair_stays_apart(table, overrides, rules, adopted, readings, names, first, second)
     }
   }
 }
 
 proof fn one_sound_is_set_aside(
-  proposal: Proposal,
+  table: SlotTable,
   all: [Reading],
   alike: [Reading],
   rest: [Reading],
@@ -238,10 +234,8 @@ proof fn one_sound_is_set_aside(
   require every one in alike {
     (every other in alike {
       sound(one.name(names), rules) == sound(other.name(names), rules)
-    }) and every other in rest { proposal.keeps_apart(one, other, names, rules) }
+    }) and every other in rest { table.keeps_apart(one, other, names, rules) }
   }
 
-  claim if proposal.keeps_all_apart(rest, names, rules) {
-    proposal.keeps_all_apart(all, names, rules)
-  }
+  claim if table.keeps_all_apart(rest, names, rules) { table.keeps_all_apart(all, names, rules) }
 }
