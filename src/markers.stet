@@ -240,7 +240,7 @@ pub fn Markers.speak(self, name: Str, rules: Rules, is_marked: fn(Str) -> Bool) 
       if own.then_respelled { said.push(@word(:respelled)) }
     }
 
-    for word in speech.for_piece(piece, rules).words() { said.push(pieces.folded(word)) }
+    for word in speech.piece_words(Name.of(piece), rules) { said.push(pieces.folded(word.text())) }
   }
 
   said.join(" ")

@@ -10,6 +10,8 @@ import ./spoken { Rule, Sound, piece_sound, rule_for_piece, sound }
 import ./steps { Step, hash_after }
 import ./words { key_of }
 
+const silence = Saying { first: 0, end: 0 }
+
 // A word keeps the case that it's written in. `key` is its `words.key`.
 pub data Word { name: Name, key: u64 }
 
@@ -64,7 +66,7 @@ pub inline fn words_of(name: Name, rules: Rules) -> Words {
 
   proof skipping_changes_nothing(name.spelled(), 0, rules)
   unspoken = pieces.split(name, rules.is_underscore_heard)
-  Words { rules, unspoken, pending: Saying { first: 0, end: 0 } }
+  Words { rules, unspoken, pending: silence }
 }
 
 pub Words is Iterator {
@@ -100,25 +102,23 @@ pub fn name_words(name: Name, rules: Rules) -> List<Name> {
   said
 }
 
+// Returns what's said in place of a piece, or none if it's said as it's written. A rule wins, and
+// otherwise an underscore is silent.
+inline fn replacement(piece: Name, rules: Rules) -> Saying? {
+  rules.for_piece(piece) else if piece.bytes() == "_".bytes { silence } else { none }
+}
+
 pub fn piece_words(piece: Name, rules: Rules) -> List<Name> {
   claim result.map(word => heard(word.spelled())) == piece_sound(piece.spelled(), rules.listed())
 
-  if rules.for_piece(piece) is some(saying) {
-    return List.filled_by(saying.end - saying.first, k => rules.book.said.list.at(saying.first + k))
-  }
-
-  if piece.bytes() == "_".bytes { [] } else { [piece] }
+  saying = replacement(piece, rules) else return [piece]
+  List.filled_by(saying.end - saying.first, k => rules.book.said.list.at(saying.first + k))
 }
 
-// Returns the words for one piece, with spaces between them.
-pub fn for_piece(piece: Str, rules: Rules) -> Text {
-  if rules.for_piece(Name.of(piece)) is some(saying) { return rules.text_of(saying) }
-  if piece == "_" { "" } else { piece }
-}
-
+// Counts the `piece_words` without listing them.
 pub fn word_count(piece: Name, rules: Rules) -> Size {
-  if rules.for_piece(piece) is some(saying) { return saying.end - saying.first }
-  Int(piece.bytes() != "_".bytes)
+  saying = replacement(piece, rules) else return 1
+  saying.end - saying.first
 }
 
 // Names that sound alike get one hash, since it depends only on the spoken form.
