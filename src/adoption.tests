@@ -9,8 +9,9 @@ test "the check refuses overrides that leave a clash, make one, or can't be read
   names = NameList.of(["a", "A", "b"])
   rules = Rules.parse("word c = d # with no newline")
   expect leave_no_clash(parsed(["name A = cap a"]), names, rules)
-  expect not leave_no_clash(parsed([each("", "name A = b")]), names, rules)
-  expect read_back(["name A"]) is none
+  expect not leave_no_clash([], names, rules)
+  expect not leave_no_clash(parsed(["name A = b"]), names, rules)
+  expect read_back("name A") is none
 }
 
 test "overrides that only add markers are accepted" {

@@ -13,7 +13,7 @@ import ./pairs { Content }
 import ./project { Project }
 import ./report { Subject }
 import ./rewording { Kept }
-import ./rules { BadRule, Rules, read_back }
+import ./rules { BadRule, Rules }
 import ./sources { Listing }
 import ./speech
 import ./spellings { are_different }
@@ -84,8 +84,7 @@ fn print_dictionary(found: [Clash], names: NameList, rules: Rules, earlier: Str)
 
   proposed = overrides.propose(names, rules, found)
   tell_of_kept_words(proposed.kept)
-  added = read_back(proposed.lines) else panic("the overrides can be read")
-  entries = dictionary.make(names, rules.followed_by(added))
+  entries = dictionary.make(names, rules.followed_by(proposed.overrides))
   io.with_stdout(add => add(dictionary_file.text(entries, earlier)))
 }
 

@@ -230,8 +230,8 @@ pub fn is_plain(piece: Str, rules: Rules) -> Bool {
   marks(Name.of(piece), rules).first is :numeral | :lowercase
 }
 
-// Returns how the name's pieces are spoken, with markers before those that `is_marked` picks.
-pub fn Markers.speak(self, name: Str, rules: Rules, is_marked: fn(Str) -> Bool) -> Text {
+// Returns the words for the name's pieces, with markers before those that `is_marked` picks.
+pub fn Markers.speak(self, name: Str, rules: Rules, is_marked: fn(Str) -> Bool) -> List<Text> {
   var said = List<Text>()
   for piece in pieces.of(name) {
     if is_marked(piece) {
@@ -243,5 +243,5 @@ pub fn Markers.speak(self, name: Str, rules: Rules, is_marked: fn(Str) -> Bool) 
     for word in speech.piece_words(Name.of(piece), rules) { said.push(pieces.folded(word.text())) }
   }
 
-  said.join(" ")
+  said
 }

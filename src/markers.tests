@@ -1,6 +1,6 @@
 fn fully_marked(name: Str, others: [Str], source: Str = "") -> Text {
   rules = Rules.parse(source)
-  Markers.choose(NameList.of(others), rules).speak(name, rules, _ => true)
+  Markers.choose(NameList.of(others), rules).speak(name, rules, _ => true).join(" ")
 }
 
 test "markers say how each piece is written" {

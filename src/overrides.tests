@@ -166,7 +166,7 @@ test "by the model, any words of the user's do no harm, are all used if they can
   }
 
   wanted = usual.map(line => line.words().map(word => "{swaps.get(word) else word}").join(" "))
-  Proposed { lines, kept } = proposed(names.map(name => name[..]), marker_lines + source)
+  Proposed { lines, kept, .. } = proposed(names.map(name => name[..]), marker_lines + source)
   expect are_harmless(lines, names, source)
   expect lines == wanted or not are_harmless(wanted, names, source)
   expect lines.size == usual.size

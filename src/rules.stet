@@ -40,10 +40,10 @@ pub table Problem | advice: Str {
 
 pub data BadRule { line_number: Int, problem: Problem }
 
-// A rule as it's read from one line. Its words are in small letters.
+// A rule as it's written on one line. Its words are in small letters.
 pub data Written { scope: Scope, spelling: Text, words: List<Text> }
 
-type Line = pronunciation(Written) | marker(Mark, Text)
+type Line = pronunciation(Written) | marker(Mark, Text) | blank
 
 pub spec fn Written.rule(self) -> Rule {
   Rule { scope: @scope, written: @spelling.bytes, words: @words.map(word => pieces.heard(word)) }
@@ -61,27 +61,24 @@ pub fn Rules.empty() -> Rules {
 
 pub fn Rules.parse(text: Str) -> Rules {
   var book = RuleBook.new(), own_words = Map<Mark, Text>()
-  each_rule(text.trim_prefix("\u{feff}"), line => {
+  for index, source in text.trim_prefix("\u{feff}").lines() {
+    line = read_line(source) catch problem { fail BadRule { line_number: index + 1, problem } }
     match line {
       :pronunciation(rule) => book.add(rule.scope, Name.of(rule.spelling), rule.words)
       :marker(mark, word) => own_words[mark] = word
+      :blank => {}
     }
-  })
+  }
 
   from_book(book, own_words)
 }
 
-// Reads lines just as the user's next run would, at the end of their file. Returns none if one of
-// them would be refused.
-pub fn read_back(lines: [Text]) -> List<Written>? {
-  var written = List<Written>()
-  each_rule(lines.join("\n"), (take line) => {
-    if take line is :pronunciation(rule) { written.push(rule) }
-  }) catch _ {
-    return none
-  }
-
-  written
+// Reads one line just as the user's next run would, at the end of their file. Returns none unless
+// it's a pronunciation.
+pub fn read_back(text: Str) -> Written? {
+  if text.has('\n') { return none }
+  line = read_line(text) catch _ { return none }
+  if take line is :pronunciation(rule) { rule } else { none }
 }
 
 // Returns the rules as they'd be with more added to the end of their file.
@@ -98,14 +95,6 @@ pub fn Rules.followed_by(self, more: [Written]) -> Rules {
   from_book(book, @own_words)
 }
 
-fn each_rule(text: Str, visit: fn(take Line)) {
-  for index, line in text.lines() {
-    (content, _) = line.cut('#')
-    if content.is_blank() { continue }
-    visit(read_line(content) catch problem { fail BadRule { line_number: index + 1, problem } })
-  }
-}
-
 fn from_book(take book: RuleBook, take own_words: Map<Mark, Text>) -> Rules {
   claim result.listed() == book.listed
 
@@ -116,7 +105,9 @@ fn from_book(take book: RuleBook, take own_words: Map<Mark, Text>) -> Rules {
 }
 
 fn read_line(line: Str) -> Line {
-  (left, some(right)) = line.cut('=') else fail Problem.no_equals_sign
+  (content, _) = line.cut('#')
+  if content.is_blank() { return :blank }
+  (left, some(right)) = content.cut('=') else fail Problem.no_equals_sign
   head = left.words().list()
   if head is ["marker", ..] {
     [_, name] = head else fail Problem.not_a_marker
@@ -160,9 +151,6 @@ pub inline fn Rules.for_piece(self, piece: Name) -> Saying? {
   @book.for_piece(piece, words.key(piece))
 }
 
-// Returns the words with spaces between them.
-pub fn Rules.text_of(self, saying: Saying) -> Text {
-  List
-    .filled_by(saying.end - saying.first, k => @book.said.list.text_at(saying.first + k))
-    .join(" ")
+pub fn Rules.said_by(self, saying: Saying) -> List<Text> {
+  List.filled_by(saying.end - saying.first, k => @book.said.list.text_at(saying.first + k))
 }

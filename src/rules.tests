@@ -1,8 +1,12 @@
-pub fn parsed(lines: [Text]) -> List<Written> { read_back(lines) else panic("the lines are rules") }
+pub fn parsed(lines: [Text]) -> List<Written> {
+  lines.map(line => read_back(line) else panic("the lines are rules"))
+}
 
-fn Rules.piece_text(self, piece: Str) -> Text? { @text_of(try @for_piece(Name.of(piece))) }
+fn Rules.piece_text(self, piece: Str) -> Text? {
+  @said_by(try @for_piece(Name.of(piece))).join(" ")
+}
 
-fn Rules.name_text(self, name: Str) -> Text? { @text_of(try @for_name(Name.of(name))) }
+fn Rules.name_text(self, name: Str) -> Text? { @said_by(try @for_name(Name.of(name))).join(" ") }
 
 test "a word rule ignores capitals, and the other two don't" {
   rules = Rules.parse("word CFG = config\nexact ID = I D\nname iOS = eye oh ess")
@@ -47,6 +51,12 @@ test "a bad rule is refused, with its line" {
     problem: :not_words,
     ..,
   }
+}
+
+test "a line reads back only if it's one pronunciation" {
+  expect read_back("exact ID = I D # mine")
+    == Written { scope: :exact, spelling: "ID", words: ["i", "d"] }
+  expect read_back(each("", "# name A = a", "marker cap = big", "name A = a\nb")) is none
 }
 
 test "letters with case and without are several pieces in a rule too" {
