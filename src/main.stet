@@ -12,9 +12,8 @@ import ./overrides
 import ./pairs { Content }
 import ./project { Project }
 import ./report { Subject }
-import ./rewording { Kept }
 import ./rules { BadRule, Rules }
-import ./sources { Listing }
+import ./sources { Listing, Trouble }
 import ./speech
 import ./spellings { are_different }
 import ./survey { Survey }
@@ -36,81 +35,95 @@ Options is cli.Cli {
   paths as "PATH", rules as "-r --rules FILE", merge as "--merge FILE"
 }
 
+// A dictionary is merged with the text of an earlier one, which may be empty.
+type Output = report | overrides | dictionary(earlier: Text)
+
+// What a scan found. `file_count` counts the listed files that could be read.
+data Findings { found: [Clash], subject: Subject, listing: read Listing, file_count: Size }
+
 const exit_clashes: u8 = 1
 const exit_trouble: u8 = 2
 
-fn complain(message: Str) -> u8 {
-  io.report(exit_trouble, "soundalike: {system.unquoted_line(message)}")
-}
+// Writes a line to standard error.
+fn tell(message: Str) { Log.line("soundalike: {system.unquoted_line(message)}") }
 
-fn tell_of_kept_words(kept: Kept?) {
-  if kept is some(words) { _ = complain(report.kept_words(words)) }
+// Says why the run can't go on, and returns its exit code.
+fn complain(message: Str) -> u8 {
+  tell(message)
+  exit_trouble
 }
 
 fn run(options: Options) -> u8 {
-  rules = Rules.parse(if options.rules is some(file) { io.read_text(file.path()) } else { "" })
-  earlier = if options.merge is some(file) { io.read_text(file.path()) } else { "" }
+  rules = Rules.parse(text_if_given(options.rules))
+  output = choose_output(options)
   listing = sources.list(options.paths.map(file => file.path()))
   Project { names, hashes, survey, troubles } = project.scan(listing, rules)
-  for trouble in listing.troubles + troubles {
-    _ = complain("left out {trouble.name}: {trouble.reason}")
-  }
-
-  if listing.passed_over() is some(notice) { _ = complain(notice) }
+  left_out = listing.troubles + troubles
+  tell_of_unread_files(left_out, listing)
   file_count = listing.sources.size - troubles.size
   if file_count == 0 { return complain("no source files were read") }
 
   found = clashes.find_hashed(names, hashes, rules)
   _ = take hashes
-  if options.overrides {
-    _ = take survey
-    proposed = overrides.propose(names, rules, found)
-    tell_of_kept_words(proposed.kept)
-    io.with_stdout(add => add(report.overrides_alone(proposed.lines)))
-  } else if options.dictionary {
-    _ = take survey
-    print_dictionary(found, names, rules, earlier)
-  } else {
-    print_report(found, Subject { names, files: listing.names, rules }, listing, survey, file_count)
-  }
-
-  if not (listing.troubles.is_empty() and troubles.is_empty()) { return exit_trouble }
+  subject = Subject { names, files: listing.names, rules }
+  print_answer(output, Findings { found, subject, listing, file_count }, survey)
+  if not left_out.is_empty() { return exit_trouble }
   if found.is_empty() { 0 } else { exit_clashes }
 }
 
-fn print_dictionary(found: [Clash], names: NameList, rules: Rules, earlier: Str) {
-  proved require clashes.are_clashes(found, speech.forms(names, rules))
-  proved require are_different(names.spelled)
-
-  proposed = overrides.propose(names, rules, found)
-  tell_of_kept_words(proposed.kept)
-  entries = dictionary.make(names, rules.followed_by(proposed.overrides))
-  io.with_stdout(add => add(dictionary_file.text(entries, earlier)))
+fn choose_output(options: Options) -> Output {
+  if options.dictionary { return :dictionary(text_if_given(options.merge)) }
+  if options.overrides { :overrides } else { :report }
 }
 
-// Much of the search for overrides runs on one core, so the others print the clashes meanwhile.
-fn print_report(
-  found: [Clash],
-  subject: Subject,
-  listing: Listing,
-  take survey: Survey,
-  file_count: Size,
-) {
-  proved require subject.has_clashes(found, survey)
+fn text_if_given(file: cli.File?) -> Text {
+  if file is some(given) { io.read_text(given.path()) } else { "" }
+}
 
-  var kept: Kept? = none
+fn tell_of_unread_files(left_out: [Trouble], listing: Listing) {
+  for trouble in left_out { tell("left out {trouble.name}: {trouble.reason}") }
+  if listing.passed_over() is some(notice) { tell(notice) }
+}
+
+fn print_answer(output: Output, findings: Findings, take survey: Survey) {
+  proved require findings.subject.has_clashes(findings.found, survey)
+  proved require are_different(findings.subject.names.spelled)
+
+  Subject { names, rules, .. } = findings.subject
+
+  // Much of the search for overrides runs on one core, so the others print the clashes meanwhile.
+  // The survey is large, and is freed as soon as it isn't needed.
+  (_, proposed) = parallel.both_complete(
+    () => {
+      places = replace(edit survey, Survey.new())
+      if output is :report { start_report(findings, places) }
+    },
+    () => overrides.propose(names, rules, findings.found),
+  )
+
+  // The notice mustn't interrupt a report, or be lost when a dictionary is refused.
+  if output is :report { print(report.advice(proposed.lines)) }
+  if proposed.kept is some(kept) { tell(report.kept_words(kept)) }
+  match output {
+    :report => {}
+    :overrides => print(report.overrides_alone(proposed.lines))
+    :dictionary(earlier) => {
+      entries = dictionary.make(names, rules.followed_by(proposed.overrides))
+      print(dictionary_file.text(entries, earlier))
+    }
+  }
+}
+
+fn print(text: Str) { io.with_stdout(add => add(text)) }
+
+fn start_report(findings: Findings, take survey: Survey) {
+  proved require findings.subject.has_clashes(findings.found, survey)
+
+  Findings { found, subject, listing, file_count } = findings
   io.with_stdout(add => {
     add(report.summary(found.size, subject.names.count(), file_count))
-    (_, proposed) = parallel.both_complete(
-      () => print_clashes(found, subject, listing, replace(edit survey, Survey.new())),
-      () => overrides.propose(subject.names, subject.rules, found),
-    )
-
-    add(report.advice(proposed.lines))
-    kept = proposed.kept
+    print_clashes(found, subject, listing, replace(edit survey, Survey.new()))
   })
-
-  tell_of_kept_words(kept)
 }
 
 // If any of this output is lost, the `with_stdout` around it fails.

@@ -33,6 +33,14 @@ diff expected out
 expect_exit 0 --rules mine shop
 expect_text out 'Found no clashes among 4 names in 2 files.'
 
+# In a terminal, the line about kept words is heard after a report, and before the other outputs.
+echo 'body = Body(big_body)' > kept.py
+echo 'marker cap = big' > own
+kept='soundalike: kept the usual words in 1 override, since Body would sound like big_body'
+[ "$("$PROGRAM" --rules own kept.py 2>&1 | tail -n 1)" = "$kept" ]
+[ "$("$PROGRAM" --rules own --overrides kept.py 2>&1 | sed -n 1p)" = "$kept" ]
+[ "$("$PROGRAM" --rules own --dictionary kept.py 2>&1 | sed -n 1p)" = "$kept" ]
+
 # A link that's named is followed. A pipe is refused, and isn't waited for.
 ln -s shop link
 expect_exit 1 link
