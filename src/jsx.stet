@@ -5,6 +5,7 @@
 import ./patterns
 import ./pieces
 import ./syntax { Language, blanks }
+import ./javascript
 
 const more_keywords: List<Text> = ["of", "extends"]
 
@@ -14,7 +15,7 @@ const more_keywords: List<Text> = ["of", "extends"]
 pub fn can_follow(code: [u8], space: [u8], language: Language) -> Bool {
   if code.last() == '<' { return not space.is_empty() }
   code.last() is '}' | '>' | '/' | 128..=255
-    or patterns.ends_with_keyword(code, more_keywords)
+    or javascript.ends_with_keyword(code, more_keywords)
     or space.has('\n')
     or patterns.can_follow(code, language)
 }
@@ -77,7 +78,7 @@ fn may_be_type_parameters(name: Str, source: Str, after: Size, language: Languag
 
 // Returns the word after any blanks and comments, which may be empty, and where it ends.
 fn word_from(source: Str, from: Size) -> (Str, Size) {
-  start = patterns.space_end(source.bytes, from)
+  start = javascript.space_end(source.bytes, from)
   end = pieces.name_end(source, start)
   (source[start..end], end)
 }
@@ -86,7 +87,7 @@ fn word_from(source: Str, from: Size) -> (Str, Size) {
 pub fn Markup.step(edit self, at: Size) -> Step {
   part = @innermost().part
   if part is :text { return @step_in_text(at) }
-  token = patterns.space_end(@source.bytes, at)
+  token = javascript.space_end(@source.bytes, at)
   if token > at { return :gap(token) }
   if part is :value { return @step_in_value(at) }
 
@@ -106,7 +107,7 @@ fn Markup.step_in_opening_tag(edit self, at: Size) -> Step {
     '{' => :opening_brace(at + 1)
     '<' => @nest(at, :type_arguments) else @reject_tag()
     '/' => {
-      next = patterns.space_end(@source.bytes, at + 1)
+      next = javascript.space_end(@source.bytes, at + 1)
       if @source.get(next) == '>' { @close(next + 1) } else { @reject_tag() }
     }
     else => @reject_tag()
@@ -150,7 +151,7 @@ fn Markup.step_in_text(edit self, at: Size) -> Step {
 
   if not text.is_empty() { return :gap(at + text.size) }
   if rest[0] == '{' { return :opening_brace(at + 1) }
-  next = patterns.space_end(@source.bytes, at + 1)
+  next = javascript.space_end(@source.bytes, at + 1)
   if @source.get(next) != '/' { return @nest(at, :opening_tag) else :gap(at + 1) }
   if word_from(@source, next + 1).0 != @innermost().name { return @reject_unclosed() }
   @go_on(:closing_tag, next + 1)

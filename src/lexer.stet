@@ -6,6 +6,7 @@ import ./jsx { Markup }
 import ./patterns
 import ./pieces
 import ./syntax { Interpolation, Language, Span, Stops, Syntax, ascii_in_name, blanks }
+import ./javascript
 
 const indentation = ascii_set(" \t")
 
@@ -253,9 +254,9 @@ inline fn Lexer.skip_word(edit self, end: Size) -> Bool {
 
 // The word that ends at `end` is no keyword in `Symbol.for(key)` or `$if(x)`.
 fn Lexer.starts_head(self, end: Size) -> Bool {
-  patterns.starts_head(@source[@at..end], @source[end..])
+  javascript.starts_head(@source[@at..end], @source[end..])
     and @source.get(@at - 1) is not '$' | '#'
-    and not patterns.is_property_due(@code_so_far())
+    and not javascript.is_property_due(@code_so_far())
 }
 
 inline fn Lexer.skip_number(edit self) {
