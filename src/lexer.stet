@@ -366,7 +366,7 @@ inline fn Lexer.opens(self, span: Span) -> Bool {
       @head_end == code.size
         or (patterns.can_follow(code, @language) and patterns.can_close(@source[inside..]))
     }
-    :many_lines if span.escapes is :delimiter => {
+    :many_lines if span.closing is :delimiter => {
       @source.get(inside + tag_of(span, @source[inside..]).size) == '('
     }
     :whole_lines => @source[inside..] is ['\n', ..] | ['\r', '\n', ..]
@@ -378,11 +378,11 @@ inline fn Lexer.opens(self, span: Span) -> Bool {
 inline fn tag_of(span: Span, inside: [u8]) -> [u8] {
   from inside
 
-  size = match span.escapes {
-    :more_quotes => inside.skip(0, `"`)
-    :other_runs => inside.skip(0, "`")
+  size = match span.closing {
+    :as_many_quotes => inside.skip(0, `"`)
+    :same_run => inside.skip(0, "`")
     :delimiter => inside.skip(0, in_delimiter)
-    :no_escapes | :backslash | :named_characters | :coded_characters | :doubling => 0
+    :first_close | :undoubled => 0
   }
 
   inside[..size]
@@ -392,7 +392,7 @@ inline fn tag_of(span: Span, inside: [u8]) -> [u8] {
 inline fn closing_size(rest: [u8], span: Span, tag: [u8]) -> Size? {
   if not (begins(rest, span.close) and begins(rest[span.close.size..], tag)) { return none }
   size = span.close.size + tag.size
-  if span.escapes is not :delimiter { return size }
+  if span.closing is not :delimiter { return size }
   if rest.get(size) == '"' { size + 1 } else { none }
 }
 
@@ -405,9 +405,9 @@ inline fn Lexer.skip_inside(edit self, span: read Span, tag: [u8]) {
     @at = next_stop(@source, @at, span.stops)
     if @at == @source.size { break }
     rest = @source[@at..]
-    if span.escapes is :doubling and rest.starts_with(`""`) {
+    if span.closing is :undoubled and rest.starts_with(`""`) {
       @at += 2
-    } else if span.escapes is :other_runs and rest[0] == '`' {
+    } else if span.closing is :same_run and rest[0] == '`' {
       run = rest.skip(0, "`")
       @at += run
       if run == span.close.size + tag.size { return }

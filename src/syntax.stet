@@ -59,20 +59,25 @@ pub table Interpolation | open: Str | has_format: Bool {
   three_braces          | `{{{`     | true
 }
 
-// How a span can hold what would otherwise close it.
+// What a backslash does in a span.
 pub type Escapes =
   | no_escapes
+  // The character after it is only text.
   | backslash
   // The same, and the brace in \N{EM DASH} opens no code.
   | named_characters
   // The same as `backslash`, and the brace in \u{feff} opens no code.
   | coded_characters
-  // Its close is written twice.
-  | doubling
-  // It opens with more quotes than usual, and closes with as many.
-  | more_quotes
+
+// What it takes to close a span.
+pub type Closing =
+  | first_close
+  // A close that's written twice is only text.
+  | undoubled
+  // It can open with more quotes than usual, and closes with as many.
+  | as_many_quotes
   // It opens with a run of backticks, and a longer or shorter run doesn't close it.
-  | other_runs
+  | same_run
   // It has a word of its own at each end, as in R"sql(…)sql".
   | delimiter
 
@@ -89,6 +94,7 @@ pub data Span {
   close: Text,
   extent: Extent,
   escapes: Escapes,
+  closing: Closing = :first_close,
   is_comment: Bool = false,
   interpolation: Interpolation? = none,
   // A word that's one of these is part of the span if it comes straight after the close.
@@ -131,11 +137,7 @@ fn span(open: Str, close: Str, extent: Extent, escapes: Escapes) -> Span {
     close: close[0],
     then: close.get(1) else 0xff,
     ignored: if close.size > 1 { 0 } else { 0xff },
-    escape: if escapes is :backslash | :named_characters | :coded_characters {
-      '\\'
-    } else {
-      unused
-    },
+    escape: if escapes is :no_escapes { unused } else { '\\' },
     line_end: if extent is :one_char | :one_line { '\n' } else { unused },
     opening: if extent is :nesting { open[0] } else { unused },
   }
@@ -143,7 +145,14 @@ fn span(open: Str, close: Str, extent: Extent, escapes: Escapes) -> Span {
   Span { open, close, extent, escapes, stops }
 }
 
-fn raw(open: Str, close: Str) -> Span { span(open, close, :many_lines, :no_escapes) }
+fn raw(
+  open: Str,
+  close: Str,
+  closing: Closing = :first_close,
+  extent: Extent = :many_lines,
+) -> Span {
+  Span { ..span(open, close, extent, :no_escapes), closing }
+}
 
 fn comment(
   open: Str,
@@ -230,9 +239,9 @@ fn describe(language: Language) -> Syntax {
         stet_string(`"""`, :many_lines),
         stet_string(`"`, :one_line),
         char,
-        span("`", "`", :whole_lines, :no_escapes),
-        span("``", "``", :one_line, :other_runs),
-        span("`", "`", :many_lines, :other_runs),
+        raw("`", "`", extent: :whole_lines),
+        raw("``", "``", :same_run, :one_line),
+        raw("`", "`", :same_run),
       ],
     }
     :unknown => Syntax { spans: [] }
@@ -242,11 +251,11 @@ fn describe(language: Language) -> Syntax {
 const c_suffixes: List<Text> = ["s", "sv"]
 
 fn c_strings() -> List<Span> {
-  var spans: List<Span> = [span(`R"`, ")", :many_lines, :delimiter).with_suffixes(c_suffixes)]
+  var spans: List<Span> = [raw(`R"`, ")", :delimiter).with_suffixes(c_suffixes)]
   for prefix in "L u U u8".words() {
     spans.push(quoted(`"`, :one_line, prefix).with_suffixes(c_suffixes))
     spans.push(quoted("'", :one_line, prefix))
-    spans.push(span("{prefix}R\"", ")", :many_lines, :delimiter).with_suffixes(c_suffixes))
+    spans.push(raw("{prefix}R\"", ")", :delimiter).with_suffixes(c_suffixes))
   }
 
   spans
@@ -254,15 +263,15 @@ fn c_strings() -> List<Span> {
 
 fn csharp_strings() -> List<Span> {
   spans: List<Span> = [
-    span(`"""`, `"""`, :many_lines, :more_quotes),
+    raw(`"""`, `"""`, :as_many_quotes),
     quoted(`"`, :one_line),
-    span(`$"""`, `"""`, :many_lines, :more_quotes).interpolating(:formatted),
-    span(`$$"""`, `"""`, :many_lines, :more_quotes).interpolating(:two_braces),
-    span(`$$$"""`, `"""`, :many_lines, :more_quotes).interpolating(:three_braces),
+    raw(`$"""`, `"""`, :as_many_quotes).interpolating(:formatted),
+    raw(`$$"""`, `"""`, :as_many_quotes).interpolating(:two_braces),
+    raw(`$$$"""`, `"""`, :as_many_quotes).interpolating(:three_braces),
     quoted(`"`, :one_line, "$").interpolating(:formatted),
-    span(`@"`, `"`, :many_lines, :doubling),
-    span(`$@"`, `"`, :many_lines, :doubling).interpolating(:formatted),
-    span(`@$"`, `"`, :many_lines, :doubling).interpolating(:formatted),
+    raw(`@"`, `"`, :undoubled),
+    raw(`$@"`, `"`, :undoubled).interpolating(:formatted),
+    raw(`@$"`, `"`, :undoubled).interpolating(:formatted),
   ]
 
   spans.map(span => span.with_suffixes(["u8", "U8"]))

@@ -174,17 +174,17 @@ fn Lexer.skip_span(edit self, spans: [Span]) -> Bool {
   start = @at
   @at += span.open.size
   var close = copy span.close
-  while span.escapes is :more_quotes and @source.get(@at) == '"' {
+  while span.closing is :as_many_quotes and @source.get(@at) == '"' {
     close.push('"')
     @at += 1
   }
 
-  while span.escapes is :other_runs and @source.get(@at) == '`' {
+  while span.closing is :same_run and @source.get(@at) == '`' {
     close.push('`')
     @at += 1
   }
 
-  if span.escapes is :delimiter and delimiter(@source[@at..]) is some(word) {
+  if span.closing is :delimiter and delimiter(@source[@at..]) is some(word) {
     close = "){word}\""
     @at += word.size + 1
   }
@@ -251,7 +251,7 @@ fn Lexer.opens(self, span: Span) -> Bool {
     }
     :whole_lines => ["\n", "\r\n"].any(end => source[inside..].starts_with(end))
     :one_line | :many_lines | :nesting =>
-      span.escapes is not :delimiter or delimiter(source[inside..]) is not none
+      span.closing is not :delimiter or delimiter(source[inside..]) is not none
   }
 }
 
@@ -262,7 +262,7 @@ fn Lexer.skip_inside(edit self, span: read Span, close: Str) {
   var depth = 1
   while @at < @source.size {
     rest = @source[@at..]
-    if span.escapes is :doubling and rest.starts_with(close.repeat(2)) {
+    if span.closing is :undoubled and rest.starts_with(close.repeat(2)) {
       @at += 2 * close.size
     } else if rest.starts_with(close) and @can_close(span, close) {
       @at += close.size
@@ -298,7 +298,7 @@ fn Lexer.skip_inside(edit self, span: read Span, close: Str) {
 }
 
 fn Lexer.can_close(self, span: Span, close: Str) -> Bool {
-  if span.escapes is :other_runs {
+  if span.closing is :same_run {
     return @source[@at - 1] != '`' and @source.get(@at + close.size) != '`'
   }
 
