@@ -5,13 +5,9 @@ import ./directives
 import ./jsx { Markup }
 import ./patterns
 import ./pieces
+import ./spans { begins, tag_of }
 import ./syntax { Interpolation, Language, Span, Stops, Syntax, ascii_in_name, blanks }
 import ./javascript
-
-const indentation = ascii_set(" \t")
-
-const in_delimiter =
-  ascii_set_where(byte => byte is '!'..='~' and byte is not '(' | ')' | '\\' | '"')
 
 // The ASCII bytes that can open a span, an element or a directive, follow a span's prefix or escape
 // its opening.
@@ -328,11 +324,11 @@ fn Lexer.follow_frame(edit self) -> Bool {
   true
 }
 
-// Returns false if none of the spans opens here.
-inline fn Lexer.skip_span(edit self, spans: [Span]) -> Bool {
-  from spans
+// Returns false if none of these spans opens here.
+inline fn Lexer.skip_span(edit self, candidates: [Span]) -> Bool {
+  from candidates
 
-  span = spans.first_where(span => @opens(span)) else return false
+  span = candidates.first_where(span => @opens(span)) else return false
   if span.is_comment { @code_end = @code_so_far().size }
   @at += span.open.size
   if span.extent is :pattern {
@@ -374,28 +370,6 @@ inline fn Lexer.opens(self, span: Span) -> Bool {
   }
 }
 
-// A span's tag comes straight after its opening, and has to be repeated after its close.
-inline fn tag_of(span: Span, inside: [u8]) -> [u8] {
-  from inside
-
-  size = match span.closing {
-    :as_many_quotes => inside.skip(0, `"`)
-    :same_run => inside.skip(0, "`")
-    :delimiter => inside.skip(0, in_delimiter)
-    :first_close | :undoubled => 0
-  }
-
-  inside[..size]
-}
-
-// Returns how many of these bytes close the span, if they start with its close.
-inline fn closing_size(rest: [u8], span: Span, tag: [u8]) -> Size? {
-  if not (begins(rest, span.close) and begins(rest[span.close.size..], tag)) { return none }
-  size = span.close.size + tag.size
-  if span.closing is not :delimiter { return size }
-  if rest.get(size) == '"' { size + 1 } else { none }
-}
-
 // Moves past the end of the span, or into the next hole in it.
 inline fn Lexer.skip_inside(edit self, span: read Span, tag: [u8]) {
   from span, tag
@@ -404,66 +378,24 @@ inline fn Lexer.skip_inside(edit self, span: read Span, tag: [u8]) {
   while @at < @source.size {
     @at = next_stop(@source, @at, span.stops)
     if @at == @source.size { break }
-    rest = @source[@at..]
-    if span.closing is :undoubled and rest.starts_with(`""`) {
-      @at += 2
-    } else if span.closing is :same_run and rest[0] == '`' {
-      run = rest.skip(0, "`")
-      @at += run
-      if run == span.close.size + tag.size { return }
-    } else if closing_size(rest, span, tag) is some(size) and @can_close(span) {
-      @at += size
-      depth -= 1
-      if depth == 0 { return @skip_suffix(span) }
-    } else if rest[0] == '\n' {
-      return
-    } else if rest[0] == '\\' {
-      @at += escape_size(rest, span)
-    } else if span.interpolation is :formatted and rest.starts_with("\{\{") {
-      @at += 2
-    } else if span.interpolation is some(style) and opens_hole(rest, style) {
-      @at += style.open.size
-      @frames.push(Frame { context: :hole(Hole { string: span, tag, style }) })
-      return
-    } else if span.extent is :nesting and rest.starts_with(span.open) {
-      @at += span.open.size
-      depth += 1
-    } else {
-      @at += 1
+    (meaning, size) = spans.read_stop(@source, @at, span, tag)
+    @at += size
+    match meaning {
+      :text => {}
+      :nested_opening => depth += 1
+      :close if depth > 1 => depth -= 1
+      :close => return @skip_suffix(span)
+      :line_end => return
+      :hole(style) =>
+        return @frames.push(Frame { context: :hole(Hole { string: span, tag, style }) })
     }
   }
 
   @at = @source.size
 }
 
-inline fn Lexer.can_close(self, span: Span) -> Bool {
-  span.extent is not :whole_lines or @source[..@at].trim_end_chars(indentation).last() == '\n'
-}
-
 inline fn Lexer.skip_suffix(edit self, span: Span) {
   if span.suffixes.is_empty() or @source.get(@at) is not 'a'..='z' | 'A'..='Z' { return }
   end = pieces.name_end(@text, @at)
   if span.suffixes.has(@text[@at..end]) { @at = end }
-}
-
-// Where it takes several braces to open a hole, they're the last of their run.
-inline fn opens_hole(rest: [u8], style: Interpolation) -> Bool {
-  rest.starts_with(style.open)
-    and not (style is :two_braces | :three_braces and rest.get(style.open.size) == '{')
-}
-
-// For a byte or two, this is faster than `starts_with`.
-inline fn begins(source: [u8], start: [u8]) -> Bool {
-  for at, byte in start {
-    if source.get(at) != byte { return false }
-  }
-
-  true
-}
-
-fn escape_size(escape: [u8], span: Span) -> Size {
-  if escape.starts_with("\\\r\n") { return 3 }
-  if span.escapes is :named_characters and escape.starts_with(`\N{`) { return 3 }
-  if span.escapes is :coded_characters and escape.starts_with(`\u{`) { return 3 }
-  if span.interpolation is :formatted and escape.starts_with("\\\{") { 1 } else { 2 }
 }
