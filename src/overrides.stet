@@ -84,8 +84,12 @@ fn name_overrides(
   usual_words: Markers,
   marked: Set<Text>,
 ) -> List<Written> {
+  // Counting takes a pass over the name, which a sort would repeat for each comparison.
+  var ranked = clash.map(name => (oddity_count(name, rules), name))
+  ranked.sort_by(((oddities, _)) => oddities)
+
   var taken = Set<List<Text>>(), extras = List<Str>()
-  for name in clash.sorted_by(name => oddity_count(name, rules)) {
+  for (_, name) in ranked {
     said = rules.for_name(Name.of(name)).map(saying => rules.said_by(saying))
       else usual_words.speak(name, rules, piece => marked.has(piece))
     if not taken.add(said) { extras.push(name) }
