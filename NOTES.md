@@ -17,25 +17,22 @@
 ## Other rules that a user would notice
 
 ### Files
-- In a folder, hidden files and folders, links, and files with no ending or one that README.md doesn't mention are passed over without a message. A path that's named is always taken.
+- In a folder, hidden files and folders, and files with no ending or one that README.md doesn't mention are passed over without a message. A path that's named is always taken.
 - Each file is read once, even if it's reached twice, and the report describes it as it was then.
 - A file that can't be read, is a pipe, or has a zero byte in its first 8,000 bytes is named on standard error and left out. The rest is still reported, and the exit code is 2.
 - Finding no source file at all is an error. So is a bad rule.
 - The line about other languages counts each file once, and leaves out any that I named, even one that then can't be read. It comes after the files that were left out, and is written with `--overrides` or `--dictionary` too, or when no source file was found.
 
 ### Names
-- Keywords count as names, and scopes are ignored. `$`, `-` and bytes that aren't UTF-8 are no part of a name, so `user$` is taken for `user`.
+- Keywords count as names, and scopes are ignored.
 - A word that starts with a digit is a number, and so is all of `1.f`, `0xa.bp3` or `0xFF'FF` in a language that has them.
 - Letters and digits of any script count, and Unicode says which letters have no case. `ー` and `ʻ` have none, while `º`, and a capital with no small form such as `ℝ`, count as small.
-- Text isn't normalized, so an accented letter differs from a letter followed by a separate accent.
 - In a name or a marker's word, a separate accent or vowel sign counts as a small letter. The only one that breaks from a letter with no case is the Greek iota subscript, U+0345. It's heard as ι, so rules 4 and 9 need it to break as ι does.
 - Code that's interpolated into a string is scanned, but Rust's format strings aren't. Rust's `r#type` is the name `type`.
-- Raw strings are understood with up to six `#` in Rust, and three `$` in C#.
 - In Stet, a raw string on one line ends at a run of just as many backticks as opened it. A string that's opened by one backtick or `"""` at the end of a line ends only at a line that starts with the same, after any indentation.
 - In the text of JSX, `>`, `}` and a `<` that starts no tag are text too, though compilers may refuse them. The exception is after what reads as type parameters, such as `<T extends U>`, or `<T>(` with a capital in a `.tsx` file. There `=>` or `}` shows that it's a generic function, and so code.
 - A directive's `#` comes first on its line, and not on a continued one.
 - A comment that opens in C's `#error` or `#warning` is taken for a comment, as a compiler takes it, so its later lines are skipped too. If another comment opens before it's closed, or it never is, its `/*` is only prose.
-- A line ends with LF or CR LF. A CR alone doesn't end a line or its comment.
 
 ### The report
 - "Nearest" is the distance between two spellings of one sound: in lines within a file, and in steps between folders across files. Equally near clashes are in the order of their files and lines.

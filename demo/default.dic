@@ -1,0 +1,2 @@
+# My own entries.
+SQL	sequel	0	2
